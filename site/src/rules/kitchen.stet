@@ -10,12 +10,14 @@ pub type How = by_recipe | instead_of(Text) | added | assumed
 
 pub data Input { id: Id, how: How = :by_recipe }
 
-// `concerns` are the item's own, and leave out those that its inputs bring.
+// `concerns` are the item's own, and leave out those that its inputs bring. `dropped` is what its
+// recipe called for and it was made without.
 pub data Item {
   name: Text,
   detail: Text = "",
   concerns: List<Concern> = [],
   inputs: List<Input> = [],
+  dropped: List<Id> = [],
 }
 
 // Nothing is assumed about the items. They may name each other in a circle, or name one that's

@@ -1,0 +1,96 @@
+// Where a card disagrees with a dish, and how to write one that doesn't.
+import json { Json }
+import ./concerns { Concern, in_order }
+import ./kitchen { Finding }
+import ./promises { Promise, promises_in, without_promises }
+
+// `listed` has :unknown if the card says that some contents aren't known. `also_listed` is for
+// things that this page doesn't follow, such as kiwi, which a new card repeats.
+pub data Card {
+  title: Text,
+  listed: List<Concern> = [],
+  also_listed: List<Text> = [],
+  promises: List<Promise> = [],
+}
+
+pub Card is Json
+
+pub fn Card.all_promises(self) -> List<Promise> { @promises + promises_in(@title) }
+
+pub fn Card.omits(self, concern: Concern) -> Bool {
+  concern.must_be_listed and not @listed.has(concern)
+}
+
+// Whether this card would mislead a diner about a dish that has the concern.
+pub fn Card.denies(self, concern: Concern) -> Bool {
+  @omits(concern) or @all_promises().any(promise => promise.is_broken_by(concern))
+}
+
+// A warning is a finding that the card denies, so it always has its chains.
+pub fn Card.warnings(self, findings: [Finding]) -> List<Finding> {
+  claim every finding: Finding {
+    result.has(finding) == (findings.has(finding) and @denies(finding.concern))
+  }
+
+  findings.filter(finding => @denies(finding.concern))
+}
+
+// The allergens that the card lists and the dish doesn't have. Unknown contents could be any of
+// them, so a dish with those has no such list.
+pub fn Card.needless(self, findings: [Finding]) -> List<Concern> {
+  found = findings.map(finding => finding.concern)
+  if found.has(:unknown) { return [] }
+  @listed.filter(
+    concern => not found.has(concern) and not (concern == :gluten and found.has(:wheat))
+  )
+}
+
+pub fn is_kept(promise: Promise, findings: [Finding]) -> Bool {
+  promise is not :other(_) and findings.all(finding => not promise.is_broken_by(finding.concern))
+}
+
+// Returns the card that's nearest to this one and true of the dish.
+pub fn Card.corrected(self, findings: [Finding]) -> Card {
+  claim every finding in findings { not result.denies(finding.concern) }
+
+  // A correction takes nothing off the list, and keeps each claim that's still true.
+  claim every concern in @listed { result.listed.has(concern) }
+  claim every promise in @promises {
+    if is_kept(promise, findings) { result.promises.has(promise) }
+  }
+
+  // Nor does it make anything up.
+  claim every concern in result.listed {
+    @listed.has(concern) or any finding in findings { finding.concern == concern }
+  }
+
+  claim every promise in result.promises { @all_promises().has(promise) }
+
+  required = findings.map(finding => finding.concern).filter(concern => concern.must_be_listed)
+  is_title_true = promises_in(@title).all(promise => is_kept(promise, findings))
+
+  // If the title has to lose its claims, those that are still true join the others.
+  var promises = copy @promises
+  if not is_title_true {
+    promises += promises_in(@title).filter(it => not @promises.has(it))
+  }
+
+  Card {
+    title: if is_title_true { @title } else { without_promises(@title) },
+    listed: in_order(@listed + required),
+    also_listed: @also_listed,
+    promises: promises.filter(promise => is_kept(promise, findings)),
+  }
+}
+
+// Whether two cards say the same things, in whatever order.
+pub fn Card.says_the_same(self, other: Card) -> Bool {
+  @title == other.title
+    and have_same(@listed, other.listed)
+    and have_same(@also_listed, other.also_listed)
+    and have_same(@promises, other.promises)
+}
+
+fn have_same<T: Equal>(one: [T], other: [T]) -> Bool {
+  one.all(item => other.has(item)) and other.all(item => one.has(item))
+}

@@ -1,0 +1,54 @@
+import ./kitchen { Chain }
+
+fn dish_with(found: [Concern]) -> List<Finding> {
+  found.map(concern => Finding { concern, chains: [Chain { ids: [:batch("dish")] }] })
+}
+
+fn warned_of(card: Card, found: [Concern]) -> List<Concern> {
+  card.warnings(dish_with(found)).map(warning => warning.concern)
+}
+
+test "an allergen has to be listed, and meat only matters to a claim" {
+  expect warned_of(Card { title: "Stew", listed: [:milk] }, [:milk, :soy, :meat]) == [:soy]
+  expect warned_of(Card { title: "Stew", promises: [:vegetarian] }, [:meat]) == [:meat]
+}
+
+test "listing an allergen doesn't excuse a claim that it breaks" {
+  expect warned_of(Card { title: "Vegan Stew", listed: [:fish] }, [:fish]) == [:fish]
+}
+
+test "a card has to admit to unknown contents, and then claim nothing" {
+  expect warned_of(Card { title: "Dal" }, [:unknown]) == [:unknown]
+  expect warned_of(Card { title: "Dal", listed: [:unknown] }, [:unknown]) == []
+  admits = Card { title: "Dal", listed: [:unknown], promises: [:other("Corn-free")] }
+  expect warned_of(admits, [:unknown]) == [:unknown]
+}
+
+test "a correction adds what's missing, and drops just the claims that are false" {
+  posted = Card {
+    title: "Vegan Gluten-Free Chili",
+    listed: [:sesame],
+    also_listed: ["kiwi"],
+    promises: [:nut_free, :vegetarian, :other("Halal")],
+  }
+
+  expect posted.corrected(dish_with([:fish, :honey])) == Card {
+    title: "Chili",
+    listed: [:fish, :sesame],
+    also_listed: ["kiwi"],
+    promises: [:nut_free, :free_of(:gluten)],
+  }
+
+  expect posted.corrected(dish_with([:unknown])).all_promises() == []
+}
+
+test "a card that's right is left as it is" {
+  posted = Card { title: "Vegan Chili", listed: [:soy, :wheat], promises: [:nut_free] }
+  expect posted.corrected(dish_with([:wheat, :soy])).says_the_same(posted)
+}
+
+test "a listed allergen is only needless if the whole dish is known" {
+  posted = Card { title: "Slaw", listed: [:gluten, :sesame] }
+  expect posted.needless(dish_with([:wheat])) == [:sesame]
+  expect posted.needless(dish_with([:unknown])) == []
+}

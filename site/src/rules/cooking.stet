@@ -1,0 +1,147 @@
+// Works out what really went into each batch, from its recipe and the kitchen's record. Wherever
+// the sheets leave a doubt, every reading of them counts.
+import ./concerns { in_order }
+import ./kitchen { How, Id, Input, Item, Kitchen }
+import ./names
+import ./records { Batch, Records, Use }
+
+// The sheets, by the keys of their names. Ingredients or recipes that share a name are added
+// together. Batches never share a number, since a sheet in which they do is refused.
+type Index {
+  ingredients: Map<Text, Item> = Map(),
+  recipes: Map<Text, List<Text>> = Map(),
+  recipe_of_batch: Map<Text, Text> = Map(),
+  batches_of_recipe: Map<Text, List<Id>> = Map(),
+}
+
+pub fn batch_id(number: Str) -> Id { :batch(names.key(number)) }
+
+fn Index.new(records: Records) -> Index {
+  var index = Index {}
+  for ingredient in records.ingredients {
+    blank = Item { name: ingredient.name, detail: ingredient.note }
+    edit item = index.ingredients.get_or_insert(names.key(ingredient.name), blank)
+    item.concerns = in_order(item.concerns + ingredient.concerns)
+  }
+
+  for recipe in records.recipes {
+    index.recipes.get_or_insert(names.key(recipe.name), []).extend(recipe.ingredients)
+  }
+
+  for batch in records.batches {
+    recipe = names.key(batch.recipe)
+    index.recipe_of_batch[names.key(batch.number)] = recipe
+    index.batches_of_recipe.get_or_insert(recipe, []).push(batch_id(batch.number))
+  }
+
+  index
+}
+
+// Everything that a name could mean. A name that matches nothing is taken for an ingredient whose
+// label is missing.
+fn Index.meanings(self, name: Str) -> List<Id> {
+  key = names.key(name)
+  var ids = List<Id>()
+  if @recipe_of_batch.has(key) { ids.push(:batch(key)) }
+  if @batches_of_recipe.get(key) is some(batches) {
+    ids.extend(batches)
+  } else if @recipes.has(key) {
+    ids.push(:recipe(key))
+  }
+
+  if @ingredients.has(key) or ids.is_empty() { ids.push(:ingredient(key)) }
+  ids
+}
+
+fn Index.inputs(self, name: Str, how: How) -> List<Input> {
+  @meanings(name).map(id => {
+    is_guess = id is :batch(key) and key != names.key(name)
+    Input { id, how: if is_guess and how == :by_recipe { :assumed } else { how } }
+  })
+}
+
+// What a recipe calls for. Something that's served as it's bought needs no recipe.
+fn Index.lines(self, recipe: Str) -> List<Text> {
+  key = names.key(recipe)
+  if @recipes.get(key) is some(lines) { return lines }
+  if @ingredients.has(key) { [recipe] } else { [] }
+}
+
+// Whether this is the very thing that a recipe's line calls for, or a batch of it.
+fn Index.fills(self, use: Use, line: Str) -> Bool {
+  (used, wanted) = (names.key(use.name), names.key(line))
+  used == wanted or @recipe_of_batch.get(used) == wanted
+}
+
+fn is_dropped(batch: Batch, line: Str) -> Bool {
+  batch.left_out.any(name => names.are_same(name, line))
+    or batch.used.any(use => use.instead_of is some(name) and names.are_same(name, line))
+}
+
+fn Index.batch_item(self, batch: Batch) -> Item {
+  lines = @lines(batch.recipe)
+  var item = Item { name: batch.recipe, detail: batch.number }
+  if lines.is_empty() { item.concerns.push(:unknown) }
+
+  for line in lines {
+    if is_dropped(batch, line) {
+      item.dropped.extend(@meanings(line))
+    } else if not batch.used.any(use => @fills(use, line)) {
+      item.inputs.extend(@inputs(line, :by_recipe))
+    }
+  }
+
+  for use in batch.used {
+    how: How = match use.instead_of {
+      some(planned) => :instead_of(planned)
+      none => if lines.any(line => @fills(use, line)) { :by_recipe } else { :added }
+    }
+
+    item.inputs.extend(@inputs(use.name, how))
+  }
+
+  item
+}
+
+// With no batch on record, nobody can say how a recipe was made. What it calls for still counts.
+fn Index.recipe_item(self, name: Str) -> Item {
+  inputs = @lines(name).flat_map(line => @inputs(line, :by_recipe))
+  Item { name, detail: "No batch on record", concerns: [:unknown], inputs }
+}
+
+// The names that the recipes and batches use, and that no sheet explains.
+pub fn unmatched_names(records: Records) -> List<Text> {
+  index = Index(records)
+  mentioned = records.recipes.flat_map(recipe => recipe.ingredients)
+    + records.batches.flat_map(batch => batch.used.map(use => use.name))
+
+  var unmatched = Map<Text, Text>()
+  for name in mentioned {
+    key = names.key(name)
+    if not index.ingredients.has(key) and index.meanings(name) == [:ingredient(key)] {
+      _ = unmatched.get_or_insert(key, name)
+    }
+  }
+
+  unmatched.values()
+}
+
+pub fn kitchen_of(records: Records) -> Kitchen {
+  index = Index(records)
+  var items = Map<Id, Item>()
+  for key, item in index.ingredients { items[:ingredient(key)] = item }
+
+  for name in unmatched_names(records) {
+    item = Item { name, detail: "Not on any sheet", concerns: [:unknown] }
+    items[:ingredient(names.key(name))] = item
+  }
+
+  for recipe in records.recipes {
+    key = names.key(recipe.name)
+    if not index.batches_of_recipe.has(key) { items[:recipe(key)] = index.recipe_item(recipe.name) }
+  }
+
+  for batch in records.batches { items[batch_id(batch.number)] = index.batch_item(batch) }
+
+  Kitchen { items }
+}

@@ -1,0 +1,155 @@
+import ./concerns { Concern }
+import ./records { Ingredient, Recipe }
+
+const pantry: List<Ingredient> = [
+  Ingredient { name: "Plain stock" },
+  Ingredient { name: "Fish stock", concerns: [:fish] },
+  Ingredient { name: "Butter", concerns: [:milk] },
+  Ingredient { name: "Rice" },
+]
+
+const book: List<Recipe> = [
+  Recipe { name: "Broth", ingredients: ["Plain stock"] },
+  Recipe { name: "Risotto", ingredients: ["Rice", "broth", "Butter"] },
+]
+
+const plain_broth = Batch { number: "B1", recipe: "Broth" }
+
+const fishy_broth = Batch {
+  number: "B2",
+  recipe: "Broth",
+  used: [Use { name: "Fish stock", instead_of: "plain  STOCK" }],
+}
+
+fn risotto(used: List<Use>, left_out: List<Text> = []) -> Batch {
+  Batch { number: "R", recipe: "Risotto", used, left_out }
+}
+
+// The concerns in the last of the batches.
+fn found(batches: List<Batch>, ingredients: List<Ingredient> = pantry) -> List<Concern> {
+  kitchen = kitchen_of(Records { ingredients, recipes: book, batches })
+  served = batch_id(batches[batches.size - 1].number)
+  kitchen.findings([served]).map(finding => finding.concern)
+}
+
+test "a dish has the allergens of the batch that it was made from, and not of another" {
+  expect found([plain_broth, fishy_broth, risotto([Use { name: "b2" }])]) == [:milk, :fish]
+  expect found([plain_broth, fishy_broth, risotto([Use { name: "B1" }])]) == [:milk]
+}
+
+test "if the record doesn't say which batch was used, they all count" {
+  expect found([plain_broth, fishy_broth, risotto([])]) == [:milk, :fish]
+}
+
+test "a preparation with no batch on record is unknown, and its recipe still counts" {
+  ingredients = pantry + [Ingredient { name: "plain stock", concerns: [:celery] }]
+  expect found([risotto([])], ingredients: ingredients) == [:milk, :celery, :unknown]
+}
+
+test "an ingredient stays in unless the record takes out that very one" {
+  expect found([plain_broth, risotto([], left_out: ["butter"])]) == []
+  expect found([plain_broth, risotto([], left_out: ["Buter"])]) == [:milk]
+  expect found([plain_broth, risotto([Use { name: "Rice", instead_of: "Buter" }])]) == [:milk]
+  expect found([plain_broth, risotto([Use { name: "Butter" }], left_out: ["Butter"])]) == [:milk]
+}
+
+test "a name or a recipe that isn't on any sheet has unknown contents" {
+  expect found([plain_broth, risotto([Use { name: "B9" }])]) == [:milk, :unknown]
+  expect found([Batch { number: "X", recipe: "Surprise" }]) == [:unknown]
+  records = Records { ingredients: pantry, batches: [risotto([Use { name: "B9" }])] }
+  expect unmatched_names(records) == ["B9"]
+}
+
+test "something that's served as it's bought needs no recipe" {
+  expect found([Batch { number: "X", recipe: "Butter" }]) == [:milk]
+}
+
+test "a name that's both bought and made stands for both" {
+  ingredients = pantry + [Ingredient { name: "Broth", concerns: [:soy] }]
+  expect found([fishy_broth, risotto([])], ingredients: ingredients) == [:milk, :fish, :soy]
+}
+
+test "each input says how it got there" {
+  used = [Use { name: "Fish stock", instead_of: "Butter" }, Use { name: "R0" }]
+  batches = [plain_broth, Batch { number: "R0", recipe: "Risotto" }, risotto(used)]
+  kitchen = kitchen_of(Records { ingredients: pantry, recipes: book, batches })
+  expect kitchen.inputs(:batch("r")).map(input => input.how)
+    == [:by_recipe, :assumed, :instead_of("Butter"), :added]
+}
+
+// The model works on a small world, where one name may be an ingredient, a recipe and a batch.
+type Name = a | b | c | d | e
+type Allergen = milk | fish | unknown
+data Log { recipe: Name, used: List<(Name, Name?)>, left_out: List<Name> }
+data World { labels: List<(Name, Allergen?)>, lines: List<(Name, Name)>, logs: Map<Name, Log> }
+data Known { names: List<Name> = [], batches: List<Name> = [] }
+
+fn World.has_label(self, name: Name) -> Bool { @labels.any(label => label.0 == name) }
+
+fn World.lines_of(self, recipe: Name) -> List<Name> {
+  @lines.filter(line => line.0 == recipe).map(line => line.1)
+}
+
+// Whether using `name` brings the allergen, given the names and batches that are known to so far.
+fn World.name_has(self, name: Name, allergen: Allergen, known: Known) -> Bool {
+  batches = @logs.keys().filter(number => number == name or @logs.get(number)?.recipe == name)
+  is_cooked = @logs.any((_, log) => log.recipe == name)
+  uncooked = if is_cooked { List<Name>() } else { @lines_of(name) }
+  is_mystery = not uncooked.is_empty() or (batches.is_empty() and not @has_label(name))
+
+  @labels.has((name, allergen))
+    or (is_mystery and allergen == :unknown)
+    or batches.any(number => known.batches.has(number))
+    or uncooked.any(line => known.names.has(line))
+}
+
+fn World.batch_has(self, log: Log, allergen: Allergen, known: Known) -> Bool {
+  var lines = @lines_of(log.recipe)
+  if lines.is_empty() and @has_label(log.recipe) { lines.push(log.recipe) }
+  if lines.is_empty() and allergen == :unknown { return true }
+
+  for (name, replaced) in log.used {
+    lines.retain(line => line != replaced and line != @logs.get(name)?.recipe)
+  }
+
+  lines.any(line => not log.left_out.has(line) and known.names.has(line))
+    or log.used.any(use => known.names.has(use.0))
+}
+
+// Spreads the allergen a step at a time, for more steps than the longest chain can have.
+fn World.batches_with(self, allergen: Allergen) -> List<Name> {
+  var known = Known {}
+  for _ in 0..12 {
+    known = Known {
+      names: Name.all.filter(name => @name_has(name, allergen, known)),
+      batches: @logs.filter((_, log) => @batch_has(log, allergen, known)).keys(),
+    }
+  }
+
+  known.batches
+}
+
+fn World.records(self) -> Records {
+  Records {
+    ingredients: @labels.map(((name, allergen)) => Ingredient {
+      name: name.name,
+      concerns: Concern.all.filter(concern => concern.name == allergen?.name),
+    }),
+    recipes: @lines.map(((name, line)) => Recipe { name: name.name, ingredients: [line.name] }),
+    batches: @logs.map((number, log) => Batch {
+      number: number.name,
+      recipe: log.recipe.name,
+      used: log.used.map(use => Use { name: use.0.name, instead_of: use.1.map(it => "{it.name}") }),
+      left_out: log.left_out.map(name => "{name.name}"),
+    }),
+  }
+}
+
+test "the sheets are read as a plain model reads them" (world: World) {
+  kitchen = kitchen_of(world.records())
+  for allergen in Allergen.all {
+    expect world.batches_with(allergen) == world.logs.keys().filter(number => {
+      kitchen.findings([batch_id(number.name)]).any(it => it.concern.name == allergen.name)
+    })
+  }
+}
