@@ -1,0 +1,208 @@
+// Reading and writing the four sheets as CSV. A sheet is recognized by its headings.
+import csv
+import ./cells
+import ./names
+import ./records { Batch, Ingredient, Posted, Recipe, Records }
+
+pub table Sheet | title: Str    | row_name: Str {
+  cards         | "Cards"       | "card"
+  batches       | "Batches"     | "batch"
+  recipes       | "Recipes"     | "recipe"
+  ingredients   | "Ingredients" | "ingredient"
+}
+
+pub fn Sheet.headings(self) -> List<Text> {
+  match self {
+    :cards => ["Card", "Station", "Contains", "Claims"]
+    :batches => ["Batch", "Recipe", "Made", "Station", "Used", "Left out"]
+    :recipes => ["Recipe", "Ingredients"]
+    :ingredients => ["Ingredient", "Contains", "Note"]
+  }
+}
+
+const optional_headings = ["Made", "Note"]
+
+pub data Unreadable { reason: Text }
+
+// Only one sheet of `records` is filled in. `remarks` say what was passed over.
+pub data Loaded { sheet: Sheet, records: Records = Records {}, remarks: List<Text> = [] }
+
+// `cells` are by the keys of their headings.
+data Row { line: Int, cells: Map<Text, Text> }
+
+fn Row.get(self, heading: Str) -> Str { @cells.get(names.key(heading)) else "" }
+
+fn Row.required(self, heading: Str) -> Text {
+  cell = @get(heading)
+  if cell.is_empty() {
+    fail Unreadable { reason: "Line {@line} has nothing under “{heading}”." }
+  }
+
+  cell
+}
+
+// Cells have semicolons of their own, so only the headings can say what separates them.
+fn separator_of(text: Str) -> csv.Separator {
+  (top, _) = text.trim().cut('\n')
+  if top.has('\t') { '\t' } else if top.has(',') { ',' } else { ';' }
+}
+
+// Returns the headings, and the rows under them that aren't blank.
+fn rows_of(text: Str) -> (List<Text>, List<Row>) {
+  separator = separator_of(text)
+  repaired = csv.repair(text, separator)
+  var reader = csv.reader(repaired, separator), headings = List<Text>(), rows = List<Row>()
+  while reader.next() {
+    if reader.row.all(cell => cell.is_blank()) { continue }
+    if headings.is_empty() {
+      headings = reader.row.map(cell => Text(cell.trim()))
+    } else {
+      rows.push(row_of(headings, reader.row, reader.line))
+    }
+  }
+
+  (headings, rows)
+}
+
+fn row_of(headings: [Text], texts: [Text], line: Int) -> Row {
+  var row = Row { line, cells: Map() }
+  for column, text in texts {
+    if text.is_blank() { continue }
+    key = names.key(headings.get(column) else "")
+    if key.is_empty() or row.cells.has(key) {
+      fail Unreadable {
+        reason: "Line {line} has “{text.trim()}” in a column with no heading of its own.",
+      }
+    }
+
+    row.cells[key] = csv.unescape_formula(text.trim())
+  }
+
+  row
+}
+
+fn has_heading(headings: [Text], wanted: Str) -> Bool {
+  headings.any(heading => names.are_same(heading, wanted))
+}
+
+fn sheet_with(headings: [Text]) -> Sheet {
+  sheet = Sheet.all.first_where(sheet => has_heading(headings, sheet.headings()[0]))
+    else fail Unreadable {
+      reason: "Its first line needs the heading Card, Batch, Recipe or Ingredient.",
+    }
+
+  for wanted in sheet.headings() {
+    if not has_heading(headings, wanted) and not optional_headings.has(wanted) {
+      fail Unreadable { reason: "A sheet of {sheet.name} needs a column headed “{wanted}”." }
+    }
+  }
+
+  sheet
+}
+
+fn Loaded.add_ingredient(edit self, row: Row) {
+  name = row.required("Ingredient")
+  label = cells.label_in(row.get("Contains"), row.get("May contain"))
+  for word in label.strange {
+    @remarks.push("“{word}” isn't a word that this page knows, so {name} has unknown contents.")
+  }
+
+  @records.ingredients.push(Ingredient { name, concerns: label.concerns, note: row.get("Note") })
+}
+
+fn Loaded.add_recipe(edit self, row: Row) {
+  ingredients = cells.names_in(row.get("Ingredients"))
+  @records.recipes.push(Recipe { name: row.required("Recipe"), ingredients })
+}
+
+fn Loaded.add_batch(edit self, row: Row) {
+  @records.batches.push(Batch {
+    number: row.required("Batch"),
+    recipe: row.required("Recipe"),
+    made: row.get("Made"),
+    station: row.get("Station"),
+    used: cells.uses_in(row.get("Used")),
+    left_out: cells.names_in(row.get("Left out")),
+  })
+}
+
+fn Loaded.add_card(edit self, row: Row) {
+  card = cells.card_in(row.required("Card"), row.get("Contains"), row.get("Claims"))
+  @records.cards.push(Posted { id: @records.cards.size, station: row.get("Station"), card })
+}
+
+fn refuse_repeated_numbers(batches: [Batch]) {
+  var seen = Set<Text>()
+  for batch in batches {
+    if not seen.add(names.key(batch.number)) {
+      fail Unreadable { reason: "Two batches have the number {batch.number}." }
+    }
+  }
+}
+
+pub fn read(text: Str) -> Loaded fails Unreadable {
+  (headings, rows) = rows_of(text) catch csv.ParseError(problem) {
+    fail Unreadable { reason: "It isn't valid CSV: {problem}." }
+  }
+
+  var loaded = Loaded { sheet: sheet_with(headings) }
+  var understood = loaded.sheet.headings() + [""]
+  if loaded.sheet == :ingredients { understood.push("May contain") }
+  for heading in headings {
+    if not has_heading(understood, heading) {
+      loaded.remarks.push("The column “{heading}” wasn't read.")
+    }
+  }
+
+  for row in rows {
+    match loaded.sheet {
+      :cards => loaded.add_card(row)
+      :batches => loaded.add_batch(row)
+      :recipes => loaded.add_recipe(row)
+      :ingredients => loaded.add_ingredient(row)
+    }
+  }
+
+  refuse_repeated_numbers(loaded.records.batches)
+  loaded
+}
+
+// Returns `records` with this sheet in place of the one that it had.
+pub fn Loaded.put_in(self, records: Records) -> Records {
+  match @sheet {
+    :cards => Records { ..records, cards: @records.cards }
+    :batches => Records { ..records, batches: @records.batches }
+    :recipes => Records { ..records, recipes: @records.recipes }
+    :ingredients => Records { ..records, ingredients: @records.ingredients }
+  }
+}
+
+// A sheet's cells, in the order of its headings.
+pub fn Sheet.rows(self, records: Records) -> List<List<Text>> {
+  match self {
+    :cards => records.cards.map(posted => [
+      posted.card.title,
+      posted.station,
+      cells.listing_text(posted.card.listed, others: posted.card.also_listed),
+      posted.card.promises.map(promise => promise.label()).join("; "),
+    ])
+    :batches => records.batches.map(batch => [
+      batch.number,
+      batch.recipe,
+      batch.made,
+      batch.station,
+      batch.used.map(use => use.text()).join("; "),
+      batch.left_out.join("; "),
+    ])
+    :recipes => records.recipes.map(recipe => [recipe.name, recipe.ingredients.join("; ")])
+    :ingredients =>
+      records.ingredients.map(it => [it.name, cells.listing_text(it.concerns), it.note])
+  }
+}
+
+pub fn Sheet.write(self, records: Records) -> Text {
+  var writer = csv.Writer.for_people(',', line_ending: :lf)
+  writer.write_row(@headings())
+  for row in @rows(records) { writer.write_row(row) }
+  writer.take_text()
+}
