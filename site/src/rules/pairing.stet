@@ -1,0 +1,96 @@
+// Finds the dishes on the line, and the posted card that stands in front of each.
+import json { Json }
+import text_search
+import ./names
+import ./promises { without_promises }
+import ./records { Batch, Posted }
+
+// All the batches of one recipe at one station are one dish, and its card has to cover them all.
+pub data Dish { key id: Text, name: Text, station: Text, batches: List<Text> }
+
+pub fn dishes_of(batches: [Batch]) -> List<Dish> {
+  var dishes = Map<Text, Dish>()
+  for batch in batches {
+    if batch.station.is_blank() { continue }
+    id = "{names.key(batch.station)}\n{names.key(batch.recipe)}"
+    blank = Dish { id, name: batch.recipe, station: batch.station, batches: [] }
+    dishes.get_or_insert(id, blank).batches.push(batch.number)
+  }
+
+  dishes.values()
+}
+
+// What the manager has said about a dish's card.
+pub type Pin = by_name | card(Int) | no_card
+pub Pin is Json
+
+// A guess has to be confirmed before its dish counts as right.
+pub data Pair { dish: Text, card: Int, is_guess: Bool }
+
+const filler_words = ["a", "and", "&", "in", "of", "the", "with"]
+
+// The words that tell one dish from another. Claims, accents, word order and plurals don't.
+fn words_of(title: Str) -> Set<Text> {
+  plain = text_search.fold(without_promises(title)).replace("’", "").replace("'", "")
+  spaced = plain.replace("-", " ").replace(",", " ")
+  words = spaced.words().list().filter(word => not filler_words.has(word))
+  Set.of(words.map(word => Text(word.strip_suffix("s") else word)))
+}
+
+// The share of two names' words that they have in common, from 0 to 100.
+fn likeness(one: Set<Text>, other: Set<Text>) -> Int {
+  shared = one.count(word => other.has(word))
+  if shared == 0 { 0 } else { 100 * shared / (one.size + other.size - shared) }
+}
+
+const least_likeness = 50
+
+// Every pair that's worth considering, with the likeliest first.
+fn proposals(dishes: [Dish], cards: [Posted]) -> List<Pair> {
+  dish_words = dishes.map(dish => words_of(dish.name))
+  var ranked = List<(Int, Pair)>()
+  for posted in cards {
+    words = words_of(posted.card.title)
+    namesakes = dish_words.count(other => likeness(words, other) == 100)
+    for at, dish in dishes {
+      score = likeness(words, dish_words[at])
+      if score < least_likeness { continue }
+
+      is_beside = names.are_same(posted.station, dish.station)
+        or (posted.station.is_blank() and namesakes <= 1)
+      pair = Pair { dish: dish.id, card: posted.id, is_guess: score < 100 or not is_beside }
+      ranked.push((2 * score + if is_beside { 1 } else { 0 }, pair))
+    }
+  }
+
+  ranked.sorted_by(entry => -entry.0).map(entry => entry.1)
+}
+
+// Takes each pair in turn, unless its dish or its card has gone to an earlier one.
+fn first_come(wanted: [Pair]) -> List<Pair> {
+  claim every later in 0..result.size {
+    every earlier in 0..later {
+      result[earlier].dish != result[later].dish and result[earlier].card != result[later].card
+    }
+  }
+
+  var pairs = List<Pair>()
+  for pair in wanted {
+    if pairs.all(other => other.dish != pair.dish and other.card != pair.card) { pairs.push(pair) }
+  }
+
+  pairs
+}
+
+// Pairs each dish with at most one card. `pins` are by the dishes' ids.
+pub fn pair_up(dishes: [Dish], cards: [Posted], pins: Map<Text, Pin>) -> List<Pair> {
+  var wanted = List<Pair>()
+  for dish in dishes {
+    if pins.get(dish.id) is some(:card(card)) and cards.any(posted => posted.id == card) {
+      wanted.push(Pair { dish: dish.id, card, is_guess: false })
+    }
+  }
+
+  open = dishes.filter(dish => (pins.get(dish.id) else :by_name) == :by_name)
+  first_come(wanted + proposals(open, cards))
+}
