@@ -45,25 +45,41 @@ fn likeness(one: Set<Text>, other: Set<Text>) -> Int {
 
 const least_likeness = 50
 
-// Every pair that's worth considering, with the likeliest first.
-fn proposals(dishes: [Dish], cards: [Posted]) -> List<Pair> {
-  dish_words = dishes.map(dish => words_of(dish.name))
-  var ranked = List<(Int, Pair)>()
-  for posted in cards {
-    words = words_of(posted.card.title)
-    namesakes = dish_words.count(other => likeness(words, other) == 100)
-    for at, dish in dishes {
-      score = likeness(words, dish_words[at])
-      if score < least_likeness { continue }
+// A dish that a card might be for.
+data Match { dish: Text, likeness: Int, is_beside: Bool, is_exact: Bool }
 
-      is_beside = names.are_same(posted.station, dish.station)
-        or (posted.station.is_blank() and namesakes <= 1)
-      pair = Pair { dish: dish.id, card: posted.id, is_guess: score < 100 or not is_beside }
-      ranked.push((2 * score + if is_beside { 1 } else { 0 }, pair))
+// The lower its rank, the better a match is.
+fn Match.rank(self) -> (Int, Bool, Bool) { (-@likeness, not @is_beside, not @is_exact) }
+
+fn matches(posted: Posted, dishes: [(Dish, Set<Text>)]) -> List<Match> {
+  words = words_of(posted.card.title)
+  dishes.filter_map(((dish, dish_words)) => {
+    score = likeness(words, dish_words)
+    if score < least_likeness { return none }
+    Match {
+      likeness: score,
+      is_exact: names.are_same(posted.card.title, dish.name),
+      is_beside: posted.station.is_blank() or names.are_same(posted.station, dish.station),
+      dish: dish.id,
+    }
+  })
+}
+
+// Every pair that's worth considering, with the likeliest first. A pair is a guess unless the names
+// and stations agree, and no other dish fits the card as well.
+fn proposals(dishes: [Dish], cards: [Posted]) -> List<Pair> {
+  worded = dishes.map(dish => (dish, words_of(dish.name)))
+  var ranked = List<(Match, Pair)>()
+  for posted in cards {
+    found = matches(posted, worded)
+    for fit in found {
+      is_best = found.count(other => other.rank() <= fit.rank()) == 1
+      is_sure = fit.likeness == 100 and fit.is_beside and is_best
+      ranked.push((fit, Pair { dish: fit.dish, card: posted.id, is_guess: not is_sure }))
     }
   }
 
-  ranked.sorted_by(entry => -entry.0).map(entry => entry.1)
+  ranked.sorted_by(entry => entry.0.rank()).map(entry => entry.1)
 }
 
 // Takes each pair in turn, unless its dish or its card has gone to an earlier one.

@@ -49,3 +49,10 @@ test "the manager's word comes before any name" {
   expect paired(served, [("Soup", "Bar")], pins: [:by_name, :card(0)]) == ["Stew 0"]
   expect paired(served, [("Soup", "Bar")], pins: [:no_card, :card(7)]) == []
 }
+
+test "a dish and its vegan version each get their own card" {
+  served: List<(Str, Str)> = [("Brownies", "Bar"), ("Vegan brownies", "Bar")]
+  expect paired(served, [("Vegan Brownies", "Bar"), ("Brownies", "Bar")])
+    == ["Brownies 1", "Vegan brownies 0"]
+  expect paired(served, [("Brownie (VG)", "Bar")]) == ["Brownies 0?"]
+}
