@@ -21,8 +21,18 @@ pub fn Card.omits(self, concern: Concern) -> Bool {
   concern.must_be_listed and not @listed.has(concern)
 }
 
+// The card says that some contents aren't known, and claims nothing, even in its title.
+pub spec fn Card.admits_to_unknown(self) -> Bool {
+  @listed.has(:unknown) and @all_promises().is_empty()
+}
+
 // Whether this card would mislead a diner about a dish that has the concern.
 pub fn Card.denies(self, concern: Concern) -> Bool {
+  claim if concern.must_be_listed and not @listed.has(concern) { result }
+  claim if @all_promises().has(:free_of(concern)) { result }
+  claim if concern == :unknown { result == not @admits_to_unknown() }
+
+  prove if @all_promises().first() is some(promise) { promise.is_broken_by(:unknown) }
   @omits(concern) or @all_promises().any(promise => promise.is_broken_by(concern))
 }
 

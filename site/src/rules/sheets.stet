@@ -167,13 +167,13 @@ pub fn read(text: Str) -> Loaded fails Unreadable {
   loaded
 }
 
-// Returns `records` with this sheet in place of the one that it had.
-pub fn Loaded.put_in(self, records: Records) -> Records {
+// Puts this sheet in place of the one that `records` has.
+pub fn Loaded.put_in(self, edit records: Records) {
   match @sheet {
-    :cards => Records { ..records, cards: @records.cards }
-    :batches => Records { ..records, batches: @records.batches }
-    :recipes => Records { ..records, recipes: @records.recipes }
-    :ingredients => Records { ..records, ingredients: @records.ingredients }
+    :cards => records.cards = @records.cards
+    :batches => records.batches = @records.batches
+    :recipes => records.recipes = @records.recipes
+    :ingredients => records.ingredients = @records.ingredients
   }
 }
 

@@ -66,11 +66,15 @@ test "a sheet that could be misread is refused, with the reason" {
 test "each sheet reads back as it was written" {
   records = sample.records()
   expect Sheet.all.map(sheet => sheet.rows(records).size) == [14, 24, 20, 41]
+
+  var read_back = Records {}
   for sheet in Sheet.all {
     loaded = read(sheet.write(records))
     expect loaded.sheet == sheet and loaded.remarks == []
-    expect loaded.put_in(records) == records
+    loaded.put_in(edit read_back)
   }
+
+  expect read_back == records
 }
 
 test "any text under the headings is either read or refused" (sheet: Sheet, text: Text) {

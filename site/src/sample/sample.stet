@@ -11,7 +11,7 @@ pub fn records() -> Records {
   var all = Records {}
   for text in [cards, batches, recipes, ingredients] {
     loaded = sheets.read(text) catch _ { panic("the sample's sheets can be read") }
-    all = loaded.put_in(all)
+    loaded.put_in(edit all)
   }
 
   all

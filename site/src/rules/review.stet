@@ -1,0 +1,141 @@
+// The verdict on one dish. The page's three rules are claimed here, about what it shows and prints.
+import json { Json }
+import ./cards { Card }
+import ./concerns { Concern }
+import ./cooking { batch_id }
+import ./kitchen { Finding, Id, Kitchen }
+import ./pairing { Dish, Pin }
+import ./records { Posted }
+
+// What the manager has decided about a dish. `serving` is the batch that she's swapped in.
+// `wording` is the card as she'd like it, which is corrected afresh each time that it's shown, so
+// that it can't fall behind a later swap or a new label. `printed` is the card that was printed.
+pub data Decision {
+  pin: Pin = :by_name,
+  serving: Text? = none,
+  is_pulled: Bool = false,
+  wording: Card? = none,
+  printed: Card? = none,
+}
+
+pub Decision is Json
+
+pub table Status | label: Str        | is_open: Bool {
+  wrong          | "Card is wrong"   | true
+  no_card        | "No card"         | true
+  unconfirmed    | "Confirm pairing" | true
+  to_print       | "Card to print"   | false
+  printed        | "Card to post"    | false
+  pulled         | "Pulled"          | false
+  right          | "Card is right"   | false
+}
+
+// `findings` are all the concerns in the dish, and `warnings` are those that its posted card
+// denies. `replacement` is the card to print. Only `review` can make one of these.
+pub type Review {
+  pub readonly dish: Dish,
+  pub readonly posted: Posted?,
+  pub readonly is_guess: Bool,
+  pub readonly decision: Decision,
+  pub readonly findings: List<Finding>,
+  pub readonly warnings: List<Finding>,
+  pub readonly replacement: Card?,
+}
+
+// The numbers of the batches that are on the line.
+pub fn served_numbers(dish: Dish, decision: Decision) -> List<Text> {
+  if decision.serving is some(number) { [number] } else { dish.batches }
+}
+
+pub fn served(dish: Dish, decision: Decision) -> List<Id> {
+  served_numbers(dish, decision).map(number => batch_id(number))
+}
+
+// A dish with no card is treated as if it had a blank one.
+pub fn card_of(dish: Dish, posted: Posted?) -> Card {
+  if posted is some(it) { it.card } else { Card { title: dish.name } }
+}
+
+fn replacement_for(posted: Posted?, decision: Decision, findings: [Finding]) -> Card? {
+  if decision.is_pulled { return none }
+  wording = try decision.wording
+  card = wording.corrected(findings)
+  old_card = posted?.card else return card
+
+  is_good_as_it_is = old_card.warnings(findings).is_empty()
+    and (wording.says_the_same(old_card) or card.says_the_same(old_card))
+  if is_good_as_it_is { none } else { card }
+}
+
+pub fn review(
+  kitchen: Kitchen,
+  dish: Dish,
+  posted: Posted?,
+  is_guess: Bool,
+  decision: Decision,
+) -> Review {
+  spec batches = served(dish, decision)
+  spec card = card_of(dish, posted)
+
+  // An allergen in any ingredient reaches the dish, and there's a warning if the card denies it.
+  claim every concern: Concern {
+    (kitchen.reaches(concern, batches) and card.denies(concern))
+      == any warning in result.warnings { warning.concern == concern }
+  }
+
+  // Every warning has the chain of ingredients behind it.
+  claim every warning in result.warnings {
+    warning.chains.size > 0 and kitchen.bears_out(warning, batches)
+  }
+
+  // A new card lists every allergen that's in the dish, and makes no claim that the dish breaks.
+  claim if result.replacement is some(new_card) {
+    every concern: Concern {
+      if kitchen.reaches(concern, batches) { not new_card.denies(concern) }
+    }
+  }
+
+  // A dish with unknown contents is never labeled free of anything, by a new card or by an old one
+  // that's let pass.
+  claim if kitchen.reaches(:unknown, batches) {
+    (if result.replacement is some(new_card) { new_card.admits_to_unknown() })
+      and (if result.status() == :right { card.admits_to_unknown() })
+  }
+
+  // A card that's wrong is never called right, and is replaced once the manager says so.
+  claim if result.status() == :right {
+    posted is not none and result.warnings.is_empty() and not is_guess
+  }
+
+  claim if not result.warnings.is_empty()
+      and decision.wording is not none
+      and not decision.is_pulled {
+    result.replacement is not none
+  }
+
+  // No card is printed for a pulled dish, or to replace a true card with the same one.
+  claim if result.replacement is some(new_card) {
+    not decision.is_pulled
+      and (posted is none or not result.warnings.is_empty() or not new_card.says_the_same(card))
+  }
+
+  findings = kitchen.findings(served(dish, decision))
+  warnings = card_of(dish, posted).warnings(findings)
+  replacement = replacement_for(posted, decision, findings)
+  Review { dish, posted, is_guess, decision, findings, warnings, replacement }
+}
+
+pub fn Review.status(self) -> Status {
+  if @decision.is_pulled { return :pulled }
+  if @replacement is some(card) {
+    return if @decision.printed == card { :printed } else { :to_print }
+  }
+
+  if @posted is none { return :no_card }
+  if not @warnings.is_empty() { return :wrong }
+  if @is_guess { :unconfirmed } else { :right }
+}
+
+pub fn Review.card(self) -> Card { card_of(@dish, @posted) }
+pub fn Review.served(self) -> List<Id> { served(@dish, @decision) }
+pub fn Review.served_numbers(self) -> List<Text> { served_numbers(@dish, @decision) }
