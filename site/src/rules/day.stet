@@ -1,10 +1,14 @@
 // A day's work: the sheets, what the manager has decided, and the check of one against the other.
 import json { Json }
+import ./cards { Card }
+import ./concerns { Concern }
 import ./cooking { kitchen_of }
 import ./kitchen { Kitchen }
-import ./pairing { dishes_of, pair_up }
-import ./records { Posted, Records }
+import ./names
+import ./pairing { Pin, dishes_of, pair_up }
+import ./records { Batch, Ingredient, Posted, Records }
 import ./review { Decision, Review, review }
+import ./sheets { Loaded }
 
 // `decisions` are by the dishes' ids.
 pub data Day {
@@ -38,4 +42,101 @@ fn Day.decision(self, dish: Str) -> Decision { @decisions.get(dish) else Decisio
 
 pub fn Check.review_of(self, dish: Str) -> Review? {
   @reviews.first_where(review => review.dish.id == dish)
+}
+
+// The dishes that have a card to print, or one that's printed and not yet posted.
+pub fn Check.to_print(self) -> List<Review> {
+  @reviews.filter(review => review.replacement is not none)
+}
+
+// The dishes whose card is wrong or missing, and that nobody has decided about.
+pub fn Check.undecided(self) -> List<Review> {
+  @reviews.filter(review => review.status() is :wrong | :no_card)
+}
+
+fn Day.decide(edit self, dish: Str, change: fn(edit Decision)) {
+  change(edit @decisions.get_or_insert(dish, Decision {}))
+}
+
+// A card can stand in front of only one dish. A wording that began from another card is dropped.
+pub fn Day.pair(edit self, dish: Str, pin: Pin) {
+  for _, edit other in @decisions {
+    if pin is :card(_) and other.pin == pin { other.pin = :by_name }
+  }
+
+  @decide(dish, it => (it.pin, it.wording) = (pin, none))
+}
+
+// With none, the dish goes back to the batches that the kitchen recorded.
+pub fn Day.serve(edit self, dish: Str, number: Text?) { @decide(dish, it => it.serving = number) }
+
+pub fn Day.set_pulled(edit self, dish: Str, is_pulled: Bool) {
+  @decide(dish, it => it.is_pulled = is_pulled)
+}
+
+// Changing a card also confirms that it's this dish's.
+pub fn Day.reword(edit self, review: Review, wording: Card?) {
+  @decide(review.dish.id, it => {
+    it.wording = wording
+    if review.posted is some(posted) { it.pin = :card(posted.id) }
+  })
+}
+
+pub fn Day.correct_undecided(edit self) {
+  for review in @check().undecided() { @reword(review, review.card()) }
+}
+
+pub fn Day.take_down(edit self, card: Int) { @records.cards.retain(posted => posted.id != card) }
+
+pub fn Day.note_printed(edit self) {
+  for review in @check().to_print() {
+    @decide(review.dish.id, it => it.printed = review.replacement)
+  }
+}
+
+// Records that the printed cards are on the line. One that has changed since it was printed isn't
+// posted, since the paper doesn't say what the page now does.
+pub fn Day.post_printed(edit self) {
+  for review in @check().reviews {
+    if review.status() != :printed { continue }
+    card = review.replacement else panic("a printed card is a replacement")
+    id = review.posted?.id else @unused_card_id()
+    @take_down(id)
+    @records.cards.push(Posted { id, station: review.dish.station, card })
+    @decide(review.dish.id, it => (it.pin, it.wording, it.printed) = (:card(id), none, none))
+  }
+
+  @records.cards.sort_by(posted => posted.id)
+}
+
+fn Day.unused_card_id(self) -> Int { (@records.cards.map(posted => posted.id).max() else 0) + 1 }
+
+// Adds a new batch to the kitchen's record, and serves it. What was cooked before stays on record.
+pub fn Day.cook_again(edit self, dish: Str, batch: Batch) {
+  if @records.batch(batch.number) is not none { panic("a new batch needs a new number") }
+  @records.batches.push(batch)
+  @serve(dish, batch.number)
+}
+
+// Sets what an ingredient's label says, and adds the ingredient if it's new.
+pub fn Day.relabel(edit self, name: Str, concerns: List<Concern>) {
+  var is_new = true
+  for edit ingredient in @records.ingredients {
+    if names.are_same(ingredient.name, name) { (ingredient.concerns, is_new) = (concerns, false) }
+  }
+
+  if is_new { @records.ingredients.push(Ingredient { name, concerns }) }
+}
+
+// Decisions about the old sheet don't carry over to the new one, where yesterday's swap would hide
+// today's batch. A change to the ingredients or the recipes leaves them, since it's checked afresh.
+pub fn Day.load(edit self, loaded: Loaded) {
+  loaded.put_in(edit @records)
+  match loaded.sheet {
+    :batches => @decisions.clear()
+    :cards => for _, edit it in @decisions {
+      (it.pin, it.wording, it.printed) = (:by_name, none, none)
+    }
+    :recipes | :ingredients => {}
+  }
 }

@@ -1,4 +1,5 @@
 import ../sample/sample
+import ./sheets { Sheet }
 
 fn lunch() -> Day { Day { records: sample.records(), is_sample: true } }
 
@@ -27,4 +28,108 @@ test "the sample lunch has the faults that were planted in it" {
     "Fresh fruit: right",
   ]
   expect lunch().check().strays.map(posted => posted.card.title) == ["Clam Chowder"]
+}
+
+fn dish(day: Day, name: Str) -> Review {
+  day.check().reviews.first_where(review => review.dish.name == name) else panic("no such dish")
+}
+
+fn change_card(edit day: Day, name: Str) {
+  review = dish(day, name)
+  day.reword(review, review.card())
+}
+
+fn titles_to_print(day: Day) -> List<Text> {
+  day.check().to_print().filter_map(review => review.replacement?.title)
+}
+
+fn reload(edit day: Day, sheet: Sheet) { day.load(sheets.read(sheet.write(day.records))) }
+
+test "a changed card stops needing to be printed once a swap makes the old one right" {
+  var day = lunch()
+  soup = dish(day, "Minestrone").dish.id
+  change_card(edit day, "Minestrone")
+  expect titles_to_print(day) == ["Minestrone"]
+  day.serve(soup, "B-093")
+  expect titles_to_print(day) == [] and dish(day, "Minestrone").status() == :right
+  day.serve(soup, none)
+  day.set_pulled(soup, true)
+  expect titles_to_print(day) == []
+}
+
+test "pulling a dish doesn't take its allergens out of what was made from it" {
+  var day = lunch()
+  day.set_pulled(dish(day, "Rice pilaf").dish.id, true)
+  expect dish(day, "Stuffed peppers").status() == :wrong
+}
+
+test "a card that has changed since it was printed isn't posted" {
+  var day = lunch()
+  change_card(edit day, "Minestrone")
+  change_card(edit day, "Apple crumble")
+  day.note_printed()
+  day.relabel("harbor STOCK", [:fish, :celery, :soy])
+  day.post_printed()
+  expect dish(day, "Apple crumble").status() == :right
+  expect dish(day, "Minestrone").status() == :to_print
+  expect dish(day, "Minestrone").replacement?.listed == [:fish, :wheat, :soy, :celery]
+}
+
+test "a new sheet of batches forgets swaps and pulls, and a new sheet of cards forgets wordings" {
+  var day = lunch()
+  day.serve(dish(day, "Minestrone").dish.id, "B-093")
+  day.set_pulled(dish(day, "Rice pilaf").dish.id, true)
+  change_card(edit day, "Chana masala")
+  watched: List<Text> = ["Minestrone", "Rice pilaf", "Chana masala"]
+
+  reload(edit day, :recipes)
+  expect watched.map(name => dish(day, name).status()) == [:right, :pulled, :to_print]
+  reload(edit day, :cards)
+  expect watched.map(name => dish(day, name).status()) == [:right, :pulled, :wrong]
+  reload(edit day, :batches)
+  expect watched.map(name => dish(day, name).status()) == [:wrong, :wrong, :wrong]
+}
+
+type Few = Int where 0 <= it < 14
+
+type Step =
+  | pair(Few, Few)
+  | unpair(Few)
+  | swap(Few, Few)
+  | pull(Few)
+  | change(Few)
+  | relabel(Few, Concern)
+  | print
+  | post
+
+fn take_step(edit day: Day, step: Step) {
+  reviews = day.check().reviews
+  match step {
+    :pair(at, card) => day.pair(reviews[at].dish.id, :card(card))
+    :unpair(at) => day.pair(reviews[at].dish.id, :no_card)
+    :swap(at, batch) => day.serve(reviews[at].dish.id, day.records.batches[batch].number)
+    :pull(at) => day.set_pulled(reviews[at].dish.id, true)
+    :change(at) => day.reword(reviews[at], reviews[at].card())
+    :relabel(at, concern) => day.relabel(copy day.records.ingredients[at].name, [concern])
+    :print => day.note_printed()
+    :post => day.post_printed()
+  }
+}
+
+test "whatever came before, correcting, printing and posting leaves no warning" (steps: [Step; 4]) {
+  set_time_limit(120s)
+
+  var day = lunch()
+  for step in steps { take_step(edit day, step) }
+  day.correct_undecided()
+  day.note_printed()
+  day.post_printed()
+
+  check = day.check()
+  expect check.to_print().is_empty()
+  expect check.reviews.all(review => review.decision.is_pulled or review.warnings.is_empty())
+
+  // Every card is accounted for, once.
+  placed = check.reviews.filter_map(review => review.posted) + check.strays
+  expect placed.map(posted => posted.id).sorted() == day.records.cards.map(posted => posted.id)
 }
