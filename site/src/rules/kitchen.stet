@@ -34,6 +34,8 @@ pub fn Kitchen.inputs(self, id: Id) -> List<Input> {
   item.inputs
 }
 
+pub fn Kitchen.name_of(self, id: Id) -> Str { @items.get(id)?.name else "Not on record" }
+
 // Whether an item brings a concern of its own. One that isn't on record has unknown contents.
 pub fn Kitchen.brings(self, id: Id, concern: Concern) -> Bool {
   item = @items.get(id) else return concern == :unknown

@@ -43,16 +43,16 @@ pub type Review {
 }
 
 // The numbers of the batches that are on the line.
-pub fn served_numbers(dish: Dish, decision: Decision) -> List<Text> {
+fn served_numbers(dish: Dish, decision: Decision) -> List<Text> {
   if decision.serving is some(number) { [number] } else { dish.batches }
 }
 
-pub fn served(dish: Dish, decision: Decision) -> List<Id> {
+fn served(dish: Dish, decision: Decision) -> List<Id> {
   served_numbers(dish, decision).map(number => batch_id(number))
 }
 
 // A dish with no card is treated as if it had a blank one.
-pub fn card_of(dish: Dish, posted: Posted?) -> Card {
+fn card_of(dish: Dish, posted: Posted?) -> Card {
   if posted is some(it) { it.card } else { Card { title: dish.name } }
 }
 

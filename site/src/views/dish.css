@@ -1,0 +1,29 @@
+header { display: flex; flex-wrap: wrap; align-items: end; justify-content: space-between; gap: 0.5rem 1rem }
+h2 { margin: 0; font-size: 1.7rem; line-height: 1.15; overflow-wrap: anywhere }
+
+.verdict {
+  display: flex;
+  align-items: center;
+  gap: 0.4rem;
+  margin: 0;
+  padding: 0.3rem 0.8rem;
+  border-radius: 1rem;
+  background: var(--tone-soft);
+  color: var(--tone);
+  font-weight: 600;
+}
+
+.papers { display: grid; grid-template-columns: repeat(auto-fit, minmax(16rem, 1fr)); gap: 1.25rem }
+figure { display: grid; grid-template-rows: auto 1fr; gap: 0.4rem; margin: 0 }
+
+.gap {
+  display: grid;
+  place-content: center;
+  min-height: 11.5rem;
+  margin: 0;
+  padding: 1rem;
+  border: 2px dashed var(--input);
+  border-radius: 4px;
+  color: var(--muted-foreground);
+  text-align: center;
+}

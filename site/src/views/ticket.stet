@@ -1,0 +1,25 @@
+// What's really in a dish, drawn as a kitchen's ticket.
+import ../desk
+import ../rules/review { Review }
+
+pub view Ticket(review: Review) {
+  <div class="ticket">
+    for number in review.served_numbers() {
+      <p class="batch">
+        <b>{number}</b> <span>{desk.today.records.batch(number)?.made else ""}</span>
+      </p>
+    }
+    <ul>
+      for finding in review.findings {
+        is_denied = review.warnings.any(warning => warning.concern == finding.concern)
+        sources = finding.chains.map(chain => desk.check.kitchen.name_of(chain.source()))
+        <li class.denied={is_denied}>
+          <b>{finding.concern.label}</b> <span>{sources.join(", ")}</span>
+        </li>
+      }
+    </ul>
+    if review.findings.is_empty() {
+      <p>"Every ingredient is accounted for, and none has a major allergen."</p>
+    }
+  </div>
+}
