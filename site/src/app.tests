@@ -1,5 +1,5 @@
 import test_tabs { css, open_tab }
-import ./driving { open_dish }
+import ./driving { open_dish, warnings }
 
 with test_tabs
 
@@ -45,4 +45,62 @@ test "only a dish whose contents are all known is said to have no allergens" {
   expect not tab.is_visible(all_clear)
   expect tab.texts(css(".posted del"))
     == ["Vegan", "Gluten-free", "Nut-free", "Contains no major allergens"]
+}
+
+test "a warning shows its chain through a substitution and two sauces" {
+  tab = open_tab("/")
+  expect warnings(tab) == [
+    "It has fish, which the card doesn't list The card can't claim “Vegan”. "
+      + "Harbor stock instead of Meadow stock Vegetable broth B-101 Mushroom gravy B-102 "
+      + "Lentil shepherd's pie B-107",
+  ]
+}
+
+test "a warning shows its chain through yesterday's leftovers" {
+  tab = open_tab("/")
+  open_dish(tab, "Spinach frittata")
+  expect warnings(tab) == [
+    "It has tree nuts, which the card doesn't list The card can't claim “Nut-free”. "
+      + "Cashews instead of Sunflower seeds Basil pesto B-094 Pesto pasta B-095 leftover, reused "
+      + "Spinach frittata B-110",
+    "It has wheat, which the card doesn't list The card can't claim “Gluten-free”. "
+      + "Macaroni Pesto pasta B-095 leftover, reused Spinach frittata B-110",
+  ]
+}
+
+test "unknown contents rule out every claim, and show where they came in" {
+  tab = open_tab("/")
+  open_dish(tab, "Chana masala")
+  expect warnings(tab) == [
+    "Some of its contents are unknown "
+      + "The card has to say so, and can't claim “Vegan”, “Gluten-free” or “Nut-free”. "
+      + "Unlabeled spice mix instead of Garam masala Chana masala B-111",
+  ]
+}
+
+test "an allergen that's listed for nothing is traced to what was left out" {
+  tab = open_tab("/")
+  open_dish(tab, "Crunchy slaw")
+  expect warnings(tab) == []
+  expect tab.texts(css(".needless h3")) == ["The card lists sesame, but the dish has none"]
+  expect tab.texts(css(".needless .chain"))
+    == ["Sesame oil left out Slaw dressing B-105 Crunchy slaw B-115"]
+}
+
+test "the outline has every layer of a dish, with what each brings" {
+  tab = open_tab("/")
+  open_dish(tab, "Stuffed peppers")
+  expect tab.texts(css(".part")) == [
+    "Stuffed peppers B-108 Fish Celery",
+    "Bell peppers",
+    "Tomatoes",
+    "Rice pilaf B-106 Fish Celery",
+    "Basmati rice",
+    "Onions",
+    "Olive oil",
+    "Vegetable broth B-101 Fish Celery",
+    "Onions",
+    "Carrots",
+    "Harbor stock instead of Meadow stock Fish Celery",
+  ]
 }

@@ -8,3 +8,6 @@ pub fn remark(tab: BrowserTab, name: Str) -> Text {
   at = tab.texts(css(".place b")).find(name) else panic("{name} isn't on the line")
   tab.texts(css(".place small"))[at]
 }
+
+// Each warning as a line of text, with its chains.
+pub fn warnings(tab: BrowserTab) -> List<Text> { tab.texts(css(".finding.denied")) }

@@ -1,4 +1,5 @@
 // Putting findings into words.
+import ./cards { Card }
 import ./concerns { Concern }
 import ./review { Review }
 
@@ -17,6 +18,27 @@ pub fn concerns_text(concerns: [Concern]) -> Text {
 pub fn status_text(review: Review) -> Text {
   if review.status() != :wrong { return review.status().label }
   "Has {concerns_text(review.warnings.map(warning => warning.concern))}"
+}
+
+pub fn warning_title(card: Card, concern: Concern) -> Text {
+  if concern == :unknown { return "Some of its contents are unknown" }
+  if card.omits(concern) {
+    return "It has {concerns_text([concern])}, which the card doesn't list"
+  }
+
+  "It has {concerns_text([concern])}"
+}
+
+// What a concern does to a card's claims, or none if it leaves them standing.
+pub fn warning_detail(card: Card, concern: Concern) -> Text? {
+  broken = Set.of(card.all_promises().filter(it => it.is_broken_by(concern)))
+  claims = listed(broken.map(promise => "“{promise.label()}”"), last_joint: "or")
+  match (concern, broken.is_empty()) {
+    (:unknown, true) => "The card has to say so."
+    (:unknown, false) => "The card has to say so, and can't claim {claims}."
+    (_, true) => none
+    (_, false) => "The card can't claim {claims}."
+  }
 }
 
 expect listed([]) == ""

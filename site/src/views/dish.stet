@@ -1,8 +1,10 @@
 // One dish: its posted card beside what was cooked.
 import ../rules/review { Review }
 import ./card_face { CardFace }
+import ./outline { Outline }
 import ./symbols { StatusIcon }
 import ./ticket { Ticket }
+import ./warnings { Warnings }
 
 pub view Dish(review: Review) {
   live status = review.status()
@@ -25,4 +27,6 @@ pub view Dish(review: Review) {
       <Ticket review={review}/>
     </figure>
   </div>
+  <Warnings review={review}/>
+  <Outline review={review}/>
 }

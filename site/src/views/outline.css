@@ -1,0 +1,13 @@
+section { display: grid; gap: 0.4rem; grid-template-columns: minmax(0, 1fr) }
+
+.tree {
+  max-height: 40rem;
+  padding: 0.5rem;
+  border: 1px solid var(--border);
+  border-radius: 10px;
+  background: var(--card);
+}
+
+.part { display: flex; flex-wrap: wrap; align-items: center; gap: 0.1rem 0.45rem }
+small { color: var(--muted-foreground); font: 0.72rem var(--font-ticket) }
+em { color: var(--warning); font-size: 0.8rem }
