@@ -38,3 +38,22 @@ h1, h2 { font-family: var(--font-heading); letter-spacing: -0.01em }
   --tone-soft: light-dark(#e4eefb, #1c2b40);
 }
 [data-status="right"] { --tone: var(--success); --tone-soft: var(--success-soft) }
+
+dialog.roomy { width: min(56rem, 100vw - 2rem); max-width: none }
+
+/* Checkboxes that are drawn as chips, in the editors for cards and labels. */
+.chips { display: flex; flex-flow: row wrap; gap: 0.35rem; margin: 0; padding: 0; border: 0 }
+
+.chips label {
+  display: flex;
+  align-items: center;
+  gap: 0.4rem;
+  padding: 0.25rem 0.65rem 0.25rem 0.5rem;
+  border: 1px solid var(--border);
+  border-radius: 6px;
+  font-weight: 400;
+}
+
+.chips label:has(:checked) { border-color: var(--ring); background: var(--selected) }
+.chips label:has(:disabled:not(:checked)) { color: var(--muted-foreground); text-decoration: line-through }
+.chips input { margin: 0 }

@@ -21,6 +21,8 @@
 
 .name em { font-weight: 400 }
 
+.history { display: flex; margin-inline-start: auto }
+
 main { max-width: 87rem; margin-inline: auto; padding: 1.25rem 1.5rem 4rem }
 
 @media (max-width: 52rem) {

@@ -1,5 +1,5 @@
 import test_tabs { css, open_tab }
-import ./driving { open_dish, warnings }
+import ./driving { open_dish, remark, warnings }
 
 with test_tabs
 
@@ -103,4 +103,36 @@ test "the outline has every layer of a dish, with what each brings" {
     "Carrots",
     "Harbor stock instead of Meadow stock Fish Celery",
   ]
+}
+
+test "a pulled dish stays pulled after a reload, until it's put back" {
+  tab = open_tab("/")
+  tab.click("Pull the dish")
+  tab.reload()
+  expect remark(tab, "Lentil shepherd's pie") == "Pulled"
+  tab.click("Put it back")
+  expect remark(tab, "Lentil shepherd's pie") == "Has fish"
+}
+
+test "a decision can be undone and redone, by the buttons or the keys" {
+  tab = open_tab("/")
+  tab.click("Pull the dish")
+  tab.click("Undo")
+  expect remark(tab, "Lentil shepherd's pie") == "Has fish" and tab.is_disabled("Undo")
+  tab.press("ctrl+shift+z")
+  expect remark(tab, "Lentil shepherd's pie") == "Pulled"
+}
+
+test "two tabs keep each other's decisions, and neither can undo the other's" {
+  (first, second) = (open_tab("/"), open_tab("/"))
+  open_dish(second, "Minestrone")
+  second.click("Change the card")
+  first.click("Pull the dish")
+  second.click("Use this card")
+  for tab in [first, second] {
+    expect remark(tab, "Lentil shepherd's pie") == "Pulled"
+    expect remark(tab, "Minestrone") == "Card to print"
+  }
+
+  expect first.is_disabled("Undo")
 }

@@ -114,6 +114,10 @@ pub fn without_promises(title: Str) -> Text {
   claim promises_in(result).is_empty()
 
   var plain: Text = title
-  while not promises_in(plain).is_empty() { plain = split_title(plain).0 }
+  while not promises_in(plain).is_empty() {
+    plain = split_title(plain).0
+    if plain.is_empty() { plain = "Today's dish" }
+  }
+
   plain
 }

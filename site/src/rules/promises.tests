@@ -30,5 +30,6 @@ test "the claims in a title are found, and can be taken out" {
   expect promises_in("Roast Free-Range Chicken") == []
   expect without_promises("Gluten Free Brownie (V)") == "Brownie"
   expect without_promises("Warm Nut-Free Granola") == "Warm Granola"
+  expect without_promises("Vegan") == "Today's dish"
   expect without_promises("Mac & Cheese") == "Mac & Cheese"
 }

@@ -27,3 +27,14 @@ figure { display: grid; grid-template-rows: auto 1fr; gap: 0.4rem; margin: 0 }
   color: var(--muted-foreground);
   text-align: center;
 }
+
+.pulled { opacity: 0.6 }
+.new figcaption { color: light-dark(#22589e, #8fb8f0) }
+
+@media (prefers-reduced-motion: no-preference) {
+  .new { animation: set-down 0.35s ease-out }
+}
+
+@keyframes set-down {
+  from { opacity: 0; translate: 0 -0.75rem; rotate: 2deg }
+}

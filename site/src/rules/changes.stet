@@ -1,0 +1,13 @@
+// Everything that the page can do to a day. Each is one step for Undo.
+import ./cards { Card }
+import ./day { Day }
+import ./review { Review }
+
+pub type Change = reword(review: Review, wording: Card?) | set_pulled(dish: Text, is_pulled: Bool)
+
+pub fn Change.apply(self, edit day: Day) {
+  match self {
+    :reword(review, wording) => day.reword(review, wording)
+    :set_pulled(dish, is_pulled) => day.set_pulled(dish, is_pulled)
+  }
+}

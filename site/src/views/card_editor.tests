@@ -1,0 +1,60 @@
+import test_tabs { css, open_tab }
+import ../driving { open_dish, remark }
+
+with test_tabs
+
+test "changing a card starts from the corrected one, which can't be made false" {
+  tab = open_tab("/")
+  tab.click("Change the card")
+  expect tab.is_checked("Fish") and tab.is_disabled("Fish")
+  expect tab.is_disabled("Vegan") and not tab.is_checked("Vegan")
+  tab.click("Dairy-free")
+  tab.click("Sesame")
+  tab.type("Title", " Vegetarian Cottage Pie")
+  expect tab.texts(css(".preview .title")) == ["Cottage Pie"]
+  tab.click("Use this card")
+  expect tab.texts(css(".new .face"))
+    == ["Cottage Pie Gluten-free Dairy-free Contains Fish Soy Sesame Celery"]
+  expect remark(tab, "Lentil shepherd's pie") == "Card to print"
+}
+
+test "a dish with unknown contents is never labeled free of anything" {
+  tab = open_tab("/")
+  open_dish(tab, "Chana masala")
+  tab.click("Change the card")
+  for label in ["Vegan", "Vegetarian", "Gluten-free", "Dairy-free", "Nut-free", "Soy-free"] {
+    expect tab.is_disabled(label) and not tab.is_checked(label)
+  }
+
+  tab.type("Title", "Corn Free Chana Masala (GF)")
+  tab.click("Use this card")
+  expect tab.texts(css(".new .face"))
+    == ["Chana Masala Some contents are unknown. May contain any allergen."]
+}
+
+test "a card that's left half edited changes nothing, and needs a title" {
+  tab = open_tab("/")
+  tab.click("Change the card")
+  tab.type("Title", "  ")
+  expect tab.is_disabled("Use this card")
+  tab.press("escape")
+  expect remark(tab, "Lentil shepherd's pie") == "Has fish" and tab.is_disabled("Undo")
+  tab.click("Change the card")
+  expect tab.value("Title") == "Lentil Shepherd's Pie"
+}
+
+test "a right card is only replaced if something on it is changed" {
+  tab = open_tab("/")
+  open_dish(tab, "Crunchy slaw")
+  tab.click("Change the card")
+  tab.click("Use this card")
+  expect tab.is_visible("The posted card already says that, so there's nothing to print.")
+  expect remark(tab, "Crunchy slaw") == "Card is right"
+
+  tab.click("Change the card")
+  tab.click("Sesame")
+  tab.click("Use this card")
+  expect tab.texts(css(".new .allergens")) == ["Contains Soy"]
+  tab.click("Discard the new card")
+  expect remark(tab, "Crunchy slaw") == "Card is right"
+}

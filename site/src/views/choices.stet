@@ -1,0 +1,41 @@
+// What the manager can do about a dish.
+import icons { Icon }
+import ../desk
+import ../rules/review { Review }
+import ./card_editor { CardEditor }
+
+type Dialog = card_editor
+
+pub view Choices(review: Review) {
+  var open: Dialog? = none
+
+  live card_label = if review.replacement is not none {
+    "Edit the new card"
+  } else if review.posted is none {
+    "Write a card"
+  } else {
+    "Change the card"
+  }
+
+  <div class="row">
+    if review.decision.is_pulled {
+      <button on.click={desk.make(:set_pulled(review.dish.id, false))}>
+        <Icon name={icons.rotate_ccw}/>"Put it back"
+      </button>
+      <p class="muted">"This dish is off the line, so no card will be printed for it."</p>
+    } else {
+      <button class.primary={review.status() is :wrong | :no_card} on.click={@open = :card_editor}>
+        <Icon name={icons.pen_line}/>{@card_label}
+      </button>
+      <button on.click={desk.make(:set_pulled(review.dish.id, true))}>
+        <Icon name={icons.ban}/>"Pull the dish"
+      </button>
+      if review.replacement is not none {
+        <button class="ghost" on.click={desk.make(:reword(review, none))}>
+          "Discard the new card"
+        </button>
+      }
+    }
+  </div>
+  if @open == :card_editor { <CardEditor review={review} on.close={@open = none}/> }
+}
