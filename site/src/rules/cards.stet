@@ -55,18 +55,24 @@ pub fn Card.needless(self, findings: [Finding]) -> List<Concern> {
   )
 }
 
-pub fn is_kept(promise: Promise, findings: [Finding]) -> Bool {
-  promise is not :other(_) and findings.all(finding => not promise.is_broken_by(finding.concern))
+// Whether a new card may make a promise. Neither the dish nor the card's own list may break it.
+pub fn Card.may_promise(self, promise: Promise, findings: [Finding]) -> Bool {
+  promise is not :other(_)
+    and findings.all(finding => not promise.is_broken_by(finding.concern))
+    and @listed.all(concern => not promise.is_broken_by(concern))
 }
 
 // Returns the card that's nearest to this one and true of the dish.
 pub fn Card.corrected(self, findings: [Finding]) -> Card {
   claim every finding in findings { not result.denies(finding.concern) }
 
-  // A correction takes nothing off the list, and keeps each claim that's still true.
+  // The card doesn't contradict itself.
+  claim every concern in result.listed { not result.denies(concern) }
+
+  // A correction takes nothing off the list, and keeps each claim that it may.
   claim every concern in @listed { result.listed.has(concern) }
   claim every promise in @promises {
-    if is_kept(promise, findings) { result.promises.has(promise) }
+    if @may_promise(promise, findings) { result.promises.has(promise) }
   }
 
   // Nor does it make anything up.
@@ -77,7 +83,7 @@ pub fn Card.corrected(self, findings: [Finding]) -> Card {
   claim every promise in result.promises { @all_promises().has(promise) }
 
   required = findings.map(finding => finding.concern).filter(concern => concern.must_be_listed)
-  is_title_true = promises_in(@title).all(promise => is_kept(promise, findings))
+  is_title_true = promises_in(@title).all(promise => @may_promise(promise, findings))
 
   // If the title has to lose its claims, those that are still true join the others.
   var promises = copy @promises
@@ -89,7 +95,7 @@ pub fn Card.corrected(self, findings: [Finding]) -> Card {
     title: if is_title_true { @title } else { without_promises(@title) },
     listed: in_order(@listed + required),
     also_listed: @also_listed,
-    promises: promises.filter(promise => is_kept(promise, findings)),
+    promises: promises.filter(promise => @may_promise(promise, findings)),
   }
 }
 

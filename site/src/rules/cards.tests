@@ -52,3 +52,9 @@ test "a listed allergen is only needless if the whole dish is known" {
   expect posted.needless(dish_with([:wheat])) == [:sesame]
   expect posted.needless(dish_with([:unknown])) == []
 }
+
+test "a new card doesn't claim to be free of something that it lists" {
+  posted = Card { title: "Nut-Free Bun", listed: [:peanuts], promises: [:vegan] }
+  expect posted.corrected([]) == Card { title: "Bun", listed: [:peanuts], promises: [:vegan] }
+  expect Card { ..posted, listed: [:unknown] }.corrected([]).all_promises() == []
+}

@@ -3,7 +3,7 @@
 import widgets/dialog
 import widgets/toasts
 import ../desk
-import ../rules/cards { Card, is_kept }
+import ../rules/cards { Card }
 import ../rules/concerns { Concern }
 import ../rules/phrases
 import ../rules/promises { promises_in, usual }
@@ -65,7 +65,8 @@ pub view CardEditor(review: Review, on.close) {
                   type="checkbox"
                   checked={@preview.all_promises().has(promise)}
                   disabled={
-                    not is_kept(promise, review.findings) or promises_in(@draft.title).has(promise)
+                    not @draft.may_promise(promise, review.findings)
+                      or promises_in(@draft.title).has(promise)
                   }
                   on.change={set_ticked(edit @draft.promises, promise, checked)}
                 />
