@@ -1,10 +1,12 @@
 // What the manager can do about a dish.
 import icons { Icon }
 import ../desk
+import ../rules/phrases
 import ../rules/review { Review }
 import ./card_editor { CardEditor }
+import ./swap { Swap }
 
-type Dialog = card_editor
+type Dialog = card_editor | swap
 
 pub view Choices(review: Review) {
   var open: Dialog? = none
@@ -27,6 +29,9 @@ pub view Choices(review: Review) {
       <button class.primary={review.status() is :wrong | :no_card} on.click={@open = :card_editor}>
         <Icon name={icons.pen_line}/>{@card_label}
       </button>
+      <button on.click={@open = :swap}>
+        <Icon name={icons.arrow_left_right}/>"Swap the batch"
+      </button>
       <button on.click={desk.make(:set_pulled(review.dish.id, true))}>
         <Icon name={icons.ban}/>"Pull the dish"
       </button>
@@ -37,5 +42,13 @@ pub view Choices(review: Review) {
       }
     }
   </div>
+  if review.decision.serving is some(number) {
+    <p class="swapped">
+      <span>"Serving {number} in place of {phrases.listed(review.dish.batches)}."</span>
+      " "
+      <button class="link" on.click={desk.make(:serve(review.dish.id, none))}>"Swap back"</button>
+    </p>
+  }
+  if @open == :swap { <Swap review={review} on.close={@open = none}/> }
   if @open == :card_editor { <CardEditor review={review} on.close={@open = none}/> }
 }

@@ -2,10 +2,11 @@
 import ../desk
 import ../rules/cards { Card }
 import ../rules/concerns { Concern }
-import ../rules/explain { missed_chain, steps_of }
-import ../rules/kitchen { Chain, Finding }
+import ../rules/explain { missed_chain }
+import ../rules/kitchen { Finding }
 import ../rules/phrases
 import ../rules/review { Review }
+import ./steps { Steps }
 import ./symbols { ConcernIcon }
 
 pub view Warnings(review: Review) {
@@ -25,7 +26,7 @@ view Warning(card: Card, warning: Finding, is_open: Bool) {
       <h3>{phrases.warning_title(card, warning.concern)}</h3>
       if phrases.warning_detail(card, warning.concern) is some(detail) { <p>{detail}</p> }
     </div>
-    for at, chain in warning.chains key at { <Steps chain={chain}/> }
+    for at, chain in warning.chains key at { <Steps kitchen={desk.check.kitchen} chain={chain}/> }
   </section>
 }
 
@@ -39,22 +40,6 @@ view Needless(review: Review, concern: Concern) {
       <h3>"The card lists {phrases.concerns_text([concern])}, but the dish has none"</h3>
       <p>"That's safe, though it may put someone off a dish that they could eat."</p>
     </div>
-    if @missed is some(chain) { <Steps chain={chain}/> }
+    if @missed is some(chain) { <Steps kitchen={desk.check.kitchen} chain={chain}/> }
   </section>
-}
-
-view Steps(chain: Chain) {
-  <ol class="chain" aria-label="Chain of ingredients">
-    for at, step in steps_of(desk.check.kitchen, chain) key at {
-      <li>
-        <span class="step">
-          <b>{step.name}</b>
-          if not step.detail.is_empty() { <small>{step.detail}</small> }
-        </span>
-        if step.link is some(link) {
-          <span class="arrow" class.departure={link.is_departure}>{step.remark}</span>
-        }
-      </li>
-    }
-  </ol>
 }

@@ -1,0 +1,107 @@
+// A dialog for serving another batch of a dish, which shows what each would mean for the card.
+import icons { Icon }
+import widgets/dialog
+import ../desk
+import ../rules/cooking { batch_id, kitchen_of }
+import ../rules/kitchen { Kitchen }
+import ../rules/phrases
+import ../rules/recook { cooked_again, slots_of }
+import ../rules/records { Batch, Records }
+import ../rules/review { Review }
+import ./steps { Steps }
+
+pub view Swap(review: Review, on.close) {
+  live batches = desk.today.records.batches_of(review.dish.name)
+  live serving = @batches.filter(batch => review.served_numbers().has(batch.number))
+  live others = @batches.filter(batch => review.served_numbers() != [batch.number])
+
+  fn serve(number: Str) {
+    is_as_recorded = review.dish.batches == [number]
+    desk.make(:serve(review.dish.id, if is_as_recorded { none } else { number }))
+    on.close()
+  }
+
+  <dialog.Dialog class="roomy" aria-label="Swap the batch" on.close={on.close()}>
+    <div class="stack">
+      <h2>"Swap the batch of {review.dish.name}"</h2>
+      <h3 class="eyebrow">"Serve one that's already made"</h3>
+      for batch in @others key batch.number {
+        <section class="option made">
+          <p>
+            <b>{batch.number}</b> if not batch.made.is_empty() { ", made {batch.made}" }
+          </p>
+          <button on.click={serve(batch.number)}>"Serve {batch.number}"</button>
+          <Outcome review={review} kitchen={desk.check.kitchen} number={batch.number}/>
+        </section>
+      }
+      if @others.is_empty() {
+        <p class="muted">"The kitchen has no other batch on record."</p>
+      }
+      for batch in @serving key batch.number {
+        if slots_of(desk.today.records, batch).any(slot => slot.options.size > 1) {
+          <h3 class="eyebrow">"Or have {batch.number} cooked again"</h3>
+          <Recook review={review} batch={batch} on.done={on.close()}/>
+        }
+      }
+      <button class="close" on.click={on.close()}>"Cancel"</button>
+    </div>
+  </dialog.Dialog>
+}
+
+view Recook(review: Review, batch: Batch, on.done) {
+  var picks = Map<Int, Int>()
+
+  live records = desk.today.records
+  live fresh = cooked_again(@records, batch, @picks)
+  live kitchen = kitchen_of(Records { ..@records, batches: @records.batches + [@fresh] })
+
+  fn order() {
+    desk.make(:cook_again(review.dish.id, @fresh))
+    on.done()
+  }
+
+  <section class="option fresh">
+    <div class="row">
+      for at, slot in slots_of(@records, batch) key at {
+        if slot.options.size > 1 {
+          <label>
+            {slot.title}
+            <select value={@picks.get(at) else 0} on.change={@picks[at] = value}>
+              for position, option in slot.options key position {
+                <option value="{position}">{option.label}</option>
+              }
+            </select>
+          </label>
+        }
+      }
+    </div>
+    <button disabled={@fresh.used == batch.used} on.click={order()}>
+      "Record and serve {@fresh.number}"
+    </button>
+    <Outcome review={review} kitchen={@kitchen} number={@fresh.number}/>
+  </section>
+}
+
+// What the posted card would be wrong about, if this batch were served.
+view Outcome(review: Review, kitchen: Kitchen, number: Str) {
+  live warnings = review.card().warnings(kitchen.findings([batch_id(number)]))
+  live concerns = phrases.concerns_text(@warnings.map(warning => warning.concern))
+
+  <div
+    class="outcome"
+    data-status={if @warnings.is_empty() and review.posted is not none { "right" } else { "wrong" }}
+  >
+    <p>
+      if review.posted is none {
+        <Icon name={icons.square_dashed}/>"It would still need a card."
+      } else if @warnings.is_empty() {
+        <Icon name={icons.circle_check}/>"The posted card would be right."
+      } else {
+        <Icon name={icons.triangle_alert}/>"The posted card would be wrong about {@concerns}."
+      }
+    </p>
+    for at, chain in @warnings.flat_map(warning => warning.chains) key at {
+      <Steps kitchen={kitchen} chain={chain}/>
+    }
+  </div>
+}

@@ -1,0 +1,61 @@
+import test_tabs { css, open_tab }
+import ../driving { open_dish, remark, warnings }
+
+with test_tabs
+
+test "yesterday's batch makes the posted card right, and can be swapped back" {
+  tab = open_tab("/")
+  open_dish(tab, "Minestrone")
+  tab.click("Swap the batch")
+  expect tab.texts(css(".made p")) == ["B-093, made Wed 3:20 pm", "The posted card would be right."]
+  tab.click("Serve B-093")
+  expect remark(tab, "Minestrone") == "Card is right" and warnings(tab) == []
+  expect tab.is_visible("Serving B-093 in place of B-114.")
+  expect tab.texts(css(".ticket li")) == ["Wheat Macaroni", "Celery Meadow stock"]
+
+  tab.click("Swap the batch")
+  expect tab.texts(css(".made .outcome")) == [
+    "The posted card would be wrong about fish. "
+      + "Harbor stock instead of Meadow stock Vegetable broth B-101 Minestrone B-114",
+  ]
+  tab.click("Serve B-114")
+  expect remark(tab, "Minestrone") == "Has fish" and not tab.is_visible("Swap back")
+}
+
+test "a dish is cooked again with yesterday's gravy" {
+  tab = open_tab("/")
+  tab.click("Swap the batch")
+  expect tab.is_visible("The kitchen has no other batch on record.")
+  expect tab.is_disabled("Record and serve B-107/2")
+  tab.type("Mushroom gravy", "B-092, made Wed 3:00 pm")
+  expect tab.texts(css(".fresh .outcome")) == ["The posted card would be right."]
+  tab.click("Record and serve B-107/2")
+  expect remark(tab, "Lentil shepherd's pie") == "Card is right"
+  tab.click("Swap back")
+  expect remark(tab, "Lentil shepherd's pie") == "Has fish"
+}
+
+test "cooking a dish again doesn't clear what was made from its old batch" {
+  tab = open_tab("/")
+  open_dish(tab, "Rice pilaf")
+  tab.click("Swap the batch")
+  tab.type("Vegetable broth", "B-091, made Wed 2:10 pm")
+  tab.click("Record and serve B-106/2")
+  expect remark(tab, "Rice pilaf") == "Card is right"
+  expect remark(tab, "Stuffed peppers") == "Has fish"
+}
+
+test "a new batch can go without a leftover, or back to its recipe" {
+  tab = open_tab("/")
+  open_dish(tab, "Spinach frittata")
+  tab.click("Swap the batch")
+  tab.type("Pesto pasta", "Leave it out")
+  tab.click("Record and serve B-110/2")
+  expect tab.texts(css(".ticket li b")) == ["Milk", "Egg"]
+
+  open_dish(tab, "Chana masala")
+  tab.click("Swap the batch")
+  tab.type("Unlabeled spice mix", "Garam masala, as the recipe says")
+  tab.click("Record and serve B-111/2")
+  expect remark(tab, "Chana masala") == "Card is right"
+}
