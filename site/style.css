@@ -57,3 +57,5 @@ dialog.roomy { width: min(56rem, 100vw - 2rem); max-width: none }
 .chips label:has(:checked) { border-color: var(--ring); background: var(--selected) }
 .chips label:has(:disabled:not(:checked)) { color: var(--muted-foreground); text-decoration: line-through }
 .chips input { margin: 0 }
+
+.long-menu { max-height: min(26rem, 70vh); overflow-y: auto }

@@ -1,6 +1,7 @@
 // Everything that the page can do to a day. Each is one step for Undo.
 import ./cards { Card }
 import ./day { Day }
+import ./pairing { Pin }
 import ./records { Batch }
 import ./review { Review }
 
@@ -9,6 +10,8 @@ pub type Change =
   | set_pulled(dish: Text, is_pulled: Bool)
   | serve(dish: Text, number: Text?)
   | cook_again(dish: Text, batch: Batch)
+  | pair(dish: Text, pin: Pin)
+  | take_down(card: Int)
 
 pub fn Change.apply(self, edit day: Day) {
   match self {
@@ -16,5 +19,7 @@ pub fn Change.apply(self, edit day: Day) {
     :set_pulled(dish, is_pulled) => day.set_pulled(dish, is_pulled)
     :serve(dish, number) => day.serve(dish, number)
     :cook_again(dish, batch) => day.cook_again(dish, batch)
+    :pair(dish, pin) => day.pair(dish, pin)
+    :take_down(card) => day.take_down(card)
   }
 }

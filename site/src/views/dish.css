@@ -15,6 +15,7 @@ h2 { margin: 0; font-size: 1.7rem; line-height: 1.15; overflow-wrap: anywhere }
 
 .papers { display: grid; grid-template-columns: repeat(auto-fit, minmax(16rem, 1fr)); gap: 1.25rem }
 figure { display: grid; grid-template-rows: auto 1fr; gap: 0.4rem; margin: 0 }
+figcaption { display: flex; align-items: center; justify-content: space-between; height: 1.6rem }
 
 .gap {
   display: grid;

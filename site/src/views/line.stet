@@ -4,7 +4,7 @@ import ../desk
 import ../focus { Place }
 import ../rules/phrases
 import ../rules/stations { Station, stations_of }
-import ./dish { Dish }
+import ./dish { Dish, Stray }
 import ./symbols { StatusIcon }
 
 live stations = stations_of(desk.check, desk.today.records.cards)
@@ -29,6 +29,9 @@ pub view Line() {
       </button>
       if @current is some(:dish(id)) and desk.check.review_of(id) is some(review) {
         <Dish key={id} review={review}/>
+      }
+      for posted in desk.check.strays key posted.id {
+        if @current == :stray(posted.id) { <Stray posted={posted}/> }
       }
     </article>
   </div>
