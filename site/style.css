@@ -16,7 +16,11 @@
   --paper-shadow: 0 1px 2px #0002, 0 8px 20px -10px #3b2d1466;
 }
 
-body { background: var(--counter) }
+@media screen {
+  html, body { background: var(--counter) }
+}
+
+@page { margin: 12mm }
 
 h1, h2 { font-family: var(--font-heading); letter-spacing: -0.01em }
 
@@ -59,3 +63,28 @@ dialog.roomy { width: min(56rem, 100vw - 2rem); max-width: none }
 .chips input { margin: 0 }
 
 .long-menu { max-height: min(26rem, 70vh); overflow-y: auto }
+
+/* The heading of a screen, with its buttons. */
+.masthead { display: flex; flex-wrap: wrap; align-items: center; justify-content: space-between; gap: 0.75rem 2rem }
+.masthead h1 { margin: 0; font-size: clamp(1.5rem, 4vw, 2rem); line-height: 1.15 }
+.masthead hgroup p { margin: 0.25rem 0 0; color: var(--muted-foreground) }
+
+.panel { padding: 1rem 1.1rem; border: 1px solid var(--border); border-radius: 10px; background: var(--card) }
+
+/* A sentence that needs an answer, and the buttons that give one. */
+.prompt {
+  display: flex;
+  flex-wrap: wrap;
+  align-items: center;
+  gap: 0.5rem;
+  padding: 0.6rem 0.9rem;
+  border: 1px solid color-mix(in srgb, var(--tone) 45%, transparent);
+  border-radius: 10px;
+  background: var(--tone-soft);
+}
+
+.prompt p { flex: 1 1 16rem; margin: 0 }
+
+/* The look's plain buttons are gray, which is lost against the counter. */
+main button:not(.primary, .ghost, .plain, .link, [role]) { background: var(--card); box-shadow: inset 0 0 0 1px var(--input) }
+main button:not(.primary, .ghost, .plain, .link, [role], :disabled):hover { background: var(--secondary) }

@@ -21,11 +21,29 @@
 
 .name em { font-weight: 400 }
 
+.screens { align-self: stretch; border: 0; box-shadow: none }
+.screens :global([role="tab"]) { height: auto; font-size: 0.95rem }
+
+.count {
+  min-width: 1.3rem;
+  padding: 0 0.35rem;
+  border-radius: 1rem;
+  background: var(--primary);
+  color: var(--primary-foreground);
+  font-size: 0.75rem;
+  line-height: 1.3rem;
+}
+
 .history { display: flex; margin-inline-start: auto }
 
 main { max-width: 87rem; margin-inline: auto; padding: 1.25rem 1.5rem 4rem }
 
 @media (max-width: 52rem) {
   .bar { gap: 0 0.5rem; padding-inline: 1rem }
+  .screens { order: 1; width: 100%; min-height: 2.5rem }
   main { padding-inline: 1rem }
+}
+
+@media print {
+  .screen { display: none }
 }

@@ -1,10 +1,13 @@
 // Compares a dining hall's posted allergen cards with what its kitchen really cooked.
 import icons { Icon }
 import widgets/shortcuts
+import widgets/tabs
 import widgets/toasts
 import widgets/tooltips
 import ./desk
+import ./focus { Screen }
 import ./views/line { Line }
+import ./views/print { Paper, Print }
 
 type Command = undo | redo
 
@@ -17,24 +20,48 @@ view Page() {
   var listener = shortcuts.Listener()
 
   <div
-    class="app"
     on.keydown={match @listener.press(event, commands) else return {
       :undo => desk.undo_change()
       :redo => desk.redo_change()
     }}
   >
-    <Bar/>
-    <main><Line/></main>
-    <toasts.ToastList/>
-    <tooltips.Tooltips/>
+    <div class="screen">
+      <Bar/>
+      <main>
+        <tabs.Panel id="screens">
+          match focus.screen {
+            :line => <Line/>
+            :print => <Print/>
+          }
+        </tabs.Panel>
+      </main>
+      <toasts.ToastList/>
+      <tooltips.Tooltips/>
+    </div>
+    <Paper/>
   </div>
 }
 
 view Bar() {
+  live waiting = desk.check.to_print().size
+
   <header class="bar">
     <p class="name">
       <Icon name={icons.utensils_crossed}/>"Menu Cards " <em>"against the kitchen"</em>
     </p>
+    <tabs.Tabs
+      id="screens"
+      class="screens"
+      aria-label="Screens"
+      items={Screen.all}
+      selected={focus.screen}
+      on.select={focus.show(value)}
+    >
+      view label(screen) {
+        {screen.label}
+        if screen == :print and @waiting > 0 { " " <span class="count">{@waiting}</span> }
+      }
+    </tabs.Tabs>
     <div class="history">
       <button
         class="ghost icon"

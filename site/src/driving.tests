@@ -11,3 +11,15 @@ pub fn remark(tab: BrowserTab, name: Str) -> Text {
 
 // Each warning as a line of text, with its chains.
 pub fn warnings(tab: BrowserTab) -> List<Text> { tab.texts(css(".finding.denied")) }
+
+pub fn open_screen(tab: BrowserTab, name: Str) {
+  at = tab.texts(css("[role=tab]")).find_where(label => label.starts_with(name))
+    else panic("there's no tab for {name}")
+  tab.click(css("[role=tab]", text: tab.texts(css("[role=tab]"))[at]))
+}
+
+pub fn change_card(tab: BrowserTab, name: Str) {
+  open_dish(tab, name)
+  tab.click("Change the card")
+  tab.click("Use this card")
+}

@@ -1,11 +1,19 @@
 // What the manager is looking at. None of this is saved.
 
+pub table Screen | label: Str {
+  line           | "The line"
+  print          | "Print"
+}
+
 // A place on the line has a dish, or only a card.
 pub type Place = dish(Text) | stray(Int)
 
+pub var screen = Screen.line
 pub var place: Place? = none
 
-pub fn show_place(chosen: Place) { @place = chosen }
+pub fn show(chosen: Screen) { @screen = chosen }
+
+pub fn show_place(chosen: Place) { (@screen, @place) = (:line, chosen) }
 
 // On a phone, this goes back to the list.
 pub fn leave_place() { @place = none }

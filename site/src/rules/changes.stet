@@ -12,6 +12,9 @@ pub type Change =
   | cook_again(dish: Text, batch: Batch)
   | pair(dish: Text, pin: Pin)
   | take_down(card: Int)
+  | correct_undecided
+  | note_printed
+  | post_printed
 
 pub fn Change.apply(self, edit day: Day) {
   match self {
@@ -21,5 +24,8 @@ pub fn Change.apply(self, edit day: Day) {
     :cook_again(dish, batch) => day.cook_again(dish, batch)
     :pair(dish, pin) => day.pair(dish, pin)
     :take_down(card) => day.take_down(card)
+    :correct_undecided => day.correct_undecided()
+    :note_printed => day.note_printed()
+    :post_printed => day.post_printed()
   }
 }

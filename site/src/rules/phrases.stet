@@ -1,7 +1,9 @@
 // Putting findings into words.
 import ./cards { Card }
 import ./concerns { Concern }
+import ./day { Check }
 import ./review { Review }
+import ./stations { station_name }
 
 // Joins words as a sentence does: "milk, egg and soy".
 pub fn listed(words: [Text], last_joint: Str = "and") -> Text {
@@ -39,6 +41,30 @@ pub fn warning_detail(card: Card, concern: Concern) -> Text? {
     (_, true) => none
     (_, false) => "The card can't claim {claims}."
   }
+}
+
+// What has to be done on the line, apart from posting the new cards.
+pub fn errands(check: Check) -> List<Text> {
+  var errands = List<Text>()
+  for review in check.reviews {
+    dish = review.dish
+    if review.decision.is_pulled {
+      what = if review.posted is none { dish.name } else { "{dish.name} and its card" }
+      errands.push("{dish.station}: take away {what}.")
+    } else if review.decision.serving is some(number) {
+      errands.push(
+        "{dish.station}: serve {dish.name} from {number}, and not {listed(review.withdrawn(), last_joint: "or")}."
+      )
+    }
+  }
+
+  for posted in check.strays {
+    errands.push(
+      "{station_name(posted.station)}: take down the card “{posted.card.title}”, which has no dish."
+    )
+  }
+
+  errands
 }
 
 expect listed([]) == ""

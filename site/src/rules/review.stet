@@ -139,3 +139,8 @@ pub fn Review.status(self) -> Status {
 pub fn Review.card(self) -> Card { card_of(@dish, @posted) }
 pub fn Review.served(self) -> List<Id> { served(@dish, @decision) }
 pub fn Review.served_numbers(self) -> List<Text> { served_numbers(@dish, @decision) }
+
+// The batches that the kitchen put on the line, and that a swap has taken off.
+pub fn Review.withdrawn(self) -> List<Text> {
+  @dish.batches.filter(number => not @served_numbers().has(number))
+}

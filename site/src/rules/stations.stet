@@ -22,6 +22,10 @@ pub fn stations_of(check: Check, cards: [Posted]) -> List<Station> {
 }
 
 fn station_named(edit stations: Map<Text, Station>, name: Str) -> edit Station {
-  title = if name.is_blank() { "No station" } else { name }
+  title = station_name(name)
   stations.get_or_insert(names.key(title), Station { name: title })
+}
+
+pub fn station_name(name: Str) -> Text {
+  if name.is_blank() { "No station" } else { name }
 }

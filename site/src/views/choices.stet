@@ -44,7 +44,7 @@ pub view Choices(review: Review) {
   </div>
   if review.decision.serving is some(number) {
     <p class="swapped">
-      <span>"Serving {number} in place of {phrases.listed(review.dish.batches)}."</span>
+      <span>"Serving {number} in place of {phrases.listed(review.withdrawn())}."</span>
       " "
       <button class="link" on.click={desk.make(:serve(review.dish.id, none))}>"Swap back"</button>
     </p>

@@ -12,7 +12,7 @@ fn placed(name: Str, station: Str) -> Text {
 }
 
 pub view Guess(dish: Dish, posted: Posted) {
-  <div class="guess">
+  <div class="prompt" data-status="unconfirmed">
     <p>
       "Is “{placed(posted.card.title, posted.station)}” the card for this dish? It's the closest match."
     </p>

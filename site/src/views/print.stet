@@ -1,0 +1,125 @@
+// The cards that need replacing, on the screen and on paper.
+import icons { Icon }
+import widgets/toasts
+import ../desk
+import ../focus
+import ../rules/phrases
+import ../rules/review { Review }
+import ./card_face { CardFace }
+
+live queue = desk.check.to_print()
+live printed = @queue.count(review => review.status() == :printed)
+live undecided = desk.check.undecided()
+live staying = desk.check.reviews.count(review => review.status() == :right)
+
+fn print_cards() {
+  desk.make(:note_printed)
+  Window.print()
+}
+
+fn post_cards() {
+  toasts.show("{@printed.with_noun("new card is", "new cards are")} on the line.", kind: :success)
+  desk.make(:post_printed)
+}
+
+pub view Print() {
+  <div class="stack print">
+    <header class="masthead">
+      <hgroup>
+        <h1>
+          if @queue.is_empty() {
+            "No new cards to print"
+          } else {
+            "{@queue.size.with_noun("card", "cards")} to replace"
+          }
+        </h1>
+        <p>
+          "{@staying.with_noun("posted card is", "posted cards are")} right, and won't be printed."
+        </p>
+      </hgroup>
+      if not @queue.is_empty() {
+        <button class.primary={@printed < @queue.size} on.click={print_cards()}>
+          <Icon name={icons.printer}/>"Print {@queue.size.with_noun("card", "cards")}"
+        </button>
+      }
+    </header>
+    <Prompts/>
+    if not @queue.is_empty() {
+      <div class="cards">
+        for review in @queue key review.dish.id { <Preview review={review}/> }
+      </div>
+    }
+    <Errands/>
+  </div>
+}
+
+view Prompts() {
+  if not @undecided.is_empty() {
+    <div class="prompt undecided" data-status="wrong">
+      <p>
+        <b>
+          "{@undecided.size.with_noun("dish still has", "dishes still have")} a wrong or missing card: "
+        </b>
+        "{phrases.listed(@undecided.map(review => review.dish.name))}."
+      </p>
+      <button on.click={desk.make(:correct_undecided)}>
+        if @undecided.size == 1 { "Correct its card" } else { "Correct all their cards" }
+      </button>
+    </div>
+  }
+  if @printed > 0 {
+    <div class="prompt" data-status="printed">
+      <p>"Once the printed cards are on the line, say so, and they become the posted ones."</p>
+      <button class="primary" on.click={post_cards()}>"Mark {@printed} as posted"</button>
+    </div>
+  }
+}
+
+view Preview(review: Review) {
+  card = review.replacement else return
+
+  <figure>
+    <CardFace card={card}/>
+    <figcaption>
+      <button class="link" on.click={focus.show_place(:dish(review.dish.id))}>
+        {review.dish.name}
+      </button>
+      <span class="muted">
+        if review.status() == :printed {
+          "Printed"
+        } else if review.decision.printed is not none {
+          "Changed since it was printed"
+        } else {
+          {review.dish.station}
+        }
+      </span>
+    </figcaption>
+  </figure>
+}
+
+view Errands() {
+  live errands = phrases.errands(desk.check)
+
+  if not @errands.is_empty() {
+    <section class="panel errands">
+      <h2 class="eyebrow">"Also to do on the line"</h2>
+      <ul>
+        for at, errand in @errands key at { <li>{errand}</li> }
+      </ul>
+    </section>
+  }
+}
+
+// This is all that's printed, whichever screen is showing, so a wrong card can't be.
+pub view Paper() {
+  <div class="paper">
+    for review in @queue key review.dish.id {
+      card = review.replacement else continue
+      <div class="cutout">
+        <CardFace card={card}/>
+        <small>"{review.dish.station} · {review.served_numbers().join(", ")}"</small>
+      </div>
+    }
+    if @queue.is_empty() { <p>"There are no new cards to print."</p> }
+  </div>
+}

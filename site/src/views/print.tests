@@ -1,0 +1,78 @@
+import test_tabs { css, open_tab }
+import ../driving { change_card, open_dish, open_screen, remark }
+
+with test_tabs
+
+test "only the changed cards are printed, and swaps and pulls are listed as errands" {
+  tab = open_tab("/")
+  for name in ["Stuffed peppers", "Minestrone", "Chana masala"] { change_card(tab, name) }
+  tab.click("Pull the dish")
+  open_dish(tab, "Minestrone")
+  tab.click("Swap the batch")
+  tab.click("Serve B-093")
+
+  open_screen(tab, "Print")
+  expect tab.texts(css("hgroup"))
+    == ["1 card to replace 6 posted cards are right, and won't be printed."]
+  expect tab.texts(css(".count")) == ["1"]
+  expect tab.texts(css(".cards .face"))
+    == ["Stuffed Peppers Gluten-free Nut-free Contains Fish Celery"]
+  expect tab.texts(css(".undecided p")) == [
+    "5 dishes still have a wrong or missing card: Rice pilaf, Lentil shepherd's pie, "
+      + "Butternut risotto, Spinach frittata and Apple crumble.",
+  ]
+  expect tab.texts(css(".errands li")) == [
+    "Hot line: take away Chana masala and its card.",
+    "Soups and sides: serve Minestrone from B-093, and not B-114.",
+    "Soups and sides: take down the card “Clam Chowder”, which has no dish.",
+  ]
+}
+
+test "every card is corrected, printed and posted, and then the line is right" {
+  tab = open_tab("/")
+  open_screen(tab, "Print")
+  expect tab.texts(css("h1")) == ["No new cards to print"]
+  tab.click("Correct all their cards")
+  expect tab.texts(css(".cards .face")) == [
+    "Rice Pilaf Gluten-free Contains Fish Celery",
+    "Lentil Shepherd's Pie Gluten-free Contains Fish Soy Celery",
+    "Stuffed Peppers Gluten-free Nut-free Contains Fish Celery",
+    "Butternut Risotto Gluten-free Contains Milk Fish Celery",
+    "Spinach Frittata Vegetarian Contains Milk Egg Tree nuts Wheat",
+    "Chana Masala Some contents are unknown. May contain any allergen.",
+    "Minestrone Contains Fish Wheat Celery",
+    "Apple crumble Contains Milk Gluten",
+  ]
+
+  expect not tab.is_visible("Mark 8 as posted")
+  tab.click("Print 8 cards")
+  tab.click("Mark 8 as posted")
+  expect tab.texts(css("hgroup"))
+    == ["No new cards to print 13 posted cards are right, and won't be printed."]
+  open_screen(tab, "The line")
+  expect remark(tab, "Apple crumble") == "Card is right"
+}
+
+test "a card that's edited after it was printed has to be printed again" {
+  tab = open_tab("/")
+  change_card(tab, "Minestrone")
+  open_screen(tab, "Print")
+  tab.click("Print 1 card")
+  expect tab.is_visible("Mark 1 as posted")
+  tab.click("Minestrone")
+  tab.click("Edit the new card")
+  tab.click("Dairy-free")
+  tab.click("Use this card")
+  open_screen(tab, "Print")
+  expect tab.is_visible("Changed since it was printed") and not tab.is_visible("Mark 1 as posted")
+}
+
+test "the paper has the new cards and nothing else, whichever screen is showing" {
+  tab = open_tab("/")
+  change_card(tab, "Minestrone")
+  expect tab.is_visible(css(".posted")) and not tab.is_visible(css(".paper"))
+  tab.set_printing(true)
+  expect not tab.is_visible(css(".posted"))
+  expect tab.texts(css(".face")) == ["Minestrone Contains Fish Wheat Celery"]
+  expect tab.texts(css(".cutout small")) == ["Soups and sides · B-114"]
+}
