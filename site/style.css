@@ -86,5 +86,9 @@ dialog.roomy { width: min(56rem, 100vw - 2rem); max-width: none }
 .prompt p { flex: 1 1 16rem; margin: 0 }
 
 /* The look's plain buttons are gray, which is lost against the counter. */
-main button:not(.primary, .ghost, .plain, .link, [role]) { background: var(--card); box-shadow: inset 0 0 0 1px var(--input) }
-main button:not(.primary, .ghost, .plain, .link, [role], :disabled):hover { background: var(--secondary) }
+:is(.row, .prompt, .masthead) > button:not(.primary, .ghost) {
+  background: var(--card);
+  box-shadow: inset 0 0 0 1px var(--input);
+
+  &:hover { background: var(--secondary) }
+}

@@ -34,7 +34,9 @@
   line-height: 1.3rem;
 }
 
-.history { display: flex; margin-inline-start: auto }
+.history { display: flex; align-items: center; margin-inline-start: auto }
+
+.alert { margin-bottom: 1rem }
 
 main { max-width: 87rem; margin-inline: auto; padding: 1.25rem 1.5rem 4rem }
 

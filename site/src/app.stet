@@ -8,6 +8,7 @@ import ./desk
 import ./focus { Screen }
 import ./views/line { Line }
 import ./views/print { Paper, Print }
+import ./views/sheets { Sheets }
 
 type Command = undo | redo
 
@@ -28,9 +29,15 @@ view Page() {
     <div class="screen">
       <Bar/>
       <main>
+        if desk.is_unreadable {
+          <p class="alert danger" role="alert">
+            "The work that was saved in this browser couldn't be read, so this is the sample."
+          </p>
+        }
         <tabs.Panel id="screens">
           match focus.screen {
             :line => <Line/>
+            :sheets => <Sheets/>
             :print => <Print/>
           }
         </tabs.Panel>
@@ -63,6 +70,11 @@ view Bar() {
       }
     </tabs.Tabs>
     <div class="history">
+      if desk.today.is_sample {
+        <button class="ghost small sample" on.click={focus.show(:sheets)}>
+          <span class="badge warning">"Sample lunch"</span> " Load your own"
+        </button>
+      }
       <button
         class="ghost icon"
         aria-label="Undo"

@@ -12,6 +12,7 @@ live store = storage.slot("day", sample_day(), on.outside_change: @history.clear
 
 pub live today = @store.value
 pub live check = @today.check()
+pub live is_unreadable = @store.is_unreadable
 pub live can_undo = @history.can_undo()
 pub live can_redo = @history.can_redo()
 

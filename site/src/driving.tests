@@ -1,5 +1,5 @@
 // Steps and questions that the page tests share.
-import test_tabs { BrowserTab, css }
+import test_tabs { BrowserTab, becomes_true, css }
 
 pub fn open_dish(tab: BrowserTab, name: Str) { tab.click(css(".place b", text: name)) }
 
@@ -22,4 +22,12 @@ pub fn change_card(tab: BrowserTab, name: Str) {
   open_dish(tab, name)
   tab.click("Change the card")
   tab.click("Use this card")
+}
+
+// Loads files, each given as its name and its text, and leaves the sheets showing.
+pub fn load(tab: BrowserTab, files: [(Str, Str)]) {
+  open_screen(tab, "Sheets")
+  for (name, text) in files { tab.add_file(name, "text/csv", text.bytes) }
+  tab.drop_files(css(".sheets"), files.map(file => file.0))
+  expect becomes_true(5s, () => tab.is_visible(css(".notices")))
 }

@@ -2,6 +2,7 @@
 
 pub table Screen | label: Str {
   line           | "The line"
+  sheets         | "Sheets"
   print          | "Print"
 }
 

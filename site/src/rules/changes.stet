@@ -4,6 +4,7 @@ import ./day { Day }
 import ./pairing { Pin }
 import ./records { Batch }
 import ./review { Review }
+import ./sheets { Loaded }
 
 pub type Change =
   | reword(review: Review, wording: Card?)
@@ -15,6 +16,9 @@ pub type Change =
   | correct_undecided
   | note_printed
   | post_printed
+  | load_files(files: List<Loaded>)
+  | edit_sheet(sheet: Loaded)
+  | start_over(day: Day)
 
 pub fn Change.apply(self, edit day: Day) {
   match self {
@@ -27,5 +31,8 @@ pub fn Change.apply(self, edit day: Day) {
     :correct_undecided => day.correct_undecided()
     :note_printed => day.note_printed()
     :post_printed => day.post_printed()
+    :load_files(files) => day.load_files(files)
+    :edit_sheet(sheet) => day.load(sheet)
+    :start_over(fresh) => day = fresh
   }
 }

@@ -140,3 +140,9 @@ pub fn Day.load(edit self, loaded: Loaded) {
     :recipes | :ingredients => {}
   }
 }
+
+// The first real file clears the sample away, so that no made-up label can vouch for real food.
+pub fn Day.load_files(edit self, files: [Loaded]) {
+  if @is_sample and not files.is_empty() { self = Day {} }
+  for loaded in files { @load(loaded) }
+}

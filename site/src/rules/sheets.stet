@@ -4,11 +4,11 @@ import ./cells
 import ./names
 import ./records { Batch, Ingredient, Posted, Recipe, Records }
 
-pub table Sheet | title: Str    | row_name: Str {
-  cards         | "Cards"       | "card"
-  batches       | "Batches"     | "batch"
-  recipes       | "Recipes"     | "recipe"
-  ingredients   | "Ingredients" | "ingredient"
+pub table Sheet | title: Str {
+  cards         | "Cards"
+  batches       | "Batches"
+  recipes       | "Recipes"
+  ingredients   | "Ingredients"
 }
 
 pub fn Sheet.headings(self) -> List<Text> {

@@ -1,0 +1,64 @@
+// Reading the files that the manager chooses or drops, and telling her how that went.
+import ../desk
+import ../rules/sheets { Loaded, Unreadable }
+
+data Notice { text: Text, is_refusal: Bool }
+
+var notices = List<Notice>()
+
+pub fn clear_notices() { @notices.clear() }
+
+fn tell(text: Str, is_refusal: Bool = false) { @notices.push(Notice { text, is_refusal }) }
+
+fn read_file(file: File, earlier: [Loaded]) -> Loaded {
+  text = await Files.read_text(file) else fail Unreadable {
+    reason: "It isn't UTF-8 text. Save it from your spreadsheet as “CSV UTF-8”.",
+  }
+
+  loaded = sheets.read(text)
+  if earlier.any(other => other.sheet == loaded.sheet) {
+    fail Unreadable { reason: "Another of these files has the {loaded.sheet.name}." }
+  }
+
+  loaded
+}
+
+// The files that can be read are loaded as one step, which Undo takes back.
+pub action load_files(files: List<File>) {
+  queue if running
+
+  clear_notices()
+  var good = List<Loaded>()
+  for file in files {
+    loaded = await read_file(file, good) catch problem {
+      tell("{Files.name(file)} wasn't loaded. {problem.reason}", is_refusal: true)
+      continue
+    }
+
+    report(Files.name(file), loaded)
+    good.push(loaded)
+  }
+
+  desk.make(:load_files(good))
+}
+
+pub fn report(source: Str, loaded: Loaded) {
+  count = loaded.sheet.rows(loaded.records).size
+  tell("Loaded {count.with_noun("row", "rows")} of {loaded.sheet.name} from {source}.")
+  for remark in loaded.remarks { tell(remark) }
+}
+
+pub view Notices() {
+  if not @notices.is_empty() {
+    <div
+      class="prompt"
+      role="status"
+      data-status={if @notices.any(it => it.is_refusal) { "wrong" } else { "printed" }}
+    >
+      <ul class="notices">
+        for at, notice in @notices key at { <li>{notice.text}</li> }
+      </ul>
+      <button class="small" on.click={clear_notices()}>"Dismiss"</button>
+    </div>
+  }
+}

@@ -1,0 +1,1 @@
+.text { --code-max-height: 50vh; min-width: 0 }

@@ -1,0 +1,52 @@
+// A dialog for typing a sheet, or pasting it from a spreadsheet.
+import extra/code_view { CodeField }
+import widgets/dialog
+import ../desk
+import ../rules/sheets { Sheet }
+import ./loading
+
+table side_effect(sheet: Sheet) -> Str {
+  :batches => "A changed sheet of batches clears your swaps, pulls and unposted cards."
+  :cards   => "A changed sheet of cards clears your pairings and unposted cards."
+  else     => "Every dish will be checked again."
+}
+
+pub view SheetEditor(sheet: Sheet, on.close) {
+  var text = sheet.write(desk.today.records)
+  var problem: Text? = none
+
+  fn save() {
+    if @text == sheet.write(desk.today.records) { return on.close() }
+    loaded = sheets.read(@text) catch refusal {
+      @problem = refusal.reason
+      return
+    }
+
+    if loaded.sheet != sheet {
+      @problem =
+        "Those are the headings of {loaded.sheet.name}, and this sheet is for {sheet.name}."
+      return
+    }
+
+    desk.make(:edit_sheet(loaded))
+    loading.clear_notices()
+    loading.report("your text", loaded)
+    on.close()
+  }
+
+  // A stray click outside mustn't lose a sheet's worth of typing.
+  <dialog.AlertDialog class="roomy" aria-label="Edit the sheet" on.close={on.close()}>
+    <form on.submit={save()}>
+      <h2>{sheet.title}</h2>
+      <p class="muted">
+        "Type here, or paste cells from a spreadsheet with their headings. {side_effect(sheet)}"
+      </p>
+      <div class="text"><CodeField aria-label="The sheet as text" value={edit @text}/></div>
+      if @problem is some(reason) { <p class="alert danger" role="alert">{reason}</p> }
+      <footer>
+        <button type="button" on.click={on.close()}>"Cancel"</button>
+        <button class="primary">"Use this sheet"</button>
+      </footer>
+    </form>
+  </dialog.AlertDialog>
+}

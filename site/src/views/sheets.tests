@@ -1,0 +1,87 @@
+import test_tabs { css, open_tab }
+import ../driving { load, open_screen, remark, warnings }
+
+with test_tabs
+
+const cards = "Card,Station,Contains,Claims\nLeek Soup,Bar,none,Vegan"
+
+const batches =
+  "Batch,Recipe,Station,Used,Left out\n1,Roux\n2,Leek soup,Bar\n3,Leek soup,Bar,1; Ham"
+
+const recipes = "Recipe,Ingredients\nRoux,Butter\nLeek soup,Leeks\nLeek soup,Roux"
+const ingredients = "Ingredient,Contains\nButter,dairy\nLeeks,none\nHam,pork"
+
+test "a manager's own four files are checked, and a card has to cover both pans" {
+  tab = open_tab("/")
+  load(tab, [("a.csv", ingredients), ("b.csv", cards), ("c.csv", batches), ("d.csv", recipes)])
+  expect tab.texts(css(".panel [role=tab]"))
+    == ["Cards 1", "Batches 3", "Recipes 3", "Ingredients 3"]
+  expect tab.texts(css("tbody td")) == ["Leek Soup", "Bar", "none", "Vegan"]
+
+  open_screen(tab, "The line")
+  expect warnings(tab) == [
+    "It has milk, which the card doesn't list The card can't claim “Vegan”. "
+      + "Butter Roux 1 may be this batch Leek soup 2",
+    "It has pork The card can't claim “Vegan”. Ham added Leek soup 3",
+  ]
+
+  tab.click("Swap the batch")
+  tab.click("Serve 2")
+  expect remark(tab, "Leek soup") == "Has milk" and tab.is_visible("Serving 2 in place of 3.")
+}
+
+test "the sample's labels don't vouch for real food" {
+  tab = open_tab("/")
+  expect tab.is_visible(css(".sample"))
+  load(tab, [("c.csv", batches), ("d.csv", recipes)])
+  expect not tab.is_visible(css(".sample"))
+  expect tab.texts(css(".unmatched"))
+    == ["No sheet says what's in Butter, Leeks or Ham, so those contents count as unknown."]
+}
+
+test "a file that can't be used is refused with the reason, and changes nothing" {
+  tab = open_tab("/")
+  load(tab, [("list.csv", "Dish,Price\nSoup,3")])
+  expect tab.texts(css(".notices li")) == [
+    "list.csv wasn't loaded. Its first line needs the heading Card, Batch, Recipe or Ingredient.",
+  ]
+  expect tab.is_visible(css(".sample")) and tab.is_disabled("Undo")
+
+  tab.click("Dismiss")
+  load(tab, [("a.csv", cards), ("b.csv", cards)])
+  expect tab.texts(css(".notices li")) == [
+    "Loaded 1 row of cards from a.csv.",
+    "b.csv wasn't loaded. Another of these files has the cards.",
+  ]
+}
+
+test "a sheet is edited as text, and a mistake keeps the dialog open" {
+  tab = open_tab("/")
+  open_screen(tab, "Sheets")
+  tab.click("Paste or edit")
+  tab.type("The sheet as text", recipes)
+  tab.click("Use this sheet")
+  expect tab.is_visible("Those are the headings of recipes, and this sheet is for cards.")
+  tab.type("The sheet as text", "Card\tStation\tContains\tClaims\nBrownies\tDesserts\tmilk\t")
+  tab.click("Use this sheet")
+  open_screen(tab, "The line")
+  expect remark(tab, "Brownies") == "Has egg, wheat and soy"
+}
+
+test "an empty sheet downloads as a template, and emptying can be undone" {
+  tab = open_tab("/")
+  open_screen(tab, "Sheets")
+  tab.click("Start empty")
+  expect tab.is_visible("No cards are loaded yet.")
+  tab.click("Download")
+  expect tab.downloads().map(it => it.name) == ["cards.csv"]
+  tab.click("Undo")
+  expect tab.is_visible("Clam Chowder")
+}
+
+test "saved work that can't be read isn't passed off as the sample" {
+  tab = open_tab("/")
+  tab.store(:local, "day", "\{")
+  tab.reload()
+  expect tab.has_text(css(".alert"), "couldn't be read, so this is the sample")
+}
