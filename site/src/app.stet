@@ -9,6 +9,7 @@ import ./focus { Screen }
 import ./views/line { Line }
 import ./views/print { Paper, Print }
 import ./views/sheets { Sheets }
+import ./views/trace { Trace }
 
 type Command = undo | redo
 
@@ -37,6 +38,7 @@ view Page() {
         <tabs.Panel id="screens">
           match focus.screen {
             :line => <Line/>
+            :trace => <Trace/>
             :sheets => <Sheets/>
             :print => <Print/>
           }

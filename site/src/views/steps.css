@@ -13,6 +13,7 @@
   text-align: start;
 }
 
+button.step:hover { box-shadow: 0 0 0 3px var(--accent) }
 .step b { font-weight: 550 }
 .step small { color: var(--muted-foreground); font: 0.72rem/1.4 var(--font-ticket) }
 li:first-child .step { border-color: var(--tone); background: var(--tone-soft); color: var(--tone) }

@@ -26,7 +26,9 @@ view Warning(card: Card, warning: Finding, is_open: Bool) {
       <h3>{phrases.warning_title(card, warning.concern)}</h3>
       if phrases.warning_detail(card, warning.concern) is some(detail) { <p>{detail}</p> }
     </div>
-    for at, chain in warning.chains key at { <Steps kitchen={desk.check.kitchen} chain={chain}/> }
+    for at, chain in warning.chains key at {
+      <Steps kitchen={desk.check.kitchen} chain={chain} is_linked/>
+    }
   </section>
 }
 
@@ -40,6 +42,8 @@ view Needless(review: Review, concern: Concern) {
       <h3>"The card lists {phrases.concerns_text([concern])}, but the dish has none"</h3>
       <p>"That's safe, though it may put someone off a dish that they could eat."</p>
     </div>
-    if @missed is some(chain) { <Steps kitchen={desk.check.kitchen} chain={chain}/> }
+    if @missed is some(chain) {
+      <Steps kitchen={desk.check.kitchen} chain={chain} is_linked/>
+    }
   </section>
 }

@@ -1,0 +1,67 @@
+.window {
+  display: grid;
+  align-content: center;
+  min-height: 20rem;
+  padding: 2rem 1.5rem;
+  overflow-x: auto;
+  border: 1px solid var(--border);
+  border-radius: 10px;
+  background: radial-gradient(var(--border) 1px, transparent 1px) 0 0 / 20px 20px, var(--card);
+}
+
+.map { position: relative; margin-inline: auto }
+svg { position: absolute; max-width: none; overflow: visible; fill: none; stroke-linecap: round }
+
+.pipe { stroke: var(--selected); stroke-width: 12 }
+.stream { stroke: var(--primary-text); stroke-width: 2 }
+.stream.departure { stroke-dasharray: 5 7 }
+
+@media (prefers-reduced-motion: no-preference) {
+  .stream.departure { animation: flow 0.8s linear 6 }
+}
+
+@keyframes flow {
+  to { stroke-dashoffset: -12 }
+}
+
+.stop { position: absolute }
+
+em {
+  position: absolute;
+  inset: auto 100% calc(50% + 8px) auto;
+  padding-inline: 0.4rem;
+  color: var(--warning);
+  font-size: 0.76rem;
+  line-height: 1.2;
+  text-align: center;
+}
+
+.node {
+  display: grid;
+  grid-template-columns: minmax(0, 1fr);
+  align-content: center;
+  gap: 1px;
+  width: 100%;
+  height: 100%;
+  padding: 0 0.85rem;
+  border: 1px solid var(--input);
+  border-radius: 10px;
+  background: var(--card);
+  line-height: 1.3;
+  text-align: start;
+}
+
+.node:hover { box-shadow: 0 0 0 3px var(--accent) }
+.node > * { overflow: hidden; text-overflow: ellipsis; white-space: nowrap }
+.node small { font: 0.72rem/1.4 var(--font-ticket); opacity: 0.75 }
+.node span { color: var(--tone); font-size: 0.78rem; font-weight: 600 }
+.node span :global(svg) { display: inline; margin-inline-end: 0.3rem; vertical-align: -0.2em }
+
+.node[data-status] { border-color: var(--tone); background: var(--tone-soft) }
+
+.start:not([data-status]) {
+  border-color: var(--primary);
+  background: var(--primary);
+  color: var(--primary-foreground);
+  font-size: 1.05rem;
+}
