@@ -18,6 +18,12 @@ const commands = [
   shortcuts.Command { id: Command.redo, label: "Redo", keys: "mod+shift+z" },
 ]
 
+task start_at_the_top {
+  restart on focus.screen, focus.followed
+
+  Window.scroll_into_view("bar")
+}
+
 view Page() {
   var listener = shortcuts.Listener()
 
@@ -54,7 +60,7 @@ view Page() {
 view Bar() {
   live waiting = desk.check.to_print().size
 
-  <header class="bar">
+  <header id="bar" class="bar">
     <p class="name">
       <Icon name={icons.utensils_crossed}/>"Menu Cards " <em>"against the kitchen"</em>
     </p>

@@ -43,6 +43,29 @@ pub fn warning_detail(card: Card, concern: Concern) -> Text? {
   }
 }
 
+// The state of the whole line, by whatever is most pressing.
+pub fn headline(check: Check) -> Text {
+  (undecided, waiting) = (check.undecided().size, check.to_print().size)
+  doubtful = check.strays.size + check.reviews.count(review => review.status() == :unconfirmed)
+  dishes = check.reviews.size.with_noun("dish", "dishes")
+
+  if check.reviews.is_empty() { return "No batch is on the line yet" }
+  if undecided == 1 { return "1 of {dishes} has a wrong or missing card" }
+  if undecided > 1 {
+    return "{undecided} of {dishes} have a wrong or missing card"
+  }
+
+  if waiting > 0 {
+    return "{waiting.with_noun("new card has", "new cards have")} yet to go up"
+  }
+
+  if doubtful > 0 {
+    return "{doubtful.with_noun("card has", "cards have")} no sure dish"
+  }
+
+  "Every dish on the line has a true card"
+}
+
 // What has to be done on the line, apart from posting the new cards.
 pub fn errands(check: Check) -> List<Text> {
   var errands = List<Text>()

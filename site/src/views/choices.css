@@ -1,1 +1,2 @@
 p { margin: 0 }
+.row { --gap: 0.5rem }

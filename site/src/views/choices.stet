@@ -1,6 +1,7 @@
 // What the manager can do about a dish.
 import icons { Icon }
 import ../desk
+import ../focus
 import ../rules/phrases
 import ../rules/review { Review }
 import ./card_editor { CardEditor }
@@ -40,6 +41,11 @@ pub view Choices(review: Review) {
           "Discard the new card"
         </button>
       }
+    }
+    if not review.status().is_open and focus.next_open is some(place) {
+      <button class="ghost end" on.click={focus.show_place(place)}>
+        "Next problem"<Icon name={icons.arrow_right}/>
+      </button>
     }
   </div>
   if review.decision.serving is some(number) {

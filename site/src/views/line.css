@@ -1,4 +1,5 @@
-.line { display: grid; grid-template-columns: 19rem minmax(0, 1fr); align-items: start; gap: 2rem }
+.line { display: grid; grid-template-columns: 19rem minmax(0, 1fr); align-items: start; gap: 1.25rem 2rem }
+.summary { grid-column: 1 / -1 }
 
 nav { padding: 0.2rem 0.5rem 0.5rem; border: 1px solid var(--border); border-radius: 10px; background: var(--card) }
 nav h2 { padding: 0.7rem 0.6rem 0.2rem }
@@ -24,12 +25,17 @@ ul, li { margin: 0; padding: 0; list-style: none }
 .place small { color: inherit; font-size: 0.78rem }
 .place[data-status="pulled"] b { color: inherit; text-decoration: line-through }
 
-article { display: grid; grid-template-columns: minmax(0, 1fr); gap: 1.1rem; outline: none; scroll-margin: 1rem }
+article { display: grid; grid-template-columns: minmax(0, 1fr); gap: 1.1rem; position: relative; outline: none }
+#place-top { position: absolute; top: -1rem }
 .back { display: none; justify-self: start }
+
+@media (min-width: 52.01rem) {
+  nav { position: sticky; top: 1rem; max-height: calc(100vh - 2rem); overflow-y: auto }
+}
 
 /* A phone shows the list or the dish, and not both. */
 @media (max-width: 52rem) {
   .line { grid-template-columns: minmax(0, 1fr) }
-  .has-choice nav, .line:not(.has-choice) article { display: none }
+  .has-choice :is(nav, .summary), .line:not(.has-choice) article { display: none }
   .back { display: inline-flex }
 }

@@ -3,35 +3,37 @@ import icons { Icon }
 import ../desk
 import ../focus { Place }
 import ../rules/phrases
-import ../rules/stations { Station, stations_of }
+import ../rules/stations { Station }
 import ./dish { Dish, Stray }
+import ./summary { NothingYet, Summary }
 import ./symbols { StatusIcon }
 
-live stations = stations_of(desk.check, desk.today.records.cards)
-
-live places = @stations.flat_map(station => {
-  station.reviews.map(review => Place.dish(review.dish.id))
-    + station.strays.map(posted => Place.stray(posted.id))
-})
-
-// The chosen place may have gone, as a card does when it's taken down.
-live chosen = @places.first_where(place => place == focus.place)
-live current = if @chosen is some(place) { place } else { @places.first() }
-
 pub view Line() {
-  <div class="line" class.has-choice={@chosen is not none}>
+  if focus.current is none { <NothingYet/> } else { <Places/> }
+}
+
+view Places() {
+  task reveal_place {
+    restart on focus.chosen
+
+    Window.scroll_into_view("place-top")
+  }
+
+  <div class="line" class.has-choice={focus.chosen is not none}>
+    <div class="summary"><Summary/></div>
     <nav aria-label="Dishes">
-      for station in @stations { <StationList station={station}/> }
+      for station in focus.stations { <StationList station={station}/> }
     </nav>
-    <article id="place" tabindex="-1">
+    <article tabindex="-1">
+      <span id="place-top"></span>
       <button class="ghost back" on.click={focus.leave_place()}>
         <Icon name={icons.arrow_left}/>"All dishes"
       </button>
-      if @current is some(:dish(id)) and desk.check.review_of(id) is some(review) {
+      if focus.current is some(:dish(id)) and desk.check.review_of(id) is some(review) {
         <Dish key={id} review={review}/>
       }
       for posted in desk.check.strays key posted.id {
-        if @current == :stray(posted.id) { <Stray posted={posted}/> }
+        if focus.current == :stray(posted.id) { <Stray posted={posted}/> }
       }
     </article>
   </div>
@@ -68,7 +70,7 @@ view Row(place: Place, name: Str, remark: Str, status: Str, children: view()) {
     <button
       class="plain place"
       data-status={status}
-      aria-current={if @current == place { "true" } else { "false" }}
+      aria-current={if focus.current == place { "true" } else { "false" }}
       on.click={focus.show_place(place)}
     >
       children()

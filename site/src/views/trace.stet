@@ -3,10 +3,12 @@ import text_search
 import widgets/combobox
 import ../desk
 import ../focus
+import ../rules/causes { causes_of }
 import ../rules/explain { Step, step_of }
 import ../rules/flow { flow_from }
 import ../rules/kitchen { Id }
 import ./map { FlowMap }
+import ./summary { Causes, NothingYet }
 import ./symbols { ConcernIcon }
 
 live kitchen = desk.check.kitchen
@@ -14,12 +16,14 @@ live kitchen = desk.check.kitchen
 // What was being followed may have gone with an old sheet.
 live start: Id? = if focus.followed is some(id) and @kitchen.items.has(id) {
   id
+} else if causes_of(desk.check).first() is some(cause) {
+  cause.id
 } else {
   @kitchen.items.keys().first()
 }
 
 pub view Trace() {
-  if @start is some(id) { <Followed id={id}/> }
+  if @start is some(id) { <Followed id={id}/> } else { <NothingYet/> }
 }
 
 view Followed(id: Id) {
@@ -46,6 +50,7 @@ view Followed(id: Id) {
     </header>
     <Contents id={id}/>
     <FlowMap key={id} map={@map}/>
+    <Causes most={12}/>
   </div>
 }
 

@@ -12,7 +12,7 @@ fn follow(tab: BrowserTab, name: Str) {
 test "a step of a chain opens the map of where it went, with each dish's verdict" {
   tab = open_tab("/")
   change_card(tab, "Minestrone")
-  tab.click("Harbor stock")
+  tab.click(css(".step b", text: "Harbor stock"))
   expect tab.texts(css("h1")) == ["Harbor stock reached 5 dishes on the line"]
   expect tab.texts(css(".concern")) == ["Fish", "Celery"]
   expect tab.texts(css(".stop")) == [
