@@ -74,7 +74,8 @@ test "unknown contents rule out every claim, and show where they came in" {
   expect warnings(tab) == [
     "Some of its contents are unknown "
       + "The card has to say so, and can't claim “Vegan”, “Gluten-free” or “Nut-free”. "
-      + "Unlabeled spice mix instead of Garam masala Chana masala B-111",
+      + "Unlabeled spice mix instead of Garam masala Chana masala B-111 "
+      + "Enter the label of Unlabeled spice mix",
   ]
 }
 

@@ -1,5 +1,6 @@
 // Everything that the page can do to a day. Each is one step for Undo.
 import ./cards { Card }
+import ./concerns { Concern }
 import ./day { Day }
 import ./pairing { Pin }
 import ./records { Batch }
@@ -13,6 +14,7 @@ pub type Change =
   | cook_again(dish: Text, batch: Batch)
   | pair(dish: Text, pin: Pin)
   | take_down(card: Int)
+  | relabel(ingredient: Text, concerns: List<Concern>)
   | correct_undecided
   | note_printed
   | post_printed
@@ -28,6 +30,7 @@ pub fn Change.apply(self, edit day: Day) {
     :cook_again(dish, batch) => day.cook_again(dish, batch)
     :pair(dish, pin) => day.pair(dish, pin)
     :take_down(card) => day.take_down(card)
+    :relabel(ingredient, concerns) => day.relabel(ingredient, concerns)
     :correct_undecided => day.correct_undecided()
     :note_printed => day.note_printed()
     :post_printed => day.post_printed()

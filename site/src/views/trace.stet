@@ -7,6 +7,7 @@ import ../rules/causes { causes_of }
 import ../rules/explain { Step, step_of }
 import ../rules/flow { flow_from }
 import ../rules/kitchen { Id }
+import ./label_editor { LabelButton }
 import ./map { FlowMap }
 import ./summary { Causes, NothingYet }
 import ./symbols { ConcernIcon }
@@ -63,6 +64,11 @@ view Contents(id: Id) {
       <span class="concern"><ConcernIcon concern={finding.concern}/>{finding.concern.label}</span>
     }
     if @findings.is_empty() { <span>"No major allergens"</span> }
+
+    // Following it for good keeps the map here, if a new label means that it's no longer a cause.
+    if id is :ingredient(_) {
+      <LabelButton key={id} id={id} label="Edit its label" on.click={focus.follow(id)}/>
+    }
   </div>
 }
 

@@ -32,3 +32,5 @@ p { color: var(--muted-foreground) }
 }
 
 .symbol :global(svg) { width: 1.3rem; height: 1.3rem }
+
+.row { grid-column: 1 / -1 }

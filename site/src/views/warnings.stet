@@ -6,6 +6,7 @@ import ../rules/explain { missed_chain }
 import ../rules/kitchen { Finding }
 import ../rules/phrases
 import ../rules/review { Review }
+import ./label_editor { LabelButton }
 import ./steps { Steps }
 import ./symbols { ConcernIcon }
 
@@ -16,6 +17,7 @@ pub view Warnings(review: Review) {
   for concern in review.card().needless(review.findings) {
     <Needless review={review} concern={concern}/>
   }
+  <Unchecked card={review.card()}/>
 }
 
 // A warning stays in view once it's been dealt with, but more quietly.
@@ -28,6 +30,10 @@ view Warning(card: Card, warning: Finding, is_open: Bool) {
     </div>
     for at, chain in warning.chains key at {
       <Steps kitchen={desk.check.kitchen} chain={chain} is_linked/>
+      if warning.concern == :unknown and chain.source() is :ingredient(_) {
+        name = desk.check.kitchen.name_of(chain.source())
+        <div class="row"><LabelButton id={chain.source()} label="Enter the label of {name}"/></div>
+      }
     }
   </section>
 }
@@ -46,4 +52,14 @@ view Needless(review: Review, concern: Concern) {
       <Steps kitchen={desk.check.kitchen} chain={chain} is_linked/>
     }
   </section>
+}
+
+// A card that's called right may still say things that this page can't judge.
+view Unchecked(card: Card) {
+  live words =
+    card.all_promises().filter(it => it is :other(_)).map(it => it.label()) + card.also_listed
+
+  if not @words.is_empty() {
+    <p class="unchecked">"Not checked: {phrases.listed(@words.map(word => "“{word}”"))}."</p>
+  }
 }
