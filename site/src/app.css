@@ -41,7 +41,7 @@
 main { max-width: 87rem; margin-inline: auto; padding: 1.25rem 1.5rem 4rem }
 
 @media (max-width: 52rem) {
-  .bar { gap: 0 0.5rem; padding-inline: 1rem }
+  .bar { gap: 0 0.5rem; padding: 0.5rem 1rem 0 }
   .screens { order: 1; width: 100%; min-height: 2.5rem }
   main { padding-inline: 1rem }
 }

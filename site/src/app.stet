@@ -62,7 +62,9 @@ view Bar() {
 
   <header id="bar" class="bar">
     <p class="name">
-      <Icon name={icons.utensils_crossed}/>"Menu Cards " <em>"against the kitchen"</em>
+      <Icon name={icons.utensils_crossed}/>
+      "Menu Cards "
+      <em class="wide-only">"against the kitchen"</em>
     </p>
     <tabs.Tabs
       id="screens"
@@ -80,7 +82,9 @@ view Bar() {
     <div class="history">
       if desk.today.is_sample {
         <button class="ghost small sample" on.click={focus.show(:sheets)}>
-          <span class="badge warning">"Sample lunch"</span> " Load your own"
+          <span class="badge warning">"Sample lunch"</span> <span class="wide-only">
+            " Load your own"
+          </span>
         </button>
       }
       <button

@@ -1,5 +1,5 @@
 import test_tabs { css, open_tab }
-import ./driving { open_dish, remark, warnings }
+import ./driving { open_dish, open_screen, remark, warnings }
 
 with test_tabs
 
@@ -136,4 +136,21 @@ test "two tabs keep each other's decisions, and neither can undo the other's" {
   }
 
   expect first.is_disabled("Undo")
+}
+
+test "a phone shows the list or a dish, and no screen runs off its side" {
+  tab = open_tab("/")
+  tab.resize(360, 740)
+  expect tab.is_visible(css("nav")) and not tab.is_visible(css("article"))
+  open_dish(tab, "Spinach frittata")
+  expect tab.is_visible(css("article")) and not tab.is_visible(css("nav"))
+  tab.click("Change the card")
+  tab.click("Use this card")
+  for screen in ["Trace", "Sheets", "Print", "The line"] {
+    open_screen(tab, screen)
+    expect not tab.overflows_horizontally(css("html"))
+  }
+
+  tab.click("All dishes")
+  expect tab.is_visible(css("nav"))
 }

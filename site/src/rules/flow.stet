@@ -5,8 +5,8 @@ import ./kitchen { Id, Input, Item, Kitchen }
 import ./review { Review }
 
 // `row` counts half rows, so that a node can sit midway between two that it went into.
-// `remarks` say how the nodes before it got into it.
-pub data Node { step: Step, column: Int, row: Int, remarks: List<Text> = [] }
+// `top` is the first whole row of its branch. `remarks` say how the nodes before it got into it.
+pub data Node { step: Step, column: Int, row: Int, top: Int, remarks: List<Text> = [] }
 
 // `from` and `to` are positions among the nodes.
 pub data Edge { from: Size, to: Size, link: Link }
@@ -69,7 +69,7 @@ fn nodes_of(kitchen: Kitchen, start: Id) -> List<Node> {
 
     free_rows.push(top)
     row = 2 * top + branch.tips - 1
-    nodes.push(Node { step: step_of(kitchen, branch.id), column: branch.column, row })
+    nodes.push(Node { step: step_of(kitchen, branch.id), column: branch.column, row, top })
   }
 
   nodes

@@ -63,7 +63,7 @@ del::after {
   inset: 45% -0.5rem auto;
   border-top: 2.5px solid var(--red-pen);
   border-radius: 2px;
-  rotate: -5deg;
+  rotate: -3deg;
 }
 
 ins {

@@ -28,7 +28,7 @@ test "a new label reaches every dish, and a card that's waiting to be printed" {
   tab.click("Wheat")
   tab.click("Save the label")
   expect tab.texts(css(".node span"))
-    == ["Has wheat", "Has wheat", "Card is right", "Card to print", "Has wheat"]
+    == ["Card to print", "Has wheat", "Has wheat", "Has wheat", "Card is right"]
   open_screen(tab, "Print")
   expect tab.texts(css(".cards .face")) == ["Lentil Shepherd's Pie Vegan Contains Wheat Soy Celery"]
 }

@@ -65,3 +65,23 @@ em {
   color: var(--primary-foreground);
   font-size: 1.05rem;
 }
+
+/* A phone has no room for columns, so it indents them. The sizes that are overridden are inline. */
+@media (max-width: 40rem) {
+  .window { min-height: 0; padding: 1rem }
+  .map, .stop, em { width: auto !important; height: auto !important }
+  .map { display: grid; grid-template-columns: minmax(0, 1fr); gap: 0.5rem; margin: 0 }
+  .map > svg { display: none }
+  .stop { left: 0 !important; top: 0 !important; position: relative; margin-left: calc(min(var(--column), 6) * 1.25rem) }
+  .node { height: auto; padding-block: 0.5rem }
+  em { position: static; display: block; padding: 0 0 0.2rem; text-align: start }
+
+  .stop + .stop::before {
+    content: "";
+    position: absolute;
+    inset: -0.5rem 100% 1.4rem -0.7rem;
+    border: solid var(--primary-text);
+    border-width: 0 0 2px 2px;
+    border-bottom-left-radius: 6px;
+  }
+}

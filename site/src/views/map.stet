@@ -34,7 +34,9 @@ pub view FlowMap(map: Flow) {
           <path class="stream" class.departure={edge.link.is_departure} d={curve(map, edge)}/>
         }
       </svg>
-      for at, node in map.nodes key node.step.id {
+
+      // A node comes just before all that hangs from it, which is how a phone lists them.
+      for at, node in map.nodes.sorted_by(node => (node.top, node.column)) key node.step.id {
         <Stop node={node} is_start={at == 0}/>
       }
     </div>
@@ -47,6 +49,7 @@ view Stop(node: Node, is_start: Bool) {
 
   <div
     class="stop"
+    style.--column={node.column}
     style.left="{left_of(node)}px"
     style.top="{top_of(node)}px"
     style.width="{node_width}px"

@@ -2,5 +2,5 @@
 .panel, .panel .stack { --gap: 0.75rem }
 .row { --gap: 0.5rem }
 p { margin: 0 }
-.panel { --background: var(--card) }
+.panel :global(tr) { --row-background: var(--card) }
 .panel :global(td) { white-space: normal }

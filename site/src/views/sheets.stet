@@ -72,7 +72,8 @@ pub view Sheets() {
         on.select={@shown = value}
       >
         view label(sheet) {
-          "{sheet.title} " <small class="muted">{sheet.rows(desk.today.records).size}</small>
+          "{sheet.title} "
+          <small class="muted wide-only">{sheet.rows(desk.today.records).size}</small>
         }
       </tabs.Tabs>
       <tabs.Panel id="sheets"><SheetTable key={@shown} sheet={@shown}/></tabs.Panel>

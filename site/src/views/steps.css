@@ -5,6 +5,7 @@
 .step {
   display: grid;
   align-content: center;
+  justify-content: start;
   gap: 0;
   min-height: 2.9rem;
   padding: 0.3rem 0.75rem;

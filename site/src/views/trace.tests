@@ -19,11 +19,11 @@ test "a step of a chain opens the map of where it went, with each dish's verdict
     "Harbor stock",
     "instead of Meadow stock Vegetable broth B-101",
     "Mushroom gravy B-102",
+    "Lentil shepherd's pie B-107 Has fish",
     "Rice pilaf B-106 Has fish",
+    "Stuffed peppers B-108 Has fish",
     "Butternut risotto B-109 Has fish",
     "Minestrone B-114 Card to print",
-    "Lentil shepherd's pie B-107 Has fish",
-    "Stuffed peppers B-108 Has fish",
   ]
   tab.click(css(".node b", text: "Stuffed peppers"))
   expect tab.texts(css("article h2")) == ["Stuffed peppers"]
