@@ -37,9 +37,10 @@ fn Index.new(records: Records) -> Index {
   index
 }
 
-// Everything that a name could mean. A name that matches nothing is taken for an ingredient whose
-// label is missing.
-fn Index.meanings(self, name: Str) -> List<Id> {
+// Everything that a name could mean in a batch of `recipe`. A name that matches nothing is taken
+// for an ingredient whose label is missing. So is the recipe's own name, as in "Tofu: tofu; oil",
+// or else the batch would vouch for itself.
+fn Index.meanings(self, name: Str, recipe: Str) -> List<Id> {
   key = names.key(name)
   var ids = List<Id>()
   if @recipe_of_batch.has(key) { ids.push(:batch(key)) }
@@ -49,15 +50,22 @@ fn Index.meanings(self, name: Str) -> List<Id> {
     ids.push(:recipe(key))
   }
 
-  if @ingredients.has(key) or ids.is_empty() { ids.push(:ingredient(key)) }
+  is_bought = @ingredients.has(key) or ids.is_empty() or key == names.key(recipe)
+  if is_bought { ids.push(:ingredient(key)) }
   ids
 }
 
-fn Index.inputs(self, name: Str, how: How) -> List<Input> {
-  @meanings(name).map(id => {
+fn Index.inputs(self, name: Str, recipe: Str, how: How) -> List<Input> {
+  @meanings(name, recipe).map(id => {
     is_guess = id is :batch(key) and key != names.key(name)
     Input { id, how: if is_guess and how == :by_recipe { :assumed } else { how } }
   })
+}
+
+// A recipe that calls for its own name means the thing that's bought, and not its other batches.
+fn Index.line_inputs(self, line: Str, recipe: Str) -> List<Input> {
+  if names.are_same(line, recipe) { return [Input { id: :ingredient(names.key(line)) }] }
+  @inputs(line, recipe, :by_recipe)
 }
 
 // What a recipe calls for. Something that's served as it's bought needs no recipe.
@@ -67,10 +75,12 @@ fn Index.lines(self, recipe: Str) -> List<Text> {
   if @ingredients.has(key) { [recipe] } else { [] }
 }
 
-// Whether this is the very thing that a recipe's line calls for, or a batch of it.
-fn Index.fills(self, use: Use, line: Str) -> Bool {
+// Whether this is the very thing that a recipe's line calls for, or a batch of it. Yesterday's tofu
+// doesn't stand in for the tofu that's bought, and nor does anything that replaced another line.
+fn Index.fills(self, use: Use, line: Str, recipe: Str) -> Bool {
   (used, wanted) = (names.key(use.name), names.key(line))
-  used == wanted or @recipe_of_batch.get(used) == wanted
+  if used == wanted { return true }
+  use.instead_of is none and wanted != names.key(recipe) and @recipe_of_batch.get(used) == wanted
 }
 
 fn is_dropped(batch: Batch, line: Str) -> Bool {
@@ -85,19 +95,19 @@ fn Index.batch_item(self, batch: Batch) -> Item {
 
   for line in lines {
     if is_dropped(batch, line) {
-      item.dropped.extend(@meanings(line))
-    } else if not batch.used.any(use => @fills(use, line)) {
-      item.inputs.extend(@inputs(line, :by_recipe))
+      item.dropped.extend(@meanings(line, batch.recipe))
+    } else if not batch.used.any(use => @fills(use, line, batch.recipe)) {
+      item.inputs.extend(@line_inputs(line, batch.recipe))
     }
   }
 
   for use in batch.used {
     how: How = match use.instead_of {
       some(planned) => :instead_of(planned)
-      none => if lines.any(line => @fills(use, line)) { :by_recipe } else { :added }
+      none => if lines.any(line => @fills(use, line, batch.recipe)) { :by_recipe } else { :added }
     }
 
-    item.inputs.extend(@inputs(use.name, how))
+    item.inputs.extend(@inputs(use.name, batch.recipe, how))
   }
 
   item
@@ -105,20 +115,21 @@ fn Index.batch_item(self, batch: Batch) -> Item {
 
 // With no batch on record, nobody can say how a recipe was made. What it calls for still counts.
 fn Index.recipe_item(self, name: Str) -> Item {
-  inputs = @lines(name).flat_map(line => @inputs(line, :by_recipe))
+  inputs = @lines(name).flat_map(line => @line_inputs(line, name))
   Item { name, detail: "No batch on record", concerns: [:unknown], inputs }
 }
 
 // The names that the recipes and batches use, and that no sheet explains.
-pub fn unmatched_names(records: Records) -> List<Text> {
-  index = Index(records)
-  mentioned = records.recipes.flat_map(recipe => recipe.ingredients)
-    + records.batches.flat_map(batch => batch.used.map(use => use.name))
+pub fn unmatched_names(records: Records) -> List<Text> { Index(records).unmatched(records) }
+
+fn Index.unmatched(self, records: Records) -> List<Text> {
+  mentions = records.recipes.flat_map(recipe => recipe.ingredients.map(name => (name, recipe.name)))
+    + records.batches.flat_map(batch => batch.used.map(use => (use.name, batch.recipe)))
 
   var unmatched = Map<Text, Text>()
-  for name in mentioned {
+  for (name, recipe) in mentions {
     key = names.key(name)
-    if not index.ingredients.has(key) and index.meanings(name) == [:ingredient(key)] {
+    if not @ingredients.has(key) and @meanings(name, recipe).has(:ingredient(key)) {
       _ = unmatched.get_or_insert(key, name)
     }
   }
@@ -131,7 +142,7 @@ pub fn kitchen_of(records: Records) -> Kitchen {
   var items = Map<Id, Item>()
   for key, item in index.ingredients { items[:ingredient(key)] = item }
 
-  for name in unmatched_names(records) {
+  for name in index.unmatched(records) {
     item = Item { name, detail: "Not on any sheet", concerns: [:unknown] }
     items[:ingredient(names.key(name))] = item
   }

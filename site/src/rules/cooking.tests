@@ -69,6 +69,24 @@ test "a name that's both bought and made stands for both" {
   expect found([fishy_broth, risotto([])], ingredients: ingredients) == [:milk, :fish, :soy]
 }
 
+test "a recipe that's named after its ingredient doesn't vouch for itself" {
+  recipes: List<Recipe> = [Recipe { name: "Tofu", ingredients: ["Tofu"] }]
+  batches: List<Batch> = [
+    Batch { number: "T1", recipe: "Tofu" },
+    Batch { number: "T2", recipe: "Tofu", used: [Use { name: "T1" }] },
+  ]
+  records = Records { recipes, batches }
+  expect unmatched_names(records) == ["Tofu"]
+  expect kitchen_of(records).findings([:batch("t1")]).map(it => it.concern) == [:unknown]
+  expect kitchen_of(records).inputs(:batch("t2")).map(it => it.id)
+    == [:ingredient("tofu"), :batch("t1")]
+}
+
+test "a batch that replaces one line doesn't also answer for another" {
+  extra_broth = Use { name: "B1", instead_of: "Butter" }
+  expect found([plain_broth, fishy_broth, risotto([extra_broth])]) == [:fish]
+}
+
 test "each input says how it got there" {
   used = [Use { name: "Fish stock", instead_of: "Butter" }, Use { name: "R0" }]
   batches = [plain_broth, Batch { number: "R0", recipe: "Risotto" }, risotto(used)]
@@ -100,7 +118,15 @@ fn World.name_has(self, name: Name, allergen: Allergen, known: Known) -> Bool {
   @labels.has((name, allergen))
     or (is_mystery and allergen == :unknown)
     or batches.any(number => known.batches.has(number))
-    or uncooked.any(line => known.names.has(line))
+    or uncooked.any(line => @line_has(line, name, allergen, known))
+}
+
+fn World.label_has(self, name: Name, allergen: Allergen) -> Bool {
+  @labels.has((name, allergen)) or (allergen == :unknown and not @has_label(name))
+}
+
+fn World.line_has(self, line: Name, recipe: Name, allergen: Allergen, known: Known) -> Bool {
+  if line == recipe { @label_has(line, allergen) } else { known.names.has(line) }
 }
 
 fn World.batch_has(self, log: Log, allergen: Allergen, known: Known) -> Bool {
@@ -109,11 +135,13 @@ fn World.batch_has(self, log: Log, allergen: Allergen, known: Known) -> Bool {
   if lines.is_empty() and allergen == :unknown { return true }
 
   for (name, replaced) in log.used {
-    lines.retain(line => line != replaced and line != @logs.get(name)?.recipe)
+    filled = if replaced is none { @logs.get(name)?.recipe } else { none }
+    lines.retain(line => line != replaced and (line != filled or line == log.recipe))
   }
 
-  lines.any(line => not log.left_out.has(line) and known.names.has(line))
+  lines.any(line => not log.left_out.has(line) and @line_has(line, log.recipe, allergen, known))
     or log.used.any(use => known.names.has(use.0))
+    or log.used.any(use => use.0 == log.recipe and @label_has(use.0, allergen))
 }
 
 // Spreads the allergen a step at a time, for more steps than the longest chain can have.
