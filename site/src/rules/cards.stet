@@ -2,7 +2,8 @@
 import json { Json }
 import ./concerns { Concern, in_order }
 import ./kitchen { Finding }
-import ./promises { Promise, promises_in, without_promises }
+import ./promises { Promise }
+import ./titles { promises_in, without_promises }
 
 // `listed` has :unknown if the card says that some contents aren't known. `also_listed` is for
 // things that this page doesn't follow, such as kiwi, which a new card repeats.

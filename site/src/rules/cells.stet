@@ -2,8 +2,9 @@
 import ./cards { Card }
 import ./concerns { Concern, concerns_named, in_order }
 import ./names
-import ./promises { promise_named, promises_in }
+import ./promises { promise_against, promise_named }
 import ./records { Use }
+import ./titles { promises_in }
 
 // Names are separated by semicolons or lines, since one such as "Tomatoes, canned" has a comma.
 pub fn names_in(cell: Str) -> List<Text> {
@@ -55,6 +56,7 @@ pub fn label_in(contains: Str, may_contain: Str) -> Listing {
   listing
 }
 
+// Among the claims, a bare allergen is the first half of one such as "gluten and dairy free".
 pub fn card_in(title: Str, contains: Str, claims: Str) -> Card {
   listing = listing_in(contains)
 
@@ -66,7 +68,7 @@ pub fn card_in(title: Str, contains: Str, claims: Str) -> Card {
     also_listed: listing.strange.filter(word => promises_in(word).is_empty()),
     promises: words_in(claims)
         .filter(word => names.key(word) != "none")
-        .map(word => promise_named(word))
+        .map(word => promise_against(word) else promise_named(word))
       + misplaced,
   }
 }

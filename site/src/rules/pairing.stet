@@ -2,8 +2,8 @@
 import json { Json }
 import text_search
 import ./names
-import ./promises { without_promises }
 import ./records { Batch, Posted }
+import ./titles { without_promises }
 
 // All the batches of one recipe at one station are one dish, and its card has to cover them all.
 pub data Dish { key id: Text, name: Text, station: Text, batches: List<Text> }

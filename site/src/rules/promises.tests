@@ -20,16 +20,3 @@ test "a claim reads back from its own label" {
     expect promise_named(Promise.free_of(concern).label()) == :free_of(concern)
   }
 }
-
-test "the claims in a title are found, and can be taken out" {
-  expect promises_in("Vegan Chili") == [:vegan]
-  expect promises_in("Gluten Free Brownie (V)") == [:free_of(:gluten), :vegetarian]
-  expect promises_in("Chili (VG/GF)") == [:vegan, :free_of(:gluten)]
-  expect promises_in("Sugar-free Jelly") == [:other("Sugar-free")]
-  expect promises_in("Roast Free Range Chicken") == []
-  expect promises_in("Roast Free-Range Chicken") == []
-  expect without_promises("Gluten Free Brownie (V)") == "Brownie"
-  expect without_promises("Warm Nut-Free Granola") == "Warm Granola"
-  expect without_promises("Vegan") == "Today's dish"
-  expect without_promises("Mac & Cheese") == "Mac & Cheese"
-}

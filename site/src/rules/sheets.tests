@@ -80,3 +80,8 @@ test "each sheet reads back as it was written" {
 test "any text under the headings is either read or refused" (sheet: Sheet, text: Text) {
   _ = refusal("{sheet.headings().join(",")}\n{text}")
 }
+
+test "two claims can share their last word" {
+  loaded = read("Card,Station,Contains,Claims\nTart,,egg,Gluten and dairy free")
+  expect loaded.records.cards[0].card.promises == [:free_of(:gluten), :free_of(:milk)]
+}

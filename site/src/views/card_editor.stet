@@ -6,8 +6,9 @@ import ../desk
 import ../rules/cards { Card }
 import ../rules/concerns { Concern }
 import ../rules/phrases
-import ../rules/promises { promises_in, usual }
+import ../rules/promises { usual }
 import ../rules/review { Review }
+import ../rules/titles { promises_in }
 import ./card_face { CardFace }
 import ./ticks { set_ticked }
 

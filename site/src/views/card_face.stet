@@ -1,7 +1,8 @@
 // A menu card as a diner sees it.
 import ../rules/cards { Card }
 import ../rules/concerns { Concern }
-import ../rules/promises { Promise, promises_in }
+import ../rules/promises { Promise }
+import ../rules/titles { promises_in }
 import ./symbols { ConcernIcon }
 
 // `denied` are the concerns that the card is wrong about, which are marked on it in red pen.

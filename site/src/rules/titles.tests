@@ -1,0 +1,38 @@
+test "the claims in a title are found, and can be taken out" {
+  expect promises_in("Vegan Chili") == [:vegan]
+  expect promises_in("Gluten Free Brownie (V)") == [:free_of(:gluten), :vegetarian]
+  expect promises_in("Chili (VG/GF)") == [:vegan, :free_of(:gluten)]
+  expect promises_in("Sugar-free Jelly") == [:other("sugar-free")]
+  expect promises_in("Roast Free Range Chicken") == []
+  expect promises_in("Roast Free-Range Chicken") == []
+  expect without_promises("Gluten Free Brownie (V)") == "Brownie"
+  expect without_promises("Warm Nut-Free Granola") == "Warm Granola"
+  expect without_promises("Vegan") == "Today's dish"
+  expect without_promises("Mac & Cheese") == "Mac & Cheese"
+}
+
+test "allergens that share one word are each a claim" {
+  expect split("Egg, Gluten & Dairy Free Brownie")
+    == ("Brownie", [:free_of(:milk), :free_of(:gluten), :free_of(:egg)])
+  expect split("Gluten- and Dairy-Free Bun") == ("Bun", [:free_of(:milk), :free_of(:gluten)])
+  expect split("Granola (no nuts or sesame)") == ("Granola", [:nut_free, :free_of(:sesame)])
+  expect split("Cake Free from Tree Nuts") == ("Cake", [:free_of(:tree_nuts)])
+  expect split("Gluten\u{2011}Free Bun") == ("Bun", [:free_of(:gluten)])
+}
+
+test "food that's only next to a claim stays in the title" {
+  expect split("Peanut Gluten-Free Cookies") == ("Peanut Cookies", [:free_of(:gluten)])
+  expect split("Chicken and Gluten-Free Dumplings").1 == [:free_of(:gluten)]
+  expect split("Vegetarian, Egg Salad") == ("Egg Salad", [:vegetarian])
+  expect split("No Bake Cookies") == ("No Bake Cookies", [])
+}
+
+test "any words can be stripped of their claims" (picks: List<u8>) {
+  words = ["no", "nuts", "free", "and", "Egg,", "dairy-free", "(V)", "of", "/", "Pie"]
+  title = picks.map(pick => words[pick % 10]).join(" ")
+  expect promises_in(without_promises(title)) == []
+}
+
+test "a very long title is read in one pass" {
+  expect promises_in("vegan pie ".repeat(3000)).size == 3000
+}
