@@ -1,5 +1,5 @@
 import test_tabs { css, open_tab }
-import ./driving { open_dish, open_screen, remark, warnings }
+import ./driving { load, open_dish, open_screen, remark, warnings }
 
 with test_tabs
 
@@ -153,4 +153,50 @@ test "a phone shows the list or a dish, and no screen runs off its side" {
 
   tab.click("All dishes")
   expect tab.is_visible(css("nav"))
+}
+
+// A large hall: 1,500 ingredients, 300 sauces that each go into the next in runs of ten, and 150
+// dishes. Only the first run of sauces has the ingredient with fish.
+fn large_hall() -> List<(Text, Text)> {
+  var ingredients = "Ingredient,Contains\nAnchovies,fish\n", recipes = "Recipe,Ingredients\n"
+  var batches = "Batch,Recipe,Station,Used,Left out\n", cards = "Card,Station,Contains,Claims\n"
+  for n in 0..1500 { ingredients.add("Item {n},none\n") }
+  for n in 0..300 {
+    base = if n == 0 { "Anchovies" } else if n % 10 == 0 { "Item 0" } else { "Sauce {n - 1}" }
+    recipes.add("Sauce {n},{base}; Item {n}; Item {n + 300}; Item {n + 600}; Item 1499\n")
+    batches.add("S{n},Sauce {n},,,\n")
+  }
+
+  for n in 0..150 {
+    recipes.add("Dish {n},Sauce {2 * n}; Item {n + 900}; Item {n + 1100}; Item 1499\n")
+    batches.add("D{n},Dish {n},Station {n / 15},S{2 * n},\n")
+    cards.add("Dish {n},Station {n / 15},none,Vegan\n")
+  }
+
+  [("a.csv", ingredients), ("b.csv", recipes), ("c.csv", batches), ("d.csv", cards)]
+}
+
+test "a large hall is checked, corrected and traced" {
+  set_time_limit(120s)
+
+  tab = open_tab("/")
+  files = large_hall()
+  load(tab, files.map(file => (file.0[..], file.1[..])))
+  open_screen(tab, "The line")
+  expect tab.texts(css("h1")) == ["5 of 150 dishes have a wrong or missing card"]
+  tab.click("Pull the dish")
+  open_screen(tab, "Trace")
+  expect tab.texts(css("h1")) == ["Anchovies reached 4 dishes on the line"]
+  tab.type("Follow an ingredient or a batch", "Item 1499")
+  tab.press("enter")
+  expect tab.count(css(".node")) == 451
+  open_screen(tab, "Print")
+  tab.click("Correct all their cards")
+  expect tab.texts(css(".cards .title")) == ["Dish 1", "Dish 2", "Dish 3", "Dish 4"]
+}
+
+test "nothing that's clicked or typed at random breaks the page" {
+  set_time_limit(120s)
+
+  open_tab("/").run_random_steps(150)
 }
