@@ -39,7 +39,11 @@ pub action load_files(files: List<File>) {
     good.push(loaded)
   }
 
+  decided = copy desk.today.decisions.values()
   desk.make(:load_files(good))
+  if desk.today.decisions.values() != decided {
+    tell("Your decisions about the old sheets were cleared. Undo brings both back.")
+  }
 }
 
 pub fn report(source: Str, loaded: Loaded) {

@@ -55,6 +55,23 @@ test "a file that can't be used is refused with the reason, and changes nothing"
   ]
 }
 
+test "a new sheet of batches clears the old decisions, and says so" {
+  cleared = "Your decisions about the old sheets were cleared. Undo brings both back."
+  tab = open_tab("/")
+  load(tab, [("c.csv", batches)])
+  expect not tab.is_visible(cleared)
+  tab.click("Dismiss")
+  open_screen(tab, "The line")
+  tab.click("Pull the dish")
+
+  load(tab, [("c.csv", batches)])
+  expect tab.is_visible(cleared)
+  open_screen(tab, "The line")
+  expect remark(tab, "Leek soup") == "No card"
+  tab.click("Undo")
+  expect remark(tab, "Leek soup") == "Pulled"
+}
+
 test "a sheet is edited as text, and a mistake keeps the dialog open" {
   tab = open_tab("/")
   open_screen(tab, "Sheets")
