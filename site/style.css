@@ -62,8 +62,6 @@ dialog.roomy { width: min(56rem, 100vw - 2rem); max-width: none }
 .chips label:has(:disabled:not(:checked)) { color: var(--muted-foreground); text-decoration: line-through }
 .chips input { margin: 0 }
 
-.long-menu { max-height: min(26rem, 70vh); overflow-y: auto }
-
 /* The heading of a screen, with its buttons. */
 .masthead { display: flex; flex-wrap: wrap; align-items: center; justify-content: space-between; gap: 0.75rem 2rem }
 .masthead h1 { margin: 0; font-size: clamp(1.5rem, 4vw, 2rem); line-height: 1.15 }

@@ -79,6 +79,19 @@ test "unknown contents rule out every claim, and show where they came in" {
   ]
 }
 
+test "a dish with no card has a warning for each allergen, until one is written" {
+  tab = open_tab("/")
+  open_dish(tab, "Apple crumble")
+  expect warnings(tab) == [
+    "It has milk, and no card says so Butter Apple crumble B-117",
+    "It has gluten, and no card says so Rolled oats Apple crumble B-117",
+  ]
+  tab.click("Write a card")
+  tab.click("Vegetarian")
+  tab.click("Use this card")
+  expect tab.texts(css(".new .face")) == ["Apple crumble Vegetarian Contains Milk Gluten"]
+}
+
 test "an allergen that's listed for nothing is traced to what was left out" {
   tab = open_tab("/")
   open_dish(tab, "Crunchy slaw")

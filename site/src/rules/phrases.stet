@@ -22,13 +22,11 @@ pub fn status_text(review: Review) -> Text {
   "Has {concerns_text(review.warnings.map(warning => warning.concern))}"
 }
 
-pub fn warning_title(card: Card, concern: Concern) -> Text {
+pub fn warning_title(review: Review, concern: Concern) -> Text {
   if concern == :unknown { return "Some of its contents are unknown" }
-  if card.omits(concern) {
-    return "It has {concerns_text([concern])}, which the card doesn't list"
-  }
-
-  "It has {concerns_text([concern])}"
+  fact = "It has {concerns_text([concern])}"
+  if review.posted is none { return "{fact}, and no card says so" }
+  if review.card().omits(concern) { "{fact}, which the card doesn't list" } else { fact }
 }
 
 // What a concern does to a card's claims, or none if it leaves them standing.

@@ -14,7 +14,7 @@ fn placed(name: Str, station: Str) -> Text {
 pub view Guess(dish: Dish, posted: Posted) {
   <div class="prompt" data-status="unconfirmed">
     <p>
-      "Is “{placed(posted.card.title, posted.station)}” the card for this dish? It's the closest match."
+      "Is {placed("“{posted.card.title}”", posted.station)} the card for this dish? It's the closest match."
     </p>
     <button class="small" on.click={desk.make(:pair(dish.id, :card(posted.id)))}>
       "Yes, it is"
@@ -29,12 +29,10 @@ pub view CardPicker(review: Review) {
     desk.make(:pair(review.dish.id, if card is some(id) { :card(id) } else { :no_card }))
   }
 
-  <menus.Menu
-    class="ghost small"
-    popup_class="long-menu"
-    disabled={desk.today.records.cards.is_empty()}
-  >
-    view label() { "Pick another card" }
+  <menus.Menu class="ghost small" disabled={desk.today.records.cards.is_empty()}>
+    view label() {
+      if review.posted is none { "Pick a posted card" } else { "Pick another card" }
+    }
     for posted in desk.today.records.cards key posted.id {
       <menus.RadioItem checked={review.posted?.id == posted.id} on.click={pick(posted.id)}>
         {placed(posted.card.title, posted.station)}
@@ -52,7 +50,7 @@ pub view DishPicker(posted: Posted) {
     focus.show_place(:dish(dish))
   }
 
-  <menus.Menu popup_class="long-menu">
+  <menus.Menu>
     view label() { <Icon name={icons.link}/>"Pair it with a dish" }
     for review in desk.check.reviews key review.dish.id {
       <menus.MenuItem on.click={pick(review.dish.id)}>

@@ -12,7 +12,7 @@ import ./symbols { ConcernIcon }
 
 pub view Warnings(review: Review) {
   for warning in review.warnings {
-    <Warning card={review.card()} warning={warning} is_open={review.status().is_open}/>
+    <Warning review={review} warning={warning}/>
   }
   for concern in review.card().needless(review.findings) {
     <Needless review={review} concern={concern}/>
@@ -21,12 +21,12 @@ pub view Warnings(review: Review) {
 }
 
 // A warning stays in view once it's been dealt with, but more quietly.
-view Warning(card: Card, warning: Finding, is_open: Bool) {
-  <section class="finding denied" class.open={is_open}>
+view Warning(review: Review, warning: Finding) {
+  <section class="finding denied" class.open={review.status().is_open}>
     <span class="symbol"><ConcernIcon concern={warning.concern}/></span>
     <div>
-      <h3>{phrases.warning_title(card, warning.concern)}</h3>
-      if phrases.warning_detail(card, warning.concern) is some(detail) { <p>{detail}</p> }
+      <h3>{phrases.warning_title(review, warning.concern)}</h3>
+      if phrases.warning_detail(review.card(), warning.concern) is some(detail) { <p>{detail}</p> }
     </div>
     for at, chain in warning.chains key at {
       <Steps kitchen={desk.check.kitchen} chain={chain} is_linked/>
