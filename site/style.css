@@ -35,8 +35,17 @@ h1, h2 { font-family: var(--font-heading); letter-spacing: -0.01em }
 
 /* A status sets the two colors of whatever shows it. */
 [data-status] { --tone: var(--muted-foreground); --tone-soft: var(--secondary) }
-[data-status="wrong"], [data-status="no_card"] { --tone: var(--destructive); --tone-soft: var(--destructive-soft) }
-[data-status="unconfirmed"], [data-status="stray"] { --tone: var(--warning); --tone-soft: var(--warning-soft) }
+
+[data-status="wrong"], [data-status="no_card"] {
+  --tone: var(--destructive);
+  --tone-soft: var(--destructive-soft);
+}
+
+[data-status="unconfirmed"], [data-status="stray"] {
+  --tone: var(--warning);
+  --tone-soft: var(--warning-soft);
+}
+
 [data-status="to_print"], [data-status="printed"] {
   --tone: light-dark(#22589e, #8fb8f0);
   --tone-soft: light-dark(#e4eefb, #1c2b40);
@@ -59,15 +68,32 @@ dialog.roomy { width: min(56rem, 100vw - 2rem); max-width: none }
 }
 
 .chips label:has(:checked) { border-color: var(--ring); background: var(--selected) }
-.chips label:has(:disabled:not(:checked)) { color: var(--muted-foreground); text-decoration: line-through }
+
+.chips label:has(:disabled:not(:checked)) {
+  color: var(--muted-foreground);
+  text-decoration: line-through;
+}
+
 .chips input { margin: 0 }
 
 /* The heading of a screen, with its buttons. */
-.masthead { display: flex; flex-wrap: wrap; align-items: center; justify-content: space-between; gap: 0.75rem 2rem }
+.masthead {
+  display: flex;
+  flex-wrap: wrap;
+  align-items: center;
+  justify-content: space-between;
+  gap: 0.75rem 2rem;
+}
+
 .masthead h1 { margin: 0; font-size: clamp(1.5rem, 4vw, 2rem); line-height: 1.15 }
 .masthead hgroup p { margin: 0.25rem 0 0; color: var(--muted-foreground) }
 
-.panel { padding: 1rem 1.1rem; border: 1px solid var(--border); border-radius: 10px; background: var(--card) }
+.panel {
+  padding: 1rem 1.1rem;
+  border: 1px solid var(--border);
+  border-radius: 10px;
+  background: var(--card);
+}
 
 /* A sentence that needs an answer, and the buttons that give one. */
 .prompt {

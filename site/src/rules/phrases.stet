@@ -73,9 +73,8 @@ pub fn errands(check: Check) -> List<Text> {
       what = if review.posted is none { dish.name } else { "{dish.name} and its card" }
       errands.push("{dish.station}: take away {what}.")
     } else if review.decision.serving is some(number) {
-      errands.push(
-        "{dish.station}: serve {dish.name} from {number}, and not {listed(review.withdrawn(), last_joint: "or")}."
-      )
+      withdrawn = listed(review.withdrawn(), last_joint: "or")
+      errands.push("{dish.station}: serve {dish.name} from {number}, and not {withdrawn}.")
     }
   }
 

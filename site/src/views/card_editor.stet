@@ -6,7 +6,7 @@ import ../desk
 import ../rules/cards { Card }
 import ../rules/concerns { Concern }
 import ../rules/phrases
-import ../rules/promises { usual }
+import ../rules/promises { Promise, usual }
 import ../rules/review { Review }
 import ../rules/titles { promises_in }
 import ./card_face { CardFace }
@@ -16,9 +16,6 @@ pub view CardEditor(review: Review, on.close) {
   var draft = review.decision.wording else review.card()
 
   live preview = @draft.corrected(review.findings)
-  live found = review.findings.map(finding => finding.concern)
-  live offered = Set.of(usual + review.card().promises).keys()
-  live unchecked = @offered.filter(promise => promise is :other(_))
 
   fn save() {
     if @draft.title.is_blank() { return }
@@ -42,45 +39,8 @@ pub view CardEditor(review: Review, on.close) {
               "The title makes a claim that this dish can't back, so that's left off the card."
             </p>
           }
-          <fieldset class="chips">
-            <legend>"Contains"</legend>
-            for concern in Concern.all.filter(
-              it => it.must_be_listed or review.card().listed.has(it)
-            ) {
-              <label>
-                <input
-                  type="checkbox"
-                  checked={@preview.listed.has(concern)}
-                  disabled={concern.must_be_listed and @found.has(concern)}
-                  on.change={set_ticked(edit @draft.listed, concern, checked)}
-                />
-                {concern.label}
-              </label>
-            }
-          </fieldset>
-          <fieldset class="chips">
-            <legend>"Claims"</legend>
-            for at, promise in @offered key at {
-              <label>
-                <input
-                  type="checkbox"
-                  checked={@preview.all_promises().has(promise)}
-                  disabled={
-                    not @draft.may_promise(promise, review.findings)
-                      or promises_in(@draft.title).has(promise)
-                  }
-                  on.change={set_ticked(edit @draft.promises, promise, checked)}
-                />
-                {promise.label()}
-              </label>
-            }
-          </fieldset>
-          <small class="muted">
-            "What's in the dish stays ticked, and a claim that it can't back is crossed out."
-            if not @unchecked.is_empty() {
-              " Ingredients alone can't settle {phrases.listed(@unchecked.map(it => "“{it.label()}”"))}."
-            }
-          </small>
+          <Allergens draft={edit @draft} review={review}/>
+          <Claims draft={edit @draft} review={review}/>
         </div>
         <div class="preview"><CardFace card={@preview}/></div>
       </div>
@@ -90,4 +50,58 @@ pub view CardEditor(review: Review, on.close) {
       </footer>
     </form>
   </dialog.Dialog>
+}
+
+// Meat and the like needn't be listed, so they're only offered if the posted card has them.
+view Allergens(edit draft: Card, review: Review) {
+  live found = review.findings.map(finding => finding.concern)
+  live offered = Concern.all.filter(it => it.must_be_listed or review.card().listed.has(it))
+
+  <fieldset class="chips">
+    <legend>"Contains"</legend>
+    for concern in @offered {
+      is_required = concern.must_be_listed and @found.has(concern)
+      <label>
+        <input
+          type="checkbox"
+          checked={is_required or @draft.listed.has(concern)}
+          disabled={is_required}
+          on.change={set_ticked(edit @draft.listed, concern, checked)}
+        />
+        {concern.label}
+      </label>
+    }
+  </fieldset>
+}
+
+view Claims(edit draft: Card, review: Review) {
+  live made = @draft.corrected(review.findings).all_promises()
+  live offered = Set.of(usual + review.card().promises).keys()
+  live unchecked = @offered.filter(it => it is :other(_)).map(it => "“{it.label()}”")
+
+  // A claim that's in the title is taken back by editing the title.
+  fn is_settled(promise: Promise) -> Bool {
+    not @draft.may_promise(promise, review.findings) or promises_in(@draft.title).has(promise)
+  }
+
+  <fieldset class="chips">
+    <legend>"Claims"</legend>
+    for at, promise in @offered key at {
+      <label>
+        <input
+          type="checkbox"
+          checked={@made.has(promise)}
+          disabled={is_settled(promise)}
+          on.change={set_ticked(edit @draft.promises, promise, checked)}
+        />
+        {promise.label()}
+      </label>
+    }
+  </fieldset>
+  <small class="muted">
+    "What's in the dish stays ticked. A claim that it can't back is crossed out."
+    if not @unchecked.is_empty() {
+      " Ingredients alone can't settle {phrases.listed(@unchecked)}."
+    }
+  </small>
 }

@@ -1,4 +1,11 @@
-header { display: flex; flex-wrap: wrap; align-items: end; justify-content: space-between; gap: 0.5rem 1rem }
+header {
+  display: flex;
+  flex-wrap: wrap;
+  align-items: end;
+  justify-content: space-between;
+  gap: 0.5rem 1rem;
+}
+
 h2 { margin: 0; font-size: 1.7rem; line-height: 1.15; overflow-wrap: anywhere }
 
 .verdict {

@@ -1,7 +1,19 @@
-.line { display: grid; grid-template-columns: 19rem minmax(0, 1fr); align-items: start; gap: 1.25rem 2rem }
+.line {
+  display: grid;
+  grid-template-columns: 19rem minmax(0, 1fr);
+  align-items: start;
+  gap: 1.25rem 2rem;
+}
+
 .summary { grid-column: 1 / -1 }
 
-nav { padding: 0.2rem 0.5rem 0.5rem; border: 1px solid var(--border); border-radius: 10px; background: var(--card) }
+nav {
+  padding: 0.2rem 0.5rem 0.5rem;
+  border: 1px solid var(--border);
+  border-radius: 10px;
+  background: var(--card);
+}
+
 nav h2 { padding: 0.7rem 0.6rem 0.2rem }
 ul, li { margin: 0; padding: 0; list-style: none }
 
@@ -25,7 +37,14 @@ ul, li { margin: 0; padding: 0; list-style: none }
 .place small { color: inherit; font-size: 0.78rem }
 .place[data-status="pulled"] b { color: inherit; text-decoration: line-through }
 
-article { display: grid; grid-template-columns: minmax(0, 1fr); gap: 1.1rem; position: relative; outline: none }
+article {
+  display: grid;
+  grid-template-columns: minmax(0, 1fr);
+  gap: 1.1rem;
+  position: relative;
+  outline: none;
+}
+
 #place-top { position: absolute; top: -1rem }
 .back { display: none; justify-self: start }
 

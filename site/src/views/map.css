@@ -72,7 +72,14 @@ em {
   .map, .stop, em { width: auto !important; height: auto !important }
   .map { display: grid; grid-template-columns: minmax(0, 1fr); gap: 0.5rem; margin: 0 }
   .map > svg { display: none }
-  .stop { left: 0 !important; top: 0 !important; position: relative; margin-left: calc(min(var(--column), 6) * 1.25rem) }
+
+  .stop {
+    left: 0 !important;
+    top: 0 !important;
+    position: relative;
+    margin-left: calc(min(var(--column), 6) * 1.25rem);
+  }
+
   .node { height: auto; padding-block: 0.5rem }
   em { position: static; display: block; padding: 0 0 0.2rem; text-align: start }
 

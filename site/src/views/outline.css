@@ -11,6 +11,13 @@ section { display: grid; gap: 0.4rem; grid-template-columns: minmax(0, 1fr) }
 /* A row grows if its badges have to wrap. */
 .tree :global([role="treeitem"]) { height: auto; min-height: 1.75rem }
 
-.part { padding-block: 0.15rem; display: flex; flex-wrap: wrap; align-items: center; gap: 0.1rem 0.45rem }
+.part {
+  padding-block: 0.15rem;
+  display: flex;
+  flex-wrap: wrap;
+  align-items: center;
+  gap: 0.1rem 0.45rem;
+}
+
 small { color: var(--muted-foreground); font: 0.72rem var(--font-ticket) }
 em { color: var(--warning); font-size: 0.8rem }

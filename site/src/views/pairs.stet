@@ -14,7 +14,8 @@ fn placed(name: Str, station: Str) -> Text {
 pub view Guess(dish: Dish, posted: Posted) {
   <div class="prompt" data-status="unconfirmed">
     <p>
-      "Is {placed("“{posted.card.title}”", posted.station)} the card for this dish? It's the closest match."
+      "Is {placed("“{posted.card.title}”", posted.station)} the card for this dish? "
+      "It's the closest match."
     </p>
     <button class="small" on.click={desk.make(:pair(dish.id, :card(posted.id)))}>
       "Yes, it is"

@@ -1,6 +1,11 @@
 .print { --gap: 1.25rem }
 
-.cards { display: grid; grid-template-columns: repeat(auto-fill, minmax(min(19rem, 100%), 1fr)); gap: 1.25rem }
+.cards {
+  display: grid;
+  grid-template-columns: repeat(auto-fill, minmax(min(19rem, 100%), 1fr));
+  gap: 1.25rem;
+}
+
 figure { display: grid; grid-template-rows: 1fr auto; gap: 0.5rem; margin: 0 }
 figcaption { display: flex; justify-content: space-between; gap: 1rem }
 

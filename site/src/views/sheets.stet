@@ -15,11 +15,18 @@ import ./sheet_editor { SheetEditor }
 
 var shown = Sheet.cards
 
-table guidance(sheet: Sheet) -> Str {
-  :cards       => "The cards as they're posted on the line, with the allergens and claims that each lists."
-  :batches     => "What was really cooked. A batch follows its recipe, apart from what's under Used, such as “B-101” or “Olive oil instead of Butter”, and Left out. It's on the line if it has a station."
-  :recipes     => "What each dish or sauce calls for, with semicolons between. A recipe can call for another."
-  :ingredients => "What each label says. Write “none” for one with no allergens, since a blank means that its contents are unknown."
+fn guidance(sheet: Sheet) -> Text {
+  match sheet {
+    :cards => "The cards as they're posted on the line, with their allergens and claims."
+    :batches => "What was really cooked. A batch follows its recipe, apart from what's under Left "
+      + "out and Used, such as “B-101” or “Olive oil instead of Butter”. It's on the line if it has "
+      + "a station."
+    :recipes => "What each dish or sauce calls for, with semicolons between. A recipe can call for "
+      + "another."
+    :ingredients =>
+      "What each label says, including meat, pork, honey and alcohol. Write “none” for "
+        + "one with nothing to declare, since a blank means that its contents are unknown."
+  }
 }
 
 fn start_over(day: Day, message: Str) {
@@ -59,7 +66,8 @@ pub view Sheets() {
     if not @unmatched.is_empty() {
       <div class="prompt unmatched" data-status="unconfirmed">
         <p>
-          "No sheet says what's in {phrases.listed(@unmatched, last_joint: "or")}, so those contents count as unknown."
+          "No sheet says what's in {phrases.listed(@unmatched, last_joint: "or")}, "
+          "so those contents count as unknown."
         </p>
       </div>
     }

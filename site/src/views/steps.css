@@ -1,5 +1,14 @@
 /* Whatever holds a chain sets its colors, as --tone and --tone-soft. */
-.chain { display: flex; flex-wrap: wrap; grid-column: 1 / -1; gap: 0.6rem 0; margin: 0; padding: 0; list-style: none }
+.chain {
+  display: flex;
+  flex-wrap: wrap;
+  grid-column: 1 / -1;
+  gap: 0.6rem 0;
+  margin: 0;
+  padding: 0;
+  list-style: none;
+}
+
 .chain li { display: flex; align-items: center; margin: 0 }
 
 .step {

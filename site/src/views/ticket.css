@@ -10,7 +10,13 @@
 }
 
 p, ul, li { margin: 0 }
-ul { margin-top: 0.5rem; padding: 0.5rem 0 0; border-top: 1px dashed var(--paper-gray); list-style: none }
+
+ul {
+  margin-top: 0.5rem;
+  padding: 0.5rem 0 0;
+  border-top: 1px dashed var(--paper-gray);
+  list-style: none;
+}
 
 .batch, li { display: flex; justify-content: space-between; gap: 1rem }
 li { margin-inline: -0.35rem; padding: 0.15rem 0.35rem }
