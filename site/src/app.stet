@@ -1,5 +1,6 @@
 // Compares a dining hall's posted allergen cards with what its kitchen really cooked.
 import icons { Icon }
+import site
 import widgets/shortcuts
 import widgets/tabs
 import widgets/toasts
@@ -10,6 +11,9 @@ import ./views/line { Line }
 import ./views/print { Paper, Print }
 import ./views/sheets { Sheets }
 import ./views/trace { Trace }
+
+// The built site works in any folder.
+const config = site.Config { base: "./" }
 
 type Command = undo | redo
 
