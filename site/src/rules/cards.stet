@@ -33,7 +33,6 @@ pub fn Card.denies(self, concern: Concern) -> Bool {
   claim if @all_promises().has(:free_of(concern)) { result }
   claim if concern == :unknown { result == not @admits_to_unknown() }
 
-  prove if @all_promises().first() is some(promise) { promise.is_broken_by(:unknown) }
   @omits(concern) or @all_promises().any(promise => promise.is_broken_by(concern))
 }
 
