@@ -54,6 +54,7 @@ test "a warning shows its chain through a substitution and two sauces" {
       + "Harbor stock instead of Meadow stock Vegetable broth B-101 Mushroom gravy B-102 "
       + "Lentil shepherd's pie B-107",
   ]
+  expect tab.texts(css(".arrow.departure")) == ["instead of Meadow stock"]
 }
 
 test "a warning shows its chain through yesterday's leftovers" {

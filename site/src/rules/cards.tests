@@ -58,3 +58,21 @@ test "a new card doesn't claim to be free of something that it lists" {
   expect posted.corrected([]) == Card { title: "Bun", listed: [:peanuts], promises: [:vegan] }
   expect Card { ..posted, listed: [:unknown] }.corrected([]).all_promises() == []
 }
+
+test "two cards differ if any one thing on them does" {
+  card = Card { title: "Tart", listed: [:egg], also_listed: ["kiwi"], promises: [:vegetarian] }
+  for other in [
+    Card { ..card, title: "Flan" },
+    Card { ..card, listed: [:egg, :milk] },
+    Card { ..card, also_listed: [] },
+    Card { ..card, promises: [] },
+  ] {
+    expect not card.says_the_same(other) and not other.says_the_same(card)
+  }
+}
+
+test "a blank card is warned of every allergen" {
+  expect warned_of(Card { title: "Everything" }, Concern.all).map(it => it.name).join(" ")
+    == "milk egg fish shellfish peanuts tree_nuts wheat gluten soy sesame mustard celery sulfites "
+      + "lupin unknown"
+}

@@ -133,3 +133,10 @@ test "whatever came before, correcting, printing and posting leaves no warning" 
   placed = check.reviews.filter_map(review => review.posted) + check.strays
   expect placed.map(posted => posted.id).sorted() == day.records.cards.map(posted => posted.id)
 }
+
+test "a card goes to the dish that it was last paired with" {
+  var day = lunch()
+  for name in ["Rice pilaf", "Apple crumble"] { day.pair(dish(day, name).dish.id, :card(9)) }
+  expect dish(day, "Apple crumble").posted?.card.title == "Clam Chowder"
+  expect dish(day, "Rice pilaf").posted?.card.title == "Rice Pilaf"
+}

@@ -1,5 +1,7 @@
 import ../sample/sample
 import ./cooking { kitchen_of }
+import ./day { Day }
+import ./records { Batch }
 
 test "the new stock goes into a broth, and that into four preparations" {
   flow = flow_from(kitchen_of(sample.records()), :ingredient("harbor stock"))
@@ -23,6 +25,13 @@ test "a link that would skip a column is put in words" {
   expect flow.nodes[pie].remarks == ["and Carrots directly"]
   expect flow.edges.filter(edge => edge.to == pie).map(edge => flow.nodes[edge.from].step.detail)
     == ["B-102"]
+}
+
+test "a batch that's served at two stations is shown by the one that's worse off" {
+  var day = Day { records: sample.records() }
+  day.records.batches.push(Batch { number: "X", recipe: "Brownies", station: "Cafe" })
+  day.serve(day.check().reviews[14].dish.id, "B-118")
+  expect dish_from(day.check(), :batch("b-118"))?.dish.station == "Cafe"
 }
 
 type Few = Int where 0 <= it < 7

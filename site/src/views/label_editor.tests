@@ -41,6 +41,11 @@ test "an ingredient that's on no sheet is added, and what can't be judged is sai
     ("c.csv", "Recipe,Ingredients\nJam,Kiwis"),
   ])
   open_screen(tab, "The line")
+  tab.click("Change the card")
+  expect tab.texts(css(".preview .face"))
+    == ["Jam Contains kiwi Some contents are unknown. May contain any allergen."]
+  tab.click("Cancel")
+
   tab.click("Enter the label of Kiwis")
   tab.click(all_read)
   tab.click("Save the label")
