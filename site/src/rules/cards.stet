@@ -71,6 +71,7 @@ pub fn Card.corrected(self, findings: [Finding]) -> Card {
 
   // A correction takes nothing off the list, and keeps each claim that it may.
   claim every concern in @listed { result.listed.has(concern) }
+  claim result.also_listed == @also_listed
   claim every promise in @promises {
     if @may_promise(promise, findings) { result.promises.has(promise) }
   }
@@ -80,7 +81,7 @@ pub fn Card.corrected(self, findings: [Finding]) -> Card {
     @listed.has(concern) or any finding in findings { finding.concern == concern }
   }
 
-  claim every promise in result.promises { @all_promises().has(promise) }
+  claim every promise in result.all_promises() { @all_promises().has(promise) }
 
   required = findings.map(finding => finding.concern).filter(concern => concern.must_be_listed)
   is_title_true = promises_in(@title).all(promise => @may_promise(promise, findings))
