@@ -1,0 +1,42 @@
+// What the page shows for sheets that are written the way a kitchen writes them.
+import test_tabs { BrowserTab, css, open_tab }
+import ./driving { change_card, load, open_screen, remark, warnings }
+import ./pilaf { Pilaf }
+
+with test_tabs
+
+const caution = "Some contents are unknown. May contain any allergen."
+const two_swaps = "House stock instead of Plain stock, Peanut oil instead of Olive oil"
+
+fn open(pilaf: Pilaf) -> BrowserTab {
+  tab = open_tab("/")
+  files = pilaf.files()
+  load(tab, files.map(file => (file.0[..], file.1[..])))
+  open_screen(tab, "The line")
+  tab
+}
+
+fn new_card(tab: BrowserTab) -> Text {
+  change_card(tab, "Pilaf")
+  tab.texts(css(".new .face")).join("")
+}
+
+test "two substitutions with a comma between them make the contents unknown" {
+  tab = open(Pilaf { used: two_swaps, claims: "Nut-free" })
+  expect remark(tab, "Pilaf") == "Has unknown contents"
+  expect tab.texts(css(".chain b")) == ["Plain stock, Peanut oil instead of Olive oil", "Pilaf"]
+  expect new_card(tab) == "Pilaf {caution}"
+}
+
+test "two substitutions with a semicolon between them are both followed" {
+  tab = open(Pilaf { used: two_swaps.replace(",", ";"), claims: "Nut-free" })
+  expect warnings(tab) == [
+    "It has peanuts, which the card doesn't list The card can't claim “Nut-free”. "
+      + "Peanut oil instead of Olive oil Pilaf B1",
+  ]
+}
+
+test "a name may have a comma" {
+  tab = open(Pilaf { used: "Tomatoes, canned instead of Plain stock" })
+  expect remark(tab, "Pilaf") == "Card is right"
+}
