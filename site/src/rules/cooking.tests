@@ -1,3 +1,4 @@
+import ../pilaf { Pilaf }
 import ./concerns { Concern }
 import ./records { Ingredient, Recipe }
 
@@ -93,6 +94,46 @@ test "each input says how it got there" {
   kitchen = kitchen_of(Records { ingredients: pantry, recipes: book, batches })
   expect kitchen.inputs(:batch("r")).map(input => input.how)
     == [:by_recipe, :assumed, :instead_of("Butter"), :added]
+}
+
+table Food   | text: Str          | concern: Concern? {
+  peanut_oil | "Peanut oil"       | :peanuts
+  butter     | "Butter"           | :milk
+  tomatoes   | "Tomatoes, canned" | none
+}
+
+table Line | text: Str {
+  stock    | "Plain stock"
+  oil      | "Olive oil"
+}
+
+table Joint | text: Str {
+  semicolon | "; "
+  new_line  | "\n"
+  comma     | ", "
+  word      | " and "
+  plus      | " + "
+  slash     | "/"
+  period    | ". "
+  space     | " "
+}
+
+type Uses = List<(Joint, Food, Line?)> where it.size <= 4
+
+test "whatever a row says went in reaches the dish, or else its contents are unknown" (uses: Uses) {
+  var used = ""
+  for at, (joint, food, replaced) in uses {
+    if at > 0 { used.add(joint.text) }
+    used.add(food.text)
+    if replaced is some(line) { used.add(" instead of {line.text}") }
+  }
+
+  in_dish = Pilaf { used }.found()
+  said = in_order(uses.filter_map(use => use.1.concern))
+  expect in_dish == said or in_dish.has(:unknown)
+
+  // Calling everything unknown won't do.
+  if uses.all(use => use.0 is :semicolon | :new_line) { expect in_dish == said }
 }
 
 // The model works on a small world, where one name may be an ingredient, a recipe and a batch.
