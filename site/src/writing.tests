@@ -25,7 +25,15 @@ test "two substitutions with a comma between them make the contents unknown" {
   tab = open(Pilaf { used: two_swaps, claims: "Nut-free" })
   expect remark(tab, "Pilaf") == "Has unknown contents"
   expect tab.texts(css(".chain b")) == ["Plain stock, Peanut oil instead of Olive oil", "Pilaf"]
+  expect tab.count(css(".finding button.small")) == 0  // They can't be given a label.
   expect new_card(tab) == "Pilaf {caution}"
+}
+
+test "cooking again doesn't pass off unread words as the recipe's" {
+  tab = open(Pilaf { used: two_swaps })
+  tab.click("Swap the batch")
+  tab.type("House stock", "As the recipe says")
+  expect tab.texts(css(".fresh .outcome")) == ["The posted card would be right."]
 }
 
 test "two substitutions with a semicolon between them are both followed" {

@@ -12,6 +12,7 @@ type Index {
   recipes: Map<Text, List<Text>> = Map(),
   recipe_of_batch: Map<Text, Text> = Map(),
   batches_of_recipe: Map<Text, List<Id>> = Map(),
+  called_for: Set<Text> = Set(),
 }
 
 pub fn batch_id(number: Str) -> Id { :batch(names.key(number)) }
@@ -26,6 +27,7 @@ fn Index.new(records: Records) -> Index {
 
   for recipe in records.recipes {
     index.recipes.get_or_insert(names.key(recipe.name), []).extend(recipe.ingredients)
+    for line in recipe.ingredients { index.called_for.add(names.key(line)) }
   }
 
   for batch in records.batches {
@@ -88,6 +90,19 @@ fn is_dropped(batch: Batch, line: Str) -> Bool {
     or batch.used.any(use => use.instead_of is some(name) and names.are_same(name, line))
 }
 
+// What follows "instead of", if no sheet has that name. Those words could hide anything else that
+// went in, and since names have commas, there's no telling where to split them.
+fn Index.unread_words(self, use: Use) -> Text? {
+  words = try use.instead_of
+  key = names.key(words)
+  is_name = @ingredients.has(key)
+    or @recipes.has(key)
+    or @called_for.has(key)
+    or @recipe_of_batch.has(key)
+    or @batches_of_recipe.has(key)
+  if is_name { none } else { words }
+}
+
 fn Index.batch_item(self, batch: Batch) -> Item {
   lines = @lines(batch.recipe)
   var item = Item { name: batch.recipe, detail: batch.number }
@@ -108,6 +123,9 @@ fn Index.batch_item(self, batch: Batch) -> Item {
     }
 
     item.inputs.extend(@inputs(use.name, batch.recipe, how))
+    if @unread_words(use) is some(words) {
+      item.inputs.push(Input { id: :unread(names.key(words)), how: :unread })
+    }
   }
 
   item
@@ -137,22 +155,28 @@ fn Index.unmatched(self, records: Records) -> List<Text> {
   unmatched.values()
 }
 
+fn stranger(name: Str) -> Item {
+  Item { name, detail: "Not on any sheet", concerns: [:unknown] }
+}
+
 pub fn kitchen_of(records: Records) -> Kitchen {
   index = Index(records)
   var items = Map<Id, Item>()
   for key, item in index.ingredients { items[:ingredient(key)] = item }
 
-  for name in index.unmatched(records) {
-    item = Item { name, detail: "Not on any sheet", concerns: [:unknown] }
-    items[:ingredient(names.key(name))] = item
-  }
+  for name in index.unmatched(records) { items[:ingredient(names.key(name))] = stranger(name) }
 
   for recipe in records.recipes {
     key = names.key(recipe.name)
     if not index.batches_of_recipe.has(key) { items[:recipe(key)] = index.recipe_item(recipe.name) }
   }
 
-  for batch in records.batches { items[batch_id(batch.number)] = index.batch_item(batch) }
+  for batch in records.batches {
+    items[batch_id(batch.number)] = index.batch_item(batch)
+    for name in batch.used.filter_map(use => index.unread_words(use)) {
+      items[:unread(names.key(name))] = stranger(name)
+    }
+  }
 
   Kitchen { items }
 }

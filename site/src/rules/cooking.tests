@@ -50,7 +50,8 @@ test "a preparation with no batch on record is unknown, and its recipe still cou
 test "an ingredient stays in unless the record takes out that very one" {
   expect found([plain_broth, risotto([], left_out: ["butter"])]) == []
   expect found([plain_broth, risotto([], left_out: ["Buter"])]) == [:milk]
-  expect found([plain_broth, risotto([Use { name: "Rice", instead_of: "Buter" }])]) == [:milk]
+  expect found([plain_broth, risotto([Use { name: "Rice", instead_of: "Buter" }])])
+    == [:milk, :unknown]
   expect found([plain_broth, risotto([Use { name: "Butter" }], left_out: ["Butter"])]) == [:milk]
 }
 
@@ -59,6 +60,15 @@ test "a name or a recipe that isn't on any sheet has unknown contents" {
   expect found([Batch { number: "X", recipe: "Surprise" }]) == [:unknown]
   records = Records { ingredients: pantry, batches: [risotto([Use { name: "B9" }])] }
   expect unmatched_names(records) == ["B9"]
+}
+
+test "words after “instead of” that no sheet has are unknown, in all that's made from the batch" {
+  muddled = Batch { ..fishy_broth, used: [Use { name: "Fish stock", instead_of: "Rice, Ham" }] }
+  expect found([muddled, risotto([Use { name: "B2" }])]) == [:milk, :fish, :unknown]
+}
+
+test "a recipe's line can be replaced even if it has no label" {
+  expect found([fishy_broth], ingredients: pantry[1..]) == [:fish]
 }
 
 test "something that's served as it's bought needs no recipe" {
@@ -145,6 +155,12 @@ data Known { names: List<Name> = [], batches: List<Name> = [] }
 
 fn World.has_label(self, name: Name) -> Bool { @labels.any(label => label.0 == name) }
 
+fn World.has_name(self, name: Name) -> Bool {
+  @has_label(name)
+    or @lines.any(line => line.0 == name or line.1 == name)
+    or @logs.any((number, log) => number == name or log.recipe == name)
+}
+
 fn World.lines_of(self, recipe: Name) -> List<Name> {
   @lines.filter(line => line.0 == recipe).map(line => line.1)
 }
@@ -176,6 +192,7 @@ fn World.batch_has(self, log: Log, allergen: Allergen, known: Known) -> Bool {
   if lines.is_empty() and allergen == :unknown { return true }
 
   for (name, replaced) in log.used {
+    if allergen == :unknown and replaced is some(words) and not @has_name(words) { return true }
     filled = if replaced is none { @logs.get(name)?.recipe } else { none }
     lines.retain(line => line != replaced and (line != filled or line == log.recipe))
   }

@@ -10,6 +10,7 @@ pub table Link | is_departure: Bool {
   leftover     | true
   added        | true
   assumed      | true
+  unread       | true
   left_out     | true
 }
 
@@ -23,6 +24,7 @@ pub fn link_of(part: Id, how: How) -> (Link, Text) {
     :added if part is :ingredient(_) => (:added, "added")
     :added => (:leftover, "leftover, reused")
     :assumed => (:assumed, "may be this batch")
+    :unread => (:unread, "written after “instead of”")
   }
 }
 

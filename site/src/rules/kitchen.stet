@@ -2,11 +2,13 @@
 import ./concerns { Concern }
 
 // Each case holds a name's key. A `recipe` stands for a preparation that has no batch on record.
-pub type Id = ingredient(Text) | batch(Text) | recipe(Text)
+// `unread` is words after "instead of" that aren't a name. They aren't an ingredient, since a label
+// for them would make them the name of something that was left out.
+pub type Id = ingredient(Text) | batch(Text) | recipe(Text) | unread(Text)
 
 // How something came to be in a batch. It's `assumed` if the record doesn't say which batch of a
 // preparation was used, so that it could have been this one.
-pub type How = by_recipe | instead_of(Text) | added | assumed
+pub type How = by_recipe | instead_of(Text) | added | assumed | unread
 
 pub data Input { id: Id, how: How = :by_recipe }
 

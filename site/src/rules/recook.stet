@@ -27,7 +27,9 @@ fn slot_of(records: Records, recipe: Str, use: Use) -> Slot {
   }
 
   if use.instead_of is some(planned) {
-    slot.options.push(Option { label: "{planned}, as the recipe says", use: none })
+    is_line = is_called_for(records, recipe, planned)
+    label: Text = if is_line { "{planned}, as the recipe says" } else { "As the recipe says" }
+    slot.options.push(Option { label, use: none })
   } else if not is_called_for(records, recipe, slot.title) {
     slot.options.push(Option { label: "Leave it out", use: none })
   }
