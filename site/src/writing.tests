@@ -48,3 +48,41 @@ test "a name may have a comma" {
   tab = open(Pilaf { used: "Tomatoes, canned instead of Plain stock" })
   expect remark(tab, "Pilaf") == "Card is right"
 }
+
+test "“No major allergens” isn't repeated for a dish with unknown contents" {
+  tab = open(Pilaf { used: "Spice tub", contains: "No major allergens" })
+  expect new_card(tab) == "Pilaf {caution}"
+}
+
+test "a card that admits to unknown contents is still wrong if it has a denial" {
+  tab = open(Pilaf { used: "Spice tub", contains: "unknown; No major allergens" })
+  expect warnings(tab) == [
+    "Some of its contents are unknown The card has to say so, and can't claim “No major allergens”. "
+      + "Spice tub added Pilaf B1 Enter the label of Spice tub",
+  ]
+  expect tab.texts(css(".posted del")) == ["No major allergens"]
+  expect new_card(tab) == "Pilaf {caution}"
+}
+
+test "a new card repeats kiwi, and not a denial" {
+  tab = open(Pilaf { used: "Butter", contains: "kiwi; No allergens" })
+  expect new_card(tab) == "Pilaf Contains Milk kiwi"
+}
+
+test "an allergen that a denial names is a claim to be free of it" {
+  tab = open(Pilaf { used: "Peanut oil", contains: "peanuts; does not contain nuts" })
+  expect warnings(tab)
+    == ["It has peanuts The card can't claim “Nut-free”. Peanut oil added Pilaf B1"]
+  expect new_card(tab) == "Pilaf Contains Peanuts"
+}
+
+test "nor is a denial printed in the title or the station of a dish with unknown contents" {
+  title = "Pilaf (no allergens)"
+  tab = open(Pilaf { used: "Spice tub", contains: "unknown", title, station: "Nut-Free Bar" })
+  tab.click("Pick a posted card")
+  tab.click("{title} (Nut-Free Bar)")
+  expect remark(tab, "Pilaf") == "Has unknown contents"
+  expect new_card(tab) == "Pilaf {caution}"
+  tab.set_printing(true)
+  expect tab.texts(css(".cutout")) == ["Pilaf {caution} B1"]
+}
