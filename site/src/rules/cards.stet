@@ -1,9 +1,10 @@
 // Where a card disagrees with a dish, and how to write one that doesn't.
 import json { Json }
 import ./concerns { Concern, in_order }
+import ./denials { is_denial }
 import ./kitchen { Finding }
 import ./promises { Promise }
-import ./titles { promises_in, without_promises }
+import ./titles { denial_in, promises_in, without_promises }
 
 // `listed` has :unknown if the card says that some contents aren't known. `also_listed` is for
 // things that this page doesn't follow, such as kiwi, which a new card repeats.
@@ -22,9 +23,12 @@ pub fn Card.omits(self, concern: Concern) -> Bool {
   concern.must_be_listed and not @listed.has(concern)
 }
 
-// The card says that some contents aren't known, and claims nothing, even in its title.
+// The card says that some contents aren't known, and no part of it claims or denies anything.
 pub spec fn Card.admits_to_unknown(self) -> Bool {
-  @listed.has(:unknown) and @all_promises().is_empty()
+  @listed.has(:unknown)
+    and @all_promises().is_empty()
+    and denial_in(@title) is none
+    and every entry in @also_listed { not is_denial(entry) }
 }
 
 // Whether this card would mislead a diner about a dish that has the concern.
@@ -68,6 +72,9 @@ pub fn Card.corrected(self, findings: [Finding]) -> Card {
 
   // The card doesn't contradict itself.
   claim every concern in result.listed { not result.denies(concern) }
+
+  // It never has a denial under Contains.
+  claim every entry in result.also_listed { not is_denial(entry) }
 
   // A correction takes nothing off the list, and keeps each claim that it may.
   claim every concern in @listed { result.listed.has(concern) }

@@ -1,6 +1,7 @@
 // A title such as "Vegan Chili" makes promises too, and a diner believes them as readily as the
 // small print.
 import ./concerns { concerns_named }
+import ./denials { begins_denial }
 import ./names
 import ./promises { Promise, promise_against, promise_named }
 
@@ -126,3 +127,19 @@ pub fn without_promises(title: Str) -> Text {
 
   plain
 }
+
+// Cuts a title's plain words where a denial begins, or at the bracket before it. A denial such as
+// "no onions" makes no promise, and there's no telling where it ends.
+fn cut_at_denial(title: Str) -> (Text, Text?) {
+  plain = split(title).0
+  words = plain.words().list()
+  for at, word in words {
+    if not begins_denial(word, words.get(at + 1) else "") { continue }
+    from = words[..=at].find_last_where(it => it.starts_with("(")) else at
+    return (words[..from].join(" "), words[from..].join(" "))
+  }
+
+  (plain, none)
+}
+
+pub fn denial_in(title: Str) -> Text? { cut_at_denial(title).1 }

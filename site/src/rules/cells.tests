@@ -1,0 +1,51 @@
+import ../pilaf { Pilaf }
+import ./promises { Promise }
+
+table Denial  | before: Str          | after: Str {
+  no          | "No "                | ""
+  contains_no | "Contains NO added " | "."
+  does_not    | "does not contain "  | ""
+  doesnt      | "Doesn’t contain "   | ""
+  made        | "Made without "      | ""
+  short       | "w/o "               | ""
+  free_from   | "Free from ("        | ")"
+  free        | ""                   | "-free"
+  none_of_it  | ""                   | ": none"
+}
+
+table Denied | text: Str         | promises: List<Promise> {
+  allergens  | "major allergens" | []
+  nuts       | "nuts"            | [:nut_free]
+  tree_nuts  | "Tree nuts"       | [:free_of(:tree_nuts)]
+  either     | "milk or eggs"    | [:free_of(:milk), :free_of(:egg)]
+  slashed    | "wheat/soy"       | [:free_of(:wheat), :free_of(:soy)]
+}
+
+fn Denial.of(self, denied: Denied) -> Text { "{@before}{denied.text}{@after}" }
+
+test "a denial lists nothing, and claims to be free of each allergen that it names" {
+  (denial, denied) = (each(Denial.all), each(Denied.all))
+  card = card_in("Pilaf", "celery, kiwi; {denial.of(denied)}", "")
+  expect card.listed == [:celery] and card.corrected([]).also_listed == ["kiwi"]
+
+  checked = card.promises.filter(promise => promise is not :other(_))
+  expect checked.size == denied.promises.size and checked.all(it => denied.promises.has(it))
+}
+
+test "a denial on any part of a card is wrong about unknown contents, and isn't reprinted" {
+  words = each(Denial.all).of(each(Denied.all))
+  admitted = Pilaf { used: "Spice tub", contains: "unknown" }
+  expect admitted.review().status() == :right
+
+  for pilaf in [
+    Pilaf { ..admitted, contains: "unknown; {words}" },
+    Pilaf { ..admitted, claims: words },
+    Pilaf { ..admitted, title: "Pilaf ({words})" },
+  ] {
+    review = pilaf.review()
+    expect review.status() == :wrong
+    new_card = review.card().corrected(review.findings)
+    expect new_card == Card { title: new_card.title, listed: [:unknown] }
+    expect new_card.title != pilaf.title or pilaf.title == "Pilaf"
+  }
+}
