@@ -4,10 +4,10 @@ import ./concerns { Concern, in_order }
 import ./denials { is_denial }
 import ./kitchen { Finding }
 import ./promises { Promise }
-import ./titles { denial_in, promises_in, without_promises }
+import ./titles { denial_in, promises_in, without_promises, without_promises_or_denials }
 
-// `listed` has :unknown if the card says that some contents aren't known. `also_listed` is for
-// things that this page doesn't follow, such as kiwi, which a new card repeats.
+// `listed` has :unknown if the card says that some contents aren't known. `also_listed` has the
+// other words under Contains. A new card repeats one such as kiwi, but never a denial.
 pub data Card {
   title: Text,
   listed: List<Concern> = [],
@@ -18,6 +18,16 @@ pub data Card {
 pub Card is Json
 
 pub fn Card.all_promises(self) -> List<Promise> { @promises + promises_in(@title) }
+
+// The ways in which it says that something isn't in the dish, apart from its promises.
+pub fn Card.denials(self) -> List<Text> {
+  claim result.is_empty()
+    == (denial_in(@title) is none and every entry in @also_listed { not is_denial(entry) })
+
+  var denials = @also_listed.filter(entry => is_denial(entry))
+  if denial_in(@title) is some(words) { denials.push(words) }
+  denials
+}
 
 pub fn Card.omits(self, concern: Concern) -> Bool {
   concern.must_be_listed and not @listed.has(concern)
@@ -37,7 +47,9 @@ pub fn Card.denies(self, concern: Concern) -> Bool {
   claim if @all_promises().has(:free_of(concern)) { result }
   claim if concern == :unknown { result == not @admits_to_unknown() }
 
-  @omits(concern) or @all_promises().any(promise => promise.is_broken_by(concern))
+  @omits(concern)
+    or @all_promises().any(promise => promise.is_broken_by(concern))
+    or (concern == :unknown and not @denials().is_empty())
 }
 
 // A warning is a finding that the card denies, so it always has its chains.
@@ -73,12 +85,13 @@ pub fn Card.corrected(self, findings: [Finding]) -> Card {
   // The card doesn't contradict itself.
   claim every concern in result.listed { not result.denies(concern) }
 
-  // It never has a denial under Contains.
-  claim every entry in result.also_listed { not is_denial(entry) }
+  // It repeats the other words under Contains, except for the denials.
+  claim every entry: Text {
+    result.also_listed.has(entry) == (@also_listed.has(entry) and not is_denial(entry))
+  }
 
-  // A correction takes nothing off the list, and keeps each claim that it may.
+  // A correction takes no allergen off the list, and keeps each claim that it may.
   claim every concern in @listed { result.listed.has(concern) }
-  claim result.also_listed == @also_listed
   claim every promise in @promises {
     if @may_promise(promise, findings) { result.promises.has(promise) }
   }
@@ -99,10 +112,23 @@ pub fn Card.corrected(self, findings: [Finding]) -> Card {
     promises += promises_in(@title).filter(it => not @promises.has(it))
   }
 
+  listed = in_order(@listed + required)
+  prove every concern in listed {
+    @listed.has(concern) or any finding in findings { finding.concern == concern }
+  }
+
+  title: Text = if listed.has(:unknown) {
+    without_promises_or_denials(@title)
+  } else if is_title_true {
+    @title
+  } else {
+    without_promises(@title)
+  }
+
   Card {
-    title: if is_title_true { @title } else { without_promises(@title) },
-    listed: in_order(@listed + required),
-    also_listed: @also_listed,
+    title,
+    listed,
+    also_listed: @also_listed.filter(entry => not is_denial(entry)),
     promises: promises.filter(promise => @may_promise(promise, findings)),
   }
 }

@@ -42,6 +42,11 @@ test "a correction adds what's missing, and drops just the claims that are false
   expect posted.corrected(dish_with([:unknown])).all_promises() == []
 }
 
+test "a title only loses a denial if the dish has unknown contents" {
+  posted = Card { title: "Chili, no beans" }
+  expect warned_of(posted, [:meat]) == [] and posted.corrected(dish_with([:meat])) == posted
+}
+
 test "a card that's right is left as it is" {
   posted = Card { title: "Vegan Chili", listed: [:soy, :wheat], promises: [:nut_free] }
   expect posted.corrected(dish_with([:wheat, :soy])).says_the_same(posted)

@@ -1,8 +1,9 @@
 // Reading and writing the lists that a sheet keeps in one cell.
 import ./cards { Card }
 import ./concerns { Concern, concerns_named, in_order }
+import ./denials { ends_in_denial, is_denial, promises_against }
 import ./names
-import ./promises { promise_against, promise_named }
+import ./promises { Promise, promise_against, promise_named }
 import ./records { Use }
 import ./titles { promises_in }
 
@@ -30,12 +31,16 @@ pub data Listing { concerns: List<Concern> = [], strange: List<Text> = [] }
 // "May contain" counts as "contains".
 const lead_ins = ["contains ", "may contain ", "traces of "]
 
-fn listing_in(cell: Str) -> Listing {
-  var listing = Listing {}
-  for word in words_in(cell) {
-    var key = names.key(word.replace(":", " ").replace(".", " "))
-    for lead_in in lead_ins { key = key.strip_prefix(lead_in) else key }
+fn key_of(entry: Str) -> Text {
+  var key = names.key(entry.replace(":", " ").replace(".", " "))
+  for lead_in in lead_ins { key = key.strip_prefix(lead_in) else key }
+  key
+}
 
+fn listing_of(words: [Text]) -> Listing {
+  var listing = Listing {}
+  for word in words {
+    key = key_of(word)
     named = concerns_named(key)
     if named.is_empty() and key != "none" { listing.strange.push(word) }
     listing.concerns = in_order(listing.concerns + named)
@@ -48,7 +53,7 @@ fn listing_in(cell: Str) -> Listing {
 pub fn label_in(contains: Str, may_contain: Str) -> Listing {
   claim if not result.strange.is_empty() { result.concerns.has(:unknown) }
 
-  var listing = listing_in("{contains};{may_contain}")
+  var listing = listing_of(words_in("{contains};{may_contain}"))
   if words_in(contains).is_empty() or not listing.strange.is_empty() {
     listing.concerns = in_order(listing.concerns + [:unknown])
   }
@@ -56,16 +61,50 @@ pub fn label_in(contains: Str, may_contain: Str) -> Listing {
   listing
 }
 
+// Splits a cell at its semicolons and commas, but leaves whole a list such as "No nuts (pine,
+// pili)".
+fn clauses_in(cell: Str) -> List<Text> {
+  names_in(cell).flat_map(part => {
+    var marked = "", depth = 0
+    for c in part.chars {
+      if c is '(' | '[' { depth += 1 }
+      if c is ')' | ']' { depth -= 1 }
+      marked.push_char(if c == ',' and depth <= 0 { ';' } else { c })
+    }
+
+    names_in(marked)
+  })
+}
+
+// A denial runs to the end of its clause, as in "free from milk and eggs".
+fn entries_of(clause: Str) -> List<Text> {
+  spelled = clause.replace("&", " and ")
+  parts = spelled.split_text(" and ").map(part => part.trim())
+  at = parts.find_where(part => is_denial(part)) else return words_in(clause)
+  from = if ends_in_denial(parts[at]) { 0 } else { at }
+  parts[..from].flat_map(part => words_in(part)) + [parts[from..].join(" and ")]
+}
+
+fn lists_nothing(entry: Str) -> Bool {
+  key = key_of(entry)
+  key is "none" | "n/a" or key.char_list().all(c => c is '-' | '\u{2010}'..='\u{2015}' | '\u{2212}')
+}
+
+// A claim such as "nut-free" is still a claim when it's written among the allergens.
+fn misplaced_promises(entry: Str) -> List<Promise> {
+  denied = if is_denial(entry) { promises_against(entry) } else { List<Promise>() }
+  Set.of(promises_in(entry) + denied).keys()
+}
+
 // Among the claims, a bare allergen is the first half of one such as "gluten and dairy free".
 pub fn card_in(title: Str, contains: Str, claims: Str) -> Card {
-  listing = listing_in(contains)
-
-  // A claim such as "nut-free" is still a claim when it's written among the allergens.
-  misplaced = listing.strange.flat_map(word => promises_in(word))
+  entries = clauses_in(contains).flat_map(clause => entries_of(clause))
+  listing = listing_of(entries.filter(entry => not lists_nothing(entry)))
+  misplaced = listing.strange.flat_map(word => misplaced_promises(word))
   Card {
     title,
     listed: listing.concerns,
-    also_listed: listing.strange.filter(word => promises_in(word).is_empty()),
+    also_listed: listing.strange.filter(word => misplaced_promises(word).is_empty()),
     promises: words_in(claims)
         .filter(word => names.key(word) != "none")
         .map(word => promise_against(word) else promise_named(word))

@@ -13,12 +13,14 @@ table Denial  | before: Str          | after: Str {
   none_of_it  | ""                   | ": none"
 }
 
-table Denied | text: Str         | promises: List<Promise> {
-  allergens  | "major allergens" | []
-  nuts       | "nuts"            | [:nut_free]
-  tree_nuts  | "Tree nuts"       | [:free_of(:tree_nuts)]
-  either     | "milk or eggs"    | [:free_of(:milk), :free_of(:egg)]
-  slashed    | "wheat/soy"       | [:free_of(:wheat), :free_of(:soy)]
+table Denied | text: Str               | promises: List<Promise> {
+  allergens  | "major allergens"       | []
+  nuts       | "nuts"                  | [:nut_free]
+  tree_nuts  | "Tree nuts"             | [:free_of(:tree_nuts)]
+  either     | "milk or eggs"          | [:free_of(:milk), :free_of(:egg)]
+  both       | "fish & sesame"         | [:free_of(:fish), :free_of(:sesame)]
+  bracketed  | "seeds (lupin, sesame)" | [:free_of(:lupin), :free_of(:sesame)]
+  slashed    | "wheat/soy"             | [:free_of(:wheat), :free_of(:soy)]
 }
 
 fn Denial.of(self, denied: Denied) -> Text { "{@before}{denied.text}{@after}" }
@@ -49,3 +51,16 @@ test "a denial on any part of a card is wrong about unknown contents, and isn't 
     expect new_card.title != pilaf.title or pilaf.title == "Pilaf"
   }
 }
+
+test "a bare none, N/A or dash lists nothing, and isn't a denial" {
+  nothing = each("none", "None.", "Contains: none", "N/A", "n/a", "-", "–", "—", "--")
+  expect card_in("Pilaf", "unknown; {nothing}", "") == Card { title: "Pilaf", listed: [:unknown] }
+}
+
+test "a denial leaves the entries beside it alone" {
+  contains = each("milk and no nuts, kiwi", "no nuts, milk, kiwi", "kiwi, milk, nut-free")
+  expect card_in("Pilaf", contains, "")
+    == Card { title: "Pilaf", listed: [:milk], also_listed: ["kiwi"], promises: [:nut_free] }
+}
+
+expect card_in("Pilaf", "nori; freekeh; Pinot", "").corrected([]).also_listed.size == 3

@@ -1,17 +1,33 @@
 // Words that say what isn't in a dish, such as "No major allergens" or "does not contain nuts".
 import unicode
 import ./names
+import ./promises { Promise, promise_against }
 
 const denying_words = ["no", "not", "none", "without", "free"]
 
 // "Doesn't" and "w/o" are spelled out.
 fn words_of(text: Str) -> List<Text> {
-  key = " {names.key(text)} ".replace("’", "'").replace("n't", " not").replace(" w/o ", " without ")
+  key = "{names.key(text)} ".replace("’", "'").replace("n't", " not").replace("w/o ", "without ")
   words = unicode.split_where(key, c => not unicode.is_letter(c))
   words.filter(word => not word.is_empty()).map(word => Text(word))
 }
 
 pub fn is_denial(entry: Str) -> Bool { words_of(entry).any(word => denying_words.has(word)) }
+
+// In "gluten and dairy free", the denial reaches back to the words before it.
+pub fn ends_in_denial(entry: Str) -> Bool { is_denial(words_of(entry).last() else "") }
+
+// A promise to be free of each allergen that some words name. "Tree nuts" is one name.
+pub fn promises_against(text: Str) -> List<Promise> {
+  words = words_of(text)
+  var promises = List<Promise>()
+  for at, word in words {
+    pair = if at > 0 { promise_against("{words[at - 1]} {word}") } else { none }
+    if (pair else promise_against(word)) is some(promise) { promises.push(promise) }
+  }
+
+  promises
+}
 
 const kinds_of_dish = ["no bake", "no churn", "no cook", "no knead", "free range"]
 

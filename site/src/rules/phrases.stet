@@ -4,6 +4,7 @@ import ./concerns { Concern }
 import ./day { Check }
 import ./review { Review }
 import ./stations { station_name }
+import ./titles { without_promises_or_denials }
 
 // Joins words as a sentence does: "milk, egg and soy".
 pub fn listed(words: [Text], last_joint: Str = "and") -> Text {
@@ -31,14 +32,26 @@ pub fn warning_title(review: Review, concern: Concern) -> Text {
 
 // What a concern does to a card's claims, or none if it leaves them standing.
 pub fn warning_detail(card: Card, concern: Concern) -> Text? {
-  broken = Set.of(card.all_promises().filter(it => it.is_broken_by(concern)))
-  claims = listed(broken.map(promise => "“{promise.label()}”"), last_joint: "or")
+  var broken = card.all_promises().filter(it => it.is_broken_by(concern)).map(it => it.label())
+  if concern == :unknown { broken += card.denials() }
+  claims = listed(Set.of(broken).map(words => "“{words}”"), last_joint: "or")
   match (concern, broken.is_empty()) {
     (:unknown, true) => "The card has to say so."
     (:unknown, false) => "The card has to say so, and can't claim {claims}."
     (_, true) => none
     (_, false) => "The card can't claim {claims}."
   }
+}
+
+// The small print that says where a new card goes. A station such as "Nut-Free Bar" would be a
+// claim too, so it's left off a card that can't make any.
+pub fn card_footer(review: Review, card: Card) -> Text {
+  (station, numbers) = (review.dish.station, review.served_numbers().join(", "))
+  if card.listed.has(:unknown) and without_promises_or_denials(station) != station {
+    return numbers
+  }
+
+  "{station} · {numbers}"
 }
 
 // The state of the whole line, by whatever is most pressing.

@@ -57,6 +57,10 @@ fn card_of(dish: Dish, posted: Posted?) -> Card {
 }
 
 fn replacement_for(posted: Posted?, decision: Decision, findings: [Finding]) -> Card? {
+  claim if result is some(new_card) and any finding in findings { finding.concern == :unknown } {
+    new_card.admits_to_unknown()
+  }
+
   if decision.is_pulled { return none }
   wording = try decision.wording
   card = wording.corrected(findings)

@@ -116,13 +116,15 @@ fn split(title: Str) -> (Text, List<Promise>) {
 
 pub fn promises_in(title: Str) -> List<Promise> { split(title).1 }
 
+const blank_title = "Today's dish"
+
 pub fn without_promises(title: Str) -> Text {
   claim promises_in(result).is_empty()
 
   var plain: Text = title
   while not promises_in(plain).is_empty() {
     plain = split(plain).0
-    if plain.is_empty() { plain = "Today's dish" }
+    if plain.is_empty() { plain = blank_title }
   }
 
   plain
@@ -143,3 +145,16 @@ fn cut_at_denial(title: Str) -> (Text, Text?) {
 }
 
 pub fn denial_in(title: Str) -> Text? { cut_at_denial(title).1 }
+
+// What a title can still say of a dish with unknown contents.
+pub fn without_promises_or_denials(title: Str) -> Text {
+  claim promises_in(result).is_empty() and denial_in(result) is none
+
+  var plain: Text = title
+  while not promises_in(plain).is_empty() or denial_in(plain) is not none {
+    plain = cut_at_denial(plain).0
+    if plain.is_empty() { plain = blank_title }
+  }
+
+  plain
+}

@@ -27,6 +27,14 @@ test "food that's only next to a claim stays in the title" {
   expect split("No Bake Cookies") == ("No Bake Cookies", [])
 }
 
+test without_promises_or_denials {
+  "Vegan Pilaf without onions"    => "Pilaf"
+  "Pilaf (does not contain nuts)" => "Pilaf"
+  "No-Allergen Pilaf"             => "Today's dish"
+  "No-Bake Cookies, no sugar"     => "No-Bake Cookies,"
+  "Free Range Chicken No. 5"      => "Free Range Chicken No. 5"
+}
+
 test "any words can be stripped of their claims" (picks: List<u8>) {
   words = ["no", "nuts", "free", "and", "Egg,", "dairy-free", "(V)", "of", "/", "Pie"]
   title = picks.map(pick => words[pick % 10]).join(" ")

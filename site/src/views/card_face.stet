@@ -1,8 +1,9 @@
 // A menu card as a diner sees it.
 import ../rules/cards { Card }
 import ../rules/concerns { Concern }
+import ../rules/denials { is_denial }
 import ../rules/promises { Promise }
-import ../rules/titles { promises_in }
+import ../rules/titles { denial_in, promises_in }
 import ./symbols { ConcernIcon }
 
 // `denied` are the concerns that the card is wrong about, which are marked on it in red pen.
@@ -10,11 +11,13 @@ pub view CardFace(card: Card, denied: [Concern] = []) {
   live allergens = card.listed.filter(concern => concern != :unknown)
   live missing = denied.filter(concern => card.omits(concern))
   live lists_nothing = card.listed.is_empty() and card.also_listed.is_empty()
+  live is_title_false = promises_in(card.title).any(it => is_false(it))
+    or (denied.has(:unknown) and denial_in(card.title) is not none)
 
   fn is_false(promise: Promise) -> Bool { denied.any(concern => promise.is_broken_by(concern)) }
 
   <div class="face">
-    <p class="title" class.false={promises_in(card.title).any(it => is_false(it))}>{card.title}</p>
+    <p class="title" class.false={@is_title_false}>{card.title}</p>
     if not card.promises.is_empty() {
       <ul class="promises" aria-label="Claims">
         for at, promise in card.promises key at {
@@ -33,7 +36,11 @@ pub view CardFace(card: Card, denied: [Concern] = []) {
         <li class="lead">"Contains"</li>
       }
       for concern in @allergens { <li><ConcernIcon concern={concern}/>{concern.label}</li> }
-      for at, other in card.also_listed key at { <li>{other}</li> }
+      for at, other in card.also_listed key at {
+        <li>
+          if denied.has(:unknown) and is_denial(other) { <del>{other}</del> } else { {other} }
+        </li>
+      }
       for concern in @missing { <li><ins>"+ {concern.label}"</ins></li> }
     </ul>
     if card.listed.has(:unknown) {

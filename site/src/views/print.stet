@@ -117,7 +117,7 @@ pub view Paper() {
       card = review.replacement else continue
       <div class="cutout">
         <CardFace card={card}/>
-        <small>"{review.dish.station} · {review.served_numbers().join(", ")}"</small>
+        <small>{phrases.card_footer(review, card)}</small>
       </div>
     }
     if @queue.is_empty() { <p>"There are no new cards to print."</p> }
