@@ -86,3 +86,33 @@ test "nor is a denial printed in the title or the station of a dish with unknown
   tab.set_printing(true)
   expect tab.texts(css(".cutout")) == ["Pilaf {caution} B1"]
 }
+
+const beef = "Beef stock instead of Plain stock"
+
+test "“V/GF” is two claims, and beef stock breaks one" {
+  tab = open(Pilaf { used: beef, claims: "V/GF" })
+  expect warnings(tab) == ["It has meat The card can't claim “Vegetarian”. {beef} Pilaf B1"]
+  expect new_card(tab) == "Pilaf Gluten-free Contains no major allergens"
+}
+
+test "beef stock breaks a vegan claim, however that's written" {
+  tab = open(Pilaf { used: beef, claims: each("Vegan*", "Vegan (VG)", "100% vegan", "VE") })
+  expect warnings(tab) == ["It has meat The card can't claim “Vegan”. {beef} Pilaf B1"]
+  expect new_card(tab) == "Pilaf Contains no major allergens"
+}
+
+test "flour breaks “Made without gluten”" {
+  tab = open(Pilaf { used: "Flour", contains: "wheat", claims: "Made without gluten" })
+  expect remark(tab, "Pilaf") == "Has wheat"
+}
+
+test "the list says when a right card has a claim that wasn't checked" {
+  tab = open(Pilaf { claims: "Halal | Vegan" })
+  expect tab.texts(css(".verdict")) == ["Card is right"]
+  expect tab.texts(css(".unchecked")) == ["Not checked: “Halal”."]
+  expect remark(tab, "Pilaf") == "Card is right, but something wasn't checked"
+}
+
+test "the list says no more if every claim was checked" {
+  expect remark(open(Pilaf { claims: "Vegan" }), "Pilaf") == "Card is right"
+}
