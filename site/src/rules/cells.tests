@@ -31,7 +31,7 @@ test "a denial lists nothing, and claims to be free of each allergen that it nam
   expect card.listed == [:celery] and card.corrected([]).also_listed == ["kiwi"]
 
   checked = card.promises.filter(promise => promise is not :other(_))
-  expect checked.size == denied.promises.size and checked.all(it => denied.promises.has(it))
+  expect have_same(checked, denied.promises)
 }
 
 test "a denial on any part of a card is wrong about unknown contents, and isn't reprinted" {
@@ -64,3 +64,54 @@ test "a denial leaves the entries beside it alone" {
 }
 
 expect card_in("Pilaf", "nori; freekeh; Pinot", "").corrected([]).also_listed.size == 3
+
+table Wording  | text: Str                   | promises: List<Promise> {
+  vegan        | "Vegan"                     | [:vegan]
+  ve           | "VE"                        | [:vegan]
+  vgn          | "vgn"                       | [:vegan]
+  v            | "V"                         | [:vegetarian]
+  plant_based  | "plant-based"               | [:vegan]
+  gf           | "GF"                        | [:free_of(:gluten)]
+  without      | "without gluten"            | [:free_of(:gluten)]
+  free_from    | "free from tree nuts"       | [:free_of(:tree_nuts)]
+  first_shared | "no nuts, dairy or eggs"    | [:nut_free, :free_of(:milk), :free_of(:egg)]
+  last_shared  | "egg-, soy- and dairy-free" | [:free_of(:egg), :free_of(:soy), :free_of(:milk)]
+}
+
+table Dressing | before: Str       | after: Str {
+  plain        | ""                | ""
+  starred      | ""                | "*"
+  bracketed    | "("               | ")"
+  certified    | "100% certified " | ""
+  made         | "Made "           | " today!"
+}
+
+table Divider | text: Str {
+  semicolon   | "; "
+  slash       | "/"
+  bar         | " | "
+  new_line    | "\n"
+}
+
+type Claims = List<(Dressing, Wording, Divider)> where it.size <= 4
+
+fn have_same(one: [Promise], other: [Promise]) -> Bool {
+  one.all(it => other.has(it)) and other.all(it => one.has(it))
+}
+
+test "a wording makes the same claims in an entry as in a title" (entries: Claims) {
+  var cell = ""
+  for (dressing, wording, divider) in entries {
+    entry = "{dressing.before}{wording.text}{dressing.after}"
+    expect have_same(promises_in(entry), wording.promises)
+    cell.add("{entry}{divider.text}")
+  }
+
+  expect have_same(card_in("Pilaf", "none", cell).promises, entries.flat_map(it => it.1.promises))
+}
+
+test "an entry that begins with “not” makes no claim, and isn't checked" {
+  entry = "{each("Not ", "NOT 100% ", "*not ")}{each("vegan", "V or VE", "gluten-free")}"
+  expect card_in("Pilaf", "none", "{entry}{each(Divider.all).text}DF").promises
+    == [:other(entry), :free_of(:milk)]
+}
