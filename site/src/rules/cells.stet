@@ -1,9 +1,9 @@
 // Reading and writing the lists that a sheet keeps in one cell.
 import ./cards { Card }
 import ./concerns { Concern, concerns_named, in_order }
-import ./denials { ends_in_denial, is_denial, promises_against }
+import ./denials { begins_with_not, ends_in_denial, is_denial, promises_against }
 import ./names
-import ./promises { Promise, promise_against, promise_named }
+import ./promises { Promise, promise_against }
 import ./records { Use }
 import ./titles { promises_in }
 
@@ -35,6 +35,21 @@ fn key_of(entry: Str) -> Text {
   var key = names.key(entry.replace(":", " ").replace(".", " "))
   for lead_in in lead_ins { key = key.strip_prefix(lead_in) else key }
   key
+}
+
+// Splits a cell at its semicolons and slashes, apart from the one in "N/A".
+fn split_at_slashes(cell: Str) -> List<Text> {
+  var entries = List<Text>()
+  for name in names_in(cell) {
+    for at, part in names_in(name.replace("/", ";")) {
+      is_whole = at > 0
+        and " {key_of(entries[entries.size - 1])}".ends_with(" n")
+        and "{key_of(part)} ".starts_with("a ")
+      if is_whole { entries[entries.size - 1].add("/{part}") } else { entries.push(part) }
+    }
+  }
+
+  entries
 }
 
 fn listing_of(words: [Text]) -> Listing {
@@ -90,25 +105,44 @@ fn lists_nothing(entry: Str) -> Bool {
   key is "none" | "n/a" or key.char_list().all(c => c is '-' | '\u{2010}'..='\u{2015}' | '\u{2212}')
 }
 
+fn promises_made(words: Str) -> List<Promise> {
+  if begins_with_not(words) { [] } else { promises_in(words) }
+}
+
 // A claim such as "nut-free" is still a claim when it's written among the allergens.
 fn misplaced_promises(entry: Str) -> List<Promise> {
   denied = if is_denial(entry) { promises_against(entry) } else { List<Promise>() }
-  Set.of(promises_in(entry) + denied).keys()
+  promises_made(entry) + denied
 }
 
-// Among the claims, a bare allergen is the first half of one such as "gluten and dairy free".
+// Reads one entry under Claims. Its parts may share a word, as in "no nuts, dairy or eggs".
+fn promises_of(entry: Str) -> List<Promise> {
+  parts = words_in(entry).filter(part => names.key(part) != "none")
+  together = Set.of(promises_in(parts.filter(part => not begins_with_not(part)).join(", ")))
+  parts.flat_map(part => promises_of_part(part, together))
+}
+
+fn promises_of_part(part: Str, together: Set<Promise>) -> List<Promise> {
+  // A bare allergen is the first half of a claim such as "gluten/dairy free".
+  if promise_against(part) is some(promise) { return [promise] }
+
+  // "Not vegan" and "may contain nuts" share no word with the claim beside them.
+  if begins_with_not(part) or not concerns_named(key_of(part)).is_empty() { return [:other(part)] }
+
+  found = promises_in(part) + promises_against(part).filter(promise => together.has(promise))
+  if found.all(promise => promise is :other(_)) { [:other(part)] } else { found }
+}
+
 pub fn card_in(title: Str, contains: Str, claims: Str) -> Card {
   entries = clauses_in(contains).flat_map(clause => entries_of(clause))
   listing = listing_of(entries.filter(entry => not lists_nothing(entry)))
+  claimed = split_at_slashes(claims.replace("|", ";")).flat_map(entry => promises_of(entry))
   misplaced = listing.strange.flat_map(word => misplaced_promises(word))
   Card {
     title,
     listed: listing.concerns,
     also_listed: listing.strange.filter(word => misplaced_promises(word).is_empty()),
-    promises: words_in(claims)
-        .filter(word => names.key(word) != "none")
-        .map(word => promise_against(word) else promise_named(word))
-      + misplaced,
+    promises: Set.of(claimed + misplaced).keys(),
   }
 }
 

@@ -115,3 +115,20 @@ test "an entry that begins with “not” makes no claim, and isn't checked" {
   expect card_in("Pilaf", "none", "{entry}{each(Divider.all).text}DF").promises
     == [:other(entry), :free_of(:milk)]
 }
+
+fn claims_in(cell: Str) -> Text {
+  card_in("Pilaf", "none", cell).promises.map(promise => promise.label()).join("; ")
+}
+
+test claims_in {
+  "Vegan (VG)"                    => "Vegan"
+  "Gluten/dairy free"             => "Gluten-free; Dairy-free"
+  "Sugar-Free, Halal and V"       => "Sugar-Free; Halal; Vegetarian"
+  "May contain nuts, gluten-free" => "May contain nuts; Gluten-free"
+  "Vegetarian, not vegan"         => "Vegetarian; not vegan"
+  "Nothing but vegan"             => "Vegan"
+  "N/A"                           => "N/A"
+  "none"                          => ""
+}
+
+expect card_in("Pilaf", "not vegan", "").promises == []

@@ -14,6 +14,9 @@ fn words_of(text: Str) -> List<Text> {
 
 pub fn is_denial(entry: Str) -> Bool { words_of(entry).any(word => denying_words.has(word)) }
 
+// "Not vegan" makes no claim.
+pub fn begins_with_not(entry: Str) -> Bool { words_of(entry).first() == "not" }
+
 // In "gluten and dairy free", the denial reaches back to the words before it.
 pub fn ends_in_denial(entry: Str) -> Bool { is_denial(words_of(entry).last() else "") }
 

@@ -23,6 +23,13 @@ pub fn status_text(review: Review) -> Text {
   "Has {concerns_text(review.warnings.map(warning => warning.concern))}"
 }
 
+// What the list of dishes says. Nobody opens a green row, so it owns up to an unchecked claim.
+pub fn row_text(review: Review) -> Text {
+  text = status_text(review)
+  is_unsure = review.status() == :right and review.card().all_promises().any(it => it is :other(_))
+  if is_unsure { "{text}, but something wasn't checked" } else { text }
+}
+
 pub fn warning_title(review: Review, concern: Concern) -> Text {
   if concern == :unknown { return "Some of its contents are unknown" }
   fact = "It has {concerns_text([concern])}"

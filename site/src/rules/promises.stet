@@ -58,7 +58,7 @@ const denials = ["no ", "without ", "free of ", "free from "]
 pub fn promise_named(text: Str) -> Promise {
   key = names.key(text.replace("-", " "))
   match key {
-    "vegan" | "vg" | "plant based" => return :vegan
+    "vegan" | "vg" | "ve" | "vgn" | "plant based" => return :vegan
     "vegetarian" | "v" | "veggie" | "meatless" => return :vegetarian
     "gf" => return :free_of(:gluten)
     "df" | "non dairy" => return :free_of(:milk)

@@ -49,6 +49,6 @@ test "an ingredient that's on no sheet is added, and what can't be judged is sai
   tab.click("Enter the label of Kiwis")
   tab.click(all_read)
   tab.click("Save the label")
-  expect remark(tab, "Jam") == "Card is right"
+  expect remark(tab, "Jam") == "Card is right, but something wasn't checked"
   expect tab.texts(css(".unchecked")) == ["Not checked: “Halal” and “kiwi”."]
 }

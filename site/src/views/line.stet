@@ -46,7 +46,7 @@ view StationList(station: Station) {
       <Row
         place={:dish(review.dish.id)}
         name={review.dish.name}
-        remark={phrases.status_text(review)}
+        remark={phrases.row_text(review)}
         status={review.status().name}
       >
         <StatusIcon status={review.status()}/>
