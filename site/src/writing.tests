@@ -101,11 +101,6 @@ test "beef stock breaks a vegan claim, however that's written" {
   expect new_card(tab) == "Pilaf Contains no major allergens"
 }
 
-test "flour breaks “Made without gluten”" {
-  tab = open(Pilaf { used: "Flour", contains: "wheat", claims: "Made without gluten" })
-  expect remark(tab, "Pilaf") == "Has wheat"
-}
-
 test "the list says when a right card has a claim that wasn't checked" {
   tab = open(Pilaf { claims: "Halal | Vegan" })
   expect tab.texts(css(".verdict")) == ["Card is right"]
@@ -115,4 +110,29 @@ test "the list says when a right card has a claim that wasn't checked" {
 
 test "the list says no more if every claim was checked" {
   expect remark(open(Pilaf { claims: "Vegan" }), "Pilaf") == "Card is right"
+}
+
+test "a card that lists “Wheat/Gluten” is right about flour" {
+  tab = open(Pilaf { used: "Flour", contains: "Wheat/Gluten" })
+  expect remark(tab, "Pilaf") == "Card is right"
+  open_screen(tab, "Print")
+  expect tab.texts(css("h1")) == ["No new cards to print"]
+}
+
+test "flour breaks “Made without gluten”, and the new card lists wheat once" {
+  tab = open(Pilaf { used: "Flour", contains: "Wheat/Gluten", claims: "Made without gluten" })
+  expect warnings(tab) == ["It has wheat The card can't claim “Gluten-free”. Flour added Pilaf B1"]
+  expect new_card(tab) == "Pilaf Contains Wheat Gluten"
+}
+
+test "a label that says “Fish (anchovy)” puts fish on the card" {
+  tab = open(Pilaf { used: "Worcestershire" })
+  expect warnings(tab) == ["It has fish, which the card doesn't list Worcestershire added Pilaf B1"]
+  expect new_card(tab) == "Pilaf Contains Fish"
+}
+
+test "a strange word in a label's brackets still makes the contents unknown" {
+  tab = open(Pilaf { used: "Praline" })
+  expect remark(tab, "Pilaf") == "Has tree nuts and unknown contents"
+  expect new_card(tab) == "Pilaf Contains Tree nuts {caution}"
 }
