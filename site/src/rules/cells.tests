@@ -1,4 +1,5 @@
 import ../pilaf { Pilaf }
+import ./concerns { Concern }
 import ./promises { Promise }
 
 table Denial  | before: Str          | after: Str {
@@ -132,3 +133,39 @@ test claims_in {
 }
 
 expect card_in("Pilaf", "not vegan", "").promises == []
+
+table Word  | text: Str         | concern: Concern? {
+  fish      | "Fish"            | :fish
+  anchovy   | "anchovy"         | :fish
+  wheat     | "Wheat"           | :wheat
+  tree_nuts | "tree nuts"       | :tree_nuts
+  traces    | "may contain soy" | :soy
+  pili      | "pili"            | none
+  not_given | "N/A"             | none
+}
+
+table Setting  | before: Str | after: Str {
+  comma        | ", "        | ""
+  semicolon    | "; "        | ""
+  slash        | "/"         | ""
+  spaced_slash | " / "       | ""
+  round        | " ("        | ")"
+  square       | "["         | "]"
+  curly        | " \{"       | "}"
+  last         | " ("        | ")."
+}
+
+type Words = List<(Setting, Word)> where it.size <= 5
+
+test "a list is read the same, whatever sets its words apart" (first: Word, others: Words) {
+  cell = first.text
+    + others.map(((setting, word)) => "{setting.before}{word.text}{setting.after}").join("")
+  words = [first] + others.map(other => other.1)
+  named = in_order(words.filter_map(word => word.concern))
+
+  is_known = words.all(word => word.concern is not none)
+  expect label_in(cell, "").concerns == if is_known { named } else { named + [:unknown] }
+
+  also_listed = words.filter(word => word == :pili).map(word => Text(word.text))
+  expect card_in("Pilaf", cell, "") == Card { title: "Pilaf", listed: named, also_listed }
+}
