@@ -52,6 +52,14 @@ fn split_at_slashes(cell: Str) -> List<Text> {
   entries
 }
 
+// The things that a label or a card lists, as in "Fish (anchovy), wheat/gluten".
+fn items_in(cell: Str) -> List<Text> {
+  var plain: Text = cell
+  for bracket in ["(", ")", "[", "]", "\{", "}"] { plain = plain.replace(bracket, ";") }
+  items = words_in(plain).flat_map(word => split_at_slashes(word))
+  items.filter(item => not key_of(item).is_empty())
+}
+
 fn listing_of(words: [Text]) -> Listing {
   var listing = Listing {}
   for word in words {
@@ -68,8 +76,8 @@ fn listing_of(words: [Text]) -> Listing {
 pub fn label_in(contains: Str, may_contain: Str) -> Listing {
   claim if not result.strange.is_empty() { result.concerns.has(:unknown) }
 
-  var listing = listing_of(words_in("{contains};{may_contain}"))
-  if words_in(contains).is_empty() or not listing.strange.is_empty() {
+  var listing = listing_of(items_in("{contains};{may_contain}"))
+  if items_in(contains).is_empty() or not listing.strange.is_empty() {
     listing.concerns = in_order(listing.concerns + [:unknown])
   }
 
@@ -82,8 +90,8 @@ fn clauses_in(cell: Str) -> List<Text> {
   names_in(cell).flat_map(part => {
     var marked = "", depth = 0
     for c in part.chars {
-      if c is '(' | '[' { depth += 1 }
-      if c is ')' | ']' { depth -= 1 }
+      if c is '(' | '[' | '{' { depth += 1 }
+      if c is ')' | ']' | '}' { depth -= 1 }
       marked.push_char(if c == ',' and depth <= 0 { ';' } else { c })
     }
 
@@ -91,13 +99,13 @@ fn clauses_in(cell: Str) -> List<Text> {
   })
 }
 
-// A denial runs to the end of its clause, as in "free from milk and eggs".
+// A denial isn't split, and runs to the end of its clause, as in "free from milk and eggs".
 fn entries_of(clause: Str) -> List<Text> {
   spelled = clause.replace("&", " and ")
   parts = spelled.split_text(" and ").map(part => part.trim())
-  at = parts.find_where(part => is_denial(part)) else return words_in(clause)
+  at = parts.find_where(part => is_denial(part)) else return items_in(clause)
   from = if ends_in_denial(parts[at]) { 0 } else { at }
-  parts[..from].flat_map(part => words_in(part)) + [parts[from..].join(" and ")]
+  parts[..from].flat_map(part => items_in(part)) + [parts[from..].join(" and ")]
 }
 
 fn lists_nothing(entry: Str) -> Bool {

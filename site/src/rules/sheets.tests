@@ -19,7 +19,7 @@ test "a label is read as people write it" {
 }
 
 test "a label that's blank or not understood means unknown contents" {
-  for blank in ["", " ", ";", "?", "-"] { expect label(blank) == [:unknown] }
+  for blank in ["", " ", ";", "?", "-", ".", "/", "()", "N/A"] { expect label(blank) == [:unknown] }
   expect read("Ingredient,Contains\nSauce").records.ingredients[0].concerns == [:unknown]
   expect label("milk; seseme") == [:milk, :unknown]
   expect read("Ingredient,Contains\nSauce,seseme").remarks
