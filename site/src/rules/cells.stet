@@ -84,8 +84,7 @@ pub fn label_in(contains: Str, may_contain: Str) -> Listing {
   listing
 }
 
-// Splits a cell at its semicolons and commas, but leaves whole a list such as "No nuts (pine,
-// pili)".
+// Splits a cell at its semicolons, and at the commas that aren't in brackets.
 fn clauses_in(cell: Str) -> List<Text> {
   names_in(cell).flat_map(part => {
     var marked = "", depth = 0
@@ -99,13 +98,24 @@ fn clauses_in(cell: Str) -> List<Text> {
   })
 }
 
-// A denial isn't split, and runs to the end of its clause, as in "free from milk and eggs".
+// A denial isn't split. It takes in the allergens that "and" joins to it, as in "free from milk and
+// eggs" or "gluten and dairy free", unless they're said to be there.
 fn entries_of(clause: Str) -> List<Text> {
   spelled = clause.replace("&", " and ")
   parts = spelled.split_text(" and ").map(part => part.trim())
-  at = parts.find_where(part => is_denial(part)) else return items_in(clause)
-  from = if ends_in_denial(parts[at]) { 0 } else { at }
-  parts[..from].flat_map(part => items_in(part)) + [parts[from..].join(" and ")]
+  after = parts.find_where(part => is_denial(part) and not ends_in_denial(part)) else parts.size
+  before = parts.find_last_where(part => ends_in_denial(part)) else 0
+
+  var entries = List<Text>(), denial = List<Text>()
+  for at, part in parts {
+    is_joined = (at < before or at > after)
+      and not promises_against(part).is_empty()
+      and not lead_ins.any(lead_in => names.key(part).starts_with(lead_in))
+    if is_joined or is_denial(part) { denial.push(part) } else { entries += items_in(part) }
+  }
+
+  if not denial.is_empty() { entries.push(denial.join(" and ")) }
+  entries
 }
 
 fn lists_nothing(entry: Str) -> Bool {
