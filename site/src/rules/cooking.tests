@@ -67,6 +67,11 @@ test "words after “instead of” that no sheet has are unknown, in all that's 
   expect found([muddled, risotto([Use { name: "B2" }])]) == [:milk, :fish, :unknown]
 }
 
+test "a substitution that's written under Left out isn't lost" {
+  misplaced = Batch { ..plain_broth, left_out: ["Fish stock Instead of Plain stock"] }
+  expect found([misplaced]) == [:unknown]
+}
+
 test "a recipe's line can be replaced even if it has no label" {
   expect found([fishy_broth], ingredients: pantry[1..]) == [:fish]
 }
