@@ -90,17 +90,21 @@ fn is_dropped(batch: Batch, line: Str) -> Bool {
     or batch.used.any(use => use.instead_of is some(name) and names.are_same(name, line))
 }
 
-// What follows "instead of", if no sheet has that name. Those words could hide anything else that
-// went in, and since names have commas, there's no telling where to split them.
-fn Index.unread_words(self, use: Use) -> Text? {
-  words = try use.instead_of
-  key = names.key(words)
-  is_name = @ingredients.has(key)
+fn Index.has_name(self, name: Str) -> Bool {
+  key = names.key(name)
+  @ingredients.has(key)
     or @recipes.has(key)
     or @called_for.has(key)
     or @recipe_of_batch.has(key)
     or @batches_of_recipe.has(key)
-  if is_name { none } else { words }
+}
+
+// What follows "instead of", and any substitution under Left out, unless a sheet has that name.
+// Those words could hide anything that went in, and names have commas, so they can't be split.
+fn Index.unread_words(self, batch: Batch) -> List<Text> {
+  replaced = batch.used.filter_map(use => use.instead_of)
+  misplaced = batch.left_out.filter(words => names.key(words).contains(" instead"))
+  (replaced + misplaced).filter(words => not @has_name(words))
 }
 
 fn Index.batch_item(self, batch: Batch) -> Item {
@@ -123,9 +127,10 @@ fn Index.batch_item(self, batch: Batch) -> Item {
     }
 
     item.inputs.extend(@inputs(use.name, batch.recipe, how))
-    if @unread_words(use) is some(words) {
-      item.inputs.push(Input { id: :unread(names.key(words)), how: :unread })
-    }
+  }
+
+  for words in @unread_words(batch) {
+    item.inputs.push(Input { id: :unread(names.key(words)), how: :unread })
   }
 
   item
@@ -173,9 +178,7 @@ pub fn kitchen_of(records: Records) -> Kitchen {
 
   for batch in records.batches {
     items[batch_id(batch.number)] = index.batch_item(batch)
-    for name in batch.used.filter_map(use => index.unread_words(use)) {
-      items[:unread(names.key(name))] = stranger(name)
-    }
+    for name in index.unread_words(batch) { items[:unread(names.key(name))] = stranger(name) }
   }
 
   Kitchen { items }

@@ -24,7 +24,7 @@ pub fn link_of(part: Id, how: How) -> (Link, Text) {
     :added if part is :ingredient(_) => (:added, "added")
     :added => (:leftover, "leftover, reused")
     :assumed => (:assumed, "may be this batch")
-    :unread => (:unread, "written after “instead of”")
+    :unread => (:unread, "may hide what went in")
   }
 }
 

@@ -2,8 +2,8 @@
 import ./concerns { Concern }
 
 // Each case holds a name's key. A `recipe` stands for a preparation that has no batch on record.
-// `unread` is words after "instead of" that aren't a name. They aren't an ingredient, since a label
-// for them would make them the name of something that was left out.
+// `unread` is words in a batch's row that can't be followed. They aren't an ingredient, since a
+// label for them would make them the name of something that was left out.
 pub type Id = ingredient(Text) | batch(Text) | recipe(Text) | unread(Text)
 
 // How something came to be in a batch. It's `assumed` if the record doesn't say which batch of a
