@@ -135,6 +135,12 @@ pub fn Card.corrected(self, findings: [Finding]) -> Card {
 
 // Whether two cards say the same things, in whatever order.
 pub fn Card.says_the_same(self, other: Card) -> Bool {
+  claim result
+    == (@title == other.title
+      and (every concern: Concern { @listed.has(concern) == other.listed.has(concern) })
+      and (every entry: Text { @also_listed.has(entry) == other.also_listed.has(entry) })
+      and (every promise: Promise { @promises.has(promise) == other.promises.has(promise) }))
+
   @title == other.title
     and have_same(@listed, other.listed)
     and have_same(@also_listed, other.also_listed)

@@ -29,6 +29,11 @@ pub table Concern | label: Str         | must_be_listed: Bool {
 
 pub Concern is Json
 
+// Only these four may be left off a card, so a concern that's added later has to be listed.
+claim every concern: Concern {
+  concern.must_be_listed == (concern is not :meat | :pork | :honey | :alcohol)
+}
+
 // The concerns that a word on a label stands for, which is none if the word isn't known.
 pub fn concerns_named(word: Str) -> List<Concern> {
   key = names.key(word)

@@ -13,8 +13,35 @@ pub const usual: List<Promise> = [
   :free_of(:soy),
 ]
 
+// Where a food comes from. Only claims read this, so that a slip in `is_broken_by` isn't in both.
+// It has no `else`, so a new concern has to be given a row.
+type Origin = flesh | living_animal | no_animal | anything
+
+table origin_of(concern: Concern) -> Origin {
+  :meat or :pork or :fish or :shellfish => :flesh
+  :milk or :egg or :honey               => :living_animal
+  :peanuts or :tree_nuts or :wheat or :gluten or :soy or :sesame => :no_animal
+  :mustard or :celery or :sulfites or :lupin or :alcohol => :no_animal
+  :unknown                              => :anything
+}
+
+// Whether someone who avoids one thing has to avoid a food whose label names another.
+spec fn may_be(labeled: Concern, avoided: Concern) -> Bool {
+  labeled == avoided
+    or (labeled, avoided) is (:unknown, _) | (:wheat, :gluten) | (:gluten, :wheat) | (:pork, :meat)
+}
+
 pub fn Promise.is_broken_by(self, concern: Concern) -> Bool {
   claim if concern == :unknown or self == :free_of(concern) { result }
+
+  // Each promise is broken by all that its diner avoids, and by nothing else.
+  claim if self == :vegan { result == (origin_of(concern) != :no_animal) }
+  claim if self == :vegetarian { result == (origin_of(concern) is :flesh | :anything) }
+  claim if self == :nut_free {
+    result == (may_be(concern, :peanuts) or may_be(concern, :tree_nuts))
+  }
+
+  claim if self is :free_of(avoided) { result == may_be(concern, avoided) }
 
   if concern == :unknown { return true }
   match self {
