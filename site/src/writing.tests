@@ -136,3 +136,7 @@ test "a strange word in a label's brackets still makes the contents unknown" {
   expect remark(tab, "Pilaf") == "Has tree nuts and unknown contents"
   expect new_card(tab) == "Pilaf Contains Tree nuts {caution}"
 }
+
+test "“Non vegetarian” doesn't put “Vegetarian” on a new card" {
+  expect new_card(open(Pilaf { used: "Butter", claims: "Non vegetarian" })) == "Pilaf Contains Milk"
+}

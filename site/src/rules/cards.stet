@@ -4,7 +4,7 @@ import ./concerns { Concern, in_order }
 import ./denials { is_denial }
 import ./kitchen { Finding }
 import ./promises { Promise }
-import ./titles { denial_in, promises_in, without_promises, without_promises_or_denials }
+import ./titles { denial_in, is_hedged, promises_in, without_promises, without_promises_or_denials }
 
 // `listed` has :unknown if the card says that some contents aren't known. `also_listed` has the
 // other words under Contains. A new card repeats one such as kiwi, but never a denial.
@@ -102,13 +102,14 @@ pub fn Card.corrected(self, findings: [Finding]) -> Card {
   }
 
   claim every promise in result.all_promises() { @all_promises().has(promise) }
+  claim every promise in result.promises { @promises.has(promise) or not is_hedged(@title) }
 
   required = findings.map(finding => finding.concern).filter(concern => concern.must_be_listed)
   is_title_true = promises_in(@title).all(promise => @may_promise(promise, findings))
 
   // If the title has to lose its claims, those that are still true join the others.
   var promises = copy @promises
-  if not is_title_true {
+  if not is_title_true and not is_hedged(@title) {
     promises += promises_in(@title).filter(it => not @promises.has(it))
   }
 

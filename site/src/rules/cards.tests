@@ -81,3 +81,14 @@ test "a blank card is warned of every allergen" {
     == "milk egg fish shellfish peanuts tree_nuts wheat gluten soy sesame mustard celery sulfites "
       + "lupin unknown"
 }
+
+test "a claim that a title hedges isn't printed by itself" {
+  title =
+    each("Vegan Pie (not nut-free)", "Vegan Pie, GF on request", "VG Pie, not soy or nut free")
+  expect Card { title }.corrected(dish_with([:milk])).all_promises() == []
+}
+
+test "a title that says it isn't vegetarian is right about meat" {
+  posted = Card { title: "Non Vegetarian Curry" }
+  expect warned_of(posted, [:meat]) == [] and posted.corrected(dish_with([:meat])) == posted
+}

@@ -17,6 +17,22 @@ pub fn is_denial(entry: Str) -> Bool { words_of(entry).any(word => denying_words
 // "Not vegan" makes no claim.
 pub fn begins_with_not(entry: Str) -> Bool { words_of(entry).first() == "not" }
 
+// Whether a word turns round the claim just after it, as in "Non vegetarian" or "isn't vegan". It
+// doesn't if it ends a phrase, as in "Believe it or not, vegan".
+pub fn is_negation(word: Str) -> Bool {
+  words_of(word).last() is some("non" | "not" | "never")
+    and word.char_list().last() is some(last)
+    and (unicode.is_letter(last) or last == '-')
+}
+
+const doubting_words = [
+  "almost", "ask", "available", "cannot", "except", "may", "mostly", "nearly", "neither", "never",
+  "non", "option", "optional", "options", "request", "unless", "unsafe", "unsuitable",
+]
+
+// Whether any of these words could take back a claim beside them, as in "GF on request".
+pub fn casts_doubt(text: Str) -> Bool { words_of(text).any(word => doubting_words.has(word)) }
+
 // In "gluten and dairy free", the denial reaches back to the words before it.
 pub fn ends_in_denial(entry: Str) -> Bool { is_denial(words_of(entry).last() else "") }
 

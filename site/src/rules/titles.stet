@@ -1,7 +1,7 @@
 // A title such as "Vegan Chili" makes promises too, and a diner believes them as readily as the
 // small print.
 import ./concerns { concerns_named }
-import ./denials { begins_denial }
+import ./denials { begins_denial, casts_doubt, is_negation }
 import ./names
 import ./promises { Promise, promise_against, promise_named }
 
@@ -100,6 +100,7 @@ fn split(title: Str) -> (Text, List<Promise>) {
     if at < done { continue }
     rest = words[done..]
     var mention = mention_at(rest, at - done) else continue
+    if at > done and is_negation(words[at - 1]) { continue }
     promises.push(mention.promise)
     while widened(rest, mention) is some(wider) {
       promises.push(wider.promise)
@@ -145,6 +146,10 @@ fn cut_at_denial(title: Str) -> (Text, Text?) {
 }
 
 pub fn denial_in(title: Str) -> Text? { cut_at_denial(title).1 }
+
+// Whether a title's other words may take back its claims, as in "Pie (not vegan or GF)". A dish is
+// still checked against those claims, but they can't be printed apart from those words.
+pub fn is_hedged(title: Str) -> Bool { denial_in(title) is not none or casts_doubt(split(title).0) }
 
 // What a title can still say of a dish with unknown contents.
 pub fn without_promises_or_denials(title: Str) -> Text {

@@ -44,3 +44,15 @@ test "any words can be stripped of their claims" (picks: List<u8>) {
 test "a very long title is read in one pass" {
   expect promises_in("vegan pie ".repeat(3000)).size == 3000
 }
+
+test "a claim is turned round only by the word just before it" {
+  for title in ["Non Vegetarian Curry", "Pie (not vegan)", "It isn't nut-free", "NON- VEGAN Pie"] {
+    expect promises_in(title) == []
+  }
+
+  for title in ["Not Your Usual Vegan Pie", "Non-GMO Vegan Pie", "Believe It or Not, Vegan Pie"] {
+    expect promises_in(title) == [:vegan]
+  }
+
+  expect promises_in("Non Dairy Vegan Pie") == [:free_of(:milk), :vegan]
+}
