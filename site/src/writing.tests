@@ -140,3 +140,10 @@ test "a strange word in a label's brackets still makes the contents unknown" {
 test "“Non vegetarian” doesn't put “Vegetarian” on a new card" {
   expect new_card(open(Pilaf { used: "Butter", claims: "Non vegetarian" })) == "Pilaf Contains Milk"
 }
+
+test "an unclear claim is shown as it was written, and counts against the card" {
+  tab = open(Pilaf { used: beef, claims: "Vegan on request; GF if you ask" })
+  expect warnings(tab) == ["It has meat The card can't claim “Vegan on request”. {beef} Pilaf B1"]
+  expect tab.texts(css(".posted del")) == ["Vegan on request"]
+  expect new_card(tab) == "Pilaf Contains no major allergens"
+}

@@ -73,7 +73,7 @@ pub fn Card.needless(self, findings: [Finding]) -> List<Concern> {
 
 // Whether a new card may make a promise. Neither the dish nor the card's own list may break it.
 pub fn Card.may_promise(self, promise: Promise, findings: [Finding]) -> Bool {
-  promise is not :other(_)
+  promise.is_printable()
     and findings.all(finding => not promise.is_broken_by(finding.concern))
     and @listed.all(concern => not promise.is_broken_by(concern))
 }

@@ -1,11 +1,11 @@
 // Reading and writing the lists that a sheet keeps in one cell.
 import ./cards { Card }
 import ./concerns { Concern, concerns_named, in_order }
-import ./denials { begins_with_not, ends_in_denial, is_denial, promises_against }
+import ./denials { begins_with_not, casts_doubt, ends_in_denial, is_denial, promises_against }
 import ./names
-import ./promises { Promise, promise_against }
+import ./promises { Promise, promise_against, unclear_promise }
 import ./records { Use }
-import ./titles { promises_in }
+import ./titles { is_only_claims, promises_in }
 
 // Names are separated by semicolons or lines, since one such as "Tomatoes, canned" has a comma.
 pub fn names_in(cell: Str) -> List<Text> {
@@ -133,12 +133,46 @@ fn misplaced_promises(entry: Str) -> List<Promise> {
   promises_made(entry) + denied
 }
 
-// Reads one entry under Claims. Its parts may share a word, as in "no nuts, dairy or eggs".
-fn promises_of(entry: Str) -> List<Promise> {
-  parts = words_in(entry).filter(part => names.key(part) != "none")
-  together = Set.of(promises_in(parts.filter(part => not begins_with_not(part)).join(", ")))
-  parts.flat_map(part => promises_of_part(part, together))
+fn claim_entries(cell: Str) -> List<Text> { split_at_slashes(cell.replace("|", ";")) }
+
+// Splits an entry at its commas, and at "and" unless a doubt reaches over that, as it does in
+// "vegan and GF on request".
+fn phrases_in(entry: Str) -> List<Text> {
+  phrases = names_in(entry.replace(",", ";"))
+  phrases.flat_map(phrase => if casts_doubt(phrase) { [phrase] } else { words_in(phrase) })
 }
+
+// Each stretch of a cell under Claims that can be read by itself, from "gluten/dairy free" down to
+// the "V" in "Halal and V".
+fn stretches_in(cell: Str) -> List<Text> {
+  entries = claim_entries(cell)
+  names_in(cell.replace("|", ";")) + entries + entries.flat_map(entry => phrases_in(entry))
+}
+
+// These words make the promise, and have nothing in them that could take it back.
+spec fn states(words: Str, promise: Promise) -> Bool {
+  promises_in(words).has(promise) and is_only_claims(words)
+}
+
+fn stated_in(stretches: [Text]) -> List<Promise> {
+  claim every promise in result {
+    any words in stretches { states(words, promise) }
+  }
+
+  stretches.filter(words => is_only_claims(words)).flat_map(words => promises_in(words))
+}
+
+// Reads one entry under Claims, as its phrases and all that each may promise. They may share a
+// word, as in "no nuts, dairy or eggs".
+fn readings_of(entry: Str) -> List<(Text, List<Promise>)> {
+  together =
+    Set.of(promises_in(parts_in(entry).filter(part => not begins_with_not(part)).join(", ")))
+  phrases_in(entry).map(phrase => {
+    (phrase, parts_in(phrase).flat_map(part => promises_of_part(part, together)))
+  })
+}
+
+fn parts_in(words: Str) -> List<Text> { words_in(words).filter(part => names.key(part) != "none") }
 
 fn promises_of_part(part: Str, together: Set<Promise>) -> List<Promise> {
   // A bare allergen is the first half of a claim such as "gluten/dairy free".
@@ -151,10 +185,32 @@ fn promises_of_part(part: Str, together: Set<Promise>) -> List<Promise> {
   if found.all(promise => promise is :other(_)) { [:other(part)] } else { found }
 }
 
+fn promises_under_claims(cell: Str) -> List<Promise> {
+  claim every promise in result {
+    if promise.is_printable() {
+      any words in stretches_in(cell) { states(words, promise) }
+    }
+  }
+
+  stated = stated_in(stretches_in(cell))
+  var promises = List<Promise>()
+  for (phrase, readings) in claim_entries(cell).flat_map(entry => readings_of(entry)) {
+    invariant every promise in promises {
+      if promise.is_printable() { stated.has(promise) }
+    }
+
+    doubtful = readings.filter(it => it.is_printable() and not stated.has(it))
+    promises += readings.filter(it => not doubtful.has(it))
+    if not doubtful.is_empty() { promises.push(unclear_promise(phrase, doubtful)) }
+  }
+
+  promises
+}
+
 pub fn card_in(title: Str, contains: Str, claims: Str) -> Card {
   entries = clauses_in(contains).flat_map(clause => entries_of(clause))
   listing = listing_of(entries.filter(entry => not lists_nothing(entry)))
-  claimed = split_at_slashes(claims.replace("|", ";")).flat_map(entry => promises_of(entry))
+  claimed = promises_under_claims(claims)
   misplaced = listing.strange.flat_map(word => misplaced_promises(word))
   Card {
     title,

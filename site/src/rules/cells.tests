@@ -141,6 +141,45 @@ test claims_in {
 
 expect card_in("Pilaf", "not vegan", "").promises == []
 
+// The claims on a new card, for a dish that has nothing in it to break one.
+fn reprinted(contains: Str, claims: Str) -> Text {
+  card_in("Pilaf", contains, claims).corrected([]).promises.map(it => it.label()).join("; ")
+}
+
+test reprinted {
+  "", "Non vegetarian, GF"                          => "Gluten-free"
+  "", "Suitable for a vegan diet; contains no nuts" => "Vegan; Nut-free"
+  "", "Not suitable for vegan and vegetarian diets" => ""
+  "", "May contain nuts, milk, gluten-free"         => "Gluten-free"
+  "", "Contains milk, egg and soy"                  => ""
+  "", "Vegan and GF on request"                     => ""
+  "", "Nuts; dairy-free"                            => "Dairy-free"
+}
+
+table Hedge  | before: Str        | after: Str {
+  no_longer  | "No longer "       | ""
+  unsuitable | "Unsuitable for "  | " diets"
+  unsure     | "Can't guarantee " | ""
+  partly     | "99% "             | ""
+  on_request | ""                 | " on request"
+  form       | ""                 | ": N"
+  crossed    | ""                 | " ✗"
+  sauce      | ""                 | " (sauce only)"
+}
+
+test "a claim with words that may take it back is checked, and isn't reprinted" {
+  (hedge, wording) = (each(Hedge.all), each(Wording.all.filter(it => it.promises.size == 1)))
+  entry = "{hedge.before}{wording.text}{hedge.after}"
+  expect reprinted("", entry) == ""
+
+  (hedged, plain) = (card_in("Pilaf", "", entry), card_in("Pilaf", "", wording.text))
+  expect hedged.promises.map(it => it.label()) == [entry]
+  for concern in Concern.all {
+    expect Card { ..hedged, listed: [concern] }.denies(concern)
+      == Card { ..plain, listed: [concern] }.denies(concern)
+  }
+}
+
 table Word  | text: Str         | concern: Concern? {
   fish      | "Fish"            | :fish
   anchovy   | "anchovy"         | :fish

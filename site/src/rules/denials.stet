@@ -27,7 +27,7 @@ pub fn is_negation(word: Str) -> Bool {
 
 const doubting_words = [
   "almost", "ask", "available", "cannot", "except", "may", "mostly", "nearly", "neither", "never",
-  "non", "option", "optional", "options", "request", "unless", "unsafe", "unsuitable",
+  "non", "not", "option", "optional", "options", "request", "unless", "unsafe", "unsuitable",
 ]
 
 // Whether any of these words could take back a claim beside them, as in "GF on request".

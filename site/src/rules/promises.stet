@@ -4,8 +4,31 @@ import ./concerns { Concern, concerns_named }
 import ./names
 
 // `other` is a claim that ingredients alone can't settle, such as "halal" or "low sodium".
-pub type Promise = vegan | vegetarian | nut_free | free_of(Concern) | other(Text)
+// `unclear` is wording that a diner might take for a claim, such as "vegan on request". A dish is
+// checked against it, but it's never reworded as the claim itself.
+pub type Promise =
+  | vegan
+  | vegetarian
+  | nut_free
+  | free_of(Concern)
+  | other(Text)
+  | unclear(words: Text, ruled_out: List<Concern>)
+
 pub Promise is Json
+
+pub fn Promise.is_printable(self) -> Bool { self is not :other(_) | :unclear(_, _) }
+
+// Words that may be making any of these promises.
+pub fn unclear_promise(words: Str, readings: [Promise]) -> Promise {
+  claim not result.is_printable()
+  claim every reading in readings {
+    every concern: Concern {
+      if reading.is_broken_by(concern) { result.is_broken_by(concern) }
+    }
+  }
+
+  :unclear(words, Concern.all.filter(concern => readings.any(it => it.is_broken_by(concern))))
+}
 
 // The promises that the card editor always offers.
 pub const usual: List<Promise> = [
@@ -54,6 +77,7 @@ pub fn Promise.is_broken_by(self, concern: Concern) -> Bool {
     :free_of(:meat) => concern is :meat | :pork
     :free_of(absent) => concern == absent
     :other(_) => false
+    :unclear(_, ruled_out) => ruled_out.has(concern)
   }
 }
 
@@ -66,7 +90,7 @@ pub fn Promise.label(self) -> Text {
     :free_of(:peanuts) => "Peanut-free"
     :free_of(:tree_nuts) => "Tree nut-free"
     :free_of(concern) => "{concern.label}-free"
-    :other(text) => text
+    :other(text) | :unclear(text, _) => text
   }
 }
 

@@ -117,6 +117,23 @@ fn split(title: Str) -> (Text, List<Promise>) {
 
 pub fn promises_in(title: Str) -> List<Promise> { split(title).1 }
 
+const harmless_words = [
+  "-", "&", "100%", "a", "all", "also", "and", "certified", "completely", "diet", "diets", "dish",
+  "friendly", "fully", "is", "made", "naturally", "organic", "recipe", "this", "today",
+]
+
+const harmless_phrases = [
+  ("contains no ", "no "), ("with no ", "no "), ("nothing but ", ""), ("suitable for ", ""),
+]
+
+// Whether some words make their claims and say nothing else. There's no end to the ways of taking a
+// claim back, so any word that isn't known to be harmless might be one.
+pub fn is_only_claims(words: Str) -> Bool {
+  var text = names.key(words)
+  for (phrase, gist) in harmless_phrases { text = text.replace(phrase, gist) }
+  bare(split(text).0).words().list().all(word => harmless_words.has(word))
+}
+
 const blank_title = "Today's dish"
 
 pub fn without_promises(title: Str) -> Text {
