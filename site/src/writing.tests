@@ -147,3 +147,15 @@ test "an unclear claim is shown as it was written, and counts against the card" 
   expect tab.texts(css(".posted del")) == ["Vegan on request"]
   expect new_card(tab) == "Pilaf Contains no major allergens"
 }
+
+test "“Not suitable for nut allergies” doesn't put “Nut-free” on a card" {
+  tab = open(Pilaf { used: "Flour; Butter", contains: "wheat; Not suitable for nut allergies" })
+  expect tab.texts(css(".posted .face"))
+    == ["Pilaf Contains Wheat Not suitable for nut allergies + Milk"]
+  expect new_card(tab) == "Pilaf Contains Milk Wheat"
+}
+
+test "an unclear claim under Contains is struck out where it was written" {
+  tab = open(Pilaf { used: "Flour", contains: "wheat; gluten-free oats" })
+  expect tab.texts(css(".posted .allergens del")) == ["gluten-free oats"]
+}

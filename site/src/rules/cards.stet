@@ -2,12 +2,13 @@
 import json { Json }
 import ./concerns { Concern, in_order }
 import ./denials { is_denial }
+import ./entries { is_food, unclear_promise_in }
 import ./kitchen { Finding }
 import ./promises { Promise }
 import ./titles { denial_in, is_hedged, promises_in, without_promises, without_promises_or_denials }
 
 // `listed` has :unknown if the card says that some contents aren't known. `also_listed` has the
-// other words under Contains. A new card repeats one such as kiwi, but never a denial.
+// other words under Contains. A new card repeats one such as kiwi, but never a denial or a claim.
 pub data Card {
   title: Text,
   listed: List<Concern> = [],
@@ -17,14 +18,17 @@ pub data Card {
 
 pub Card is Json
 
-pub fn Card.all_promises(self) -> List<Promise> { @promises + promises_in(@title) }
+pub fn Card.all_promises(self) -> List<Promise> {
+  remarks = @also_listed.filter(entry => not is_food(entry))
+  @promises + promises_in(@title) + remarks.filter_map(entry => unclear_promise_in(entry))
+}
 
 // The ways in which it says that something isn't in the dish, apart from its promises.
 pub fn Card.denials(self) -> List<Text> {
   claim result.is_empty()
-    == (denial_in(@title) is none and every entry in @also_listed { not is_denial(entry) })
+    == (denial_in(@title) is none and every entry in @also_listed { is_food(entry) })
 
-  var denials = @also_listed.filter(entry => is_denial(entry))
+  var denials = @also_listed.filter(entry => not is_food(entry))
   if denial_in(@title) is some(words) { denials.push(words) }
   denials
 }
@@ -38,7 +42,7 @@ pub spec fn Card.admits_to_unknown(self) -> Bool {
   @listed.has(:unknown)
     and @all_promises().is_empty()
     and denial_in(@title) is none
-    and every entry in @also_listed { not is_denial(entry) }
+    and every entry in @also_listed { not is_denial(entry) and promises_in(entry).is_empty() }
 }
 
 // Whether this card would mislead a diner about a dish that has the concern.
@@ -85,9 +89,9 @@ pub fn Card.corrected(self, findings: [Finding]) -> Card {
   // The card doesn't contradict itself.
   claim every concern in result.listed { not result.denies(concern) }
 
-  // It repeats the other words under Contains, except for the denials.
+  // It repeats the other words under Contains, except for denials and claims.
   claim every entry: Text {
-    result.also_listed.has(entry) == (@also_listed.has(entry) and not is_denial(entry))
+    result.also_listed.has(entry) == (@also_listed.has(entry) and is_food(entry))
   }
 
   // A correction takes no allergen off the list, and keeps each claim that it may.
@@ -102,7 +106,10 @@ pub fn Card.corrected(self, findings: [Finding]) -> Card {
   }
 
   claim every promise in result.all_promises() { @all_promises().has(promise) }
-  claim every promise in result.promises { @promises.has(promise) or not is_hedged(@title) }
+  claim every promise in result.promises {
+    promise.is_printable()
+      and (@promises.has(promise) or (promises_in(@title).has(promise) and not is_hedged(@title)))
+  }
 
   required = findings.map(finding => finding.concern).filter(concern => concern.must_be_listed)
   is_title_true = promises_in(@title).all(promise => @may_promise(promise, findings))
@@ -129,7 +136,7 @@ pub fn Card.corrected(self, findings: [Finding]) -> Card {
   Card {
     title,
     listed,
-    also_listed: @also_listed.filter(entry => not is_denial(entry)),
+    also_listed: @also_listed.filter(entry => is_food(entry)),
     promises: promises.filter(promise => @may_promise(promise, findings)),
   }
 }

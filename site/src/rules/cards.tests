@@ -92,3 +92,9 @@ test "a title that says it isn't vegetarian is right about meat" {
   posted = Card { title: "Non Vegetarian Curry" }
   expect warned_of(posted, [:meat]) == [] and posted.corrected(dish_with([:meat])) == posted
 }
+
+test "a claim that was saved under Contains isn't let pass for unknown contents" {
+  saved = Card { title: "Dal", listed: [:unknown], also_listed: ["VE"] }
+  expect warned_of(saved, [:unknown]) == [:unknown]
+  expect saved.corrected(dish_with([:unknown])) == Card { title: "Dal", listed: [:unknown] }
+}

@@ -1,11 +1,15 @@
 // Reading and writing the lists that a sheet keeps in one cell.
 import ./cards { Card }
 import ./concerns { Concern, concerns_named, in_order }
-import ./denials { begins_with_not, casts_doubt, ends_in_denial, is_denial, promises_against }
+import ./denials {
+  begins_with_not, casts_doubt, ends_in_denial, is_denial, is_plain_denial, promises_against,
+}
+import ./entries { possible_promises }
+import ./kitchen { Finding }
 import ./names
 import ./promises { Promise, promise_against, unclear_promise }
 import ./records { Use }
-import ./titles { is_only_claims, promises_in }
+import ./titles { is_hedged, is_only_claims, promises_in }
 
 // Names are separated by semicolons or lines, since one such as "Tomatoes, canned" has a comma.
 pub fn names_in(cell: Str) -> List<Text> {
@@ -123,14 +127,24 @@ fn lists_nothing(entry: Str) -> Bool {
   key is "none" | "n/a" or key.char_list().all(c => c is '-' | '\u{2010}'..='\u{2015}' | '\u{2212}')
 }
 
-fn promises_made(words: Str) -> List<Promise> {
-  if begins_with_not(words) { [] } else { promises_in(words) }
+// The promises of an entry under Contains, or none of them if any is in doubt.
+fn misplaced_promises(entry: Str) -> List<Promise> {
+  claim every promise in result { states(entry, promise) or denies_plainly(entry, promise) }
+
+  possible = possible_promises(entry)
+  is_plain = is_plain_denial(entry)
+    or (is_only_claims(entry) and possible.all(promise => promises_in(entry).has(promise)))
+  if is_plain { possible } else { [] }
 }
 
-// A claim such as "nut-free" is still a claim when it's written among the allergens.
-fn misplaced_promises(entry: Str) -> List<Promise> {
-  denied = if is_denial(entry) { promises_against(entry) } else { List<Promise>() }
-  promises_made(entry) + denied
+spec fn denies_plainly(entry: Str, promise: Promise) -> Bool {
+  is_plain_denial(entry)
+    and (promises_against(entry).has(promise) or promises_in(entry).has(promise))
+}
+
+fn listing_under_contains(cell: Str) -> Listing {
+  entries = clauses_in(cell).flat_map(clause => entries_of(clause))
+  listing_of(entries.filter(entry => not lists_nothing(entry)))
 }
 
 fn claim_entries(cell: Str) -> List<Text> { split_at_slashes(cell.replace("|", ";")) }
@@ -207,9 +221,20 @@ fn promises_under_claims(cell: Str) -> List<Promise> {
   promises
 }
 
+spec fn is_written(promise: Promise, contains: Str, claims: Str) -> Bool {
+  (any words in stretches_in(claims) { states(words, promise) })
+    or any entry in listing_under_contains(contains).strange {
+      states(entry, promise) or denies_plainly(entry, promise)
+    }
+}
+
 pub fn card_in(title: Str, contains: Str, claims: Str) -> Card {
-  entries = clauses_in(contains).flat_map(clause => entries_of(clause))
-  listing = listing_of(entries.filter(entry => not lists_nothing(entry)))
+  claim result.title == title
+  claim every promise in result.promises {
+    if promise.is_printable() { is_written(promise, contains, claims) }
+  }
+
+  listing = listing_under_contains(contains)
   claimed = promises_under_claims(claims)
   misplaced = listing.strange.flat_map(word => misplaced_promises(word))
   Card {
@@ -217,6 +242,14 @@ pub fn card_in(title: Str, contains: Str, claims: Str) -> Card {
     listed: listing.concerns,
     also_listed: listing.strange.filter(word => misplaced_promises(word).is_empty()),
     promises: Set.of(claimed + misplaced).keys(),
+  }
+}
+
+// Each claim on a corrected card was written in its row of the sheet, in so many words.
+pub proof fn invents_no_claim(title: Str, contains: Str, claims: Str, findings: [Finding]) {
+  claim every promise in card_in(title, contains, claims).corrected(findings).promises {
+    is_written(promise, contains, claims)
+      or (promises_in(title).has(promise) and not is_hedged(title))
   }
 }
 

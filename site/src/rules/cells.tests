@@ -147,6 +147,10 @@ fn reprinted(contains: Str, claims: Str) -> Text {
 }
 
 test reprinted {
+  "wheat; Not suitable for nut allergies", ""       => ""
+  "not nut-free; no sesame", ""                     => "Sesame-free"
+  "(nut-free), vegan", ""                           => "Nut-free; Vegan"
+  "no nuts and no milk", ""                         => "Nut-free; Dairy-free"
   "", "Non vegetarian, GF"                          => "Gluten-free"
   "", "Suitable for a vegan diet; contains no nuts" => "Vegan; Nut-free"
   "", "Not suitable for vegan and vegetarian diets" => ""
@@ -178,6 +182,28 @@ test "a claim with words that may take it back is checked, and isn't reprinted" 
     expect Card { ..hedged, listed: [concern] }.denies(concern)
       == Card { ..plain, listed: [concern] }.denies(concern)
   }
+}
+
+test "an entry under Contains that only may be a claim is checked, and isn't reprinted" {
+  entry = each(
+    "milk (lactose-free)",
+    "milk (no nuts)",
+    "No nuts. Contains milk",
+    "dairy-free spread",
+    "We can't guarantee that it has no milk",
+    "Made in a kitchen that isn't free from milk",
+    "Not suitable for nut allergies and no milk",
+  )
+  posted = Card { ..card_in("Pilaf", entry, ""), listed: [:milk] }
+  expect posted.denies(:milk)
+  expect card_in("Pilaf", entry, "").corrected([]) == Card { title: "Pilaf" }
+}
+
+test "a caution lists nothing and claims nothing" {
+  entry = each("Not suitable for nut allergies", "NOT NUT-FREE", "It isn't safe for a nut allergy")
+  expect card_in("Pilaf", entry, "").denies(:peanuts)
+  expect not card_in("Pilaf", "peanuts; {entry}", "").denies(:peanuts)
+  expect card_in("Pilaf", "unknown; {entry}", "").denies(:unknown)
 }
 
 table Word  | text: Str         | concern: Concern? {

@@ -48,6 +48,40 @@ pub fn promises_against(text: Str) -> List<Promise> {
   promises
 }
 
+const openings = [
+  "no ", "no added ", "without ", "made without ", "w/o ", "free from ", "free of ",
+  "does not contain ", "doesn't contain ",
+]
+
+const separators = ["(", ")", "/", " and ", " or ", " nor "]
+const groups = ["allergens", "major allergens", "seeds"]
+
+// Whether a denial is a list of what's absent and nothing more. "Not suitable for nut allergies"
+// isn't, and nor is "milk (lactose-free)".
+pub fn is_plain_denial(entry: Str) -> Bool {
+  key = names.key(entry.replace("’", "'").replace("-", " ").replace(":", " ").replace(".", " "))
+  text = key.strip_prefix("contains ") else key
+
+  var absent: Text = text.strip_suffix(" free") else text.strip_suffix(" none") else ""
+  for opening in openings { absent = text.strip_prefix(opening) else absent }
+  for separator in separators { absent = absent.replace(separator, ",") }
+
+  items = absent.split(',').list().filter(item => not item.is_blank())
+  not items.is_empty() and items.all(it => promise_against(it) is not none or groups.has(it.trim()))
+}
+
+const cautions = ["not suitable ", "not safe ", "not recommended ", "not for "]
+
+// Whether a denial only warns people off, as "Not suitable for nut allergies" and "not nut-free" do.
+pub fn is_caution(entry: Str) -> Bool {
+  words = words_of(entry)
+  match words.filter(word => denying_words.has(word)).join(" ") {
+    "not" => cautions.any(caution => words.join(" ").contains(caution))
+    "not free" => words.first() == "not" and not words.has("and") and not words.has("but")
+    else => false
+  }
+}
+
 const kinds_of_dish = ["no bake", "no churn", "no cook", "no knead", "free range"]
 
 // Whether a word of a title is a denial. It isn't in "No Bake Cookies" or "Pho No. 5".

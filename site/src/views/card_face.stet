@@ -1,7 +1,7 @@
 // A menu card as a diner sees it.
 import ../rules/cards { Card }
 import ../rules/concerns { Concern }
-import ../rules/denials { is_denial }
+import ../rules/entries { is_food, unclear_promise_in }
 import ../rules/promises { Promise }
 import ../rules/titles { denial_in, promises_in }
 import ./symbols { ConcernIcon }
@@ -15,6 +15,11 @@ pub view CardFace(card: Card, denied: [Concern] = []) {
     or (denied.has(:unknown) and denial_in(card.title) is not none)
 
   fn is_false(promise: Promise) -> Bool { denied.any(concern => promise.is_broken_by(concern)) }
+
+  fn is_entry_false(entry: Str) -> Bool {
+    (denied.has(:unknown) and not is_food(entry))
+      or (unclear_promise_in(entry) is some(promise) and is_false(promise))
+  }
 
   <div class="face">
     <p class="title" class.false={@is_title_false}>{card.title}</p>
@@ -38,7 +43,7 @@ pub view CardFace(card: Card, denied: [Concern] = []) {
       for concern in @allergens { <li><ConcernIcon concern={concern}/>{concern.label}</li> }
       for at, other in card.also_listed key at {
         <li>
-          if denied.has(:unknown) and is_denial(other) { <del>{other}</del> } else { {other} }
+          if is_entry_false(other) { <del>{other}</del> } else { {other} }
         </li>
       }
       for concern in @missing { <li><ins>"+ {concern.label}"</ins></li> }

@@ -1,0 +1,23 @@
+// The words under a card's Contains that aren't one of the allergens.
+import ./denials { begins_with_not, is_caution, is_denial, promises_against }
+import ./promises { Promise, unclear_promise }
+import ./titles { promises_in }
+
+// Whether it's something like kiwi, and neither denies nor claims anything.
+pub fn is_food(entry: Str) -> Bool {
+  not is_denial(entry) and promises_in(entry).is_empty()
+}
+
+// All that a diner might take it to promise. A claim such as "nut-free" is still a claim when it's
+// written among the allergens.
+pub fn possible_promises(entry: Str) -> List<Promise> {
+  var promises = List<Promise>()
+  if not begins_with_not(entry) { promises += promises_in(entry) }
+  if is_denial(entry) and not is_caution(entry) { promises += promises_against(entry) }
+  promises
+}
+
+pub fn unclear_promise_in(entry: Str) -> Promise? {
+  readings = possible_promises(entry)
+  if readings.is_empty() { none } else { unclear_promise(entry, readings) }
+}
