@@ -159,3 +159,10 @@ test "an unclear claim under Contains is struck out where it was written" {
   tab = open(Pilaf { used: "Flour", contains: "wheat; gluten-free oats" })
   expect tab.texts(css(".posted .allergens del")) == ["gluten-free oats"]
 }
+
+test "a station isn't printed if the dish breaks the claim in its name" {
+  tab = open(Pilaf { used: "Peanut oil", station: "Nut-Free Bar" })
+  change_card(tab, "Pilaf")
+  tab.set_printing(true)
+  expect tab.texts(css(".cutout")) == ["Pilaf Contains Peanuts B1"]
+}

@@ -40,7 +40,8 @@ pub fn Card.omits(self, concern: Concern) -> Bool {
 // The card says that some contents aren't known, and no part of it claims or denies anything.
 pub spec fn Card.admits_to_unknown(self) -> Bool {
   @listed.has(:unknown)
-    and @all_promises().is_empty()
+    and @promises.is_empty()
+    and promises_in(@title).is_empty()
     and denial_in(@title) is none
     and every entry in @also_listed { not is_denial(entry) and promises_in(entry).is_empty() }
 }
@@ -49,6 +50,13 @@ pub spec fn Card.admits_to_unknown(self) -> Bool {
 pub fn Card.denies(self, concern: Concern) -> Bool {
   claim if concern.must_be_listed and not @listed.has(concern) { result }
   claim if @all_promises().has(:free_of(concern)) { result }
+  claim every promise: Promise {
+    if (@promises.has(promise) or promises_in(@title).has(promise))
+        and promise.is_broken_by(concern) {
+      result
+    }
+  }
+
   claim if concern == :unknown { result == not @admits_to_unknown() }
 
   @omits(concern)
@@ -106,6 +114,7 @@ pub fn Card.corrected(self, findings: [Finding]) -> Card {
   }
 
   claim every promise in result.all_promises() { @all_promises().has(promise) }
+  claim result.title == @title or promises_in(result.title).is_empty()
   claim every promise in result.promises {
     promise.is_printable()
       and (@promises.has(promise) or (promises_in(@title).has(promise) and not is_hedged(@title)))

@@ -72,7 +72,8 @@ pub fn is_plain_denial(entry: Str) -> Bool {
 
 const cautions = ["not suitable ", "not safe ", "not recommended ", "not for "]
 
-// Whether a denial only warns people off, as "Not suitable for nut allergies" and "not nut-free" do.
+// Whether a denial only warns people off, as "Not suitable for nut allergies" and "not nut-free"
+// do.
 pub fn is_caution(entry: Str) -> Bool {
   words = words_of(entry)
   match words.filter(word => denying_words.has(word)).join(" ") {

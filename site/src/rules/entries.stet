@@ -4,9 +4,7 @@ import ./promises { Promise, unclear_promise }
 import ./titles { promises_in }
 
 // Whether it's something like kiwi, and neither denies nor claims anything.
-pub fn is_food(entry: Str) -> Bool {
-  not is_denial(entry) and promises_in(entry).is_empty()
-}
+pub fn is_food(entry: Str) -> Bool { not is_denial(entry) and promises_in(entry).is_empty() }
 
 // All that a diner might take it to promise. A claim such as "nut-free" is still a claim when it's
 // written among the allergens.

@@ -4,7 +4,6 @@ import ./concerns { Concern }
 import ./day { Check }
 import ./review { Review }
 import ./stations { station_name }
-import ./titles { without_promises_or_denials }
 
 // Joins words as a sentence does: "milk, egg and soy".
 pub fn listed(words: [Text], last_joint: Str = "and") -> Text {
@@ -48,17 +47,6 @@ pub fn warning_detail(card: Card, concern: Concern) -> Text? {
     (_, true) => none
     (_, false) => "The card can't claim {claims}."
   }
-}
-
-// The small print that says where a new card goes. A station such as "Nut-Free Bar" would be a
-// claim too, so it's left off a card that can't make any.
-pub fn card_footer(review: Review, card: Card) -> Text {
-  (station, numbers) = (review.dish.station, review.served_numbers().join(", "))
-  if card.listed.has(:unknown) and without_promises_or_denials(station) != station {
-    return numbers
-  }
-
-  "{station} · {numbers}"
 }
 
 // The state of the whole line, by whatever is most pressing.

@@ -71,6 +71,24 @@ fn replacement_for(posted: Posted?, decision: Decision, findings: [Finding]) -> 
   if is_good_as_it_is { none } else { card }
 }
 
+// The concern was found, and it's denied by no card that's printed or called right.
+pub spec fn Review.allows_for(self, concern: Concern) -> Bool {
+  (any finding in @findings { finding.concern == concern })
+    and (if @replacement is some(new_card) { not new_card.denies(concern) })
+    and (if @status() == :right { not @card().denies(concern) })
+}
+
+pub spec fn Review.admits_to_unknown(self) -> Bool {
+  (if @replacement is some(new_card) { new_card.admits_to_unknown() })
+    and (if @status() == :right { @card().admits_to_unknown() })
+}
+
+pub spec fn Review.is_true_of(self, kitchen: Kitchen) -> Bool {
+  (if kitchen.reaches(:unknown, @served()) { @admits_to_unknown() }) and every concern: Concern {
+    if kitchen.reaches(concern, @served()) { @allows_for(concern) }
+  }
+}
+
 pub fn review(
   kitchen: Kitchen,
   dish: Dish,
@@ -122,6 +140,9 @@ pub fn review(
     not decision.is_pulled
       and (posted is none or not result.warnings.is_empty() or not new_card.says_the_same(card))
   }
+
+  claim result.dish == dish and result.posted == posted and result.decision == decision
+  claim result.is_true_of(kitchen)
 
   findings = kitchen.findings(served(dish, decision))
   warnings = card_of(dish, posted).warnings(findings)

@@ -1,16 +1,16 @@
-// A menu card as a diner sees it.
+// A menu card as a diner sees it. Apart from the red pen, its words all come from `face_of`.
 import ../rules/cards { Card }
 import ../rules/concerns { Concern }
 import ../rules/entries { is_food, unclear_promise_in }
+import ../rules/faces { face_of }
 import ../rules/promises { Promise }
 import ../rules/titles { denial_in, promises_in }
 import ./symbols { ConcernIcon }
 
 // `denied` are the concerns that the card is wrong about, which are marked on it in red pen.
 pub view CardFace(card: Card, denied: [Concern] = []) {
-  live allergens = card.listed.filter(concern => concern != :unknown)
+  live face = face_of(card)
   live missing = denied.filter(concern => card.omits(concern))
-  live lists_nothing = card.listed.is_empty() and card.also_listed.is_empty()
   live is_title_false = promises_in(card.title).any(it => is_false(it))
     or (denied.has(:unknown) and denial_in(card.title) is not none)
 
@@ -22,34 +22,35 @@ pub view CardFace(card: Card, denied: [Concern] = []) {
   }
 
   <div class="face">
-    <p class="title" class.false={@is_title_false}>{card.title}</p>
-    if not card.promises.is_empty() {
+    <p class="title" class.false={@is_title_false}>{@face.title}</p>
+    if not @face.claims.is_empty() {
       <ul class="promises" aria-label="Claims">
-        for at, promise in card.promises key at {
+        for at, words in @face.claims key at {
+          is_struck = card.promises.get(at) is some(promise) and is_false(promise)
           <li>
-            if is_false(promise) { <del>{promise.label()}</del> } else { {promise.label()} }
+            if is_struck { <del>{words}</del> } else { {words} }
           </li>
         }
       </ul>
     }
     <ul class="allergens" aria-label="Contains">
-      if @lists_nothing and @missing.is_empty() {
-        <li class="lead">"Contains no major allergens"</li>
-      } else if @lists_nothing {
-        <li class="lead"><del>"Contains no major allergens"</del></li>
-      } else if @allergens.size + card.also_listed.size > 0 {
-        <li class="lead">"Contains"</li>
+      if @face.lead is some(lead) {
+        <li class="lead">
+          if lead == :all_clear and not @missing.is_empty() {
+            <del>{lead.text}</del>
+          } else {
+            {lead.text}
+          }
+        </li>
       }
-      for concern in @allergens { <li><ConcernIcon concern={concern}/>{concern.label}</li> }
-      for at, other in card.also_listed key at {
+      for concern in @face.allergens { <li><ConcernIcon concern={concern}/>{concern.label}</li> }
+      for at, other in @face.others key at {
         <li>
           if is_entry_false(other) { <del>{other}</del> } else { {other} }
         </li>
       }
       for concern in @missing { <li><ins>"+ {concern.label}"</ins></li> }
     </ul>
-    if card.listed.has(:unknown) {
-      <p class="caution">"Some contents are unknown. May contain any allergen."</p>
-    }
+    if @face.caution is some(caution) { <p class="caution">{caution}</p> }
   </div>
 }

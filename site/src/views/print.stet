@@ -3,6 +3,7 @@ import icons { Icon }
 import widgets/toasts
 import ../desk
 import ../focus
+import ../rules/faces { printout_of }
 import ../rules/phrases
 import ../rules/review { Review }
 import ./card_face { CardFace }
@@ -114,10 +115,10 @@ view Errands() {
 pub view Paper() {
   <div class="paper">
     for review in @queue key review.dish.id {
-      card = review.replacement else continue
+      printout = printout_of(review) else continue
       <div class="cutout">
-        <CardFace card={card}/>
-        <small>{phrases.card_footer(review, card)}</small>
+        <CardFace card={printout.card}/>
+        <small>{printout.footer}</small>
       </div>
     }
     if @queue.is_empty() { <p>"There are no new cards to print."</p> }

@@ -1,0 +1,118 @@
+// Every word that a diner reads on a card, so that the claims reach as far as the paper.
+import ./cards { Card }
+import ./concerns { Concern }
+import ./entries { is_food }
+import ./kitchen { Kitchen }
+import ./review { Review }
+import ./titles { denial_in, promises_in }
+
+// The words in front of a card's allergens.
+pub table Lead | text: Str {
+  contains     | "Contains"
+  all_clear    | "Contains no major allergens"
+}
+
+const caution = "Some contents are unknown. May contain any allergen."
+
+pub data Face {
+  title: Text,
+  claims: List<Text>,
+  lead: Lead?,
+  allergens: List<Concern>,
+  others: List<Text>,
+  caution: Text?,
+}
+
+// `footer` is the small print that says where the card goes.
+pub data Printout { card: Card, footer: Text }
+
+fn is_only_a_name(text: Str) -> Bool { promises_in(text).is_empty() and denial_in(text) is none }
+
+// It says that some contents are unknown, and no part of it says that anything is absent.
+pub spec fn Face.rules_nothing_out(self) -> Bool {
+  @caution == caution
+    and is_only_a_name(@title)
+    and @claims.is_empty()
+    and @lead != :all_clear
+    and every entry in @others { is_food(entry) }
+}
+
+// Someone who has to avoid this is told of it, and isn't given the all-clear.
+pub spec fn Face.tells_of(self, concern: Concern) -> Bool {
+  @lead != :all_clear
+    and if concern == :unknown { @caution == caution } else { @allergens.has(concern) }
+}
+
+pub fn face_of(card: Card) -> Face {
+  claim if card.admits_to_unknown() { result.rules_nothing_out() }
+  claim every concern: Concern { result.tells_of(concern) == card.listed.has(concern) }
+  claim result.title == card.title and result.others == card.also_listed
+  claim result.claims == card.promises.map(promise => promise.label())
+
+  allergens = card.listed.filter(concern => concern != :unknown)
+  lead: Lead? = if allergens.size + card.also_listed.size > 0 {
+    :contains
+  } else if card.listed.is_empty() {
+    :all_clear
+  } else {
+    none
+  }
+
+  Face {
+    title: card.title,
+    claims: card.promises.map(promise => promise.label()),
+    lead,
+    allergens,
+    others: card.also_listed,
+    caution: if card.listed.has(:unknown) { caution } else { none },
+  }
+}
+
+// A station such as "Nut-Free Bar" is a claim too, and so is a batch's number such as "GF 12".
+pub fn misleads(footer: Str, concern: Concern) -> Bool {
+  claim if concern == :unknown { result == not is_only_a_name(footer) }
+
+  promises_in(footer).any(promise => promise.is_broken_by(concern))
+    or (concern == :unknown and denial_in(footer) is not none)
+}
+
+fn footer_of(station: Str, numbers: Str, concerns: [Concern]) -> Text {
+  claim result.is_empty() or every concern in concerns { not misleads(result, concern) }
+
+  footers: List<Text> = ["{station} · {numbers}", numbers, station]
+  footers.first_where(footer => concerns.all(concern => not misleads(footer, concern))) else ""
+}
+
+pub spec fn Printout.rules_nothing_out(self) -> Bool {
+  face_of(@card).rules_nothing_out() and (@footer.is_empty() or is_only_a_name(@footer))
+}
+
+pub fn printout_of(review: Review) -> Printout? {
+  claim result?.card == review.replacement
+  claim if result is some(it) and not it.footer.is_empty() {
+    every finding in review.findings { not misleads(it.footer, finding.concern) }
+  }
+
+  card = try review.replacement
+  found = review.findings.map(finding => finding.concern)
+  footer = footer_of(review.dish.station, review.served_numbers().join(", "), found)
+  Printout { card, footer }
+}
+
+// Rules 1 and 2, of all that's on the paper.
+pub proof fn prints_the_truth(kitchen: Kitchen, review: Review) {
+  require review.is_true_of(kitchen)
+
+  claim if printout_of(review) is some(printout) {
+    every concern: Concern {
+      if concern.must_be_listed and kitchen.reaches(concern, review.served()) {
+        face_of(printout.card).tells_of(concern)
+      }
+    }
+  }
+
+  claim if kitchen.reaches(:unknown, review.served()) {
+    (if printout_of(review) is some(printout) { printout.rules_nothing_out() })
+      and (if review.status() == :right { face_of(review.card()).rules_nothing_out() })
+  }
+}
