@@ -3,41 +3,12 @@
 import ./concerns { in_order }
 import ./kitchen { How, Id, Input, Item, Kitchen }
 import ./names
-import ./records { Batch, Records, Use }
+import ./records { Batch, Ingredient, Recipe, Records, Use }
+import ./written { has_label, has_number, has_recipe, is_cooked }
 
-// The sheets, by the keys of their names. Ingredients or recipes that share a name are added
-// together. Batches never share a number, since a sheet in which they do is refused.
-type Index {
-  ingredients: Map<Text, Item> = Map(),
-  recipes: Map<Text, List<Text>> = Map(),
-  recipe_of_batch: Map<Text, Text> = Map(),
-  batches_of_recipe: Map<Text, List<Id>> = Map(),
-  called_for: Set<Text> = Set(),
-}
+part index
 
 pub fn batch_id(number: Str) -> Id { :batch(names.key(number)) }
-
-fn Index.new(records: Records) -> Index {
-  var index = Index {}
-  for ingredient in records.ingredients {
-    blank = Item { name: ingredient.name, detail: ingredient.note }
-    edit item = index.ingredients.get_or_insert(names.key(ingredient.name), blank)
-    item.concerns = in_order(item.concerns + ingredient.concerns)
-  }
-
-  for recipe in records.recipes {
-    index.recipes.get_or_insert(names.key(recipe.name), []).extend(recipe.ingredients)
-    for line in recipe.ingredients { index.called_for.add(names.key(line)) }
-  }
-
-  for batch in records.batches {
-    recipe = names.key(batch.recipe)
-    index.recipe_of_batch[names.key(batch.number)] = recipe
-    index.batches_of_recipe.get_or_insert(recipe, []).push(batch_id(batch.number))
-  }
-
-  index
-}
 
 // Everything that a name could mean in a batch of `recipe`. A name that matches nothing is taken
 // for an ingredient whose label is missing. So is the recipe's own name, as in "Tofu: tofu; oil",
