@@ -1,6 +1,6 @@
 // Works out what really went into each batch, from its recipe and the kitchen's record. Wherever
 // the sheets leave a doubt, every reading of them counts.
-import ./concerns { in_order }
+import ./concerns { Concern, in_order }
 import ./kitchen { How, Id, Input, Item, Kitchen }
 import ./names
 import ./records { Batch, Ingredient, Recipe, Records, Use }
@@ -14,6 +14,12 @@ pub fn batch_id(number: Str) -> Id { :batch(names.key(number)) }
 // for an ingredient whose label is missing. So is the recipe's own name, as in "Tofu: tofu; oil",
 // or else the batch would vouch for itself.
 fn Index.meanings(self, name: Str, recipe: Str) -> List<Id> {
+  claim every id: Id {
+    result.has(id) == written.may_mean(@records, name, recipe, id)
+  }
+
+  claim not result.is_empty()
+
   key = names.key(name)
   var ids = List<Id>()
   if @recipe_of_batch.has(key) { ids.push(:batch(key)) }
@@ -28,7 +34,23 @@ fn Index.meanings(self, name: Str, recipe: Str) -> List<Id> {
   ids
 }
 
+spec fn has_input(inputs: [Input], id: Id) -> Bool {
+  any input in inputs { input.id == id }
+}
+
+fn add_inputs(edit inputs: List<Input>, more: [Input]) {
+  claim every id: Id {
+    has_input(inputs, id) == (has_input(old inputs, id) or has_input(more, id))
+  }
+
+  inputs.extend(more)
+}
+
 fn Index.inputs(self, name: Str, recipe: Str, how: How) -> List<Input> {
+  claim every id: Id {
+    has_input(result, id) == written.may_mean(@records, name, recipe, id)
+  }
+
   @meanings(name, recipe).map(id => {
     is_guess = id is :batch(key) and key != names.key(name)
     Input { id, how: if is_guess and how == :by_recipe { :assumed } else { how } }
@@ -37,12 +59,20 @@ fn Index.inputs(self, name: Str, recipe: Str, how: How) -> List<Input> {
 
 // A recipe that calls for its own name means the thing that's bought, and not its other batches.
 fn Index.line_inputs(self, line: Str, recipe: Str) -> List<Input> {
+  claim every id: Id {
+    has_input(result, id) == written.line_may_mean(@records, line, recipe, id)
+  }
+
   if names.are_same(line, recipe) { return [Input { id: :ingredient(names.key(line)) }] }
   @inputs(line, recipe, :by_recipe)
 }
 
 // What a recipe calls for. Something that's served as it's bought needs no recipe.
 fn Index.lines(self, recipe: Str) -> List<Text> {
+  claim every line: Text {
+    result.has(line) == written.calls_for(@records, recipe, line)
+  }
+
   key = names.key(recipe)
   if @recipes.get(key) is some(lines) { return lines }
   if @ingredients.has(key) { [recipe] } else { [] }
@@ -51,17 +81,25 @@ fn Index.lines(self, recipe: Str) -> List<Text> {
 // Whether this is the very thing that a recipe's line calls for, or a batch of it. Yesterday's tofu
 // doesn't stand in for the tofu that's bought, and nor does anything that replaced another line.
 fn Index.fills(self, use: Use, line: Str, recipe: Str) -> Bool {
+  claim if written.has_distinct_numbers(@records.batches) {
+    result == written.answers_for(@records, use, line, recipe)
+  }
+
   (used, wanted) = (names.key(use.name), names.key(line))
   if used == wanted { return true }
   use.instead_of is none and wanted != names.key(recipe) and @recipe_of_batch.get(used) == wanted
 }
 
 fn is_dropped(batch: Batch, line: Str) -> Bool {
+  claim result == written.takes_out(batch, line)
+
   batch.left_out.any(name => names.are_same(name, line))
     or batch.used.any(use => use.instead_of is some(name) and names.are_same(name, line))
 }
 
 fn Index.has_name(self, name: Str) -> Bool {
+  claim result == written.is_a_name(@records, names.key(name))
+
   key = names.key(name)
   @ingredients.has(key)
     or @recipes.has(key)
@@ -73,38 +111,112 @@ fn Index.has_name(self, name: Str) -> Bool {
 // What follows "instead of", and any substitution under Left out, unless a sheet has that name.
 // Those words could hide anything that went in, and names have commas, so they can't be split.
 fn Index.unread_words(self, batch: Batch) -> List<Text> {
+  claim every words: Text {
+    result.has(words) == written.is_unread(@records, batch, words)
+  }
+
   replaced = batch.used.filter_map(use => use.instead_of)
+  prove every use in batch.used {
+    if use.instead_of is some(words) { replaced.has(words) }
+  }
+
   misplaced = batch.left_out.filter(words => names.key(words).contains(" instead"))
+  prove every words in batch.left_out {
+    if names.key(words).contains(" instead") { misplaced.has(words) }
+  }
+
+  prove every words: Text {
+    if written.is_unread(@records, batch, words) { (replaced + misplaced).has(words) }
+  }
+
   (replaced + misplaced).filter(words => not @has_name(words))
 }
 
-fn Index.batch_item(self, batch: Batch) -> Item {
+// What went into a batch because its recipe says so, and its row doesn't say otherwise.
+fn Index.planned_inputs(self, batch: Batch) -> List<Input> {
+  claim if written.has_distinct_numbers(@records.batches) {
+    every id: Id {
+      has_input(result, id) == written.is_planned(@records, batch, id)
+    }
+  }
+
   lines = @lines(batch.recipe)
-  var item = Item { name: batch.recipe, detail: batch.number }
-  if lines.is_empty() { item.concerns.push(:unknown) }
+  var inputs = List<Input>()
+  for at, line in lines {
+    invariant if written.has_distinct_numbers(@records.batches) {
+      every id: Id { has_input(inputs, id) == @plans(batch, lines[..at], id) }
+    }
 
-  for line in lines {
-    if is_dropped(batch, line) {
-      item.dropped.extend(@meanings(line, batch.recipe))
-    } else if not batch.used.any(use => @fills(use, line, batch.recipe)) {
-      item.inputs.extend(@line_inputs(line, batch.recipe))
+    if @is_planned(batch, line) { add_inputs(edit inputs, @line_inputs(line, batch.recipe)) }
+  }
+
+  inputs
+}
+
+fn Index.is_planned(self, batch: Batch, line: Str) -> Bool {
+  claim if written.has_distinct_numbers(@records.batches) {
+    result == written.is_left_to_recipe(@records, batch, line)
+  }
+
+  not is_dropped(batch, line) and not batch.used.any(use => @fills(use, line, batch.recipe))
+}
+
+spec fn Index.plans(self, batch: Batch, lines: [Text], id: Id) -> Bool {
+  any line in lines {
+    written.is_left_to_recipe(@records, batch, line)
+      and written.line_may_mean(@records, line, batch.recipe, id)
+  }
+}
+
+fn Index.used_inputs(self, batch: Batch, lines: [Text]) -> List<Input> {
+  claim every id: Id {
+    has_input(result, id) == written.is_used(@records, batch, id)
+  }
+
+  batch.used.flat_map(use => @inputs(use.name, batch.recipe, @how_used(use, lines, batch.recipe)))
+}
+
+fn Index.how_used(self, use: Use, lines: [Text], recipe: Str) -> How {
+  if use.instead_of is some(planned) { return :instead_of(planned) }
+  if lines.any(line => @fills(use, line, recipe)) { :by_recipe } else { :added }
+}
+
+fn Index.unread_inputs(self, batch: Batch) -> List<Input> {
+  claim every id: Id {
+    has_input(result, id) == written.is_hidden(@records, batch, id)
+  }
+
+  @unread_words(batch).map(words => Input { id: :unread(names.key(words)), how: :unread })
+}
+
+fn Index.batch_item(self, batch: Batch) -> Item {
+  claim if written.has_distinct_numbers(@records.batches) {
+    every id: Id {
+      has_input(result.inputs, id) == written.puts_in(@records, batch, id)
     }
   }
 
-  for use in batch.used {
-    how: How = match use.instead_of {
-      some(planned) => :instead_of(planned)
-      none => if lines.any(line => @fills(use, line, batch.recipe)) { :by_recipe } else { :added }
-    }
-
-    item.inputs.extend(@inputs(use.name, batch.recipe, how))
+  claim every concern: Concern {
+    result.concerns.has(concern)
+      == (concern == :unknown
+        and not any line: Text { written.calls_for(@records, batch.recipe, line) })
   }
 
-  for words in @unread_words(batch) {
-    item.inputs.push(Input { id: :unread(names.key(words)), how: :unread })
-  }
+  lines = @lines(batch.recipe)
+  prove lines.is_empty() or written.calls_for(@records, batch.recipe, lines[0])
 
-  item
+  dropped = lines.filter(line => is_dropped(batch, line))
+  var inputs = @planned_inputs(batch)
+  add_inputs(edit inputs, @used_inputs(batch, lines))
+  add_inputs(edit inputs, @unread_inputs(batch))
+
+  Item {
+    name: batch.recipe,
+    detail: batch.number,
+    concerns: if lines.is_empty() { [:unknown] } else { [] },
+    inputs,
+    dropped: dropped.flat_map(line => @meanings(line, batch.recipe)),
+  }
 }
 
 // With no batch on record, nobody can say how a recipe was made. What it calls for still counts.

@@ -8,7 +8,15 @@ type Index {
   recipe_of_batch: Map<Text, Text>,
   batches_of_recipe: Map<Text, List<Id>>,
   called_for: Set<Text>,
+  records: ProofOnly<Records>,
 }
+  claim holds_labels(@ingredients, @records.ingredients)
+  claim holds_lines(@recipes, @records.recipes)
+  claim holds_numbers(@recipe_of_batch, @records.batches)
+  claim holds_batches(@batches_of_recipe, @records.batches)
+  claim every key: Text {
+    @called_for.has(key) == written.is_called_for(@records.recipes, key)
+  }
 
 spec fn holds_labels(labels: Map<Text, Item>, ingredients: [Ingredient]) -> Bool {
   (every key, item in labels {
@@ -102,7 +110,7 @@ fn batches_by_recipe(batches: [Batch]) -> Map<Text, List<Id>> {
 }
 
 fn keys_called_for(recipes: [Recipe]) -> Set<Text> {
-  claim every key in result { written.is_called_for(recipes, key) }
+  claim every key: Text { result.has(key) == written.is_called_for(recipes, key) }
 
   var keys = Set<Text>()
   for recipe in recipes {
@@ -112,16 +120,8 @@ fn keys_called_for(recipes: [Recipe]) -> Set<Text> {
   keys
 }
 
-spec fn Index.is_of(self, records: Records) -> Bool {
-  holds_labels(@ingredients, records.ingredients)
-    and holds_lines(@recipes, records.recipes)
-    and holds_numbers(@recipe_of_batch, records.batches)
-    and holds_batches(@batches_of_recipe, records.batches)
-    and every key in @called_for { written.is_called_for(records.recipes, key) }
-}
-
 fn Index.new(records: Records) -> Index {
-  claim result.is_of(records)
+  claim result.records == records
 
   Index {
     ingredients: labels_of(records.ingredients),
@@ -129,5 +129,6 @@ fn Index.new(records: Records) -> Index {
     recipe_of_batch: recipes_by_number(records.batches),
     batches_of_recipe: batches_by_recipe(records.batches),
     called_for: keys_called_for(records.recipes),
+    records: proof_only(records),
   }
 }

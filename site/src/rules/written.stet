@@ -3,7 +3,7 @@
 import ./concerns { Concern }
 import ./kitchen { Id }
 import ./names { key }
-import ./records { Batch, Ingredient, Recipe }
+import ./records { Batch, Ingredient, Recipe, Records, Use }
 
 pub spec fn has_label(ingredients: [Ingredient], name_key: Str) -> Bool {
   any ingredient in ingredients { key(ingredient.name) == name_key }
@@ -41,4 +41,102 @@ pub spec fn is_batch_of(batches: [Batch], number_key: Str, recipe_key: Str) -> B
   any batch in batches {
     key(batch.number) == number_key and key(batch.recipe) == recipe_key
   }
+}
+
+pub spec fn has_distinct_numbers(batches: [Batch]) -> Bool {
+  every one in batches {
+    every other in batches {
+      if key(one.number) == key(other.number) { one == other }
+    }
+  }
+}
+
+spec fn is_made_here(records: Records, name_key: Str) -> Bool {
+  has_number(records.batches, name_key)
+    or is_cooked(records.batches, name_key)
+    or has_recipe(records.recipes, name_key)
+}
+
+// Whether a name in a batch of `recipe` may stand for an item.
+pub spec fn may_mean(records: Records, name: Str, recipe: Str, id: Id) -> Bool {
+  match id {
+    :batch(number) => (number == key(name) and has_number(records.batches, number))
+      or is_batch_of(records.batches, number, key(name))
+    :recipe(it) =>
+      it == key(name) and has_recipe(records.recipes, it) and not is_cooked(records.batches, it)
+    :ingredient(it) => it == key(name)
+      and (has_label(records.ingredients, it) or it == key(recipe) or not is_made_here(records, it))
+    :unread(_) => false
+  }
+}
+
+pub spec fn line_may_mean(records: Records, line: Str, recipe: Str, id: Id) -> Bool {
+  if key(line) == key(recipe) {
+    id == :ingredient(key(line))
+  } else {
+    may_mean(records, line, recipe, id)
+  }
+}
+
+pub spec fn calls_for(records: Records, recipe: Str, line: Str) -> Bool {
+  if has_recipe(records.recipes, key(recipe)) {
+    has_line(records.recipes, key(recipe), line)
+  } else {
+    line == recipe and has_label(records.ingredients, key(recipe))
+  }
+}
+
+// The row replaces or leaves out that very line.
+pub spec fn takes_out(batch: Batch, line: Str) -> Bool {
+  (any name in batch.left_out { key(name) == key(line) })
+    or any use in batch.used { use.instead_of is some(name) and key(name) == key(line) }
+}
+
+// The entry names the line itself, or says which batch of it was used.
+pub spec fn answers_for(records: Records, use: Use, line: Str, recipe: Str) -> Bool {
+  key(use.name) == key(line)
+    or (use.instead_of is none
+      and key(line) != key(recipe)
+      and is_batch_of(records.batches, key(use.name), key(line)))
+}
+
+pub spec fn is_left_to_recipe(records: Records, batch: Batch, line: Str) -> Bool {
+  not takes_out(batch, line)
+    and not any use in batch.used { answers_for(records, use, line, batch.recipe) }
+}
+
+pub spec fn is_a_name(records: Records, name_key: Str) -> Bool {
+  has_label(records.ingredients, name_key)
+    or is_made_here(records, name_key)
+    or is_called_for(records.recipes, name_key)
+}
+
+// Words in a batch's row that no sheet has as a name, and that could hide what went in.
+pub spec fn is_unread(records: Records, batch: Batch, words: Str) -> Bool {
+  is_replaced = any use in batch.used { use.instead_of == words }
+  is_misplaced = batch.left_out.has(words) and key(words).contains(" instead")
+  (is_replaced or is_misplaced) and not is_a_name(records, key(words))
+}
+
+pub spec fn is_used(records: Records, batch: Batch, id: Id) -> Bool {
+  any use in batch.used { may_mean(records, use.name, batch.recipe, id) }
+}
+
+pub spec fn is_hidden(records: Records, batch: Batch, id: Id) -> Bool {
+  any words: Text {
+    is_unread(records, batch, words) and id == :unread(key(words))
+  }
+}
+
+pub spec fn is_planned(records: Records, batch: Batch, id: Id) -> Bool {
+  any line: Text {
+    calls_for(records, batch.recipe, line)
+      and is_left_to_recipe(records, batch, line)
+      and line_may_mean(records, line, batch.recipe, id)
+  }
+}
+
+// Whether a batch's row and its recipe put an item into it.
+pub spec fn puts_in(records: Records, batch: Batch, id: Id) -> Bool {
+  is_planned(records, batch, id) or is_used(records, batch, id) or is_hidden(records, batch, id)
 }
