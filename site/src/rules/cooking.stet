@@ -7,6 +7,7 @@ import ./records { Batch, Ingredient, Recipe, Records, Use }
 import ./written { has_label, has_number, has_recipe, is_cooked }
 
 part index
+part mapping
 
 pub fn batch_id(number: Str) -> Id { :batch(names.key(number)) }
 
@@ -15,7 +16,7 @@ pub fn batch_id(number: Str) -> Id { :batch(names.key(number)) }
 // or else the batch would vouch for itself.
 fn Index.meanings(self, name: Str, recipe: Str) -> List<Id> {
   claim every id: Id {
-    result.has(id) == written.may_mean(@records, name, recipe, id)
+    result.has(id) == written.may_mean(@records, name, names.key(recipe), id)
   }
 
   claim not result.is_empty()
@@ -28,6 +29,11 @@ fn Index.meanings(self, name: Str, recipe: Str) -> List<Id> {
   } else if @recipes.has(key) {
     ids.push(:recipe(key))
   }
+
+  prove @recipe_of_batch.has(key) == has_number(@records.batches, key)
+  prove @batches_of_recipe.has(key) == is_cooked(@records.batches, key)
+  prove @recipes.has(key) == has_recipe(@records.recipes, key)
+  prove @ingredients.has(key) == has_label(@records.ingredients, key)
 
   is_bought = @ingredients.has(key) or ids.is_empty() or key == names.key(recipe)
   if is_bought { ids.push(:ingredient(key)) }
@@ -48,7 +54,7 @@ fn add_inputs(edit inputs: List<Input>, more: [Input]) {
 
 fn Index.inputs(self, name: Str, recipe: Str, how: How) -> List<Input> {
   claim every id: Id {
-    has_input(result, id) == written.may_mean(@records, name, recipe, id)
+    has_input(result, id) == written.may_mean(@records, name, names.key(recipe), id)
   }
 
   @meanings(name, recipe).map(id => {
@@ -60,7 +66,7 @@ fn Index.inputs(self, name: Str, recipe: Str, how: How) -> List<Input> {
 // A recipe that calls for its own name means the thing that's bought, and not its other batches.
 fn Index.line_inputs(self, line: Str, recipe: Str) -> List<Input> {
   claim every id: Id {
-    has_input(result, id) == written.line_may_mean(@records, line, recipe, id)
+    has_input(result, id) == written.line_may_mean(@records, line, names.key(recipe), id)
   }
 
   if names.are_same(line, recipe) { return [Input { id: :ingredient(names.key(line)) }] }
@@ -164,7 +170,7 @@ fn Index.is_planned(self, batch: Batch, line: Str) -> Bool {
 spec fn Index.plans(self, batch: Batch, lines: [Text], id: Id) -> Bool {
   any line in lines {
     written.is_left_to_recipe(@records, batch, line)
-      and written.line_may_mean(@records, line, batch.recipe, id)
+      and written.line_may_mean(@records, line, names.key(batch.recipe), id)
   }
 }
 
@@ -198,8 +204,7 @@ fn Index.batch_item(self, batch: Batch) -> Item {
 
   claim every concern: Concern {
     result.concerns.has(concern)
-      == (concern == :unknown
-        and not any line: Text { written.calls_for(@records, batch.recipe, line) })
+      == (concern == :unknown and not written.has_lines(@records, batch.recipe))
   }
 
   lines = @lines(batch.recipe)
@@ -221,7 +226,25 @@ fn Index.batch_item(self, batch: Batch) -> Item {
 
 // With no batch on record, nobody can say how a recipe was made. What it calls for still counts.
 fn Index.recipe_item(self, name: Str) -> Item {
-  inputs = @lines(name).flat_map(line => @line_inputs(line, name))
+  proved require has_recipe(@records.recipes, names.key(name))
+  proved require not is_cooked(@records.batches, names.key(name))
+  claim is_as_written(@records, :recipe(names.key(name)), result)
+
+  lines = @lines(name)
+  var inputs = List<Input>()
+  for at, line in lines {
+    invariant every id: Id {
+      has_input(inputs, id)
+        == any done in lines[..at] { written.line_may_mean(@records, done, names.key(name), id) }
+    }
+
+    add_inputs(edit inputs, @line_inputs(line, name))
+  }
+
+  prove every id: Id {
+    has_input(inputs, id) == written.is_in_recipe(@records, names.key(name), id)
+  }
+
   Item { name, detail: "No batch on record", concerns: [:unknown], inputs }
 }
 
@@ -229,6 +252,8 @@ fn Index.recipe_item(self, name: Str) -> Item {
 pub fn unmatched_names(records: Records) -> List<Text> { Index(records).unmatched(records) }
 
 fn Index.unmatched(self, records: Records) -> List<Text> {
+  claim every name in result { not @ingredients.has(names.key(name)) }
+
   mentions = records.recipes.flat_map(recipe => recipe.ingredients.map(name => (name, recipe.name)))
     + records.batches.flat_map(batch => batch.used.map(use => (use.name, batch.recipe)))
 
@@ -247,22 +272,101 @@ fn stranger(name: Str) -> Item {
   Item { name, detail: "Not on any sheet", concerns: [:unknown] }
 }
 
-pub fn kitchen_of(records: Records) -> Kitchen {
-  index = Index(records)
+fn Index.ingredient_items(self, records: Records) -> Map<Id, Item> {
+  claim are_as_written(@records, result)
+  claim every key, _ in @ingredients { result.has(:ingredient(key)) }
+
   var items = Map<Id, Item>()
-  for key, item in index.ingredients { items[:ingredient(key)] = item }
+  for key, item in @ingredients {
+    invariant are_as_written(@records, items)
 
-  for name in index.unmatched(records) { items[:ingredient(names.key(name))] = stranger(name) }
-
-  for recipe in records.recipes {
-    key = names.key(recipe.name)
-    if not index.batches_of_recipe.has(key) { items[:recipe(key)] = index.recipe_item(recipe.name) }
+    items[:ingredient(key)] = item
   }
 
-  for batch in records.batches {
-    items[batch_id(batch.number)] = index.batch_item(batch)
-    for name in index.unread_words(batch) { items[:unread(names.key(name))] = stranger(name) }
+  for name in @unmatched(records) {
+    invariant are_as_written(@records, items)
+
+    items[:ingredient(names.key(name))] = stranger(name)
   }
 
-  Kitchen { items }
+  items
+}
+
+fn Index.add_recipe(self, edit items: Map<Id, Item>, name: Str) {
+  proved require are_as_written(@records, items) and has_recipe(@records.recipes, names.key(name))
+  claim are_as_written(@records, items) and every id, _ in old items { items.has(id) }
+  claim is_cooked(@records.batches, names.key(name)) or items.has(:recipe(names.key(name)))
+
+  key = names.key(name)
+  if not @batches_of_recipe.has(key) { items[:recipe(key)] = @recipe_item(name) }
+}
+
+fn Index.add_batch(self, edit items: Map<Id, Item>, batch: Batch) {
+  proved require @records.batches.has(batch)
+  claim if written.has_distinct_numbers(@records.batches) and are_as_written(@records, old items) {
+    are_as_written(@records, items)
+  }
+
+  claim items.has(:batch(names.key(batch.number))) and every id, _ in old items { items.has(id) }
+
+  (number, item) = (names.key(batch.number), @batch_item(batch))
+  proof if written.has_distinct_numbers(@records.batches) {
+    speaks_for_its_number(@records, batch, :batch(number))
+    prove is_as_written(@records, :batch(number), item)
+  }
+
+  items[:batch(number)] = item
+}
+
+fn Index.add_unread(self, edit items: Map<Id, Item>, batch: Batch) {
+  claim if are_as_written(@records, old items) { are_as_written(@records, items) }
+  claim every id, _ in old items { items.has(id) }
+
+  for name in @unread_words(batch) {
+    invariant if are_as_written(@records, old items) { are_as_written(@records, items) }
+
+    items[:unread(names.key(name))] = stranger(name)
+  }
+}
+
+// The map has every link and every concern that the sheets give, and no others.
+pub spec fn is_map_of(kitchen: Kitchen, records: Records) -> Bool {
+  every id: Id {
+    (every part: Id {
+      kitchen.went_into(part, id) == written.went_into(records, part, id)
+    }) and (every it: Concern { kitchen.brings(id, it) == written.brings(records, id, it) })
+  }
+}
+
+pub fn kitchen_of(records: Records) -> Kitchen {
+  claim if written.has_distinct_numbers(records.batches) { is_map_of(result, records) }
+
+  index = Index(records)
+  var items = index.ingredient_items(records)
+  for at, recipe in records.recipes {
+    invariant are_as_written(records, items)
+    invariant covers(items, records, records.recipes[..at], [])
+
+    index.add_recipe(edit items, recipe.name)
+  }
+
+  for at, batch in records.batches {
+    invariant if written.has_distinct_numbers(records.batches) { are_as_written(records, items) }
+    invariant covers(items, records, records.recipes, records.batches[..at])
+
+    index.add_batch(edit items, batch)
+    index.add_unread(edit items, batch)
+    prove every done in records.batches[..at] { items.has(:batch(names.key(done.number))) }
+  }
+
+  kitchen = Kitchen { items }
+  proof if written.has_distinct_numbers(records.batches) { leaves_nothing_out(kitchen, records) }
+  kitchen
+}
+
+pub proof fn reaches_as_written(kitchen: Kitchen, records: Records, served: [Id]) {
+  require is_map_of(kitchen, records)
+  claim every concern: Concern {
+    kitchen.reaches(concern, served) == written.reaches(records, concern, served)
+  }
 }

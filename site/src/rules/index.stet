@@ -21,6 +21,7 @@ type Index {
 spec fn holds_labels(labels: Map<Text, Item>, ingredients: [Ingredient]) -> Bool {
   (every key, item in labels {
     has_label(ingredients, key)
+      and item.inputs.is_empty()
       and every concern in item.concerns { written.is_labeled(ingredients, key, concern) }
   })
     and every ingredient in ingredients {

@@ -1,7 +1,7 @@
 // What the sheets say went into what, stated from their rows alone. Only claims read this. It
 // shares nothing with cooking.stet, which is proved against it, but the keys of names.
 import ./concerns { Concern }
-import ./kitchen { Id }
+import ./kitchen { Chain, Id }
 import ./names { key }
 import ./records { Batch, Ingredient, Recipe, Records, Use }
 
@@ -44,10 +44,8 @@ pub spec fn is_batch_of(batches: [Batch], number_key: Str, recipe_key: Str) -> B
 }
 
 pub spec fn has_distinct_numbers(batches: [Batch]) -> Bool {
-  every one in batches {
-    every other in batches {
-      if key(one.number) == key(other.number) { one == other }
-    }
+  every later in 0..batches.size {
+    every earlier in 0..later { key(batches[earlier].number) != key(batches[later].number) }
   }
 }
 
@@ -57,24 +55,24 @@ spec fn is_made_here(records: Records, name_key: Str) -> Bool {
     or has_recipe(records.recipes, name_key)
 }
 
-// Whether a name in a batch of `recipe` may stand for an item.
-pub spec fn may_mean(records: Records, name: Str, recipe: Str, id: Id) -> Bool {
+// Whether a name in a batch of some recipe may stand for an item.
+pub spec fn may_mean(records: Records, name: Str, recipe_key: Str, id: Id) -> Bool {
   match id {
     :batch(number) => (number == key(name) and has_number(records.batches, number))
       or is_batch_of(records.batches, number, key(name))
     :recipe(it) =>
       it == key(name) and has_recipe(records.recipes, it) and not is_cooked(records.batches, it)
     :ingredient(it) => it == key(name)
-      and (has_label(records.ingredients, it) or it == key(recipe) or not is_made_here(records, it))
+      and (has_label(records.ingredients, it) or it == recipe_key or not is_made_here(records, it))
     :unread(_) => false
   }
 }
 
-pub spec fn line_may_mean(records: Records, line: Str, recipe: Str, id: Id) -> Bool {
-  if key(line) == key(recipe) {
+pub spec fn line_may_mean(records: Records, line: Str, recipe_key: Str, id: Id) -> Bool {
+  if key(line) == recipe_key {
     id == :ingredient(key(line))
   } else {
-    may_mean(records, line, recipe, id)
+    may_mean(records, line, recipe_key, id)
   }
 }
 
@@ -119,24 +117,71 @@ pub spec fn is_unread(records: Records, batch: Batch, words: Str) -> Bool {
 }
 
 pub spec fn is_used(records: Records, batch: Batch, id: Id) -> Bool {
-  any use in batch.used { may_mean(records, use.name, batch.recipe, id) }
+  any use in batch.used { may_mean(records, use.name, key(batch.recipe), id) }
 }
 
 pub spec fn is_hidden(records: Records, batch: Batch, id: Id) -> Bool {
-  any words: Text {
-    is_unread(records, batch, words) and id == :unread(key(words))
-  }
+  :unread(words_key) = id else return false
+  is_replaced = any use in batch.used { use.instead_of is some(words) and key(words) == words_key }
+  is_misplaced = any words in batch.left_out { key(words) == words_key }
+  (is_replaced or (is_misplaced and words_key.contains(" instead")))
+    and not is_a_name(records, words_key)
 }
 
 pub spec fn is_planned(records: Records, batch: Batch, id: Id) -> Bool {
   any line: Text {
     calls_for(records, batch.recipe, line)
       and is_left_to_recipe(records, batch, line)
-      and line_may_mean(records, line, batch.recipe, id)
+      and line_may_mean(records, line, key(batch.recipe), id)
   }
 }
 
 // Whether a batch's row and its recipe put an item into it.
 pub spec fn puts_in(records: Records, batch: Batch, id: Id) -> Bool {
   is_planned(records, batch, id) or is_used(records, batch, id) or is_hidden(records, batch, id)
+}
+
+// With no batch on record, all that a recipe calls for went into it.
+pub spec fn is_in_recipe(records: Records, name_key: Str, id: Id) -> Bool {
+  any line: Text {
+    has_line(records.recipes, name_key, line) and line_may_mean(records, line, name_key, id)
+  }
+}
+
+pub spec fn went_into(records: Records, part: Id, whole: Id) -> Bool {
+  match whole {
+    :batch(number) => any batch in records.batches {
+      key(batch.number) == number and puts_in(records, batch, part)
+    }
+    :recipe(it) => not is_cooked(records.batches, it) and is_in_recipe(records, it, part)
+    :ingredient(_) | :unread(_) => false
+  }
+}
+
+pub spec fn has_lines(records: Records, recipe: Str) -> Bool {
+  any line: Text { calls_for(records, recipe, line) }
+}
+
+// An ingredient brings what its labels say. Whatever has no label, no recipe or no batch on record
+// has unknown contents.
+pub spec fn brings(records: Records, id: Id, concern: Concern) -> Bool {
+  match id {
+    :ingredient(it) if has_label(records.ingredients, it) =>
+      is_labeled(records.ingredients, it, concern)
+    :batch(number) => concern == :unknown and not any batch in records.batches {
+      key(batch.number) == number and has_lines(records, batch.recipe)
+    }
+    else => concern == :unknown
+  }
+}
+
+// The chain runs from a served batch to something that brings the concern, by links on the sheets.
+pub spec fn bears_out(records: Records, chain: Chain, concern: Concern, served: [Id]) -> Bool {
+  served.has(chain.ids[0])
+    and brings(records, chain.source(), concern)
+    and every at in 1..chain.ids.size { went_into(records, chain.ids[at], chain.ids[at - 1]) }
+}
+
+pub spec fn reaches(records: Records, concern: Concern, served: [Id]) -> Bool {
+  any chain: Chain { bears_out(records, chain, concern, served) }
 }

@@ -1,0 +1,51 @@
+// The lemmas by which the map is proved to match the sheets.
+part of cooking
+
+spec fn is_as_written(records: Records, id: Id, item: Item) -> Bool {
+  (every part: Id {
+    has_input(item.inputs, part) == written.went_into(records, part, id)
+  }) and (every it: Concern { item.concerns.has(it) == written.brings(records, id, it) })
+}
+
+spec fn are_as_written(records: Records, items: Map<Id, Item>) -> Bool {
+  every id, item in items { is_as_written(records, id, item) }
+}
+
+// No other row has this batch's number, so the sheets say no more of it than its own row does.
+proof fn speaks_for_its_number(records: Records, batch: Batch, id: Id) {
+  require written.has_distinct_numbers(records.batches) and records.batches.has(batch)
+  require id is :batch(number) and number == names.key(batch.number)
+  claim every part: Id {
+    written.went_into(records, part, id) == written.puts_in(records, batch, part)
+  }
+
+  claim every it: Concern {
+    written.brings(records, id, it)
+      == (it == :unknown and not written.has_lines(records, batch.recipe))
+  }
+
+  prove every other in records.batches {
+    if names.key(other.number) == names.key(batch.number) { other == batch }
+  }
+}
+
+// There's an item for every label, and for each of these recipes and batches.
+spec fn covers(
+  items: Map<Id, Item>,
+  records: Records,
+  recipes: [Recipe],
+  batches: [Batch],
+) -> Bool {
+  (every it in records.ingredients { items.has(:ingredient(names.key(it.name))) })
+    and (every it in batches { items.has(:batch(names.key(it.number))) })
+    and every it in recipes {
+      is_cooked(records.batches, names.key(it.name)) or items.has(:recipe(names.key(it.name)))
+    }
+}
+
+// What has no item is on no sheet either, so both say that its contents are unknown.
+proof fn leaves_nothing_out(kitchen: Kitchen, records: Records) {
+  require are_as_written(records, kitchen.items)
+  require covers(kitchen.items, records, records.recipes, records.batches)
+  claim is_map_of(kitchen, records)
+}
