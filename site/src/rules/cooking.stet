@@ -364,6 +364,7 @@ pub fn kitchen_of(records: Records) -> Kitchen {
   kitchen
 }
 
+// So each claim about what reaches a dish on the map is also about what reaches it on the sheets.
 pub proof fn reaches_as_written(kitchen: Kitchen, records: Records, served: [Id]) {
   require is_map_of(kitchen, records)
   claim every concern: Concern {

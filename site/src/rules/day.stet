@@ -2,13 +2,14 @@
 import json { Json }
 import ./cards { Card }
 import ./concerns { Concern }
-import ./cooking { kitchen_of }
+import ./cooking { is_map_of, kitchen_of }
 import ./kitchen { Kitchen }
 import ./names
-import ./pairing { Pin, dishes_of, pair_up }
+import ./pairing { Dish, Pair, Pin, dish_id, dishes_of, pair_up }
 import ./records { Batch, Ingredient, Posted, Records }
 import ./review { Decision, Review, review }
 import ./sheets { Loaded }
+import ./written
 
 // `decisions` are by the dishes' ids.
 pub data Day {
@@ -22,20 +23,48 @@ pub Day is Json
 // `strays` are the posted cards that belong to no dish.
 pub data Check { kitchen: Kitchen, reviews: List<Review>, strays: List<Posted> }
 
+// The review is of one of the day's cards, in the light of what's been decided about its dish.
+spec fn Day.has(self, review: Review) -> Bool {
+  review.decision == @decision(review.dish.id)
+    and if review.posted is some(posted) { @records.cards.has(posted) }
+}
+
+// These claims are true of any day, and so whatever has been done to it, in whatever order.
 pub fn Day.check(self) -> Check {
+  claim if written.has_distinct_numbers(@records.batches) { is_map_of(result.kitchen, @records) }
+  claim every review in result.reviews { review.is_true_of(result.kitchen) }
+  claim every review in result.reviews { @has(review) }
+
+  // No batch on the line goes unchecked.
+  claim every batch in @records.batches {
+    batch.station.is_blank() or any review in result.reviews {
+      review.dish.id == dish_id(batch) and review.dish.batches.has(batch.number)
+    }
+  }
+
   kitchen = kitchen_of(@records)
   dishes = dishes_of(@records.batches)
   pins = Map.of(dishes, dish => (dish.id, @decision(dish.id).pin))
   pairs = pair_up(dishes, @records.cards, pins)
 
-  reviews = dishes.map(dish => {
-    pair = pairs.first_where(pair => pair.dish == dish.id)
-    posted = copy @records.cards.first_where(posted => posted.id == pair?.card)
-    review(kitchen, dish, posted, pair?.is_guess else false, @decision(dish.id))
-  })
+  var reviews = List<Review>()
+  for at, dish in dishes {
+    invariant reviews.size == at and every done in 0..at { reviews[done].dish == dishes[done] }
+    invariant every review in reviews { review.is_true_of(kitchen) }
+    invariant every review in reviews { @has(review) }
+
+    reviews.push(@review_dish(kitchen, dish, pairs.first_where(pair => pair.dish == dish.id)))
+  }
 
   strays = @records.cards.filter(posted => not pairs.any(pair => pair.card == posted.id))
   Check { kitchen, reviews, strays }
+}
+
+fn Day.review_dish(self, kitchen: Kitchen, dish: Dish, pair: Pair?) -> Review {
+  claim result.dish == dish and result.is_true_of(kitchen) and @has(result)
+
+  posted = copy @records.cards.first_where(posted => posted.id == pair?.card)
+  review(kitchen, dish, posted, pair?.is_guess else false, @decision(dish.id))
 }
 
 fn Day.decision(self, dish: Str) -> Decision { @decisions.get(dish) else Decision {} }

@@ -8,11 +8,35 @@ import ./titles { without_promises }
 // All the batches of one recipe at one station are one dish, and its card has to cover them all.
 pub data Dish { key id: Text, name: Text, station: Text, batches: List<Text> }
 
+pub fn dish_id(batch: Batch) -> Text { "{names.key(batch.station)}\n{names.key(batch.recipe)}" }
+
+// Each of its numbers is that of a batch of this dish, which is on the line.
+spec fn Dish.is_from(self, batches: [Batch]) -> Bool {
+  every number in @batches {
+    any batch in batches {
+      batch.number == number and not batch.station.is_blank() and dish_id(batch) == @id
+    }
+  }
+}
+
 pub fn dishes_of(batches: [Batch]) -> List<Dish> {
+  claim every batch in batches {
+    batch.station.is_blank()
+      or any dish in result { dish.id == dish_id(batch) and dish.batches.has(batch.number) }
+  }
+
+  claim every dish in result { dish.is_from(batches) }
+
   var dishes = Map<Text, Dish>()
-  for batch in batches {
+  for at, batch in batches {
+    invariant every id, dish in dishes { dish.id == id and dish.is_from(batches) }
+    invariant every done in batches[..at] {
+      done.station.is_blank()
+        or (dishes.get(dish_id(done)) is some(dish) and dish.batches.has(done.number))
+    }
+
     if batch.station.is_blank() { continue }
-    id = "{names.key(batch.station)}\n{names.key(batch.recipe)}"
+    id = dish_id(batch)
     blank = Dish { id, name: batch.recipe, station: batch.station, batches: [] }
     dishes.get_or_insert(id, blank).batches.push(batch.number)
   }

@@ -4,6 +4,7 @@ import ./cards { Card }
 import ./concerns { Concern }
 import ./cooking { batch_id }
 import ./kitchen { Finding, Id, Kitchen }
+import ./names
 import ./pairing { Dish, Pin }
 import ./records { Posted }
 
@@ -48,6 +49,13 @@ fn served_numbers(dish: Dish, decision: Decision) -> List<Text> {
 }
 
 fn served(dish: Dish, decision: Decision) -> List<Id> {
+  claim every id: Id {
+    result.has(id) == match decision.serving {
+      some(number) => id == :batch(names.key(number))
+      none => any number in dish.batches { id == :batch(names.key(number)) }
+    }
+  }
+
   served_numbers(dish, decision).map(number => batch_id(number))
 }
 
