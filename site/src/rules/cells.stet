@@ -13,6 +13,10 @@ import ./titles { is_hedged, is_only_claims, promises_in }
 
 // Names are separated by semicolons or lines, since one such as "Tomatoes, canned" has a comma.
 pub fn names_in(cell: Str) -> List<Text> {
+  claim every part in cell.replace("\n", ";").split(';') {
+    part.is_blank() or result.has(part.trim())
+  }
+
   parts = cell.replace("\n", ";")
   parts.split(';').list().filter(part => not part.is_blank()).map(part => Text(part.trim()))
 }
@@ -21,12 +25,30 @@ fn words_in(cell: Str) -> List<Text> {
   names_in(cell.replace(",", ";").replace(" and ", ";").replace("&", ";"))
 }
 
+const marker = " instead of "
+
+// Only the marker and the spaces round it are dropped.
+spec fn is_use_of(use: Use, entry: Str) -> Bool {
+  match use.instead_of {
+    none => use.name == entry
+    some(planned) => any at in 0..=entry.size - marker.size {
+      use.name == entry[..at].trim() and planned == entry[at + marker.size..].trim()
+    }
+  }
+}
+
+fn use_in(entry: Str) -> Use {
+  claim is_use_of(result, entry)
+
+  at = entry.lower_ascii().find_bytes(marker) else return Use { name: entry }
+  Use { name: entry[..at].trim(), instead_of: entry[at + marker.size..].trim() }
+}
+
 pub fn uses_in(cell: Str) -> List<Use> {
-  marker = " instead of "
-  names_in(cell).map(entry => {
-    at = entry.lower_ascii().find_bytes(marker) else return Use { name: entry }
-    Use { name: entry[..at].trim(), instead_of: entry[at + marker.size..].trim() }
-  })
+  claim result.size == names_in(cell).size
+  claim every at, entry in names_in(cell) { result.get(at) is some(use) and is_use_of(use, entry) }
+
+  names_in(cell).map(entry => use_in(entry))
 }
 
 // What a cell lists, and the words in it that this page doesn't know.
@@ -64,9 +86,20 @@ fn items_in(cell: Str) -> List<Text> {
   items.filter(item => not key_of(item).is_empty())
 }
 
+// It has all that the word names, and a word that names nothing is "none" or is reported.
+spec fn Listing.accounts_for(self, word: Str) -> Bool {
+  named = concerns_named(key_of(word))
+  (every concern in named { @concerns.has(concern) })
+    and (not named.is_empty() or key_of(word) == "none" or @strange.has(word))
+}
+
 fn listing_of(words: [Text]) -> Listing {
+  claim every word in words { result.accounts_for(word) }
+
   var listing = Listing {}
-  for word in words {
+  for at, word in words {
+    invariant every done in words[..at] { listing.accounts_for(done) }
+
     key = key_of(word)
     named = concerns_named(key)
     if named.is_empty() and key != "none" { listing.strange.push(word) }
@@ -76,11 +109,17 @@ fn listing_of(words: [Text]) -> Listing {
   listing
 }
 
+fn label_words(contains: Str, may_contain: Str) -> List<Text> {
+  items_in("{contains};{may_contain}")
+}
+
 // An ingredient's contents are only known if its label is filled in, and every word is understood.
 pub fn label_in(contains: Str, may_contain: Str) -> Listing {
   claim if not result.strange.is_empty() { result.concerns.has(:unknown) }
+  claim if items_in(contains).is_empty() { result.concerns.has(:unknown) }
+  claim every word in label_words(contains, may_contain) { result.accounts_for(word) }
 
-  var listing = listing_of(items_in("{contains};{may_contain}"))
+  var listing = listing_of(label_words(contains, may_contain))
   if items_in(contains).is_empty() or not listing.strange.is_empty() {
     listing.concerns = in_order(listing.concerns + [:unknown])
   }

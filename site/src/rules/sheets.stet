@@ -3,6 +3,7 @@ import csv
 import ./cells
 import ./names
 import ./records { Batch, Ingredient, Posted, Recipe, Records }
+import ./written
 
 pub table Sheet | title: Str {
   cards         | "Cards"
@@ -64,9 +65,20 @@ fn rows_of(text: Str) -> (List<Text>, List<Row>) {
   (headings, rows)
 }
 
+spec fn Row.has_cell(self, headings: [Text], column: Int, text: Str) -> Bool {
+  text.is_blank()
+    or @cells.get(names.key(headings.get(column) else "")) == csv.unescape_formula(text.trim())
+}
+
 fn row_of(headings: [Text], texts: [Text], line: Int) -> Row {
+  claim if succeeds {
+    every column, text in texts { result.has_cell(headings, column, text) }
+  }
+
   var row = Row { line, cells: Map() }
   for column, text in texts {
+    invariant every done in 0..column { row.has_cell(headings, done, texts[done]) }
+
     if text.is_blank() { continue }
     key = names.key(headings.get(column) else "")
     if key.is_empty() or row.cells.has(key) {
@@ -100,6 +112,47 @@ fn sheet_with(headings: [Text]) -> Sheet {
   sheet
 }
 
+// The record at a position has all that this row's cells say.
+spec fn Loaded.has_row(self, at: Int, row: Row) -> Bool {
+  match @sheet {
+    :ingredients => @records.ingredients.get(at) is some(it) and row.is_ingredient(it)
+    :recipes => @records.recipes.get(at) is some(it) and row.is_recipe(it)
+    :batches => @records.batches.get(at) is some(it) and row.is_batch(it)
+    :cards => @records.cards.get(at) is some(it) and it.id == at and row.is_card(it)
+  }
+}
+
+spec fn Row.is_ingredient(self, it: Ingredient) -> Bool {
+  it.name == @get("Ingredient")
+    and it.concerns == cells.label_in(@get("Contains"), @get("May contain")).concerns
+}
+
+spec fn Row.is_recipe(self, it: Recipe) -> Bool {
+  it.name == @get("Recipe") and it.ingredients == cells.names_in(@get("Ingredients"))
+}
+
+spec fn Row.is_batch(self, it: Batch) -> Bool {
+  it.number == @get("Batch")
+    and it.recipe == @get("Recipe")
+    and it.station == @get("Station")
+    and it.used == cells.uses_in(@get("Used"))
+    and it.left_out == cells.names_in(@get("Left out"))
+}
+
+spec fn Row.is_card(self, it: Posted) -> Bool {
+  it.station == @get("Station")
+    and it.card == cells.card_in(@get("Card"), @get("Contains"), @get("Claims"))
+}
+
+spec fn Loaded.size(self) -> Int {
+  match @sheet {
+    :ingredients => @records.ingredients.size
+    :recipes => @records.recipes.size
+    :batches => @records.batches.size
+    :cards => @records.cards.size
+  }
+}
+
 fn Loaded.add_ingredient(edit self, row: Row) {
   name = row.required("Ingredient")
   label = cells.label_in(row.get("Contains"), row.get("May contain"))
@@ -131,9 +184,32 @@ fn Loaded.add_card(edit self, row: Row) {
   @records.cards.push(Posted { id: @records.cards.size, station: row.get("Station"), card })
 }
 
+fn Loaded.add_rows(edit self, rows: [Row]) {
+  proved require @size() == 0
+  claim if succeeds {
+    @size() == rows.size and every at, row in rows { @has_row(at, row) }
+  }
+
+  for at, row in rows {
+    invariant @size() == at and every done in 0..at { @has_row(done, rows[done]) }
+
+    match @sheet {
+      :cards => @add_card(row)
+      :batches => @add_batch(row)
+      :recipes => @add_recipe(row)
+      :ingredients => @add_ingredient(row)
+    }
+  }
+}
+
 fn refuse_repeated_numbers(batches: [Batch]) {
+  claim succeeds == written.has_distinct_numbers(batches)
+
   var seen = Set<Text>()
-  for batch in batches {
+  for at, batch in batches {
+    invariant written.has_distinct_numbers(batches[..at])
+    invariant every key: Text { seen.has(key) == written.has_number(batches[..at], key) }
+
     if not seen.add(names.key(batch.number)) {
       fail Unreadable { reason: "Two batches have the number {batch.number}." }
     }
@@ -141,6 +217,11 @@ fn refuse_repeated_numbers(batches: [Batch]) {
 }
 
 pub fn read(text: Str) -> Loaded fails Unreadable {
+  claim if succeeds { written.has_distinct_numbers(result.records.batches) }
+  claim if succeeds and rows_of(text) returns (_, rows) {
+    result.size() == rows.size and every at, row in rows { result.has_row(at, row) }
+  }
+
   (headings, rows) = rows_of(text) catch csv.ParseError(problem) {
     fail Unreadable { reason: "It isn't valid CSV: {problem}." }
   }
@@ -154,15 +235,7 @@ pub fn read(text: Str) -> Loaded fails Unreadable {
     }
   }
 
-  for row in rows {
-    match loaded.sheet {
-      :cards => loaded.add_card(row)
-      :batches => loaded.add_batch(row)
-      :recipes => loaded.add_recipe(row)
-      :ingredients => loaded.add_ingredient(row)
-    }
-  }
-
+  loaded.add_rows(rows)
   refuse_repeated_numbers(loaded.records.batches)
   loaded
 }
