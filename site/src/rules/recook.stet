@@ -44,6 +44,8 @@ pub fn slots_of(records: Records, batch: Batch) -> List<Slot> {
 // The new batch, given the option that's picked for each slot, by their positions. It has no
 // station, since it's served by a swap that can be taken back.
 pub fn cooked_again(records: Records, batch: Batch, picks: Map<Int, Int>) -> Batch {
+  claim result.recipe == batch.recipe and not is_taken(records, names.key(result.number))
+
   var used = List<Use>()
   for at, slot in slots_of(records, batch) {
     option = slot.options.get(picks.get(at) else 0) else slot.options[0]
@@ -59,8 +61,24 @@ pub fn cooked_again(records: Records, batch: Batch, picks: Map<Int, Int>) -> Bat
   }
 }
 
+fn mentions(use: Use, key: Str) -> Bool {
+  names.key(use.name) == key or (use.instead_of is some(name) and names.key(name) == key)
+}
+
+fn is_taken(records: Records, key: Str) -> Bool {
+  records.batches.any(batch => names.key(batch.number) == key)
+    or records.batches.any(batch => batch.used.any(use => mentions(use, key)))
+    or records.recipes.any(recipe => recipe.ingredients.any(line => names.key(line) == key))
+}
+
+// A row may name a batch that nobody wrote down. A new one with that number would vouch for it.
 fn unused_number(records: Records, number: Str) -> Text {
+  claim not is_taken(records, names.key(result))
+
   var count = 2
-  while records.batch("{number}/{count}") is not none { count += 1 }
-  "{number}/{count}"
+  loop {
+    candidate = "{number}/{count}"
+    if not is_taken(records, names.key(candidate)) { return candidate }
+    count += 1
+  }
 }

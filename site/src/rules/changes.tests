@@ -1,0 +1,211 @@
+// A day's work in any order, against a plain model of two dishes.
+import json
+import ./recook { cooked_again }
+import ./review { Status }
+import ./sheets { Sheet }
+
+fn text_of(sheet: Sheet) -> Str {
+  match sheet {
+    :cards => "Card,Station,Contains,Claims\nSoup,Hot,none,Vegan"
+    :recipes => "Recipe,Ingredients\nSoup,stock\nPilaf,Soup"
+    :ingredients => "Ingredient,Contains\nstock,none\nanchovy,fish"
+    :batches => """
+      Batch,Recipe,Station,Used,Left out
+      soup 0,Soup
+      soup 1,Soup,Hot,anchovy instead of stock
+      pilaf 0,Pilaf,,soup 0
+      pilaf 1,Pilaf,Hot,soup 1; tub
+      """
+  }
+}
+
+fn morning() -> Day {
+  var day = Day {}
+  Change.load_files(Sheet.all.map(sheet => sheets.read(text_of(sheet)))).apply(edit day)
+  day
+}
+
+type Food = stock | anchovy | tub
+
+table Dish | as_cooked: List<Food> | cooked_again: List<Food> {
+  soup     | [:anchovy]            | [:stock]
+  pilaf    | [:anchovy, :tub]      | [:stock, :tub]
+}
+
+table Label | concerns: List<Concern> {
+  plain     | []
+  fishy     | [:fish]
+  soy       | [:soy]
+  meaty     | [:meat]
+  blank     | [:unknown]
+}
+
+type Step =
+  | swap(Dish)
+  | swap_back(Dish)
+  | cook_again(Dish)
+  | set_pulled(Dish, Bool)
+  | change_card(Dish)
+  | discard_card(Dish)
+  | relabel(Food, Label)
+  | correct_all
+  | print
+  | post
+  | load_morning(Sheet)
+  | download_and_load(Sheet)
+  | reopen
+
+fn change_for(day: Day, step: Step) -> Change {
+  reviews = day.check().reviews
+  match step {
+    :swap(dish) => :serve(reviews[Int(dish)].dish.id, "{dish.name} 0")
+    :swap_back(dish) => :serve(reviews[Int(dish)].dish.id, none)
+    :cook_again(dish) => {
+      batch = day.records.batch("{dish.name} 1") else panic("it stays on record")
+      picks = Map.of([0], slot => (slot, 1))
+      :cook_again(reviews[Int(dish)].dish.id, cooked_again(day.records, batch, picks))
+    }
+    :set_pulled(dish, is_pulled) => :set_pulled(reviews[Int(dish)].dish.id, is_pulled)
+    :change_card(dish) => :reword(reviews[Int(dish)], reviews[Int(dish)].card())
+    :discard_card(dish) => :reword(reviews[Int(dish)], none)
+    :relabel(food, label) => :relabel(food.name, label.concerns)
+    :correct_all => :correct_undecided
+    :print => :note_printed
+    :post => :post_printed
+    :load_morning(sheet) => :load_files([sheets.read(text_of(sheet))])
+    :download_and_load(sheet) => :edit_sheet(sheets.read(sheet.write(day.records)))
+    :reopen => :start_over(json.decode<Day>(json.encode(day)))
+  }
+}
+
+data Note { listed: List<Concern> = [], is_vegan: Bool = false }
+
+data Place {
+  foods: List<Food>,
+  is_pulled: Bool = false,
+  posted: Note? = none,
+  draft: Note? = none,
+  paper: Note? = none,
+}
+
+// `labels` are in the order of the foods, and `places` in that of the dishes.
+data Model { labels: List<Label>, places: List<Place> }
+
+const at_first = Model {
+  labels: [:plain, :fishy, :blank],
+  places: [
+    Place { foods: Dish.soup.as_cooked, posted: Note { is_vegan: true } },
+    Place { foods: Dish.pilaf.as_cooked },
+  ],
+}
+
+fn Model.contents(self, place: Place) -> List<Concern> {
+  Concern.all.filter(it => place.foods.any(food => @labels[Int(food)].concerns.has(it)))
+}
+
+fn Model.made_true(self, note: Note, place: Place) -> Note {
+  all = note.listed + @contents(place)
+  Note {
+    listed: Concern.all.filter(it => all.has(it) and it != :meat),
+    is_vegan: note.is_vegan and all.all(it => it == :soy),
+  }
+}
+
+fn Model.new_note(self, place: Place) -> Note? {
+  note = @made_true(try place.draft, place)
+  if place.is_pulled or note == place.posted { none } else { note }
+}
+
+fn Model.status(self, place: Place) -> Status {
+  if place.is_pulled { return :pulled }
+  if @new_note(place) is some(note) {
+    return if note == place.paper { :printed } else { :to_print }
+  }
+
+  posted = place.posted else return :no_card
+  if @made_true(posted, place) == posted { :right } else { :wrong }
+}
+
+fn Model.place_after(self, dish: Dish, step: Step) -> Place {
+  place = @places[Int(dish)]
+  drafted = Place { ..place, draft: place.posted else Note {} }
+  match step {
+    :swap(it) if it == dish => Place { ..place, foods: [:stock] }
+    :swap_back(it) if it == dish => Place { ..place, foods: dish.as_cooked }
+    :cook_again(it) if it == dish => Place { ..place, foods: dish.cooked_again }
+    :set_pulled(it, is_pulled) if it == dish => Place { ..place, is_pulled }
+    :change_card(it) if it == dish => drafted
+    :discard_card(it) if it == dish => Place { ..place, draft: none }
+    :correct_all if @status(place) is :wrong | :no_card => drafted
+    :print if @status(place) == :to_print => Place { ..place, paper: @new_note(place) }
+    :post if @status(place) == :printed => Place {
+      ..place,
+      posted: place.paper,
+      draft: none,
+      paper: none,
+    }
+    :load_morning(:batches) | :download_and_load(:batches) => Place {
+      foods: dish.as_cooked,
+      posted: place.posted,
+    }
+    :load_morning(:cards) => Place {
+      ..place,
+      posted: at_first.places[Int(dish)].posted,
+      draft: none,
+      paper: none,
+    }
+    :download_and_load(:cards) => Place { ..place, draft: none, paper: none }
+    else => place
+  }
+}
+
+fn Model.after(self, step: Step) -> Model {
+  var labels = copy @labels
+  if step is :relabel(food, label) { labels[Int(food)] = label }
+  if step == :load_morning(:ingredients) { labels = at_first.labels }
+  Model { labels, places: Dish.all.map(dish => @place_after(dish, step)) }
+}
+
+fn note_of(card: Card) -> Note {
+  Note { listed: card.listed, is_vegan: card.promises == [:vegan] }
+}
+
+fn compare(steps: [Step]) {
+  var day = morning(), model = at_first
+  for step in steps {
+    change_for(day, step).apply(edit day)
+    model = model.after(step)
+
+    check = day.check()
+    expect check.reviews.size == 2 and check.strays.is_empty()
+    for at, review in check.reviews {
+      place = model.places[at]
+      expect review.findings.map(finding => finding.concern) == model.contents(place)
+      expect review.posted.map(posted => note_of(posted.card)) == place.posted
+      expect review.replacement.map(card => note_of(card)) == model.new_note(place)
+      expect review.status() == model.status(place)
+    }
+  }
+}
+
+type Steps = List<Step> where it.size <= 24
+type FewSteps = List<Step> where it.size <= 5
+
+test "a day's work agrees with a plain model, in any order" (steps: Steps) { compare(steps) }
+
+// Steps that are drawn freely seldom get a card as far as the line.
+test "whatever happens between printing and posting" (
+  before: FewSteps,
+  between: FewSteps,
+  later: FewSteps,
+) {
+  compare(before + [:correct_all, :print] + between + [:post] + later + [:print, :post])
+}
+
+test "a batch that's cooked again doesn't pass for one that a row already names" {
+  used = each("soup 1/2", "stock instead of SOUP 1/2")
+  var day = morning()
+  day.load(sheets.read(text_of(:batches).replace("soup 1; tub", "soup 0; {used}")))
+  change_for(day, :cook_again(:soup)).apply(edit day)
+  expect day.check().reviews[1].findings.map(finding => finding.concern) == [:unknown]
+}
