@@ -6,6 +6,7 @@ import ./pairing { Pin }
 import ./records { Batch }
 import ./review { Review }
 import ./sheets { Loaded }
+import ./written { has_distinct_numbers }
 
 pub type Change =
   | reword(review: Review, wording: Card?)
@@ -22,7 +23,58 @@ pub type Change =
   | edit_sheet(sheet: Loaded)
   | start_over(day: Day)
 
+spec fn Change.loads_sheets(self) -> Bool {
+  self is :load_files(_) | :edit_sheet(_) | :start_over(_)
+}
+
+// Any sheet that `sheets.read` accepts has distinct numbers.
+spec fn Change.has_distinct_numbers(self) -> Bool {
+  match self {
+    :load_files(files) => sheets.have_distinct_numbers(files)
+    :edit_sheet(sheet) => has_distinct_numbers(sheet.records.batches)
+    :start_over(fresh) => has_distinct_numbers(fresh.records.batches)
+    else => true
+  }
+}
+
+// These claims hold for any change to any day, and so for a day's work in any order.
 pub fn Change.apply(self, edit day: Day) {
+  spec before = old day.records
+
+  // No two batches come to share a number, which the claims about the map rely on.
+  claim if has_distinct_numbers(before.batches) and @has_distinct_numbers() {
+    has_distinct_numbers(day.records.batches)
+  }
+
+  // No decision rewrites the kitchen's record. Cooking again only adds to it.
+  claim @loads_sheets() or day.records.recipes == before.recipes
+  claim @loads_sheets() or self is :relabel(_, _) or day.records.ingredients == before.ingredients
+  claim @loads_sheets() or self is :cook_again(_, _) or day.records.batches == before.batches
+  claim if self is :cook_again(_, batch) { day.records.batches == before.batches + [batch] }
+
+  // A swap or a pull takes effect, and no other decision changes what a dish is served from.
+  claim @loads_sheets() or every dish: Text {
+    day.decision(dish).serving == match self {
+      :serve(it, number) if it == dish => number
+      :cook_again(it, batch) if it == dish => some(batch.number)
+      else => (old day).decision(dish).serving
+    }
+  }
+
+  claim @loads_sheets() or every dish: Text {
+    day.decision(dish).is_pulled == match self {
+      :set_pulled(it, is_pulled) if it == dish => is_pulled
+      else => (old day).decision(dish).is_pulled
+    }
+  }
+
+  // A card counts as printed only by printing, and gets on the line only if it's still the new
+  // card.
+  claim self is :note_printed | :start_over(_) or day.has_printed_nothing_since(old day)
+  claim @loads_sheets() or every posted in day.records.cards {
+    before.cards.has(posted) or (self is :post_printed and (old day).check().may_post(posted))
+  }
+
   match self {
     :reword(review, wording) => day.reword(review, wording)
     :set_pulled(dish, is_pulled) => day.set_pulled(dish, is_pulled)

@@ -67,7 +67,7 @@ fn Day.review_dish(self, kitchen: Kitchen, dish: Dish, pair: Pair?) -> Review {
   review(kitchen, dish, posted, pair?.is_guess else false, @decision(dish.id))
 }
 
-fn Day.decision(self, dish: Str) -> Decision { @decisions.get(dish) else Decision {} }
+pub fn Day.decision(self, dish: Str) -> Decision { @decisions.get(dish) else Decision {} }
 
 pub fn Check.review_of(self, dish: Str) -> Review? {
   @reviews.first_where(review => review.dish.id == dish)
@@ -83,12 +83,30 @@ pub fn Check.undecided(self) -> List<Review> {
   @reviews.filter(review => review.status() is :wrong | :no_card)
 }
 
+// Each dish is served from the same batches as before, or is still pulled.
+pub spec fn Day.serves_as(self, before: Day) -> Bool {
+  every dish: Text { @serves_dish_as(before, dish) }
+}
+
+pub spec fn Day.serves_dish_as(self, before: Day, dish: Str) -> Bool {
+  @decision(dish).serving == before.decision(dish).serving
+    and @decision(dish).is_pulled == before.decision(dish).is_pulled
+}
+
+pub spec fn Day.has_printed_nothing_since(self, before: Day) -> Bool {
+  every dish: Text {
+    @decision(dish).printed is none or @decision(dish).printed == before.decision(dish).printed
+  }
+}
+
 fn Day.decide(edit self, dish: Str, change: fn(edit Decision)) {
   change(edit @decisions.get_or_insert(dish, Decision {}))
 }
 
 // A card can stand in front of only one dish. A wording that began from another card is dropped.
 pub fn Day.pair(edit self, dish: Str, pin: Pin) {
+  claim @records == old @records and @serves_as(old self) and @has_printed_nothing_since(old self)
+
   for _, edit other in @decisions {
     if pin is :card(_) and other.pin == pin { other.pin = :by_name }
   }
@@ -105,6 +123,8 @@ pub fn Day.set_pulled(edit self, dish: Str, is_pulled: Bool) {
 
 // Changing a card also confirms that it's this dish's.
 pub fn Day.reword(edit self, review: Review, wording: Card?) {
+  claim @records == old @records and @serves_as(old self) and @has_printed_nothing_since(old self)
+
   @decide(review.dish.id, it => {
     it.wording = wording
     if review.posted is some(posted) { it.pin = :card(posted.id) }
@@ -112,30 +132,84 @@ pub fn Day.reword(edit self, review: Review, wording: Card?) {
 }
 
 pub fn Day.correct_undecided(edit self) {
-  for review in @check().undecided() { @reword(review, review.card()) }
+  claim @records == old @records and @serves_as(old self) and @has_printed_nothing_since(old self)
+
+  for review in @check().undecided() {
+    invariant @records == old @records
+      and @serves_as(old self)
+      and @has_printed_nothing_since(old self)
+
+    @reword(review, review.card())
+  }
 }
 
 pub fn Day.take_down(edit self, card: Int) { @records.cards.retain(posted => posted.id != card) }
 
 pub fn Day.note_printed(edit self) {
+  claim @records == old @records and @serves_as(old self)
+
   for review in @check().to_print() {
+    invariant @records == old @records and @serves_as(old self)
+
     @decide(review.dish.id, it => it.printed = review.replacement)
+  }
+}
+
+// It's the card that was printed for a dish, and it's still that dish's new card.
+pub spec fn Check.may_post(self, posted: Posted) -> Bool {
+  any review in @reviews {
+    review.decision.printed == posted.card
+      and review.replacement == posted.card
+      and review.dish.station == posted.station
   }
 }
 
 // Records that the printed cards are on the line. One that has changed since it was printed isn't
 // posted, since the paper doesn't say what the page now does.
 pub fn Day.post_printed(edit self) {
-  for review in @check().reviews {
+  claim @has_only_posted_since(old self)
+  claim every posted in @records.cards {
+    old @records.cards.has(posted) or (old self).check().may_post(posted)
+  }
+
+  check = @check()
+  for review in check.reviews {
+    invariant @has_only_posted_since(old self)
+    invariant every posted in @records.cards {
+      old @records.cards.has(posted) or check.may_post(posted)
+    }
+
     if review.status() != :printed { continue }
-    card = review.replacement else panic("a printed card is a replacement")
-    id = review.posted?.id else @unused_card_id()
-    @take_down(id)
-    @records.cards.push(Posted { id, station: review.dish.station, card })
-    @decide(review.dish.id, it => (it.pin, it.wording, it.printed) = (:card(id), none, none))
+    @post(review, review.replacement else panic("a printed card is a replacement"))
   }
 
   @records.cards.sort_by(posted => posted.id)
+}
+
+spec fn Day.has_only_posted_since(self, before: Day) -> Bool {
+  @records.batches == before.records.batches
+    and @records.recipes == before.records.recipes
+    and @records.ingredients == before.records.ingredients
+    and @serves_as(before)
+    and @has_printed_nothing_since(before)
+}
+
+// Puts a card in front of a dish, in place of the one that was there.
+fn Day.post(edit self, review: Review, card: Card) {
+  claim @has_only_posted_since(old self)
+  claim every it in @records.cards {
+    old @records.cards.has(it) or (it.card == card and it.station == review.dish.station)
+  }
+
+  claim every it in old @records.cards { @records.cards.has(it) or it.id == review.posted?.id }
+  claim @records.cards.last() is some(it)
+    and it.card == card
+    and @decision(review.dish.id).pin == :card(it.id)
+
+  id = review.posted?.id else @unused_card_id()
+  @take_down(id)
+  @records.cards.push(Posted { id, station: review.dish.station, card })
+  @decide(review.dish.id, it => (it.pin, it.wording, it.printed) = (:card(id), none, none))
 }
 
 fn Day.unused_card_id(self) -> Int { (@records.cards.map(posted => posted.id).max() else 0) + 1 }
@@ -149,6 +223,15 @@ pub fn Day.cook_again(edit self, dish: Str, batch: Batch) {
 
 // Sets what an ingredient's label says, and adds the ingredient if it's new.
 pub fn Day.relabel(edit self, name: Str, concerns: List<Concern>) {
+  claim any it in @records.ingredients { it.name == name or names.are_same(it.name, name) }
+  claim every it in @records.ingredients {
+    if names.are_same(it.name, name) { it.concerns == concerns }
+  }
+
+  claim every it in old @records.ingredients {
+    names.are_same(it.name, name) or @records.ingredients.has(it)
+  }
+
   var is_new = true
   for edit ingredient in @records.ingredients {
     if names.are_same(ingredient.name, name) { (ingredient.concerns, is_new) = (concerns, false) }
@@ -160,6 +243,34 @@ pub fn Day.relabel(edit self, name: Str, concerns: List<Concern>) {
 // Decisions about the old sheet don't carry over to the new one, where yesterday's swap would hide
 // today's batch. A change to the ingredients or the recipes leaves them, since it's checked afresh.
 pub fn Day.load(edit self, loaded: Loaded) {
+  claim @records.batches
+    == if loaded.sheet == :batches { loaded.records.batches } else { old @records.batches }
+  claim @records.cards
+    == if loaded.sheet == :cards { loaded.records.cards } else { old @records.cards }
+  claim @records.recipes
+    == if loaded.sheet == :recipes { loaded.records.recipes } else { old @records.recipes }
+  claim @records.ingredients
+    == if loaded.sheet == :ingredients {
+      loaded.records.ingredients
+    } else {
+      old @records.ingredients
+    }
+
+  claim if loaded.sheet == :batches { @decisions.is_empty() } else { @serves_as(old self) }
+  claim if old @decisions.is_empty() { @decisions.is_empty() }
+  claim if written.has_distinct_numbers(old @records.batches)
+      and written.has_distinct_numbers(loaded.records.batches) {
+    written.has_distinct_numbers(@records.batches)
+  }
+
+  claim if loaded.sheet == :cards {
+    every _, it in @decisions {
+      it.pin == :by_name and it.wording is none and it.printed is none
+    }
+  }
+
+  claim @has_printed_nothing_since(old self)
+
   loaded.put_in(edit @records)
   match loaded.sheet {
     :batches => @decisions.clear()
@@ -172,6 +283,19 @@ pub fn Day.load(edit self, loaded: Loaded) {
 
 // The first real file clears the sample away, so that no made-up label can vouch for real food.
 pub fn Day.load_files(edit self, files: [Loaded]) {
+  spec are_distinct =
+    written.has_distinct_numbers(old @records.batches) and sheets.have_distinct_numbers(files)
+  claim if are_distinct { written.has_distinct_numbers(@records.batches) }
+  claim @has_printed_nothing_since(old self)
+  claim if any file in files { file.sheet == :batches } { @decisions.is_empty() }
+
   if @is_sample and not files.is_empty() { self = Day {} }
-  for loaded in files { @load(loaded) }
+  for at, loaded in files {
+    invariant if are_distinct { written.has_distinct_numbers(@records.batches) }
+    invariant @has_printed_nothing_since(old self)
+    invariant if any file in files[..at] { file.sheet == :batches } { @decisions.is_empty() }
+
+    prove if are_distinct { written.has_distinct_numbers(loaded.records.batches) }
+    @load(loaded)
+  }
 }

@@ -240,6 +240,10 @@ pub fn read(text: Str) -> Loaded fails Unreadable {
   loaded
 }
 
+pub spec fn have_distinct_numbers(files: [Loaded]) -> Bool {
+  every at in 0..files.size { written.has_distinct_numbers(files[at].records.batches) }
+}
+
 // Puts this sheet in place of the one that `records` has.
 pub fn Loaded.put_in(self, edit records: Records) {
   match @sheet {
