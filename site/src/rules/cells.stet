@@ -221,7 +221,11 @@ fn readings_of(entry: Str) -> List<(Text, List<Promise>)> {
   together =
     Set.of(promises_in(parts_in(entry).filter(part => not begins_with_not(part)).join(", ")))
   phrases_in(entry).map(phrase => {
-    (phrase, parts_in(phrase).flat_map(part => promises_of_part(part, together)))
+    readings = parts_in(phrase).flat_map(part => promises_of_part(part, together))
+
+    // A phrase that borrows a word can't be shown or written out without the rest of its entry.
+    stands_alone = readings.all(it => it is :other(_) or promises_in(phrase).has(it))
+    (if stands_alone { phrase } else { Text(entry) }, readings)
   })
 }
 
@@ -247,14 +251,14 @@ fn promises_under_claims(cell: Str) -> List<Promise> {
 
   stated = stated_in(stretches_in(cell))
   var promises = List<Promise>()
-  for (phrase, readings) in claim_entries(cell).flat_map(entry => readings_of(entry)) {
+  for (words, readings) in claim_entries(cell).flat_map(entry => readings_of(entry)) {
     invariant every promise in promises {
       if promise.is_printable() { stated.has(promise) }
     }
 
     doubtful = readings.filter(it => it.is_printable() and not stated.has(it))
     promises += readings.filter(it => not doubtful.has(it))
-    if not doubtful.is_empty() { promises.push(unclear_promise(phrase, doubtful)) }
+    if not doubtful.is_empty() { promises.push(unclear_promise(words, doubtful)) }
   }
 
   promises

@@ -85,3 +85,32 @@ test "two claims can share their last word" {
   loaded = read("Card,Station,Contains,Claims\nTart,,egg,Gluten and dairy free")
   expect loaded.records.cards[0].card.promises == [:free_of(:gluten), :free_of(:milk)]
 }
+
+const card_words = [
+  "milk", "nuts", "kiwi", "unknown", "vegan", "GF", "dairy free", "no eggs", "Halal", "sugar-free",
+  "not", "non", "on request", "may contain", "not suitable for", "(", ")", "and", ",", ";", "/",
+]
+
+type Picks = List<u8> where it.size <= 6
+
+fn cell_of(picks: Picks) -> Text {
+  picks.map(pick => card_words[pick % card_words.size]).join(" ")
+}
+
+fn compare_once_reloaded(contains: Str, claims: Str) {
+  first = read("Card,Station,Contains,Claims\nPie,,\"{contains}\",\"{claims}\"").records
+  (before, after) = (first.cards[0].card, read(Sheet.cards.write(first)).records.cards[0].card)
+  expect after.promises.filter(it => it.is_printable() and not before.promises.has(it)) == []
+  expect after.listed == before.listed
+  expect Concern.all.filter(it => {
+    Card { ..before, listed: [it] }.denies(it) and not Card { ..after, listed: [it] }.denies(it)
+  }) == []
+}
+
+test "loading a downloaded card adds no claim and loses no fault" (contains: Picks, claims: Picks) {
+  compare_once_reloaded(cell_of(contains), cell_of(claims))
+}
+
+test "an unclear claim keeps the word that it shares" {
+  compare_once_reloaded("", "Our nut and dairy free pie")
+}
