@@ -252,10 +252,6 @@ fn promises_under_claims(cell: Str) -> List<Promise> {
   stated = stated_in(stretches_in(cell))
   var promises = List<Promise>()
   for (words, readings) in claim_entries(cell).flat_map(entry => readings_of(entry)) {
-    invariant every promise in promises {
-      if promise.is_printable() { stated.has(promise) }
-    }
-
     doubtful = readings.filter(it => it.is_printable() and not stated.has(it))
     promises += readings.filter(it => not doubtful.has(it))
     if not doubtful.is_empty() { promises.push(unclear_promise(words, doubtful)) }

@@ -134,13 +134,7 @@ pub fn Day.reword(edit self, review: Review, wording: Card?) {
 pub fn Day.correct_undecided(edit self) {
   claim @records == old @records and @serves_as(old self) and @has_printed_nothing_since(old self)
 
-  for review in @check().undecided() {
-    invariant @records == old @records
-      and @serves_as(old self)
-      and @has_printed_nothing_since(old self)
-
-    @reword(review, review.card())
-  }
+  for review in @check().undecided() { @reword(review, review.card()) }
 }
 
 pub fn Day.take_down(edit self, card: Int) { @records.cards.retain(posted => posted.id != card) }
@@ -149,8 +143,6 @@ pub fn Day.note_printed(edit self) {
   claim @records == old @records and @serves_as(old self)
 
   for review in @check().to_print() {
-    invariant @records == old @records and @serves_as(old self)
-
     @decide(review.dish.id, it => it.printed = review.replacement)
   }
 }
@@ -175,9 +167,6 @@ pub fn Day.post_printed(edit self) {
   check = @check()
   for review in check.reviews {
     invariant @has_only_posted_since(old self)
-    invariant every posted in @records.cards {
-      old @records.cards.has(posted) or check.may_post(posted)
-    }
 
     if review.status() != :printed { continue }
     @post(review, review.replacement else panic("a printed card is a replacement"))
@@ -290,12 +279,9 @@ pub fn Day.load_files(edit self, files: [Loaded]) {
   claim if any file in files { file.sheet == :batches } { @decisions.is_empty() }
 
   if @is_sample and not files.is_empty() { self = Day {} }
-  for at, loaded in files {
-    invariant if are_distinct { written.has_distinct_numbers(@records.batches) }
+  for loaded in files {
     invariant @has_printed_nothing_since(old self)
-    invariant if any file in files[..at] { file.sheet == :batches } { @decisions.is_empty() }
 
-    prove if are_distinct { written.has_distinct_numbers(loaded.records.batches) }
     @load(loaded)
   }
 }

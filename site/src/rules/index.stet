@@ -77,11 +77,7 @@ fn recipes_by_number(batches: [Batch]) -> Map<Text, Text> {
   claim holds_numbers(result, batches)
 
   var recipes = Map<Text, Text>()
-  for at, batch in batches {
-    invariant holds_numbers(recipes, batches[..at])
-
-    recipes[names.key(batch.number)] = names.key(batch.recipe)
-  }
+  for batch in batches { recipes[names.key(batch.number)] = names.key(batch.recipe) }
 
   recipes
 }

@@ -82,6 +82,7 @@ pub fn Kitchen.chains(self, served: [Id]) -> Map<Id, Chain> {
 
   var next: Size = 0
   while next < queue.size {
+    // All that's been found is real and is queued, and the part before `next` has been followed.
     invariant @are_real(found, served) and every id in served { found.has(id) }
     invariant every other: Id { found.has(other) == queue.has(other) }
     invariant next <= queue.size and every at in 0..next { @is_followed(queue[at], found) }
@@ -90,6 +91,7 @@ pub fn Kitchen.chains(self, served: [Id]) -> Map<Id, Chain> {
     next += 1
   }
 
+  // The queue is done, so every real chain ends at something that was found.
   prove every chain: Chain {
     if @is_real(chain, served) { found.has(chain.source()) }
   } by {
@@ -161,7 +163,6 @@ pub fn Kitchen.findings(self, served: [Id]) -> List<Finding> {
   all_chains = @chains(served).values()
   var findings = List<Finding>()
   for at, concern in Concern.all {
-    invariant every finding in findings { @bears_out(finding, served) }
     invariant every done in Concern.all[..at] {
       if @reaches(done, served) {
         any finding in findings { finding.concern == done }

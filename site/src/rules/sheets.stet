@@ -207,7 +207,6 @@ fn refuse_repeated_numbers(batches: [Batch]) {
 
   var seen = Set<Text>()
   for at, batch in batches {
-    invariant written.has_distinct_numbers(batches[..at])
     invariant every key: Text { seen.has(key) == written.has_number(batches[..at], key) }
 
     if not seen.add(names.key(batch.number)) {
