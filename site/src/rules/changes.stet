@@ -68,6 +68,12 @@ pub fn Change.apply(self, edit day: Day) {
     }
   }
 
+  // However new batches are loaded, no old swap or pull hides one of them.
+  claim if self is :edit_sheet(file) and file.sheet == :batches { day.decisions.is_empty() }
+  claim if self is :load_files(files) and any file in files { file.sheet == :batches } {
+    day.decisions.is_empty()
+  }
+
   // A card counts as printed only by printing, and gets on the line only if it's still the new
   // card.
   claim self is :note_printed | :start_over(_) or day.has_printed_nothing_since(old day)

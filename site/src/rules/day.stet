@@ -34,6 +34,7 @@ pub fn Day.check(self) -> Check {
   claim if written.has_distinct_numbers(@records.batches) { is_map_of(result.kitchen, @records) }
   claim every review in result.reviews { review.is_true_of(result.kitchen) }
   claim every review in result.reviews { @has(review) }
+  claim every review in result.reviews { review.dish.is_from(@records.batches) }
 
   // No batch on the line goes unchecked.
   claim every batch in @records.batches {

@@ -11,7 +11,7 @@ pub data Dish { key id: Text, name: Text, station: Text, batches: List<Text> }
 pub fn dish_id(batch: Batch) -> Text { "{names.key(batch.station)}\n{names.key(batch.recipe)}" }
 
 // Each of its numbers is that of a batch of this dish, which is on the line.
-spec fn Dish.is_from(self, batches: [Batch]) -> Bool {
+pub spec fn Dish.is_from(self, batches: [Batch]) -> Bool {
   every number in @batches {
     any batch in batches {
       batch.number == number and not batch.station.is_blank() and dish_id(batch) == @id
