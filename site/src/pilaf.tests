@@ -23,6 +23,7 @@ const labels = """
 // Each field is a cell, as it's written on its sheet.
 pub data Pilaf {
   used: Text = "",
+  left_out: Text = "",
   contains: Text = "none",
   claims: Text = "",
   title: Text = "Pilaf",
@@ -30,11 +31,12 @@ pub data Pilaf {
 }
 
 pub fn Pilaf.files(self) -> List<(Text, Text)> {
+  batch = "B1,Pilaf,{@station},\"{@used}\",\"{@left_out}\""
   card = "\"{@title}\",{@station},\"{@contains}\",\"{@claims}\""
   [
     ("ingredients.csv", labels),
     ("recipes.csv", "Recipe,Ingredients\nPilaf,Rice; Plain stock; Olive oil"),
-    ("batches.csv", "Batch,Recipe,Station,Used,Left out\nB1,Pilaf,{@station},\"{@used}\""),
+    ("batches.csv", "Batch,Recipe,Station,Used,Left out\n{batch}"),
     ("cards.csv", "Card,Station,Contains,Claims\n{card}"),
   ]
 }

@@ -166,3 +166,9 @@ test "a station isn't printed if the dish breaks the claim in its name" {
   tab.set_printing(true)
   expect tab.texts(css(".cutout")) == ["Pilaf Contains Peanuts B1"]
 }
+
+test "a replacement that's noted under Left out isn't lost" {
+  tab = open(Pilaf { left_out: "Olive oil (used Peanut oil)", claims: "Nut-free" })
+  expect remark(tab, "Pilaf") == "Has unknown contents"
+  expect tab.texts(css(".chain b")) == ["Olive oil (used Peanut oil)", "Pilaf"]
+}
