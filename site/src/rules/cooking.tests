@@ -49,7 +49,7 @@ test "a preparation with no batch on record is unknown, and its recipe still cou
 
 test "an ingredient stays in unless the record takes out that very one" {
   expect found([plain_broth, risotto([], left_out: ["butter"])]) == []
-  expect found([plain_broth, risotto([], left_out: ["Buter"])]) == [:milk]
+  expect found([plain_broth, risotto([], left_out: ["Buter"])]) == [:milk, :unknown]
   expect found([plain_broth, risotto([Use { name: "Rice", instead_of: "Buter" }])])
     == [:milk, :unknown]
   expect found([plain_broth, risotto([Use { name: "Butter" }], left_out: ["Butter"])]) == [:milk]
@@ -151,6 +151,15 @@ test "whatever a row says went in reaches the dish, or else its contents are unk
   if uses.all(use => use.0 is :semicolon | :new_line) { expect in_dish == said }
 }
 
+test "under Left out, any words but a name may hide what went in" (line: Line, remark: Text) {
+  left_out = "{line.text} {remark} Fish stock"
+  expect found([Batch { ..plain_broth, left_out: [left_out] }]) == [:unknown]
+}
+
+test "a name or a blank under Left out hides nothing" {
+  expect Pilaf { left_out: each("olive OIL", "Butter", "None", "N/A", "-", "—") }.found() == []
+}
+
 // The model works on a small world, where one name may be an ingredient, a recipe and a batch.
 type Name = a | b | c | d | e
 type Allergen = milk | fish | unknown
@@ -196,6 +205,7 @@ fn World.batch_has(self, log: Log, allergen: Allergen, known: Known) -> Bool {
   if lines.is_empty() and @has_label(log.recipe) { lines.push(log.recipe) }
   if lines.is_empty() and allergen == :unknown { return true }
 
+  if allergen == :unknown and log.left_out.any(words => not @has_name(words)) { return true }
   for (name, replaced) in log.used {
     if allergen == :unknown and replaced is some(words) and not @has_name(words) { return true }
     filled = if replaced is none { @logs.get(name)?.recipe } else { none }

@@ -109,11 +109,16 @@ pub spec fn is_a_name(records: Records, name_key: Str) -> Bool {
     or is_called_for(records.recipes, name_key)
 }
 
+// The ways of writing that nothing was left out.
+spec fn is_blank_mark(words_key: Str) -> Bool {
+  words_key is "none" | "nothing" | "n/a" | "-" | "–" | "—"
+}
+
 // Words in a batch's row that no sheet has as a name, and that could hide what went in.
 pub spec fn is_unread(records: Records, batch: Batch, words: Str) -> Bool {
   is_replaced = any use in batch.used { use.instead_of == words }
-  is_misplaced = batch.left_out.has(words) and key(words).contains(" instead")
-  (is_replaced or is_misplaced) and not is_a_name(records, key(words))
+  is_left_out = batch.left_out.has(words) and not is_blank_mark(key(words))
+  (is_replaced or is_left_out) and not is_a_name(records, key(words))
 }
 
 pub spec fn is_used(records: Records, batch: Batch, id: Id) -> Bool {
@@ -123,8 +128,8 @@ pub spec fn is_used(records: Records, batch: Batch, id: Id) -> Bool {
 pub spec fn is_hidden(records: Records, batch: Batch, id: Id) -> Bool {
   :unread(words_key) = id else return false
   is_replaced = any use in batch.used { use.instead_of is some(words) and key(words) == words_key }
-  is_misplaced = any words in batch.left_out { key(words) == words_key }
-  (is_replaced or (is_misplaced and words_key.contains(" instead")))
+  is_left_out = any words in batch.left_out { key(words) == words_key }
+  (is_replaced or (is_left_out and not is_blank_mark(words_key)))
     and not is_a_name(records, words_key)
 }
 
