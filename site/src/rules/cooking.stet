@@ -114,7 +114,11 @@ fn Index.has_name(self, name: Str) -> Bool {
     or @batches_of_recipe.has(key)
 }
 
-// What follows "instead of", and any substitution under Left out, unless a sheet has that name.
+fn says_nothing(words: Str) -> Bool {
+  names.key(words) is "none" | "nothing" | "n/a" | "-" | "–" | "—"
+}
+
+// What follows "instead of", and what's under Left out, unless a sheet has that name.
 // Those words could hide anything that went in, and names have commas, so they can't be split.
 fn Index.unread_words(self, batch: Batch) -> List<Text> {
   claim every words: Text {
@@ -126,16 +130,16 @@ fn Index.unread_words(self, batch: Batch) -> List<Text> {
     if use.instead_of is some(words) { replaced.has(words) }
   }
 
-  misplaced = batch.left_out.filter(words => names.key(words).contains(" instead"))
+  left_out = batch.left_out.filter(words => not says_nothing(words))
   prove every words in batch.left_out {
-    if names.key(words).contains(" instead") { misplaced.has(words) }
+    if not says_nothing(words) { left_out.has(words) }
   }
 
   prove every words: Text {
-    if written.is_unread(@records, batch, words) { (replaced + misplaced).has(words) }
+    if written.is_unread(@records, batch, words) { (replaced + left_out).has(words) }
   }
 
-  (replaced + misplaced).filter(words => not @has_name(words))
+  (replaced + left_out).filter(words => not @has_name(words))
 }
 
 // What went into a batch because its recipe says so, and its row doesn't say otherwise.
