@@ -172,3 +172,9 @@ test "a replacement that's noted under Left out isn't lost" {
   expect remark(tab, "Pilaf") == "Has unknown contents"
   expect tab.texts(css(".chain b")) == ["Olive oil (used Peanut oil)", "Pilaf"]
 }
+
+test "a batch can't vouch for yesterday's batch with the same number" {
+  tab = open(Pilaf { used: "B1 instead of Plain stock", claims: "Nut-free" })
+  expect remark(tab, "Pilaf") == "Has unknown contents"
+  expect tab.texts(css(".chain b")) == ["B1", "Pilaf"]
+}
