@@ -200,7 +200,7 @@ fn World.line_has(self, line: Name, recipe: Name, allergen: Allergen, known: Kno
   if line == recipe { @label_has(line, allergen) } else { known.names.has(line) }
 }
 
-fn World.batch_has(self, log: Log, allergen: Allergen, known: Known) -> Bool {
+fn World.batch_has(self, number: Name, log: Log, allergen: Allergen, known: Known) -> Bool {
   var lines = @lines_of(log.recipe)
   if lines.is_empty() and @has_label(log.recipe) { lines.push(log.recipe) }
   if lines.is_empty() and allergen == :unknown { return true }
@@ -208,6 +208,7 @@ fn World.batch_has(self, log: Log, allergen: Allergen, known: Known) -> Bool {
   if allergen == :unknown and log.left_out.any(words => not @has_name(words)) { return true }
   for (name, replaced) in log.used {
     if allergen == :unknown and replaced is some(words) and not @has_name(words) { return true }
+    if allergen == :unknown and name == number and not @has_label(name) { return true }
     filled = if replaced is none { @logs.get(name)?.recipe } else { none }
     lines.retain(line => line != replaced and (line != filled or line == log.recipe))
   }
@@ -223,7 +224,7 @@ fn World.batches_with(self, allergen: Allergen) -> List<Name> {
   for _ in 0..12 {
     known = Known {
       names: Name.all.filter(name => @name_has(name, allergen, known)),
-      batches: @logs.filter((_, log) => @batch_has(log, allergen, known)).keys(),
+      batches: @logs.filter((number, log) => @batch_has(number, log, allergen, known)).keys(),
     }
   }
 

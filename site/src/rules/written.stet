@@ -114,11 +114,18 @@ spec fn is_blank_mark(words_key: Str) -> Bool {
   words_key is "none" | "nothing" | "n/a" | "-" | "–" | "—"
 }
 
-// Words in a batch's row that no sheet has as a name, and that could hide what went in.
+// No batch went into itself, so its own number means some other batch, which isn't on record.
+spec fn is_its_own(records: Records, batch: Batch, name_key: Str) -> Bool {
+  name_key == key(batch.number) and not has_label(records.ingredients, name_key)
+}
+
+// Words in a batch's row that no sheet explains, and that could hide what went in.
 pub spec fn is_unread(records: Records, batch: Batch, words: Str) -> Bool {
   is_replaced = any use in batch.used { use.instead_of == words }
   is_left_out = batch.left_out.has(words) and not is_blank_mark(key(words))
-  (is_replaced or is_left_out) and not is_a_name(records, key(words))
+  is_put_in = any use in batch.used { use.name == words }
+  ((is_replaced or is_left_out) and not is_a_name(records, key(words)))
+    or (is_put_in and is_its_own(records, batch, key(words)))
 }
 
 pub spec fn is_used(records: Records, batch: Batch, id: Id) -> Bool {
@@ -129,8 +136,10 @@ pub spec fn is_hidden(records: Records, batch: Batch, id: Id) -> Bool {
   :unread(words_key) = id else return false
   is_replaced = any use in batch.used { use.instead_of is some(words) and key(words) == words_key }
   is_left_out = any words in batch.left_out { key(words) == words_key }
-  (is_replaced or (is_left_out and not is_blank_mark(words_key)))
-    and not is_a_name(records, words_key)
+  is_taken_out = is_replaced or (is_left_out and not is_blank_mark(words_key))
+  is_put_in = any use in batch.used { key(use.name) == words_key }
+  (is_taken_out and not is_a_name(records, words_key))
+    or (is_put_in and is_its_own(records, batch, words_key))
 }
 
 pub spec fn is_planned(records: Records, batch: Batch, id: Id) -> Bool {
