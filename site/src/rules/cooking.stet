@@ -118,11 +118,11 @@ fn says_nothing(words: Str) -> Bool {
   names.key(words) is "none" | "nothing" | "n/a" | "-" | "–" | "—"
 }
 
-// What follows "instead of", and what's under Left out, unless a sheet has that name.
-// Those words could hide anything that went in, and names have commas, so they can't be split.
-fn Index.unread_words(self, batch: Batch) -> List<Text> {
+// What follows "instead of", and what's under Left out, unless a sheet has that name. Those words
+// could hide anything that went in, and names have commas, so they can't be split.
+fn Index.strange_words(self, batch: Batch) -> List<Text> {
   claim every words: Text {
-    result.has(words) == written.is_unread(@records, batch, words)
+    result.has(words) == written.is_strange(@records, batch, words)
   }
 
   replaced = batch.used.filter_map(use => use.instead_of)
@@ -136,10 +136,27 @@ fn Index.unread_words(self, batch: Batch) -> List<Text> {
   }
 
   prove every words: Text {
-    if written.is_unread(@records, batch, words) { (replaced + left_out).has(words) }
+    if written.is_strange(@records, batch, words) { (replaced + left_out).has(words) }
   }
 
   (replaced + left_out).filter(words => not @has_name(words))
+}
+
+// A row that names its own batch means another with that number, such as yesterday's.
+fn Index.own_numbers(self, batch: Batch) -> List<Text> {
+  claim every words: Text {
+    result.has(words)
+      == (written.is_its_own(@records, batch, names.key(words))
+        and any use in batch.used { use.name == words })
+  }
+
+  number = names.key(batch.number)
+  if @ingredients.has(number) { return [] }
+  batch.used.map(use => use.name).filter(name => names.key(name) == number)
+}
+
+fn Index.unread_words(self, batch: Batch) -> List<Text> {
+  @strange_words(batch) + @own_numbers(batch)
 }
 
 // What went into a batch because its recipe says so, and its row doesn't say otherwise.

@@ -115,17 +115,15 @@ spec fn is_blank_mark(words_key: Str) -> Bool {
 }
 
 // No batch went into itself, so its own number means some other batch, which isn't on record.
-spec fn is_its_own(records: Records, batch: Batch, name_key: Str) -> Bool {
+pub spec fn is_its_own(records: Records, batch: Batch, name_key: Str) -> Bool {
   name_key == key(batch.number) and not has_label(records.ingredients, name_key)
 }
 
-// Words in a batch's row that no sheet explains, and that could hide what went in.
-pub spec fn is_unread(records: Records, batch: Batch, words: Str) -> Bool {
+// Words in a batch's row that no sheet has as a name, and that could hide what went in.
+pub spec fn is_strange(records: Records, batch: Batch, words: Str) -> Bool {
   is_replaced = any use in batch.used { use.instead_of == words }
   is_left_out = batch.left_out.has(words) and not is_blank_mark(key(words))
-  is_put_in = any use in batch.used { use.name == words }
-  ((is_replaced or is_left_out) and not is_a_name(records, key(words)))
-    or (is_put_in and is_its_own(records, batch, key(words)))
+  (is_replaced or is_left_out) and not is_a_name(records, key(words))
 }
 
 pub spec fn is_used(records: Records, batch: Batch, id: Id) -> Bool {
