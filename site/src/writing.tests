@@ -178,3 +178,9 @@ test "a batch can't vouch for yesterday's batch with the same number" {
   expect remark(tab, "Pilaf") == "Has unknown contents"
   expect tab.texts(css(".chain b")) == ["B1", "Pilaf"]
 }
+
+test "“(V,GF)” in a title isn't printed for a dish with unknown contents" {
+  review = Pilaf { used: "Spice tub", contains: "unknown", title: "Pilaf (V,GF)" }.review()
+  expect review.status() == :wrong
+  expect review.card().corrected(review.findings).title == "Pilaf"
+}
