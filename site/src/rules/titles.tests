@@ -1,3 +1,5 @@
+import unicode
+
 test "the claims in a title are found, and can be taken out" {
   expect promises_in("Vegan Chili") == [:vegan]
   expect promises_in("Gluten Free Brownie (V)") == [:free_of(:gluten), :vegetarian]
@@ -55,4 +57,36 @@ test "a claim is turned round only by the word just before it" {
   }
 
   expect promises_in("Non Dairy Vegan Pie") == [:free_of(:milk), :vegan]
+}
+
+table Wording | words: List<Text>      | promise: Promise {
+  short       | ["GF"]                 | :free_of(:gluten)
+  single      | ["Vegan"]              | :vegan
+  double      | ["Gluten", "free"]     | :free_of(:gluten)
+  long        | ["no", "tree", "nuts"] | :free_of(:tree_nuts)
+}
+
+// The marks of ASCII, Latin-1 and general punctuation, and some that menus are decorated with. An
+// apostrophe is part of a word such as "We've".
+fn marks() -> List<Char> {
+  var chars: List<Char> = ['−', '✓', '★', '🌱']
+  for (from, to) in [(0x20, 0x7f), (0xa0, 0xc0), (0x2000, 0x2060)] {
+    for code in from..to { chars.push(Char.of(code) else continue) }
+  }
+
+  chars.filter(c => {
+    not unicode.is_word_char(c) and not unicode.is_default_ignorable(c) and c is not '\'' | '’'
+  })
+}
+
+test "no mark hides a claim, whether it's round it or between its words" {
+  (wording, mark) = (each(Wording.all), each(marks()))
+  for title in [
+    "Pie {mark}{wording.words.join(" ")}{mark}",
+    "Pie{mark}{wording.words.join("-")}{mark}DF",
+    "{wording.words.join("{mark}")} Pie",
+  ] {
+    expect promises_in(title).has(wording.promise)
+    expect without_promises(title).char_list().filter(c => unicode.is_letter(c)) == ['P', 'i', 'e']
+  }
 }
