@@ -1,9 +1,14 @@
 // A title such as "Vegan Chili" makes promises too, and a diner believes them as readily as the
 // small print.
+import unicode
 import ./concerns { concerns_named }
 import ./denials { begins_denial, casts_doubt, is_negation }
 import ./names
 import ./promises { Promise, promise_against, promise_named }
+
+// A run of letters and digits. `gap` is all the spaces and marks before it, so that no mark can
+// hide a claim. A title's last word is empty, and holds the marks at its end.
+data Word { gap: Text, text: Text, key: Text }
 
 // A promise that's made by the words of a title from `from` up to `to`.
 data Mention { promise: Promise, from: Size, to: Size }
@@ -11,32 +16,53 @@ data Mention { promise: Promise, from: Size, to: Size }
 // "Free from tree nuts" is as long as a promise gets.
 const most_words = 4
 
-const punctuation = ["(", ")", "[", "]", ",", ".", ":", "*", "!", "/"]
-
-fn bare(phrase: Str) -> Text {
-  var text: Text = phrase
-  for mark in punctuation { text = text.replace(mark, " ") }
-  names.key(text)
-}
-
 // Word processors put in their own hyphens and spaces, which look the same on paper.
-fn words_of(title: Str) -> List<Text> {
-  plain = title.replace("\u{2011}", "-").replace("\u{2013}", "-").replace("\u{a0}", " ")
-  plain.replace("/", "/ ").replace("(", " (").words().list().map(word => Text(word))
-}
-
-// "Sugar-free" and "sugar free" are promises, though they can't be checked. "Free range" isn't one.
-fn says_free(phrase: [Text], next_word: Str) -> Bool {
-  match phrase {
-    [word] => bare(word).ends_with("-free")
-    [_, word] => bare(word) == "free" and bare(next_word) != "range"
-    else => false
+fn as_typed(title: Str) -> Text {
+  var typed = ""
+  for c in title.chars {
+    if unicode.is_default_ignorable(c) { continue }
+    typed.push_char(
+      if c is '\u{2010}'..='\u{2013}' { '-' } else if c == '\u{a0}' { ' ' } else { c }
+    )
   }
+
+  typed
 }
 
-fn known_mention(words: [Text], from: Size) -> Mention? {
-  for to in from + 1..=min(from + most_words, words.size) {
-    promise = promise_named(bare(words[from..to].join(" ")))
+fn words_of(title: Str) -> List<Word> {
+  chars = as_typed(title).char_list()
+  var words = List<Word>(), gap = "", text = ""
+  for at, c in chars + [' '] {
+    is_apostrophe = c is '\'' | '’'
+      and not text.is_empty()
+      and chars.get(at + 1) is some(next)
+      and unicode.is_letter(next)
+    if unicode.is_word_char(c) or is_apostrophe {
+      text.push_char(c)
+      continue
+    }
+
+    if not text.is_empty() {
+      words.push(Word { gap, text, key: names.key(text) })
+      (gap, text) = ("", "")
+    }
+
+    gap.push_char(c)
+  }
+
+  words + [Word { gap, text: "", key: "" }]
+}
+
+fn keys_of(words: [Word]) -> Text { words.map(word => word.key).join(" ") }
+
+fn is_free_range(words: [Word], at: Int) -> Bool {
+  words[at].key == "free" and words.get(at + 1)?.key == "range"
+}
+
+fn known_mention(words: [Word], from: Size) -> Mention? {
+  for to in from + 1..min(from + most_words + 1, words.size) {
+    if is_free_range(words, to - 1) and words[to].gap == "-" { continue }
+    promise = promise_named(keys_of(words[from..to]))
     if promise is not :other(_) { return Mention { promise, from, to } }
   }
 
@@ -44,81 +70,94 @@ fn known_mention(words: [Text], from: Size) -> Mention? {
 }
 
 // The promise that begins at a word, if one does.
-fn mention_at(words: [Text], from: Size) -> Mention? {
+fn mention_at(words: [Word], from: Size) -> Mention? {
   if known_mention(words, from) is some(known) { return known }
 
-  // "Cake Free of Nuts" isn't free of cake.
-  most = if known_mention(words, from + 1) is none { 2 } else { 1 }
-  for to in from + 1..=min(from + most, words.size) {
-    if says_free(words[from..to], words.get(to) else "") {
-      return Mention { promise: :other(bare(words[from..to].join(" "))), from, to }
-    }
-  }
-
-  none
+  // "Sugar-free" is a promise, though it can't be checked. "Cake Free of Nuts" isn't free of cake.
+  next = try words.get(from + 1)
+  is_hyphenated = next.gap == "-"
+  if next.key != "free" or is_free_range(words, from + 1) { return none }
+  if not is_hyphenated and known_mention(words, from + 1) is not none { return none }
+  joint = if is_hyphenated { "-" } else { " " }
+  Mention { promise: :other("{words[from].key}{joint}free"), from, to: from + 2 }
 }
 
 fn is_allergen(word: Str) -> Bool { concerns_named(word).any(concern => concern.must_be_listed) }
 
-fn is_joiner(word: Str) -> Bool { bare(word) is "and" | "or" | "&" }
+fn is_joiner(word: Word) -> Bool { word.key is "and" | "or" }
+
+// Whether a mark ties a word to the one before it, as the next in a list.
+fn is_tied(word: Word) -> Bool {
+  word.gap == "-" or word.gap.char_list().any(c => ",/&+".chars.has(c))
+}
 
 // In "Egg, Gluten and Dairy Free", the last word is shared. This widens a mention to the allergen
-// before it, if a comma, a slash or a joining word ties the two.
-fn widened_back(words: [Text], mention: Mention) -> Mention? {
+// before it, if a mark or a joining word ties the two.
+fn widened_back(words: [Word], mention: Mention) -> Mention? {
   before = try words[..mention.from].last()
   from = mention.from - if is_joiner(before) { 2 } else { 1 }
-  word = bare((try words.get(from)).replace("-", " "))
-  is_tied = is_joiner(before) or before.ends_with(",") or before.ends_with("/")
-  if not is_tied or not is_allergen(word) { return none }
-  Mention { promise: try promise_against(word), from, to: mention.to }
+  name = (try words.get(from)).key
+  if not (is_joiner(before) or is_tied(words[mention.from])) or not is_allergen(name) {
+    return none
+  }
+
+  Mention { promise: try promise_against(name), from, to: mention.to }
 }
 
 // The same for "No Nuts or Sesame", where the first word is shared.
-fn widened_on(words: [Text], mention: Mention) -> Mention? {
-  (last, after) = (words[mention.to - 1], try words.get(mention.to))
+fn widened_on(words: [Word], mention: Mention) -> Mention? {
+  after = words[mention.to]
   to = mention.to + if is_joiner(after) { 2 } else { 1 }
-  word = bare(try words.get(to - 1))
-  is_tied = is_joiner(after) or last.ends_with(",") or last.ends_with("/")
-  if not is_tied or not is_allergen(word) { return none }
-  Mention { promise: try promise_against(word), from: mention.from, to }
+  name = (try words.get(to - 1)).key
+  if not (is_joiner(after) or is_tied(after)) or not is_allergen(name) { return none }
+  Mention { promise: try promise_against(name), from: mention.from, to }
 }
 
-fn widened(words: [Text], mention: Mention) -> Mention? {
+fn widened(words: [Word], mention: Mention) -> Mention? {
   if mention.promise is :vegan | :vegetarian { return none }
-  if bare(words[mention.to - 1]).ends_with("free") { return widened_back(words, mention) }
+  if words[mention.to - 1].key == "free" { return widened_back(words, mention) }
   widened_on(words, mention)
 }
 
+// These go with a claim when it's taken out of a title. Any other mark might mean something.
+const separators = ",.:;*!/|+-—\"'"
+
+fn is_opener(c: Char) -> Bool { "{separators} ([“‘".chars.has(c) }
+fn is_closer(c: Char) -> Bool { "{separators} )]”’".chars.has(c) }
+
+fn text_of(words: [Word]) -> Text { words.map(word => "{word.gap}{word.text}").join("") }
+
 // Splits a title into its plain words and the promises that it makes.
 fn split(title: Str) -> (Text, List<Promise>) {
-  words = words_of(title)
-  var plain = List<Text>(), promises = List<Promise>()
+  var words = words_of(title), plain = "", promises = List<Promise>()
 
   // The words before `done` have been kept or taken out.
   var done: Size = 0
-  for at in 0..words.size {
+  for at in 0..words.size - 1 {
     if at < done { continue }
     rest = words[done..]
     var mention = mention_at(rest, at - done) else continue
-    if at > done and is_negation(words[at - 1]) { continue }
+    if at > done and is_negation(words[at - 1].text + words[at].gap.cut(' ').0) { continue }
     promises.push(mention.promise)
     while widened(rest, mention) is some(wider) {
       promises.push(wider.promise)
       mention = wider
     }
 
-    plain.extend(rest[..mention.from])
+    plain.add(text_of(rest[..mention.from]))
+    plain.add("{unicode.split_suffix_where(rest[mention.from].gap, is_opener).0} ")
     done += mention.to
+    words[done].gap = unicode.split_prefix_where(words[done].gap, is_closer).1
   }
 
-  plain.extend(words[done..])
-  (plain.join(" ").replace("/ ", "/"), promises)
+  plain.add(text_of(words[done..]))
+  (plain.words().list().join(" "), promises)
 }
 
 pub fn promises_in(title: Str) -> List<Promise> { split(title).1 }
 
 const harmless_words = [
-  "-", "&", "100%", "a", "all", "also", "and", "certified", "completely", "diet", "diets", "dish",
+  "&", "100%", "a", "all", "also", "and", "certified", "completely", "diet", "diets", "dish",
   "friendly", "fully", "is", "made", "naturally", "organic", "recipe", "this", "today",
 ]
 
@@ -131,7 +170,8 @@ const harmless_phrases = [
 pub fn is_only_claims(words: Str) -> Bool {
   var text = names.key(words)
   for (phrase, gist) in harmless_phrases { text = text.replace(phrase, gist) }
-  bare(split(text).0).words().list().all(word => harmless_words.has(word))
+  rest = unicode.split_where(split(text).0, c => is_opener(c) or is_closer(c))
+  rest.all(word => word.is_empty() or harmless_words.has(word))
 }
 
 const blank_title = "Today's dish"
