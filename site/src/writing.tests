@@ -2,6 +2,7 @@
 import test_tabs { BrowserTab, css, open_tab }
 import ./driving { change_card, load, open_screen, remark, warnings }
 import ./pilaf { Pilaf }
+import ./rules/cards { Card }
 
 with test_tabs
 
@@ -183,4 +184,18 @@ test "“(V,GF)” in a title isn't printed for a dish with unknown contents" {
   review = Pilaf { used: "Spice tub", contains: "unknown", title: "Pilaf (V,GF)" }.review()
   expect review.status() == :wrong
   expect review.card().corrected(review.findings).title == "Pilaf"
+}
+
+test "a title's “does not contain nuts” isn't printed for a dish with peanuts" {
+  review = Pilaf { used: "Peanut oil", title: "Pilaf (does not contain nuts)" }.review()
+  expect review.card().corrected(review.findings).title == "Pilaf"
+}
+
+test "the last thing in “No pork or beef” is checked too" {
+  expect Pilaf { used: beef, claims: "No pork or beef" }.review().status() == :wrong
+}
+
+test "a dish with unknown contents isn't called eggless, or said to contain nothing" {
+  review = Pilaf { used: "Spice tub", title: "Eggless Pilaf", contains: "Nothing" }.review()
+  expect review.card().corrected(review.findings) == Card { title: "Pilaf", listed: [:unknown] }
 }
