@@ -53,8 +53,51 @@ test "a denial on any part of a card is wrong about unknown contents, and isn't 
   }
 }
 
+table Absent | word: Str   | concern: Concern {
+  milk       | "milk"      | :milk
+  tree_nuts  | "tree nuts" | :tree_nuts
+  peanuts    | "peanuts"   | :peanuts
+  pork       | "pork"      | :pork
+  alcohol    | "alcohol"   | :alcohol
+}
+
+// The same words in each of the three places where a card can have them.
+fn cards_saying(words: Str) -> List<Card> {
+  [card_in("Pilaf ({words})", "", ""), card_in("Pilaf", words, ""), card_in("Pilaf", "", words)]
+}
+
+// It's wrong even if it lists the thing too, and none of its words get onto the new card.
+fn expect_broken(card: Card, absent: Absent) {
+  expect Card { ..card, listed: [absent.concern] }.denies(absent.concern)
+
+  new_card = Card { ..card, listed: [absent.concern] }.corrected([])
+  expect new_card.also_listed == [] and not new_card.title.contains(absent.word)
+}
+
+test "a dish breaks a denial of anything in it, wherever on the card that's written" (
+  denial: Denial,
+  first: Absent,
+  last: Absent,
+) {
+  for joint in [" or ", " and ", " nor ", " and/or ", "/", " & "] {
+    // In "Pork and Dairy-Free Dumplings", the pork may be an ingredient.
+    is_unsure = denial.before == "" and last.concern.must_be_listed
+    for card in cards_saying("{denial.before}{first.word}{joint}{last.word}{denial.after}") {
+      expect_broken(card, last)
+      if first.concern.must_be_listed or not is_unsure { expect_broken(card, first) }
+    }
+  }
+}
+
+test "so it does if the denial is one word, or is made by “never” or “zero”" {
+  absent = each(Absent.all)
+  (before, after) = each(("", "less"), ("", "free"), ("never contains ", ""), ("Zero ", ""))
+  for card in cards_saying("{before}{absent.word}{after}") { expect_broken(card, absent) }
+}
+
 test "a bare none, N/A or dash lists nothing, and isn't a denial" {
-  nothing = each("none", "None.", "Contains: none", "N/A", "n/a", "-", "–", "—", "--")
+  nothing =
+    each("none", "None.", "Contains: none", "Nothing", "nil", "N/A", "n/a", "-", "–", "—", "--")
   expect card_in("Pilaf", "unknown; {nothing}", "") == Card { title: "Pilaf", listed: [:unknown] }
 }
 
