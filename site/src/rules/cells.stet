@@ -163,7 +163,8 @@ fn entries_of(clause: Str) -> List<Text> {
 
 fn lists_nothing(entry: Str) -> Bool {
   key = key_of(entry)
-  key is "none" | "n/a" or key.char_list().all(c => c is '-' | '\u{2010}'..='\u{2015}' | '\u{2212}')
+  key is "none" | "nothing" | "nil" | "n/a"
+    or key.char_list().all(c => c is '-' | '\u{2010}'..='\u{2015}' | '\u{2212}')
 }
 
 // The promises of an entry under Contains, or none of them if any is in doubt.
@@ -186,7 +187,8 @@ fn listing_under_contains(cell: Str) -> Listing {
   listing_of(entries.filter(entry => not lists_nothing(entry)))
 }
 
-fn claim_entries(cell: Str) -> List<Text> { split_at_slashes(cell.replace("|", ";")) }
+// Under Claims, no word reaches past a semicolon or an upright bar. One may reach past a slash.
+fn claim_groups(cell: Str) -> List<Text> { names_in(cell.replace("|", ";")) }
 
 // Splits an entry at its commas, and at "and" unless a doubt reaches over that, as it does in
 // "vegan and GF on request".
@@ -198,8 +200,10 @@ fn phrases_in(entry: Str) -> List<Text> {
 // Each stretch of a cell under Claims that can be read by itself, from "gluten/dairy free" down to
 // the "V" in "Halal and V".
 fn stretches_in(cell: Str) -> List<Text> {
-  entries = claim_entries(cell)
-  names_in(cell.replace("|", ";")) + entries + entries.flat_map(entry => phrases_in(entry))
+  claim_groups(cell).flat_map(group => {
+    entries = split_at_slashes(group)
+    [group] + entries + entries.flat_map(entry => phrases_in(entry))
+  })
 }
 
 // These words make the promise, and have nothing in them that could take it back.
@@ -215,17 +219,17 @@ fn stated_in(stretches: [Text]) -> List<Promise> {
   stretches.filter(words => is_only_claims(words)).flat_map(words => promises_in(words))
 }
 
-// Reads one entry under Claims, as its phrases and all that each may promise. They may share a
+// Reads one group under Claims, as its phrases and all that each may promise. They may share a
 // word, as in "no nuts, dairy or eggs".
-fn readings_of(entry: Str) -> List<(Text, List<Promise>)> {
+fn readings_of(group: Str) -> List<(Text, List<Promise>)> {
   together =
-    Set.of(promises_in(parts_in(entry).filter(part => not begins_with_not(part)).join(", ")))
-  phrases_in(entry).map(phrase => {
+    Set.of(promises_in(parts_in(group).filter(part => not begins_with_not(part)).join(", ")))
+  split_at_slashes(group).flat_map(entry => phrases_in(entry)).map(phrase => {
     readings = parts_in(phrase).flat_map(part => promises_of_part(part, together))
 
-    // A phrase that borrows a word can't be shown or written out without the rest of its entry.
+    // A phrase that borrows a word can't be shown or written out without the rest of its group.
     stands_alone = readings.all(it => it is :other(_) or promises_in(phrase).has(it))
-    (if stands_alone { phrase } else { Text(entry) }, readings)
+    (if stands_alone { phrase } else { Text(group) }, readings)
   })
 }
 
@@ -233,7 +237,7 @@ fn parts_in(words: Str) -> List<Text> { words_in(words).filter(part => names.key
 
 fn promises_of_part(part: Str, together: Set<Promise>) -> List<Promise> {
   // A bare allergen is the first half of a claim such as "gluten/dairy free".
-  if promise_against(part) is some(promise) { return [promise] }
+  if promise_against(part.replace(".", " ")) is some(promise) { return [promise] }
 
   // "Not vegan" and "may contain nuts" share no word with the claim beside them.
   if begins_with_not(part) or not concerns_named(key_of(part)).is_empty() { return [:other(part)] }
@@ -251,7 +255,7 @@ fn promises_under_claims(cell: Str) -> List<Promise> {
 
   stated = stated_in(stretches_in(cell))
   var promises = List<Promise>()
-  for (words, readings) in claim_entries(cell).flat_map(entry => readings_of(entry)) {
+  for (words, readings) in claim_groups(cell).flat_map(group => readings_of(group)) {
     doubtful = readings.filter(it => it.is_printable() and not stated.has(it))
     promises += readings.filter(it => not doubtful.has(it))
     if not doubtful.is_empty() { promises.push(unclear_promise(words, doubtful)) }

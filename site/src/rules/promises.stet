@@ -103,7 +103,17 @@ pub fn promise_against(word: Str) -> Promise? {
   }
 }
 
-const denials = ["no ", "without ", "free of ", "free from "]
+// "W/o" is read as two words.
+const openings = [
+  "no ", "no added ", "zero ", "without ", "without any ", "w o ", "free of ", "free from ",
+  "does not contain ", "does not contain any ", "doesn't contain ", "doesn't contain any ",
+  "never contains ",
+]
+
+const endings = ["free", "less", " none"]
+
+// Whether some words begin by denying, so that the denial can go on to a list.
+pub fn has_opening(key: Str) -> Bool { openings.any(opening => key.starts_with(opening)) }
 
 // Reads one claim from a card, such as "Gluten free", "no nuts" or "VG".
 pub fn promise_named(text: Str) -> Promise {
@@ -111,12 +121,12 @@ pub fn promise_named(text: Str) -> Promise {
   match key {
     "vegan" | "vg" | "ve" | "vgn" | "plant based" => return :vegan
     "vegetarian" | "v" | "veggie" | "meatless" => return :vegetarian
-    "gf" => return :free_of(:gluten)
-    "df" | "non dairy" => return :free_of(:milk)
+    "gf" | "g f" => return :free_of(:gluten)
+    "df" | "d f" | "non dairy" => return :free_of(:milk)
     else => {}
   }
 
-  var absent = key.strip_suffix(" free") else ""
-  for denial in denials { absent = key.strip_prefix(denial) else absent }
-  promise_against(absent) else :other(text.trim())
+  absent = openings.filter_map(opening => key.strip_prefix(opening))
+    + endings.filter_map(ending => key.strip_suffix(ending))
+  absent.filter_map(word => promise_against(word)).first() else :other(text.trim())
 }

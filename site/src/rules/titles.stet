@@ -4,7 +4,7 @@ import unicode
 import ./concerns { concerns_named }
 import ./denials { begins_denial, casts_doubt, is_negation }
 import ./names
-import ./promises { Promise, promise_against, promise_named }
+import ./promises { Promise, has_opening, promise_against, promise_named }
 
 // A run of letters and digits. `gap` is all the spaces and marks before it, so that no mark can
 // hide a claim. A title's last word is empty, and holds the marks at its end.
@@ -13,8 +13,8 @@ data Word { gap: Text, text: Text, key: Text }
 // A promise that's made by the words of a title from `from` up to `to`.
 data Mention { promise: Promise, from: Size, to: Size }
 
-// "Free from tree nuts" is as long as a promise gets.
-const most_words = 4
+// "Does not contain any tree nuts" is as long as a promise gets.
+const most_words = 6
 
 // Word processors put in their own hyphens and spaces, which look the same on paper.
 fn as_typed(title: Str) -> Text {
@@ -43,7 +43,7 @@ fn words_of(title: Str) -> List<Word> {
     }
 
     if not text.is_empty() {
-      words.push(Word { gap, text, key: names.key(text) })
+      words.push(Word { gap, text, key: names.key(text).replace("’", "'") })
       (gap, text) = ("", "")
     }
 
@@ -61,7 +61,10 @@ fn is_free_range(words: [Word], at: Int) -> Bool {
 
 fn known_mention(words: [Word], from: Size) -> Mention? {
   for to in from + 1..min(from + most_words + 1, words.size) {
+    // "Eggs, free-range" and "Chicken, less salt" deny nothing.
     if is_free_range(words, to - 1) and words[to].gap == "-" { continue }
+    if words[to - 1].key == "less" and words[to - 1].gap != "-" { continue }
+
     promise = promise_named(keys_of(words[from..to]))
     if promise is not :other(_) { return Mention { promise, from, to } }
   }
@@ -82,40 +85,49 @@ fn mention_at(words: [Word], from: Size) -> Mention? {
   Mention { promise: :other("{words[from].key}{joint}free"), from, to: from + 2 }
 }
 
-fn is_allergen(word: Str) -> Bool { concerns_named(word).any(concern => concern.must_be_listed) }
+// Whether it's a promise about meat or the like, and not about an allergen.
+fn is_dietary(promise: Promise) -> Bool {
+  promise is :free_of(concern) and not concern.must_be_listed
+}
 
-fn is_joiner(word: Word) -> Bool { word.key is "and" | "or" }
+fn is_joiner(word: Word) -> Bool { word.key is "and" | "or" | "nor" }
 
 // Whether a mark ties a word to the one before it, as the next in a list.
 fn is_tied(word: Word) -> Bool {
   word.gap == "-" or word.gap.char_list().any(c => ",/&+".chars.has(c))
 }
 
-// In "Egg, Gluten and Dairy Free", the last word is shared. This widens a mention to the allergen
+// The promise to be free of what these words name, if they're all in the title and name one thing.
+fn name_at(words: [Word], from: Int, to: Int) -> Mention? {
+  if from < 0 or to >= words.size { return none }
+  Mention { promise: try promise_against(keys_of(words[from..to])), from, to }
+}
+
+// In "Egg, Gluten and Dairy Free", the last word is shared. This widens a mention to the name
 // before it, if a mark or a joining word ties the two.
 fn widened_back(words: [Word], mention: Mention) -> Mention? {
-  before = try words[..mention.from].last()
-  from = mention.from - if is_joiner(before) { 2 } else { 1 }
-  name = (try words.get(from)).key
-  if not (is_joiner(before) or is_tied(words[mention.from])) or not is_allergen(name) {
-    return none
-  }
+  var to: Int = mention.from
+  while to > 0 and is_joiner(words[to - 1]) { to -= 1 }
+  if to == mention.from and not is_tied(words[to]) { return none }
+  name = try (name_at(words, to - 2, to) else name_at(words, to - 1, to))
 
-  Mention { promise: try promise_against(name), from, to: mention.to }
+  // "Chicken and Gluten-Free Dumplings" aren't free of chicken.
+  if is_dietary(name.promise) and not is_dietary(mention.promise) { return none }
+  Mention { ..name, to: mention.to }
 }
 
 // The same for "No Nuts or Sesame", where the first word is shared.
 fn widened_on(words: [Word], mention: Mention) -> Mention? {
-  after = words[mention.to]
-  to = mention.to + if is_joiner(after) { 2 } else { 1 }
-  name = (try words.get(to - 1)).key
-  if not (is_joiner(after) or is_tied(after)) or not is_allergen(name) { return none }
-  Mention { promise: try promise_against(name), from: mention.from, to }
+  var from: Int = mention.to
+  while is_joiner(words[from]) { from += 1 }
+  if from == mention.to and not is_tied(words[from]) { return none }
+  name = try (name_at(words, from, from + 2) else name_at(words, from, from + 1))
+  Mention { ..name, from: mention.from }
 }
 
 fn widened(words: [Word], mention: Mention) -> Mention? {
-  if mention.promise is :vegan | :vegetarian { return none }
-  if words[mention.to - 1].key == "free" { return widened_back(words, mention) }
+  if words[mention.to - 1].key is "free" | "none" { return widened_back(words, mention) }
+  if not has_opening(keys_of(words[mention.from..mention.to])) { return none }
   widened_on(words, mention)
 }
 
