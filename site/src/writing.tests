@@ -199,3 +199,10 @@ test "a dish with unknown contents isn't called eggless, or said to contain noth
   review = Pilaf { used: "Spice tub", title: "Eggless Pilaf", contains: "Nothing" }.review()
   expect review.card().corrected(review.findings) == Card { title: "Pilaf", listed: [:unknown] }
 }
+
+test "“Free from egg, milk” isn't right about milk" {
+  tab = open(Pilaf { used: "Butter", contains: "Free from egg, milk" })
+  expect remark(tab, "Pilaf") == "Has milk"
+  expect tab.texts(css(".posted del")) == ["Free from egg, milk"]
+  expect new_card(tab) == "Pilaf Egg-free Contains Milk"
+}
