@@ -89,6 +89,36 @@ test "a dish breaks a denial of anything in it, wherever on the card that's writ
   }
 }
 
+type Middle = List<Absent> where it.size <= 2
+
+test "so it does if the denial has a list, with commas" (
+  denial: Denial,
+  first: Absent,
+  middle: Middle,
+  last: Absent,
+) {
+  items = [first] + middle + [last]
+  for last_joint in [", ", " or ", ", and "] {
+    // After "milk, nut-free", the milk is there.
+    if denial.before == "" and (last_joint == ", " or items.any(it => it is :pork | :alcohol)) {
+      continue
+    }
+
+    list = "{([first] + middle).map(it => Text(it.word)).join(", ")}{last_joint}{last.word}"
+    for card in cards_saying("{denial.before}{list}{denial.after}") {
+      for absent in items {
+        expect Card { ..card, listed: [absent.concern] }.denies(absent.concern)
+      }
+    }
+  }
+}
+
+test "a denial with a colon heads all that follows it" {
+  heading = each("Free from: ", "Does not contain: ", "NO: ")
+  card = card_in("Pilaf", "wheat; {heading}milk; kiwi; egg; May contain soy", "")
+  expect [Concern.wheat, :milk, :egg, :soy].filter(it => card.denies(it)) == [:milk, :egg]
+}
+
 test "so it does if the denial is one word, or is made by “never” or “zero”" {
   absent = each(Absent.all)
   (before, after) = each(("", "less"), ("", "free"), ("never contains ", ""), ("Zero ", ""))
