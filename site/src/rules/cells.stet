@@ -2,7 +2,8 @@
 import ./cards { Card }
 import ./concerns { Concern, concerns_named, in_order }
 import ./denials {
-  begins_with_not, casts_doubt, ends_in_denial, is_denial, is_plain_denial, promises_against,
+  begins_with_not, casts_doubt, ends_in_denial, is_caution, is_denial, is_plain_denial,
+  promises_against,
 }
 import ./entries { possible_promises }
 import ./kitchen { Finding }
@@ -56,6 +57,10 @@ pub data Listing { concerns: List<Concern> = [], strange: List<Text> = [] }
 
 // "May contain" counts as "contains".
 const lead_ins = ["contains ", "may contain ", "traces of "]
+
+fn has_lead_in(entry: Str) -> Bool {
+  lead_ins.any(lead_in => names.key(entry.replace(":", " ")).starts_with(lead_in))
+}
 
 fn key_of(entry: Str) -> Text {
   var key = names.key(entry.replace(":", " ").replace(".", " "))
@@ -153,7 +158,7 @@ fn entries_of(clause: Str) -> List<Text> {
   for at, part in parts {
     is_joined = (at < before or at > after)
       and not promises_against(part).is_empty()
-      and not lead_ins.any(lead_in => names.key(part).starts_with(lead_in))
+      and not has_lead_in(part)
     if is_joined or is_denial(part) { denial.push(part) } else { entries += items_in(part) }
   }
 
@@ -165,6 +170,47 @@ fn lists_nothing(entry: Str) -> Bool {
   key = key_of(entry)
   key is "none" | "nothing" | "nil" | "n/a"
     or key.char_list().all(c => c is '-' | '\u{2010}'..='\u{2015}' | '\u{2212}')
+}
+
+// Whether a denial may be the start of a list, as "Free from milk" is in "Free from milk, egg".
+fn opens_list(clause: Str) -> Bool {
+  last = clause.split_text(" and ").last() else clause
+  is_denial(clause)
+    and not (ends_in_denial(clause) and not clause.ends_with(":"))
+    and not (begins_with_not(clause) or is_caution(clause) or clause.ends_with(")"))
+    and (is_denial(last) or not has_lead_in(last))
+}
+
+// Whether it may be the end of one, as in "Egg, gluten and dairy free". "Egg, nut-free" has egg.
+fn closes_list(clause: Str) -> Bool {
+  ends_in_denial(clause) and names.key(clause).words().list().any(it => it is "and" | "or" | "&")
+}
+
+// Each denial that may run on past a comma, with all that it may take in. Those things are listed
+// as well, since that's the other way to read them. After a colon, it runs past semicolons too.
+fn run_on_denials(cell: Str) -> List<Text> {
+  has_heading = clauses_in(cell).any(it => it.cut(':') is (heading, some(_)) and is_denial(heading))
+  lists: List<Text> = if has_heading { [cell] } else { names_in(cell) }
+
+  var denials = List<Text>()
+  for clauses in lists.map(list => clauses_in(list)) {
+    for at, clause in clauses {
+      (before, after) = (clauses[..at], clauses[at + 1..])
+      from = if closes_list(clause) { before.size - items_at_start(before.reversed()) } else { at }
+      to = at + 1 + if opens_list(clause) { items_at_start(after) } else { 0 }
+      taken_in = clauses[from..at] + clauses[at + 1..to]
+      if taken_in.any(it => not promises_against(it).is_empty()) {
+        denials.push(clauses[from..to].join(", "))
+      }
+    }
+  }
+
+  denials
+}
+
+// How many of these clauses come before one that says for itself whether something is in the dish.
+fn items_at_start(clauses: [Text]) -> Size {
+  clauses.find_where(it => is_denial(it) or has_lead_in(it)) else clauses.size
 }
 
 // The promises of an entry under Contains, or none of them if any is in doubt.
@@ -283,7 +329,8 @@ pub fn card_in(title: Str, contains: Str, claims: Str) -> Card {
   Card {
     title,
     listed: listing.concerns,
-    also_listed: listing.strange.filter(word => misplaced_promises(word).is_empty()),
+    also_listed: listing.strange.filter(word => misplaced_promises(word).is_empty())
+      + run_on_denials(contains),
     promises: Set.of(claimed + misplaced).keys(),
   }
 }

@@ -134,13 +134,18 @@ test "a bare none, N/A or dash lists nothing, and isn't a denial" {
 test "a denial leaves the entries beside it alone" {
   contains = each(
     "milk and no nuts, kiwi",
-    "no nuts, milk, kiwi",
+    "no nuts; milk, kiwi",
     "kiwi, milk, nut-free",
     "no nuts and may contain milk and kiwi",
     "Contains milk and kiwi and nut-free",
     "nut-free and milk, kiwi",
   )
   expect card_in("Pilaf", contains, "")
+    == Card { title: "Pilaf", listed: [:milk], also_listed: ["kiwi"], promises: [:nut_free] }
+}
+
+test "what a denial may run on to is listed too, and a new card doesn't deny it" {
+  expect card_in("Pilaf", "no nuts, milk, kiwi", "").corrected([])
     == Card { title: "Pilaf", listed: [:milk], also_listed: ["kiwi"], promises: [:nut_free] }
 }
 
