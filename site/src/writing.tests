@@ -206,3 +206,8 @@ test "“Free from egg, milk” isn't right about milk" {
   expect tab.texts(css(".posted del")) == ["Free from egg, milk"]
   expect new_card(tab) == "Pilaf Egg-free Contains Milk"
 }
+
+test "“Not gluten/dairy free” doesn't put “Dairy-free” on a new card" {
+  tab = open(Pilaf { used: "Flour", claims: "Not gluten/dairy free" })
+  expect new_card(tab) == "Pilaf Contains Wheat"
+}
