@@ -262,6 +262,25 @@ test "a claim with words that may take it back is checked, and isn't reprinted" 
   }
 }
 
+test "words that take back a list of claims keep all of it off a new card" {
+  (before, after) = each(
+    ("Not ", ""),
+    ("Not suitable for ", " diets"),
+    ("Isn't ", ""),
+    ("Unsuitable for ", ""),
+    ("", " on request"),
+  )
+  list =
+    each("vegan/vegetarian", "gluten/dairy free", "V / GF / DF", "GF and DF", "egg or soy free")
+  expect reprinted("", "{before}{list}{after}") == ""
+  expect reprinted("{before}{list}{after}", "") == ""
+}
+
+test "“not” may reach over a comma too" {
+  words = each("Not gluten, dairy or nut free", "Not egg, soy-free", "not wheat, soy, or egg free")
+  expect reprinted("", words) == "" and reprinted(words, "") == ""
+}
+
 test "an entry under Contains that only may be a claim is checked, and isn't reprinted" {
   entry = each(
     "milk (lactose-free)",
