@@ -5,12 +5,12 @@ import ./denials {
   begins_with_not, casts_doubt, ends_in_denial, is_caution, is_denial, is_plain_denial,
   promises_against,
 }
-import ./entries { possible_promises }
+import ./entries { is_food, possible_promises }
 import ./kitchen { Finding }
 import ./names
 import ./promises { Promise, promise_against, unclear_promise }
 import ./records { Use }
-import ./titles { is_hedged, is_only_claims, promises_in }
+import ./titles { is_doubted, is_hedged, is_only_claims, promises_in }
 
 // Names are separated by semicolons or lines, since one such as "Tomatoes, canned" has a comma.
 pub fn names_in(cell: Str) -> List<Text> {
@@ -228,8 +228,30 @@ spec fn denies_plainly(entry: Str, promise: Promise) -> Bool {
     and (promises_against(entry).has(promise) or promises_in(entry).has(promise))
 }
 
+// The claims of a clause stay with any words that may take them back, as in "V/GF on request".
+fn entries_with_doubts(clause: Str) -> List<Text> {
+  entries = entries_of(clause)
+  foods = entries.filter(entry => is_food(entry))
+  has_claim = entries.any(entry => not misplaced_promises(entry).is_empty())
+  if entries.size > 1 and has_claim and is_doubted(clause) {
+    foods + [Text(clause)]
+  } else {
+    entries
+  }
+}
+
+// "Not gluten, dairy or nut free" is one caution, and isn't split at its comma.
+fn whole_clauses(part: Str) -> List<Text> {
+  clauses = clauses_in(part)
+  from = clauses.find_where(it => begins_with_not(it) and not is_caution(it)) else return clauses
+  rest = clauses[from..].join(", ")
+  is_cut_short = is_caution(rest) and not promises_against(clauses[from]).is_empty()
+  if is_cut_short { clauses[..from] + [rest] } else { clauses }
+}
+
 fn listing_under_contains(cell: Str) -> Listing {
-  entries = clauses_in(cell).flat_map(clause => entries_of(clause))
+  clauses = names_in(cell).flat_map(part => whole_clauses(part))
+  entries = clauses.flat_map(clause => entries_with_doubts(clause))
   listing_of(entries.filter(entry => not lists_nothing(entry)))
 }
 
@@ -246,10 +268,18 @@ fn phrases_in(entry: Str) -> List<Text> {
 // Each stretch of a cell under Claims that can be read by itself, from "gluten/dairy free" down to
 // the "V" in "Halal and V".
 fn stretches_in(cell: Str) -> List<Text> {
-  claim_groups(cell).flat_map(group => {
-    entries = split_at_slashes(group)
-    [group] + entries + entries.flat_map(entry => phrases_in(entry))
-  })
+  claim_groups(cell).flat_map(group => stretches_of(group))
+}
+
+// A doubt reaches over a slash, and a "not" reaches over the commas after it too.
+fn stretches_of(group: Str) -> List<Text> {
+  if is_doubted(group) {
+    phrases = phrases_in(group)
+    return phrases[..phrases.find_where(it => begins_with_not(it)) else phrases.size]
+  }
+
+  entries = split_at_slashes(group)
+  [Text(group)] + entries + entries.flat_map(entry => phrases_in(entry))
 }
 
 // These words make the promise, and have nothing in them that could take it back.
@@ -270,13 +300,19 @@ fn stated_in(stretches: [Text]) -> List<Promise> {
 fn readings_of(group: Str) -> List<(Text, List<Promise>)> {
   together =
     Set.of(promises_in(parts_in(group).filter(part => not begins_with_not(part)).join(", ")))
-  split_at_slashes(group).flat_map(entry => phrases_in(entry)).map(phrase => {
+  is_in_doubt = is_doubted(group)
+
+  var by_words = Map<Text, List<Promise>>()
+  for phrase in split_at_slashes(group).flat_map(entry => phrases_in(entry)) {
     readings = parts_in(phrase).flat_map(part => promises_of_part(part, together))
 
-    // A phrase that borrows a word can't be shown or written out without the rest of its group.
-    stands_alone = readings.all(it => it is :other(_) or promises_in(phrase).has(it))
-    (if stands_alone { phrase } else { Text(group) }, readings)
-  })
+    // A claim that borrows a word or a doubt can't be shown or written out without its group.
+    stands_alone =
+      readings.all(it => it is :other(_) or (promises_in(phrase).has(it) and not is_in_doubt))
+    by_words.get_or_insert(if stands_alone { phrase } else { Text(group) }, []).extend(readings)
+  }
+
+  by_words.map((words, readings) => (words, readings))
 }
 
 fn parts_in(words: Str) -> List<Text> { words_in(words).filter(part => names.key(part) != "none") }

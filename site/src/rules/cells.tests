@@ -198,8 +198,15 @@ test "a wording makes the same claims in an entry as in a title" (entries: Claim
 
 test "an entry that begins with “not” makes no claim, and isn't checked" {
   entry = "{each("Not ", "NOT 100% ", "*not ")}{each("vegan", "V or VE", "gluten-free")}"
-  expect card_in("Pilaf", "none", "{entry}{each(Divider.all).text}DF").promises
-    == [:other(entry), :free_of(:milk)]
+  divider = each(Divider.all)
+  cell = "{entry}{divider.text}DF"
+  next: Promise = if divider == :slash {
+    :unclear(cell, [:milk, :unknown])
+  } else {
+    :free_of(:milk)
+  }
+
+  expect card_in("Pilaf", "none", cell).promises == [:other(entry), next]
 }
 
 fn claims_in(cell: Str) -> Text {
@@ -274,6 +281,11 @@ test "words that take back a list of claims keep all of it off a new card" {
     each("vegan/vegetarian", "gluten/dairy free", "V / GF / DF", "GF and DF", "egg or soy free")
   expect reprinted("", "{before}{list}{after}") == ""
   expect reprinted("{before}{list}{after}", "") == ""
+}
+
+test "a claim that “not” may not reach is still checked" {
+  words = "Not spicy{each(" and ", " & ", ", ")}vegan"
+  expect card_in("Pilaf", words, "").denies(:meat) and card_in("Pilaf", "", words).denies(:meat)
 }
 
 test "“not” may reach over a comma too" {

@@ -9,8 +9,10 @@ pub fn is_food(entry: Str) -> Bool { not is_denial(entry) and promises_in(entry)
 // All that a diner might take it to promise. A claim such as "nut-free" is still a claim when it's
 // written among the allergens.
 pub fn possible_promises(entry: Str) -> List<Promise> {
-  var promises = List<Promise>()
-  if not begins_with_not(entry) { promises += promises_in(entry) }
+  // In "Not spicy and vegan", the "not" may end at the "and".
+  spelled = entry.replace("&", " and ")
+  var promises =
+    promises_in(if begins_with_not(entry) { spelled.cut_text(" and ").1 else "" } else { entry })
   if is_denial(entry) and not is_caution(entry) { promises += promises_against(entry) }
   promises
 }

@@ -186,6 +186,11 @@ pub fn is_only_claims(words: Str) -> Bool {
   rest.all(word => word.is_empty() or harmless_words.has(word))
 }
 
+// Whether the words beside some claims may take them back. "May contain" is about something else.
+pub fn is_doubted(words: Str) -> Bool {
+  casts_doubt(names.key(split(words).0).replace("may contain", ""))
+}
+
 const blank_title = "Today's dish"
 
 pub fn without_promises(title: Str) -> Text {
