@@ -211,3 +211,8 @@ test "“Not gluten/dairy free” doesn't put “Dairy-free” on a new card" {
   tab = open(Pilaf { used: "Flour", claims: "Not gluten/dairy free" })
   expect new_card(tab) == "Pilaf Contains Wheat"
 }
+
+test "a card that warned of nuts isn't replaced by one that gives the all-clear" {
+  tab = open(Pilaf { used: beef, claims: "Vegan; May contain nuts" })
+  expect new_card(tab) == "Pilaf Contains Peanuts Tree nuts"
+}
