@@ -315,6 +315,35 @@ test "a caution lists nothing and claims nothing" {
   expect card_in("Pilaf", "unknown; {entry}", "").denies(:unknown)
 }
 
+table Warning  | before: Str                           | after: Str {
+  may_contain  | "May contain "                        | ""
+  traces       | "Traces of "                          | "."
+  contains     | "Contains: "                          | ""
+  kitchen      | "Made in a kitchen that handles "     | ""
+  unsuitable   | "Not suitable for "                   | " allergies"
+  unsafe       | "It isn't safe for a "                | " allergy"
+  not_free     | "Not "                                | "-free"
+  is_not_free  | "This isn't free from "               | ""
+  no_guarantee | "We cannot guarantee that it has no " | ""
+}
+
+test "a new card still tells of each allergen that the old one warned of" {
+  (warning, list) = (each(Warning.all), each("sesame or tree nuts", "tree nuts/sesame"))
+  words = "{warning.before}{list}{warning.after}"
+  for card in cards_saying(words) + [card_in("Pilaf", "", "Halal, {words}; Sesame-free")] {
+    new_card = card.corrected([])
+    for (name, concern) in [("sesame", Concern.sesame), ("tree nuts", Concern.tree_nuts)] {
+      expect not new_card.denies(concern) or new_card.also_listed.any(it => it.contains(name))
+    }
+
+    expect new_card.listed.all(concern => concern is :sesame | :tree_nuts)
+  }
+}
+
+test "a denial isn't taken for a warning" (denial: Denial, denied: Denied) {
+  for card in cards_saying(denial.of(denied)) { expect card.corrected([]).listed == [] }
+}
+
 table Word  | text: Str         | concern: Concern? {
   fish      | "Fish"            | :fish
   anchovy   | "anchovy"         | :fish
