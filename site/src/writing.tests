@@ -153,7 +153,7 @@ test "“Not suitable for nut allergies” doesn't put “Nut-free” on a card"
   tab = open(Pilaf { used: "Flour; Butter", contains: "wheat; Not suitable for nut allergies" })
   expect tab.texts(css(".posted .face"))
     == ["Pilaf Contains Wheat Not suitable for nut allergies + Milk"]
-  expect new_card(tab) == "Pilaf Contains Milk Wheat"
+  expect new_card(tab) == "Pilaf Contains Milk Peanuts Tree nuts Wheat"
 }
 
 test "an unclear claim under Contains is struck out where it was written" {
@@ -209,7 +209,7 @@ test "“Free from egg, milk” isn't right about milk" {
 
 test "“Not gluten/dairy free” doesn't put “Dairy-free” on a new card" {
   tab = open(Pilaf { used: "Flour", claims: "Not gluten/dairy free" })
-  expect new_card(tab) == "Pilaf Contains Wheat"
+  expect new_card(tab) == "Pilaf Contains Milk Wheat Gluten"
 }
 
 test "a card that warned of nuts isn't replaced by one that gives the all-clear" {

@@ -1,5 +1,6 @@
 // Where a card disagrees with a dish, and how to write one that doesn't.
 import json { Json }
+import ./cautions { cautions_in }
 import ./concerns { Concern, in_order }
 import ./denials { is_denial }
 import ./entries { is_food, unclear_promise_in }
@@ -31,6 +32,13 @@ pub fn Card.denials(self) -> List<Text> {
   var denials = @also_listed.filter(entry => not is_food(entry))
   if denial_in(@title) is some(words) { denials.push(words) }
   denials
+}
+
+// The allergens that it warns of in words that a new card may not repeat.
+pub fn Card.cautions(self) -> List<Concern> {
+  unread = @promises.filter(promise => not promise.is_printable()).map(promise => promise.label())
+  remarks = @also_listed.filter(entry => not is_food(entry))
+  ([@title] + unread + remarks).flat_map(words => cautions_in(words))
 }
 
 pub fn Card.omits(self, concern: Concern) -> Bool {
@@ -83,11 +91,13 @@ pub fn Card.needless(self, findings: [Finding]) -> List<Concern> {
   )
 }
 
-// Whether a new card may make a promise. Neither the dish nor the card's own list may break it.
+// Whether a new card may make a promise. Nothing that's in the dish, or that the card tells of, may
+// break it.
 pub fn Card.may_promise(self, promise: Promise, findings: [Finding]) -> Bool {
   promise.is_printable()
     and findings.all(finding => not promise.is_broken_by(finding.concern))
     and @listed.all(concern => not promise.is_broken_by(concern))
+    and @cautions().all(concern => not promise.is_broken_by(concern))
 }
 
 // Returns the card that's nearest to this one and true of the dish.
@@ -102,15 +112,18 @@ pub fn Card.corrected(self, findings: [Finding]) -> Card {
     result.also_listed.has(entry) == (@also_listed.has(entry) and is_food(entry))
   }
 
-  // A correction takes no allergen off the list, and keeps each claim that it may.
+  // A correction loses no allergen that the card told of, and keeps each claim that it may.
   claim every concern in @listed { result.listed.has(concern) }
+  claim every concern in @cautions() { result.listed.has(concern) }
   claim every promise in @promises {
     if @may_promise(promise, findings) { result.promises.has(promise) }
   }
 
   // Nor does it make anything up.
   claim every concern in result.listed {
-    @listed.has(concern) or any finding in findings { finding.concern == concern }
+    @listed.has(concern)
+      or @cautions().has(concern)
+      or any finding in findings { finding.concern == concern }
   }
 
   claim every promise in result.all_promises() { @all_promises().has(promise) }
@@ -129,9 +142,11 @@ pub fn Card.corrected(self, findings: [Finding]) -> Card {
     promises += promises_in(@title).filter(it => not @promises.has(it))
   }
 
-  listed = in_order(@listed + required)
+  listed = in_order(@listed + @cautions() + required)
   prove every concern in listed {
-    @listed.has(concern) or any finding in findings { finding.concern == concern }
+    @listed.has(concern)
+      or @cautions().has(concern)
+      or any finding in findings { finding.concern == concern }
   }
 
   title: Text = if listed.has(:unknown) {

@@ -1,5 +1,6 @@
 // Reading and writing the lists that a sheet keeps in one cell.
 import ./cards { Card }
+import ./cautions { cautions_in }
 import ./concerns { Concern, concerns_named, in_order }
 import ./denials {
   begins_with_not, casts_doubt, ends_in_denial, is_caution, is_denial, is_plain_denial,
@@ -343,7 +344,10 @@ fn promises_under_claims(cell: Str) -> List<Promise> {
     if not doubtful.is_empty() { promises.push(unclear_promise(words, doubtful)) }
   }
 
-  promises
+  // A warning mustn't be parted from what it's about, as in "Unsafe for egg/soy allergies".
+  kept = promises.flat_map(promise => cautions_in(promise.label()))
+  parted = claim_groups(cell).filter(group => not cautions_in(group).all(it => kept.has(it)))
+  promises + parted.map(group => Promise.other(group))
 }
 
 spec fn is_written(promise: Promise, contains: Str, claims: Str) -> Bool {

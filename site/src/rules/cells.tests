@@ -294,18 +294,19 @@ test "“not” may reach over a comma too" {
 }
 
 test "an entry under Contains that only may be a claim is checked, and isn't reprinted" {
-  entry = each(
-    "milk (lactose-free)",
-    "milk (no nuts)",
-    "No nuts. Contains milk",
-    "dairy-free spread",
-    "We can't guarantee that it has no milk",
-    "Made in a kitchen that isn't free from milk",
-    "Not suitable for nut allergies and no milk",
+  (entry, cautions) = each(
+    ("milk (lactose-free)", ""),
+    ("milk (no nuts)", ""),
+    ("No nuts. Contains milk", "milk"),
+    ("dairy-free spread", ""),
+    ("We can't guarantee that it has no milk", "milk"),
+    ("Made in a kitchen that isn't free from milk", "milk"),
+    ("Not suitable for nut allergies and no milk", "nuts"),
   )
   posted = Card { ..card_in("Pilaf", entry, ""), listed: [:milk] }
   expect posted.denies(:milk)
-  expect card_in("Pilaf", entry, "").corrected([]) == Card { title: "Pilaf" }
+  expect card_in("Pilaf", entry, "").corrected([])
+    == Card { title: "Pilaf", listed: concerns_named(cautions) }
 }
 
 test "a caution lists nothing and claims nothing" {

@@ -6,7 +6,7 @@ import ./promises { Promise, promise_against }
 const denying_words = ["no", "not", "none", "without", "free"]
 
 // "Doesn't" and "w/o" are spelled out.
-fn words_of(text: Str) -> List<Text> {
+pub fn words_of(text: Str) -> List<Text> {
   key = "{names.key(text)} ".replace("’", "'").replace("n't", " not").replace("w/o ", "without ")
   words = unicode.split_where(key, c => not unicode.is_letter(c))
   words.filter(word => not word.is_empty()).map(word => Text(word))

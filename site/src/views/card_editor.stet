@@ -55,12 +55,13 @@ pub view CardEditor(review: Review, on.close) {
 // Meat and the like needn't be listed, so they're only offered if the posted card has them.
 view Allergens(edit draft: Card, review: Review) {
   live found = review.findings.map(finding => finding.concern)
+  live cautions = @draft.cautions()
   live offered = Concern.all.filter(it => it.must_be_listed or review.card().listed.has(it))
 
   <fieldset class="chips">
     <legend>"Contains"</legend>
     for concern in @offered {
-      is_required = concern.must_be_listed and @found.has(concern)
+      is_required = (concern.must_be_listed and @found.has(concern)) or @cautions.has(concern)
       <label>
         <input
           type="checkbox"
@@ -99,7 +100,8 @@ view Claims(edit draft: Card, review: Review) {
     }
   </fieldset>
   <small class="muted">
-    "What's in the dish stays ticked. A claim that it can't back is crossed out."
+    "What's in the dish, or what the card warned of, stays ticked. "
+    "A claim that the dish can't back is crossed out."
     if not @unchecked.is_empty() {
       " Ingredients alone can't settle {phrases.listed(@unchecked)}."
     }

@@ -58,3 +58,10 @@ test "a right card is only replaced if something on it is changed" {
   tab.click("Discard the new card")
   expect remark(tab, "Crunchy slaw") == "Card is right"
 }
+
+test "an allergen that the card warns of stays ticked, and rules out a claim" {
+  tab = open_tab("/")
+  tab.click("Change the card")
+  tab.type("Title", "Pie (may contain milk)")
+  expect tab.is_checked("Milk") and tab.is_disabled("Milk") and tab.is_disabled("Dairy-free")
+}
