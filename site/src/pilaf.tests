@@ -16,6 +16,7 @@ const labels = """
   Butter,milk
   Flour,wheat
   Spice tub,
+  Stout,beer
   Worcestershire,Fish (anchovy)
   Praline,Tree nuts (pili)
   """

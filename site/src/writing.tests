@@ -216,3 +216,9 @@ test "a card that warned of nuts isn't replaced by one that gives the all-clear"
   tab = open(Pilaf { used: beef, claims: "Vegan; May contain nuts" })
   expect new_card(tab) == "Pilaf Contains Peanuts Tree nuts"
 }
+
+test "a dish that's cooked in beer isn't gluten-free" {
+  tab = open(Pilaf { used: "Stout", claims: "GF" })
+  expect remark(tab, "Pilaf") == "Has gluten"
+  expect new_card(tab) == "Pilaf Contains Gluten"
+}
