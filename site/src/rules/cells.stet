@@ -1,7 +1,7 @@
 // Reading and writing the lists that a sheet keeps in one cell.
 import ./cards { Card }
 import ./cautions { cautions_in }
-import ./concerns { Concern, concerns_named, in_order }
+import ./concerns { Concern, concerns_implied, concerns_named, in_order }
 import ./denials {
   begins_with_not, casts_doubt, ends_in_denial, is_caution, is_denial, is_plain_denial,
   promises_against,
@@ -125,7 +125,10 @@ pub fn label_in(contains: Str, may_contain: Str) -> Listing {
   claim if items_in(contains).is_empty() { result.concerns.has(:unknown) }
   claim every word in label_words(contains, may_contain) { result.accounts_for(word) }
 
-  var listing = listing_of(label_words(contains, may_contain))
+  words = label_words(contains, may_contain)
+  var listing = listing_of(words)
+  implied = words.flat_map(word => concerns_implied(key_of(word)))
+  listing.concerns = in_order(listing.concerns + implied)
   if items_in(contains).is_empty() or not listing.strange.is_empty() {
     listing.concerns = in_order(listing.concerns + [:unknown])
   }

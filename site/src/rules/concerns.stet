@@ -56,6 +56,15 @@ pub fn concerns_named(word: Str) -> List<Concern> {
   }
 }
 
+// What else comes with a food that a label names. On a card, "beer" doesn't count as listing gluten.
+pub fn concerns_implied(word: Str) -> List<Concern> {
+  match names.key(word) {
+    "beer" => [:gluten]
+    "wine" => [:sulfites]
+    else => []
+  }
+}
+
 // Puts concerns in the table's order, with each of them once.
 pub fn in_order(concerns: [Concern]) -> List<Concern> {
   claim every concern: Concern { result.has(concern) == concerns.has(concern) }
