@@ -1,5 +1,5 @@
-import test_tabs { css, open_tab }
-import ../driving { open_dish, remark, warnings }
+import test_tabs { BrowserTab, css, open_tab }
+import ../driving { load, open_dish, open_screen, remark, warnings }
 
 with test_tabs
 
@@ -58,4 +58,33 @@ test "a new batch can go without a leftover, or back to its recipe" {
   tab.type("Unlabeled spice mix", "Garam masala, as the recipe says")
   tab.click("Record and serve B-111/2")
   expect remark(tab, "Chana masala") == "Card is right"
+}
+
+// Mash that was made with oil, and without the butter and the eggs that its recipe has.
+fn open_mash() -> BrowserTab {
+  tab = open_tab("/")
+  load(tab, [
+    ("a.csv", "Ingredient,Contains\nPotatoes,none\nOil,none\nButter,milk\nEggs,egg"),
+    ("b.csv", "Recipe,Ingredients\nMash,Potatoes; Butter; Eggs"),
+    ("c.csv", "Batch,Recipe,Station,Used,Left out\nM,Mash,Hot,Oil instead of Butter,Butter; Eggs"),
+    ("d.csv", "Card,Station,Contains,Claims\nMash,Hot,none,Vegan"),
+  ])
+  open_screen(tab, "The line")
+  tab.click("Swap the batch")
+  tab
+}
+
+test "a dish that's cooked again with butter has milk, though the old row left the butter out" {
+  tab = open_mash()
+  tab.type("Oil", "Butter, as the recipe says")
+  tab.click("Record and serve M/2")
+  expect remark(tab, "Mash") == "Has milk"
+}
+
+test "cooking again shows what would still be left out, and can put it back" {
+  tab = open_mash()
+  expect tab.texts(css(".fresh select")).size == 3
+  tab.type("Eggs", "Eggs, as the recipe says")
+  tab.click("Record and serve M/2")
+  expect remark(tab, "Mash") == "Has egg"
 }
