@@ -1,0 +1,54 @@
+import ./concerns { Concern }
+import ./cooking { batch_id, kitchen_of }
+import ./records { Ingredient, Recipe }
+
+// The recipe calls for the first two.
+table Food | concern: Concern {
+  butter   | :milk
+  eggs     | :egg
+  tahini   | :sesame
+  tamari   | :soy
+}
+
+type Used = List<(Food, Food?)> where it.size <= 3
+type LeftOut = List<Food> where it.size <= 2
+
+fn records_of(used: Used, left_out: LeftOut) -> Records {
+  Records {
+    ingredients: Food.all.map(food => Ingredient { name: food.name, concerns: [food.concern] }),
+    recipes: [Recipe { name: "Mash", ingredients: ["butter", "eggs"] }],
+    batches: [
+      Batch {
+        number: "M",
+        recipe: "Mash",
+        used: used.map(use => Use { name: use.0.name, instead_of: use.1.map(it => "{it.name}") }),
+        left_out: left_out.map(food => "{food.name}"),
+      },
+    ],
+  }
+}
+
+test "a batch that's cooked again has all that the dialog says it has" (
+  used: Used,
+  left_out: LeftOut,
+  wanted: [u8; 5],
+) {
+  var records = records_of(used, left_out)
+  slots = slots_of(records, records.batches[0])
+  picks = Map.of(
+    List.filled_by(slots.size, at => Int(at)),
+    at => (at, wanted[at] % slots[at].options.size),
+  )
+  fresh = cooked_again(records, records.batches[0], picks)
+  records.batches.push(fresh)
+  found = kitchen_of(records).findings([batch_id(fresh.number)]).map(it => it.concern)
+
+  var labels = List<Text>()
+  for at, pick in picks { labels.push(slots[at].options[pick].label) }
+  for food in Food.all {
+    is_picked = labels.any(label => label.starts_with(food.name))
+    is_in_dialog = slots.any(slot => slot.options.any(it => it.label.starts_with(food.name)))
+    is_in_recipe = food is :butter | :eggs
+    expect found.has(food.concern) == (is_picked or (is_in_recipe and not is_in_dialog))
+  }
+}
