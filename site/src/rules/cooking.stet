@@ -114,7 +114,8 @@ fn Index.has_name(self, name: Str) -> Bool {
     or @batches_of_recipe.has(key)
 }
 
-fn says_nothing(words: Str) -> Bool {
+// The ways of writing that nothing was left out.
+pub fn says_nothing(words: Str) -> Bool {
   names.key(words) is "none" | "nothing" | "n/a" | "-" | "–" | "—"
 }
 

@@ -1,11 +1,13 @@
 // Cooking a dish again, with something else in place of what went into it.
+import ./cooking { says_nothing }
 import ./names
 import ./records { Batch, Records, Use }
 
-// One way to fill a place in the new batch. With no `use`, it goes back to the recipe.
-pub data Option { label: Text, use: Use? }
+// One way to fill a place in the new batch, and what that writes in its row.
+pub data Option { label: Text, use: Use? = none, left_out: Text? = none }
 
-// Something that the old batch used, and what the new one could. The first option changes nothing.
+// Something that the old batch used or left out, and what the new one could. The first option
+// changes nothing.
 pub data Slot { title: Text, options: List<Option> }
 
 fn batch_option(batch: Batch, use: Use) -> Option {
@@ -19,6 +21,12 @@ fn is_called_for(records: Records, recipe: Str, name: Str) -> Bool {
   })
 }
 
+// A line that's put back is written under Used, so that nothing else in the row can take it out.
+fn back_to_recipe(records: Records, recipe: Str, name: Str) -> Option {
+  if not is_called_for(records, recipe, name) { return Option { label: "As the recipe says" } }
+  Option { label: "{name}, as the recipe says", use: Use { name } }
+}
+
 fn slot_of(records: Records, recipe: Str, use: Use) -> Slot {
   var slot = Slot { title: use.name, options: [Option { label: use.name, use }] }
   if records.batch(use.name) is some(used) {
@@ -27,18 +35,24 @@ fn slot_of(records: Records, recipe: Str, use: Use) -> Slot {
   }
 
   if use.instead_of is some(planned) {
-    is_line = is_called_for(records, recipe, planned)
-    label: Text = if is_line { "{planned}, as the recipe says" } else { "As the recipe says" }
-    slot.options.push(Option { label, use: none })
+    slot.options.push(back_to_recipe(records, recipe, planned))
   } else if not is_called_for(records, recipe, slot.title) {
-    slot.options.push(Option { label: "Leave it out", use: none })
+    slot.options.push(Option { label: "Leave it out" })
   }
 
   slot
 }
 
 pub fn slots_of(records: Records, batch: Batch) -> List<Slot> {
-  batch.used.map(use => slot_of(records, batch.recipe, use))
+  left_out = batch.left_out.filter(name => not says_nothing(name)).map(name => Slot {
+    title: name,
+    options: [
+      Option { label: "Left out", left_out: name },
+      back_to_recipe(records, batch.recipe, name),
+    ],
+  })
+
+  batch.used.map(use => slot_of(records, batch.recipe, use)) + left_out
 }
 
 // The new batch, given the option that's picked for each slot, by their positions. It has no
@@ -46,10 +60,11 @@ pub fn slots_of(records: Records, batch: Batch) -> List<Slot> {
 pub fn cooked_again(records: Records, batch: Batch, picks: Map<Int, Int>) -> Batch {
   claim result.recipe == batch.recipe and not is_taken(records, names.key(result.number))
 
-  var used = List<Use>()
+  var used = List<Use>(), left_out = List<Text>()
   for at, slot in slots_of(records, batch) {
     option = slot.options.get(picks.get(at) else 0) else slot.options[0]
     if option.use is some(use) { used.push(use) }
+    if option.left_out is some(name) { left_out.push(name) }
   }
 
   Batch {
@@ -58,6 +73,7 @@ pub fn cooked_again(records: Records, batch: Batch, picks: Map<Int, Int>) -> Bat
     made: "to order",
     station: "",
     used,
+    left_out,
   }
 }
 

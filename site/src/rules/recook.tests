@@ -47,8 +47,9 @@ test "a batch that's cooked again has all that the dialog says it has" (
   for at, pick in picks { labels.push(slots[at].options[pick].label) }
   for food in Food.all {
     is_picked = labels.any(label => label.starts_with(food.name))
-    is_in_dialog = slots.any(slot => slot.options.any(it => it.label.starts_with(food.name)))
+    way_back = "{food.name}, as the recipe says"
+    is_shown_missing = slots.any(slot => slot.options.any(it => it.label == way_back))
     is_in_recipe = food is :butter | :eggs
-    expect found.has(food.concern) == (is_picked or (is_in_recipe and not is_in_dialog))
+    expect found.has(food.concern) == (is_picked or (is_in_recipe and not is_shown_missing))
   }
 }

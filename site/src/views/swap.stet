@@ -75,7 +75,7 @@ view Recook(review: Review, batch: Batch, on.done) {
         }
       }
     </div>
-    <button disabled={@fresh.used == batch.used} on.click={order()}>
+    <button disabled={@picks.all((_, pick) => pick == 0)} on.click={order()}>
       "Record and serve {@fresh.number}"
     </button>
     <Outcome review={review} kitchen={@kitchen} number={@fresh.number}/>
