@@ -1,4 +1,4 @@
-import test_tabs { css, open_tab }
+import test_tabs { BrowserTab, becomes_true, css, open_tab }
 import ../driving { load, open_screen, remark, warnings }
 
 with test_tabs
@@ -101,4 +101,27 @@ test "saved work that can't be read isn't passed off as the sample" {
   tab.store(:local, "day", "\{")
   tab.reload()
   expect tab.has_text(css(".alert"), "couldn't be read, so this is the sample")
+}
+
+fn paste(tab: BrowserTab, sheet: Sheet, text: Str) {
+  open_screen(tab, "Sheets")
+  tab.click(css(".panel [role=tab]", text: tab.texts(css(".panel [role=tab]"))[Int(sheet)]))
+  tab.click("Paste or edit")
+  tab.type("The sheet as text", text)
+  tab.click("Use this sheet")
+}
+
+test "the sample's recipes and labels don't vouch for batches that are pasted" {
+  tab = open_tab("/")
+  paste(tab, :batches, "Batch,Recipe,Station,Used,Left out\n7,Brownies,Desserts")
+  open_screen(tab, "The line")
+  expect not tab.is_visible("Card is right")
+}
+
+test "loading a file doesn't erase a sheet that was pasted" {
+  tab = open_tab("/")
+  paste(tab, :cards, cards)
+  load(tab, [("c.csv", batches)])
+  expect becomes_true(5s, () => tab.is_visible("Loaded 3 rows of batches from c.csv."))
+  expect tab.texts(css("tbody td")) == ["Leek Soup", "Bar", "none", "Vegan"]
 }
