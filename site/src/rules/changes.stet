@@ -5,7 +5,7 @@ import ./day { Day }
 import ./pairing { Pin }
 import ./records { Batch }
 import ./review { Review }
-import ./sheets { Loaded }
+import ./sheets { Loaded, Sheet }
 import ./written { has_distinct_numbers }
 
 pub type Change =
@@ -25,6 +25,15 @@ pub type Change =
 
 spec fn Change.loads_sheets(self) -> Bool {
   self is :load_files(_) | :edit_sheet(_) | :start_over(_)
+}
+
+// Whether it loads a sheet of the manager's own.
+spec fn Change.brings(self, sheet: Sheet) -> Bool {
+  match self {
+    :load_files(files) => any file in files { file.sheet == sheet }
+    :edit_sheet(file) => file.sheet == sheet
+    else => false
+  }
 }
 
 // Any sheet that `sheets.read` accepts has distinct numbers.
@@ -72,6 +81,11 @@ pub fn Change.apply(self, edit day: Day) {
   claim if self is :edit_sheet(file) and file.sheet == :batches { day.decisions.is_empty() }
   claim if self is :load_files(files) and any file in files { file.sheet == :batches } {
     day.decisions.is_empty()
+  }
+
+  // Once she has a sheet of her own, no made-up row is left to vouch for real food.
+  claim if old day.is_sample and any sheet: Sheet { @brings(sheet) } {
+    not day.is_sample and every sheet: Sheet { @brings(sheet) or sheet.is_empty_in(day.records) }
   }
 
   // A card counts as printed only by printing, and gets on the line only if it's still the new

@@ -56,7 +56,8 @@ pub fn concerns_named(word: Str) -> List<Concern> {
   }
 }
 
-// What else comes with a food that a label names. On a card, "beer" doesn't count as listing gluten.
+// What else comes with a food that a label names. On a card, "beer" doesn't count as listing
+// gluten.
 pub fn concerns_implied(word: Str) -> List<Concern> {
   match names.key(word) {
     "beer" => [:gluten]

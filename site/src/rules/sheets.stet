@@ -243,6 +243,15 @@ pub spec fn have_distinct_numbers(files: [Loaded]) -> Bool {
   every at in 0..files.size { written.has_distinct_numbers(files[at].records.batches) }
 }
 
+pub spec fn Sheet.is_empty_in(self, records: Records) -> Bool {
+  match self {
+    :cards => records.cards.is_empty()
+    :batches => records.batches.is_empty()
+    :recipes => records.recipes.is_empty()
+    :ingredients => records.ingredients.is_empty()
+  }
+}
+
 // Puts this sheet in place of the one that `records` has.
 pub fn Loaded.put_in(self, edit records: Records) {
   match @sheet {
