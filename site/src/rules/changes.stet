@@ -8,6 +8,7 @@ import ./review { Review }
 import ./sheets { Loaded, Sheet }
 import ./written { has_distinct_numbers }
 
+// A sheet of the manager's own comes by `load_files`, even if it's typed or pasted.
 pub type Change =
   | reword(review: Review, wording: Card?)
   | set_pulled(dish: Text, is_pulled: Bool)
@@ -20,27 +21,23 @@ pub type Change =
   | note_printed
   | post_printed
   | load_files(files: List<Loaded>)
-  | edit_sheet(sheet: Loaded)
+  | edit_sample(sheet: Loaded)
   | start_over(day: Day)
 
 spec fn Change.loads_sheets(self) -> Bool {
-  self is :load_files(_) | :edit_sheet(_) | :start_over(_)
+  self is :load_files(_) | :edit_sample(_) | :start_over(_)
 }
 
 // Whether it loads a sheet of the manager's own.
 spec fn Change.brings(self, sheet: Sheet) -> Bool {
-  match self {
-    :load_files(files) => any file in files { file.sheet == sheet }
-    :edit_sheet(file) => file.sheet == sheet
-    else => false
-  }
+  self is :load_files(files) and any file in files { file.sheet == sheet }
 }
 
 // Any sheet that `sheets.read` accepts has distinct numbers.
 spec fn Change.has_distinct_numbers(self) -> Bool {
   match self {
     :load_files(files) => sheets.have_distinct_numbers(files)
-    :edit_sheet(sheet) => has_distinct_numbers(sheet.records.batches)
+    :edit_sample(sheet) => has_distinct_numbers(sheet.records.batches)
     :start_over(fresh) => has_distinct_numbers(fresh.records.batches)
     else => true
   }
@@ -78,7 +75,7 @@ pub fn Change.apply(self, edit day: Day) {
   }
 
   // However new batches are loaded, no old swap or pull hides one of them.
-  claim if self is :edit_sheet(file) and file.sheet == :batches { day.decisions.is_empty() }
+  claim if self is :edit_sample(file) and file.sheet == :batches { day.decisions.is_empty() }
   claim if self is :load_files(files) and any file in files { file.sheet == :batches } {
     day.decisions.is_empty()
   }
@@ -107,7 +104,7 @@ pub fn Change.apply(self, edit day: Day) {
     :note_printed => day.note_printed()
     :post_printed => day.post_printed()
     :load_files(files) => day.load_files(files)
-    :edit_sheet(sheet) => day.load(sheet)
+    :edit_sample(sheet) => day.load(sheet)
     :start_over(fresh) => day = fresh
   }
 }

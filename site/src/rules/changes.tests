@@ -73,7 +73,7 @@ fn change_for(day: Day, step: Step) -> Change {
     :print => :note_printed
     :post => :post_printed
     :load_morning(sheet) => :load_files([sheets.read(text_of(sheet))])
-    :download_and_load(sheet) => :edit_sheet(sheets.read(sheet.write(day.records)))
+    :download_and_load(sheet) => :load_files([sheets.read(sheet.write(day.records))])
     :reopen => :start_over(json.decode<Day>(json.encode(day)))
   }
 }

@@ -14,6 +14,7 @@ table side_effect(sheet: Sheet) -> Str {
 pub view SheetEditor(sheet: Sheet, on.close) {
   var text = sheet.write(desk.today.records)
   var problem: Text? = none
+  var keeps_sample = false
 
   fn save() {
     if @text == sheet.write(desk.today.records) { return on.close() }
@@ -28,7 +29,7 @@ pub view SheetEditor(sheet: Sheet, on.close) {
       return
     }
 
-    desk.make(:edit_sheet(loaded))
+    desk.make(if @keeps_sample { :edit_sample(loaded) } else { :load_files([loaded]) })
     loading.clear_notices()
     loading.report("your text", loaded)
     on.close()
@@ -42,6 +43,12 @@ pub view SheetEditor(sheet: Sheet, on.close) {
         "Type here, or paste cells from a spreadsheet with their headings. {side_effect(sheet)}"
       </p>
       <div class="text"><CodeField aria-label="The sheet as text" value={edit @text}/></div>
+      if desk.today.is_sample {
+        <label>
+          <input type="checkbox" checked={edit @keeps_sample}/>
+          "I'm only trying out the sample, so keep its other sheets"
+        </label>
+      }
       if @problem is some(reason) { <p class="alert danger" role="alert">{reason}</p> }
       <footer>
         <button type="button" on.click={on.close()}>"Cancel"</button>

@@ -80,6 +80,7 @@ test "a sheet is edited as text, and a mistake keeps the dialog open" {
   tab.click("Use this sheet")
   expect tab.is_visible("Those are the headings of recipes, and this sheet is for cards.")
   tab.type("The sheet as text", "Card\tStation\tContains\tClaims\nBrownies\tDesserts\tmilk\t")
+  tab.click("I'm only trying out the sample, so keep its other sheets")
   tab.click("Use this sheet")
   open_screen(tab, "The line")
   expect remark(tab, "Brownies") == "Has egg, wheat and soy"
@@ -115,7 +116,7 @@ test "the sample's recipes and labels don't vouch for batches that are pasted" {
   tab = open_tab("/")
   paste(tab, :batches, "Batch,Recipe,Station,Used,Left out\n7,Brownies,Desserts")
   open_screen(tab, "The line")
-  expect not tab.is_visible("Card is right")
+  expect remark(tab, "Brownies") == "No card" and not tab.is_visible("Card is right")
 }
 
 test "loading a file doesn't erase a sheet that was pasted" {
