@@ -126,3 +126,19 @@ test "loading a file doesn't erase a sheet that was pasted" {
   expect becomes_true(5s, () => tab.is_visible("Loaded 3 rows of batches from c.csv."))
   expect tab.texts(css("tbody td")) == ["Leek Soup", "Bar", "none", "Vegan"]
 }
+
+fn type_cards() -> BrowserTab {
+  tab = open_tab("/")
+  open_screen(tab, "Sheets")
+  tab.click("Start empty")
+  tab.click("Paste or edit")
+  tab.type("The sheet as text", cards)
+  tab
+}
+
+// Tab indents in that field, so Escape and then Tab is the only way out of it.
+test "a sheet can be typed and used with only a keyboard" {
+  tab = type_cards()
+  for key in ["escape", "tab", "tab", "enter"] { tab.press(key) }
+  expect tab.texts(css("tbody td")) == ["Leek Soup", "Bar", "none", "Vegan"]
+}
