@@ -142,3 +142,23 @@ test "a sheet can be typed and used with only a keyboard" {
   for key in ["escape", "tab", "tab", "enter"] { tab.press(key) }
   expect tab.texts(css("tbody td")) == ["Leek Soup", "Bar", "none", "Vegan"]
 }
+
+test "no key that moves the focus loses what's been typed" {
+  tab = type_cards()
+  for key in [each("escape", "tab"), each("escape", "tab", "shift+tab"), "escape", "escape"] {
+    tab.press(key)
+    expect tab.is_visible("The sheet as text")
+      and tab.value("The sheet as text").contains("Leek Soup")
+  }
+
+  tab.click("Cancel")
+  expect not tab.is_visible("The sheet as text")
+}
+
+test "Escape closes a sheet that hasn't been changed" {
+  tab = open_tab("/")
+  open_screen(tab, "Sheets")
+  tab.click("Paste or edit")
+  tab.press("escape")
+  expect not tab.is_visible("The sheet as text")
+}
