@@ -16,8 +16,10 @@ pub view SheetEditor(sheet: Sheet, on.close) {
   var problem: Text? = none
   var keeps_sample = false
 
+  live is_changed = @text != sheet.write(desk.today.records)
+
   fn save() {
-    if @text == sheet.write(desk.today.records) { return on.close() }
+    if not @is_changed { return on.close() }
     loaded = sheets.read(@text) catch refusal {
       @problem = refusal.reason
       return
@@ -35,12 +37,18 @@ pub view SheetEditor(sheet: Sheet, on.close) {
     on.close()
   }
 
-  // A stray click outside mustn't lose a sheet's worth of typing.
-  <dialog.AlertDialog class="roomy" aria-label="Edit the sheet" on.close={on.close()}>
+  // A stray click outside mustn't lose a sheet's worth of typing. Nor must Escape, which is how the
+  // keyboard gets out of the field.
+  <dialog.AlertDialog
+    class="roomy"
+    aria-label="Edit the sheet"
+    on.close={if not @is_changed { on.close() }}
+  >
     <form on.submit={save()}>
       <h2>{sheet.title}</h2>
       <p class="muted">
-        "Type here, or paste cells from a spreadsheet with their headings. {side_effect(sheet)}"
+        "Type here, or paste cells from a spreadsheet with their headings. {side_effect(sheet)} "
+        "To leave the text by keyboard, press Escape and then Tab."
       </p>
       <div class="text"><CodeField aria-label="The sheet as text" value={edit @text}/></div>
       if desk.today.is_sample {
