@@ -140,3 +140,12 @@ test "a card goes to the dish that it was last paired with" {
   expect dish(day, "Apple crumble").posted?.card.title == "Clam Chowder"
   expect dish(day, "Rice pilaf").posted?.card.title == "Rice Pilaf"
 }
+
+test "a dish that loses its card to another loses the new card that began from it" {
+  var day = lunch()
+  day.pair(dish(day, "Minestrone").dish.id, :card(7))
+  change_card(edit day, "Minestrone")
+  expect titles_to_print(day) == ["Rice Pilaf"]
+  day.pair(dish(day, "Rice pilaf").dish.id, :card(7))
+  expect titles_to_print(day) == [] and dish(day, "Minestrone").status() == :wrong
+}
