@@ -107,6 +107,10 @@ fn Day.decide(edit self, dish: Str, change: fn(edit Decision)) {
 // A card can stand in front of only one dish. A wording that began from another card is dropped.
 pub fn Day.pair(edit self, dish: Str, pin: Pin) {
   claim @records == old @records and @serves_as(old self) and @has_printed_nothing_since(old self)
+  claim @decision(dish).pin == pin
+  claim every it: Text {
+    @decision(it).wording is none or @decision(it).pin == (old self).decision(it).pin
+  }
 
   for _, edit other in @decisions {
     if pin is :card(_) and other.pin == pin { other.pin = :by_name }
