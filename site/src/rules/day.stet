@@ -113,7 +113,7 @@ pub fn Day.pair(edit self, dish: Str, pin: Pin) {
   }
 
   for _, edit other in @decisions {
-    if pin is :card(_) and other.pin == pin { other.pin = :by_name }
+    if pin is :card(_) and other.pin == pin { (other.pin, other.wording) = (:by_name, none) }
   }
 
   @decide(dish, it => (it.pin, it.wording) = (pin, none))
