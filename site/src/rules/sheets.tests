@@ -114,3 +114,8 @@ test "loading a downloaded card adds no claim and loses no fault" (contains: Pic
 test "an unclear claim keeps the word that it shares" {
   compare_once_reloaded("", "Our nut and dairy free pie")
 }
+
+test "an allergen that's typed after a comma doesn't vanish into the note" {
+  loaded = read("Ingredient,Contains,Note\nStock,celery, fish")
+  expect loaded.records.ingredients[0].concerns == [:fish, :celery]
+}
