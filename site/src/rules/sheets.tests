@@ -119,3 +119,22 @@ test "an allergen that's typed after a comma doesn't vanish into the note" {
   loaded = read("Ingredient,Contains,Note\nStock,celery, fish")
   expect loaded.records.ingredients[0].concerns == [:fish, :celery]
 }
+
+test "a comma that's typed into any cell of the sample is never read as the next column" {
+  sheet = each(Sheet.all)
+  rows = sheet.rows(sample.records())
+  var row = copy each(rows)
+  row[each(0..row.size)].add(", sesame")
+  expect refusal("{sheet.headings().join(",")}\n{row.join(",")}").starts_with("Line 2 has")
+}
+
+test "a note that's only a list of allergens counts, and any other note doesn't" {
+  (note, concerns) = each(
+    ("Fish", "fish"),
+    ("May contain nuts", "nuts"),
+    ("Goes well with fish", "none"),
+    ("", "none"),
+  )
+  loaded = read("Ingredient,Contains,Note\nStock,none,{note}")
+  expect loaded.records.ingredients[0].concerns == label(concerns)
+}
