@@ -115,6 +115,8 @@ fn listing_of(words: [Text]) -> Listing {
   listing
 }
 
+pub fn is_only_concerns(cell: Str) -> Bool { listing_of(items_in(cell)).strange.is_empty() }
+
 fn label_words(contains: Str, may_contain: Str) -> List<Text> {
   items_in("{contains};{may_contain}")
 }

@@ -42,6 +42,12 @@ fn Row.required(self, heading: Str) -> Text {
   cell
 }
 
+// What else an ingredient may have. In "Stock,celery, fish", the fish lands under Note.
+fn Row.traces(self) -> Text {
+  note = @get("Note")
+  if cells.is_only_concerns(note) { "{@get("May contain")};{note}" } else { @get("May contain") }
+}
+
 // Cells have semicolons of their own, so only the headings can say what separates them.
 fn separator_of(text: Str) -> csv.Separator {
   (top, _) = text.trim().cut('\n')
@@ -90,6 +96,14 @@ fn row_of(headings: [Text], texts: [Text], line: Int) -> Row {
     row.cells[key] = csv.unescape_formula(text.trim())
   }
 
+  // A comma that's typed into a cell pushes the rest of the row into the wrong columns.
+  if texts.size > headings.size {
+    fail Unreadable {
+      reason: "Line {line} has more cells than there are headings. Put quotes round any cell "
+        + "that has a comma.",
+    }
+  }
+
   row
 }
 
@@ -124,7 +138,7 @@ spec fn Loaded.has_row(self, at: Int, row: Row) -> Bool {
 
 spec fn Row.is_ingredient(self, it: Ingredient) -> Bool {
   it.name == @get("Ingredient")
-    and it.concerns == cells.label_in(@get("Contains"), @get("May contain")).concerns
+    and it.concerns == cells.label_in(@get("Contains"), @traces()).concerns
 }
 
 spec fn Row.is_recipe(self, it: Recipe) -> Bool {
@@ -155,7 +169,7 @@ spec fn Loaded.size(self) -> Int {
 
 fn Loaded.add_ingredient(edit self, row: Row) {
   name = row.required("Ingredient")
-  label = cells.label_in(row.get("Contains"), row.get("May contain"))
+  label = cells.label_in(row.get("Contains"), row.traces())
   for word in label.strange {
     @remarks.push("“{word}” isn't a word that this page knows, so {name} has unknown contents.")
   }
