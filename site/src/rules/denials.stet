@@ -19,10 +19,8 @@ pub fn begins_with_not(entry: Str) -> Bool { words_of(entry).first() == "not" }
 
 // Whether a word turns round the claim just after it, as in "Non vegetarian" or "isn't vegan". It
 // doesn't if it ends a phrase, as in "Believe it or not, vegan".
-pub fn is_negation(word: Str) -> Bool {
-  words_of(word).last() is some("non" | "not" | "never")
-    and word.char_list().last() is some(last)
-    and (unicode.is_letter(last) or last == '-')
+pub fn is_negation(word: Str, gap: Str) -> Bool {
+  words_of(word).last() is some("non" | "not" | "never") and (gap.is_blank() or gap is "-" | "- ")
 }
 
 const doubting_words = [

@@ -149,7 +149,7 @@ fn split(title: Str) -> (Text, List<Promise>) {
     if at < done { continue }
     rest = words[done..]
     var mention = mention_at(rest, at - done) else continue
-    if at > done and is_negation(words[at - 1].text + words[at].gap.cut(' ').0) { continue }
+    if at > done and is_negation(words[at - 1].text, words[at].gap) { continue }
     promises.push(mention.promise)
     while widened(rest, mention) is some(wider) {
       promises.push(wider.promise)

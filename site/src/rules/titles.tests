@@ -56,6 +56,7 @@ test "a claim is turned round only by the word just before it" {
     expect promises_in(title) == [:vegan]
   }
 
+  expect promises_in("Believe It or Not{each(" - ", "—", " & ", ": ")}Vegan Pie") == [:vegan]
   expect promises_in("Non Dairy Vegan Pie") == [:free_of(:milk), :vegan]
 }
 
