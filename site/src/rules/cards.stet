@@ -20,6 +20,12 @@ pub data Card {
 pub Card is Json
 
 pub fn Card.all_promises(self) -> List<Promise> {
+  claim every promise in @promises { result.has(promise) }
+  claim every promise in promises_in(@title) { result.has(promise) }
+  claim if every entry in @also_listed { is_food(entry) } {
+    every promise in result { @promises.has(promise) or promises_in(@title).has(promise) }
+  }
+
   remarks = @also_listed.filter(entry => not is_food(entry))
   @promises + promises_in(@title) + remarks.filter_map(entry => unclear_promise_in(entry))
 }
@@ -126,7 +132,10 @@ pub fn Card.corrected(self, findings: [Finding]) -> Card {
       or any finding in findings { finding.concern == concern }
   }
 
-  claim every promise in result.all_promises() { @all_promises().has(promise) }
+  claim if result.all_promises() returns kept and @all_promises() returns made {
+    every promise in kept { made.has(promise) }
+  }
+
   claim result.title == @title or promises_in(result.title).is_empty()
   claim every promise in result.promises {
     promise.is_printable()
@@ -157,12 +166,31 @@ pub fn Card.corrected(self, findings: [Finding]) -> Card {
     without_promises(@title)
   }
 
-  Card {
+  card = Card {
     title,
     listed,
     also_listed: @also_listed.filter(entry => is_food(entry)),
     promises: promises.filter(promise => @may_promise(promise, findings)),
   }
+
+  prove every entry in card.also_listed { is_food(entry) }
+  prove if @all_promises() returns made {
+    every promise in card.promises { made.has(promise) }
+  }
+
+  prove if @all_promises() returns made and promises_in(title) returns titled {
+    every promise in titled { made.has(promise) }
+  }
+
+  prove if card.all_promises() returns kept and promises_in(title) returns titled {
+    every promise in kept { card.promises.has(promise) or titled.has(promise) }
+  }
+
+  prove if card.all_promises() returns kept and @all_promises() returns made {
+    every promise in kept { made.has(promise) }
+  }
+
+  card
 }
 
 // Whether two cards say the same things, in whatever order.

@@ -223,6 +223,7 @@ fn items_at_start(clauses: [Text]) -> Size {
 fn misplaced_promises(entry: Str) -> List<Promise> {
   claim every promise in result { states(entry, promise) or denies_plainly(entry, promise) }
 
+  if begins_with_not(entry) { return [] }
   possible = possible_promises(entry)
   is_plain = is_plain_denial(entry)
     or (is_only_claims(entry) and possible.all(promise => promises_in(entry).has(promise)))
@@ -344,15 +345,30 @@ fn promises_under_claims(cell: Str) -> List<Promise> {
   stated = stated_in(stretches_in(cell))
   var promises = List<Promise>()
   for (words, readings) in claim_groups(cell).flat_map(group => readings_of(group)) {
+    invariant every promise in promises {
+      if promise.is_printable() { stated.has(promise) }
+    }
+
     doubtful = readings.filter(it => it.is_printable() and not stated.has(it))
     promises += readings.filter(it => not doubtful.has(it))
     if not doubtful.is_empty() { promises.push(unclear_promise(words, doubtful)) }
   }
 
-  // A warning mustn't be parted from what it's about, as in "Unsafe for egg/soy allergies".
+  prove every promise in promises {
+    if promise.is_printable() { stated.has(promise) }
+  }
+
+  promises + parted_cautions(cell, promises)
+}
+
+// Each warning that splitting has parted from what it's about, as in "Unsafe for egg/soy
+// allergies".
+fn parted_cautions(cell: Str, promises: [Promise]) -> List<Promise> {
+  claim every promise in result { not promise.is_printable() }
+
   kept = promises.flat_map(promise => cautions_in(promise.label()))
   parted = claim_groups(cell).filter(group => not cautions_in(group).all(it => kept.has(it)))
-  promises + parted.map(group => Promise.other(group))
+  parted.map(group => Promise.other(group))
 }
 
 spec fn is_written(promise: Promise, contains: Str, claims: Str) -> Bool {
@@ -382,9 +398,12 @@ pub fn card_in(title: Str, contains: Str, claims: Str) -> Card {
 
 // Each claim on a corrected card was written in its row of the sheet, in so many words.
 pub proof fn invents_no_claim(title: Str, contains: Str, claims: Str, findings: [Finding]) {
-  claim every promise in card_in(title, contains, claims).corrected(findings).promises {
-    is_written(promise, contains, claims)
-      or (promises_in(title).has(promise) and not is_hedged(title))
+  claim if card_in(title, contains, claims) returns card
+      and card.corrected(findings) returns new_card {
+    every promise in new_card.promises {
+      is_written(promise, contains, claims)
+        or (promises_in(card.title).has(promise) and not is_hedged(card.title))
+    }
   }
 }
 
