@@ -354,10 +354,6 @@ fn promises_under_claims(cell: Str) -> List<Promise> {
     if not doubtful.is_empty() { promises.push(unclear_promise(words, doubtful)) }
   }
 
-  prove every promise in promises {
-    if promise.is_printable() { stated.has(promise) }
-  }
-
   promises + parted_cautions(cell, promises)
 }
 
