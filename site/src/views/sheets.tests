@@ -162,3 +162,18 @@ test "Escape closes a sheet that hasn't been changed" {
   tab.press("escape")
   expect not tab.is_visible("The sheet as text")
 }
+
+test "a sheet that undoes a corrected label says so" {
+  tab = open_tab("/")
+  load(tab, [("a.csv", ingredients)])
+  open_screen(tab, "Trace")
+  tab.click("Edit its label")
+  tab.click("Peanuts")
+  tab.click("Save the label")
+
+  paste(tab, :ingredients, ingredients)
+  expect tab.texts(css(".notices li")) == [
+    "Loaded 3 rows of ingredients from your text.",
+    "The label of Butter no longer has peanuts. Undo brings the old sheet back.",
+  ]
+}
