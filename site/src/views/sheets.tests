@@ -177,3 +177,20 @@ test "a sheet that undoes a corrected label says so" {
     "The label of Butter no longer has peanuts. Undo brings the old sheet back.",
   ]
 }
+
+test "each allergen that a new file takes off a label is told of, and nothing else is" {
+  (rows, lost) = each(
+    ("BUTTER,none\nHam,pork", "Butter no longer has milk"),
+    ("Butter,milk; egg\nHam,", "Ham no longer has pork"),
+    ("Butter,none\nButter,milk\nLeeks,celery\nHam,pork", ""),
+    ("Leeks,none", ""),  // What has no label has unknown contents.
+  )
+
+  tab = open_tab("/")
+  load(tab, [("a.csv", ingredients)])
+  expect tab.count(css(".notices li")) == 1
+  tab.click("Dismiss")
+  load(tab, [("b.csv", "Ingredient,Contains\n{rows}")])
+  notice = "The label of {lost}. Undo brings the old sheet back."
+  expect tab.texts(css(".notices li"))[1..].join("") == if lost.is_empty() { "" } else { notice }
+}
