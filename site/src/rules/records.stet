@@ -1,7 +1,7 @@
 // The four sheets that a manager loads, as they were written.
 import json { Json }
 import ./cards { Card }
-import ./concerns { Concern }
+import ./concerns { Concern, in_order }
 import ./names
 
 // Something that's bought in, and what its label says.
@@ -47,4 +47,25 @@ pub fn Records.batch(self, number: Str) -> Batch? {
 pub fn Records.batches_of(self, recipe: Str) -> List<Batch> {
   key = names.key(recipe)
   @batches.filter(batch => names.key(batch.recipe) == key)
+}
+
+// What each label says, by the key of its name. Labels that share a name are added together.
+fn labels_of(ingredients: [Ingredient]) -> Map<Text, Ingredient> {
+  var labels = Map<Text, Ingredient>()
+  for it in ingredients {
+    edit label = labels.get_or_insert(names.key(it.name), Ingredient { name: it.name })
+    label.concerns = in_order(label.concerns + it.concerns)
+  }
+
+  labels
+}
+
+// Each label that a new sheet takes something off, with just what it loses.
+pub fn Records.lost_from_labels(self, fresh: [Ingredient]) -> List<Ingredient> {
+  new_labels = labels_of(fresh)
+  labels_of(@ingredients).values().filter_map(label => {
+    kept = (try new_labels.get(names.key(label.name))).concerns
+    lost = label.concerns.filter(it => it != :unknown and not kept.has(it))
+    if lost.is_empty() { none } else { Ingredient { ..label, concerns: lost } }
+  })
 }

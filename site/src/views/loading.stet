@@ -1,5 +1,6 @@
 // Reading the files that the manager chooses or drops, and telling her how that went.
 import ../desk
+import ../rules/phrases
 import ../rules/sheets { Loaded, Unreadable }
 
 data Notice { text: Text, is_refusal: Bool }
@@ -46,10 +47,18 @@ pub action load_files(files: List<File>) {
   }
 }
 
+// Call this before the sheet is put in.
 pub fn report(source: Str, loaded: Loaded) {
   count = loaded.sheet.rows(loaded.records).size
   tell("Loaded {count.with_noun("row", "rows")} of {loaded.sheet.name} from {source}.")
   for remark in loaded.remarks { tell(remark) }
+
+  // The old label may be one that the manager corrected here, which her file doesn't know of.
+  if desk.today.is_sample { return }
+  for label in desk.today.records.lost_from_labels(loaded.records.ingredients) {
+    lost = phrases.concerns_text(label.concerns)
+    tell("The label of {label.name} no longer has {lost}. Undo brings the old sheet back.")
+  }
 }
 
 pub view Notices() {

@@ -31,9 +31,9 @@ pub view SheetEditor(sheet: Sheet, on.close) {
       return
     }
 
-    desk.make(if @keeps_sample { :edit_sample(loaded) } else { :load_files([loaded]) })
     loading.clear_notices()
     loading.report("your text", loaded)
+    desk.make(if @keeps_sample { :edit_sample(loaded) } else { :load_files([loaded]) })
     on.close()
   }
 
