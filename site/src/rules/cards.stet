@@ -173,6 +173,7 @@ pub fn Card.corrected(self, findings: [Finding]) -> Card {
     promises: promises.filter(promise => @may_promise(promise, findings)),
   }
 
+  // Its promises are in just its small print and its title, and the old card made each of them.
   prove every entry in card.also_listed { is_food(entry) }
   prove if @all_promises() returns made {
     every promise in card.promises { made.has(promise) }
