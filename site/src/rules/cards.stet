@@ -19,6 +19,13 @@ pub data Card {
 
 pub Card is Json
 
+// The words that a card has just as someone wrote them, which may mean more than the page can read.
+pub data Words { title: Text, others: List<Text> }
+
+pub Words is Json
+
+pub fn Card.words(self) -> Words { Words { title: @title, others: @also_listed } }
+
 pub fn Card.all_promises(self) -> List<Promise> {
   claim every promise in @promises { result.has(promise) }
   claim every promise in promises_in(@title) { result.has(promise) }

@@ -1,5 +1,5 @@
 // Every word that a diner reads on a card, so that the claims reach as far as the paper.
-import ./cards { Card }
+import ./cards { Card, Words }
 import ./concerns { Concern }
 import ./entries { is_food }
 import ./kitchen { Kitchen }
@@ -114,5 +114,10 @@ pub proof fn prints_the_truth(kitchen: Kitchen, review: Review) {
   claim if kitchen.reaches(:unknown, review.served()) {
     (if printout_of(review) is some(printout) { printout.rules_nothing_out() })
       and (if review.status() == :right { face_of(review.card()).rules_nothing_out() })
+  }
+
+  claim if kitchen.reaches(:unknown, review.served()) and printout_of(review) is some(printout) {
+    face = face_of(printout.card)
+    review.decision.confirmed.has(Words { title: face.title, others: face.others })
   }
 }

@@ -1,6 +1,6 @@
 // The verdict on one dish. The page's three rules are claimed here, about what it shows and prints.
 import json { Json }
-import ./cards { Card }
+import ./cards { Card, Words }
 import ./concerns { Concern }
 import ./cooking { batch_id }
 import ./kitchen { Finding, Id, Kitchen }
@@ -11,12 +11,14 @@ import ./records { Posted }
 // What the manager has decided about a dish. `serving` is the batch that she's swapped in.
 // `wording` is the card as she'd like it, which is corrected afresh each time that it's shown, so
 // that it can't fall behind a later swap or a new label. `printed` is the card that was printed.
+// `confirmed` are the words that she has said promise nothing.
 pub data Decision {
   pin: Pin = :by_name,
   serving: Text? = none,
   is_pulled: Bool = false,
   wording: Card? = none,
   printed: Card? = none,
+  confirmed: List<Words> = [],
 }
 
 pub Decision is Json
@@ -91,10 +93,17 @@ pub spec fn Review.admits_to_unknown(self) -> Bool {
     and (if @status() == :right { @card().admits_to_unknown() })
 }
 
+// A card that's printed or called right has no words of its own but those that she has confirmed.
+pub spec fn Review.has_only_confirmed_words(self) -> Bool {
+  (if @replacement is some(new_card) { @decision.confirmed.has(new_card.words()) })
+    and (if @status() == :right { @decision.confirmed.has(@card().words()) })
+}
+
 pub spec fn Review.is_true_of(self, kitchen: Kitchen) -> Bool {
-  (if kitchen.reaches(:unknown, @served()) { @admits_to_unknown() }) and every concern: Concern {
-    if kitchen.reaches(concern, @served()) { @allows_for(concern) }
-  }
+  (if kitchen.reaches(:unknown, @served()) { @admits_to_unknown() and @has_only_confirmed_words() })
+    and every concern: Concern {
+      if kitchen.reaches(concern, @served()) { @allows_for(concern) }
+    }
 }
 
 pub fn review(
@@ -131,6 +140,9 @@ pub fn review(
     (if result.replacement is some(new_card) { new_card.admits_to_unknown() })
       and (if result.status() == :right { card.admits_to_unknown() })
   }
+
+  // That doesn't rest on the page's reading alone.
+  claim if kitchen.reaches(:unknown, batches) { result.has_only_confirmed_words() }
 
   // A card that's wrong is never called right, and is replaced once the manager says so.
   claim if result.status() == :right {
