@@ -31,3 +31,19 @@ pub fn load(tab: BrowserTab, files: [(Str, Str)]) {
   tab.drop_files(css(".sheets"), files.map(file => file.0))
   expect becomes_true(5s, () => tab.is_visible(css(".notices")))
 }
+
+pub fn confirm_words(tab: BrowserTab) { tab.click("These words promise nothing") }
+
+// The cards on the Print screen, which is left showing.
+pub fn cards_to_print(tab: BrowserTab) -> List<Text> {
+  open_screen(tab, "Print")
+  tab.texts(css(".cards .face"))
+}
+
+// Prints and posts the one new card, and goes back to the line.
+pub fn print_and_post(tab: BrowserTab) {
+  open_screen(tab, "Print")
+  tab.click("Print 1 card")
+  tab.click("Mark 1 as posted")
+  open_screen(tab, "The line")
+}

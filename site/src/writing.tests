@@ -1,6 +1,6 @@
 // What the page shows for sheets that are written the way a kitchen writes them.
 import test_tabs { BrowserTab, css, open_tab }
-import ./driving { change_card, load, open_screen, remark, warnings }
+import ./driving { change_card, confirm_words, load, open_screen, remark, warnings }
 import ./pilaf { Pilaf }
 import ./rules/cards { Card }
 
@@ -84,6 +84,7 @@ test "nor is a denial printed in the title or the station of a dish with unknown
   tab.click("{title} (Nut-Free Bar)")
   expect remark(tab, "Pilaf") == "Has unknown contents"
   expect new_card(tab) == "Pilaf {caution}"
+  confirm_words(tab)
   tab.set_printing(true)
   expect tab.texts(css(".cutout")) == ["Pilaf {caution} B1"]
 }

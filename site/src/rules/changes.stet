@@ -11,6 +11,7 @@ import ./written { has_distinct_numbers }
 // A sheet of the manager's own comes by `load_files`, even if it's typed or pasted.
 pub type Change =
   | reword(review: Review, wording: Card?)
+  | confirm_words(review: Review)
   | set_pulled(dish: Text, is_pulled: Bool)
   | serve(dish: Text, number: Text?)
   | cook_again(dish: Text, batch: Batch)
@@ -74,6 +75,9 @@ pub fn Change.apply(self, edit day: Day) {
     }
   }
 
+  // Only she confirms words, and no other decision takes that back.
+  claim @loads_sheets() or self is :confirm_words(_) or day.confirms_as(old day)
+
   // However new batches are loaded, no old swap or pull hides one of them.
   claim if self is :edit_sample(file) and file.sheet == :batches { day.decisions.is_empty() }
   claim if self is :load_files(files) and any file in files { file.sheet == :batches } {
@@ -94,6 +98,7 @@ pub fn Change.apply(self, edit day: Day) {
 
   match self {
     :reword(review, wording) => day.reword(review, wording)
+    :confirm_words(review) => day.confirm_words(review)
     :set_pulled(dish, is_pulled) => day.set_pulled(dish, is_pulled)
     :serve(dish, number) => day.serve(dish, number)
     :cook_again(dish, batch) => day.cook_again(dish, batch)

@@ -46,6 +46,8 @@ type Step =
   | cook_again(Dish)
   | set_pulled(Dish, Bool)
   | change_card(Dish)
+  | retitle(Dish)
+  | confirm(Dish)
   | discard_card(Dish)
   | relabel(Food, Label)
   | correct_all
@@ -67,6 +69,11 @@ fn change_for(day: Day, step: Step) -> Change {
     }
     :set_pulled(dish, is_pulled) => :set_pulled(reviews[Int(dish)].dish.id, is_pulled)
     :change_card(dish) => :reword(reviews[Int(dish)], reviews[Int(dish)].card())
+    :retitle(dish) => {
+      review = reviews[Int(dish)]
+      :reword(review, Card { ..review.card(), title: dish.name.upper_ascii() })
+    }
+    :confirm(dish) => :confirm_words(reviews[Int(dish)])
     :discard_card(dish) => :reword(reviews[Int(dish)], none)
     :relabel(food, label) => :relabel(food.name, label.concerns)
     :correct_all => :correct_undecided
@@ -78,7 +85,10 @@ fn change_for(day: Day, step: Step) -> Change {
   }
 }
 
-data Note { listed: List<Concern> = [], is_vegan: Bool = false }
+// A title in capitals is other words, and still pairs with its dish.
+type Title = as_named | in_capitals
+
+data Note { title: Title = :as_named, listed: List<Concern> = [], is_vegan: Bool = false }
 
 data Place {
   foods: List<Food>,
@@ -86,6 +96,7 @@ data Place {
   posted: Note? = none,
   draft: Note? = none,
   paper: Note? = none,
+  confirmed: List<Title> = [],
 }
 
 // `labels` are in the order of the foods, and `places` in that of the dishes.
@@ -106,12 +117,20 @@ fn Model.contents(self, place: Place) -> List<Concern> {
 fn Model.made_true(self, note: Note, place: Place) -> Note {
   all = note.listed + @contents(place)
   Note {
+    title: note.title,
     listed: Concern.all.filter(it => all.has(it) and it != :meat),
     is_vegan: note.is_vegan and all.all(it => it == :soy),
   }
 }
 
+fn Model.title_to_confirm(self, place: Place) -> Title? {
+  title = place.draft?.title else (place.posted else Note {}).title
+  is_asked = @contents(place).has(:unknown) and not place.is_pulled
+  if is_asked and not place.confirmed.has(title) { title } else { none }
+}
+
 fn Model.new_note(self, place: Place) -> Note? {
+  if @title_to_confirm(place) is not none { return none }
   note = @made_true(try place.draft, place)
   if place.is_pulled or note == place.posted { none } else { note }
 }
@@ -123,7 +142,8 @@ fn Model.status(self, place: Place) -> Status {
   }
 
   posted = place.posted else return :no_card
-  if @made_true(posted, place) == posted { :right } else { :wrong }
+  if @made_true(posted, place) != posted { return :wrong }
+  if @title_to_confirm(place) is none { :right } else { :unread_words }
 }
 
 fn Model.place_after(self, dish: Dish, step: Step) -> Place {
@@ -135,6 +155,14 @@ fn Model.place_after(self, dish: Dish, step: Step) -> Place {
     :cook_again(it) if it == dish => Place { ..place, foods: dish.cooked_again }
     :set_pulled(it, is_pulled) if it == dish => Place { ..place, is_pulled }
     :change_card(it) if it == dish => drafted
+    :retitle(it) if it == dish => Place {
+      ..place,
+      draft: Note { ..(place.posted else Note {}), title: :in_capitals },
+    }
+    :confirm(it) if it == dish and @title_to_confirm(place) is some(title) => Place {
+      ..if place.draft is none and @status(place) is :wrong | :no_card { drafted } else { place },
+      confirmed: place.confirmed + [title],
+    }
     :discard_card(it) if it == dish => Place { ..place, draft: none }
     :correct_all if @status(place) is :wrong | :no_card => drafted
     :print if @status(place) == :to_print => Place { ..place, paper: @new_note(place) }
@@ -167,7 +195,8 @@ fn Model.after(self, step: Step) -> Model {
 }
 
 fn note_of(card: Card) -> Note {
-  Note { listed: card.listed, is_vegan: card.promises == [:vegan] }
+  title: Title = if card.title == card.title.upper_ascii() { :in_capitals } else { :as_named }
+  Note { title, listed: card.listed, is_vegan: card.promises == [:vegan] }
 }
 
 fn compare(steps: [Step]) {
@@ -199,7 +228,9 @@ test "whatever happens between printing and posting" (
   between: FewSteps,
   later: FewSteps,
 ) {
-  compare(before + [:correct_all, :print] + between + [:post] + later + [:print, :post])
+  compare(
+    before + [:correct_all, :confirm(:pilaf), :print] + between + [:post] + later + [:print, :post]
+  )
 }
 
 test "a batch that's cooked again doesn't pass for one that a row already names" {

@@ -100,6 +100,10 @@ pub spec fn Day.has_printed_nothing_since(self, before: Day) -> Bool {
   }
 }
 
+pub spec fn Day.confirms_as(self, before: Day) -> Bool {
+  every dish: Text { @decision(dish).confirmed == before.decision(dish).confirmed }
+}
+
 fn Day.decide(edit self, dish: Str, change: fn(edit Decision)) {
   change(edit @decisions.get_or_insert(dish, Decision {}))
 }
@@ -107,7 +111,7 @@ fn Day.decide(edit self, dish: Str, change: fn(edit Decision)) {
 // A card can stand in front of only one dish. A wording that began from another card is dropped.
 pub fn Day.pair(edit self, dish: Str, pin: Pin) {
   claim @records == old @records and @serves_as(old self) and @has_printed_nothing_since(old self)
-  claim @decision(dish).pin == pin
+  claim @confirms_as(old self) and @decision(dish).pin == pin
   claim every it: Text {
     @decision(it).wording is none or @decision(it).pin == (old self).decision(it).pin
   }
@@ -129,6 +133,7 @@ pub fn Day.set_pulled(edit self, dish: Str, is_pulled: Bool) {
 // Changing a card also confirms that it's this dish's.
 pub fn Day.reword(edit self, review: Review, wording: Card?) {
   claim @records == old @records and @serves_as(old self) and @has_printed_nothing_since(old self)
+  claim @confirms_as(old self)
 
   @decide(review.dish.id, it => {
     it.wording = wording
@@ -136,8 +141,27 @@ pub fn Day.reword(edit self, review: Review, wording: Card?) {
   })
 }
 
+// If the words are those of a correction, she gets that card too.
+pub fn Day.confirm_words(edit self, review: Review) {
+  claim @records == old @records and @serves_as(old self) and @has_printed_nothing_since(old self)
+  claim every dish: Text {
+    @decision(dish).confirmed == match review.words_to_confirm {
+      some(words) if dish == review.dish.id => (old self).decision(dish).confirmed + [words]
+      else => (old self).decision(dish).confirmed
+    }
+  }
+
+  words = review.words_to_confirm else return
+  if review.new_card is none and not review.warnings.is_empty() and not review.is_guess {
+    @reword(review, review.card())
+  }
+
+  @decide(review.dish.id, it => it.confirmed.push(words))
+}
+
 pub fn Day.correct_undecided(edit self) {
   claim @records == old @records and @serves_as(old self) and @has_printed_nothing_since(old self)
+  claim @confirms_as(old self)
 
   for review in @check().undecided() { @reword(review, review.card()) }
 }
@@ -145,7 +169,7 @@ pub fn Day.correct_undecided(edit self) {
 pub fn Day.take_down(edit self, card: Int) { @records.cards.retain(posted => posted.id != card) }
 
 pub fn Day.note_printed(edit self) {
-  claim @records == old @records and @serves_as(old self)
+  claim @records == old @records and @serves_as(old self) and @confirms_as(old self)
 
   for review in @check().to_print() {
     @decide(review.dish.id, it => it.printed = review.replacement)
@@ -185,6 +209,7 @@ spec fn Day.has_only_posted_since(self, before: Day) -> Bool {
     and @records.recipes == before.records.recipes
     and @records.ingredients == before.records.ingredients
     and @serves_as(before)
+    and @confirms_as(before)
     and @has_printed_nothing_since(before)
 }
 

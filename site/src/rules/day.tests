@@ -37,6 +37,7 @@ fn dish(day: Day, name: Str) -> Review {
 fn change_card(edit day: Day, name: Str) {
   review = dish(day, name)
   day.reword(review, review.card())
+  day.confirm_words(dish(day, name))
 }
 
 fn titles_to_print(day: Day) -> List<Text> {
@@ -121,6 +122,7 @@ test "whatever came before, correcting, printing and posting leaves no warning" 
 
   var day = lunch()
   for step in steps { take_step(edit day, step) }
+  for review in day.check().reviews { day.confirm_words(review) }
   day.correct_undecided()
   day.note_printed()
   day.post_printed()

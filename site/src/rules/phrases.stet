@@ -1,5 +1,5 @@
 // Putting findings into words.
-import ./cards { Card }
+import ./cards { Card, Words }
 import ./concerns { Concern }
 import ./day { Check }
 import ./review { Review }
@@ -49,16 +49,27 @@ pub fn warning_detail(card: Card, concern: Concern) -> Text? {
   }
 }
 
+pub fn words_text(words: Words) -> Text {
+  title = "the title “{words.title}”"
+  if words.others.is_empty() { return title }
+  "{title}, and {listed(words.others.map(entry => "“{entry}”"))}"
+}
+
 // The state of the whole line, by whatever is most pressing.
 pub fn headline(check: Check) -> Text {
   (undecided, waiting) = (check.undecided().size, check.to_print().size)
   doubtful = check.strays.size + check.reviews.count(review => review.status() == :unconfirmed)
+  unread = check.reviews.count(review => review.status() == :unread_words)
   dishes = check.reviews.size.with_noun("dish", "dishes")
 
   if check.reviews.is_empty() { return "No batch is on the line yet" }
   if undecided == 1 { return "1 of {dishes} has a wrong or missing card" }
   if undecided > 1 {
     return "{undecided} of {dishes} have a wrong or missing card"
+  }
+
+  if unread > 0 {
+    return "{unread.with_noun("card has", "cards have")} words to confirm"
   }
 
   if waiting > 0 {

@@ -27,6 +27,7 @@ pub table Status | label: Str        | is_open: Bool {
   wrong          | "Card is wrong"   | true
   no_card        | "No card"         | true
   unconfirmed    | "Confirm pairing" | true
+  unread_words   | "Confirm wording" | true
   to_print       | "Card to print"   | false
   printed        | "Card to post"    | false
   pulled         | "Pulled"          | false
@@ -34,7 +35,8 @@ pub table Status | label: Str        | is_open: Bool {
 }
 
 // `findings` are all the concerns in the dish, and `warnings` are those that its posted card
-// denies. `replacement` is the card to print. Only `review` can make one of these.
+// denies. `new_card` is the one that she's asked for, and it's the `replacement` to print unless
+// there are `words_to_confirm`. Only `review` can make one of these.
 pub type Review {
   pub readonly dish: Dish,
   pub readonly posted: Posted?,
@@ -42,6 +44,8 @@ pub type Review {
   pub readonly decision: Decision,
   pub readonly findings: List<Finding>,
   pub readonly warnings: List<Finding>,
+  pub readonly new_card: Card?,
+  pub readonly words_to_confirm: Words?,
   pub readonly replacement: Card?,
 }
 
@@ -66,7 +70,7 @@ fn card_of(dish: Dish, posted: Posted?) -> Card {
   if posted is some(it) { it.card } else { Card { title: dish.name } }
 }
 
-fn replacement_for(posted: Posted?, decision: Decision, findings: [Finding]) -> Card? {
+fn new_card_for(posted: Posted?, decision: Decision, findings: [Finding]) -> Card? {
   claim if result is some(new_card) and any finding in findings { finding.concern == :unknown } {
     new_card.admits_to_unknown()
   }
@@ -79,6 +83,25 @@ fn replacement_for(posted: Posted?, decision: Decision, findings: [Finding]) -> 
   is_good_as_it_is = old_card.warnings(findings).is_empty()
     and (wording.says_the_same(old_card) or card.says_the_same(old_card))
   if is_good_as_it_is { none } else { card }
+}
+
+// No list of wordings can tell that some words promise nothing, so for unknown contents she's
+// asked. It's about the card that would stand by the dish, which for a wrong one is its correction.
+fn words_to_confirm(
+  card: Card,
+  new_card: Card?,
+  decision: Decision,
+  findings: [Finding],
+) -> Words? {
+  if decision.is_pulled or findings.all(finding => finding.concern != :unknown) { return none }
+
+  words = match new_card {
+    some(it) => it.words()
+    none if card.warnings(findings).is_empty() => card.words()
+    none => card.corrected(findings).words()
+  }
+
+  if decision.confirmed.has(words) { none } else { words }
 }
 
 // The concern was found, and it's denied by no card that's printed or called right.
@@ -141,8 +164,14 @@ pub fn review(
       and (if result.status() == :right { card.admits_to_unknown() })
   }
 
-  // That doesn't rest on the page's reading alone.
+  // That doesn't rest on the page's reading alone. She's asked about no other dish, and never twice
+  // about the same words. Until she answers, the dish is an open problem.
   claim if kitchen.reaches(:unknown, batches) { result.has_only_confirmed_words() }
+  claim if result.words_to_confirm is some(words) {
+    kitchen.reaches(:unknown, batches)
+      and not decision.confirmed.has(words)
+      and result.status().is_open
+  }
 
   // A card that's wrong is never called right, and is replaced once the manager says so.
   claim if result.status() == :right {
@@ -152,7 +181,7 @@ pub fn review(
   claim if not result.warnings.is_empty()
       and decision.wording is not none
       and not decision.is_pulled {
-    result.replacement is not none
+    result.replacement is not none or result.words_to_confirm is not none
   }
 
   // No card is printed for a pulled dish, or to replace a true card with the same one.
@@ -166,8 +195,19 @@ pub fn review(
 
   findings = kitchen.findings(served(dish, decision))
   warnings = card_of(dish, posted).warnings(findings)
-  replacement = replacement_for(posted, decision, findings)
-  Review { dish, posted, is_guess, decision, findings, warnings, replacement }
+  new_card = new_card_for(posted, decision, findings)
+  words = words_to_confirm(card_of(dish, posted), new_card, decision, findings)
+  Review {
+    dish,
+    posted,
+    is_guess,
+    decision,
+    findings,
+    warnings,
+    new_card,
+    words_to_confirm: words,
+    replacement: if words is none { new_card } else { none },
+  }
 }
 
 pub fn Review.status(self) -> Status {
@@ -178,7 +218,17 @@ pub fn Review.status(self) -> Status {
 
   if @posted is none { return :no_card }
   if not @warnings.is_empty() { return :wrong }
-  if @is_guess { :unconfirmed } else { :right }
+  if @is_guess { return :unconfirmed }
+  if @words_to_confirm is none { :right } else { :unread_words }
+}
+
+// The verdict on the posted card, if another batch were served.
+pub fn Review.if_serving(self, kitchen: Kitchen, number: Str) -> Review {
+  review(kitchen, @dish, @posted, @is_guess, Decision {
+    ..@decision,
+    serving: number,
+    wording: none,
+  })
 }
 
 pub fn Review.card(self) -> Card { card_of(@dish, @posted) }

@@ -5,6 +5,7 @@ import widgets/toasts
 import ../desk
 import ../rules/cards { Card }
 import ../rules/concerns { Concern }
+import ../rules/entries { is_food }
 import ../rules/phrases
 import ../rules/promises { Promise, usual }
 import ../rules/review { Review }
@@ -21,7 +22,7 @@ pub view CardEditor(review: Review, on.close) {
     if @draft.title.is_blank() { return }
     wording = Card { ..@draft, title: @draft.title.trim() }
     desk.make(:reword(review, wording))
-    if desk.check.review_of(review.dish.id)?.replacement is none {
+    if desk.check.review_of(review.dish.id)?.new_card is none {
       toasts.show("The posted card already says that, so there's nothing to print.")
     }
 
@@ -40,6 +41,9 @@ pub view CardEditor(review: Review, on.close) {
             </p>
           }
           <Allergens draft={edit @draft} review={review}/>
+          if review.findings.any(finding => finding.concern == :unknown) {
+            <OtherWords draft={edit @draft} review={review}/>
+          }
           <Claims draft={edit @draft} review={review}/>
         </div>
         <div class="preview"><CardFace card={@preview}/></div>
@@ -73,6 +77,28 @@ view Allergens(edit draft: Card, review: Review) {
       </label>
     }
   </fieldset>
+}
+
+// She has to confirm what's left of these, so she can take off any that promises something.
+view OtherWords(edit draft: Card, review: Review) {
+  live offered =
+    Set.of(review.card().also_listed + @draft.also_listed).keys().filter(it => is_food(it))
+
+  if not @offered.is_empty() {
+    <fieldset class="chips">
+      <legend>"Other words"</legend>
+      for entry in @offered {
+        <label>
+          <input
+            type="checkbox"
+            checked={@draft.also_listed.has(entry)}
+            on.change={set_ticked(edit @draft.also_listed, entry, checked)}
+          />
+          {entry}
+        </label>
+      }
+    </fieldset>
+  }
 }
 
 view Claims(edit draft: Card, review: Review) {

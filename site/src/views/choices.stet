@@ -12,7 +12,7 @@ type Dialog = card_editor | swap
 pub view Choices(review: Review) {
   var open: Dialog? = none
 
-  live card_label = if review.replacement is not none {
+  live card_label = if review.new_card is not none {
     "Edit the new card"
   } else if review.posted is none {
     "Write a card"
@@ -36,7 +36,7 @@ pub view Choices(review: Review) {
       <button on.click={desk.make(:set_pulled(review.dish.id, true))}>
         <Icon name={icons.ban}/>"Pull the dish"
       </button>
-      if review.replacement is not none {
+      if review.new_card is not none {
         <button class="ghost" on.click={desk.make(:reword(review, none))}>
           "Discard the new card"
         </button>

@@ -10,6 +10,7 @@ import ./pairs { CardPicker, DishPicker, Guess }
 import ./symbols { StatusIcon }
 import ./ticket { Ticket }
 import ./warnings { Warnings }
+import ./words { WordsToConfirm }
 
 pub view Dish(review: Review) {
   live status = review.status()
@@ -21,6 +22,7 @@ pub view Dish(review: Review) {
   if review.is_guess and review.posted is some(posted) {
     <Guess dish={review.dish} posted={posted}/>
   }
+  <WordsToConfirm review={review}/>
   <div class="papers" class.pulled={@status == :pulled}>
     <figure class="posted">
       <figcaption>
@@ -36,9 +38,11 @@ pub view Dish(review: Review) {
       <figcaption class="eyebrow">"What was cooked"</figcaption>
       <Ticket review={review}/>
     </figure>
-    if review.replacement is some(card) {
+    if review.new_card is some(card) {
       <figure class="new">
-        <figcaption class="eyebrow">"New card"</figcaption>
+        <figcaption class="eyebrow">
+          if review.replacement is none { "New card, once it's confirmed" } else { "New card" }
+        </figcaption>
         <CardFace card={card}/>
       </figure>
     }

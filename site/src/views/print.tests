@@ -1,5 +1,5 @@
 import test_tabs { css, open_tab }
-import ../driving { change_card, open_dish, open_screen, remark }
+import ../driving { change_card, confirm_words, open_dish, open_screen, remark }
 
 with test_tabs
 
@@ -33,6 +33,11 @@ test "every card is corrected, printed and posted, and then the line is right" {
   open_screen(tab, "Print")
   expect tab.texts(css("h1")) == ["No new cards to print"]
   tab.click("Correct all their cards")
+  expect tab.texts(css("h1")) == ["7 cards to replace"]
+  open_screen(tab, "The line")
+  open_dish(tab, "Chana masala")
+  confirm_words(tab)
+  open_screen(tab, "Print")
   expect tab.texts(css(".cards .face")) == [
     "Rice Pilaf Gluten-free Contains Fish Celery",
     "Lentil Shepherd's Pie Gluten-free Contains Fish Soy Celery",

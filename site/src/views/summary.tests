@@ -1,5 +1,5 @@
 import test_tabs { css, open_tab }
-import ../driving { change_card, open_dish, open_screen }
+import ../driving { change_card, confirm_words, open_dish, open_screen }
 
 with test_tabs
 
@@ -27,6 +27,9 @@ test "the line is only called true once every card is posted and paired" {
   open_screen(tab, "Print")
   tab.click("Correct all their cards")
   open_screen(tab, "The line")
+  expect tab.texts(css("h1")) == ["1 of 14 dishes has a wrong or missing card"]
+  open_dish(tab, "Chana masala")
+  confirm_words(tab)
   expect tab.texts(css("h1")) == ["8 new cards have yet to go up"]
   tab.click("See the new cards")
   tab.click("Print 8 cards")

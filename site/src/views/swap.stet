@@ -2,7 +2,7 @@
 import icons { Icon }
 import widgets/dialog
 import ../desk
-import ../rules/cooking { batch_id, kitchen_of }
+import ../rules/cooking { kitchen_of }
 import ../rules/kitchen { Kitchen }
 import ../rules/phrases
 import ../rules/recook { cooked_again, slots_of }
@@ -84,18 +84,22 @@ view Recook(review: Review, batch: Batch, on.done) {
 
 // What the posted card would be wrong about, if this batch were served.
 view Outcome(review: Review, kitchen: Kitchen, number: Str) {
-  live warnings = review.card().warnings(kitchen.findings([batch_id(number)]))
+  live swapped = review.if_serving(kitchen, number)
+  live warnings = @swapped.warnings
   live concerns = phrases.concerns_text(@warnings.map(warning => warning.concern))
 
-  <div
-    class="outcome"
-    data-status={if @warnings.is_empty() and review.posted is not none { "right" } else { "wrong" }}
-  >
+  live is_right =
+    review.posted is not none and @warnings.is_empty() and @swapped.words_to_confirm is none
+
+  <div class="outcome" data-status={if @is_right { "right" } else { "wrong" }}>
     <p>
       if review.posted is none {
         <Icon name={icons.square_dashed}/>"It would still need a card."
-      } else if @warnings.is_empty() {
+      } else if @is_right {
         <Icon name={icons.circle_check}/>"The posted card would be right."
+      } else if @warnings.is_empty() {
+        <Icon name={icons.circle_question_mark}/>
+        "It has unknown contents, so you'd have to confirm the posted card's words."
       } else {
         <Icon name={icons.triangle_alert}/>"The posted card would be wrong about {@concerns}."
       }

@@ -26,6 +26,7 @@ table status_drawing(status: Status) -> Drawing {
   :wrong                => icons.triangle_alert
   :no_card              => icons.square_dashed
   :unconfirmed          => icons.link
+  :unread_words         => icons.circle_question_mark
   :to_print or :printed => icons.printer
   :pulled               => icons.ban
   :right                => icons.circle_check
