@@ -104,11 +104,18 @@ fn words_to_confirm(
   if decision.confirmed.has(words) { none } else { words }
 }
 
-// The concern was found, and it's denied by no card that's printed or called right.
+// A card with the station's name for its title would be false, even if it listed the concern.
+spec fn sign_denies(station: Str, concern: Concern) -> Bool {
+  Card { title: station, listed: [concern] }.denies(concern)
+}
+
+// The concern was found, and it's denied by no card that's printed or called right. If the station
+// denies it, the dish is an open problem for as long as it's on the line.
 pub spec fn Review.allows_for(self, concern: Concern) -> Bool {
   (any finding in @findings { finding.concern == concern })
     and (if @replacement is some(new_card) { not new_card.denies(concern) })
     and (if @status() == :right { not @card().denies(concern) })
+    and (if sign_denies(@dish.station, concern) { @status().is_open or @decision.is_pulled })
 }
 
 pub spec fn Review.admits_to_unknown(self) -> Bool {
@@ -143,6 +150,13 @@ pub fn review(
   claim every concern: Concern {
     (kitchen.reaches(concern, batches) and card.denies(concern))
       == any warning in result.warnings { warning.concern == concern }
+  }
+
+  // Whatever its card says, a dish that breaks its station's claim is an open problem.
+  claim every concern: Concern {
+    if kitchen.reaches(concern, batches) and sign_denies(dish.station, concern) {
+      result.status().is_open or decision.is_pulled
+    }
   }
 
   // Every warning has the chain of ingredients behind it.
