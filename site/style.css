@@ -36,7 +36,7 @@ h1, h2 { font-family: var(--font-heading); letter-spacing: -0.01em }
 /* A status sets the two colors of whatever shows it. */
 [data-status] { --tone: var(--muted-foreground); --tone-soft: var(--secondary) }
 
-[data-status="wrong"], [data-status="no_card"] {
+[data-status="wrong"], [data-status="no_card"], [data-status="off_station"] {
   --tone: var(--destructive);
   --tone-soft: var(--destructive-soft);
 }

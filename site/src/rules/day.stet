@@ -197,7 +197,7 @@ pub fn Day.post_printed(edit self) {
   for review in check.reviews {
     invariant @has_only_posted_since(old self)
 
-    if review.status() != :printed { continue }
+    if review.card_status() != :printed { continue }
     @post(review, review.replacement else panic("a printed card is a replacement"))
   }
 

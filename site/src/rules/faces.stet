@@ -4,7 +4,7 @@ import ./concerns { Concern }
 import ./entries { is_food }
 import ./kitchen { Kitchen }
 import ./review { Review }
-import ./titles { denial_in, promises_in }
+import ./titles { is_only_a_name, misleads }
 
 // The words in front of a card's allergens.
 pub table Lead | text: Str {
@@ -25,8 +25,6 @@ pub data Face {
 
 // `footer` is the small print that says where the card goes.
 pub data Printout { card: Card, footer: Text }
-
-fn is_only_a_name(text: Str) -> Bool { promises_in(text).is_empty() and denial_in(text) is none }
 
 // It says that some contents are unknown, and no part of it says that anything is absent.
 pub spec fn Face.rules_nothing_out(self) -> Bool {
@@ -66,14 +64,6 @@ pub fn face_of(card: Card) -> Face {
     others: card.also_listed,
     caution: if card.listed.has(:unknown) { caution } else { none },
   }
-}
-
-// A station such as "Nut-Free Bar" is a claim too, and so is a batch's number such as "GF 12".
-pub fn misleads(footer: Str, concern: Concern) -> Bool {
-  claim if concern == :unknown { result == not is_only_a_name(footer) }
-
-  promises_in(footer).any(promise => promise.is_broken_by(concern))
-    or (concern == :unknown and denial_in(footer) is not none)
 }
 
 fn footer_of(station: Str, numbers: Str, concerns: [Concern]) -> Text {

@@ -2,6 +2,7 @@
 import ./cards { Card, Words }
 import ./concerns { Concern }
 import ./day { Check }
+import ./kitchen { Finding }
 import ./review { Review }
 import ./stations { station_name }
 
@@ -16,10 +17,17 @@ pub fn concerns_text(concerns: [Concern]) -> Text {
   listed(concerns.map(concern => concern.label.lower_ascii()))
 }
 
-// A dish's status in a few words, which for a wrong card say what it misses.
+pub fn findings_text(findings: [Finding]) -> Text {
+  concerns_text(findings.map(finding => finding.concern))
+}
+
+// A dish's status in a few words, which for a wrong card or station say what it misses.
 pub fn status_text(review: Review) -> Text {
-  if review.status() != :wrong { return review.status().label }
-  "Has {concerns_text(review.warnings.map(warning => warning.concern))}"
+  match review.status() {
+    :wrong => "Has {findings_text(review.warnings)}"
+    :off_station => "Wrong station for {findings_text(review.station_warnings)}"
+    else => review.status().label
+  }
 }
 
 // What the list of dishes says. Nobody opens a green row, so it owns up to an unchecked claim.
@@ -34,6 +42,12 @@ pub fn warning_title(review: Review, concern: Concern) -> Text {
   fact = "It has {concerns_text([concern])}"
   if review.posted is none { return "{fact}, and no card says so" }
   if review.card().omits(concern) { "{fact}, which the card doesn't list" } else { fact }
+}
+
+// What a dish has that its station's name says it hasn't, as in "peanuts, which “Nut-Free Bar”
+// rules out".
+pub fn against_station(review: Review, warnings: [Finding]) -> Text {
+  "{findings_text(warnings)}, which “{review.dish.station}” rules out"
 }
 
 // What a concern does to a card's claims, or none if it leaves them standing.
@@ -59,6 +73,7 @@ pub fn words_text(words: Words) -> Text {
 pub fn headline(check: Check) -> Text {
   (undecided, waiting) = (check.undecided().size, check.to_print().size)
   doubtful = check.strays.size + check.reviews.count(review => review.status() == :unconfirmed)
+  off_station = check.reviews.count(review => review.status() == :off_station)
   unread = check.reviews.count(review => review.status() == :unread_words)
   dishes = check.reviews.size.with_noun("dish", "dishes")
 
@@ -66,6 +81,10 @@ pub fn headline(check: Check) -> Text {
   if undecided == 1 { return "1 of {dishes} has a wrong or missing card" }
   if undecided > 1 {
     return "{undecided} of {dishes} have a wrong or missing card"
+  }
+
+  if off_station > 0 {
+    return "{off_station.with_noun("dish is wrong for its station", "dishes are wrong for their stations")}"
   }
 
   if unread > 0 {
@@ -94,6 +113,11 @@ pub fn errands(check: Check) -> List<Text> {
     } else if review.decision.serving is some(number) {
       withdrawn = listed(review.withdrawn(), last_joint: "or")
       errands.push("{dish.station}: serve {dish.name} from {number}, and not {withdrawn}.")
+    }
+
+    if not review.decision.is_pulled and not review.station_warnings.is_empty() {
+      found = findings_text(review.station_warnings)
+      errands.push("{dish.station}: swap or pull {dish.name}, which has {found}.")
     }
   }
 

@@ -7,6 +7,7 @@ import ./kitchen { Finding, Id, Kitchen }
 import ./names
 import ./pairing { Dish, Pin }
 import ./records { Posted }
+import ./titles { misleads }
 
 // What the manager has decided about a dish. `serving` is the batch that she's swapped in.
 // `wording` is the card as she'd like it, which is corrected afresh each time that it's shown, so
@@ -23,20 +24,22 @@ pub data Decision {
 
 pub Decision is Json
 
-pub table Status | label: Str        | is_open: Bool {
-  wrong          | "Card is wrong"   | true
-  no_card        | "No card"         | true
-  unconfirmed    | "Confirm pairing" | true
-  unread_words   | "Confirm wording" | true
-  to_print       | "Card to print"   | false
-  printed        | "Card to post"    | false
-  pulled         | "Pulled"          | false
-  right          | "Card is right"   | false
+pub table Status | label: Str              | is_open: Bool {
+  wrong          | "Card is wrong"         | true
+  no_card        | "No card"               | true
+  off_station    | "Wrong for its station" | true
+  unconfirmed    | "Confirm pairing"       | true
+  unread_words   | "Confirm wording"       | true
+  to_print       | "Card to print"         | false
+  printed        | "Card to post"          | false
+  pulled         | "Pulled"                | false
+  right          | "Card is right"         | false
 }
 
 // `findings` are all the concerns in the dish, and `warnings` are those that its posted card
-// denies. `new_card` is the one that she's asked for, and it's the `replacement` to print unless
-// there are `words_to_confirm`. Only `review` can make one of these.
+// denies. `station_warnings` are those that its station's name does. `new_card` is the one that
+// she's asked for, and it's the `replacement` to print unless there are `words_to_confirm`. Only
+// `review` can make one of these.
 pub type Review {
   pub readonly dish: Dish,
   pub readonly posted: Posted?,
@@ -44,6 +47,7 @@ pub type Review {
   pub readonly decision: Decision,
   pub readonly findings: List<Finding>,
   pub readonly warnings: List<Finding>,
+  pub readonly station_warnings: List<Finding>,
   pub readonly new_card: Card?,
   pub readonly words_to_confirm: Words?,
   pub readonly replacement: Card?,
@@ -159,7 +163,16 @@ pub fn review(
     }
   }
 
+  claim every concern: Concern {
+    (kitchen.reaches(concern, batches) and sign_denies(dish.station, concern))
+      == any warning in result.station_warnings { warning.concern == concern }
+  }
+
   // Every warning has the chain of ingredients behind it.
+  claim every warning in result.station_warnings {
+    warning.chains.size > 0 and kitchen.bears_out(warning, batches)
+  }
+
   claim every warning in result.warnings {
     warning.chains.size > 0 and kitchen.bears_out(warning, batches)
   }
@@ -218,13 +231,25 @@ pub fn review(
     decision,
     findings,
     warnings,
+    station_warnings: findings.filter(finding => misleads(dish.station, finding.concern)),
     new_card,
     words_to_confirm: words,
     replacement: if words is none { new_card } else { none },
   }
 }
 
+// No card makes up for a station's claim, though a wrong or missing one is dealt with first.
 pub fn Review.status(self) -> Status {
+  status = @card_status()
+  if @station_warnings.is_empty() or status is :pulled | :wrong | :no_card {
+    status
+  } else {
+    :off_station
+  }
+}
+
+// How far the work on its card has got, whatever its station's name says.
+pub fn Review.card_status(self) -> Status {
   if @decision.is_pulled { return :pulled }
   if @replacement is some(card) {
     return if @decision.printed == card { :printed } else { :to_print }
@@ -243,6 +268,10 @@ pub fn Review.if_serving(self, kitchen: Kitchen, number: Str) -> Review {
     serving: number,
     wording: none,
   })
+}
+
+pub fn Review.warns_of(self, concern: Concern) -> Bool {
+  @warnings.any(it => it.concern == concern) or @station_warnings.any(it => it.concern == concern)
 }
 
 pub fn Review.card(self) -> Card { card_of(@dish, @posted) }

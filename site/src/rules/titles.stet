@@ -1,7 +1,7 @@
 // A title such as "Vegan Chili" makes promises too, and a diner believes them as readily as the
 // small print.
 import unicode
-import ./concerns { concerns_named }
+import ./concerns { Concern, concerns_named }
 import ./denials { begins_denial, casts_doubt, is_negation }
 import ./names
 import ./promises { Promise, has_opening, promise_against, promise_named }
@@ -220,6 +220,18 @@ fn cut_at_denial(title: Str) -> (Text, Text?) {
 }
 
 pub fn denial_in(title: Str) -> Text? { cut_at_denial(title).1 }
+
+pub fn is_only_a_name(text: Str) -> Bool {
+  promises_in(text).is_empty() and denial_in(text) is none
+}
+
+// A station such as "Nut-Free Bar" is a claim too, and so is a batch's number such as "GF 12".
+pub fn misleads(name: Str, concern: Concern) -> Bool {
+  claim if concern == :unknown { result == not is_only_a_name(name) }
+
+  promises_in(name).any(promise => promise.is_broken_by(concern))
+    or (concern == :unknown and denial_in(name) is not none)
+}
 
 // Whether a title's other words may take back its claims, as in "Pie (not vegan or GF)". A dish is
 // still checked against those claims, but they can't be printed apart from those words.

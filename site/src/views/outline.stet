@@ -38,9 +38,7 @@ view Label(part: Part, review: Review) {
     if not part.step.detail.is_empty() { <small>{part.step.detail}</small> }
     if not part.step.remark.is_empty() { <em>{part.step.remark}</em> }
     for concern in part.concerns {
-      <span class="badge" class.danger={review.warnings.any(warning => warning.concern == concern)}>
-        {concern.label}
-      </span>
+      <span class="badge" class.danger={review.warns_of(concern)}>{concern.label}</span>
     }
   </span>
 }

@@ -9,7 +9,7 @@ import ../rules/review { Review }
 import ./card_face { CardFace }
 
 live queue = desk.check.to_print()
-live printed = @queue.count(review => review.status() == :printed)
+live printed = @queue.count(review => review.card_status() == :printed)
 live undecided = desk.check.undecided()
 live staying = desk.check.reviews.count(review => review.status() == :right)
 
@@ -86,7 +86,7 @@ view Preview(review: Review) {
         {review.dish.name}
       </button>
       <span class="muted">
-        if review.status() == :printed {
+        if review.card_status() == :printed {
           "Printed"
         } else if review.decision.printed is not none {
           "Changed since it was printed"

@@ -82,28 +82,35 @@ view Recook(review: Review, batch: Batch, on.done) {
   </section>
 }
 
-// What the posted card would be wrong about, if this batch were served.
+// What the posted card or the station's name would be wrong about, if this batch were served.
 view Outcome(review: Review, kitchen: Kitchen, number: Str) {
   live swapped = review.if_serving(kitchen, number)
-  live warnings = @swapped.warnings
-  live concerns = phrases.concerns_text(@warnings.map(warning => warning.concern))
-
+  live warnings = @swapped.findings.filter(finding => @swapped.warns_of(finding.concern))
   live is_right =
     review.posted is not none and @warnings.is_empty() and @swapped.words_to_confirm is none
 
   <div class="outcome" data-status={if @is_right { "right" } else { "wrong" }}>
-    <p>
-      if review.posted is none {
-        <Icon name={icons.square_dashed}/>"It would still need a card."
-      } else if @is_right {
-        <Icon name={icons.circle_check}/>"The posted card would be right."
-      } else if @warnings.is_empty() {
+    if not @swapped.station_warnings.is_empty() {
+      <p>
+        <Icon name={icons.signpost}/>
+        "It would have {phrases.against_station(review, @swapped.station_warnings)}."
+      </p>
+    }
+    if review.posted is none {
+      <p><Icon name={icons.square_dashed}/>"It would still need a card."</p>
+    } else if not @swapped.warnings.is_empty() {
+      <p>
+        <Icon name={icons.triangle_alert}/>
+        "The posted card would be wrong about {phrases.findings_text(@swapped.warnings)}."
+      </p>
+    } else if @swapped.words_to_confirm is not none {
+      <p>
         <Icon name={icons.circle_question_mark}/>
         "It has unknown contents, so you'd have to confirm the posted card's words."
-      } else {
-        <Icon name={icons.triangle_alert}/>"The posted card would be wrong about {@concerns}."
-      }
-    </p>
+      </p>
+    } else if @is_right {
+      <p><Icon name={icons.circle_check}/>"The posted card would be right."</p>
+    }
     for at, chain in @warnings.flat_map(warning => warning.chains) key at {
       <Steps kitchen={kitchen} chain={chain}/>
     }

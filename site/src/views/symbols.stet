@@ -25,6 +25,7 @@ table concern_drawing(concern: Concern) -> Drawing {
 table status_drawing(status: Status) -> Drawing {
   :wrong                => icons.triangle_alert
   :no_card              => icons.square_dashed
+  :off_station          => icons.signpost
   :unconfirmed          => icons.link
   :unread_words         => icons.circle_question_mark
   :to_print or :printed => icons.printer

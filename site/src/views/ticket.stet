@@ -11,9 +11,8 @@ pub view Ticket(review: Review) {
     }
     <ul>
       for finding in review.findings {
-        is_denied = review.warnings.any(warning => warning.concern == finding.concern)
         sources = finding.chains.map(chain => desk.check.kitchen.name_of(chain.source()))
-        <li class.denied={is_denied}>
+        <li class.denied={review.warns_of(finding.concern)}>
           <b>{finding.concern.label}</b> <span>{sources.join(", ")}</span>
         </li>
       }

@@ -1,4 +1,5 @@
-// Where a dish and its card disagree, with the chain of ingredients behind each disagreement.
+// Where a dish and its card or station disagree, with the chain of ingredients behind each
+// disagreement.
 import ../desk
 import ../rules/cards { Card }
 import ../rules/concerns { Concern }
@@ -11,8 +12,19 @@ import ./steps { Steps }
 import ./symbols { ConcernIcon }
 
 pub view Warnings(review: Review) {
+  for warning in review.station_warnings {
+    <Warning warning={warning} is_open={review.status().is_open}>
+      <h3>"It has {phrases.against_station(review, [warning])}"</h3>
+      <p>
+        "Diners trust the station's name, whatever the card says. Swap the batch or pull the dish."
+      </p>
+    </Warning>
+  }
   for warning in review.warnings {
-    <Warning review={review} warning={warning}/>
+    <Warning warning={warning} is_open={review.card_status().is_open}>
+      <h3>{phrases.warning_title(review, warning.concern)}</h3>
+      if phrases.warning_detail(review.card(), warning.concern) is some(detail) { <p>{detail}</p> }
+    </Warning>
   }
   for concern in review.card().needless(review.findings) {
     <Needless review={review} concern={concern}/>
@@ -21,13 +33,10 @@ pub view Warnings(review: Review) {
 }
 
 // A warning stays in view once it's been dealt with, but more quietly.
-view Warning(review: Review, warning: Finding) {
-  <section class="finding denied" class.open={review.status().is_open}>
+view Warning(warning: Finding, is_open: Bool, children: view()) {
+  <section class="finding denied" class.open={is_open}>
     <span class="symbol"><ConcernIcon concern={warning.concern}/></span>
-    <div>
-      <h3>{phrases.warning_title(review, warning.concern)}</h3>
-      if phrases.warning_detail(review.card(), warning.concern) is some(detail) { <p>{detail}</p> }
-    </div>
+    <div>children()</div>
     for at, chain in warning.chains key at {
       <Steps kitchen={desk.check.kitchen} chain={chain} is_linked/>
       if warning.concern == :unknown and chain.source() is :ingredient(_) {

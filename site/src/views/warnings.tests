@@ -1,8 +1,13 @@
-import test_tabs
-import ../driving { remark }
+import test_tabs { css }
+import ../driving {
+  cards_to_print, change_card, confirm_words, open_screen, print_and_post, remark, warnings,
+}
 import ../hall { Hall }
 
 with test_tabs
+
+const advice =
+  "Diners trust the station's name, whatever the card says. Swap the batch or pull the dish."
 
 const nut_free_bar = Hall {
   recipes: "Pilaf,Rice\nToast,Flour",
@@ -13,5 +18,58 @@ const nut_free_bar = Hall {
 test "peanuts at the Nut-Free Bar aren't called right, though their card is true" {
   tab = nut_free_bar.open()
   expect remark(tab, "Toast") == "Card is right"
-  expect remark(tab, "Pilaf") != "Card is right"
+  expect remark(tab, "Pilaf") == "Wrong station for peanuts"
+  expect tab.texts(css("h1")) == ["1 dish is wrong for its station"]
+  expect warnings(tab)
+    == ["It has peanuts, which “Nut-Free Bar” rules out {advice} Peanut oil added Pilaf B1"]
+  expect tab.texts(css(".ticket .denied b")) == ["Peanuts"]
+
+  change_card(tab, "Pilaf")
+  expect cards_to_print(tab) == []
+  expect tab.texts(css(".errands li")) == ["Nut-Free Bar: swap or pull Pilaf, which has peanuts."]
+}
+
+test "a batch that keeps the station's claim makes the dish right" {
+  tab = nut_free_bar.open()
+  tab.click("Swap the batch")
+  expect tab.texts(css(".fresh .outcome"))
+    == ["It would have peanuts, which “Nut-Free Bar” rules out. Peanut oil added Pilaf B1/2"]
+  tab.type("Peanut oil", "Leave it out")
+  expect tab.texts(css(".fresh .outcome")) == ["The posted card would be right."]
+  tab.click("Record and serve B1/2")
+  expect remark(tab, "Pilaf") == "Card is right" and warnings(tab) == []
+}
+
+test "pulling the dish leaves no problem open" {
+  tab = nut_free_bar.open()
+  tab.click("Pull the dish")
+  expect tab.texts(css("h1")) == ["Every dish on the line has a true card"]
+  expect tab.count(css(".finding.open")) == 0
+}
+
+test "no new card makes up for bacon at the Vegan Station" {
+  tab = Hall {
+    recipes: "Pilaf,Rice; Bacon",
+    batches: "B1,Pilaf,Vegan Station",
+    cards: "Pilaf,Vegan Station,none,Vegan",
+  }.open()
+
+  expect tab.texts(css(".finding.open h3"))
+    == ["It has pork, which “Vegan Station” rules out", "It has pork"]
+
+  open_screen(tab, "Print")
+  tab.click("Correct its card")
+  open_screen(tab, "The line")
+  expect remark(tab, "Pilaf") == "Wrong station for pork"
+  print_and_post(tab)
+  expect tab.texts(css(".posted .face")) == ["Pilaf Contains no major allergens"]
+  expect remark(tab, "Pilaf") == "Wrong station for pork"
+}
+
+test "unknown contents break any claim or denial in a station's name, even with confirmed words" {
+  station = each("GF Corner", "Sugar-Free Bar", "No Allergens Bar")
+  tab = Hall { recipes: "Pilaf,Tub", batches: "B1,Pilaf,{station}", cards: "Pilaf,,unknown" }.open()
+  confirm_words(tab)
+  expect remark(tab, "Pilaf") == "Wrong station for unknown contents"
+  expect tab.texts(css(".chain b")) == ["Tub", "Pilaf"]
 }
