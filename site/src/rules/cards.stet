@@ -1,15 +1,15 @@
 // Where a card disagrees with a dish, and how to write one that doesn't.
 import json { Json }
-import ./cautions { cautions_in }
+import ./cautions { cautions_in, is_general_caution, is_plain_caution, stand_in }
 import ./concerns { Concern, in_order }
 import ./denials { is_denial }
 import ./entries { is_food, unclear_promise_in }
-import ./kitchen { Finding }
+import ./kitchen { Finding, has_unknown }
 import ./promises { Promise }
 import ./titles { denial_in, is_hedged, promises_in, without_promises, without_promises_or_denials }
 
 // `listed` has :unknown if the card says that some contents aren't known. `also_listed` has the
-// other words under Contains. A new card repeats one such as kiwi, but never a denial or a claim.
+// other words under Contains. A new card repeats kiwi or a plain caution, but never a claim.
 pub data Card {
   title: Text,
   listed: List<Concern> = [],
@@ -29,7 +29,7 @@ pub fn Card.words(self) -> Words { Words { title: @title, others: @also_listed }
 pub fn Card.all_promises(self) -> List<Promise> {
   claim every promise in @promises { result.has(promise) }
   claim every promise in promises_in(@title) { result.has(promise) }
-  claim if every entry in @also_listed { is_food(entry) } {
+  claim if every entry in @also_listed { is_food(entry) or is_plain_caution(entry) } {
     every promise in result { @promises.has(promise) or promises_in(@title).has(promise) }
   }
 
@@ -52,6 +52,35 @@ pub fn Card.cautions(self) -> List<Concern> {
   unread = @promises.filter(promise => not promise.is_printable()).map(promise => promise.label())
   remarks = @also_listed.filter(entry => not is_food(entry))
   ([@title] + unread + remarks).flat_map(words => cautions_in(words))
+}
+
+// Whether any part of it warns of something besides the allergens that are followed.
+pub fn Card.has_general_caution(self) -> Bool {
+  is_general_caution(@title)
+    or @also_listed.any(entry => is_general_caution(entry))
+    or @promises.any(promise => not promise.is_printable() and is_general_caution(promise.label()))
+}
+
+// The cautions that a new card repeats word for word, from under Contains and then Claims.
+pub fn Card.plain_cautions(self) -> List<Text> {
+  claim every entry: Text {
+    result.has(entry)
+      == (is_plain_caution(entry) and (@also_listed.has(entry) or @promises.has(:other(entry))))
+  }
+
+  claimed =
+    @promises.filter_map(promise => if promise is :other(words) { Text(words) } else { none })
+  (@also_listed + claimed.filter(entry => not @also_listed.has(entry))).filter(
+    entry => is_plain_caution(entry)
+  )
+}
+
+// This card, with a caution if it would otherwise lose all that an earlier one had.
+pub fn Card.heeding(self, earlier: Card) -> Card {
+  claim if earlier.has_general_caution() { result.has_general_caution() }
+
+  if @has_general_caution() or not earlier.has_general_caution() { return self }
+  Card { ..self, also_listed: @also_listed + [Text(stand_in)] }
 }
 
 pub fn Card.omits(self, concern: Concern) -> Bool {
@@ -117,13 +146,23 @@ pub fn Card.may_promise(self, promise: Promise, findings: [Finding]) -> Bool {
 pub fn Card.corrected(self, findings: [Finding]) -> Card {
   claim every finding in findings { not result.denies(finding.concern) }
 
-  // The card doesn't contradict itself.
-  claim every concern in result.listed { not result.denies(concern) }
-
-  // It repeats the other words under Contains, except for denials and claims.
-  claim every entry: Text {
-    result.also_listed.has(entry) == (@also_listed.has(entry) and is_food(entry))
+  // The card doesn't contradict itself, though it may have a caution beside needless unknown
+  // contents.
+  claim every concern in result.listed { concern == :unknown or not result.denies(concern) }
+  claim if result.listed.has(:unknown) {
+    result.all_promises().is_empty() and denial_in(result.title) is none
   }
+
+  // It repeats the other words under Contains, except for denials and claims. Unless the dish has
+  // unknown contents, it repeats each plain caution too.
+  claim every entry: Text {
+    entry == stand_in
+      or result.also_listed.has(entry)
+        == ((@also_listed.has(entry) and is_food(entry))
+          or (@plain_cautions().has(entry) and not has_unknown(findings)))
+  }
+
+  claim if @has_general_caution() { result.has_general_caution() }
 
   // A correction loses no allergen that the card told of, and keeps each claim that it may.
   claim every concern in @listed { result.listed.has(concern) }
@@ -173,15 +212,18 @@ pub fn Card.corrected(self, findings: [Finding]) -> Card {
     without_promises(@title)
   }
 
-  card = Card {
-    title,
-    listed,
-    also_listed: @also_listed.filter(entry => is_food(entry)),
-    promises: promises.filter(promise => @may_promise(promise, findings)),
+  foods = @also_listed.filter(entry => is_food(entry))
+  also_listed = if has_unknown(findings) {
+    foods
+  } else {
+    foods.filter(entry => not is_plain_caution(entry)) + @plain_cautions()
   }
 
+  kept_promises = promises.filter(promise => @may_promise(promise, findings))
+  card = Card { title, listed, also_listed, promises: kept_promises }.heeding(self)
+
   // Its promises are in just its small print and its title, and the old card made each of them.
-  prove every entry in card.also_listed { is_food(entry) }
+  prove every entry in card.also_listed { is_food(entry) or is_plain_caution(entry) }
   prove if @all_promises() returns made {
     every promise in card.promises { made.has(promise) }
   }

@@ -1,8 +1,11 @@
 // Words that warn of an allergen without listing it, such as "Not suitable for nut allergies". The
 // sheets can't see cross-contact, so the posted card may be the only record of it.
+import unicode
 import ./concerns { Concern }
-import ./denials { promises_against, words_of }
+import ./denials { is_caution, is_denial, promises_against, words_of }
+import ./entries { unclear_promise_in }
 import ./promises { promise_against }
+import ./titles { promises_in }
 
 // Each is followed by what may be there.
 const alerts = [
@@ -65,3 +68,81 @@ test cautions_in {
   "Dairy-free pie (not egg-free)"   => [:egg]
   "Does not contain traces of nuts" => []
 }
+
+// The words of each part that can be read by itself, so that "Not spicy, gluten-free" is two.
+fn sentences_in(text: Str) -> List<List<Text>> {
+  marked = text.lower_ascii().replace(" - ", ".").replace(" but ", ".")
+  unicode.split_where(marked, c => ".,;!()[]–—".chars.has(c)).map(sentence => words_of(sentence))
+}
+
+// "Not kiwi-free" takes a claim back, though it isn't one that's checked.
+fn takes_back(words: [Text]) -> Bool {
+  is_disclaimer(words)
+    or (words.first() == "not" and words.has("free") and is_caution(words.join(" ")))
+}
+
+// "Contains no nuts" and "May contain: none" begin as a warning does, and warn of nothing.
+fn is_reassurance(words: [Text]) -> Bool {
+  match if words is ["may", ..] { words[1..] } else { words } {
+    ["contains"] => true
+    ["contain" | "contains", "no" | "none" | "nothing" | "nil" | "zero" | "only", ..] => true
+    ["contain" | "contains", "n", "a"] => true
+    else => false
+  }
+}
+
+fn has_warning(text: Str) -> Bool {
+  words = words_of(text)
+  for at in 0..words.size {
+    if not warned_at(words, at).is_empty() and not is_reassurance(words[at..]) { return true }
+  }
+
+  sentences_in(text).any(sentence => before_disclaimer(sentence).size < sentence.size)
+}
+
+fn before_disclaimer(words: [Text]) -> [Text] {
+  for at in 0..words.size {
+    if takes_back(words[at..]) { return words[..at] }
+  }
+
+  words
+}
+
+// A warning that no list of allergens can stand for, such as "Not suitable for allergy sufferers".
+pub fn is_general_caution(text: Str) -> Bool { has_warning(text) and cautions_in(text).is_empty() }
+
+// These keep a "not" from the claim that it takes back, in "Not suitable for a vegan diet".
+const links = ["suitable", "safe", "recommended", "guaranteed", "for", "a"]
+
+// Each is a claim, unless it's being warned off.
+const unchecked_claims = ["halal", "kosher", "low fat", "low sodium", "safe", "suitable"]
+
+fn promises_nothing(sentence: [Text]) -> Bool {
+  unlinked = sentence.filter(word => not links.has(word)).join(" ").replace(" or ", " not ")
+  if promises_in(unlinked).any(promise => promise is not :other(_)) { return false }
+
+  words = before_disclaimer(sentence)
+  for at, word in words {
+    rest = words[at..]
+    is_warned_off = words[..at].any(it => it is "not" | "unsuitable" | "unsafe")
+    if begins_with_any(rest, unchecked_claims) and not is_warned_off { return false }
+    if is_denial(word) and not begins_with_any(rest, alerts + ["not listed"]) { return false }
+  }
+
+  true
+}
+
+// A general caution that neither claims nor denies anything, so that it's true of any dish.
+pub fn is_plain_caution(entry: Str) -> Bool {
+  claim if result {
+    is_general_caution(entry) and unclear_promise_in(entry) is none
+  }
+
+  is_general_caution(entry)
+    and unclear_promise_in(entry) is none
+    and sentences_in(entry).all(sentence => promises_nothing(sentence))
+}
+
+// What a new card says if it can't repeat a general caution. A card that said nothing would be
+// taken for the all-clear.
+pub const stand_in = "May be unsuitable for some diners. Please ask staff."

@@ -81,3 +81,65 @@ test "nor is there one once unknown contents have come and gone" (
     expect face_of(Card { ..in_doubt, listed: [] }.corrected([])).lead != :all_clear
   }
 }
+
+// The lines that a new card has for a dish with pork, from its claims on.
+fn lines_of(posted: Card) -> Text {
+  face = face_of(posted.corrected(dish_with([:pork])))
+  contents = face.allergens.map(it => Text(it.label)) + face.others
+  lead: List<Text> = if face.lead is some(it) {
+    [([Text(it.text)] + contents).join(" ")]
+  } else {
+    []
+  }
+
+  (face.claims + lead + face.cautions).join(" | ").replace(stand_in, "ASK")
+}
+
+fn new_lines(contains: Str, claims: Str) -> Text { lines_of(card_in("Pilaf", contains, claims)) }
+
+test "these are repeated as they are" {
+  words = each(
+    "Not suitable for allergy sufferers",
+    "Not suitable for vegan or vegetarian diets",
+    "Not suitable for a gluten-free diet",
+    "Not kiwi-free",
+    "Not guaranteed allergen-free",
+    "Made in a kitchen that is not allergen-free",
+    "We cannot guarantee that it is allergen-free",
+    "May contain allergens that are not listed, so please ask",
+    "Nut traces",
+    stand_in,
+  )
+  for posted in [card_in("Pilaf", words, ""), card_in("Pilaf", "", words)] {
+    expect posted.corrected([]) == Card { title: "Pilaf", also_listed: [words] }
+  }
+}
+
+test new_lines {
+  "milk and may contain kiwi", ""                => "Contains Milk | may contain kiwi"
+  "May contain kiwi, milk", ""                   => "Contains Milk | May contain kiwi"
+  "Not safe for kiwi allergies, mango", ""       => "Contains mango | Not safe for kiwi allergies"
+  "Unsafe for infants, may contain bones", ""    => "Unsafe for infants | may contain bones"
+  "May contain kiwi", "May contain kiwi"         => "May contain kiwi"
+  "", "May contain bones, Halal"                 => "May contain bones"
+  "", "GF, may contain kiwi, mango"              => "Gluten-free | may contain kiwi, mango"
+  "", "Contains pork and beef"                   => "Contains pork and beef"
+  "", "May contain kiwi but suitable for vegans" => "ASK"
+  "May contain kiwi but no other allergens", ""  => "ASK"
+  "Not for children. Nut-free", ""               => "ASK"
+  "", "May contain nuts"                         => "Contains Peanuts Tree nuts"
+}
+
+test "words that only look like a warning leave the all-clear" {
+  words = each("Contains no major allergens", "May contain: none", "No traces of kiwi", "Not spicy")
+  expect new_lines(words, "") == "Contains no major allergens"
+  expect new_lines("", "{words}; Not spicy, sugar-free") == "Contains no major allergens"
+}
+
+test "a caution in a title stays there, with no all-clear under it" {
+  expect lines_of(Card { title: "Pilaf (may contain traces of allergens)" }) == ""
+}
+
+test "a card that lists unknown contents for nothing keeps its caution word for word" {
+  expect new_lines("unknown; Not for kiwi allergies", "Vegan") == "Not for kiwi allergies"
+}

@@ -1,10 +1,10 @@
 // Reading and writing the lists that a sheet keeps in one cell.
 import ./cards { Card }
-import ./cautions { cautions_in }
+import ./cautions { cautions_in, is_general_caution, is_plain_caution }
 import ./concerns { Concern, concerns_implied, concerns_named, in_order }
 import ./denials {
   begins_with_not, casts_doubt, ends_in_denial, is_caution, is_denial, is_plain_denial,
-  promises_against,
+  promises_against, words_of,
 }
 import ./entries { is_food, possible_promises }
 import ./kitchen { Finding }
@@ -256,9 +256,44 @@ fn whole_clauses(part: Str) -> List<Text> {
   if is_cut_short { clauses[..from] + [rest] } else { clauses }
 }
 
+// Whether a caution goes on past a comma, as in "May contain kiwi, mango". In "Unsafe for kiwi
+// allergies, mango", it has come to its end.
+fn runs_on(caution: Str, next: Str) -> Bool {
+  last_word = words_of(caution).last() else ""
+  has_ended =
+    (last_word.starts_with("allerg") or last_word == "sufferers") and words_of(next).size == 1
+  is_plain_caution(caution)
+    and not has_ended
+    and not is_general_caution(next)
+    and is_plain_caution("{caution}, {next}")
+    and listing_of(items_in(next)).concerns.is_empty()
+}
+
+// Puts each plain caution together again, so that a new card can repeat all of it.
+fn with_whole_cautions(clauses: [Text]) -> List<Text> {
+  var joined = List<Text>()
+  for clause in clauses {
+    if joined.last() is some(last) and runs_on(last, clause) {
+      joined[joined.size - 1].add(", {clause}")
+    } else {
+      joined.push(clause)
+    }
+  }
+
+  joined
+}
+
 fn listing_under_contains(cell: Str) -> Listing {
-  clauses = names_in(cell).flat_map(part => whole_clauses(part))
-  entries = clauses.flat_map(clause => entries_with_doubts(clause))
+  clauses = names_in(cell).flat_map(part => with_whole_cautions(whole_clauses(part)))
+  entries = clauses.flat_map(clause => {
+    parts = entries_with_doubts(clause)
+    if is_plain_caution(clause) and listing_of(parts).concerns.is_empty() {
+      [clause]
+    } else {
+      parts
+    }
+  })
+
   listing_of(entries.filter(entry => not lists_nothing(entry)))
 }
 
@@ -354,7 +389,22 @@ fn promises_under_claims(cell: Str) -> List<Promise> {
     if not doubtful.is_empty() { promises.push(unclear_promise(words, doubtful)) }
   }
 
-  promises + parted_cautions(cell, promises)
+  with_general_cautions(cell, promises + parted_cautions(cell, promises))
+}
+
+// Puts each plain caution in place of the pieces that it was split into. Any other general caution
+// is kept as its whole group, if reading the claim in it has left no sign of it.
+fn with_general_cautions(cell: Str, promises: [Promise]) -> List<Promise> {
+  claim every promise in result { promises.has(promise) or not promise.is_printable() }
+
+  clauses = claim_groups(cell).flat_map(group => with_whole_cautions(clauses_in(group)))
+  split_up = clauses.filter(it => is_plain_caution(it) and not promises.has(:other(it)))
+  pieces = split_up.flat_map(it => readings_of(it)).flat_map(reading => reading.1)
+  kept = promises.filter(it => it is not :other(_) or not pieces.has(it))
+    + split_up.map(it => Promise.other(it))
+
+  if kept.any(promise => is_general_caution(promise.label())) { return kept }
+  kept + claim_groups(cell).filter(it => is_general_caution(it)).map(it => Promise.other(it))
 }
 
 // Each warning that splitting has parted from what it's about, as in "Unsafe for egg/soy

@@ -17,7 +17,8 @@ pub fn possible_promises(entry: Str) -> List<Promise> {
   promises
 }
 
+// One that no allergen breaks, such as "sugar-free", only matters as a denial.
 pub fn unclear_promise_in(entry: Str) -> Promise? {
   readings = possible_promises(entry)
-  if readings.is_empty() { none } else { unclear_promise(entry, readings) }
+  if readings.all(it => it is :other(_)) { none } else { unclear_promise(entry, readings) }
 }

@@ -1,5 +1,6 @@
 // Every word that a diner reads on a card, so that the claims reach as far as the paper.
-import ./cards { Card, Words }
+import ./cards { Card }
+import ./cautions { is_general_caution }
 import ./concerns { Concern }
 import ./entries { is_food }
 import ./kitchen { Kitchen }
@@ -14,13 +15,15 @@ pub table Lead | text: Str {
 
 const caution = "Some contents are unknown. May contain any allergen."
 
+// `others` follow the allergens, and each of `cautions` has a line of its own. So does `unknown`.
 pub data Face {
   title: Text,
   claims: List<Text>,
   lead: Lead?,
   allergens: List<Concern>,
   others: List<Text>,
-  caution: Text?,
+  cautions: List<Text>,
+  unknown: Text?,
 }
 
 // `footer` is the small print that says where the card goes.
@@ -28,29 +31,33 @@ pub data Printout { card: Card, footer: Text }
 
 // It says that some contents are unknown, and no part of it says that anything is absent.
 pub spec fn Face.rules_nothing_out(self) -> Bool {
-  @caution == caution
+  @unknown == caution
     and is_only_a_name(@title)
     and @claims.is_empty()
     and @lead != :all_clear
-    and every entry in @others { is_food(entry) }
+    and every entry in @others + @cautions { is_food(entry) }
 }
 
 // Someone who has to avoid this is told of it, and isn't given the all-clear.
 pub spec fn Face.tells_of(self, concern: Concern) -> Bool {
   @lead != :all_clear
-    and if concern == :unknown { @caution == caution } else { @allergens.has(concern) }
+    and if concern == :unknown { @unknown == caution } else { @allergens.has(concern) }
 }
 
 pub fn face_of(card: Card) -> Face {
   claim if card.admits_to_unknown() { result.rules_nothing_out() }
   claim every concern: Concern { result.tells_of(concern) == card.listed.has(concern) }
-  claim result.title == card.title and result.others == card.also_listed
+  claim if card.has_general_caution() { result.lead != :all_clear }
+  claim result.title == card.title
+  claim result.cautions == card.also_listed.filter(entry => is_general_caution(entry))
+  claim result.others == card.also_listed.filter(entry => not is_general_caution(entry))
   claim result.claims == card.promises.map(promise => promise.label())
 
   allergens = card.listed.filter(concern => concern != :unknown)
-  lead: Lead? = if allergens.size + card.also_listed.size > 0 {
+  others = card.also_listed.filter(entry => not is_general_caution(entry))
+  lead: Lead? = if allergens.size + others.size > 0 {
     :contains
-  } else if card.listed.is_empty() {
+  } else if card.listed.is_empty() and not card.has_general_caution() {
     :all_clear
   } else {
     none
@@ -61,8 +68,9 @@ pub fn face_of(card: Card) -> Face {
     claims: card.promises.map(promise => promise.label()),
     lead,
     allergens,
-    others: card.also_listed,
-    caution: if card.listed.has(:unknown) { caution } else { none },
+    others,
+    cautions: card.also_listed.filter(entry => is_general_caution(entry)),
+    unknown: if card.listed.has(:unknown) { caution } else { none },
   }
 }
 
@@ -107,7 +115,11 @@ pub proof fn prints_the_truth(kitchen: Kitchen, review: Review) {
   }
 
   claim if kitchen.reaches(:unknown, review.served()) and printout_of(review) is some(printout) {
-    face = face_of(printout.card)
-    review.decision.confirmed.has(Words { title: face.title, others: face.others })
+    review.decision.confirmed.has(printout.card.words())
+  }
+
+  // A general caution never turns into the all-clear.
+  claim if printout_of(review) is some(printout) and review.posted is some(posted) {
+    if posted.card.has_general_caution() { face_of(printout.card).lead != :all_clear }
   }
 }

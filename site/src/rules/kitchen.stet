@@ -137,6 +137,8 @@ proof fn Kitchen.misses_nothing(self, found: Map<Id, Chain>, chain: Chain, serve
 // A concern that's in a dish, with a chain to each item that brings it.
 pub data Finding { key concern: Concern, chains: List<Chain> } where chains.size > 0
 
+pub fn has_unknown(findings: [Finding]) -> Bool { findings.any(it => it.concern == :unknown) }
+
 // Whether a concern is in the served batches, by a chain of any length.
 pub spec fn Kitchen.reaches(self, concern: Concern, served: [Id]) -> Bool {
   any chain: Chain { @is_real(chain, served) and @brings(chain.source(), concern) }

@@ -3,7 +3,7 @@ import json { Json }
 import ./cards { Card, Words }
 import ./concerns { Concern }
 import ./cooking { batch_id }
-import ./kitchen { Finding, Id, Kitchen }
+import ./kitchen { Finding, Id, Kitchen, has_unknown }
 import ./names
 import ./pairing { Dish, Pin }
 import ./records { Posted }
@@ -81,8 +81,8 @@ fn new_card_for(posted: Posted?, decision: Decision, findings: [Finding]) -> Car
 
   if decision.is_pulled { return none }
   wording = try decision.wording
-  card = wording.corrected(findings)
-  old_card = posted?.card else return card
+  old_card = posted?.card else return wording.corrected(findings)
+  card = wording.heeding(old_card).corrected(findings)
 
   is_good_as_it_is = old_card.warnings(findings).is_empty()
     and (wording.says_the_same(old_card) or card.says_the_same(old_card))
@@ -97,7 +97,7 @@ fn words_to_confirm(
   decision: Decision,
   findings: [Finding],
 ) -> Words? {
-  if decision.is_pulled or findings.all(finding => finding.concern != :unknown) { return none }
+  if decision.is_pulled or not has_unknown(findings) { return none }
 
   words = match new_card {
     some(it) => it.words()
@@ -133,8 +133,18 @@ pub spec fn Review.has_only_confirmed_words(self) -> Bool {
     and (if @status() == :right { @decision.confirmed.has(@card().words()) })
 }
 
+// However she has reworded it, a card with a general caution is replaced by one that has one.
+pub spec fn Review.keeps_caution(self) -> Bool {
+  if @replacement is some(new_card)
+      and @posted is some(posted)
+      and posted.card.has_general_caution() {
+    new_card.has_general_caution()
+  }
+}
+
 pub spec fn Review.is_true_of(self, kitchen: Kitchen) -> Bool {
   (if kitchen.reaches(:unknown, @served()) { @admits_to_unknown() and @has_only_confirmed_words() })
+    and @keeps_caution()
     and every concern: Concern {
       if kitchen.reaches(concern, @served()) { @allows_for(concern) }
     }

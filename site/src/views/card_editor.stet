@@ -4,8 +4,10 @@ import widgets/dialog
 import widgets/toasts
 import ../desk
 import ../rules/cards { Card }
+import ../rules/cautions { is_plain_caution, stand_in }
 import ../rules/concerns { Concern }
 import ../rules/entries { is_food }
+import ../rules/kitchen { has_unknown }
 import ../rules/phrases
 import ../rules/promises { Promise, usual }
 import ../rules/review { Review }
@@ -16,7 +18,7 @@ import ./ticks { set_ticked }
 pub view CardEditor(review: Review, on.close) {
   var draft = review.decision.wording else review.card()
 
-  live preview = @draft.corrected(review.findings)
+  live preview = @draft.heeding(review.card()).corrected(review.findings)
 
   fn save() {
     if @draft.title.is_blank() { return }
@@ -41,7 +43,7 @@ pub view CardEditor(review: Review, on.close) {
             </p>
           }
           <Allergens draft={edit @draft} review={review}/>
-          if review.findings.any(finding => finding.concern == :unknown) {
+          if has_unknown(review.findings) {
             <OtherWords draft={edit @draft} review={review}/>
           }
           <Claims draft={edit @draft} review={review}/>
@@ -81,8 +83,9 @@ view Allergens(edit draft: Card, review: Review) {
 
 // She has to confirm what's left of these, so she can take off any that promises something.
 view OtherWords(edit draft: Card, review: Review) {
-  live offered =
-    Set.of(review.card().also_listed + @draft.also_listed).keys().filter(it => is_food(it))
+  live offered = Set.of(review.card().also_listed + @draft.also_listed)
+    .keys()
+    .filter(it => is_food(it) and it != stand_in)
 
   if not @offered.is_empty() {
     <fieldset class="chips">
@@ -103,7 +106,8 @@ view OtherWords(edit draft: Card, review: Review) {
 
 view Claims(edit draft: Card, review: Review) {
   live made = @draft.corrected(review.findings).all_promises()
-  live offered = Set.of(usual + review.card().promises).keys()
+  live offered =
+    Set.of(usual + review.card().promises).keys().filter(it => not is_plain_caution(it.label()))
   live unchecked = @offered.filter(it => it is :other(_)).map(it => "“{it.label()}”")
 
   // A claim that's in the title is taken back by editing the title.

@@ -51,6 +51,11 @@ pub view CardFace(card: Card, denied: [Concern] = []) {
       }
       for concern in @missing { <li><ins>"+ {concern.label}"</ins></li> }
     </ul>
-    if @face.caution is some(caution) { <p class="caution">{caution}</p> }
+    for at, caution in @face.cautions key at {
+      <p class="caution">
+        if is_entry_false(caution) { <del>{caution}</del> } else { {caution} }
+      </p>
+    }
+    if @face.unknown is some(words) { <p class="caution">{words}</p> }
   </div>
 }
