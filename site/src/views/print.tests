@@ -1,5 +1,6 @@
 import test_tabs { css, open_tab }
-import ../driving { change_card, confirm_words, open_dish, open_screen, remark }
+import ../driving { cards_to_print, change_card, confirm_words, open_dish, open_screen, remark }
+import ../hall { Hall }
 
 with test_tabs
 
@@ -80,4 +81,17 @@ test "the paper has the new cards and nothing else, whichever screen is showing"
   expect not tab.is_visible(css(".posted"))
   expect tab.texts(css(".face")) == ["Minestrone Contains Fish Wheat Celery"]
   expect tab.texts(css(".cutout small")) == ["Soups and sides · B-114"]
+}
+
+const noodles = Hall {
+  recipes: "Peanut noodle salad,Rice; Peanut oil",
+  batches: "B1,Peanut noodle salad,Hot",
+  cards: "Sesame Noodle Salad,Hot,sesame",
+}
+
+test "correcting every card doesn't give a dish the title of a near match" {
+  tab = noodles.open()
+  open_screen(tab, "Print")
+  tab.click("Correct its card")
+  expect cards_to_print(tab) == []
 }
