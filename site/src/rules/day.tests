@@ -1,3 +1,4 @@
+import ../hall { Hall }
 import ../sample/sample
 import ./sheets { Sheet }
 
@@ -150,4 +151,47 @@ test "a dish that loses its card to another loses the new card that began from i
   expect titles_to_print(day) == ["Rice Pilaf"]
   day.pair(dish(day, "Rice pilaf").dish.id, :card(7))
   expect titles_to_print(day) == [] and dish(day, "Minestrone").status() == :wrong
+}
+
+table Name | text: Str {
+  chili    | "Chili"
+  vegan    | "Vegan chili"
+  marked   | "Chili (GF)"
+  bean     | "Bean chili"
+}
+
+type Food = rice | flour | tub
+type Dishes = List<(Name, Food)> where 1 <= it.size <= 3
+type Titles = List<Name> where it.size <= 3
+
+fn correct_all_and_compare(dishes: [(Name, Food)], titles: [Name]) {
+  var hall = Hall { recipes: "", batches: "", cards: "" }
+  for at, (name, food) in dishes {
+    hall.recipes.add("{name.text},Rice\n")
+    hall.batches.add("B{at},{name.text},Hot,{food.name}\n")
+  }
+
+  for title in titles { hall.cards.add("{title.text},Hot,none\n") }
+
+  var day = hall.day()
+  before = copy day.check().reviews
+  day.correct_undecided()
+  for at, after in day.check().reviews {
+    was = before[at]
+    expect after.posted == was.posted and after.is_guess == was.is_guess
+    expect after.words_to_confirm == was.words_to_confirm
+    if was.is_guess or was.words_to_confirm is not none {
+      expect after.decision == was.decision
+    } else {
+      expect (after.replacement is not none) == (was.status() is :wrong | :no_card)
+    }
+  }
+}
+
+test "correcting every card answers no question for her" (dishes: Dishes, titles: Titles) {
+  correct_all_and_compare(dishes, titles)
+}
+
+test "nor does it settle one dish's pairing by taking a rival out of the running" {
+  correct_all_and_compare([(:vegan, :flour), (:chili, :rice)], [:vegan, :marked])
 }
