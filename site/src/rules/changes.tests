@@ -164,7 +164,8 @@ fn Model.place_after(self, dish: Dish, step: Step) -> Place {
       confirmed: place.confirmed + [title],
     }
     :discard_card(it) if it == dish => Place { ..place, draft: none }
-    :correct_all if @status(place) is :wrong | :no_card => drafted
+    :correct_all if @status(place) is :wrong | :no_card and @title_to_confirm(place) is none =>
+      drafted
     :print if @status(place) == :to_print => Place { ..place, paper: @new_note(place) }
     :post if @status(place) == :printed => Place {
       ..place,

@@ -117,7 +117,9 @@ pub fn Day.pair(edit self, dish: Str, pin: Pin) {
   }
 
   for _, edit other in @decisions {
-    if pin is :card(_) and other.pin == pin { (other.pin, other.wording) = (:by_name, none) }
+    if pin.card_id() is some(id) and other.pin.card_id() == id {
+      (other.pin, other.wording) = (:by_name, none)
+    }
   }
 
   @decide(dish, it => (it.pin, it.wording) = (pin, none))
@@ -159,11 +161,21 @@ pub fn Day.confirm_words(edit self, review: Review) {
   @decide(review.dish.id, it => it.confirmed.push(words))
 }
 
+// Passes over each dish that has something to confirm, and confirms nothing for her.
 pub fn Day.correct_undecided(edit self) {
   claim @records == old @records and @serves_as(old self) and @has_printed_nothing_since(old self)
   claim @confirms_as(old self)
+  claim every dish: Text {
+    @decision(dish).pin == (old self).decision(dish).pin or @decision(dish).pin is :matched(_)
+  }
 
-  for review in @check().undecided() { @reword(review, review.card()) }
+  for review in @check().undecided() {
+    if review.needs_confirming() { continue }
+    @decide(review.dish.id, it => {
+      it.wording = review.card()
+      if it.pin == :by_name and review.posted is some(posted) { it.pin = :matched(posted.id) }
+    })
+  }
 }
 
 pub fn Day.take_down(edit self, card: Int) { @records.cards.retain(posted => posted.id != card) }

@@ -118,11 +118,19 @@ fn take_step(edit day: Day, step: Step) {
   }
 }
 
-test "whatever came before, correcting, printing and posting leaves no warning" (steps: [Step; 4]) {
+test "whatever came before, confirming, correcting, printing and posting leaves no warning" (
+  steps: [Step; 4],
+) {
   set_time_limit(120s)
 
   var day = lunch()
   for step in steps { take_step(edit day, step) }
+  for review in day.check().reviews {
+    if review.is_guess and review.posted is some(posted) {
+      day.pair(review.dish.id, :card(posted.id))
+    }
+  }
+
   for review in day.check().reviews { day.confirm_words(review) }
   day.correct_undecided()
   day.note_printed()
@@ -151,6 +159,13 @@ test "a dish that loses its card to another loses the new card that began from i
   expect titles_to_print(day) == ["Rice Pilaf"]
   day.pair(dish(day, "Rice pilaf").dish.id, :card(7))
   expect titles_to_print(day) == [] and dish(day, "Minestrone").status() == :wrong
+}
+
+test "so does one whose card was corrected along with all the rest" {
+  var day = lunch()
+  day.correct_undecided()
+  day.pair(dish(day, "Minestrone").dish.id, :card(7))
+  expect dish(day, "Rice pilaf").new_card is none and dish(day, "Minestrone").posted?.id == 7
 }
 
 table Name | text: Str {

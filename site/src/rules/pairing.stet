@@ -44,9 +44,14 @@ pub fn dishes_of(batches: [Batch]) -> List<Dish> {
   dishes.values()
 }
 
-// What the manager has said about a dish's card.
-pub type Pin = by_name | card(Int) | no_card
+// What the manager has said about a dish's card. She hasn't said anything of a `matched` one, which
+// is a sure match that a new card began from.
+pub type Pin = by_name | card(Int) | no_card | matched(Int)
 pub Pin is Json
+
+pub fn Pin.card_id(self) -> Int? {
+  if self is :card(id) | :matched(id) { id } else { none }
+}
 
 // A guess has to be confirmed before its dish counts as right.
 pub data Pair { dish: Text, card: Int, is_guess: Bool }
@@ -126,11 +131,12 @@ fn first_come(wanted: [Pair]) -> List<Pair> {
 pub fn pair_up(dishes: [Dish], cards: [Posted], pins: Map<Text, Pin>) -> List<Pair> {
   var wanted = List<Pair>()
   for dish in dishes {
-    if pins.get(dish.id) is some(:card(card)) and cards.any(posted => posted.id == card) {
+    if pins.get(dish.id)?.card_id() is some(card) and cards.any(posted => posted.id == card) {
       wanted.push(Pair { dish: dish.id, card, is_guess: false })
     }
   }
 
-  open = dishes.filter(dish => (pins.get(dish.id) else :by_name) == :by_name)
+  // Only her word takes a dish out of the running for the other cards.
+  open = dishes.filter(dish => (pins.get(dish.id) else :by_name) is :by_name | :matched(_))
   first_come(wanted + proposals(open, cards))
 }

@@ -69,6 +69,20 @@ pub fn words_text(words: Words) -> Text {
   "{title}, and {listed(words.others.map(entry => "“{entry}”"))}"
 }
 
+// Why a dish's card has to wait for her.
+pub fn questions_text(review: Review) -> Text {
+  var questions = List<Text>()
+  if review.is_guess {
+    questions.push("“{review.card().title}” is only a near match for its card.")
+  }
+
+  if review.words_to_confirm is not none {
+    questions.push("It has unknown contents, so its card's words need confirming.")
+  }
+
+  questions.join(" ")
+}
+
 // The state of the whole line, by whatever is most pressing.
 pub fn headline(check: Check) -> Text {
   (undecided, waiting) = (check.undecided().size, check.to_print().size)

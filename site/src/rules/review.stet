@@ -280,6 +280,11 @@ pub fn Review.if_serving(self, kitchen: Kitchen, number: Str) -> Review {
   })
 }
 
+// Whether there's a question about its pairing or its words, which only she can answer.
+pub fn Review.needs_confirming(self) -> Bool {
+  not @decision.is_pulled and (@is_guess or @words_to_confirm is not none)
+}
+
 pub fn Review.warns_of(self, concern: Concern) -> Bool {
   @warnings.any(it => it.concern == concern) or @station_warnings.any(it => it.concern == concern)
 }

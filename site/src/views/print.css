@@ -9,6 +9,7 @@
 figure { display: grid; grid-template-rows: 1fr auto; gap: 0.5rem; margin: 0 }
 figcaption { display: flex; justify-content: space-between; gap: 1rem }
 
+.to-confirm ul { width: 100%; margin: 0; padding-inline-start: 1.2rem }
 .errands ul { margin: 0.5rem 0 0; padding-inline-start: 1.2rem }
 
 .paper { display: none }

@@ -11,11 +11,22 @@ import ./card_face { CardFace }
 live queue = desk.check.to_print()
 live printed = @queue.count(review => review.card_status() == :printed)
 live undecided = desk.check.undecided()
+live to_confirm = desk.check.reviews.filter(review => review.needs_confirming())
 live staying = desk.check.reviews.count(review => review.status() == :right)
 
 fn print_cards() {
   desk.make(:note_printed)
   Window.print()
+}
+
+fn correct_cards() {
+  passed_over =
+    @undecided.filter(review => review.needs_confirming()).map(review => review.dish.name)
+  if not passed_over.is_empty() {
+    toasts.show("Passed over {phrases.listed(passed_over)}, which only you can confirm.")
+  }
+
+  desk.make(:correct_undecided)
 }
 
 fn post_cards() {
@@ -63,9 +74,21 @@ view Prompts() {
         </b>
         "{phrases.listed(@undecided.map(review => review.dish.name))}."
       </p>
-      <button on.click={desk.make(:correct_undecided)}>
+      <button on.click={correct_cards()}>
         if @undecided.size == 1 { "Correct its card" } else { "Correct all their cards" }
       </button>
+    </div>
+  }
+  if not @to_confirm.is_empty() {
+    <div class="prompt to-confirm" data-status="unconfirmed">
+      <p>
+        <b>"These wait for you to confirm them, and correcting every card passes them over."</b>
+      </p>
+      <ul>
+        for review in @to_confirm key review.dish.id {
+          <li><DishLink review={review}/>" {phrases.questions_text(review)}"</li>
+        }
+      </ul>
     </div>
   }
   if @printed > 0 {
@@ -76,15 +99,19 @@ view Prompts() {
   }
 }
 
+view DishLink(review: Review) {
+  <button class="link" on.click={focus.show_place(:dish(review.dish.id))}>
+    {review.dish.name}
+  </button>
+}
+
 view Preview(review: Review) {
   card = review.replacement else return
 
   <figure>
     <CardFace card={card}/>
     <figcaption>
-      <button class="link" on.click={focus.show_place(:dish(review.dish.id))}>
-        {review.dish.name}
-      </button>
+      <DishLink review={review}/>
       <span class="muted">
         if review.card_status() == :printed {
           "Printed"

@@ -35,8 +35,9 @@ test "every card is corrected, printed and posted, and then the line is right" {
   expect tab.texts(css("h1")) == ["No new cards to print"]
   tab.click("Correct all their cards")
   expect tab.texts(css("h1")) == ["7 cards to replace"]
-  open_screen(tab, "The line")
-  open_dish(tab, "Chana masala")
+  expect tab.is_visible("Passed over Chana masala, which only you can confirm.")
+  expect tab.texts(css(".to-confirm button")) == ["Chana masala", "Mac and cheese"]
+  tab.click("Chana masala")
   confirm_words(tab)
   open_screen(tab, "Print")
   expect tab.texts(css(".cards .face")) == [
@@ -94,4 +95,40 @@ test "correcting every card doesn't give a dish the title of a near match" {
   open_screen(tab, "Print")
   tab.click("Correct its card")
   expect cards_to_print(tab) == []
+  expect tab.texts(css(".to-confirm li"))
+    == ["Peanut noodle salad “Sesame Noodle Salad” is only a near match for its card."]
+
+  tab.click("Peanut noodle salad")
+  tab.click("No")
+  open_screen(tab, "Print")
+  tab.click("Correct its card")
+  expect cards_to_print(tab) == ["Peanut noodle salad Contains Peanuts"]
+  expect tab.count(css(".to-confirm")) == 0
+}
+
+test "changing one card by hand confirms its pairing" {
+  tab = noodles.open()
+  change_card(tab, "Peanut noodle salad")
+  expect not tab.is_visible("Yes, it is")
+  expect cards_to_print(tab) == ["Sesame Noodle Salad Contains Peanuts Sesame"]
+}
+
+test "confirming a card's words doesn't confirm its pairing" {
+  tab = Hall { ..noodles, recipes: "Peanut noodle salad,Tub" }.open()
+  confirm_words(tab)
+  expect tab.is_visible("Yes, it is") and cards_to_print(tab) == []
+}
+
+test "correcting every card passes over words that need confirming, and names their dish" {
+  tab = Hall {
+    recipes: "Pilaf,Tub\nToast,Flour",
+    batches: "B1,Pilaf,Hot\nB2,Toast,Hot",
+    cards: "Pilaf,Hot,unknown; Safe for nut allergies; kiwi",
+  }.open()
+
+  open_screen(tab, "Print")
+  tab.click("Correct its card")
+  expect cards_to_print(tab) == ["Toast Contains Wheat"]
+  expect tab.texts(css(".to-confirm li"))
+    == ["Pilaf It has unknown contents, so its card's words need confirming."]
 }
