@@ -73,3 +73,23 @@ test "unknown contents break any claim or denial in a station's name, even with 
   expect remark(tab, "Pilaf") == "Wrong station for unknown contents"
   expect tab.texts(css(".chain b")) == ["Tub", "Pilaf"]
 }
+
+const soup_of_broth = Hall {
+  recipes: "Soup,Broth\nBroth,Soup",
+  batches: "S1,Soup,Hot\nB1,Broth",
+  cards: "Soup,Hot,none,Vegan",
+}
+
+test "batches that are made only of each other have unknown contents" {
+  expect remark(soup_of_broth.open(), "Soup") == "Has unknown contents"
+}
+
+test "so has a batch whose row leaves out its recipe's only line" {
+  tab = Hall { ..soup_of_broth, recipes: "Soup,Rice", batches: "S1,Soup,Hot,,Rice" }.open()
+  expect remark(tab, "Soup") == "Has unknown contents"
+}
+
+test "a circle with an ingredient behind it is read as any other batch is" {
+  tab = Hall { ..soup_of_broth, recipes: "Soup,Broth; Rice\nBroth,Soup" }.open()
+  expect remark(tab, "Soup") == "Card is right"
+}
