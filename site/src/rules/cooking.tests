@@ -162,7 +162,9 @@ test "a name or a blank under Left out hides nothing" {
 
 // The model works on a small world, where one name may be an ingredient, a recipe and a batch.
 type Name = a | b | c | d | e
-type Allergen = milk | fish | unknown
+
+// Every ingredient has `food`, so a batch without it leads back to none.
+type Allergen = milk | fish | unknown | food
 data Log { recipe: Name, used: List<(Name, Name?)>, left_out: List<Name> }
 data World { labels: List<(Name, Allergen?)>, lines: List<(Name, Name)>, logs: Map<Name, Log> }
 data Known { names: List<Name> = [], batches: List<Name> = [] }
@@ -185,15 +187,19 @@ fn World.name_has(self, name: Name, allergen: Allergen, known: Known) -> Bool {
   is_cooked = @logs.any((_, log) => log.recipe == name)
   uncooked = if is_cooked { List<Name>() } else { @lines_of(name) }
   is_mystery = not uncooked.is_empty() or (batches.is_empty() and not @has_label(name))
+  is_bought = @has_label(name) or (batches.is_empty() and uncooked.is_empty())
 
   @labels.has((name, allergen))
+    or (is_bought and allergen == :food)
     or (is_mystery and allergen == :unknown)
     or batches.any(number => known.batches.has(number))
     or uncooked.any(line => @line_has(line, name, allergen, known))
 }
 
 fn World.label_has(self, name: Name, allergen: Allergen) -> Bool {
-  @labels.has((name, allergen)) or (allergen == :unknown and not @has_label(name))
+  allergen == :food
+    or @labels.has((name, allergen))
+    or (allergen == :unknown and not @has_label(name))
 }
 
 fn World.line_has(self, line: Name, recipe: Name, allergen: Allergen, known: Known) -> Bool {
@@ -220,11 +226,16 @@ fn World.batch_has(self, number: Name, log: Log, allergen: Allergen, known: Know
 
 // Spreads the allergen a step at a time, for more steps than the longest chain can have.
 fn World.batches_with(self, allergen: Allergen) -> List<Name> {
+  with_food = if allergen == :unknown { @batches_with(:food) } else { @logs.keys() }
   var known = Known {}
   for _ in 0..12 {
     known = Known {
       names: Name.all.filter(name => @name_has(name, allergen, known)),
-      batches: @logs.filter((number, log) => @batch_has(number, log, allergen, known)).keys(),
+      batches: @logs
+        .filter(
+          (number, log) => not with_food.has(number) or @batch_has(number, log, allergen, known)
+        )
+        .keys(),
     }
   }
 
@@ -249,7 +260,7 @@ fn World.records(self) -> Records {
 
 test "the sheets are read as a plain model reads them" (world: World) {
   kitchen = kitchen_of(world.records())
-  for allergen in Allergen.all {
+  for allergen in [Allergen.milk, :fish, :unknown] {
     expect world.batches_with(allergen) == world.logs.keys().filter(number => {
       kitchen.findings([batch_id(number.name)]).any(it => it.concern.name == allergen.name)
     })

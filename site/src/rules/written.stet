@@ -174,9 +174,9 @@ pub spec fn has_lines(records: Records, recipe: Str) -> Bool {
   any line: Text { calls_for(records, recipe, line) }
 }
 
-// An ingredient brings what its labels say. Whatever has no label, no recipe or no batch on record
+// An ingredient declares what its labels say. Whatever has no label, no recipe or no batch on record
 // has unknown contents.
-pub spec fn brings(records: Records, id: Id, concern: Concern) -> Bool {
+pub spec fn declares(records: Records, id: Id, concern: Concern) -> Bool {
   match id {
     :ingredient(it) if has_label(records.ingredients, it) =>
       is_labeled(records.ingredients, it, concern)
@@ -187,11 +187,25 @@ pub spec fn brings(records: Records, id: Id, concern: Concern) -> Bool {
   }
 }
 
+pub spec fn has_links(records: Records, chain: Chain) -> Bool {
+  every at in 1..chain.ids.size { went_into(records, chain.ids[at], chain.ids[at - 1]) }
+}
+
+pub spec fn leads_to_ingredient(records: Records, id: Id) -> Bool {
+  any chain: Chain {
+    chain.ids[0] == id and has_links(records, chain) and chain.source() is :ingredient(_)
+  }
+}
+
+// A batch that leads back to no ingredient at all has unknown contents too.
+pub spec fn brings(records: Records, id: Id, concern: Concern) -> Bool {
+  declares(records, id, concern)
+    or (concern == :unknown and id is :batch(_) and not leads_to_ingredient(records, id))
+}
+
 // The chain runs from a served batch to something that brings the concern, by links on the sheets.
 pub spec fn bears_out(records: Records, chain: Chain, concern: Concern, served: [Id]) -> Bool {
-  served.has(chain.ids[0])
-    and brings(records, chain.source(), concern)
-    and every at in 1..chain.ids.size { went_into(records, chain.ids[at], chain.ids[at - 1]) }
+  served.has(chain.ids[0]) and brings(records, chain.source(), concern) and has_links(records, chain)
 }
 
 pub spec fn reaches(records: Records, concern: Concern, served: [Id]) -> Bool {
