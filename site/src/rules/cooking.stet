@@ -363,6 +363,18 @@ pub spec fn is_map_of(kitchen: Kitchen, records: Records) -> Bool {
 pub fn kitchen_of(records: Records) -> Kitchen {
   claim if written.has_distinct_numbers(records.batches) { is_map_of(result, records) }
 
+  declared = declared_kitchen(records)
+  var kitchen = copy declared
+  for id, edit item in kitchen.items {
+    if declared.is_made_of_nothing(id) { item.concerns = in_order(item.concerns + [:unknown]) }
+  }
+
+  kitchen
+}
+
+fn declared_kitchen(records: Records) -> Kitchen {
+  claim if written.has_distinct_numbers(records.batches) { is_as_declared(result, records) }
+
   index = Index(records)
   var items = index.ingredient_items(records)
   for at, recipe in records.recipes {

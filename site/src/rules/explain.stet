@@ -1,6 +1,7 @@
 // Turns chains into the steps that a person reads.
 import ./concerns { Concern }
 import ./kitchen { Chain, How, Id, Kitchen }
+import ./phrases { listed }
 
 // How one thing got into the next. A `left_out` link is one that the recipe has and the batch
 // doesn't.
@@ -34,6 +35,19 @@ pub fn step_of(kitchen: Kitchen, id: Id) -> Step {
   Step { id, name: kitchen.name_of(id), detail }
 }
 
+// How a batch came to lead back to no ingredient.
+fn why_nothing(kitchen: Kitchen, id: Id) -> Text {
+  parts = kitchen.inputs(id).map(input => input.id)
+  dropped = kitchen.items.get(id)?.dropped else []
+  if not parts.is_empty() { return "it's made only of {names_of(kitchen, parts)}" }
+  if not dropped.is_empty() { return "it's made without {names_of(kitchen, dropped)}" }
+  "it has no recipe"
+}
+
+fn names_of(kitchen: Kitchen, ids: [Id]) -> Text {
+  listed(Set.of(ids.map(id => Text(kitchen.name_of(id)))).keys())
+}
+
 // The steps run the way that the food went, from the ingredient to the dish.
 pub fn steps_of(kitchen: Kitchen, chain: Chain) -> List<Step> {
   claim result.map(step => step.id) == chain.ids.reversed()
@@ -41,6 +55,10 @@ pub fn steps_of(kitchen: Kitchen, chain: Chain) -> List<Step> {
   var steps = List<Step>()
   for at, id in reverse chain.ids {
     var step = step_of(kitchen, id)
+    if id == chain.source() and kitchen.is_made_of_nothing(id) {
+      step.detail.add(" leads back to no ingredient: {why_nothing(kitchen, id)}")
+    }
+
     if at > 0 {
       input = copy kitchen.inputs(chain.ids[at - 1]).first_where(input => input.id == id)
       (link, remark) = if input is some(it) { link_of(id, it.how) } else { (:left_out, "left out") }

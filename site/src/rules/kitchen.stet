@@ -134,6 +134,23 @@ proof fn Kitchen.misses_nothing(self, found: Map<Id, Chain>, chain: Chain, serve
   if at > 0 { @misses_nothing(found, chain, served, at - 1) }
 }
 
+pub fn Kitchen.leads_to_ingredient(self, id: Id) -> Bool {
+  claim result == any chain: Chain { @is_real(chain, [id]) and chain.source() is :ingredient(_) }
+
+  // Nearly every batch has an ingredient of its own, and needs no search.
+  if @inputs(id).first_where(input => input.id is :ingredient(_)) is some(input) {
+    prove @is_real(Chain { ids: [id, input.id] }, [id])
+    return true
+  }
+
+  @chains([id]).any((part, _) => part is :ingredient(_))
+}
+
+// Something is in the pot even if no ingredient is on record, and nobody can say what.
+pub fn Kitchen.is_made_of_nothing(self, id: Id) -> Bool {
+  id is :batch(_) and not @leads_to_ingredient(id)
+}
+
 // A concern that's in a dish, with a chain to each item that brings it.
 pub data Finding { key concern: Concern, chains: List<Chain> } where chains.size > 0
 

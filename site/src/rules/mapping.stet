@@ -4,7 +4,7 @@ part of cooking
 spec fn is_as_written(records: Records, id: Id, item: Item) -> Bool {
   (every part: Id {
     has_input(item.inputs, part) == written.went_into(records, part, id)
-  }) and (every it: Concern { item.concerns.has(it) == written.brings(records, id, it) })
+  }) and (every it: Concern { item.concerns.has(it) == written.declares(records, id, it) })
 }
 
 spec fn are_as_written(records: Records, items: Map<Id, Item>) -> Bool {
@@ -20,7 +20,7 @@ proof fn speaks_for_its_number(records: Records, batch: Batch, id: Id) {
   }
 
   claim every it: Concern {
-    written.brings(records, id, it)
+    written.declares(records, id, it)
       == (it == :unknown and not written.has_lines(records, batch.recipe))
   }
 
@@ -43,9 +43,18 @@ spec fn covers(
     }
 }
 
+// The map, before each batch that's made of nothing is given unknown contents.
+spec fn is_as_declared(kitchen: Kitchen, records: Records) -> Bool {
+  every id: Id {
+    (every part: Id {
+      kitchen.went_into(part, id) == written.went_into(records, part, id)
+    }) and (every it: Concern { kitchen.brings(id, it) == written.declares(records, id, it) })
+  }
+}
+
 // What has no item is on no sheet either, so both say that its contents are unknown.
 proof fn leaves_nothing_out(kitchen: Kitchen, records: Records) {
   require are_as_written(records, kitchen.items)
   require covers(kitchen.items, records, records.recipes, records.batches)
-  claim is_map_of(kitchen, records)
+  claim is_as_declared(kitchen, records)
 }

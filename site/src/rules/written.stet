@@ -174,8 +174,8 @@ pub spec fn has_lines(records: Records, recipe: Str) -> Bool {
   any line: Text { calls_for(records, recipe, line) }
 }
 
-// An ingredient declares what its labels say. Whatever has no label, no recipe or no batch on record
-// has unknown contents.
+// An ingredient declares what its labels say. Whatever has no label, no recipe or no batch on
+// record has unknown contents.
 pub spec fn declares(records: Records, id: Id, concern: Concern) -> Bool {
   match id {
     :ingredient(it) if has_label(records.ingredients, it) =>
@@ -205,7 +205,9 @@ pub spec fn brings(records: Records, id: Id, concern: Concern) -> Bool {
 
 // The chain runs from a served batch to something that brings the concern, by links on the sheets.
 pub spec fn bears_out(records: Records, chain: Chain, concern: Concern, served: [Id]) -> Bool {
-  served.has(chain.ids[0]) and brings(records, chain.source(), concern) and has_links(records, chain)
+  served.has(chain.ids[0])
+    and brings(records, chain.source(), concern)
+    and has_links(records, chain)
 }
 
 pub spec fn reaches(records: Records, concern: Concern, served: [Id]) -> Bool {

@@ -81,12 +81,29 @@ const soup_of_broth = Hall {
 }
 
 test "batches that are made only of each other have unknown contents" {
-  expect remark(soup_of_broth.open(), "Soup") == "Has unknown contents"
+  tab = soup_of_broth.open()
+  expect remark(tab, "Soup") == "Has unknown contents"
+  expect tab.texts(css(".chain")) == [
+    "Soup S1 leads back to no ingredient: it's made only of Broth",
+    "Broth B1 leads back to no ingredient: it's made only of Soup may be this batch Soup S1",
+  ]
 }
 
 test "so has a batch whose row leaves out its recipe's only line" {
   tab = Hall { ..soup_of_broth, recipes: "Soup,Rice", batches: "S1,Soup,Hot,,Rice" }.open()
   expect remark(tab, "Soup") == "Has unknown contents"
+  expect tab.texts(css(".chain")) == ["Soup S1 leads back to no ingredient: it's made without Rice"]
+}
+
+test "a dish's own ingredients don't vouch for a batch in it that's made of nothing" {
+  batches = "S1,Soup,Hot,B1\nB1,Broth"
+  tab = Hall { ..soup_of_broth, recipes: "Soup,Rice; Broth", batches }.open()
+  expect tab.texts(css(".chain"))
+    == ["Broth B1 leads back to no ingredient: it has no recipe Soup S1"]
+
+  circle = Hall { ..soup_of_broth, recipes: "Soup,Rice; Broth\nBroth,Stock\nStock,Broth" }
+  expect Hall { ..circle, batches: "{batches}\nB2,Stock" }.day().check().reviews[0].status()
+    == :wrong
 }
 
 test "a circle with an ingredient behind it is read as any other batch is" {
