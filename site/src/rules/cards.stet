@@ -54,8 +54,16 @@ pub fn Card.cautions(self) -> List<Concern> {
   ([@title] + unread + remarks).flat_map(words => cautions_in(words))
 }
 
+// It has one where a new card can, which is in its title or on a line of its own.
+pub spec fn Card.shows_general_caution(self) -> Bool {
+  is_general_caution(@title) or any entry in @also_listed { is_general_caution(entry) }
+}
+
 // Whether any part of it warns of something besides the allergens that are followed.
 pub fn Card.has_general_caution(self) -> Bool {
+  claim if @shows_general_caution() { result }
+  claim if result and @promises.is_empty() { @shows_general_caution() }
+
   is_general_caution(@title)
     or @also_listed.any(entry => is_general_caution(entry))
     or @promises.any(promise => not promise.is_printable() and is_general_caution(promise.label()))
@@ -77,10 +85,24 @@ pub fn Card.plain_cautions(self) -> List<Text> {
 
 // This card, with a caution if it would otherwise lose all that an earlier one had.
 pub fn Card.heeding(self, earlier: Card) -> Card {
-  claim if earlier.has_general_caution() { result.has_general_caution() }
+  claim if earlier.shows_general_caution() or earlier.has_general_caution() {
+    @has_general_caution() or result.shows_general_caution()
+  }
 
-  if @has_general_caution() or not earlier.has_general_caution() { return self }
-  Card { ..self, also_listed: @also_listed + [Text(stand_in)] }
+  claim if @has_general_caution() { result == self }
+  claim result == Card { ..self, also_listed: result.also_listed }
+  claim every entry in @also_listed { result.also_listed.has(entry) }
+  claim every entry in result.also_listed {
+    @also_listed.has(entry) or (entry == stand_in and is_food(entry))
+  }
+
+  if not earlier.has_general_caution() or @has_general_caution() { return self }
+
+  // No proof can read these words, so they're checked here.
+  if not (is_general_caution(stand_in) and is_food(stand_in)) { panic("the stand-in only warns") }
+  card = Card { ..self, also_listed: @also_listed + [Text(stand_in)] }
+  prove is_general_caution(card.also_listed[@also_listed.size])
+  card
 }
 
 pub fn Card.omits(self, concern: Concern) -> Bool {
@@ -136,21 +158,55 @@ pub fn Card.needless(self, findings: [Finding]) -> List<Concern> {
 // Whether a new card may make a promise. Nothing that's in the dish, or that the card tells of, may
 // break it.
 pub fn Card.may_promise(self, promise: Promise, findings: [Finding]) -> Bool {
+  claim if result {
+    not (has_unknown(findings) or @listed.has(:unknown) or @cautions().has(:unknown))
+  }
+
   promise.is_printable()
     and findings.all(finding => not promise.is_broken_by(finding.concern))
     and @listed.all(concern => not promise.is_broken_by(concern))
     and @cautions().all(concern => not promise.is_broken_by(concern))
 }
 
+// The other words of a new card with this title.
+fn Card.words_to_repeat(self, title: Str, is_unknown: Bool) -> List<Text> {
+  claim every entry in result {
+    is_food(entry) or (is_plain_caution(entry) and not is_unknown)
+  }
+
+  claim every entry: Text {
+    entry == stand_in
+      or result.has(entry)
+        == ((@also_listed.has(entry) and is_food(entry))
+          or (@plain_cautions().has(entry) and not is_unknown))
+  }
+
+  claim if @shows_general_caution() or @has_general_caution() {
+    is_general_caution(title) or any entry in result { is_general_caution(entry) }
+  }
+
+  foods = @also_listed.filter(entry => is_food(entry))
+  also_listed = if is_unknown {
+    foods
+  } else {
+    foods.filter(entry => not is_plain_caution(entry)) + @plain_cautions()
+  }
+
+  Card { title, also_listed }.heeding(self).also_listed
+}
+
 // Returns the card that's nearest to this one and true of the dish.
 pub fn Card.corrected(self, findings: [Finding]) -> Card {
   claim every finding in findings { not result.denies(finding.concern) }
+  claim if has_unknown(findings) { result.admits_to_unknown() }
 
   // The card doesn't contradict itself, though it may have a caution beside needless unknown
   // contents.
   claim every concern in result.listed { concern == :unknown or not result.denies(concern) }
   claim if result.listed.has(:unknown) {
-    result.all_promises().is_empty() and denial_in(result.title) is none
+    result.promises.is_empty()
+      and promises_in(result.title).is_empty()
+      and denial_in(result.title) is none
   }
 
   // It repeats the other words under Contains, except for denials and claims. Unless the dish has
@@ -162,7 +218,7 @@ pub fn Card.corrected(self, findings: [Finding]) -> Card {
           or (@plain_cautions().has(entry) and not has_unknown(findings)))
   }
 
-  claim if @has_general_caution() { result.has_general_caution() }
+  claim if @shows_general_caution() or @has_general_caution() { result.shows_general_caution() }
 
   // A correction loses no allergen that the card told of, and keeps each claim that it may.
   claim every concern in @listed { result.listed.has(concern) }
@@ -189,12 +245,13 @@ pub fn Card.corrected(self, findings: [Finding]) -> Card {
   }
 
   required = findings.map(finding => finding.concern).filter(concern => concern.must_be_listed)
-  is_title_true = promises_in(@title).all(promise => @may_promise(promise, findings))
+  in_title = promises_in(@title)
+  is_title_true = in_title.all(promise => @may_promise(promise, findings))
 
   // If the title has to lose its claims, those that are still true join the others.
   var promises = copy @promises
   if not is_title_true and not is_hedged(@title) {
-    promises += promises_in(@title).filter(it => not @promises.has(it))
+    promises += in_title.filter(it => not @promises.has(it))
   }
 
   listed = in_order(@listed + @cautions() + required)
@@ -212,15 +269,25 @@ pub fn Card.corrected(self, findings: [Finding]) -> Card {
     without_promises(@title)
   }
 
-  foods = @also_listed.filter(entry => is_food(entry))
-  also_listed = if has_unknown(findings) {
-    foods
-  } else {
-    foods.filter(entry => not is_plain_caution(entry)) + @plain_cautions()
+  card = Card {
+    title,
+    listed,
+    also_listed: @words_to_repeat(title, has_unknown(findings)),
+    promises: promises.filter(promise => @may_promise(promise, findings)),
   }
 
-  kept_promises = promises.filter(promise => @may_promise(promise, findings))
-  card = Card { title, listed, also_listed, promises: kept_promises }.heeding(self)
+  prove every promise in card.promises { @may_promise(promise, findings) }
+  prove every promise in card.promises { @promises.has(promise) or in_title.has(promise) }
+  prove if @all_promises() returns made {
+    every promise in in_title { made.has(promise) }
+  }
+
+  prove if @all_promises() returns made {
+    every promise in @promises { made.has(promise) }
+  }
+
+  prove card.promises.is_empty() or @may_promise(card.promises[0], findings)
+  prove if card.listed.has(:unknown) { card.promises.is_empty() }
 
   // Its promises are in just its small print and its title, and the old card made each of them.
   prove every entry in card.also_listed { is_food(entry) or is_plain_caution(entry) }

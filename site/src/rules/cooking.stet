@@ -1,7 +1,7 @@
 // Works out what really went into each batch, from its recipe and the kitchen's record. Wherever
 // the sheets leave a doubt, every reading of them counts.
 import ./concerns { Concern, in_order }
-import ./kitchen { How, Id, Input, Item, Kitchen }
+import ./kitchen { Chain, How, Id, Input, Item, Kitchen }
 import ./names
 import ./records { Batch, Ingredient, Recipe, Records, Use }
 import ./written { has_label, has_number, has_recipe, is_cooked }
@@ -364,12 +364,50 @@ pub fn kitchen_of(records: Records) -> Kitchen {
   claim if written.has_distinct_numbers(records.batches) { is_map_of(result, records) }
 
   declared = declared_kitchen(records)
-  var kitchen = copy declared
-  for id, edit item in kitchen.items {
-    if declared.is_made_of_nothing(id) { item.concerns = in_order(item.concerns + [:unknown]) }
+  proof if written.has_distinct_numbers(records.batches) { leads_as_written(declared, records) }
+  with_unknown_batches(declared)
+}
+
+// Gives unknown contents to each batch that's made of nothing.
+fn with_unknown_batches(declared: Kitchen) -> Kitchen {
+  claim every id: Id { result.inputs(id) == declared.inputs(id) }
+  claim every id: Id {
+    every it: Concern {
+      result.brings(id, it)
+        == (declared.brings(id, it) or (it == :unknown and is_hollow(declared, id)))
+    }
   }
 
-  kitchen
+  var items = Map<Id, Item>()
+  for id, item in declared.items {
+    invariant every other: Id {
+      items.has(other) == (declared.items.has(other) and not _rest.has(other))
+    }
+
+    invariant every other, it in items {
+      declared.items.get(other) is some(was) and is_marked(it, was, is_hollow(declared, other))
+    }
+
+    items[id] = marked(item, declared.is_made_of_nothing(id))
+  }
+
+  Kitchen { items }
+}
+
+spec fn is_marked(item: Item, was: Item, is_unknown: Bool) -> Bool {
+  item.inputs == was.inputs and every it: Concern {
+    item.concerns.has(it) == (was.concerns.has(it) or (it == :unknown and is_unknown))
+  }
+}
+
+fn marked(item: Item, is_unknown: Bool) -> Item {
+  claim is_marked(result, item, is_unknown)
+
+  if is_unknown {
+    Item { ..item, concerns: in_order(item.concerns + [:unknown]) }
+  } else {
+    item
+  }
 }
 
 fn declared_kitchen(records: Records) -> Kitchen {

@@ -47,7 +47,7 @@ pub spec fn Face.tells_of(self, concern: Concern) -> Bool {
 pub fn face_of(card: Card) -> Face {
   claim if card.admits_to_unknown() { result.rules_nothing_out() }
   claim every concern: Concern { result.tells_of(concern) == card.listed.has(concern) }
-  claim if card.has_general_caution() { result.lead != :all_clear }
+  claim if card.shows_general_caution() { result.lead != :all_clear }
   claim result.title == card.title
   claim result.cautions == card.also_listed.filter(entry => is_general_caution(entry))
   claim result.others == card.also_listed.filter(entry => not is_general_caution(entry))
@@ -81,10 +81,6 @@ fn footer_of(station: Str, numbers: Str, concerns: [Concern]) -> Text {
   footers.first_where(footer => concerns.all(concern => not misleads(footer, concern))) else ""
 }
 
-pub spec fn Printout.rules_nothing_out(self) -> Bool {
-  face_of(@card).rules_nothing_out() and (@footer.is_empty() or is_only_a_name(@footer))
-}
-
 pub fn printout_of(review: Review) -> Printout? {
   claim result?.card == review.replacement
   claim if result is some(it) and not it.footer.is_empty() {
@@ -97,29 +93,35 @@ pub fn printout_of(review: Review) -> Printout? {
   Printout { card, footer }
 }
 
-// Rules 1 and 2, of all that's on the paper.
+// Rules 1, 2 and 6, of all that's on the paper.
 pub proof fn prints_the_truth(kitchen: Kitchen, review: Review) {
   require review.is_true_of(kitchen)
 
-  claim if printout_of(review) is some(printout) {
+  claim if printout_of(review) returns some(printout) and face_of(printout.card) returns face {
     every concern: Concern {
       if concern.must_be_listed and kitchen.reaches(concern, review.served()) {
-        face_of(printout.card).tells_of(concern)
+        face.tells_of(concern)
       }
     }
   }
 
-  claim if kitchen.reaches(:unknown, review.served()) {
-    (if printout_of(review) is some(printout) { printout.rules_nothing_out() })
-      and (if review.status() == :right { face_of(review.card()).rules_nothing_out() })
+  claim if printout_of(review) returns some(printout) and face_of(printout.card) returns face {
+    if kitchen.reaches(:unknown, review.served()) {
+      face.rules_nothing_out()
+        and (printout.footer.is_empty() or is_only_a_name(printout.footer))
+        and review.decision.confirmed.has(printout.card.words())
+    }
   }
 
-  claim if kitchen.reaches(:unknown, review.served()) and printout_of(review) is some(printout) {
-    review.decision.confirmed.has(printout.card.words())
+  claim if face_of(review.card()) returns face {
+    if kitchen.reaches(:unknown, review.served()) and review.status() == :right {
+      face.rules_nothing_out()
+    }
   }
 
-  // A general caution never turns into the all-clear.
-  claim if printout_of(review) is some(printout) and review.posted is some(posted) {
-    if posted.card.has_general_caution() { face_of(printout.card).lead != :all_clear }
+  claim if printout_of(review) returns some(printout) and face_of(printout.card) returns face {
+    if review.posted is some(posted) and posted.card.has_general_caution() {
+      face.lead != :all_clear
+    }
   }
 }

@@ -58,3 +58,18 @@ proof fn leaves_nothing_out(kitchen: Kitchen, records: Records) {
   require covers(kitchen.items, records, records.recipes, records.batches)
   claim is_as_declared(kitchen, records)
 }
+
+spec fn is_hollow(kitchen: Kitchen, id: Id) -> Bool {
+  id is :batch(_) and not any chain: Chain {
+    kitchen.is_real(chain, [id]) and chain.source() is :ingredient(_)
+  }
+}
+
+// The links are the same, so a batch leads to an ingredient on the map just if it does on the
+// sheets.
+proof fn leads_as_written(kitchen: Kitchen, records: Records) {
+  require is_as_declared(kitchen, records)
+  claim every id: Id {
+    is_hollow(kitchen, id) == (id is :batch(_) and not written.leads_to_ingredient(records, id))
+  }
+}

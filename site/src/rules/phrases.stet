@@ -46,8 +46,8 @@ pub fn warning_title(review: Review, concern: Concern) -> Text {
 
 // What a dish has that its station's name says it hasn't, as in "peanuts, which “Nut-Free Bar”
 // rules out".
-pub fn against_station(review: Review, warnings: [Finding]) -> Text {
-  "{findings_text(warnings)}, which “{review.dish.station}” rules out"
+pub fn against_station(review: Review, concerns: [Concern]) -> Text {
+  "{concerns_text(concerns)}, which “{review.dish.station}” rules out"
 }
 
 // What a concern does to a card's claims, or none if it leaves them standing.

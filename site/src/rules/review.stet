@@ -7,7 +7,7 @@ import ./kitchen { Finding, Id, Kitchen, has_unknown }
 import ./names
 import ./pairing { Dish, Pin }
 import ./records { Posted }
-import ./titles { misleads }
+import ./titles { denial_in, misleads, promises_in }
 
 // What the manager has decided about a dish. `serving` is the batch that she's swapped in.
 // `wording` is the card as she'd like it, which is corrected afresh each time that it's shown, so
@@ -75,8 +75,13 @@ fn card_of(dish: Dish, posted: Posted?) -> Card {
 }
 
 fn new_card_for(posted: Posted?, decision: Decision, findings: [Finding]) -> Card? {
-  claim if result is some(new_card) and any finding in findings { finding.concern == :unknown } {
-    new_card.admits_to_unknown()
+  claim if result is some(new_card) and has_unknown(findings) { new_card.admits_to_unknown() }
+  claim if result is some(new_card) {
+    every finding in findings { not new_card.denies(finding.concern) }
+  }
+
+  claim if result is some(new_card) and posted is some(it) and it.card.has_general_caution() {
+    new_card.shows_general_caution()
   }
 
   if decision.is_pulled { return none }
@@ -97,6 +102,17 @@ fn words_to_confirm(
   decision: Decision,
   findings: [Finding],
 ) -> Words? {
+  claim if result is some(words) {
+    has_unknown(findings) and not decision.is_pulled and not decision.confirmed.has(words)
+  }
+
+  claim if result is none and has_unknown(findings) and not decision.is_pulled {
+    match new_card {
+      some(it) => decision.confirmed.has(it.words())
+      none => decision.confirmed.has(card.words()) or not card.warnings(findings).is_empty()
+    }
+  }
+
   if decision.is_pulled or not has_unknown(findings) { return none }
 
   words = match new_card {
@@ -108,9 +124,20 @@ fn words_to_confirm(
   if decision.confirmed.has(words) { none } else { words }
 }
 
-// A card with the station's name for its title would be false, even if it listed the concern.
+// The station's name makes a claim that the concern breaks, or denies something of unknown
+// contents.
 spec fn sign_denies(station: Str, concern: Concern) -> Bool {
-  Card { title: station, listed: [concern] }.denies(concern)
+  opaque
+  (any promise in promises_in(station) { promise.is_broken_by(concern) })
+    or (concern == :unknown and denial_in(station) is not none)
+}
+
+fn station_warnings(station: Str, findings: [Finding]) -> List<Finding> {
+  claim every finding: Finding {
+    result.has(finding) == (findings.has(finding) and sign_denies(station, finding.concern))
+  }
+
+  findings.filter(finding => misleads(station, finding.concern))
 }
 
 // The concern was found, and it's denied by no card that's printed or called right. If the station
@@ -138,7 +165,7 @@ pub spec fn Review.keeps_caution(self) -> Bool {
   if @replacement is some(new_card)
       and @posted is some(posted)
       and posted.card.has_general_caution() {
-    new_card.has_general_caution()
+    new_card.shows_general_caution()
   }
 }
 
@@ -241,7 +268,7 @@ pub fn review(
     decision,
     findings,
     warnings,
-    station_warnings: findings.filter(finding => misleads(dish.station, finding.concern)),
+    station_warnings: station_warnings(dish.station, findings),
     new_card,
     words_to_confirm: words,
     replacement: if words is none { new_card } else { none },

@@ -93,7 +93,7 @@ view Outcome(review: Review, kitchen: Kitchen, number: Str) {
     if not @swapped.station_warnings.is_empty() {
       <p>
         <Icon name={icons.signpost}/>
-        "It would have {phrases.against_station(review, @swapped.station_warnings)}."
+        "It would have {phrases.against_station(review, @swapped.station_warnings.map(it => it.concern))}."
       </p>
     }
     if review.posted is none {

@@ -14,7 +14,7 @@ import ./symbols { ConcernIcon }
 pub view Warnings(review: Review) {
   for warning in review.station_warnings {
     <Warning warning={warning} is_open={review.status().is_open}>
-      <h3>"It has {phrases.against_station(review, [warning])}"</h3>
+      <h3>"It has {phrases.against_station(review, [warning.concern])}"</h3>
       <p>
         "Diners trust the station's name, whatever the card says. Swap the batch or pull the dish."
       </p>
