@@ -100,9 +100,7 @@ pub fn Card.heeding(self, earlier: Card) -> Card {
 
   // No proof can read these words, so they're checked here.
   if not (is_general_caution(stand_in) and is_food(stand_in)) { panic("the stand-in only warns") }
-  card = Card { ..self, also_listed: @also_listed + [Text(stand_in)] }
-  prove is_general_caution(card.also_listed[@also_listed.size])
-  card
+  Card { ..self, also_listed: @also_listed + [Text(stand_in)] }
 }
 
 pub fn Card.omits(self, concern: Concern) -> Bool {
