@@ -84,7 +84,7 @@ fn takes_back(words: [Text]) -> Bool {
 // "Contains no nuts" and "May contain: none" begin as a warning does, and warn of nothing.
 fn is_reassurance(words: [Text]) -> Bool {
   match if words is ["may", ..] { words[1..] } else { words } {
-    ["contains"] => true
+    ["contains" | "handles" | "processes"] => true
     ["contain" | "contains", "no" | "none" | "nothing" | "nil" | "zero" | "only", ..] => true
     ["contain" | "contains", "n", "a"] => true
     else => false
@@ -138,7 +138,9 @@ pub fn is_plain_caution(entry: Str) -> Bool {
     is_general_caution(entry) and unclear_promise_in(entry) is none
   }
 
+  // The "not free" that's read out of "Vegan, but not free from kiwi" has lost what it's about.
   is_general_caution(entry)
+    and not words_of(entry).join(" ").ends_with("not free")
     and unclear_promise_in(entry) is none
     and sentences_in(entry).all(sentence => promises_nothing(sentence))
 }

@@ -130,6 +130,11 @@ test new_lines {
   "", "May contain nuts"                         => "Contains Peanuts Tree nuts"
 }
 
+test "no stub of a caution is printed" {
+  expect new_lines("", "Vegan (not free from kiwi)") == "ASK"
+  expect new_lines("", "Our kitchen handles and processes nuts") == "Contains Peanuts Tree nuts"
+}
+
 test "words that only look like a warning leave the all-clear" {
   words = each("Contains no major allergens", "May contain: none", "No traces of kiwi", "Not spicy")
   expect new_lines(words, "") == "Contains no major allergens"
