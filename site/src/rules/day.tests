@@ -210,3 +210,24 @@ test "correcting every card answers no question for her" (dishes: Dishes, titles
 test "nor does it settle one dish's pairing by taking a rival out of the running" {
   correct_all_and_compare([(:vegan, :flour), (:chili, :rice)], [:vegan, :marked])
 }
+
+// Both of its new cards had been printed, by a page that kept no confirmations.
+const saved_earlier = `
+  {"records":{
+  "ingredients":[{"name":"Pilaf","concerns":["pork"]},{"name":"Dal","concerns":["unknown"]}],
+  "batches":[{"number":"B1","recipe":"Pilaf","station":"Hot"},
+    {"number":"B2","recipe":"Dal","station":"Hot"}]},
+  "decisions":{
+    "hot\npilaf":{"wording":{"title":"Pilaf","also_listed":["Not for kiwi allergies"],
+      "promises":["vegan",{"other":"May contain bones"}]},"printed":{"title":"Pilaf"}},
+    "hot\ndal":{"wording":{"title":"Dal"},"printed":{"title":"Dal","listed":["unknown"]}}}}
+  `
+
+test "a day that was saved earlier opens, and can't post a card that the rules now refuse" {
+  var day = json.decode<Day>(saved_earlier)
+  day.post_printed()
+  expect day.records.cards == []
+  expect dish(day, "Pilaf").replacement?.also_listed
+    == ["Not for kiwi allergies", "May contain bones"]
+  expect dish(day, "Dal").words_to_confirm?.title == "Dal"
+}
