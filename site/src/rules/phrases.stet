@@ -66,7 +66,7 @@ pub fn warning_detail(card: Card, concern: Concern) -> Text? {
 pub fn words_text(words: Words) -> Text {
   title = "the title “{words.title}”"
   if words.others.is_empty() { return title }
-  "{title}, and {listed(words.others.map(entry => "“{entry}”"))}"
+  "{title}, and the words {listed(words.others.map(entry => "“{entry}”"))}"
 }
 
 // Why a dish's card has to wait for her.

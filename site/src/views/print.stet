@@ -86,7 +86,7 @@ view Prompts() {
       </p>
       <ul>
         for review in @to_confirm key review.dish.id {
-          <li><DishLink review={review}/>" {phrases.questions_text(review)}"</li>
+          <li><DishLink review={review}/>": {phrases.questions_text(review)}"</li>
         }
       </ul>
     </div>

@@ -96,7 +96,7 @@ test "correcting every card doesn't give a dish the title of a near match" {
   tab.click("Correct its card")
   expect cards_to_print(tab) == []
   expect tab.texts(css(".to-confirm li"))
-    == ["Peanut noodle salad “Sesame Noodle Salad” is only a near match for its card."]
+    == ["Peanut noodle salad: “Sesame Noodle Salad” is only a near match for its card."]
 
   tab.click("Peanut noodle salad")
   tab.click("No")
@@ -130,5 +130,5 @@ test "correcting every card passes over words that need confirming, and names th
   tab.click("Correct its card")
   expect cards_to_print(tab) == ["Toast Contains Wheat"]
   expect tab.texts(css(".to-confirm li"))
-    == ["Pilaf It has unknown contents, so its card's words need confirming."]
+    == ["Pilaf: It has unknown contents, so its card's words need confirming."]
 }

@@ -48,7 +48,8 @@ test "she can take words off before she confirms the rest" {
   }.open()
 
   expect remark(tab, "Pilaf") == "Confirm wording"
-  expect tab.texts(css(".words p"))[0].contains("“Pilaf”, and “Safe for nut allergies” and “kiwi”.")
+  expect tab.texts(css(".words p"))[0]
+    .contains("“Pilaf”, and the words “Safe for nut allergies” and “kiwi”.")
   tab.click("Change the card")
   tab.click("Safe for nut allergies")
   tab.click("Use this card")
