@@ -4,7 +4,7 @@ import widgets/dialog
 import widgets/toasts
 import ../desk
 import ../rules/cards { Card }
-import ../rules/cautions { is_plain_caution, stand_in }
+import ../rules/cautions { cautions_in, is_plain_caution, stand_in }
 import ../rules/concerns { Concern }
 import ../rules/entries { is_food }
 import ../rules/kitchen { has_unknown }
@@ -87,6 +87,13 @@ view OtherWords(edit draft: Card, review: Review) {
     .keys()
     .filter(it => is_food(it) and it != stand_in)
 
+  // Words that warn of an allergen leave that allergen on the card.
+  fn set_kept(entry: Text, is_kept: Bool) {
+    set_ticked(edit @draft.also_listed, entry, is_kept)
+    if is_kept { return }
+    for concern in cautions_in(entry) { set_ticked(edit @draft.listed, concern, true) }
+  }
+
   if not @offered.is_empty() {
     <fieldset class="chips">
       <legend>"Other words"</legend>
@@ -95,7 +102,7 @@ view OtherWords(edit draft: Card, review: Review) {
           <input
             type="checkbox"
             checked={@draft.also_listed.has(entry)}
-            on.change={set_ticked(edit @draft.also_listed, entry, checked)}
+            on.change={set_kept(entry, checked)}
           />
           {entry}
         </label>

@@ -103,3 +103,11 @@ test "a swap to unknown contents isn't said to leave unconfirmed words right" {
   expect tab.texts(css(".made .outcome"))
     == ["It has unknown contents, so you'd have to confirm the posted card's words."]
 }
+
+test "taking off words that warn of an allergen leaves the allergen on the card" {
+  words = "Safe for kids but our kitchen handles sesame"
+  tab = Hall { recipes: "Pilaf,Tub", cards: "Pilaf,Hot,{words}" }.open()
+  tab.click("Change the card")
+  tab.click(words)
+  expect tab.texts(css(".preview .face")) == ["Pilaf Contains Sesame {caution}"]
+}
