@@ -84,6 +84,11 @@ pub fn Check.undecided(self) -> List<Review> {
   @reviews.filter(review => review.status() is :wrong | :no_card)
 }
 
+// A dish is one problem however much is wrong with it, and so is a card that has no dish.
+pub fn Check.open_problems(self) -> Int {
+  @reviews.count(review => review.status().is_open) + @strays.size
+}
+
 // Each dish is served from the same batches as before, or is still pulled.
 pub spec fn Day.serves_as(self, before: Day) -> Bool {
   every dish: Text { @serves_dish_as(before, dish) }

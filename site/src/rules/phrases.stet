@@ -83,37 +83,47 @@ pub fn questions_text(review: Review) -> Text {
   questions.join(" ")
 }
 
+// `others` are the open problems that the text doesn't count.
+pub data Headline { text: Text, others: Int }
+
 // The state of the whole line, by whatever is most pressing.
-pub fn headline(check: Check) -> Text {
+pub fn headline(check: Check) -> Headline {
+  (text, counted) = most_pressing(check)
+  Headline { text, others: check.open_problems() - counted }
+}
+
+// Returns the words, and how many open problems they count.
+fn most_pressing(check: Check) -> (Text, Int) {
   (undecided, waiting) = (check.undecided().size, check.to_print().size)
   doubtful = check.strays.size + check.reviews.count(review => review.status() == :unconfirmed)
   off_station = check.reviews.count(review => review.status() == :off_station)
   unread = check.reviews.count(review => review.status() == :unread_words)
   dishes = check.reviews.size.with_noun("dish", "dishes")
 
-  if check.reviews.is_empty() { return "No batch is on the line yet" }
-  if undecided == 1 { return "1 of {dishes} has a wrong or missing card" }
+  if check.reviews.is_empty() { return ("No batch is on the line yet", 0) }
+  if undecided == 1 { return ("1 of {dishes} has a wrong or missing card", 1) }
   if undecided > 1 {
-    return "{undecided} of {dishes} have a wrong or missing card"
+    return ("{undecided} of {dishes} have a wrong or missing card", undecided)
   }
 
   if off_station > 0 {
-    return "{off_station.with_noun("dish is wrong for its station", "dishes are wrong for their stations")}"
+    text = off_station.with_noun("dish is wrong for its station", "dishes are wrong for their stations")
+    return (text, off_station)
   }
 
   if unread > 0 {
-    return "{unread.with_noun("card has", "cards have")} words to confirm"
+    return ("{unread.with_noun("card has", "cards have")} words to confirm", unread)
   }
 
   if waiting > 0 {
-    return "{waiting.with_noun("new card has", "new cards have")} yet to go up"
+    return ("{waiting.with_noun("new card has", "new cards have")} yet to go up", 0)
   }
 
   if doubtful > 0 {
-    return "{doubtful.with_noun("card has", "cards have")} no sure dish"
+    return ("{doubtful.with_noun("card has", "cards have")} no sure dish", doubtful)
   }
 
-  "Every dish on the line has a true card"
+  ("Every dish on the line has a true card", 0)
 }
 
 // What has to be done on the line, apart from posting the new cards.

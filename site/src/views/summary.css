@@ -1,3 +1,7 @@
+hgroup { display: flex; flex-flow: row wrap; align-items: center; gap: 0 0.75rem }
+hgroup p:last-child { width: 100% }
+.masthead hgroup .others { color: var(--warning); font-size: 0.85rem }
+
 .causes { display: flex; flex-wrap: wrap; align-items: center; gap: 0.5rem }
 
 .cause {

@@ -9,10 +9,16 @@ import ./symbols { ConcernIcon }
 pub view Summary() {
   live undecided = desk.check.undecided().size
   live waiting = desk.check.to_print().size
+  live headline = phrases.headline(desk.check)
 
   <header class="masthead">
     <hgroup>
-      <h1>{phrases.headline(desk.check)}</h1>
+      <h1>{@headline.text}</h1>
+      if @headline.others > 0 {
+        <p class="badge warning others">
+          {@headline.others.with_noun("other open problem", "other open problems")}
+        </p>
+      }
       if @undecided > 0 and @waiting > 0 {
         <p>
           "That leaves out {@waiting.with_noun("dish", "dishes")} whose new card has yet to go up."

@@ -1,5 +1,6 @@
 import test_tabs { css, open_tab }
 import ../driving { change_card, confirm_words, open_dish, open_screen }
+import ../hall { Hall }
 
 with test_tabs
 
@@ -43,6 +44,32 @@ test "the line is only called true once every card is posted and paired" {
   tab.click("Take it down")
   expect tab.texts(css("h1")) == ["Every dish on the line has a true card"]
   expect not tab.is_visible("Next problem")
+}
+
+test "the open problems that the headline doesn't count are given beside it" {
+  tab = Hall {
+    recipes: "Pie,Flour\nBun,Flour\nTart,Flour\nSatay,Peanut oil\nDal,Tub\nPilaf,Rice",
+    batches: "1,Pie,Hot\n2,Bun,Hot\n3,Tart,Gluten-Free Bar\n4,Satay,Nut-Free Bar\n5,Dal,Hot\n6,Pilaf,Hot",
+    cards: "Pie,Hot,none\nSatay,Nut-Free Bar,peanuts\nDal,Hot,unknown\nPilaf,Hot,none",
+  }.open()
+
+  expect tab.texts(css("h1, .others"))
+    == ["3 of 6 dishes have a wrong or missing card", "2 other open problems"]
+
+  for name in ["Pie", "Bun", "Tart"] {
+    open_dish(tab, name)
+    tab.click("Pull the dish")
+  }
+
+  expect tab.texts(css("h1, .others"))
+    == ["1 dish is wrong for its station", "1 other open problem"]
+  open_dish(tab, "Satay")
+  tab.click("Pull the dish")
+  expect tab.texts(css("h1, .others")) == ["1 card has words to confirm"]
+}
+
+test "a near match and a card with no dish are open problems too" {
+  expect open_tab("/").texts(css(".others")) == ["2 other open problems"]
 }
 
 test "the next problem after the last dish is the first" {
