@@ -5,12 +5,16 @@ import ./rules/day { Day }
 import ./rules/sheets
 
 // Each field is the rows of a sheet, without its headings.
-pub data Hall { recipes: Text, batches: Text = "B1,Pilaf,Hot", cards: Text }
+pub data Hall {
+  labels: Text = "Rice,none\nFlour,wheat\nBacon,pork\nPeanut oil,peanuts\nTub,",
+  recipes: Text,
+  batches: Text = "B1,Pilaf,Hot",
+  cards: Text,
+}
 
 fn Hall.files(self) -> List<(Text, Text)> {
-  labels = "Rice,none\nFlour,wheat\nBacon,pork\nPeanut oil,peanuts\nTub,"
   [
-    ("ingredients.csv", "Ingredient,Contains\n{labels}"),
+    ("ingredients.csv", "Ingredient,Contains\n{@labels}"),
     ("recipes.csv", "Recipe,Ingredients\n{@recipes}"),
     ("batches.csv", "Batch,Recipe,Station,Used,Left out\n{@batches}"),
     ("cards.csv", "Card,Station,Contains,Claims\n{@cards}"),

@@ -15,6 +15,7 @@ pub type Change =
   | set_pulled(dish: Text, is_pulled: Bool)
   | serve(dish: Text, number: Text?)
   | cook_again(dish: Text, batch: Batch)
+  | add_batches(rows: List<Batch>)
   | pair(dish: Text, pin: Pin)
   | take_down(card: Int)
   | relabel(ingredient: Text, concerns: List<Concern>)
@@ -29,6 +30,10 @@ spec fn Change.loads_sheets(self) -> Bool {
   self is :load_files(_) | :edit_sample(_) | :start_over(_)
 }
 
+spec fn Change.swaps(self, dish: Str) -> Bool {
+  self is :serve(it, _) | :cook_again(it, _) and it == dish
+}
+
 // Whether it loads a sheet of the manager's own.
 spec fn Change.brings(self, sheet: Sheet) -> Bool {
   self is :load_files(files) and any file in files { file.sheet == sheet }
@@ -38,6 +43,7 @@ spec fn Change.brings(self, sheet: Sheet) -> Bool {
 spec fn Change.has_distinct_numbers(self) -> Bool {
   match self {
     :load_files(files) => sheets.have_distinct_numbers(files)
+    :add_batches(rows) => has_distinct_numbers(rows)
     :edit_sample(sheet) => has_distinct_numbers(sheet.records.batches)
     :start_over(fresh) => has_distinct_numbers(fresh.records.batches)
     else => true
@@ -53,10 +59,13 @@ pub fn Change.apply(self, edit day: Day) {
     has_distinct_numbers(day.records.batches)
   }
 
-  // No decision rewrites the kitchen's record. Cooking again only adds to it.
+  // No decision rewrites the kitchen's record. Cooking again and adding batches only add to it.
   claim @loads_sheets() or day.records.recipes == before.recipes
   claim @loads_sheets() or self is :relabel(_, _) or day.records.ingredients == before.ingredients
-  claim @loads_sheets() or self is :cook_again(_, _) or day.records.batches == before.batches
+  claim @loads_sheets()
+    or self is :cook_again(_, _) | :add_batches(_)
+    or day.records.batches == before.batches
+  claim if self is :add_batches(_) { day.records.batches.starts_with(before.batches) }
   claim if self is :cook_again(_, batch) { day.records.batches == before.batches + [batch] }
 
   // A swap or a pull takes effect, and no other decision changes what a dish is served from.
@@ -73,6 +82,20 @@ pub fn Change.apply(self, edit day: Day) {
       :set_pulled(it, is_pulled) if it == dish => is_pulled
       else => (old day).decision(dish).is_pulled
     }
+  }
+
+  // Adding batches undoes no decision, and only a later swap of its own dish withdraws one of them.
+  claim if self is :add_batches(_) {
+    day.decides_as(old day)
+      and day.is_sample == old day.is_sample
+      and every batch in day.records.batches {
+        before.batches.has(batch)
+          or every dish: Text { not day.decision(dish).withdraws(batch.number) }
+      }
+  }
+
+  claim @loads_sheets() or every dish: Text {
+    @swaps(dish) or every it in (old day).decision(dish).added { day.decision(dish).added.has(it) }
   }
 
   // Only she confirms words, and no other decision takes that back.
@@ -102,6 +125,7 @@ pub fn Change.apply(self, edit day: Day) {
     :set_pulled(dish, is_pulled) => day.set_pulled(dish, is_pulled)
     :serve(dish, number) => day.serve(dish, number)
     :cook_again(dish, batch) => day.cook_again(dish, batch)
+    :add_batches(rows) => day.add_batches(rows)
     :pair(dish, pin) => day.pair(dish, pin)
     :take_down(card) => day.take_down(card)
     :relabel(ingredient, concerns) => day.relabel(ingredient, concerns)

@@ -1,5 +1,6 @@
 // A day's work: the sheets, what the manager has decided, and the check of one against the other.
 import json { Json }
+import ./additions { addition_of }
 import ./cards { Card }
 import ./concerns { Concern }
 import ./cooking { is_map_of, kitchen_of }
@@ -96,6 +97,7 @@ pub spec fn Day.serves_as(self, before: Day) -> Bool {
 
 pub spec fn Day.serves_dish_as(self, before: Day, dish: Str) -> Bool {
   @decision(dish).serving == before.decision(dish).serving
+    and @decision(dish).added == before.decision(dish).added
     and @decision(dish).is_pulled == before.decision(dish).is_pulled
 }
 
@@ -131,7 +133,9 @@ pub fn Day.pair(edit self, dish: Str, pin: Pin) {
 }
 
 // With none, the dish goes back to the batches that the kitchen recorded.
-pub fn Day.serve(edit self, dish: Str, number: Text?) { @decide(dish, it => it.serving = number) }
+pub fn Day.serve(edit self, dish: Str, number: Text?) {
+  @decide(dish, it => (it.serving, it.added) = (number, []))
+}
 
 pub fn Day.set_pulled(edit self, dish: Str, is_pulled: Bool) {
   @decide(dish, it => it.is_pulled = is_pulled)
@@ -255,6 +259,50 @@ pub fn Day.cook_again(edit self, dish: Str, batch: Batch) {
   if @records.batch(batch.number) is not none { panic("a new batch needs a new number") }
   @records.batches.push(batch)
   @serve(dish, batch.number)
+}
+
+// Every decision is as it was, though a swap may leave more batches on the line.
+pub spec fn Day.decides_as(self, before: Day) -> Bool {
+  every dish: Text {
+    @decision(dish) == Decision { ..before.decision(dish), added: @decision(dish).added }
+      and every it in before.decision(dish).added { @decision(dish).added.has(it) }
+  }
+}
+
+// No swap that has been made so far withdraws these batches.
+fn Day.note_added(edit self, numbers: [Text]) {
+  claim @records == old @records and @is_sample == old @is_sample and @decides_as(old self)
+  claim every dish: Text {
+    every it in numbers { not @decision(dish).withdraws(it) }
+  }
+
+  for _, edit it in @decisions {
+    if it.serving is not none { it.added.extend(numbers) }
+  }
+}
+
+// Adds the rows that have new numbers, unless another differs from the batch that has its number.
+pub fn Day.add_batches(edit self, rows: [Batch]) {
+  spec addition = addition_of(rows, old @records.batches)
+  claim @records == Records { ..old @records, batches: @records.batches }
+  claim @is_sample == old @is_sample and @decides_as(old self)
+  claim if addition.changed.is_empty() {
+    @records.batches == old @records.batches + addition.fresh and every dish: Text {
+      every it in addition.fresh { not @decision(dish).withdraws(it.number) }
+    }
+  } else {
+    identical(self, old self)
+  }
+
+  claim if written.has_distinct_numbers(old @records.batches)
+      and written.has_distinct_numbers(rows) {
+    written.has_distinct_numbers(@records.batches)
+  }
+
+  sorted = addition_of(rows, @records.batches)
+  if not sorted.changed.is_empty() { return }
+  @records.batches.extend(sorted.fresh)
+  @note_added(sorted.fresh.map(batch => batch.number))
 }
 
 // Sets what an ingredient's label says, and adds the ingredient if it's new.

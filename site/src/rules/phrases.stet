@@ -107,7 +107,8 @@ fn most_pressing(check: Check) -> (Text, Int) {
   }
 
   if off_station > 0 {
-    text = off_station.with_noun("dish is wrong for its station", "dishes are wrong for their stations")
+    text =
+      off_station.with_noun("dish is wrong for its station", "dishes are wrong for their stations")
     return (text, off_station)
   }
 
@@ -126,6 +127,15 @@ fn most_pressing(check: Check) -> (Text, Int) {
   ("Every dish on the line has a true card", 0)
 }
 
+// A sentence for each dish that has a warning which it didn't have before.
+pub fn new_warnings(before: Check, after: Check) -> List<Text> {
+  after.reviews.filter_map(review => {
+    concerns = review.new_warnings(before.review_of(review.dish.id))
+    if concerns.is_empty() { return none }
+    "{review.dish.name} ({review.dish.station}) has a new warning about {concerns_text(concerns)}."
+  })
+}
+
 // What has to be done on the line, apart from posting the new cards.
 pub fn errands(check: Check) -> List<Text> {
   var errands = List<Text>()
@@ -134,9 +144,10 @@ pub fn errands(check: Check) -> List<Text> {
     if review.decision.is_pulled {
       what = if review.posted is none { dish.name } else { "{dish.name} and its card" }
       errands.push("{dish.station}: take away {what}.")
-    } else if review.decision.serving is some(number) {
-      withdrawn = listed(review.withdrawn(), last_joint: "or")
-      errands.push("{dish.station}: serve {dish.name} from {number}, and not {withdrawn}.")
+    } else if review.decision.serving is not none {
+      (served, withdrawn) =
+        (listed(review.served_numbers()), listed(review.withdrawn(), last_joint: "or"))
+      errands.push("{dish.station}: serve {dish.name} from {served}, and not {withdrawn}.")
     }
 
     if not review.decision.is_pulled and not review.station_warnings.is_empty() {

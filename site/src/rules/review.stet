@@ -9,10 +9,11 @@ import ./pairing { Dish, Pin }
 import ./records { Posted }
 import ./titles { denial_in, misleads, promises_in }
 
-// What the manager has decided about a dish. `serving` is the batch that she's swapped in.
-// `wording` is the card as she'd like it, which is corrected afresh each time that it's shown, so
-// that it can't fall behind a later swap or a new label. `printed` is the card that was printed.
-// `confirmed` are the words that she has said promise nothing.
+// What the manager has decided about a dish. `serving` is the batch that she's swapped in, and
+// `added` are those that have come since, which the swap doesn't withdraw. `wording` is the card as
+// she'd like it, which is corrected afresh each time that it's shown, so that it can't fall behind
+// a later swap or a new label. `printed` is the card that was printed. `confirmed` are the words
+// that she has said promise nothing.
 pub data Decision {
   pin: Pin = :by_name,
   serving: Text? = none,
@@ -20,9 +21,15 @@ pub data Decision {
   wording: Card? = none,
   printed: Card? = none,
   confirmed: List<Words> = [],
+  added: List<Text> = [],
 }
 
 pub Decision is Json
+
+// Whether a swap has taken this batch of the dish off the line.
+pub fn Decision.withdraws(self, number: Str) -> Bool {
+  @serving is some(swapped_in) and swapped_in != number and not @added.has(number)
+}
 
 pub table Status | label: Str              | is_open: Bool {
   wrong          | "Card is wrong"         | true
@@ -55,15 +62,15 @@ pub type Review {
 
 // The numbers of the batches that are on the line.
 fn served_numbers(dish: Dish, decision: Decision) -> List<Text> {
-  if decision.serving is some(number) { [number] } else { dish.batches }
+  swapped_in = decision.serving else return dish.batches
+  [swapped_in] + dish.batches.filter(number => number != swapped_in and decision.added.has(number))
 }
 
 fn served(dish: Dish, decision: Decision) -> List<Id> {
   claim every id: Id {
-    result.has(id) == match decision.serving {
-      some(number) => id == :batch(names.key(number))
-      none => any number in dish.batches { id == :batch(names.key(number)) }
-    }
+    result.has(id)
+      == ((decision.serving is some(number) and id == :batch(names.key(number)))
+        or any it in dish.batches { id == :batch(names.key(it)) and not decision.withdraws(it) })
   }
 
   served_numbers(dish, decision).map(number => batch_id(number))
@@ -303,6 +310,7 @@ pub fn Review.if_serving(self, kitchen: Kitchen, number: Str) -> Review {
   review(kitchen, @dish, @posted, @is_guess, Decision {
     ..@decision,
     serving: number,
+    added: [],
     wording: none,
   })
 }
@@ -313,7 +321,21 @@ pub fn Review.needs_confirming(self) -> Bool {
 }
 
 pub fn Review.warns_of(self, concern: Concern) -> Bool {
-  @warnings.any(it => it.concern == concern) or @station_warnings.any(it => it.concern == concern)
+  has_concern(@warnings, concern) or has_concern(@station_warnings, concern)
+}
+
+// What its card or its station is wrong about, and wasn't in an earlier review of the dish.
+pub fn Review.new_warnings(self, earlier: Review?) -> List<Concern> {
+  @findings.map(it => it.concern).filter(concern => {
+    was = earlier else return @warns_of(concern)
+    (has_concern(@warnings, concern) and not has_concern(was.warnings, concern))
+      or (has_concern(@station_warnings, concern)
+        and not has_concern(was.station_warnings, concern))
+  })
+}
+
+fn has_concern(findings: [Finding], concern: Concern) -> Bool {
+  findings.any(it => it.concern == concern)
 }
 
 pub fn Review.card(self) -> Card { card_of(@dish, @posted) }

@@ -48,9 +48,11 @@ pub view Choices(review: Review) {
       </button>
     }
   </div>
-  if review.decision.serving is some(number) {
+  if review.decision.serving is not none {
     <p class="swapped">
-      <span>"Serving {number} in place of {phrases.listed(review.withdrawn())}."</span>
+      <span>
+        "Serving {phrases.listed(review.served_numbers())} in place of {phrases.listed(review.withdrawn())}."
+      </span>
       " "
       <button class="link" on.click={desk.make(:serve(review.dish.id, none))}>"Swap back"</button>
     </p>
