@@ -47,3 +47,16 @@ pub fn print_and_post(tab: BrowserTab) {
   tab.click("Mark 1 as posted")
   open_screen(tab, "The line")
 }
+
+// Leaves the sheets showing, or the dialog if the rows are refused.
+pub fn add_rows(tab: BrowserTab, rows: Str) {
+  open_screen(tab, "Sheets")
+  tab.click("Add batches")
+  tab.type("The rows to add", "Batch,Recipe,Station,Used,Left out\n{rows}")
+  tab.click("Add these rows")
+}
+
+pub fn notices(tab: BrowserTab) -> List<Text> { tab.texts(css(".notices li")) }
+
+// The chains behind the open dish's warnings.
+pub fn chains(tab: BrowserTab) -> List<Text> { tab.texts(css(".finding.denied .chain")) }

@@ -1,22 +1,25 @@
 // Reading the files that the manager chooses or drops, and telling her how that went.
 import ../desk
+import ../rules/changes { Change }
 import ../rules/phrases
 import ../rules/sheets { Loaded, Unreadable }
 
-data Notice { text: Text, is_refusal: Bool }
+data Notice { text: Text, is_alarming: Bool }
 
 var notices = List<Notice>()
 
 pub fn clear_notices() { @notices.clear() }
 
-fn tell(text: Str, is_refusal: Bool = false) { @notices.push(Notice { text, is_refusal }) }
+pub fn tell(text: Str, is_alarming: Bool = false) { @notices.push(Notice { text, is_alarming }) }
 
-fn read_file(file: File, earlier: [Loaded]) -> Loaded {
-  text = await Files.read_text(file) else fail Unreadable {
+pub fn text_of(file: File) -> Text {
+  await Files.read_text(file) else fail Unreadable {
     reason: "It isn't UTF-8 text. Save it from your spreadsheet as “CSV UTF-8”.",
   }
+}
 
-  loaded = sheets.read(text)
+fn read_file(file: File, earlier: [Loaded]) -> Loaded {
+  loaded = sheets.read(await text_of(file))
   if earlier.any(other => other.sheet == loaded.sheet) {
     fail Unreadable { reason: "Another of these files has the {loaded.sheet.name}." }
   }
@@ -32,7 +35,7 @@ pub action load_files(files: List<File>) {
   var good = List<Loaded>()
   for file in files {
     loaded = await read_file(file, good) catch problem {
-      tell("{Files.name(file)} wasn't loaded. {problem.reason}", is_refusal: true)
+      tell("{Files.name(file)} wasn't loaded. {problem.reason}", is_alarming: true)
       continue
     }
 
@@ -61,12 +64,19 @@ pub fn report(source: Str, loaded: Loaded) {
   }
 }
 
+// Makes a change that puts more food on the line, and names each dish that it gives a new warning.
+pub fn make_and_warn(change: Change) {
+  before = copy desk.check
+  desk.make(change)
+  for warning in phrases.new_warnings(before, desk.check) { tell(warning, is_alarming: true) }
+}
+
 pub view Notices() {
   if not @notices.is_empty() {
     <div
       class="prompt"
       role="status"
-      data-status={if @notices.any(it => it.is_refusal) { "wrong" } else { "printed" }}
+      data-status={if @notices.any(it => it.is_alarming) { "wrong" } else { "printed" }}
     >
       <ul class="notices">
         for at, notice in @notices key at { <li>{notice.text}</li> }

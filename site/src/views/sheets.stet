@@ -10,6 +10,7 @@ import ../rules/cooking { unmatched_names }
 import ../rules/day { Day }
 import ../rules/phrases
 import ../rules/sheets { Sheet }
+import ./batch_adder { BatchAdder }
 import ./loading { Notices }
 import ./sheet_editor { SheetEditor }
 
@@ -35,7 +36,11 @@ fn start_over(day: Day, message: Str) {
   toasts.show("{message} Undo takes that back.")
 }
 
+type Dialog = add_batches
+
 pub view Sheets() {
+  var open: Dialog? = none
+
   live unmatched = unmatched_names(desk.today.records)
 
   <uploads.DropZone class="stack sheets" on.files={loading.load_files(value)}>
@@ -62,6 +67,10 @@ pub view Sheets() {
         </uploads.FileButton>
       </div>
     </header>
+    <div class="row service">
+      <p class="muted">"As the kitchen goes on cooking:"</p>
+      <button on.click={@open = :add_batches}><Icon name={icons.plus}/>"Add batches"</button>
+    </div>
     <Notices/>
     if not @unmatched.is_empty() {
       <div class="prompt unmatched" data-status="unconfirmed">
@@ -87,6 +96,9 @@ pub view Sheets() {
       <tabs.Panel id="sheets"><SheetTable key={@shown} sheet={@shown}/></tabs.Panel>
     </section>
   </uploads.DropZone>
+
+  // Inside the zone, a file that's dropped on a dialog would replace its sheet.
+  if @open == :add_batches { <BatchAdder on.close={@open = none}/> }
 }
 
 // A table finds its cells by field, so this has one for each heading of any sheet.
