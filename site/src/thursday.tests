@@ -3,6 +3,8 @@ import ./hall { Hall }
 import ./rules/changes { Change }
 import ./rules/concerns { Concern }
 import ./rules/day { Day }
+import ./rules/explain { steps_of }
+import ./rules/kitchen { Id }
 import ./rules/review { Review }
 import ./rules/sheets
 
@@ -31,4 +33,26 @@ pub fn dish(day: Day, name: Str) -> Review {
 
 pub fn found_in(day: Day, name: Str) -> List<Concern> {
   dish(day, name).findings.map(finding => finding.concern)
+}
+
+// Each of `kept` is a number, or as in "B2 of Thursday lunch" for an earlier leftover.
+pub fn close(edit day: Day, service: Str, kept: [Text]) {
+  tags = day.records.pans().map(pan => pan.tag()).filter(tag => kept.has(tag.text()))
+  expect tags.size == kept.size
+  Change.close(service, tags).apply(edit day)
+}
+
+pub fn load(edit day: Day, sheet: Str) { Change.load_files([sheets.read(sheet)]).apply(edit day) }
+
+// Each chain of each concern in some batches, as in "fish: Harbor stock > Broth B1".
+pub fn chains_in(day: Day, batches: [Id]) -> List<Text> {
+  kitchen = day.check().kitchen
+  kitchen.findings(batches).flat_map(finding => finding.chains.map(chain => {
+    steps = steps_of(kitchen, chain).map(step => {
+      remark = if step.remark.is_empty() { "" } else { " ({step.remark})" }
+      "{"{step.name} {step.detail}".trim()}{remark}"
+    })
+
+    "{finding.concern.name}: {steps.join(" > ")}"
+  }))
 }

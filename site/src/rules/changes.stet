@@ -3,7 +3,7 @@ import ./cards { Card }
 import ./concerns { Concern }
 import ./day { Day }
 import ./pairing { Pin }
-import ./records { Batch }
+import ./records { Batch, Tag }
 import ./review { Review }
 import ./sheets { Loaded, Sheet }
 import ./written { has_distinct_numbers }
@@ -22,6 +22,7 @@ pub type Change =
   | correct_undecided
   | note_printed
   | post_printed
+  | close(service: Text, kept: List<Tag>)
   | load_files(files: List<Loaded>)
   | edit_sample(sheet: Loaded)
   | start_over(day: Day)
@@ -33,6 +34,9 @@ spec fn Change.loads_sheets(self) -> Bool {
 spec fn Change.swaps(self, dish: Str) -> Bool {
   self is :serve(it, _) | :cook_again(it, _) and it == dish
 }
+
+// Whether it may clear the decisions.
+spec fn Change.starts_afresh(self) -> Bool { @loads_sheets() or self is :close(_, _) }
 
 // Whether it loads a sheet of the manager's own.
 spec fn Change.brings(self, sheet: Sheet) -> Bool {
@@ -62,14 +66,14 @@ pub fn Change.apply(self, edit day: Day) {
   // No decision rewrites the kitchen's record. Cooking again and adding batches only add to it.
   claim @loads_sheets() or day.records.recipes == before.recipes
   claim @loads_sheets() or self is :relabel(_, _) or day.records.ingredients == before.ingredients
-  claim @loads_sheets()
+  claim @starts_afresh()
     or self is :cook_again(_, _) | :add_batches(_)
     or day.records.batches == before.batches
   claim if self is :add_batches(_) { day.records.batches.starts_with(before.batches) }
   claim if self is :cook_again(_, batch) { day.records.batches == before.batches + [batch] }
 
   // A swap or a pull takes effect, and no other decision changes what a dish is served from.
-  claim @loads_sheets() or every dish: Text {
+  claim @starts_afresh() or every dish: Text {
     day.decision(dish).serving == match self {
       :serve(it, number) if it == dish => number
       :cook_again(it, batch) if it == dish => some(batch.number)
@@ -77,7 +81,7 @@ pub fn Change.apply(self, edit day: Day) {
     }
   }
 
-  claim @loads_sheets() or every dish: Text {
+  claim @starts_afresh() or every dish: Text {
     day.decision(dish).is_pulled == match self {
       :set_pulled(it, is_pulled) if it == dish => is_pulled
       else => (old day).decision(dish).is_pulled
@@ -94,12 +98,21 @@ pub fn Change.apply(self, edit day: Day) {
       }
   }
 
-  claim @loads_sheets() or every dish: Text {
+  claim @starts_afresh() or every dish: Text {
     @swaps(dish) or every it in (old day).decision(dish).added { day.decision(dish).added.has(it) }
   }
 
   // Only she confirms words, and no other decision takes that back.
-  claim @loads_sheets() or self is :confirm_words(_) or day.confirms_as(old day)
+  claim @starts_afresh() or self is :confirm_words(_) or day.confirms_as(old day)
+
+  // The next service has the same cards, and no batches, decisions or dishes.
+  claim if self is :close(_, _) {
+    day.records.cards == before.cards
+      and day.is_sample == old day.is_sample
+      and day.records.batches.is_empty()
+      and day.decisions.is_empty()
+      and every leftover in day.records.leftovers { leftover.batch.station.is_empty() }
+  }
 
   // However new batches are loaded, no old swap or pull hides one of them.
   claim if self is :edit_sample(file) and file.sheet == :batches { day.decisions.is_empty() }
@@ -132,6 +145,7 @@ pub fn Change.apply(self, edit day: Day) {
     :correct_undecided => day.correct_undecided()
     :note_printed => day.note_printed()
     :post_printed => day.post_printed()
+    :close(service, kept) => day.close(service, kept)
     :load_files(files) => day.load_files(files)
     :edit_sample(sheet) => day.load(sheet)
     :start_over(fresh) => day = fresh

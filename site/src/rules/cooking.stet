@@ -3,11 +3,12 @@
 import ./concerns { Concern, in_order }
 import ./kitchen { Chain, How, Id, Input, Item, Kitchen }
 import ./names
-import ./records { Batch, Ingredient, Recipe, Records, Use }
+import ./records { Batch, Ingredient, PastInput, PastItem, Recipe, Records, Use }
 import ./written { has_label, has_number, has_recipe, is_cooked }
 
 part index
 part mapping
+part past
 
 pub fn batch_id(number: Str) -> Id { :batch(names.key(number)) }
 
@@ -431,6 +432,7 @@ fn declared_kitchen(records: Records) -> Kitchen {
     prove every done in records.batches[..at] { items.has(:batch(names.key(done.number))) }
   }
 
+  index.add_past(edit items, records.past)
   kitchen = Kitchen { items }
   proof if written.has_distinct_numbers(records.batches) { leaves_nothing_out(kitchen, records) }
   kitchen

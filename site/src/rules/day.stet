@@ -2,12 +2,13 @@
 import json { Json }
 import ./additions { addition_of }
 import ./cards { Card }
+import ./closing { closed }
 import ./concerns { Concern }
 import ./cooking { is_map_of, kitchen_of }
 import ./kitchen { Kitchen }
 import ./names
 import ./pairing { Dish, Pair, Pin, dish_id, dishes_of, pair_up }
-import ./records { Batch, Ingredient, Posted, Records }
+import ./records { Batch, Ingredient, Posted, Records, Tag }
 import ./review { Decision, Review, review }
 import ./sheets { Loaded }
 import ./written
@@ -303,6 +304,11 @@ pub fn Day.add_batches(edit self, rows: [Batch]) {
   if not sorted.changed.is_empty() { return }
   @records.batches.extend(sorted.fresh)
   @note_added(sorted.fresh.map(batch => batch.number))
+}
+
+pub fn Day.close(edit self, service: Str, kept: [Tag]) {
+  @records = closed(@records, service, kept)
+  @decisions.clear()
 }
 
 // Sets what an ingredient's label says, and adds the ingredient if it's new.

@@ -1,6 +1,6 @@
 // Turns chains into the steps that a person reads.
 import ./concerns { Concern }
-import ./kitchen { Chain, How, Id, Kitchen }
+import ./kitchen { Chain, Id, Input, Kitchen }
 import ./phrases { listed }
 
 // How one thing got into the next. A `left_out` link is one that the recipe has and the batch
@@ -18,11 +18,11 @@ pub table Link | is_departure: Bool {
 // `link` and `remark` are about how this step got into the next, so the last step has neither.
 pub data Step { key id: Id, name: Text, detail: Text, link: Link? = none, remark: Text = "" }
 
-pub fn link_of(part: Id, how: How) -> (Link, Text) {
-  match how {
+pub fn link_of(kitchen: Kitchen, input: Input) -> (Link, Text) {
+  match input.how {
     :by_recipe => (:by_recipe, "")
     :instead_of(planned) => (:substituted, "instead of {planned}")
-    :added if part is :ingredient(_) => (:added, "added")
+    :added if kitchen.is_ingredient(input.id) => (:added, "added")
     :added => (:leftover, "leftover, reused")
     :assumed => (:assumed, "may be this batch")
     :unread => (:unread, "may hide what went in")
@@ -35,8 +35,10 @@ pub fn step_of(kitchen: Kitchen, id: Id) -> Step {
   Step { id, name: kitchen.name_of(id), detail }
 }
 
-// How a batch came to lead back to no ingredient.
-fn why_nothing(kitchen: Kitchen, id: Id) -> Text {
+// How a batch came to lead back to no ingredient, if it did.
+pub fn why_nothing(kitchen: Kitchen, id: Id) -> Text? {
+  if not kitchen.is_made_of_nothing(id) { return kitchen.items.get(id)?.why_nothing }
+
   parts = kitchen.inputs(id).map(input => input.id)
   dropped = kitchen.items.get(id)?.dropped else []
   if not parts.is_empty() { return "it's made only of {names_of(kitchen, parts)}" }
@@ -55,13 +57,18 @@ pub fn steps_of(kitchen: Kitchen, chain: Chain) -> List<Step> {
   var steps = List<Step>()
   for at, id in reverse chain.ids {
     var step = step_of(kitchen, id)
-    if id == chain.source() and kitchen.is_made_of_nothing(id) {
-      step.detail.add(" leads back to no ingredient: {why_nothing(kitchen, id)}")
+    if id == chain.source() and why_nothing(kitchen, id) is some(reason) {
+      step.detail.add(" leads back to no ingredient: {reason}")
     }
 
     if at > 0 {
       input = copy kitchen.inputs(chain.ids[at - 1]).first_where(input => input.id == id)
-      (link, remark) = if input is some(it) { link_of(id, it.how) } else { (:left_out, "left out") }
+      (link, remark) = if input is some(it) {
+        link_of(kitchen, it)
+      } else {
+        (:left_out, "left out")
+      }
+
       (step.link, step.remark) = (link, remark)
     }
 
@@ -95,7 +102,7 @@ pub fn parts_of(kitchen: Kitchen, served: [Id]) -> List<Part> {
     whole = parts[next].step.id
     if opened.add(whole) {
       for input in kitchen.inputs(whole) {
-        (link, remark) = link_of(input.id, input.how)
+        (link, remark) = link_of(kitchen, input)
         parts.push(part_of(kitchen, Step { ..step_of(kitchen, input.id), link, remark }, next))
       }
     }

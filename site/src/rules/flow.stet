@@ -82,7 +82,7 @@ pub fn flow_from(kitchen: Kitchen, start: Id) -> Flow {
   for to in 0..nodes.size {
     for input in kitchen.inputs(nodes[to].step.id) {
       from = nodes.find_where(other => other.step.id == input.id) else continue
-      (link, how) = link_of(input.id, input.how)
+      (link, how) = link_of(kitchen, input)
       is_drawn = nodes[from].column + 1 == nodes[to].column
       if is_drawn { edges.push(Edge { from, to, link }) }
 

@@ -1,25 +1,30 @@
 // What went into what, and the search that follows a dish down through every layer.
+import json { Json }
 import ./concerns { Concern }
 
 // Each case holds a name's key. A `recipe` stands for a preparation that has no batch on record.
 // `unread` is words in a batch's row that can't be followed. They aren't an ingredient, since a
-// label for them would make them the name of something that was left out.
-pub type Id = ingredient(Text) | batch(Text) | recipe(Text) | unread(Text)
+// label for them would make them the name of something that was left out. `past` is anything from
+// an earlier service, by its place in the records.
+pub type Id = ingredient(Text) | batch(Text) | recipe(Text) | unread(Text) | past(Int)
 
 // How something came to be in a batch. It's `assumed` if the record doesn't say which batch of a
 // preparation was used, so that it could have been this one.
 pub type How = by_recipe | instead_of(Text) | added | assumed | unread
+pub How is Json
 
 pub data Input { id: Id, how: How = :by_recipe }
 
 // `concerns` are the item's own, and leave out those that its inputs bring. `dropped` is what its
-// recipe called for and it was made without.
+// recipe called for and it was made without. The last two fields are for what's past.
 pub data Item {
   name: Text,
   detail: Text = "",
   concerns: List<Concern> = [],
   inputs: List<Input> = [],
   dropped: List<Id> = [],
+  was_ingredient: Bool = false,
+  why_nothing: Text? = none,
 }
 
 // Nothing is assumed about the items. They may name each other in a circle, or name one that's
@@ -37,6 +42,10 @@ pub fn Kitchen.inputs(self, id: Id) -> List<Input> {
 }
 
 pub fn Kitchen.name_of(self, id: Id) -> Str { @items.get(id)?.name else "Not on record" }
+
+pub fn Kitchen.is_ingredient(self, id: Id) -> Bool {
+  id is :ingredient(_) or (@items.get(id)?.was_ingredient else false)
+}
 
 // Whether an item brings a concern of its own. One that isn't on record has unknown contents.
 pub fn Kitchen.brings(self, id: Id, concern: Concern) -> Bool {
@@ -134,16 +143,19 @@ proof fn Kitchen.misses_nothing(self, found: Map<Id, Chain>, chain: Chain, serve
   if at > 0 { @misses_nothing(found, chain, served, at - 1) }
 }
 
+// A leftover is as good as one here. If it led back to none, it has kept its unknown contents.
 pub fn Kitchen.leads_to_ingredient(self, id: Id) -> Bool {
-  claim result == any chain: Chain { @is_real(chain, [id]) and chain.source() is :ingredient(_) }
+  claim result == any chain: Chain {
+    @is_real(chain, [id]) and chain.source() is :ingredient(_) | :past(_)
+  }
 
   // Nearly every batch has an ingredient of its own, and needs no search.
-  if @inputs(id).first_where(input => input.id is :ingredient(_)) is some(input) {
+  if @inputs(id).first_where(input => input.id is :ingredient(_) | :past(_)) is some(input) {
     prove @is_real(Chain { ids: [id, input.id] }, [id])
     return true
   }
 
-  @chains([id]).any((part, _) => part is :ingredient(_))
+  @chains([id]).any((part, _) => part is :ingredient(_) | :past(_))
 }
 
 // Something is in the pot even if no ingredient is on record, and nobody can say what.

@@ -43,6 +43,12 @@ spec fn covers(
     }
 }
 
+spec fn covers_past(items: Map<Id, Item>, records: Records, past: [PastItem]) -> Bool {
+  every place, item in past {
+    items.has(:past(place)) or written.is_superseded(records, item)
+  }
+}
+
 // The map, before each batch that's made of nothing is given unknown contents.
 spec fn is_as_declared(kitchen: Kitchen, records: Records) -> Bool {
   every id: Id {
@@ -56,12 +62,13 @@ spec fn is_as_declared(kitchen: Kitchen, records: Records) -> Bool {
 proof fn leaves_nothing_out(kitchen: Kitchen, records: Records) {
   require are_as_written(records, kitchen.items)
   require covers(kitchen.items, records, records.recipes, records.batches)
+  require covers_past(kitchen.items, records, records.past)
   claim is_as_declared(kitchen, records)
 }
 
 spec fn is_hollow(kitchen: Kitchen, id: Id) -> Bool {
   id is :batch(_) and not any chain: Chain {
-    kitchen.is_real(chain, [id]) and chain.source() is :ingredient(_)
+    kitchen.is_real(chain, [id]) and chain.source() is :ingredient(_) | :past(_)
   }
 }
 

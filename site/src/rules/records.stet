@@ -1,7 +1,8 @@
-// The four sheets that a manager loads, as they were written.
+// The four sheets that a manager loads, as they were written, and what earlier services have left.
 import json { Json }
 import ./cards { Card }
 import ./concerns { Concern, in_order }
+import ./kitchen { How, Id }
 import ./names
 
 // Something that's bought in, and what its label says.
@@ -26,17 +27,62 @@ pub data Batch {
 
 pub data Posted { id: Int, station: Text, card: Card }
 
+// Something that was in a leftover at closing, as it was then. `label` is the key of its name if
+// it's an ingredient, and `why_nothing` is there if it's a batch that led back to none.
+pub data PastItem {
+  name: Text,
+  detail: Text,
+  label: Text? = none,
+  concerns: List<Concern> = [],
+  inputs: List<PastInput> = [],
+  why_nothing: Text? = none,
+}
+
+// A `place` is a position among the past items.
+pub data PastInput { place: Int, how: How = :by_recipe }
+
+// The service that a leftover was cooked for, and the past item that it is.
+pub data Origin { service: Text, place: Int }
+
+// What's in a leftover comes from its past item, and never from its row.
+pub data Leftover { batch: Batch, origin: Origin }
+
+// A batch that's on hand. It's a leftover if it has an origin.
+pub data Pan { batch: Batch, origin: Origin? = none }
+
+// Tells one pan from any other, which a number alone doesn't, since kitchens reuse them.
+pub data Tag { number: Text, origin: Origin? = none }
+
 pub data Records {
   ingredients: List<Ingredient> = [],
   recipes: List<Recipe> = [],
   batches: List<Batch> = [],
   cards: List<Posted> = [],
+  leftovers: List<Leftover> = [],
+  past: List<PastItem> = [],
 }
 
 pub Records is Json
 
 pub fn Use.text(self) -> Text {
   if @instead_of is some(planned) { "{@name} instead of {planned}" } else { @name }
+}
+
+pub fn Pan.tag(self) -> Tag { Tag { number: @batch.number, origin: @origin } }
+
+pub fn Tag.id(self) -> Id {
+  if @origin is some(origin) { :past(origin.place) } else { :batch(names.key(@number)) }
+}
+
+pub fn Tag.text(self) -> Text {
+  if @origin is some(origin) { "{@number} of {origin.service}" } else { @number }
+}
+
+pub fn Leftover.pan(self) -> Pan { Pan { batch: @batch, origin: @origin } }
+
+// This service's batches, and then the leftovers.
+pub fn Records.pans(self) -> List<Pan> {
+  @batches.map(batch => Pan { batch }) + @leftovers.map(leftover => leftover.pan())
 }
 
 pub fn Records.batch(self, number: Str) -> Batch? {

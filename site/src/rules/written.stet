@@ -3,7 +3,7 @@
 import ./concerns { Concern }
 import ./kitchen { Chain, Id }
 import ./names { key }
-import ./records { Batch, Ingredient, Recipe, Records, Use }
+import ./records { Batch, Ingredient, PastItem, Recipe, Records, Use }
 
 pub spec fn has_label(ingredients: [Ingredient], name_key: Str) -> Bool {
   any ingredient in ingredients { key(ingredient.name) == name_key }
@@ -64,7 +64,7 @@ pub spec fn may_mean(records: Records, name: Str, recipe_key: Str, id: Id) -> Bo
       it == key(name) and has_recipe(records.recipes, it) and not is_cooked(records.batches, it)
     :ingredient(it) => it == key(name)
       and (has_label(records.ingredients, it) or it == recipe_key or not is_made_here(records, it))
-    :unread(_) => false
+    :unread(_) | :past(_) => false
   }
 }
 
@@ -160,12 +160,34 @@ pub spec fn is_in_recipe(records: Records, name_key: Str, id: Id) -> Bool {
   }
 }
 
+// It's an ingredient of a leftover, and its present label still has this concern.
+pub spec fn is_still_labeled(records: Records, item: PastItem, concern: Concern) -> Bool {
+  item.label is some(it) and item.inputs.is_empty() and is_labeled(records.ingredients, it, concern)
+}
+
+// Its present label says all that it did, so the present ingredient takes its place.
+pub spec fn is_superseded(records: Records, item: PastItem) -> Bool {
+  item.label is some(it)
+    and has_label(records.ingredients, it)
+    and item.inputs.is_empty()
+    and every concern in item.concerns { is_labeled(records.ingredients, it, concern) }
+}
+
+// Where a past ingredient went, so does the present one, if it's on the sheet.
+pub spec fn stands_for(records: Records, place: Int, id: Id) -> Bool {
+  item = records.past.get(place) else return id == :past(place)
+  (id == :past(place) and not is_superseded(records, item))
+    or (id is :ingredient(it) and item.label == it and has_label(records.ingredients, it))
+}
+
 pub spec fn went_into(records: Records, part: Id, whole: Id) -> Bool {
   match whole {
     :batch(number) => any batch in records.batches {
       key(batch.number) == number and puts_in(records, batch, part)
     }
     :recipe(it) => not is_cooked(records.batches, it) and is_in_recipe(records, it, part)
+    :past(place) => records.past.get(place) is some(item)
+      and any input in item.inputs { stands_for(records, input.place, part) }
     :ingredient(_) | :unread(_) => false
   }
 }
@@ -175,7 +197,8 @@ pub spec fn has_lines(records: Records, recipe: Str) -> Bool {
 }
 
 // An ingredient declares what its labels say. Whatever has no label, no recipe or no batch on
-// record has unknown contents.
+// record has unknown contents. A past item declares what it did at closing, unless the present
+// ingredient does that for it.
 pub spec fn declares(records: Records, id: Id, concern: Concern) -> Bool {
   match id {
     :ingredient(it) if has_label(records.ingredients, it) =>
@@ -183,6 +206,8 @@ pub spec fn declares(records: Records, id: Id, concern: Concern) -> Bool {
     :batch(number) => concern == :unknown and not any batch in records.batches {
       key(batch.number) == number and has_lines(records, batch.recipe)
     }
+    :past(place) if records.past.get(place) is some(item) and not is_superseded(records, item) =>
+      item.concerns.has(concern) and not is_still_labeled(records, item, concern)
     else => concern == :unknown
   }
 }
@@ -191,9 +216,10 @@ pub spec fn has_links(records: Records, chain: Chain) -> Bool {
   every at in 1..chain.ids.size { went_into(records, chain.ids[at], chain.ids[at - 1]) }
 }
 
+// Whether a leftover leads to one was settled at closing.
 pub spec fn leads_to_ingredient(records: Records, id: Id) -> Bool {
   any chain: Chain {
-    chain.ids[0] == id and has_links(records, chain) and chain.source() is :ingredient(_)
+    chain.ids[0] == id and has_links(records, chain) and chain.source() is :ingredient(_) | :past(_)
   }
 }
 
