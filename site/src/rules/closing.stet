@@ -42,7 +42,11 @@ pub fn closed(records: Records, service: Str, kept: [Tag]) -> Records {
     detail: detail_of(kitchen, id, service),
     label: label_of(records, id),
     concerns: Concern.all.filter(concern => kitchen.brings(id, concern)),
-    inputs: kitchen.inputs(id).map(it => PastInput { place: place_of(places, it.id), how: it.how }),
+    inputs: kitchen.inputs(id).map(it => PastInput {
+      place: place_of(places, it.id),
+      how: it.how,
+      is_shared: it.is_shared,
+    }),
     why_nothing: why_nothing(kitchen, id),
   })
 

@@ -4,13 +4,20 @@ import ./concerns { Concern, in_order }
 import ./kitchen { Chain, How, Id, Input, Item, Kitchen }
 import ./names
 import ./records { Batch, Ingredient, PastInput, PastItem, Recipe, Records, Use }
-import ./written { has_label, has_number, has_recipe, is_cooked }
+import ./shelf { Shelf }
+import ./written { has_label, has_number, has_recipe, is_cooked, is_on_record }
 
 part index
 part mapping
 part past
 
 pub fn batch_id(number: Str) -> Id { :batch(names.key(number)) }
+
+fn Index.is_on_record(self, recipe_key: Str) -> Bool {
+  claim result == is_on_record(@records, recipe_key)
+
+  @batches_of_recipe.has(recipe_key) or @leftovers.has_recipe(recipe_key)
+}
 
 // Everything that a name could mean in a batch of `recipe`. A name that matches nothing is taken
 // for an ingredient whose label is missing. So is the recipe's own name, as in "Tofu: tofu; oil",
@@ -25,11 +32,9 @@ fn Index.meanings(self, name: Str, recipe: Str) -> List<Id> {
   key = names.key(name)
   var ids = List<Id>()
   if @recipe_of_batch.has(key) { ids.push(:batch(key)) }
-  if @batches_of_recipe.get(key) is some(batches) {
-    ids.extend(batches)
-  } else if @recipes.has(key) {
-    ids.push(:recipe(key))
-  }
+  if @batches_of_recipe.get(key) is some(batches) { ids.extend(batches) }
+  ids.extend(@leftovers.named(key))
+  if @recipes.has(key) and not @is_on_record(key) { ids.push(:recipe(key)) }
 
   prove @recipe_of_batch.has(key) == has_number(@records.batches, key)
   prove @batches_of_recipe.has(key) == is_cooked(@records.batches, key)
@@ -58,9 +63,17 @@ fn Index.inputs(self, name: Str, recipe: Str, how: How) -> List<Input> {
     has_input(result, id) == written.may_mean(@records, name, names.key(recipe), id)
   }
 
+  key = names.key(name)
+  var numbered = @leftovers.numbered(key)
+  if @recipe_of_batch.has(key) { numbered.push(:batch(key)) }
+
   @meanings(name, recipe).map(id => {
-    is_guess = id is :batch(key) and key != names.key(name)
-    Input { id, how: if is_guess and how == :by_recipe { :assumed } else { how } }
+    is_guess = id is :batch(_) | :past(_) and not numbered.has(id)
+    Input {
+      id,
+      how: if is_guess and how == :by_recipe { :assumed } else { how },
+      is_shared: numbered.size > 1 and numbered.has(id),
+    }
   })
 }
 
@@ -85,16 +98,31 @@ fn Index.lines(self, recipe: Str) -> List<Text> {
   if @ingredients.has(key) { [recipe] } else { [] }
 }
 
+// If a row's number may mean a batch of something else, the row may not say which of this it used.
+fn Index.is_surely_of(self, batch: Batch, number: Str, recipe: Str) -> Bool {
+  claim if written.has_distinct_numbers(@records.batches) {
+    result == written.is_surely_of(@records, batch, number, recipe)
+  }
+
+  if @recipe_of_batch.get(number) is some(cooked) and number != names.key(batch.number) {
+    cooked == recipe and @leftovers.are_all_of(number, recipe)
+  } else {
+    @leftovers.has_number(number) and @leftovers.are_all_of(number, recipe)
+  }
+}
+
 // Whether this is the very thing that a recipe's line calls for, or a batch of it. Yesterday's tofu
 // doesn't stand in for the tofu that's bought, and nor does anything that replaced another line.
-fn Index.fills(self, use: Use, line: Str, recipe: Str) -> Bool {
+fn Index.fills(self, use: Use, line: Str, batch: Batch) -> Bool {
   claim if written.has_distinct_numbers(@records.batches) {
-    result == written.answers_for(@records, use, line, recipe)
+    result == written.answers_for(@records, use, line, batch)
   }
 
   (used, wanted) = (names.key(use.name), names.key(line))
   if used == wanted { return true }
-  use.instead_of is none and wanted != names.key(recipe) and @recipe_of_batch.get(used) == wanted
+  use.instead_of is none
+    and wanted != names.key(batch.recipe)
+    and @is_surely_of(batch, used, wanted)
 }
 
 fn is_dropped(batch: Batch, line: Str) -> Bool {
@@ -112,7 +140,8 @@ fn Index.has_name(self, name: Str) -> Bool {
     or @recipes.has(key)
     or @called_for.has(key)
     or @recipe_of_batch.has(key)
-    or @batches_of_recipe.has(key)
+    or @leftovers.has_number(key)
+    or @is_on_record(key)
 }
 
 // The ways of writing that nothing was left out.
@@ -144,7 +173,8 @@ fn Index.strange_words(self, batch: Batch) -> List<Text> {
   (replaced + left_out).filter(words => not @has_name(words))
 }
 
-// A row that names its own batch means another with that number, such as yesterday's.
+// A row that names its own batch means another with that number, such as one of yesterday's
+// that wasn't kept.
 fn Index.own_numbers(self, batch: Batch) -> List<Text> {
   claim every words: Text {
     result.has(words)
@@ -153,7 +183,7 @@ fn Index.own_numbers(self, batch: Batch) -> List<Text> {
   }
 
   number = names.key(batch.number)
-  if @ingredients.has(number) { return [] }
+  if @ingredients.has(number) or @leftovers.has_number(number) { return [] }
   batch.used.map(use => use.name).filter(name => names.key(name) == number)
 }
 
@@ -187,7 +217,7 @@ fn Index.is_planned(self, batch: Batch, line: Str) -> Bool {
     result == written.is_left_to_recipe(@records, batch, line)
   }
 
-  not is_dropped(batch, line) and not batch.used.any(use => @fills(use, line, batch.recipe))
+  not is_dropped(batch, line) and not batch.used.any(use => @fills(use, line, batch))
 }
 
 spec fn Index.plans(self, batch: Batch, lines: [Text], id: Id) -> Bool {
@@ -202,12 +232,12 @@ fn Index.used_inputs(self, batch: Batch, lines: [Text]) -> List<Input> {
     has_input(result, id) == written.is_used(@records, batch, id)
   }
 
-  batch.used.flat_map(use => @inputs(use.name, batch.recipe, @how_used(use, lines, batch.recipe)))
+  batch.used.flat_map(use => @inputs(use.name, batch.recipe, @how_used(use, lines, batch)))
 }
 
-fn Index.how_used(self, use: Use, lines: [Text], recipe: Str) -> How {
+fn Index.how_used(self, use: Use, lines: [Text], batch: Batch) -> How {
   if use.instead_of is some(planned) { return :instead_of(planned) }
-  if lines.any(line => @fills(use, line, recipe)) { :by_recipe } else { :added }
+  if lines.any(line => @fills(use, line, batch)) { :by_recipe } else { :added }
 }
 
 fn Index.unread_inputs(self, batch: Batch) -> List<Input> {
@@ -250,7 +280,7 @@ fn Index.batch_item(self, batch: Batch) -> Item {
 // With no batch on record, nobody can say how a recipe was made. What it calls for still counts.
 fn Index.recipe_item(self, name: Str) -> Item {
   proved require has_recipe(@records.recipes, names.key(name))
-  proved require not is_cooked(@records.batches, names.key(name))
+  proved require not is_on_record(@records, names.key(name))
   claim is_as_written(@records, :recipe(names.key(name)), result)
 
   lines = @lines(name)
@@ -318,10 +348,10 @@ fn Index.ingredient_items(self, records: Records) -> Map<Id, Item> {
 fn Index.add_recipe(self, edit items: Map<Id, Item>, name: Str) {
   proved require are_as_written(@records, items) and has_recipe(@records.recipes, names.key(name))
   claim are_as_written(@records, items) and every id, _ in old items { items.has(id) }
-  claim is_cooked(@records.batches, names.key(name)) or items.has(:recipe(names.key(name)))
+  claim is_on_record(@records, names.key(name)) or items.has(:recipe(names.key(name)))
 
   key = names.key(name)
-  if not @batches_of_recipe.has(key) { items[:recipe(key)] = @recipe_item(name) }
+  if not @is_on_record(key) { items[:recipe(key)] = @recipe_item(name) }
 }
 
 fn Index.add_batch(self, edit items: Map<Id, Item>, batch: Batch) {

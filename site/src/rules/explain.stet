@@ -19,7 +19,10 @@ pub table Link | is_departure: Bool {
 pub data Step { key id: Id, name: Text, detail: Text, link: Link? = none, remark: Text = "" }
 
 pub fn link_of(kitchen: Kitchen, input: Input) -> (Link, Text) {
+  doubt = "shared number, may be this batch"
   match input.how {
+    :instead_of(planned) if input.is_shared => (:assumed, "instead of {planned}; {doubt}")
+    _ if input.is_shared => (:assumed, doubt)
     :by_recipe => (:by_recipe, "")
     :instead_of(planned) => (:substituted, "instead of {planned}")
     :added if kitchen.is_ingredient(input.id) => (:added, "added")

@@ -1,19 +1,22 @@
 part of cooking
 
 // The sheets, by the keys of their names. Ingredients or recipes that share a name are added
-// together. Batches never share a number, since a sheet in which they do is refused.
+// together. Batches never share a number, since a sheet in which they do is refused, but a leftover
+// may have any number.
 type Index {
   ingredients: Map<Text, Item>,
   recipes: Map<Text, List<Text>>,
   recipe_of_batch: Map<Text, Text>,
   batches_of_recipe: Map<Text, List<Id>>,
   called_for: Set<Text>,
+  leftovers: Shelf,
   records: ProofOnly<Records>,
 }
   claim holds_labels(@ingredients, @records.ingredients)
   claim holds_lines(@recipes, @records.recipes)
   claim holds_numbers(@recipe_of_batch, @records.batches)
   claim holds_batches(@batches_of_recipe, @records.batches)
+  claim @leftovers.all == @records.leftovers
   claim every key: Text {
     @called_for.has(key) == written.is_called_for(@records.recipes, key)
   }
@@ -126,6 +129,7 @@ fn Index.new(records: Records) -> Index {
     recipe_of_batch: recipes_by_number(records.batches),
     batches_of_recipe: batches_by_recipe(records.batches),
     called_for: keys_called_for(records.recipes),
+    leftovers: Shelf(records.leftovers),
     records: proof_only(records),
   }
 }

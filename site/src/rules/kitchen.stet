@@ -13,7 +13,8 @@ pub type Id = ingredient(Text) | batch(Text) | recipe(Text) | unread(Text) | pas
 pub type How = by_recipe | instead_of(Text) | added | assumed | unread
 pub How is Json
 
-pub data Input { id: Id, how: How = :by_recipe }
+// It `is_shared` if the row gave a number that another batch has too.
+pub data Input { id: Id, how: How = :by_recipe, is_shared: Bool = false }
 
 // `concerns` are the item's own, and leave out those that its inputs bring. `dropped` is what its
 // recipe called for and it was made without. The last two fields are for what's past.

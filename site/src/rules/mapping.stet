@@ -39,7 +39,7 @@ spec fn covers(
   (every it in records.ingredients { items.has(:ingredient(names.key(it.name))) })
     and (every it in batches { items.has(:batch(names.key(it.number))) })
     and every it in recipes {
-      is_cooked(records.batches, names.key(it.name)) or items.has(:recipe(names.key(it.name)))
+      is_on_record(records, names.key(it.name)) or items.has(:recipe(names.key(it.name)))
     }
 }
 

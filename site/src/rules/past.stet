@@ -23,7 +23,7 @@ fn Index.past_inputs(self, past: [PastItem], input: PastInput) -> List<Input> {
     has_input(result, id) == written.stands_for(@records, input.place, id)
   }
 
-  as_it_was = Input { id: :past(input.place), how: input.how }
+  as_it_was = Input { id: :past(input.place), how: input.how, is_shared: input.is_shared }
   item = past.get(input.place) else return [as_it_was]
   key = item.label else return [as_it_was]
   if not @ingredients.has(key) { return [as_it_was] }

@@ -39,7 +39,7 @@ pub data PastItem {
 }
 
 // A `place` is a position among the past items.
-pub data PastInput { place: Int, how: How = :by_recipe }
+pub data PastInput { place: Int, how: How = :by_recipe, is_shared: Bool = false }
 
 // The service that a leftover was cooked for, and the past item that it is.
 pub data Origin { service: Text, place: Int }

@@ -3,7 +3,7 @@
 import ./concerns { Concern }
 import ./kitchen { Chain, Id }
 import ./names { key }
-import ./records { Batch, Ingredient, PastItem, Recipe, Records, Use }
+import ./records { Batch, Ingredient, Leftover, PastItem, Recipe, Records, Use }
 
 pub spec fn has_label(ingredients: [Ingredient], name_key: Str) -> Bool {
   any ingredient in ingredients { key(ingredient.name) == name_key }
@@ -49,9 +49,31 @@ pub spec fn has_distinct_numbers(batches: [Batch]) -> Bool {
   }
 }
 
+pub spec fn has_kept_number(leftovers: [Leftover], name_key: Str) -> Bool {
+  any leftover in leftovers { key(leftover.batch.number) == name_key }
+}
+
+pub spec fn is_kept(leftovers: [Leftover], name_key: Str) -> Bool {
+  any leftover in leftovers { key(leftover.batch.recipe) == name_key }
+}
+
+// A leftover is a batch on record too.
+pub spec fn is_on_record(records: Records, name_key: Str) -> Bool {
+  is_cooked(records.batches, name_key) or is_kept(records.leftovers, name_key)
+}
+
+// A leftover goes by its number, and by its recipe.
+pub spec fn names_leftover(leftovers: [Leftover], name_key: Str, place: Int) -> Bool {
+  any it in leftovers {
+    it.origin.place == place
+      and (key(it.batch.number) == name_key or key(it.batch.recipe) == name_key)
+  }
+}
+
 spec fn is_made_here(records: Records, name_key: Str) -> Bool {
   has_number(records.batches, name_key)
-    or is_cooked(records.batches, name_key)
+    or has_kept_number(records.leftovers, name_key)
+    or is_on_record(records, name_key)
     or has_recipe(records.recipes, name_key)
 }
 
@@ -61,10 +83,11 @@ pub spec fn may_mean(records: Records, name: Str, recipe_key: Str, id: Id) -> Bo
     :batch(number) => (number == key(name) and has_number(records.batches, number))
       or is_batch_of(records.batches, number, key(name))
     :recipe(it) =>
-      it == key(name) and has_recipe(records.recipes, it) and not is_cooked(records.batches, it)
+      it == key(name) and has_recipe(records.recipes, it) and not is_on_record(records, it)
     :ingredient(it) => it == key(name)
       and (has_label(records.ingredients, it) or it == recipe_key or not is_made_here(records, it))
-    :unread(_) | :past(_) => false
+    :past(place) => names_leftover(records.leftovers, key(name), place)
+    :unread(_) => false
   }
 }
 
@@ -90,17 +113,27 @@ pub spec fn takes_out(batch: Batch, line: Str) -> Bool {
     or any use in batch.used { use.instead_of is some(name) and key(name) == key(line) }
 }
 
+// Whichever batch this row means by a number, it's of that recipe. It can't mean its own.
+pub spec fn is_surely_of(records: Records, batch: Batch, number_key: Str, recipe_key: Str) -> Bool {
+  is_cooked_now = number_key != key(batch.number) and has_number(records.batches, number_key)
+  (is_cooked_now or has_kept_number(records.leftovers, number_key))
+    and (not is_cooked_now or is_batch_of(records.batches, number_key, recipe_key))
+    and every it in records.leftovers {
+      if key(it.batch.number) == number_key { key(it.batch.recipe) == recipe_key }
+    }
+}
+
 // The entry names the line itself, or says which batch of it was used.
-pub spec fn answers_for(records: Records, use: Use, line: Str, recipe: Str) -> Bool {
+pub spec fn answers_for(records: Records, use: Use, line: Str, batch: Batch) -> Bool {
   key(use.name) == key(line)
     or (use.instead_of is none
-      and key(line) != key(recipe)
-      and is_batch_of(records.batches, key(use.name), key(line)))
+      and key(line) != key(batch.recipe)
+      and is_surely_of(records, batch, key(use.name), key(line)))
 }
 
 pub spec fn is_left_to_recipe(records: Records, batch: Batch, line: Str) -> Bool {
   not takes_out(batch, line)
-    and not any use in batch.used { answers_for(records, use, line, batch.recipe) }
+    and not any use in batch.used { answers_for(records, use, line, batch) }
 }
 
 pub spec fn is_a_name(records: Records, name_key: Str) -> Bool {
@@ -114,9 +147,12 @@ spec fn is_blank_mark(words_key: Str) -> Bool {
   words_key is "none" | "nothing" | "n/a" | "-" | "–" | "—"
 }
 
-// No batch went into itself, so its own number means some other batch, which isn't on record.
+// No batch went into itself, so its own number means some other batch, which isn't on record
+// unless it's a leftover.
 pub spec fn is_its_own(records: Records, batch: Batch, name_key: Str) -> Bool {
-  name_key == key(batch.number) and not has_label(records.ingredients, name_key)
+  name_key == key(batch.number)
+    and not has_label(records.ingredients, name_key)
+    and not has_kept_number(records.leftovers, name_key)
 }
 
 // Words in a batch's row that no sheet has as a name, and that could hide what went in.
@@ -185,7 +221,7 @@ pub spec fn went_into(records: Records, part: Id, whole: Id) -> Bool {
     :batch(number) => any batch in records.batches {
       key(batch.number) == number and puts_in(records, batch, part)
     }
-    :recipe(it) => not is_cooked(records.batches, it) and is_in_recipe(records, it, part)
+    :recipe(it) => not is_on_record(records, it) and is_in_recipe(records, it, part)
     :past(place) => records.past.get(place) is some(item)
       and any input in item.inputs { stands_for(records, input.place, part) }
     :ingredient(_) | :unread(_) => false

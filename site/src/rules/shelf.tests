@@ -1,0 +1,71 @@
+// How the rows of a later service come to use a leftover.
+import ../thursday { add, batch_headings, chains_in, close, dish, found_in, load, thursday }
+import ./concerns { Concern }
+import ./cooking { unmatched_names }
+import ./day { Day }
+
+// Thursday's gravy, B2, has fish. Its B4 is a plain broth.
+fn friday(rows: Str, kept: List<Text> = ["B2"]) -> Day {
+  var day = thursday.day()
+  close(edit day, "Thursday", kept)
+  load(edit day, "{batch_headings}\n{rows}")
+  day
+}
+
+fn in_pie(day: Day) -> List<Concern> { found_in(day, "Pie") }
+fn first_chain(day: Day) -> Text { chains_in(day, dish(day, "Pie").served())[0] }
+
+const fishy_gravy =
+  "fish: Harbor stock (instead of Plain stock) > Broth B1 of Thursday > Gravy B2 of Thursday"
+
+test "a row names a leftover by its number, and a batch that wasn't kept is on no sheet" {
+  day = friday("F0,Gravy,,Peanut oil\nF1,Pie,Hot,b2")
+  expect in_pie(day) == [:fish, :wheat] and first_chain(day) == "{fishy_gravy} > Pie F1"
+  for lost in ["B1", "B4"] {
+    with_lost = friday("F1,Pie,Hot,B2; {lost}")
+    expect in_pie(with_lost) == [:fish, :wheat, :unknown]
+    expect unmatched_names(with_lost.records) == [lost]
+  }
+}
+
+test "if a row doesn't say which batch of a sauce it used, its leftovers count too" {
+  fresh = "F1,Broth\nF2,Gravy,,F1"
+  expect first_chain(friday("{fresh}\nF3,Pie,Hot")) == "{fishy_gravy} (may be this batch) > Pie F3"
+  expect in_pie(friday("{fresh}\nF3,Pie,Hot,F2")) == [:wheat]
+  expect in_pie(friday("F3,Pie,Hot")) == [:fish, :wheat]
+}
+
+test "a shared number means each batch that has it, and the chain says so" {
+  day = friday("B1,Broth\nB2,Gravy,,B1\nB3,Pie,Hot,B2")
+  expect first_chain(day) == "{fishy_gravy} (shared number, may be this batch) > Pie B3"
+  expect chains_in(day, [:batch("b2")]) == ["wheat: Flour > Gravy B2"]
+
+  expect first_chain(friday("B2,Broth\nB3,Pie,Hot,B2 instead of Gravy"))
+    == "{fishy_gravy} (instead of Gravy; shared number, may be this batch) > Pie B3"
+}
+
+test "two leftovers can share a number, and the next service remembers the doubt" {
+  var day = friday("B1,Broth,,Peanut oil\nB2,Gravy,,B1\nB3,Pie,,B2")
+  close(edit day, "Friday", ["B2", "B3", "B2 of Thursday"])
+  add(edit day, "S1,Pie,Hot,B3 instead of Gravy")
+  expect first_chain(day)
+    == "{fishy_gravy} (shared number, may be this batch) > Pie B3 of Friday (instead of Gravy) > Pie S1"
+
+  load(edit day, "{batch_headings}\nS1,Pie,Hot,B2")
+  expect in_pie(day) == [:fish, :peanuts, :wheat]
+}
+
+test "a number that may mean something else doesn't say which batch of the sauce was used" {
+  nutty = "F1,Gravy,,Peanut oil instead of Broth"
+  expect in_pie(friday("{nutty}\nB2,Broth\nF3,Pie,Hot,B2")) == [:fish, :peanuts, :wheat]
+  expect in_pie(friday("{nutty}\nB4,Gravy\nF3,Pie,Hot,B4", kept: ["B4"])) == [:peanuts, :wheat]
+}
+
+test "a row that names its own number means the leftover that has it" {
+  expect in_pie(friday("F1,Gravy,,Peanut oil\nB2,Pie,Hot,B2")) == [:fish, :wheat]
+  expect in_pie(friday("B3,Pie,Hot,B2; B3")) == [:fish, :wheat, :unknown]
+}
+
+test "a batch that's made only of a leftover has known contents" {
+  expect in_pie(friday("F1,Pie,Hot,B2,Rice")) == [:fish, :wheat]
+}
