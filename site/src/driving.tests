@@ -60,3 +60,42 @@ pub fn notices(tab: BrowserTab) -> List<Text> { tab.texts(css(".notices li")) }
 
 // The chains behind the open dish's warnings.
 pub fn chains(tab: BrowserTab) -> List<Text> { tab.texts(css(".finding.denied .chain")) }
+
+// Each of `kept` is a batch's number. Leaves the sheets showing.
+pub fn close_service(tab: BrowserTab, name: Str, kept: [Str]) {
+  open_screen(tab, "Sheets")
+  tab.click("Close the service")
+  tab.type("Name of this service", name)
+  for number in kept { tab.click("Select {number}") }
+  tab.click(css("dialog .primary"))
+}
+
+pub fn load_batches(tab: BrowserTab, rows: Str) {
+  load_sheet(tab, "Batch,Recipe,Station,Used,Left out\n{rows}")
+}
+
+// Leaves the line showing.
+pub fn load_sheet(tab: BrowserTab, text: Str) {
+  open_screen(tab, "Sheets")
+  if tab.is_visible("Dismiss") { tab.click("Dismiss") }
+  load(tab, [("sheet.csv", text)])
+  open_screen(tab, "The line")
+}
+
+pub fn follow(tab: BrowserTab, name: Str) {
+  open_screen(tab, "Trace")
+  tab.type("Follow an ingredient or a batch", name)
+  tab.press("enter")
+}
+
+// Ticks or unticks one box of an ingredient's label, and goes back to the line.
+pub fn relabel(tab: BrowserTab, name: Str, box: Str) {
+  follow(tab, name)
+  tab.click("Edit its label")
+  tab.click(box)
+  tab.click("Save the label")
+  open_screen(tab, "The line")
+}
+
+// What's in the open dish.
+pub fn contents(tab: BrowserTab) -> List<Text> { tab.texts(css(".ticket li b")) }

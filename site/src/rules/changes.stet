@@ -122,7 +122,10 @@ pub fn Change.apply(self, edit day: Day) {
 
   // Once she has a sheet of her own, no made-up row is left to vouch for real food.
   claim if old day.is_sample and any sheet: Sheet { @brings(sheet) } {
-    not day.is_sample and every sheet: Sheet { @brings(sheet) or sheet.is_empty_in(day.records) }
+    not day.is_sample
+      and day.records.leftovers.is_empty()
+      and day.records.past.is_empty()
+      and every sheet: Sheet { @brings(sheet) or sheet.is_empty_in(day.records) }
   }
 
   // A card counts as printed only by printing, and gets on the line only if it's still the new

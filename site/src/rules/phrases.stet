@@ -21,6 +21,10 @@ pub fn findings_text(findings: [Finding]) -> Text {
   concerns_text(findings.map(finding => finding.concern))
 }
 
+pub fn contents_text(findings: [Finding]) -> Text {
+  if findings.is_empty() { "no major allergens" } else { findings_text(findings) }
+}
+
 // A dish's status in a few words, which for a wrong card or station say what it misses.
 pub fn status_text(review: Review) -> Text {
   match review.status() {

@@ -63,6 +63,9 @@ view LabelEditor(id: Id, on.close) {
         } else {
           "Every batch on record that used it will be checked again."
         }
+        if not desk.today.records.leftovers.is_empty() {
+          " A leftover keeps all that was in it at closing."
+        }
       </p>
       <footer>
         <button type="button" on.click={on.close()}>"Cancel"</button>

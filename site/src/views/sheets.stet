@@ -11,6 +11,8 @@ import ../rules/day { Day }
 import ../rules/phrases
 import ../rules/sheets { Sheet }
 import ./batch_adder { BatchAdder }
+import ./closer { Closer }
+import ./leftovers { Leftovers }
 import ./loading { Notices }
 import ./sheet_editor { SheetEditor }
 
@@ -36,7 +38,7 @@ fn start_over(day: Day, message: Str) {
   toasts.show("{message} Undo takes that back.")
 }
 
-type Dialog = add_batches
+type Dialog = add_batches | close_service
 
 pub view Sheets() {
   var open: Dialog? = none
@@ -70,6 +72,9 @@ pub view Sheets() {
     <div class="row service">
       <p class="muted">"As the kitchen goes on cooking:"</p>
       <button on.click={@open = :add_batches}><Icon name={icons.plus}/>"Add batches"</button>
+      <button on.click={@open = :close_service}>
+        <Icon name={icons.refrigerator}/>"Close the service"
+      </button>
     </div>
     <Notices/>
     if not @unmatched.is_empty() {
@@ -80,6 +85,7 @@ pub view Sheets() {
         </p>
       </div>
     }
+    if not desk.today.records.leftovers.is_empty() { <Leftovers/> }
     <section class="panel stack">
       <tabs.Tabs
         id="sheets"
@@ -99,6 +105,7 @@ pub view Sheets() {
 
   // Inside the zone, a file that's dropped on a dialog would replace its sheet.
   if @open == :add_batches { <BatchAdder on.close={@open = none}/> }
+  if @open == :close_service { <Closer on.close={@open = none}/> }
 }
 
 // A table finds its cells by field, so this has one for each heading of any sheet.

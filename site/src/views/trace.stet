@@ -38,7 +38,7 @@ view Followed(id: Id) {
       <hgroup>
         <h1>
           "{@step.name} "
-          if id is :batch(_) { "{@step.detail} " }
+          if id is :batch(_) | :past(_) { "{@step.detail} " }
           if @reached == 0 {
             "reached no dish on the line"
           } else {

@@ -1,0 +1,121 @@
+import test_tabs { BrowserTab, css, open_tab }
+import ../driving {
+  chains, change_card, close_service, contents, follow, load, load_batches, load_sheet, notices,
+  open_screen, relabel, remark,
+}
+import ../thursday { thursday }
+
+with test_tabs
+
+const fishy_gravy =
+  "Harbor stock instead of Plain stock Broth B1 of Thursday lunch Gravy B2 of Thursday lunch"
+
+fn friday(rows: Str) -> BrowserTab {
+  tab = thursday.open()
+  close_service(tab, "Thursday lunch", ["B2"])
+  load_batches(tab, rows)
+  tab
+}
+
+test "she sees what's in each batch and what's still open, and none is ticked" {
+  tab = thursday.open()
+  open_screen(tab, "Sheets")
+  tab.click("Close the service")
+  expect tab.texts(css("dialog tbody tr")) == [
+    "B1 Broth This service fish",
+    "B2 Gravy This service fish and wheat",
+    "B3 Pie This service fish and wheat",
+    "B4 Broth This service no major allergens",
+    "B5 Pilaf This service no major allergens",
+  ]
+  expect tab.texts(css(".unfinished")) == ["1 problem is still open. You can close all the same."]
+  expect tab.count(css("dialog input:checked")) == 0
+    and tab.is_disabled("Close, and keep 0 leftovers")
+
+  tab.click("Cancel")
+  open_screen(tab, "The line")
+  change_card(tab, "Pie")
+  open_screen(tab, "Sheets")
+  tab.click("Close the service")
+  expect tab.texts(css(".unfinished"))
+    == ["No problem is still open. 1 new card has yet to go up, and will be dropped."]
+}
+
+test "closing leaves the cards and the leftovers, and Undo takes it back" {
+  tab = thursday.open()
+  tab.click("Pull the dish")
+  close_service(tab, " Thursday lunch ", ["B2"])
+  expect notices(tab) == ["Closed Thursday lunch, and kept 1 leftover. Undo takes that back."]
+  expect tab.texts(css(".leftovers tbody td"))[..4]
+    == ["B2", "Gravy", "Thursday lunch", "fish and wheat"]
+  open_screen(tab, "The line")
+  expect tab.texts(css(".place")) == ["Pie Card has no dish", "Pilaf Card has no dish"]
+  tab.click("Undo")
+  expect tab.texts(css(".place")) == ["Pie Pulled", "Pilaf Card is right"]
+}
+
+test "a pie that's made with yesterday's gravy has its fish, with the whole chain" {
+  tab = friday("F1,Pie,Hot,B2")
+  for _ in 0..2 {
+    expect contents(tab) == ["Fish", "Wheat"] and chains(tab) == ["{fishy_gravy} Pie F1"]
+    tab.reload()
+  }
+
+  load_batches(tab, "F1,Pie,Hot,B2; B4")
+  expect contents(tab) == ["Fish", "Wheat", "Unknown contents"]
+}
+
+test "Trace runs through a leftover, from an ingredient or from an earlier batch" {
+  tab = friday("F1,Pie,Hot,B2")
+  follow(tab, "Harbor stock")
+  expect tab.texts(css("h1")) == ["Harbor stock reached 1 dish on the line"]
+  expect tab.texts(css(".node")) == [
+    "Harbor stock",
+    "Broth B1 of Thursday lunch",
+    "Gravy B2 of Thursday lunch",
+    "Pie F1 Has fish",
+  ]
+  follow(tab, "B1")
+  expect tab.texts(css("h1")) == ["Broth B1 of Thursday lunch reached 1 dish on the line"]
+}
+
+test "later sheets take nothing out of a leftover, and a later label adds to it" {
+  tab = friday("F1,Pie,Hot,B2")
+  load_sheet(tab, "Recipe,Ingredients\nGravy,Rice\nPie,Gravy; Rice")
+  load_sheet(tab, "Ingredient,Contains\nRice,none\nFlour,wheat\n{each("Harbor stock,none", "")}")
+  expect contents(tab) == ["Fish", "Wheat"]
+
+  relabel(tab, "Flour", "Sesame")
+  expect contents(tab) == ["Fish", "Wheat", "Sesame"]
+  expect chains(tab) == [
+    "{fishy_gravy.replace("stock instead", "stock as of Thursday lunch instead")} Pie F1",
+    "Flour Gravy B2 of Thursday lunch Pie F1",
+  ]
+}
+
+test "a pie may have been made with yesterday's gravy, unless its row says otherwise" {
+  tab = friday("F1,Broth\nF2,Gravy,,F1\nF3,Pie,Hot")
+  expect chains(tab) == ["{fishy_gravy} may be this batch Pie F3"]
+  load_batches(tab, "F1,Broth\nF2,Gravy,,F1\nF3,Pie,Hot,F2")
+  expect remark(tab, "Pie") == "Card is right"
+}
+
+test "a sheet that numbers its batches afresh can't pass yesterday's gravy off as today's" {
+  tab = friday("B1,Broth\nB2,Gravy,,B1\nB3,Pie,Hot,B2")
+  expect remark(tab, "Pie") == "Has fish"
+  expect chains(tab) == ["{fishy_gravy} shared number, may be this batch Pie B3"]
+  follow(tab, "Gravy B2")
+  expect tab.texts(css("h1, .concern")) == ["Gravy B2 reached 1 dish on the line", "Wheat"]
+}
+
+test "the sample stays the sample when it's closed, and its leftovers go when it does" {
+  tab = open_tab("/")
+  close_service(tab, "Thursday lunch", ["B-102"])
+  expect tab.texts(css(".leftovers tbody td"))[..4]
+    == ["B-102", "Mushroom gravy", "Thursday lunch", "fish, soy and celery"]
+  expect tab.is_visible(css(".sample"))
+
+  load_sheet(tab, "Ingredient,Contains\nRice,none")
+  open_screen(tab, "Sheets")
+  expect not tab.is_visible(css(".leftovers")) and not tab.is_visible(css(".sample"))
+}
