@@ -5,6 +5,7 @@ import ./rules/concerns { Concern }
 import ./rules/day { Day }
 import ./rules/explain { steps_of }
 import ./rules/kitchen { Id }
+import ./rules/records { Tag }
 import ./rules/review { Review }
 import ./rules/sheets
 
@@ -35,11 +36,20 @@ pub fn found_in(day: Day, name: Str) -> List<Concern> {
   dish(day, name).findings.map(finding => finding.concern)
 }
 
-// Each of `kept` is a number, or as in "B2 of Thursday lunch" for an earlier leftover.
+// `text` is a number, or as in "B2 of Thursday" for a leftover.
+pub fn tag_of(day: Day, text: Str) -> Tag {
+  day.records.pans().map(pan => pan.tag()).first_where(tag => tag.text() == text)
+    else panic("no such batch")
+}
+
 pub fn close(edit day: Day, service: Str, kept: [Text]) {
-  tags = day.records.pans().map(pan => pan.tag()).filter(tag => kept.has(tag.text()))
-  expect tags.size == kept.size
+  tags = kept.map(text => tag_of(day, text))
   Change.close(service, tags).apply(edit day)
+}
+
+pub fn set_station(edit day: Day, leftover: Str, station: Str) {
+  tag = tag_of(day, leftover)
+  Change.set_station(tag, station).apply(edit day)
 }
 
 pub fn load(edit day: Day, sheet: Str) { Change.load_files([sheets.read(sheet)]).apply(edit day) }

@@ -2,6 +2,7 @@ import ../sample/sample
 import ../thursday { add, dish, found_in, thursday }
 import ./day { Day }
 import ./phrases
+import ./records { Tag }
 import ./sheets { Sheet }
 
 test "a row that differs in any cell stops the whole addition" {
@@ -39,7 +40,7 @@ test "a sheet that's downloaded and added again adds nothing" {
 fn swapped() -> Day {
   var day = thursday.day()
   add(edit day, "B6,Gravy,,B4\nB7,Pie,,B6")
-  day.serve(dish(day, "Pie").dish.id, "B7")
+  day.serve(dish(day, "Pie").dish.id, Tag { number: "B7" })
   day
 }
 
@@ -49,9 +50,9 @@ test "a swap hides no batch that's added later, until the dish is swapped again"
   add(edit day, "B3,Pie,Hot,B2\nB11,Pie,Hot,B6; Tub")
   expect found_in(day, "Pie") == [:peanuts, :wheat, :unknown]
   expect phrases.errands(day.check()) == ["Hot: serve Pie from B7, B8 and B11, and not B3."]
-  expect dish(day, "Pie").if_serving(day.check().kitchen, "B7").warnings == []
+  expect dish(day, "Pie").if_serving(day.check().kitchen, Tag { number: "B7" }).warnings == []
 
-  day.serve(dish(day, "Pie").dish.id, "B7")
+  day.serve(dish(day, "Pie").dish.id, Tag { number: "B7" })
   expect found_in(day, "Pie") == [:wheat]
 }
 

@@ -13,9 +13,10 @@ pub type Change =
   | reword(review: Review, wording: Card?)
   | confirm_words(review: Review)
   | set_pulled(dish: Text, is_pulled: Bool)
-  | serve(dish: Text, number: Text?)
+  | serve(dish: Text, tag: Tag?)
   | cook_again(dish: Text, batch: Batch)
   | add_batches(rows: List<Batch>)
+  | set_station(leftover: Tag, station: Text)
   | pair(dish: Text, pin: Pin)
   | take_down(card: Int)
   | relabel(ingredient: Text, concerns: List<Concern>)
@@ -74,10 +75,10 @@ pub fn Change.apply(self, edit day: Day) {
 
   // A swap or a pull takes effect, and no other decision changes what a dish is served from.
   claim @starts_afresh() or every dish: Text {
-    day.decision(dish).serving == match self {
-      :serve(it, number) if it == dish => number
-      :cook_again(it, batch) if it == dish => some(batch.number)
-      else => (old day).decision(dish).serving
+    day.decision(dish).swapped_in() == match self {
+      :serve(it, tag) if it == dish => tag
+      :cook_again(it, batch) if it == dish => some(Tag { number: batch.number })
+      else => (old day).decision(dish).swapped_in()
     }
   }
 
@@ -93,13 +94,20 @@ pub fn Change.apply(self, edit day: Day) {
     day.decides_as(old day)
       and day.is_sample == old day.is_sample
       and every batch in day.records.batches {
-        before.batches.has(batch)
-          or every dish: Text { not day.decision(dish).withdraws(batch.number) }
+        before.batches.has(batch) or every dish: Text {
+          not day.decision(dish).withdraws(Tag { number: batch.number })
+        }
       }
   }
 
   claim @starts_afresh() or every dish: Text {
     @swaps(dish) or every it in (old day).decision(dish).added { day.decision(dish).added.has(it) }
+  }
+
+  // So it is with a leftover that she puts on the line.
+  claim if self is :set_station(tag, station) {
+    day.decides_as(old day)
+      and (station.is_blank() or every dish: Text { not day.decision(dish).withdraws(tag) })
   }
 
   // Only she confirms words, and no other decision takes that back.
@@ -139,9 +147,10 @@ pub fn Change.apply(self, edit day: Day) {
     :reword(review, wording) => day.reword(review, wording)
     :confirm_words(review) => day.confirm_words(review)
     :set_pulled(dish, is_pulled) => day.set_pulled(dish, is_pulled)
-    :serve(dish, number) => day.serve(dish, number)
+    :serve(dish, tag) => day.serve(dish, tag)
     :cook_again(dish, batch) => day.cook_again(dish, batch)
     :add_batches(rows) => day.add_batches(rows)
+    :set_station(leftover, station) => day.set_station(leftover, station)
     :pair(dish, pin) => day.pair(dish, pin)
     :take_down(card) => day.take_down(card)
     :relabel(ingredient, concerns) => day.relabel(ingredient, concerns)

@@ -60,7 +60,7 @@ type Step =
 fn change_for(day: Day, step: Step) -> Change {
   reviews = day.check().reviews
   match step {
-    :swap(dish) => :serve(reviews[Int(dish)].dish.id, "{dish.name} 0")
+    :swap(dish) => :serve(reviews[Int(dish)].dish.id, Tag { number: "{dish.name} 0" })
     :swap_back(dish) => :serve(reviews[Int(dish)].dish.id, none)
     :cook_again(dish) => {
       batch = day.records.batch("{dish.name} 1") else panic("it stays on record")

@@ -11,8 +11,6 @@ part index
 part mapping
 part past
 
-pub fn batch_id(number: Str) -> Id { :batch(names.key(number)) }
-
 fn Index.is_on_record(self, recipe_key: Str) -> Bool {
   claim result == is_on_record(@records, recipe_key)
 

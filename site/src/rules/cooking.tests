@@ -1,6 +1,6 @@
 import ../pilaf { Pilaf }
 import ./concerns { Concern }
-import ./records { Ingredient, Recipe }
+import ./records { Ingredient, Recipe, batch_id }
 
 const pantry: List<Ingredient> = [
   Ingredient { name: "Plain stock" },

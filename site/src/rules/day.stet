@@ -8,7 +8,7 @@ import ./cooking { is_map_of, kitchen_of }
 import ./kitchen { Kitchen }
 import ./names
 import ./pairing { Dish, Pair, Pin, dish_id, dishes_of, pair_up }
-import ./records { Batch, Ingredient, Posted, Records, Tag }
+import ./records { Batch, Ingredient, Leftover, Posted, Records, Tag }
 import ./review { Decision, Review, review }
 import ./sheets { Loaded }
 import ./written
@@ -31,22 +31,30 @@ spec fn Day.has(self, review: Review) -> Bool {
     and if review.posted is some(posted) { @records.cards.has(posted) }
 }
 
+spec fn Check.has_in_a_dish(self, batch: Batch, tag: Tag) -> Bool {
+  batch.station.is_blank() or any review in @reviews {
+    review.dish.id == dish_id(batch) and review.dish.batches.has(tag)
+  }
+}
+
 // These claims are true of any day, and so whatever has been done to it, in whatever order.
 pub fn Day.check(self) -> Check {
   claim if written.has_distinct_numbers(@records.batches) { is_map_of(result.kitchen, @records) }
   claim every review in result.reviews { review.is_true_of(result.kitchen) }
   claim every review in result.reviews { @has(review) }
-  claim every review in result.reviews { review.dish.is_from(@records.batches) }
+  claim every review in result.reviews { review.dish.is_from(@records.pans()) }
 
-  // No batch on the line goes unchecked.
+  // No batch on the line goes unchecked, and nor does a leftover.
   claim every batch in @records.batches {
-    batch.station.is_blank() or any review in result.reviews {
-      review.dish.id == dish_id(batch) and review.dish.batches.has(batch.number)
-    }
+    result.has_in_a_dish(batch, Tag { number: batch.number })
+  }
+
+  claim every it in @records.leftovers {
+    result.has_in_a_dish(it.batch, Tag { number: it.batch.number, origin: it.origin })
   }
 
   kitchen = kitchen_of(@records)
-  dishes = dishes_of(@records.batches)
+  dishes = dishes_of(@records.pans())
   pins = Map.of(dishes, dish => (dish.id, @decision(dish.id).pin))
   pairs = pair_up(dishes, @records.cards, pins)
 
@@ -97,7 +105,7 @@ pub spec fn Day.serves_as(self, before: Day) -> Bool {
 }
 
 pub spec fn Day.serves_dish_as(self, before: Day, dish: Str) -> Bool {
-  @decision(dish).serving == before.decision(dish).serving
+  @decision(dish).swapped_in() == before.decision(dish).swapped_in()
     and @decision(dish).added == before.decision(dish).added
     and @decision(dish).is_pulled == before.decision(dish).is_pulled
 }
@@ -134,9 +142,7 @@ pub fn Day.pair(edit self, dish: Str, pin: Pin) {
 }
 
 // With none, the dish goes back to the batches that the kitchen recorded.
-pub fn Day.serve(edit self, dish: Str, number: Text?) {
-  @decide(dish, it => (it.serving, it.added) = (number, []))
-}
+pub fn Day.serve(edit self, dish: Str, tag: Tag?) { @decide(dish, it => it.swap_in(tag)) }
 
 pub fn Day.set_pulled(edit self, dish: Str, is_pulled: Bool) {
   @decide(dish, it => it.is_pulled = is_pulled)
@@ -259,7 +265,7 @@ fn Day.unused_card_id(self) -> Int { (@records.cards.map(posted => posted.id).ma
 pub fn Day.cook_again(edit self, dish: Str, batch: Batch) {
   if @records.batch(batch.number) is not none { panic("a new batch needs a new number") }
   @records.batches.push(batch)
-  @serve(dish, batch.number)
+  @serve(dish, Tag { number: batch.number })
 }
 
 // Every decision is as it was, though a swap may leave more batches on the line.
@@ -271,14 +277,14 @@ pub spec fn Day.decides_as(self, before: Day) -> Bool {
 }
 
 // No swap that has been made so far withdraws these batches.
-fn Day.note_added(edit self, numbers: [Text]) {
+fn Day.note_added(edit self, tags: [Tag]) {
   claim @records == old @records and @is_sample == old @is_sample and @decides_as(old self)
   claim every dish: Text {
-    every it in numbers { not @decision(dish).withdraws(it) }
+    every it in tags { not @decision(dish).withdraws(it) }
   }
 
   for _, edit it in @decisions {
-    if it.serving is not none { it.added.extend(numbers) }
+    if it.serving is not none { it.added.extend(tags) }
   }
 }
 
@@ -289,7 +295,7 @@ pub fn Day.add_batches(edit self, rows: [Batch]) {
   claim @is_sample == old @is_sample and @decides_as(old self)
   claim if addition.changed.is_empty() {
     @records.batches == old @records.batches + addition.fresh and every dish: Text {
-      every it in addition.fresh { not @decision(dish).withdraws(it.number) }
+      every it in addition.fresh { not @decision(dish).withdraws(Tag { number: it.number }) }
     }
   } else {
     identical(self, old self)
@@ -303,7 +309,30 @@ pub fn Day.add_batches(edit self, rows: [Batch]) {
   sorted = addition_of(rows, @records.batches)
   if not sorted.changed.is_empty() { return }
   @records.batches.extend(sorted.fresh)
-  @note_added(sorted.fresh.map(batch => batch.number))
+  @note_added(sorted.fresh.map(batch => Tag { number: batch.number }))
+}
+
+// Puts a leftover on the line as if it were an added batch. A blank station takes it off.
+pub fn Day.set_station(edit self, tag: Tag, station: Str) {
+  claim @records == Records { ..old @records, leftovers: @records.leftovers }
+  claim @is_sample == old @is_sample and @decides_as(old self)
+  claim @records.leftovers.size == old @records.leftovers.size
+    and every at, was in old @records.leftovers {
+      @records.leftovers[at]
+        == if was.pan().tag() == tag {
+          Leftover { ..was, batch: Batch { ..was.batch, station } }
+        } else {
+          was
+        }
+    }
+
+  claim station.is_blank() or every dish: Text { not @decision(dish).withdraws(tag) }
+
+  for edit leftover in @records.leftovers {
+    if leftover.pan().tag() == tag { leftover.batch.station = station }
+  }
+
+  if not station.is_blank() { @note_added([tag]) }
 }
 
 pub fn Day.close(edit self, service: Str, kept: [Tag]) {

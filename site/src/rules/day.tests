@@ -52,7 +52,7 @@ test "a changed card stops needing to be printed once a swap makes the old one r
   soup = dish(day, "Minestrone").dish.id
   change_card(edit day, "Minestrone")
   expect titles_to_print(day) == ["Minestrone"]
-  day.serve(soup, "B-093")
+  day.serve(soup, Tag { number: "B-093" })
   expect titles_to_print(day) == [] and dish(day, "Minestrone").status() == :right
   day.serve(soup, none)
   day.set_pulled(soup, true)
@@ -79,7 +79,7 @@ test "a card that has changed since it was printed isn't posted" {
 
 test "a new sheet of batches forgets swaps and pulls, and a new sheet of cards forgets wordings" {
   var day = lunch()
-  day.serve(dish(day, "Minestrone").dish.id, "B-093")
+  day.serve(dish(day, "Minestrone").dish.id, Tag { number: "B-093" })
   day.set_pulled(dish(day, "Rice pilaf").dish.id, true)
   change_card(edit day, "Chana masala")
   watched: List<Text> = ["Minestrone", "Rice pilaf", "Chana masala"]
@@ -109,7 +109,7 @@ fn take_step(edit day: Day, step: Step) {
   match step {
     :pair(at, card) => day.pair(reviews[at].dish.id, :card(card))
     :unpair(at) => day.pair(reviews[at].dish.id, :no_card)
-    :swap(at, batch) => day.serve(reviews[at].dish.id, day.records.batches[batch].number)
+    :swap(at, batch) => day.serve(reviews[at].dish.id, day.records.pans()[batch].tag())
     :pull(at) => day.set_pulled(reviews[at].dish.id, true)
     :change(at) => day.reword(reviews[at], reviews[at].card())
     :relabel(at, concern) => day.relabel(copy day.records.ingredients[at].name, [concern])

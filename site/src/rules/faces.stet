@@ -89,7 +89,10 @@ pub fn printout_of(review: Review) -> Printout? {
 
   card = try review.replacement
   found = review.findings.map(finding => finding.concern)
-  footer = footer_of(review.dish.station, review.served_numbers().join(", "), found)
+
+  // A service's name is left off, since nobody has confirmed that it promises nothing.
+  numbers = review.served_tags().map(tag => tag.number)
+  footer = footer_of(review.dish.station, numbers.join(", "), found)
   Printout { card, footer }
 }
 

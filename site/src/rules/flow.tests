@@ -1,7 +1,7 @@
 import ../sample/sample
 import ./cooking { kitchen_of }
 import ./day { Day }
-import ./records { Batch }
+import ./records { Batch, Tag }
 
 test "the new stock goes into a broth, and that into four preparations" {
   flow = flow_from(kitchen_of(sample.records()), :ingredient("harbor stock"))
@@ -30,7 +30,7 @@ test "a link that would skip a column is put in words" {
 test "a batch that's served at two stations is shown by the one that's worse off" {
   var day = Day { records: sample.records() }
   day.records.batches.push(Batch { number: "X", recipe: "Brownies", station: "Cafe" })
-  day.serve(day.check().reviews[14].dish.id, "B-118")
+  day.serve(day.check().reviews[14].dish.id, Tag { number: "B-118" })
   expect dish_from(day.check(), :batch("b-118"))?.dish.station == "Cafe"
 }
 

@@ -2,43 +2,45 @@
 import json { Json }
 import text_search
 import ./names
-import ./records { Batch, Posted }
+import ./records { Batch, Pan, Posted, Tag }
 import ./titles { without_promises }
 
 // All the batches of one recipe at one station are one dish, and its card has to cover them all.
-pub data Dish { key id: Text, name: Text, station: Text, batches: List<Text> }
+pub data Dish { key id: Text, name: Text, station: Text, batches: List<Tag> }
 
 pub fn dish_id(batch: Batch) -> Text { "{names.key(batch.station)}\n{names.key(batch.recipe)}" }
 
-// Each of its numbers is that of a batch of this dish, which is on the line.
-pub spec fn Dish.is_from(self, batches: [Batch]) -> Bool {
-  every number in @batches {
-    any batch in batches {
-      batch.number == number and not batch.station.is_blank() and dish_id(batch) == @id
+// Each of its tags is that of a batch of this dish, which is on the line.
+pub spec fn Dish.is_from(self, pans: [Pan]) -> Bool {
+  every tag in @batches {
+    any pan in pans {
+      pan.tag() == tag and not pan.batch.station.is_blank() and dish_id(pan.batch) == @id
     }
   }
 }
 
-pub fn dishes_of(batches: [Batch]) -> List<Dish> {
-  claim every batch in batches {
-    batch.station.is_blank()
-      or any dish in result { dish.id == dish_id(batch) and dish.batches.has(batch.number) }
+pub fn dishes_of(pans: [Pan]) -> List<Dish> {
+  claim every pan in pans {
+    pan.batch.station.is_blank() or any dish in result {
+      dish.id == dish_id(pan.batch) and dish.batches.has(pan.tag())
+    }
   }
 
-  claim every dish in result { dish.is_from(batches) }
+  claim every dish in result { dish.is_from(pans) }
 
   var dishes = Map<Text, Dish>()
-  for at, batch in batches {
-    invariant every id, dish in dishes { dish.id == id and dish.is_from(batches) }
-    invariant every done in batches[..at] {
-      done.station.is_blank()
-        or (dishes.get(dish_id(done)) is some(dish) and dish.batches.has(done.number))
+  for at, pan in pans {
+    invariant every id, dish in dishes { dish.id == id and dish.is_from(pans) }
+    invariant every done in pans[..at] {
+      done.batch.station.is_blank()
+        or (dishes.get(dish_id(done.batch)) is some(dish) and dish.batches.has(done.tag()))
     }
 
+    batch = pan.batch
     if batch.station.is_blank() { continue }
     id = dish_id(batch)
     blank = Dish { id, name: batch.recipe, station: batch.station, batches: [] }
-    dishes.get_or_insert(id, blank).batches.push(batch.number)
+    dishes.get_or_insert(id, blank).batches.push(pan.tag())
   }
 
   dishes.values()

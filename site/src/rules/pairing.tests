@@ -1,9 +1,13 @@
 import ./cards { Card }
+import ./records { Records }
 
 // Dishes and cards are each given as a name and a station. The answer has a line for each dish
 // that gets a card, with the card's position, and a question mark if it's a guess.
 fn paired(served: [(Str, Str)], posted: [(Str, Str)], pins: [Pin] = []) -> List<Text> {
-  dishes = dishes_of(served.map(((recipe, station)) => Batch { number: "", recipe, station }))
+  dishes = dishes_of(served.map(((recipe, station)) => Pan {
+    batch: Batch { number: "", recipe, station },
+  }))
+
   var cards = List<Posted>(), pinned = Map<Text, Pin>()
   for id, (title, station) in posted { cards.push(Posted { id, station, card: Card { title } }) }
   for at, pin in pins { pinned[dishes[at].id] = pin }
@@ -16,13 +20,14 @@ fn paired(served: [(Str, Str)], posted: [(Str, Str)], pins: [Pin] = []) -> List<
 }
 
 test "batches of one recipe at one station are one dish, and one with no station isn't served" {
-  dishes = dishes_of([
+  batches = [
     Batch { number: "1", recipe: "Soup", station: "Bar" },
     Batch { number: "2", recipe: "Soup" },
     Batch { number: "3", recipe: "soup", station: "bar" },
     Batch { number: "4", recipe: "Soup", station: "Deli" },
-  ])
-  expect dishes.map(dish => dish.batches.join(" ")) == ["1 3", "4"]
+  ]
+  dishes = dishes_of(Records { batches }.pans())
+  expect dishes.map(dish => dish.batches.map(tag => tag.number).join(" ")) == ["1 3", "4"]
 }
 
 test "case, accents, plurals and claims don't keep a card from its dish" {

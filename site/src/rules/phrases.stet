@@ -3,6 +3,7 @@ import ./cards { Card, Words }
 import ./concerns { Concern }
 import ./day { Check }
 import ./kitchen { Finding }
+import ./records { Tag }
 import ./review { Review }
 import ./stations { station_name }
 
@@ -23,6 +24,20 @@ pub fn findings_text(findings: [Finding]) -> Text {
 
 pub fn contents_text(findings: [Finding]) -> Text {
   if findings.is_empty() { "no major allergens" } else { findings_text(findings) }
+}
+
+fn tags_text(tags: [Tag], last_joint: Str = "and") -> Text {
+  listed(tags.map(tag => tag.text()), last_joint: last_joint)
+}
+
+// Nothing is withdrawn if what the swap replaced was a leftover that's since been taken off.
+pub fn swap_text(review: Review) -> Text {
+  (served, withdrawn) = (tags_text(review.served_tags()), tags_text(review.withdrawn()))
+  if withdrawn.is_empty() {
+    "Serving {served}."
+  } else {
+    "Serving {served} in place of {withdrawn}."
+  }
 }
 
 // A dish's status in a few words, which for a wrong card or station say what it misses.
@@ -149,9 +164,11 @@ pub fn errands(check: Check) -> List<Text> {
       what = if review.posted is none { dish.name } else { "{dish.name} and its card" }
       errands.push("{dish.station}: take away {what}.")
     } else if review.decision.serving is not none {
-      (served, withdrawn) =
-        (listed(review.served_numbers()), listed(review.withdrawn(), last_joint: "or"))
-      errands.push("{dish.station}: serve {dish.name} from {served}, and not {withdrawn}.")
+      withdrawn = tags_text(review.withdrawn(), last_joint: "or")
+      rest = if withdrawn.is_empty() { "" } else { ", and not {withdrawn}" }
+      errands.push(
+        "{dish.station}: serve {dish.name} from {tags_text(review.served_tags())}{rest}."
+      )
     }
 
     if not review.decision.is_pulled and not review.station_warnings.is_empty() {

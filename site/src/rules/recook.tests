@@ -1,6 +1,6 @@
 import ./concerns { Concern }
-import ./cooking { batch_id, kitchen_of }
-import ./records { Ingredient, Recipe }
+import ./cooking { kitchen_of }
+import ./records { Ingredient, Recipe, batch_id }
 
 // The recipe calls for the first two.
 table Food | concern: Concern {

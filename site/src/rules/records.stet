@@ -63,15 +63,19 @@ pub data Records {
 }
 
 pub Records is Json
+pub Origin is Json
+pub Tag is Json
 
 pub fn Use.text(self) -> Text {
   if @instead_of is some(planned) { "{@name} instead of {planned}" } else { @name }
 }
 
+pub fn batch_id(number: Str) -> Id { :batch(names.key(number)) }
+
 pub fn Pan.tag(self) -> Tag { Tag { number: @batch.number, origin: @origin } }
 
 pub fn Tag.id(self) -> Id {
-  if @origin is some(origin) { :past(origin.place) } else { :batch(names.key(@number)) }
+  if @origin is some(origin) { :past(origin.place) } else { batch_id(@number) }
 }
 
 pub fn Tag.text(self) -> Text {
@@ -88,6 +92,11 @@ pub fn Records.pans(self) -> List<Pan> {
 pub fn Records.batch(self, number: Str) -> Batch? {
   key = names.key(number)
   @batches.first_where(batch => names.key(batch.number) == key)
+}
+
+pub fn Records.pans_of(self, recipe: Str) -> List<Pan> {
+  key = names.key(recipe)
+  @pans().filter(pan => names.key(pan.batch.recipe) == key)
 }
 
 pub fn Records.batches_of(self, recipe: Str) -> List<Batch> {

@@ -2,18 +2,17 @@
 import json { Json }
 import ./cards { Card, Words }
 import ./concerns { Concern }
-import ./cooking { batch_id }
 import ./kitchen { Finding, Id, Kitchen, has_unknown }
-import ./names
 import ./pairing { Dish, Pin }
-import ./records { Posted }
+import ./records { Origin, Posted, Tag }
 import ./titles { denial_in, misleads, promises_in }
 
-// What the manager has decided about a dish. `serving` is the batch that she's swapped in, and
-// `added` are those that have come since, which the swap doesn't withdraw. `wording` is the card as
-// she'd like it, which is corrected afresh each time that it's shown, so that it can't fall behind
-// a later swap or a new label. `printed` is the card that was printed. `confirmed` are the words
-// that she has said promise nothing.
+// What the manager has decided about a dish. `serving` is the number of the batch that she's
+// swapped in, which has a `serving_origin` if it's a leftover. `added` are the batches that have
+// come since, which the swap doesn't withdraw. `wording` is the card as she'd like it, which is
+// corrected afresh each time that it's shown, so that it can't fall behind a later swap or a new
+// label. `printed` is the card that was printed. `confirmed` are the words that she has said
+// promise nothing.
 pub data Decision {
   pin: Pin = :by_name,
   serving: Text? = none,
@@ -21,14 +20,22 @@ pub data Decision {
   wording: Card? = none,
   printed: Card? = none,
   confirmed: List<Words> = [],
-  added: List<Text> = [],
+  serving_origin: Origin? = none,
+  added: List<Tag> = [],
 }
 
 pub Decision is Json
 
+pub fn Decision.swapped_in(self) -> Tag? { Tag { number: try @serving, origin: @serving_origin } }
+
+// A swap withdraws all that the dish has had so far.
+pub fn Decision.swap_in(edit self, tag: Tag?) {
+  (@serving, @serving_origin, @added) = (tag?.number, tag?.origin, [])
+}
+
 // Whether a swap has taken this batch of the dish off the line.
-pub fn Decision.withdraws(self, number: Str) -> Bool {
-  @serving is some(swapped_in) and swapped_in != number and not @added.has(number)
+pub fn Decision.withdraws(self, tag: Tag) -> Bool {
+  @swapped_in() is some(it) and it != tag and not @added.has(tag)
 }
 
 pub table Status | label: Str              | is_open: Bool {
@@ -60,20 +67,20 @@ pub type Review {
   pub readonly replacement: Card?,
 }
 
-// The numbers of the batches that are on the line.
-fn served_numbers(dish: Dish, decision: Decision) -> List<Text> {
-  swapped_in = decision.serving else return dish.batches
-  [swapped_in] + dish.batches.filter(number => number != swapped_in and decision.added.has(number))
+// The batches that are on the line.
+fn served_tags(dish: Dish, decision: Decision) -> List<Tag> {
+  swapped_in = decision.swapped_in() else return dish.batches
+  [swapped_in] + dish.batches.filter(tag => tag != swapped_in and decision.added.has(tag))
 }
 
 fn served(dish: Dish, decision: Decision) -> List<Id> {
   claim every id: Id {
     result.has(id)
-      == ((decision.serving is some(number) and id == :batch(names.key(number)))
-        or any it in dish.batches { id == :batch(names.key(it)) and not decision.withdraws(it) })
+      == ((decision.swapped_in() is some(tag) and id == tag.id())
+        or any it in dish.batches { id == it.id() and not decision.withdraws(it) })
   }
 
-  served_numbers(dish, decision).map(number => batch_id(number))
+  served_tags(dish, decision).map(tag => tag.id())
 }
 
 // A dish with no card is treated as if it had a blank one.
@@ -306,13 +313,10 @@ pub fn Review.card_status(self) -> Status {
 }
 
 // The verdict on the posted card, if another batch were served.
-pub fn Review.if_serving(self, kitchen: Kitchen, number: Str) -> Review {
-  review(kitchen, @dish, @posted, @is_guess, Decision {
-    ..@decision,
-    serving: number,
-    added: [],
-    wording: none,
-  })
+pub fn Review.if_serving(self, kitchen: Kitchen, tag: Tag) -> Review {
+  var decision = Decision { ..@decision, wording: none }
+  decision.swap_in(tag)
+  review(kitchen, @dish, @posted, @is_guess, decision)
 }
 
 // Whether there's a question about its pairing or its words, which only she can answer.
@@ -340,9 +344,7 @@ fn has_concern(findings: [Finding], concern: Concern) -> Bool {
 
 pub fn Review.card(self) -> Card { card_of(@dish, @posted) }
 pub fn Review.served(self) -> List<Id> { served(@dish, @decision) }
-pub fn Review.served_numbers(self) -> List<Text> { served_numbers(@dish, @decision) }
+pub fn Review.served_tags(self) -> List<Tag> { served_tags(@dish, @decision) }
 
-// The batches that the kitchen put on the line, and that a swap has taken off.
-pub fn Review.withdrawn(self) -> List<Text> {
-  @dish.batches.filter(number => not @served_numbers().has(number))
-}
+// The batches that were put on the line, and that a swap has taken off.
+pub fn Review.withdrawn(self) -> List<Tag> { @dish.batches.filter(tag => @decision.withdraws(tag)) }

@@ -1,8 +1,13 @@
-// How the rows of a later service come to use a leftover.
-import ../thursday { add, batch_headings, chains_in, close, dish, found_in, load, thursday }
+// How a later service comes to use a leftover.
+import json
+import ../thursday {
+  add, batch_headings, chains_in, close, dish, found_in, load, set_station, tag_of, thursday,
+}
 import ./concerns { Concern }
 import ./cooking { unmatched_names }
 import ./day { Day }
+import ./faces { printout_of }
+import ./phrases
 
 // Thursday's gravy, B2, has fish. Its B4 is a plain broth.
 fn friday(rows: Str, kept: List<Text> = ["B2"]) -> Day {
@@ -68,4 +73,54 @@ test "a row that names its own number means the leftover that has it" {
 
 test "a batch that's made only of a leftover has known contents" {
   expect in_pie(friday("F1,Pie,Hot,B2,Rice")) == [:fish, :wheat]
+}
+
+const plain_pie = "B1,Broth\nB2,Gravy,,B1\nB3,Pie,Hot,B2"
+
+test "a swap is to the very batch that she picked, whatever shares its number" {
+  var day = friday(plain_pie, kept: ["B3"])
+  pie = dish(day, "Pie").dish.id
+  expect in_pie(day) == [:wheat]
+  day.serve(pie, tag_of(day, "B3 of Thursday"))
+  day = json.decode<Day>(json.encode(day))
+  expect in_pie(day) == [:fish, :wheat]
+  expect phrases.swap_text(dish(day, "Pie")) == "Serving B3 of Thursday in place of B3."
+  day.serve(pie, tag_of(day, "B3"))
+  expect in_pie(day) == [:wheat]
+}
+
+test "a leftover on the line is checked like an added batch, which no earlier swap hides" {
+  var day = friday("{plain_pie}\nB4,Pie,,B2", kept: ["B3"])
+  day.serve(dish(day, "Pie").dish.id, tag_of(day, "B4"))
+  set_station(edit day, "B3 of Thursday", "hot")
+  expect in_pie(day) == [:fish, :wheat]
+  set_station(edit day, "B3 of Thursday", "")
+  expect in_pie(day) == [:wheat]
+
+  // A later swap withdraws it, until it's put on the line again.
+  set_station(edit day, "B3 of Thursday", "Hot")
+  day.serve(dish(day, "Pie").dish.id, tag_of(day, "B4"))
+  expect phrases.errands(day.check())[0] == "Hot: serve Pie from B4, and not B3 or B3 of Thursday."
+  set_station(edit day, "B3 of Thursday", "")
+  set_station(edit day, "B3 of Thursday", "Hot")
+  expect in_pie(day) == [:fish, :wheat]
+}
+
+test "it's checked against its station's claim, and stays on the line through a new sheet" {
+  var day = friday("", kept: ["B3"])
+  set_station(edit day, "B3 of Thursday", "Vegan Bar")
+  day.set_pulled(dish(day, "Pie").dish.id, true)
+  load(edit day, "{batch_headings}\nF1,Broth")
+  expect dish(day, "Pie").station_warnings.map(it => it.concern) == [:fish]
+  expect dish(day, "Pie").status().is_open
+
+  close(edit day, "Friday", ["B3 of Thursday"])
+  expect day.check().reviews.is_empty()
+}
+
+test "the name of a service isn't printed on a card" {
+  var day = friday("", kept: ["B3"])
+  set_station(edit day, "B3 of Thursday", "Hot")
+  day.correct_undecided()
+  expect printout_of(dish(day, "Pie"))?.footer == "Hot · B3"
 }

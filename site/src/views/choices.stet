@@ -50,9 +50,7 @@ pub view Choices(review: Review) {
   </div>
   if review.decision.serving is not none {
     <p class="swapped">
-      <span>
-        "Serving {phrases.listed(review.served_numbers())} in place of {phrases.listed(review.withdrawn())}."
-      </span>
+      <span>{phrases.swap_text(review)}</span>
       " "
       <button class="link" on.click={desk.make(:serve(review.dish.id, none))}>"Swap back"</button>
     </p>

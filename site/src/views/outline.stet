@@ -8,7 +8,7 @@ import ../rules/review { Review }
 pub view Outline(review: Review) {
   <section>
     <h3 class="eyebrow">"Everything in it"</h3>
-    <Tree key={review.served_numbers().join(" ")} review={review}/>
+    <Tree key={review.served_tags().map(tag => tag.text()).join(" ")} review={review}/>
   </section>
 }
 

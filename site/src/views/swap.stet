@@ -6,18 +6,18 @@ import ../rules/cooking { kitchen_of }
 import ../rules/kitchen { Kitchen }
 import ../rules/phrases
 import ../rules/recook { cooked_again, slots_of }
-import ../rules/records { Batch, Records }
+import ../rules/records { Batch, Records, Tag }
 import ../rules/review { Review }
 import ./steps { Steps }
 
 pub view Swap(review: Review, on.close) {
-  live batches = desk.today.records.batches_of(review.dish.name)
-  live serving = @batches.filter(batch => review.served_numbers().has(batch.number))
-  live others = @batches.filter(batch => review.served_numbers() != [batch.number])
+  live pans = desk.today.records.pans_of(review.dish.name)
+  live serving = @pans.filter(pan => review.served_tags().has(pan.tag()))
+  live others = @pans.filter(pan => review.served_tags() != [pan.tag()])
 
-  fn serve(number: Str) {
-    is_as_recorded = review.dish.batches == [number]
-    desk.make(:serve(review.dish.id, if is_as_recorded { none } else { number }))
+  fn serve(tag: Tag) {
+    is_as_recorded = review.dish.batches == [tag]
+    desk.make(:serve(review.dish.id, if is_as_recorded { none } else { tag }))
     on.close()
   }
 
@@ -25,22 +25,24 @@ pub view Swap(review: Review, on.close) {
     <div class="stack">
       <h2>"Swap the batch of {review.dish.name}"</h2>
       <h3 class="eyebrow">"Serve one that's already made"</h3>
-      for batch in @others key batch.number {
+      for pan in @others key pan.tag().id() {
+        tag = pan.tag()
         <section class="option made">
           <p>
-            <b>{batch.number}</b> if not batch.made.is_empty() { ", made {batch.made}" }
+            <b>{tag.text()}</b> if not pan.batch.made.is_empty() { ", made {pan.batch.made}" }
           </p>
-          <button on.click={serve(batch.number)}>"Serve {batch.number}"</button>
-          <Outcome review={review} kitchen={desk.check.kitchen} number={batch.number}/>
+          <button on.click={serve(tag)}>"Serve {tag.text()}"</button>
+          <Outcome review={review} kitchen={desk.check.kitchen} tag={tag}/>
         </section>
       }
       if @others.is_empty() {
         <p class="muted">"The kitchen has no other batch on record."</p>
       }
-      for batch in @serving key batch.number {
-        if slots_of(desk.today.records, batch).any(slot => slot.options.size > 1) {
-          <h3 class="eyebrow">"Or have {batch.number} cooked again"</h3>
-          <Recook review={review} batch={batch} on.done={on.close()}/>
+      for pan in @serving key pan.tag().id() {
+        if pan.origin is none
+            and slots_of(desk.today.records, pan.batch).any(slot => slot.options.size > 1) {
+          <h3 class="eyebrow">"Or have {pan.tag().text()} cooked again"</h3>
+          <Recook review={review} batch={pan.batch} on.done={on.close()}/>
         }
       }
       <button class="close" on.click={on.close()}>"Cancel"</button>
@@ -78,13 +80,13 @@ view Recook(review: Review, batch: Batch, on.done) {
     <button disabled={@picks.all((_, pick) => pick == 0)} on.click={order()}>
       "Record and serve {@fresh.number}"
     </button>
-    <Outcome review={review} kitchen={@kitchen} number={@fresh.number}/>
+    <Outcome review={review} kitchen={@kitchen} tag={Tag { number: @fresh.number }}/>
   </section>
 }
 
 // What the posted card or the station's name would be wrong about, if this batch were served.
-view Outcome(review: Review, kitchen: Kitchen, number: Str) {
-  live swapped = review.if_serving(kitchen, number)
+view Outcome(review: Review, kitchen: Kitchen, tag: Tag) {
+  live swapped = review.if_serving(kitchen, tag)
   live warnings = @swapped.findings.filter(finding => @swapped.warns_of(finding.concern))
   live is_right =
     review.posted is not none and @warnings.is_empty() and @swapped.words_to_confirm is none

@@ -1,5 +1,6 @@
 import test_tabs { BrowserTab, css, open_tab }
-import ../driving { load, open_dish, open_screen, remark, warnings }
+import ../driving { close_service, load, load_batches, open_dish, open_screen, remark, warnings }
+import ../thursday { thursday }
 
 with test_tabs
 
@@ -87,4 +88,20 @@ test "cooking again shows what would still be left out, and can put it back" {
   tab.type("Eggs", "Eggs, as the recipe says")
   tab.click("Record and serve M/2")
   expect remark(tab, "Mash") == "Has egg"
+}
+
+test "a leftover is offered for a swap, apart from a batch that shares its number" {
+  tab = thursday.open()
+  close_service(tab, "Thursday lunch", ["B2", "B5"])
+  load_batches(tab, "B4,Broth,,Peanut oil\nB5,Pilaf,Hot,B4")
+  expect remark(tab, "Pilaf") == "Has peanuts"
+  tab.click("Swap the batch")
+  expect tab.texts(css(".made p")) == ["B5 of Thursday lunch", "The posted card would be right."]
+  tab.click("Serve B5 of Thursday lunch")
+  expect remark(tab, "Pilaf") == "Card is right"
+  expect tab.texts(css(".ticket .batch")) == ["B5 of Thursday lunch"]
+
+  tab.click("Swap the batch")
+  tab.click("Serve B5")
+  expect remark(tab, "Pilaf") == "Has peanuts" and not tab.is_visible("Swap back")
 }

@@ -3,10 +3,14 @@ import ../desk
 import ../rules/review { Review }
 
 pub view Ticket(review: Review) {
+  live pans = desk.today.records.pans()
+
   <div class="ticket">
-    for number in review.served_numbers() {
+    for at, tag in review.served_tags() key at {
       <p class="batch">
-        <b>{number}</b> <span>{desk.today.records.batch(number)?.made else ""}</span>
+        <b>{tag.text()}</b> <span>
+          {@pans.first_where(pan => pan.tag() == tag)?.batch.made else ""}
+        </span>
       </p>
     }
     <ul>
