@@ -99,3 +99,12 @@ pub fn relabel(tab: BrowserTab, name: Str, box: Str) {
 
 // What's in the open dish.
 pub fn contents(tab: BrowserTab) -> List<Text> { tab.texts(css(".ticket li b")) }
+
+// Leaves the line showing.
+pub fn put_on_line(tab: BrowserTab, leftover: Str, station: Str) {
+  open_screen(tab, "Sheets")
+  tab.click("Put {leftover} on the line")
+  tab.type("Its station", station)
+  tab.press("enter")
+  open_screen(tab, "The line")
+}

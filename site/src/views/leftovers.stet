@@ -1,12 +1,21 @@
-// The batches that were kept from earlier services.
+// The batches that were kept from earlier services, each of which can go on the line.
+import text_search
 import extra/data_table
+import widgets/combobox
+import widgets/dialog
 import ../desk
-import ./pan_rows { pan_columns, row_of }
+import ../focus
+import ../rules/records { Leftover, Tag }
+import ../rules/stations
+import ./loading
+import ./pan_rows { pan_columns, row_id, row_of }
 
 pub view Leftovers() {
+  var placing: Tag? = none
+
   live leftovers = desk.today.records.leftovers
-  live table =
-    data_table.table(@leftovers.map(it => row_of(it.pan())), row => row.id, pan_columns())
+  live columns = pan_columns() + [data_table.column("line", "On the line", has_data: false)]
+  live table = data_table.table(@leftovers.map(it => row_of(it.pan())), row => row.id, @columns)
 
   <section class="panel stack leftovers">
     <h2 class="eyebrow">"Leftovers"</h2>
@@ -14,7 +23,77 @@ pub view Leftovers() {
       "Each keeps all that was in it at closing, and has whatever the labels have added since. "
       "A row names one by its number."
     </p>
-    <data_table.Table table={@table} label="Leftovers"/>
+    <data_table.Table table={@table} label="Leftovers">
+      view cell(row, field) {
+        if field != "line" {
+          {@table.cell_text(row, field)}
+        } else if @leftovers.first_where(it => row_id(it.pan().tag()) == row.id) is some(leftover) {
+          <Station leftover={leftover} on.place={@placing = leftover.pan().tag()}/>
+        }
+      }
+    </data_table.Table>
     <data_table.Footer table={@table}/>
   </section>
+
+  // Another tab may have closed the service meanwhile.
+  if @placing is some(tag) and @leftovers.any(it => it.pan().tag() == tag) {
+    <StationPicker tag={tag} on.close={@placing = none}/>
+  }
+}
+
+view Station(leftover: Leftover, on.place) {
+  live tag = leftover.pan().tag()
+
+  fn take_off() {
+    loading.clear_notices()
+    loading.tell("Took {@tag.text()} off the line.")
+    loading.make_and_warn(:set_station(@tag, ""))
+  }
+
+  if leftover.batch.station.is_blank() {
+    <button class="small" aria-label="Put {@tag.text()} on the line" on.click={on.place()}>
+      "Put on the line"
+    </button>
+  } else {
+    "{leftover.batch.station} "
+    <button class="small" aria-label="Take {@tag.text()} off the line" on.click={take_off()}>
+      "Take off"
+    </button>
+  }
+}
+
+view StationPicker(tag: Tag, on.close) {
+  var station = ""
+
+  live known = focus.stations.map(it => it.name).filter(name => name != stations.station_name(""))
+  live options = @known.filter(name => text_search.contains(name, @station.trim()))
+
+  fn put_on() {
+    loading.clear_notices()
+    loading.tell("Put {tag.text()} on the line at {@station.trim()}.")
+    loading.make_and_warn(:set_station(tag, @station.trim()))
+    on.close()
+  }
+
+  <dialog.Dialog aria-label="Put a leftover on the line" on.close={on.close()}>
+    <form on.submit={put_on()}>
+      <h2>"Put {tag.text()} on the line"</h2>
+      <p class="muted">"It will be checked against its card, and against its station's name."</p>
+      <combobox.Combobox
+        aria-label="Its station"
+        placeholder="Its station"
+        no_options=""
+        text={@station}
+        options={@options}
+        on.input={@station = value}
+        on.pick={@station = value}
+      >
+        view row(name) { {name} }
+      </combobox.Combobox>
+      <footer>
+        <button type="button" on.click={on.close()}>"Cancel"</button>
+        <button class="primary" disabled={@station.is_blank()}>"Put it on the line"</button>
+      </footer>
+    </form>
+  </dialog.Dialog>
 }

@@ -64,7 +64,7 @@ pub fn report(source: Str, loaded: Loaded) {
   }
 }
 
-// Makes a change that puts more food on the line, and names each dish that it gives a new warning.
+// Changes what food is on the line, and names each dish that gets a new warning.
 pub fn make_and_warn(change: Change) {
   before = copy desk.check
   desk.make(change)
