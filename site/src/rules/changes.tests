@@ -1,6 +1,7 @@
 // A day's work in any order, against a plain model of two dishes.
 import json
 import ./recook { cooked_again }
+import ./records { Pan }
 import ./review { Status }
 import ./sheets { Sheet }
 
@@ -65,7 +66,7 @@ fn change_for(day: Day, step: Step) -> Change {
     :cook_again(dish) => {
       batch = day.records.batch("{dish.name} 1") else panic("it stays on record")
       picks = Map.of([0], slot => (slot, 1))
-      :cook_again(reviews[Int(dish)].dish.id, cooked_again(day.records, batch, picks))
+      :cook_again(reviews[Int(dish)].dish.id, cooked_again(day.records, Pan { batch }, picks))
     }
     :set_pulled(dish, is_pulled) => :set_pulled(reviews[Int(dish)].dish.id, is_pulled)
     :change_card(dish) => :reword(reviews[Int(dish)], reviews[Int(dish)].card())

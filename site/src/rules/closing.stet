@@ -4,6 +4,7 @@ import ./concerns { Concern }
 import ./cooking { kitchen_of }
 import ./explain { why_nothing }
 import ./kitchen { Id, Kitchen }
+import ./recook { row_to_keep }
 import ./records { Batch, Leftover, Origin, PastInput, PastItem, Records, Tag }
 
 fn place_of(places: Map<Id, Int>, id: Id) -> Int {
@@ -51,7 +52,10 @@ pub fn closed(records: Records, service: Str, kept: [Tag]) -> Records {
   })
 
   leftovers = pans.map(pan => Leftover {
-    batch: Batch { ..pan.batch, station: "" },
+    batch: Batch {
+      ..if pan.origin is none { row_to_keep(records, pan.batch) } else { pan.batch },
+      station: "",
+    },
     origin: Origin {
       service: pan.origin?.service else service,
       place: place_of(places, pan.tag().id()),

@@ -1,7 +1,8 @@
 // Cooking a dish again, with something else in place of what went into it.
 import ./cooking { says_nothing }
 import ./names
-import ./records { Batch, Records, Use }
+import ./phrases { listed }
+import ./records { Batch, Pan, Records, Use }
 
 // One way to fill a place in the new batch, and what that writes in its row.
 pub data Option { label: Text, use: Use? = none, left_out: Text? = none }
@@ -10,9 +11,36 @@ pub data Option { label: Text, use: Use? = none, left_out: Text? = none }
 // changes nothing.
 pub data Slot { title: Text, options: List<Option> }
 
-fn batch_option(batch: Batch, use: Use) -> Option {
-  label = if batch.made.is_empty() { batch.number } else { "{batch.number}, made {batch.made}" }
-  Option { label, use: Use { ..use, name: batch.number } }
+fn pan_text(pan: Pan) -> Text {
+  if pan.batch.made.is_empty() {
+    pan.tag().text()
+  } else {
+    "{pan.tag().text()}, made {pan.batch.made}"
+  }
+}
+
+// A row can only give a number, so those that share one are one option, which says so.
+fn number_options(records: Records, pans: [Pan], use: Use) -> List<Option> {
+  numbers = Map.of(pans, pan => (names.key(pan.batch.number), pan.batch.number))
+  numbers.values().map(number => Option {
+    label: records.pans_numbered(number).map(pan => pan_text(pan)).join(" or "),
+    use: Use { ..use, name: number },
+  })
+}
+
+fn recipes_of(pans: [Pan]) -> List<Text> {
+  Map.of(pans, pan => (names.key(pan.batch.recipe), pan.batch.recipe)).values()
+}
+
+// A batch's row as a leftover keeps it. Its numbers will mean other batches in a later service, so
+// it names their recipes instead.
+pub fn row_to_keep(records: Records, batch: Batch) -> Batch {
+  used = batch.used.flat_map(use => {
+    recipes = recipes_of(records.pans_numbered(use.name))
+    if recipes.is_empty() { [use] } else { recipes.map(name => Use { ..use, name }) }
+  })
+
+  Batch { ..batch, used }
 }
 
 fn is_called_for(records: Records, recipe: Str, name: Str) -> Bool {
@@ -27,23 +55,30 @@ fn back_to_recipe(records: Records, recipe: Str, name: Str) -> Option {
   Option { label: "{name}, as the recipe says", use: Use { name } }
 }
 
-fn slot_of(records: Records, recipe: Str, use: Use) -> Slot {
+fn slot_of(records: Records, pan: Pan, use: Use) -> Slot {
   var slot = Slot { title: use.name, options: [Option { label: use.name, use }] }
-  if records.batch(use.name) is some(used) {
-    others = records.batches_of(used.recipe).filter(batch => batch != used)
-    slot = Slot { title: used.recipe, options: ([used] + others).map(it => batch_option(it, use)) }
+  var made_of: List<Text> = [use.name]
+  named = records.pans_numbered(use.name)
+  if not named.is_empty() {
+    made_of = recipes_of(named)
+    options = number_options(records, named + made_of.flat_map(it => records.pans_of(it)), use)
+    slot = Slot { title: listed(made_of, last_joint: "or"), options }
+  } else if pan.origin is not none {
+    slot.options.extend(number_options(records, records.pans_of(use.name), use))
   }
 
+  recipe = pan.batch.recipe
   if use.instead_of is some(planned) {
     slot.options.push(back_to_recipe(records, recipe, planned))
-  } else if not is_called_for(records, recipe, slot.title) {
+  } else if not made_of.any(name => is_called_for(records, recipe, name)) {
     slot.options.push(Option { label: "Leave it out" })
   }
 
   slot
 }
 
-pub fn slots_of(records: Records, batch: Batch) -> List<Slot> {
+pub fn slots_of(records: Records, pan: Pan) -> List<Slot> {
+  batch = pan.batch
   left_out = batch.left_out.filter(name => not says_nothing(name)).map(name => Slot {
     title: name,
     options: [
@@ -52,24 +87,24 @@ pub fn slots_of(records: Records, batch: Batch) -> List<Slot> {
     ],
   })
 
-  batch.used.map(use => slot_of(records, batch.recipe, use)) + left_out
+  batch.used.map(use => slot_of(records, pan, use)) + left_out
 }
 
 // The new batch, given the option that's picked for each slot, by their positions. It has no
 // station, since it's served by a swap that can be taken back.
-pub fn cooked_again(records: Records, batch: Batch, picks: Map<Int, Int>) -> Batch {
-  claim result.recipe == batch.recipe and not is_taken(records, names.key(result.number))
+pub fn cooked_again(records: Records, pan: Pan, picks: Map<Int, Int>) -> Batch {
+  claim result.recipe == pan.batch.recipe and not is_taken(records, names.key(result.number))
 
   var used = List<Use>(), left_out = List<Text>()
-  for at, slot in slots_of(records, batch) {
+  for at, slot in slots_of(records, pan) {
     option = slot.options.get(picks.get(at) else 0) else slot.options[0]
     if option.use is some(use) { used.push(use) }
     if option.left_out is some(name) { left_out.push(name) }
   }
 
   Batch {
-    ..batch,
-    number: unused_number(records, batch.number),
+    ..pan.batch,
+    number: unused_number(records, pan.batch.number),
     made: "to order",
     station: "",
     used,

@@ -1,3 +1,4 @@
+import ../thursday { add, close, thursday }
 import ./concerns { Concern }
 import ./cooking { kitchen_of }
 import ./records { Ingredient, Recipe, batch_id }
@@ -34,12 +35,12 @@ test "a batch that's cooked again has all that the dialog says it has" (
   wanted: [u8; 5],
 ) {
   var records = records_of(used, left_out)
-  slots = slots_of(records, records.batches[0])
+  slots = slots_of(records, records.pans()[0])
   picks = Map.of(
     List.filled_by(slots.size, at => Int(at)),
     at => (at, wanted[at] % slots[at].options.size),
   )
-  fresh = cooked_again(records, records.batches[0], picks)
+  fresh = cooked_again(records, records.pans()[0], picks)
   records.batches.push(fresh)
   found = kitchen_of(records).findings([batch_id(fresh.number)]).map(it => it.concern)
 
@@ -52,4 +53,20 @@ test "a batch that's cooked again has all that the dialog says it has" (
     is_in_recipe = food is :butter | :eggs
     expect found.has(food.concern) == (is_picked or (is_in_recipe and not is_shown_missing))
   }
+}
+
+test "a batch that's cooked again doesn't take a leftover's number" {
+  var day = thursday.day()
+  add(edit day, "B3/2,Pie,,B2")
+  close(edit day, "Thursday", ["B3", "B3/2"])
+  expect cooked_again(day.records, day.records.pans()[0], Map()).number == "B3/3"
+}
+
+test "a number that's shared is one option, which names each batch that it may mean" {
+  var day = thursday.day()
+  close(edit day, "Thursday", ["B1", "B2"])
+  add(edit day, "F1,Pie,Hot,b2\nF2,Gravy\nB2,Broth")
+  [slot] = slots_of(day.records, day.records.pans()[0]) else panic("the pie used one thing")
+  expect slot.title == "Broth or Gravy"
+  expect slot.options.map(it => it.label) == ["B2 or B2 of Thursday", "B1 of Thursday", "F2"]
 }

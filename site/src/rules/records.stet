@@ -44,7 +44,8 @@ pub data PastInput { place: Int, how: How = :by_recipe, is_shared: Bool = false 
 // The service that a leftover was cooked for, and the past item that it is.
 pub data Origin { service: Text, place: Int }
 
-// What's in a leftover comes from its past item, and never from its row.
+// What's in a leftover comes from its past item, and never from its row, which is for cooking
+// it again.
 pub data Leftover { batch: Batch, origin: Origin }
 
 // A batch that's on hand. It's a leftover if it has an origin.
@@ -99,9 +100,9 @@ pub fn Records.pans_of(self, recipe: Str) -> List<Pan> {
   @pans().filter(pan => names.key(pan.batch.recipe) == key)
 }
 
-pub fn Records.batches_of(self, recipe: Str) -> List<Batch> {
-  key = names.key(recipe)
-  @batches.filter(batch => names.key(batch.recipe) == key)
+pub fn Records.pans_numbered(self, number: Str) -> List<Pan> {
+  key = names.key(number)
+  @pans().filter(pan => names.key(pan.batch.number) == key)
 }
 
 // What each label says, by the key of its name. Labels that share a name are added together.

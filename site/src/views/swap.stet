@@ -6,7 +6,7 @@ import ../rules/cooking { kitchen_of }
 import ../rules/kitchen { Kitchen }
 import ../rules/phrases
 import ../rules/recook { cooked_again, slots_of }
-import ../rules/records { Batch, Records, Tag }
+import ../rules/records { Pan, Records, Tag }
 import ../rules/review { Review }
 import ./steps { Steps }
 
@@ -39,10 +39,9 @@ pub view Swap(review: Review, on.close) {
         <p class="muted">"The kitchen has no other batch on record."</p>
       }
       for pan in @serving key pan.tag().id() {
-        if pan.origin is none
-            and slots_of(desk.today.records, pan.batch).any(slot => slot.options.size > 1) {
+        if slots_of(desk.today.records, pan).any(slot => slot.options.size > 1) {
           <h3 class="eyebrow">"Or have {pan.tag().text()} cooked again"</h3>
-          <Recook review={review} batch={pan.batch} on.done={on.close()}/>
+          <Recook review={review} pan={pan} on.done={on.close()}/>
         }
       }
       <button class="close" on.click={on.close()}>"Cancel"</button>
@@ -50,11 +49,11 @@ pub view Swap(review: Review, on.close) {
   </dialog.Dialog>
 }
 
-view Recook(review: Review, batch: Batch, on.done) {
+view Recook(review: Review, pan: Pan, on.done) {
   var picks = Map<Int, Int>()
 
   live records = desk.today.records
-  live fresh = cooked_again(@records, batch, @picks)
+  live fresh = cooked_again(@records, pan, @picks)
   live kitchen = kitchen_of(Records { ..@records, batches: @records.batches + [@fresh] })
 
   fn order() {
@@ -64,7 +63,7 @@ view Recook(review: Review, batch: Batch, on.done) {
 
   <section class="option fresh">
     <div class="row">
-      for at, slot in slots_of(@records, batch) key at {
+      for at, slot in slots_of(@records, pan) key at {
         if slot.options.size > 1 {
           <label>
             {slot.title}

@@ -1,5 +1,7 @@
 import test_tabs { BrowserTab, css, open_tab }
-import ../driving { close_service, load, load_batches, open_dish, open_screen, remark, warnings }
+import ../driving {
+  close_service, load, load_batches, open_dish, open_screen, put_on_line, remark, warnings,
+}
 import ../thursday { thursday }
 
 with test_tabs
@@ -104,4 +106,32 @@ test "a leftover is offered for a swap, apart from a batch that shares its numbe
   tab.click("Swap the batch")
   tab.click("Serve B5")
   expect remark(tab, "Pilaf") == "Has peanuts" and not tab.is_visible("Swap back")
+}
+
+test "a dish is cooked again with a leftover, or without one" {
+  tab = thursday.open()
+  close_service(tab, "Thursday lunch", ["B2"])
+  load_batches(tab, "F1,Broth\nF2,Gravy,,F1\nF3,Pie,Hot,F2")
+  tab.click("Swap the batch")
+  tab.type("Gravy", "B2 of Thursday lunch")
+  tab.click("Record and serve F3/2")
+  expect remark(tab, "Pie") == "Has fish"
+
+  tab.click("Swap the batch")
+  tab.type("Gravy", "F2")
+  tab.click("Record and serve F3/2/2")
+  expect remark(tab, "Pie") == "Card is right"
+}
+
+test "a leftover on the line is cooked again, though its row's numbers now mean other things" {
+  tab = thursday.open()
+  close_service(tab, "Thursday lunch", ["B3"])
+  load_batches(tab, "B1,Gravy,,B2\nB2,Broth")
+  put_on_line(tab, "B3 of Thursday lunch", "Hot")
+  tab.click("Swap the batch")
+  expect tab.texts(css(".fresh option")) == ["Gravy", "B1"]
+  tab.type("Gravy", "B1")
+  tab.click("Record and serve B3/2")
+  expect remark(tab, "Pie") == "Card is right"
+  expect tab.is_visible("Serving B3/2 in place of B3 of Thursday lunch.")
 }
