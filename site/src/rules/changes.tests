@@ -45,6 +45,7 @@ type Step =
   | swap(Dish)
   | swap_back(Dish)
   | cook_again(Dish)
+  | add_batch(Dish)
   | set_pulled(Dish, Bool)
   | change_card(Dish)
   | retitle(Dish)
@@ -67,6 +68,10 @@ fn change_for(day: Day, step: Step) -> Change {
       batch = day.records.batch("{dish.name} 1") else panic("it stays on record")
       picks = Map.of([0], slot => (slot, 1))
       :cook_again(reviews[Int(dish)].dish.id, cooked_again(day.records, Pan { batch }, picks))
+    }
+    :add_batch(dish) => {
+      row = "{dish.name} 2,{dish.name},Hot,soup 0; tub"
+      :add_batches(sheets.read("{text_of(:batches)}\n{row}").records.batches)
     }
     :set_pulled(dish, is_pulled) => :set_pulled(reviews[Int(dish)].dish.id, is_pulled)
     :change_card(dish) => :reword(reviews[Int(dish)], reviews[Int(dish)].card())
@@ -93,6 +98,7 @@ data Note { title: Title = :as_named, listed: List<Concern> = [], is_vegan: Bool
 
 data Place {
   foods: List<Food>,
+  added: List<Food> = [],
   is_pulled: Bool = false,
   posted: Note? = none,
   draft: Note? = none,
@@ -152,8 +158,13 @@ fn Model.place_after(self, dish: Dish, step: Step) -> Place {
   drafted = Place { ..place, draft: place.posted else Note {} }
   match step {
     :swap(it) if it == dish => Place { ..place, foods: [:stock] }
-    :swap_back(it) if it == dish => Place { ..place, foods: dish.as_cooked }
+    :swap_back(it) if it == dish => Place { ..place, foods: dish.as_cooked + place.added }
     :cook_again(it) if it == dish => Place { ..place, foods: dish.cooked_again }
+    :add_batch(it) if it == dish and place.added.is_empty() => Place {
+      ..place,
+      foods: place.foods + [:stock, :tub],
+      added: [:stock, :tub],
+    }
     :set_pulled(it, is_pulled) if it == dish => Place { ..place, is_pulled }
     :change_card(it) if it == dish => drafted
     :retitle(it) if it == dish => Place {
@@ -174,8 +185,10 @@ fn Model.place_after(self, dish: Dish, step: Step) -> Place {
       draft: none,
       paper: none,
     }
-    :load_morning(:batches) | :download_and_load(:batches) => Place {
-      foods: dish.as_cooked,
+    :load_morning(:batches) => Place { foods: dish.as_cooked, posted: place.posted }
+    :download_and_load(:batches) => Place {
+      foods: dish.as_cooked + place.added,
+      added: place.added,
       posted: place.posted,
     }
     :load_morning(:cards) => Place {
