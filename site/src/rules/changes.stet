@@ -1,7 +1,10 @@
 // Everything that the page can do to a day. Each is one step for Undo.
 import ./cards { Card }
+import ./closing { has_kept }
 import ./concerns { Concern }
+import ./cooking { kitchen_of }
 import ./day { Day }
+import ./memory { has_sound_leftovers }
 import ./pairing { Pin }
 import ./records { Batch, Tag }
 import ./review { Review }
@@ -120,6 +123,22 @@ pub fn Change.apply(self, edit day: Day) {
       and day.records.batches.is_empty()
       and day.decisions.is_empty()
       and every leftover in day.records.leftovers { leftover.batch.station.is_empty() }
+  }
+
+  // Its leftovers are those that she ticked, with all that was in them.
+  claim if self is :close(service, kept) and kitchen_of(before) returns kitchen {
+    has_kept(day.records, before, kitchen, service, kept)
+  }
+
+  // Nothing else changes what a leftover remembers, and only she moves one, until the sample goes
+  // or she starts over.
+  claim self is :close(_, _) | :start_over(_)
+    or (self is :load_files(_) and old day.is_sample)
+    or (day.records.past == before.past
+      and (self is :set_station(_, _) or day.records.leftovers == before.leftovers))
+  claim if has_sound_leftovers(before)
+      and (if self is :start_over(fresh) { has_sound_leftovers(fresh.records) }) {
+    has_sound_leftovers(day.records)
   }
 
   // However new batches are loaded, no old swap or pull hides one of them.

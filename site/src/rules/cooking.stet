@@ -31,16 +31,39 @@ fn Index.meanings(self, name: Str, recipe: Str) -> List<Id> {
   var ids = List<Id>()
   if @recipe_of_batch.has(key) { ids.push(:batch(key)) }
   if @batches_of_recipe.get(key) is some(batches) { ids.extend(batches) }
-  ids.extend(@leftovers.named(key))
-  if @recipes.has(key) and not @is_on_record(key) { ids.push(:recipe(key)) }
 
   prove @recipe_of_batch.has(key) == has_number(@records.batches, key)
   prove @batches_of_recipe.has(key) == is_cooked(@records.batches, key)
   prove @recipes.has(key) == has_recipe(@records.recipes, key)
   prove @ingredients.has(key) == has_label(@records.ingredients, key)
+  prove every id in ids { id is :batch(_) }
+  prove every number: Text {
+    ids.has(:batch(number)) == written.may_mean(@records, name, names.key(recipe), :batch(number))
+  }
+
+  ids.extend(@leftovers.named(key))
+  if @recipes.has(key) and not @is_on_record(key) { ids.push(:recipe(key)) }
+  prove ids.is_empty() == not written.is_made_here(@records, key)
 
   is_bought = @ingredients.has(key) or ids.is_empty() or key == names.key(recipe)
   if is_bought { ids.push(:ingredient(key)) }
+  prove every it: Text {
+    ids.has(:batch(it)) == written.may_mean(@records, name, names.key(recipe), :batch(it))
+  }
+
+  prove every it: Text {
+    ids.has(:recipe(it)) == written.may_mean(@records, name, names.key(recipe), :recipe(it))
+  }
+
+  prove every it: Text {
+    ids.has(:ingredient(it)) == written.may_mean(@records, name, names.key(recipe), :ingredient(it))
+  }
+
+  prove every it: Int {
+    ids.has(:past(it)) == written.may_mean(@records, name, names.key(recipe), :past(it))
+  }
+
+  prove every it: Text { not ids.has(:unread(it)) }
   ids
 }
 
@@ -205,6 +228,16 @@ fn Index.planned_inputs(self, batch: Batch) -> List<Input> {
     }
 
     if @is_planned(batch, line) { add_inputs(edit inputs, @line_inputs(line, batch.recipe)) }
+  }
+
+  prove every id: Id {
+    every line: Text {
+      if written.calls_for(@records, batch.recipe, line)
+          and written.is_left_to_recipe(@records, batch, line)
+          and written.line_may_mean(@records, line, names.key(batch.recipe), id) {
+        @plans(batch, lines, id)
+      }
+    }
   }
 
   inputs

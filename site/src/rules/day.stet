@@ -236,6 +236,8 @@ spec fn Day.has_only_posted_since(self, before: Day) -> Bool {
   @records.batches == before.records.batches
     and @records.recipes == before.records.recipes
     and @records.ingredients == before.records.ingredients
+    and @records.leftovers == before.records.leftovers
+    and @records.past == before.records.past
     and @serves_as(before)
     and @confirms_as(before)
     and @has_printed_nothing_since(before)
@@ -375,6 +377,7 @@ pub fn Day.load(edit self, loaded: Loaded) {
       old @records.ingredients
     }
 
+  claim @records.leftovers == old @records.leftovers and @records.past == old @records.past
   claim if loaded.sheet == :batches { @decisions.is_empty() } else { @serves_as(old self) }
   claim if old @decisions.is_empty() { @decisions.is_empty() }
   claim if written.has_distinct_numbers(old @records.batches)

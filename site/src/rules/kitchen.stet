@@ -81,6 +81,8 @@ pub fn Kitchen.chains(self, served: [Id]) -> Map<Id, Chain> {
     if @is_real(chain, served) { result.has(chain.source()) }
   }
 
+  claim every id, _ in result { @is_followed(id, result) }
+
   var found = Map<Id, Chain>(), queue = List<Id>()
   for at, id in served {
     invariant @are_real(found, served) and every done in served[..at] { found.has(done) }
@@ -172,6 +174,20 @@ pub fn has_unknown(findings: [Finding]) -> Bool { findings.any(it => it.concern 
 // Whether a concern is in the served batches, by a chain of any length.
 pub spec fn Kitchen.reaches(self, concern: Concern, served: [Id]) -> Bool {
   any chain: Chain { @is_real(chain, served) and @brings(chain.source(), concern) }
+}
+
+// Whatever is in something that went into the served batches is in them too.
+pub proof fn Kitchen.passes_on(self, chain: Chain, served: [Id], concern: Concern) {
+  require @is_real(chain, served) and @reaches(concern, [chain.source()])
+  claim if @chains(served) returns _ { @reaches(concern, served) }
+
+  if @chains(served) returns found {
+    prove every rest: Chain {
+      if @is_real(rest, [chain.source()]) { found.has(rest.source()) }
+    } by {
+      @misses_nothing(found, rest, [chain.source()], rest.ids.size - 1)
+    }
+  }
 }
 
 // Each chain of the finding is real, and ends at something that brings its concern.

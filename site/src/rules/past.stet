@@ -32,11 +32,24 @@ fn Index.past_inputs(self, past: [PastItem], input: PastInput) -> List<Input> {
   if @is_superseded(item) { [as_it_is] } else { [as_it_was, as_it_is] }
 }
 
+// An ingredient's labels from two closings both lead to its present one.
+fn without_repeats(inputs: [Input]) -> List<Input> {
+  claim every id: Id { has_input(result, id) == has_input(inputs, id) }
+
+  var distinct = List<Input>()
+  for at, input in inputs {
+    invariant every it: Input { distinct.has(it) == inputs[..at].has(it) }
+
+    if not distinct.has(input) { distinct.push(input) }
+  }
+
+  distinct
+}
+
 fn Index.past_item(self, past: [PastItem], item: PastItem) -> Item {
   proved require past == @records.past
   claim every id: Id {
-    has_input(result.inputs, id)
-      == any input in item.inputs { written.stands_for(@records, input.place, id) }
+    has_input(result.inputs, id) == written.is_among(@records, item.inputs, id)
   }
 
   claim every it: Concern {
@@ -44,13 +57,20 @@ fn Index.past_item(self, past: [PastItem], item: PastItem) -> Item {
       == (item.concerns.has(it) and not written.is_still_labeled(@records, item, it))
   }
 
-  // An ingredient's labels from two closings both lead to its present one.
-  inputs = Set.of(item.inputs.flat_map(input => @past_inputs(past, input))).keys()
+  var inputs = List<Input>()
+  for at, input in item.inputs {
+    invariant every id: Id {
+      has_input(inputs, id) == written.is_among(@records, item.inputs[..at], id)
+    }
+
+    add_inputs(edit inputs, @past_inputs(past, input))
+  }
+
   Item {
     name: item.name,
     detail: item.detail,
     concerns: item.concerns.filter(concern => not @is_still_labeled(item, concern)),
-    inputs,
+    inputs: without_repeats(inputs),
     was_ingredient: item.label is not none,
     why_nothing: item.why_nothing,
   }
@@ -65,6 +85,14 @@ fn Index.add_past(self, edit items: Map<Id, Item>, past: [PastItem]) {
     invariant if are_as_written(@records, old items) { are_as_written(@records, items) }
     invariant covers_past(items, @records, past[..place])
 
-    if not @is_superseded(item) { items[:past(place)] = @past_item(past, item) }
+    if @is_superseded(item) { continue }
+    now = @past_item(past, item)
+    prove @records.past.get(place) == item
+    prove every it: Concern {
+      now.concerns.has(it) == written.declares(@records, :past(place), it)
+    }
+
+    prove is_as_written(@records, :past(place), now)
+    items[:past(place)] = now
   }
 }

@@ -54,9 +54,7 @@ pub fn Shelf.numbered(self, key: Str) -> List<Id> {
 
 // Whether all that have this number are of this recipe.
 pub fn Shelf.are_all_of(self, number: Str, recipe: Str) -> Bool {
-  claim result == every it in @all {
-    if names.key(it.batch.number) == number { names.key(it.batch.recipe) == recipe }
-  }
+  claim result == not written.is_kept_as_another(@all, number, recipe)
 
   @keys.all(it => it.number != number or it.recipe == recipe)
 }

@@ -3,7 +3,7 @@
 import ./concerns { Concern }
 import ./kitchen { Chain, Id }
 import ./names { key }
-import ./records { Batch, Ingredient, Leftover, PastItem, Recipe, Records, Use }
+import ./records { Batch, Ingredient, Leftover, PastInput, PastItem, Recipe, Records, Use }
 
 pub spec fn has_label(ingredients: [Ingredient], name_key: Str) -> Bool {
   any ingredient in ingredients { key(ingredient.name) == name_key }
@@ -64,13 +64,14 @@ pub spec fn is_on_record(records: Records, name_key: Str) -> Bool {
 
 // A leftover goes by its number, and by its recipe.
 pub spec fn names_leftover(leftovers: [Leftover], name_key: Str, place: Int) -> Bool {
+  opaque
   any it in leftovers {
     it.origin.place == place
       and (key(it.batch.number) == name_key or key(it.batch.recipe) == name_key)
   }
 }
 
-spec fn is_made_here(records: Records, name_key: Str) -> Bool {
+pub spec fn is_made_here(records: Records, name_key: Str) -> Bool {
   has_number(records.batches, name_key)
     or has_kept_number(records.leftovers, name_key)
     or is_on_record(records, name_key)
@@ -79,6 +80,7 @@ spec fn is_made_here(records: Records, name_key: Str) -> Bool {
 
 // Whether a name in a batch of some recipe may stand for an item.
 pub spec fn may_mean(records: Records, name: Str, recipe_key: Str, id: Id) -> Bool {
+  opaque
   match id {
     :batch(number) => (number == key(name) and has_number(records.batches, number))
       or is_batch_of(records.batches, number, key(name))
@@ -113,14 +115,20 @@ pub spec fn takes_out(batch: Batch, line: Str) -> Bool {
     or any use in batch.used { use.instead_of is some(name) and key(name) == key(line) }
 }
 
+// A leftover has this number, and is of some other recipe.
+pub spec fn is_kept_as_another(leftovers: [Leftover], number_key: Str, recipe_key: Str) -> Bool {
+  any it in leftovers {
+    key(it.batch.number) == number_key and key(it.batch.recipe) != recipe_key
+  }
+}
+
 // Whichever batch this row means by a number, it's of that recipe. It can't mean its own.
 pub spec fn is_surely_of(records: Records, batch: Batch, number_key: Str, recipe_key: Str) -> Bool {
+  opaque
   is_cooked_now = number_key != key(batch.number) and has_number(records.batches, number_key)
   (is_cooked_now or has_kept_number(records.leftovers, number_key))
     and (not is_cooked_now or is_batch_of(records.batches, number_key, recipe_key))
-    and every it in records.leftovers {
-      if key(it.batch.number) == number_key { key(it.batch.recipe) == recipe_key }
-    }
+    and not is_kept_as_another(records.leftovers, number_key, recipe_key)
 }
 
 // The entry names the line itself, or says which batch of it was used.
@@ -137,6 +145,7 @@ pub spec fn is_left_to_recipe(records: Records, batch: Batch, line: Str) -> Bool
 }
 
 pub spec fn is_a_name(records: Records, name_key: Str) -> Bool {
+  opaque
   has_label(records.ingredients, name_key)
     or is_made_here(records, name_key)
     or is_called_for(records.recipes, name_key)
@@ -163,10 +172,12 @@ pub spec fn is_strange(records: Records, batch: Batch, words: Str) -> Bool {
 }
 
 pub spec fn is_used(records: Records, batch: Batch, id: Id) -> Bool {
+  opaque
   any use in batch.used { may_mean(records, use.name, key(batch.recipe), id) }
 }
 
 pub spec fn is_hidden(records: Records, batch: Batch, id: Id) -> Bool {
+  opaque
   :unread(words_key) = id else return false
   is_replaced = any use in batch.used { use.instead_of is some(words) and key(words) == words_key }
   is_left_out = any words in batch.left_out { key(words) == words_key }
@@ -177,6 +188,7 @@ pub spec fn is_hidden(records: Records, batch: Batch, id: Id) -> Bool {
 }
 
 pub spec fn is_planned(records: Records, batch: Batch, id: Id) -> Bool {
+  opaque
   any line: Text {
     calls_for(records, batch.recipe, line)
       and is_left_to_recipe(records, batch, line)
@@ -198,11 +210,13 @@ pub spec fn is_in_recipe(records: Records, name_key: Str, id: Id) -> Bool {
 
 // It's an ingredient of a leftover, and its present label still has this concern.
 pub spec fn is_still_labeled(records: Records, item: PastItem, concern: Concern) -> Bool {
+  opaque
   item.label is some(it) and item.inputs.is_empty() and is_labeled(records.ingredients, it, concern)
 }
 
 // Its present label says all that it did, so the present ingredient takes its place.
 pub spec fn is_superseded(records: Records, item: PastItem) -> Bool {
+  opaque
   item.label is some(it)
     and has_label(records.ingredients, it)
     and item.inputs.is_empty()
@@ -211,9 +225,14 @@ pub spec fn is_superseded(records: Records, item: PastItem) -> Bool {
 
 // Where a past ingredient went, so does the present one, if it's on the sheet.
 pub spec fn stands_for(records: Records, place: Int, id: Id) -> Bool {
+  opaque
   item = records.past.get(place) else return id == :past(place)
   (id == :past(place) and not is_superseded(records, item))
     or (id is :ingredient(it) and item.label == it and has_label(records.ingredients, it))
+}
+
+pub spec fn is_among(records: Records, inputs: [PastInput], id: Id) -> Bool {
+  any input in inputs { stands_for(records, input.place, id) }
 }
 
 pub spec fn went_into(records: Records, part: Id, whole: Id) -> Bool {
@@ -222,8 +241,7 @@ pub spec fn went_into(records: Records, part: Id, whole: Id) -> Bool {
       key(batch.number) == number and puts_in(records, batch, part)
     }
     :recipe(it) => not is_on_record(records, it) and is_in_recipe(records, it, part)
-    :past(place) => records.past.get(place) is some(item)
-      and any input in item.inputs { stands_for(records, input.place, part) }
+    :past(place) => records.past.get(place) is some(item) and is_among(records, item.inputs, part)
     :ingredient(_) | :unread(_) => false
   }
 }
