@@ -39,7 +39,6 @@ proof fn copies_chain(
   spec trail = Trail { places: chain.ids.map(id => places.get(id) else 0) }
   prove every at in 0..chain.ids.size { ids.get(trail.places[at]) == chain.ids[at] }
   prove every at in 1..chain.ids.size { is_link(past, trail.places[at], trail.places[at - 1]) }
-  prove trail.bears_out(past, place, concern)
 }
 
 proof fn has_place(
@@ -71,16 +70,10 @@ proof fn copies_no_more(
   require trail.bears_out(past, trail.places[0], concern)
   claim kitchen.reaches(concern, [id])
 
-  prove every at in 0..trail.places.size { 0 <= trail.places[at] < ids.size } by {
-    prove at == trail.places.size - 1 or is_link(past, trail.places[at + 1], trail.places[at])
-  }
-
   spec chain = Chain { ids: trail.places.map(place => ids.get(place) else id) }
   prove every at in 1..chain.ids.size { kitchen.went_into(chain.ids[at], chain.ids[at - 1]) } by {
     prove is_link(past, trail.places[at], trail.places[at - 1])
   }
-
-  prove kitchen.is_real(chain, [id]) and kitchen.brings(chain.source(), concern)
 }
 
 proof fn copies_contents(

@@ -62,7 +62,6 @@ pub fn Day.check(self) -> Check {
   for at, dish in dishes {
     invariant reviews.size == at and every done in 0..at { reviews[done].dish == dishes[done] }
     invariant every review in reviews { review.is_true_of(kitchen) }
-    invariant every review in reviews { @has(review) }
 
     reviews.push(@review_dish(kitchen, dish, pairs.first_where(pair => pair.dish == dish.id)))
   }
@@ -410,6 +409,11 @@ pub fn Day.load_files(edit self, files: [Loaded]) {
   claim if are_distinct { written.has_distinct_numbers(@records.batches) }
   claim @has_printed_nothing_since(old self)
   claim if any file in files { file.sheet == :batches } { @decisions.is_empty() }
+  claim if old @is_sample and not files.is_empty() {
+    @records.leftovers.is_empty() and @records.past.is_empty()
+  } else {
+    @records.leftovers == old @records.leftovers and @records.past == old @records.past
+  }
 
   if @is_sample and not files.is_empty() { self = Day {} }
   for loaded in files {

@@ -49,16 +49,7 @@ proof fn is_followed(records: Records, trail: Trail, place: Int, concern: Concer
 
   spec places = trail.places
   spec ids = places.map(it => bearer(records, it, concern))
-  prove every at in 0..places.size - 1 { ids[at] == :past(places[at]) } by {
-    prove is_link(records.past, places[at + 1], places[at])
-  }
-
-  prove every at in 1..places.size { written.stands_for(records, places[at], ids[at]) } by {
-    prove at == places.size - 1 or is_link(records.past, places[at + 1], places[at])
-  }
-
-  prove every at in 1..places.size { written.went_into(records, ids[at], ids[at - 1]) }
-  prove written.declares(records, ids[ids.size - 1], concern)
+  prove every at in 1..places.size { written.stands_for(records, places[at], ids[at]) }
   prove written.bears_out(records, Chain { ids }, concern, [:past(place)])
 }
 

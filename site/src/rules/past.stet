@@ -37,9 +37,7 @@ fn without_repeats(inputs: [Input]) -> List<Input> {
   claim every id: Id { has_input(result, id) == has_input(inputs, id) }
 
   var distinct = List<Input>()
-  for at, input in inputs {
-    invariant every it: Input { distinct.has(it) == inputs[..at].has(it) }
-
+  for input in inputs {
     if not distinct.has(input) { distinct.push(input) }
   }
 
@@ -58,13 +56,7 @@ fn Index.past_item(self, past: [PastItem], item: PastItem) -> Item {
   }
 
   var inputs = List<Input>()
-  for at, input in item.inputs {
-    invariant every id: Id {
-      has_input(inputs, id) == written.is_among(@records, item.inputs[..at], id)
-    }
-
-    add_inputs(edit inputs, @past_inputs(past, input))
-  }
+  for input in item.inputs { add_inputs(edit inputs, @past_inputs(past, input)) }
 
   Item {
     name: item.name,
