@@ -1,5 +1,8 @@
 import test_tabs { css, open_tab }
-import ./driving { load, open_dish, open_screen, remark, warnings }
+import ./driving {
+  add_rows, chains, close_service, load, load_batches, load_sheet, notices, open_dish, put_on_line,
+  open_screen, remark, warnings,
+}
 
 with test_tabs
 
@@ -209,8 +212,45 @@ test "a large hall is checked, corrected and traced" {
   expect tab.texts(css(".cards .title")) == ["Dish 1", "Dish 2", "Dish 3", "Dish 4"]
 }
 
+test "a large hall is added to, closed with everything kept, and numbered afresh" {
+  set_time_limit(120s)
+
+  tab = open_tab("/")
+  files = large_hall()
+  load(tab, files.map(file => (file.0[..], file.1[..])))
+  rows = files[2].1.cut('\n').1 else ""
+  add_rows(tab, "{rows}D150,Dish 149,Station 9,S298; Anchovies")
+  expect notices(tab)[1..] == [
+    "Skipped 450 rows that were already on record.",
+    "Dish 149 (Station 9) has a new warning about fish.",
+  ]
+
+  tab.click("Close the service")
+  tab.type("Name of this service", "Monday")
+  tab.click(css("dialog thead input"))
+  tab.click("Close, and keep 451 leftovers")
+  load_sheet(tab, files[0].1.replace("Anchovies,fish", "Anchovies,none"))
+  load_batches(tab, rows)
+  expect tab.texts(css("h1")) == ["5 of 150 dishes have a wrong or missing card"]
+  expect chains(tab)
+    == ["Anchovies as of Monday Sauce 0 S0 of Monday shared number, may be this batch Dish 0 D0"]
+}
+
 test "nothing that's clicked or typed at random breaks the page" {
   set_time_limit(120s)
 
   open_tab("/").run_random_steps(150)
+}
+
+test "nor does it when there are leftovers" {
+  set_time_limit(120s)
+
+  tab = open_tab("/")
+  close_service(tab, "Thursday lunch", ["B-091", "B-092", "B-093"])
+  add_rows(
+    tab,
+    "B-092,Mushroom gravy\nF1,Lentil shepherd's pie,Hot line,B-092\nF2,Minestrone,Soups and sides",
+  )
+  put_on_line(tab, "B-093 of Thursday lunch", "Soups and sides")
+  tab.run_random_steps(100)
 }

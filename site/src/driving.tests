@@ -52,7 +52,7 @@ pub fn print_and_post(tab: BrowserTab) {
 pub fn add_rows(tab: BrowserTab, rows: Str) {
   open_screen(tab, "Sheets")
   tab.click("Add batches")
-  tab.type("The rows to add", "Batch,Recipe,Station,Used,Left out\n{rows}")
+  tab.paste("The rows to add", "Batch,Recipe,Station,Used,Left out\n{rows}")
   tab.click("Add these rows")
 }
 

@@ -9,8 +9,13 @@ pub view Closer(on.close) {
   var service = ""
 
   live pans = desk.today.records.pans()
-  live table =
-    data_table.table(@pans.map(pan => row_of(pan)), row => row.id, pan_columns(), selectable: true)
+  live table = data_table.table(
+    @pans.map(pan => row_of(pan)),
+    row => row.id,
+    pan_columns(),
+    is_paged: false,
+    selectable: true,
+  )
   live kept = @pans.map(pan => pan.tag()).filter(tag => @table.selected.has(row_id(tag)))
   live leftovers = @kept.size.with_noun("leftover", "leftovers")
 
@@ -34,8 +39,12 @@ pub view Closer(on.close) {
         "ingredients, recipes and posted cards. The other batches and your decisions go."
       </p>
       <data_table.Search table={@table} label="Search the batches on hand"/>
-      <data_table.Table table={@table} label="Batches on hand" empty="There are no batches."/>
-      <data_table.Footer table={@table}/>
+      <data_table.Table
+        table={@table}
+        label="Batches on hand"
+        empty="There are no batches."
+        style.max-height="40vh"
+      />
       <footer class="row">
         <button class="end" on.click={on.close()}>"Cancel"</button>
         <button class="primary" disabled={@service.is_blank()} on.click={close_service()}>

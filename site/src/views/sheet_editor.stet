@@ -6,7 +6,7 @@ import ../rules/sheets { Sheet }
 import ./loading
 
 table side_effect(sheet: Sheet) -> Str {
-  :batches => "A changed sheet of batches clears your swaps, pulls, confirmations and unposted cards."
+  :batches => "A changed sheet of batches clears your swaps, pulls, confirmations and unposted cards. To keep them, use Add batches."
   :cards   => "A changed sheet of cards clears your pairings and unposted cards."
   else     => "Every dish will be checked again."
 }
