@@ -1,5 +1,6 @@
 import ../hall { Hall }
 import ../sample/sample
+import ./records { Use }
 import ./sheets { Sheet }
 
 fn lunch() -> Day { Day { records: sample.records(), is_sample: true } }
@@ -230,4 +231,21 @@ test "a day that was saved earlier opens, and can't post a card that the rules n
   expect dish(day, "Pilaf").replacement?.also_listed
     == ["Not for kiwi allergies", "May contain bones"]
   expect dish(day, "Dal").words_to_confirm?.title == "Dal"
+}
+
+const saved_with_swap = `
+  {"records":{
+  "ingredients":[{"name":"Dal"},{"name":"Ghee","concerns":["milk"]},{"name":"Ham","concerns":["pork"]}],
+  "batches":[{"number":"B1","recipe":"Dal","station":"Hot","used":[{"name":"Ham"}]},
+    {"number":"B2","recipe":"Dal"}]},
+  "decisions":{"hot\ndal":{"serving":"B2"}}}
+  `
+
+test "a swap that was saved before there were leftovers still holds, and hides no added batch" {
+  var day = json.decode<Day>(saved_with_swap)
+  expect dish(day, "Dal").findings == []
+  day.add_batches([
+    Batch { number: "B3", recipe: "Dal", station: "Hot", used: [Use { name: "Ghee" }] },
+  ])
+  expect dish(day, "Dal").findings.map(finding => finding.concern) == [:milk]
 }

@@ -119,3 +119,15 @@ test "the sample stays the sample when it's closed, and its leftovers go when it
   open_screen(tab, "Sheets")
   expect not tab.is_visible(css(".leftovers")) and not tab.is_visible(css(".sample"))
 }
+
+test "a tick doesn't pass to another batch when a second tab closes the service first" {
+  first = friday("B2,Broth\nF1,Pie,Hot,B2")
+  second = open_tab("/")
+  open_screen(second, "Sheets")
+  second.click("Close the service")
+  second.type("Name of this service", "Friday lunch")
+  second.click("Select F1")
+  close_service(first, "Friday", ["F1"])
+  expect second.texts(css("dialog tbody tr")) == ["F1 Pie Friday fish and wheat"]
+  expect second.is_visible("Close, and keep 0 leftovers")
+}
