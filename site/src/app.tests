@@ -228,6 +228,7 @@ test "a large hall is added to, closed with everything kept, and numbered afresh
   tab.click("Close the service")
   tab.type("Name of this service", "Monday")
   tab.click(css("dialog thead input"))
+  tab.click("Select all 451")
   tab.click("Close, and keep 451 leftovers")
   load_sheet(tab, files[0].1.replace("Anchovies,fish", "Anchovies,none"))
   load_batches(tab, rows)

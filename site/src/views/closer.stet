@@ -9,13 +9,8 @@ pub view Closer(on.close) {
   var service = ""
 
   live pans = desk.today.records.pans()
-  live table = data_table.table(
-    @pans.map(pan => row_of(pan)),
-    row => row.id,
-    pan_columns(),
-    is_paged: false,
-    selectable: true,
-  )
+  live table =
+    data_table.table(@pans.map(pan => row_of(pan)), row => row.id, pan_columns(), selectable: true)
   live kept = @pans.map(pan => pan.tag()).filter(tag => @table.selected.has(row_id(tag)))
   live leftovers = @kept.size.with_noun("leftover", "leftovers")
 
@@ -43,8 +38,9 @@ pub view Closer(on.close) {
         table={@table}
         label="Batches on hand"
         empty="There are no batches."
-        style.max-height="40vh"
+        style.max-height="38vh"
       />
+      <data_table.Footer table={@table}/>
       <footer class="row">
         <button class="end" on.click={on.close()}>"Cancel"</button>
         <button class="primary" disabled={@service.is_blank()} on.click={close_service()}>

@@ -131,3 +131,15 @@ test "a tick doesn't pass to another batch when a second tab closes the service 
   expect second.texts(css("dialog tbody tr")) == ["F1 Pie Friday fish and wheat"]
   expect second.is_visible("Close, and keep 0 leftovers")
 }
+
+test "a phone shows what's in each batch, and nothing runs off its side" {
+  tab = friday("F1,Pie,Hot,B2 instead of Gravy\nB2,Broth")
+  tab.resize(360, 740)
+  tab.click(css(".place b", text: "Pie"))
+  expect not tab.overflows_horizontally(css("html"))
+  open_screen(tab, "Sheets")
+  expect not tab.overflows_horizontally(css("html"))
+  tab.click("Close the service")
+  expect tab.is_visible(css("dialog td", text: "no major allergens"))
+  expect not tab.overflows_horizontally(css("dialog"))
+}
