@@ -52,6 +52,11 @@ pub fn set_station(edit day: Day, leftover: Str, station: Str) {
   Change.set_station(tag, station).apply(edit day)
 }
 
+pub fn throw_out(edit day: Day, leftover: Str) {
+  tag = tag_of(day, leftover)
+  Change.throw_out(tag).apply(edit day)
+}
+
 pub fn load(edit day: Day, sheet: Str) { Change.load_files([sheets.read(sheet)]).apply(edit day) }
 
 // Each chain of each concern in some batches, as in "fish: Harbor stock > Broth B1".

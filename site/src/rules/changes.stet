@@ -20,6 +20,7 @@ pub type Change =
   | cook_again(dish: Text, batch: Batch)
   | add_batches(rows: List<Batch>)
   | set_station(leftover: Tag, station: Text)
+  | throw_out(leftover: Tag)
   | pair(dish: Text, pin: Pin)
   | take_down(card: Int)
   | relabel(ingredient: Text, concerns: List<Concern>)
@@ -76,10 +77,13 @@ pub fn Change.apply(self, edit day: Day) {
   claim if self is :add_batches(_) { day.records.batches.starts_with(before.batches) }
   claim if self is :cook_again(_, batch) { day.records.batches == before.batches + [batch] }
 
-  // A swap or a pull takes effect, and no other decision changes what a dish is served from.
+  // A swap or a pull takes effect, and no other decision changes what a dish is served from. But
+  // there's no swap to a leftover that's thrown out.
   claim @starts_afresh() or every dish: Text {
     day.decision(dish).swapped_in() == match self {
-      :serve(it, tag) if it == dish => tag
+      :serve(it, none) if it == dish => none
+      :serve(it, some(tag)) if it == dish and not before.is_thrown_out(tag) => some(tag)
+      :throw_out(tag) if (old day).ends_swap(dish, tag) => none
       :cook_again(it, batch) if it == dish => some(Tag { number: batch.number })
       else => (old day).decision(dish).swapped_in()
     }
@@ -104,7 +108,9 @@ pub fn Change.apply(self, edit day: Day) {
   }
 
   claim @starts_afresh() or every dish: Text {
-    @swaps(dish) or every it in (old day).decision(dish).added { day.decision(dish).added.has(it) }
+    @swaps(dish)
+      or (self is :throw_out(tag) and (old day).ends_swap(dish, tag))
+      or every it in (old day).decision(dish).added { day.decision(dish).added.has(it) }
   }
 
   // So it is with a leftover that she puts on the line.
@@ -170,6 +176,7 @@ pub fn Change.apply(self, edit day: Day) {
     :cook_again(dish, batch) => day.cook_again(dish, batch)
     :add_batches(rows) => day.add_batches(rows)
     :set_station(leftover, station) => day.set_station(leftover, station)
+    :throw_out(leftover) => day.throw_out(leftover)
     :pair(dish, pin) => day.pair(dish, pin)
     :take_down(card) => day.take_down(card)
     :relabel(ingredient, concerns) => day.relabel(ingredient, concerns)

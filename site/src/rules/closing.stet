@@ -100,7 +100,14 @@ pub spec fn has_kept(
 
 // The records that the next service begins with.
 pub fn closed(records: Records, service: Str, kept: [Tag]) -> Records {
-  claim result == Records { ..records, batches: [], leftovers: result.leftovers, past: result.past }
+  claim result == Records {
+    ..records,
+    batches: [],
+    leftovers: result.leftovers,
+    past: result.past,
+    discards: [],
+  }
+
   claim every leftover in result.leftovers { leftover.batch.station.is_empty() }
   claim if kitchen_of(records) returns map { has_kept(result, records, map, service, kept) }
   claim if has_sound_leftovers(records) { has_sound_leftovers(result) }
@@ -133,5 +140,5 @@ pub fn closed(records: Records, service: Str, kept: [Tag]) -> Records {
     every it in leftovers { is_batch(past, it.origin.place) }
   }
 
-  Records { ..copy records, batches: [], leftovers, past }
+  Records { ..copy records, batches: [], leftovers, past, discards: [] }
 }

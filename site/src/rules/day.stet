@@ -8,7 +8,7 @@ import ./cooking { is_map_of, kitchen_of }
 import ./kitchen { Kitchen }
 import ./names
 import ./pairing { Dish, Pair, Pin, dish_id, dishes_of, pair_up }
-import ./records { Batch, Ingredient, Leftover, Posted, Records, Tag }
+import ./records { Batch, Discard, Ingredient, Leftover, Posted, Records, Tag }
 import ./review { Decision, Review, review }
 import ./sheets { Loaded }
 import ./written
@@ -44,13 +44,13 @@ pub fn Day.check(self) -> Check {
   claim every review in result.reviews { @has(review) }
   claim every review in result.reviews { review.dish.is_from(@records.pans()) }
 
-  // No batch on the line goes unchecked, and nor does a leftover.
+  // No batch on the line goes unchecked, and nor does a leftover that's on hand.
   claim every batch in @records.batches {
     result.has_in_a_dish(batch, Tag { number: batch.number })
   }
 
   claim every it in @records.leftovers {
-    result.has_in_a_dish(it.batch, Tag { number: it.batch.number, origin: it.origin })
+    @records.is_thrown_out(it.tag()) or result.has_in_a_dish(it.batch, it.tag())
   }
 
   kitchen = kitchen_of(@records)
@@ -141,7 +141,11 @@ pub fn Day.pair(edit self, dish: Str, pin: Pin) {
 }
 
 // With none, the dish goes back to the batches that the kitchen recorded.
-pub fn Day.serve(edit self, dish: Str, tag: Tag?) { @decide(dish, it => it.swap_in(tag)) }
+pub fn Day.serve(edit self, dish: Str, tag: Tag?) {
+  // Another tab may have thrown it out since it was offered.
+  if tag is some(wanted) and @records.is_thrown_out(wanted) { return }
+  @decide(dish, it => it.swap_in(tag))
+}
 
 pub fn Day.set_pulled(edit self, dish: Str, is_pulled: Bool) {
   @decide(dish, it => it.is_pulled = is_pulled)
@@ -266,7 +270,7 @@ fn Day.unused_card_id(self) -> Int { (@records.cards.map(posted => posted.id).ma
 pub fn Day.cook_again(edit self, dish: Str, batch: Batch) {
   if @records.batch(batch.number) is not none { panic("a new batch needs a new number") }
   @records.batches.push(batch)
-  @serve(dish, Tag { number: batch.number })
+  @decide(dish, it => it.swap_in(Tag { number: batch.number }))
 }
 
 // Every decision is as it was, though a swap may leave more batches on the line.
@@ -334,6 +338,24 @@ pub fn Day.set_station(edit self, tag: Tag, station: Str) {
   }
 
   if not station.is_blank() { @note_added([tag]) }
+}
+
+pub spec fn Day.has_leftover(self, tag: Tag) -> Bool {
+  not @records.is_thrown_out(tag) and any it in @records.leftovers { it.tag() == tag }
+}
+
+// Whether throwing this out would end the dish's swap.
+pub spec fn Day.ends_swap(self, dish: Str, tag: Tag) -> Bool {
+  @has_leftover(tag) and @decision(dish).swapped_in() == tag
+}
+
+// Only a leftover that's on hand can be thrown out.
+pub fn Day.throw_out(edit self, tag: Tag) {
+  if not @records.leftovers_on_hand().any(it => it.tag() == tag) { return }
+  @records.discards.push(Discard { tag })
+  for _, edit it in @decisions {
+    if it.swapped_in() == tag { it.swap_in(none) }
+  }
 }
 
 pub fn Day.close(edit self, service: Str, kept: [Tag]) {

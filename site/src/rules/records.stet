@@ -54,6 +54,11 @@ pub data Pan { batch: Batch, origin: Origin? = none }
 // Tells one pan from any other, which a number alone doesn't, since kitchens reuse them.
 pub data Tag { number: Text, origin: Origin? = none }
 
+// A leftover that's been thrown out.
+pub data Discard { tag: Tag }
+
+// `leftovers` are all that were kept at the last closing, since one that's among the `discards` is
+// still in whatever was made from it. The discards are in the order that they were thrown out.
 pub data Records {
   ingredients: List<Ingredient> = [],
   recipes: List<Recipe> = [],
@@ -61,6 +66,7 @@ pub data Records {
   cards: List<Posted> = [],
   leftovers: List<Leftover> = [],
   past: List<PastItem> = [],
+  discards: List<Discard> = [],
 }
 
 pub Records is Json
@@ -84,10 +90,18 @@ pub fn Tag.text(self) -> Text {
 }
 
 pub fn Leftover.pan(self) -> Pan { Pan { batch: @batch, origin: @origin } }
+pub fn Leftover.tag(self) -> Tag { Tag { number: @batch.number, origin: @origin } }
 
-// This service's batches, and then the leftovers.
+pub fn Records.is_thrown_out(self, tag: Tag) -> Bool { @discards.any(it => it.tag == tag) }
+
+pub fn Records.leftovers_on_hand(self) -> List<Leftover> {
+  gone = Set.of(@discards.map(it => it.tag))
+  @leftovers.filter(it => not gone.has(it.tag()))
+}
+
+// This service's batches, and then the leftovers that are on hand.
 pub fn Records.pans(self) -> List<Pan> {
-  @batches.map(batch => Pan { batch }) + @leftovers.map(leftover => leftover.pan())
+  @batches.map(batch => Pan { batch }) + @leftovers_on_hand().map(leftover => leftover.pan())
 }
 
 pub fn Records.batch(self, number: Str) -> Batch? {
