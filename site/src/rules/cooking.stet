@@ -3,7 +3,7 @@
 import ./concerns { Concern, in_order }
 import ./kitchen { Chain, How, Id, Input, Item, Kitchen }
 import ./names
-import ./records { Batch, Ingredient, PastInput, PastItem, Recipe, Records, Use }
+import ./records { Batch, Cooked, Ingredient, PastInput, PastItem, Recipe, Records, Use }
 import ./shelf { Shelf }
 import ./written { has_label, has_number, has_recipe, is_cooked, is_on_record }
 
@@ -279,10 +279,28 @@ fn Index.unread_inputs(self, batch: Batch) -> List<Input> {
   @unread_words(batch).map(words => Input { id: :unread(names.key(words)), how: :unread })
 }
 
+// A row may be written long after its batch is cooked, so it may mean a leftover that had been
+// thrown out by then.
+fn Index.late_inputs(self, batch: Batch) -> List<Input> {
+  claim every id: Id {
+    has_input(result, id) == written.is_named_late(@whole.leftovers, @records, batch, id)
+  }
+
+  batch.used.flat_map(use => @late_meanings(use.name, batch)).map(id => Input { id, how: :assumed })
+}
+
+fn Index.late_meanings(self, name: Str, batch: Batch) -> List<Id> {
+  key = names.key(name)
+  is_another = @recipe_of_batch.has(key) and key != names.key(batch.number)
+  if is_another or @leftovers.has_number(key) { [] } else { @kept.numbered(key) }
+}
+
 fn Index.batch_item(self, batch: Batch) -> Item {
   claim if written.has_distinct_numbers(@records.batches) {
     every id: Id {
-      has_input(result.inputs, id) == written.puts_in(@records, batch, id)
+      has_input(result.inputs, id)
+        == (written.puts_in(@records, batch, id)
+          or written.is_named_late(@whole.leftovers, @records, batch, id))
     }
   }
 
@@ -298,6 +316,7 @@ fn Index.batch_item(self, batch: Batch) -> Item {
   var inputs = @planned_inputs(batch)
   add_inputs(edit inputs, @used_inputs(batch, lines))
   add_inputs(edit inputs, @unread_inputs(batch))
+  add_inputs(edit inputs, @late_inputs(batch))
 
   Item {
     name: batch.recipe,
@@ -312,7 +331,8 @@ fn Index.batch_item(self, batch: Batch) -> Item {
 fn Index.recipe_item(self, name: Str) -> Item {
   proved require has_recipe(@records.recipes, names.key(name))
   proved require not is_on_record(@records, names.key(name))
-  claim is_as_written(@records, :recipe(names.key(name)), result)
+  proved require @records == written.for_sauce(@whole, names.key(name))
+  claim is_as_written(@whole, :recipe(names.key(name)), result)
 
   lines = @lines(name)
   var inputs = List<Input>()
@@ -333,42 +353,55 @@ fn Index.recipe_item(self, name: Str) -> Item {
 }
 
 // The names that the recipes and batches use, and that no sheet explains.
-pub fn unmatched_names(records: Records) -> List<Text> { Index(records).unmatched(records) }
+pub fn unmatched_names(records: Records) -> List<Text> {
+  var index = Index(records)
+  index.unmatched(records)
+}
 
-fn Index.unmatched(self, records: Records) -> List<Text> {
-  claim every name in result { not @ingredients.has(names.key(name)) }
-
-  mentions = records.recipes.flat_map(recipe => recipe.ingredients.map(name => (name, recipe.name)))
-    + records.batches.flat_map(batch => batch.used.map(use => (use.name, batch.recipe)))
+fn Index.unmatched(edit self, records: Records) -> List<Text> {
+  proved require @whole == records
+  claim @whole == records
+  claim every name in result { not has_label(records.ingredients, names.key(name)) }
 
   var unmatched = Map<Text, Text>()
-  for (name, recipe) in mentions {
-    key = names.key(name)
-    if not @ingredients.has(key) and @meanings(name, recipe).has(:ingredient(key)) {
-      _ = unmatched.get_or_insert(key, name)
-    }
+  @turn_to(records, records.discards.size)
+  for recipe in records.recipes {
+    for line in recipe.ingredients { @note_if_unmatched(edit unmatched, line, recipe.name) }
+  }
+
+  for batch in records.batches {
+    @turn_to(records, records.discards_before(batch.cooked()))
+    for use in batch.used { @note_if_unmatched(edit unmatched, use.name, batch.recipe) }
   }
 
   unmatched.values()
+}
+
+fn Index.note_if_unmatched(self, edit unmatched: Map<Text, Text>, name: Str, recipe: Str) {
+  key = names.key(name)
+  if not @ingredients.has(key) and @meanings(name, recipe).has(:ingredient(key)) {
+    _ = unmatched.get_or_insert(key, name)
+  }
 }
 
 fn stranger(name: Str) -> Item {
   Item { name, detail: "Not on any sheet", concerns: [:unknown] }
 }
 
-fn Index.ingredient_items(self, records: Records) -> Map<Id, Item> {
-  claim are_as_written(@records, result)
+fn Index.ingredient_items(self, unmatched: [Text]) -> Map<Id, Item> {
+  proved require every name in unmatched { not has_label(@whole.ingredients, names.key(name)) }
+  claim are_as_written(@whole, result)
   claim every key, _ in @ingredients { result.has(:ingredient(key)) }
 
   var items = Map<Id, Item>()
   for key, item in @ingredients {
-    invariant are_as_written(@records, items)
+    invariant are_as_written(@whole, items)
 
     items[:ingredient(key)] = item
   }
 
-  for name in @unmatched(records) {
-    invariant are_as_written(@records, items)
+  for name in unmatched {
+    invariant are_as_written(@whole, items)
 
     items[:ingredient(names.key(name))] = stranger(name)
   }
@@ -377,8 +410,9 @@ fn Index.ingredient_items(self, records: Records) -> Map<Id, Item> {
 }
 
 fn Index.add_recipe(self, edit items: Map<Id, Item>, name: Str) {
-  proved require are_as_written(@records, items) and has_recipe(@records.recipes, names.key(name))
-  claim are_as_written(@records, items) and every id, _ in old items { items.has(id) }
+  proved require are_as_written(@whole, items) and has_recipe(@records.recipes, names.key(name))
+  proved require @records == written.for_sauce(@whole, names.key(name))
+  claim are_as_written(@whole, items) and every id, _ in old items { items.has(id) }
   claim is_on_record(@records, names.key(name)) or items.has(:recipe(names.key(name)))
 
   key = names.key(name)
@@ -386,28 +420,28 @@ fn Index.add_recipe(self, edit items: Map<Id, Item>, name: Str) {
 }
 
 fn Index.add_batch(self, edit items: Map<Id, Item>, batch: Batch) {
-  proved require @records.batches.has(batch)
-  claim if written.has_distinct_numbers(@records.batches) and are_as_written(@records, old items) {
-    are_as_written(@records, items)
+  proved require @records.batches.has(batch) and @records == written.for_row(@whole, batch)
+  claim if written.has_distinct_numbers(@records.batches) and are_as_written(@whole, old items) {
+    are_as_written(@whole, items)
   }
 
   claim items.has(:batch(names.key(batch.number))) and every id, _ in old items { items.has(id) }
 
   (number, item) = (names.key(batch.number), @batch_item(batch))
   proof if written.has_distinct_numbers(@records.batches) {
-    speaks_for_its_number(@records, batch, :batch(number))
-    prove is_as_written(@records, :batch(number), item)
+    speaks_for_its_number(@whole, batch, :batch(number))
+    prove is_as_written(@whole, :batch(number), item)
   }
 
   items[:batch(number)] = item
 }
 
 fn Index.add_unread(self, edit items: Map<Id, Item>, batch: Batch) {
-  claim if are_as_written(@records, old items) { are_as_written(@records, items) }
+  claim if are_as_written(@whole, old items) { are_as_written(@whole, items) }
   claim every id, _ in old items { items.has(id) }
 
   for name in @unread_words(batch) {
-    invariant if are_as_written(@records, old items) { are_as_written(@records, items) }
+    invariant if are_as_written(@whole, old items) { are_as_written(@whole, items) }
 
     items[:unread(names.key(name))] = stranger(name)
   }
@@ -475,12 +509,14 @@ fn marked(item: Item, is_unknown: Bool) -> Item {
 fn declared_kitchen(records: Records) -> Kitchen {
   claim if written.has_distinct_numbers(records.batches) { is_as_declared(result, records) }
 
-  index = Index(records)
-  var items = index.ingredient_items(records)
+  var index = Index(records)
+  unmatched = index.unmatched(records)
+  var items = index.ingredient_items(unmatched)
   for at, recipe in records.recipes {
     invariant are_as_written(records, items)
     invariant covers(items, records, records.recipes[..at], [])
 
+    index.turn_to(records, records.discards_before(Cooked { recipe: names.key(recipe.name) }))
     index.add_recipe(edit items, recipe.name)
   }
 
@@ -488,11 +524,13 @@ fn declared_kitchen(records: Records) -> Kitchen {
     invariant if written.has_distinct_numbers(records.batches) { are_as_written(records, items) }
     invariant covers(items, records, records.recipes, records.batches[..at])
 
+    index.turn_to(records, records.discards_before(batch.cooked()))
     index.add_batch(edit items, batch)
     index.add_unread(edit items, batch)
     prove every done in records.batches[..at] { items.has(:batch(names.key(done.number))) }
   }
 
+  index.turn_to(records, 0)
   index.add_past(edit items, records.past)
   kitchen = Kitchen { items }
   proof if written.has_distinct_numbers(records.batches) { leaves_nothing_out(kitchen, records) }

@@ -8,7 +8,7 @@ import ./cooking { is_map_of, kitchen_of }
 import ./kitchen { Kitchen }
 import ./names
 import ./pairing { Dish, Pair, Pin, dish_id, dishes_of, pair_up }
-import ./records { Batch, Discard, Ingredient, Leftover, Posted, Records, Tag }
+import ./records { Batch, Cooked, Discard, Ingredient, Leftover, Posted, Records, Tag, batch_id }
 import ./review { Decision, Review, review }
 import ./sheets { Loaded }
 import ./written
@@ -349,10 +349,19 @@ pub spec fn Day.ends_swap(self, dish: Str, tag: Tag) -> Bool {
   @has_leftover(tag) and @decision(dish).swapped_in() == tag
 }
 
+// The batches, and the sauces in them that have no batch on record, apart from those that an earlier
+// discard has.
+fn newly_cooked(records: Records) -> List<Cooked> {
+  parts = kitchen_of(records).chains(records.batches.map(it => batch_id(it.number))).keys()
+  sauces = parts.filter_map(id => if id is :recipe(recipe) { Cooked { recipe } } else { none })
+  (records.batches.map(it => it.cooked()) + sauces)
+    .filter(it => records.discards_before(it) == records.discards.size)
+}
+
 // Only a leftover that's on hand can be thrown out.
 pub fn Day.throw_out(edit self, tag: Tag) {
   if not @records.leftovers_on_hand().any(it => it.tag() == tag) { return }
-  @records.discards.push(Discard { tag })
+  @records.discards.push(Discard { tag, cooked: newly_cooked(@records) })
   for _, edit it in @decisions {
     if it.swapped_in() == tag { it.swap_in(none) }
   }

@@ -2,7 +2,8 @@ part of cooking
 
 // The sheets, by the keys of their names. Ingredients or recipes that share a name are added
 // together. Batches never share a number, since a sheet in which they do is refused, but a leftover
-// may have any number.
+// may have any number. `kept` has every leftover, and `leftovers` and `records` leave out the first
+// `discards` of those that were thrown out.
 type Index {
   ingredients: Map<Text, Item>,
   recipes: Map<Text, List<Text>>,
@@ -11,7 +12,12 @@ type Index {
   called_for: Set<Text>,
   leftovers: Shelf,
   records: ProofOnly<Records>,
+  kept: Shelf,
+  discards: Size,
+  whole: ProofOnly<Records>,
 }
+  claim @discards <= @whole.discards.size and @records == written.after_discards(@whole, @discards)
+  claim @kept.all == @whole.leftovers
   claim holds_labels(@ingredients, @records.ingredients)
   claim holds_lines(@recipes, @records.recipes)
   claim holds_numbers(@recipe_of_batch, @records.batches)
@@ -121,15 +127,30 @@ fn keys_called_for(recipes: [Recipe]) -> Set<Text> {
 }
 
 fn Index.new(records: Records) -> Index {
-  claim result.records == records
+  claim result.records == records and result.whole == records
 
+  kept = Shelf(records.leftovers)
   Index {
     ingredients: labels_of(records.ingredients),
     recipes: book_of(records.recipes),
     recipe_of_batch: recipes_by_number(records.batches),
     batches_of_recipe: batches_by_recipe(records.batches),
     called_for: keys_called_for(records.recipes),
-    leftovers: Shelf(records.leftovers),
+    leftovers: kept,
     records: proof_only(records),
+    kept,
+    discards: 0,
+    whole: proof_only(records),
   }
+}
+
+// From here on, names mean what they did once `count` leftovers had been thrown out.
+fn Index.turn_to(edit self, records: Records, count: Size) {
+  proved require @whole == records and count <= records.discards.size
+  claim @whole == records and @records == written.after_discards(records, count)
+
+  if count == @discards { return }
+  @leftovers = Shelf(records.leftovers_after(count))
+  @records = proof_only(written.after_discards(records, count))
+  @discards = count
 }

@@ -16,7 +16,7 @@ proof fn speaks_for_its_number(records: Records, batch: Batch, id: Id) {
   require written.has_distinct_numbers(records.batches) and records.batches.has(batch)
   require id is :batch(number) and number == names.key(batch.number)
   claim every part: Id {
-    written.went_into(records, part, id) == written.puts_in(records, batch, part)
+    written.went_into(records, part, id) == written.is_in_row(records, batch, part)
   }
 
   claim every it: Concern {
@@ -39,7 +39,8 @@ spec fn covers(
   (every it in records.ingredients { items.has(:ingredient(names.key(it.name))) })
     and (every it in batches { items.has(:batch(names.key(it.number))) })
     and every it in recipes {
-      is_on_record(records, names.key(it.name)) or items.has(:recipe(names.key(it.name)))
+      is_on_record(written.for_sauce(records, names.key(it.name)), names.key(it.name))
+        or items.has(:recipe(names.key(it.name)))
     }
 }
 

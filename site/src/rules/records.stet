@@ -4,6 +4,7 @@ import ./cards { Card }
 import ./concerns { Concern, in_order }
 import ./kitchen { How, Id }
 import ./names
+import ./written
 
 // Something that's bought in, and what its label says.
 pub data Ingredient { name: Text, concerns: List<Concern> = [], note: Text = "" }
@@ -54,8 +55,13 @@ pub data Pan { batch: Batch, origin: Origin? = none }
 // Tells one pan from any other, which a number alone doesn't, since kitchens reuse them.
 pub data Tag { number: Text, origin: Origin? = none }
 
-// A leftover that's been thrown out.
-pub data Discard { tag: Tag }
+// A batch, by the keys of its number and its recipe, so that it's still known once its row has been
+// corrected. A sauce that has no batch on record has no number.
+pub data Cooked { number: Text? = none, recipe: Text }
+
+// A leftover that's been thrown out. `cooked` is what had come on record since the one before it
+// was, and so may have used this one or any that was thrown out later.
+pub data Discard { tag: Tag, cooked: List<Cooked> }
 
 // `leftovers` are all that were kept at the last closing, since one that's among the `discards` is
 // still in whatever was made from it. The discards are in the order that they were thrown out.
@@ -94,10 +100,27 @@ pub fn Leftover.tag(self) -> Tag { Tag { number: @batch.number, origin: @origin 
 
 pub fn Records.is_thrown_out(self, tag: Tag) -> Bool { @discards.any(it => it.tag == tag) }
 
-pub fn Records.leftovers_on_hand(self) -> List<Leftover> {
-  gone = Set.of(@discards.map(it => it.tag))
+pub fn Batch.cooked(self) -> Cooked {
+  Cooked { number: names.key(@number), recipe: names.key(@recipe) }
+}
+
+// How many leftovers had been thrown out when this came on record.
+pub fn Records.discards_before(self, cooked: Cooked) -> Size {
+  claim result == written.discards_before(self, cooked) and result <= @discards.size
+
+  @discards.find_where(it => it.cooked.has(cooked)) else @discards.size
+}
+
+// Those that were on hand once `count` had been thrown out.
+pub fn Records.leftovers_after(self, count: Size) -> List<Leftover> {
+  proved require count <= @discards.size
+  claim result == written.after_discards(self, count).leftovers
+
+  gone = Set.of(@discards[..count].map(it => it.tag))
   @leftovers.filter(it => not gone.has(it.tag()))
 }
+
+pub fn Records.leftovers_on_hand(self) -> List<Leftover> { @leftovers_after(@discards.size) }
 
 // This service's batches, and then the leftovers that are on hand.
 pub fn Records.pans(self) -> List<Pan> {

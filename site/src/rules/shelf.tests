@@ -1,11 +1,13 @@
 // How a later service comes to use a leftover.
 import json
 import ../thursday {
-  add, batch_headings, chains_in, close, dish, found_in, load, set_station, tag_of, thursday,
+  add, batch_headings, chains_in, close, dish, found_in, load, set_station, tag_of, throw_out,
+  thursday,
 }
 import ./concerns { Concern }
 import ./cooking { unmatched_names }
 import ./day { Day }
+import ./explain { parts_of }
 import ./faces { printout_of }
 import ./phrases
 
@@ -123,4 +125,75 @@ test "the name of a service isn't printed on a card" {
   set_station(edit day, "B3 of Thursday", "Hot")
   day.correct_undecided()
   expect printout_of(dish(day, "Pie"))?.footer == "Hot · B3"
+}
+
+fn without_gravy(rows: Str) -> Day {
+  var day = friday(rows)
+  throw_out(edit day, "B2 of Thursday")
+  day
+}
+
+test "a leftover that's thrown out stays in each batch that used it, or may have" {
+  rows = each(
+    "F3,Pie,Hot,B2",
+    "F3,Pie,Hot",
+    "F1,Broth\nF2,Gravy,,F1\nF3,Pie,Hot",
+    "F2,Gravy,,B2 instead of Broth\nF3,Pie,Hot,F2",
+    plain_pie,
+  )
+
+  day = without_gravy(rows)
+  expect in_pie(day) == [:fish, :wheat] and unmatched_names(day.records) == []
+  served = dish(day, "Pie").served()
+  expect parts_of(day.check().kitchen, served) == parts_of(friday(rows).check().kitchen, served)
+}
+
+test "it stays there when the row is corrected, or is left off one sheet, and at closing" {
+  var day = without_gravy("F1,Broth\nF2,Gravy,,F1\nF3,Pie,Cold")
+  load(edit day, "{batch_headings}\nF1,Broth")
+  load(edit day, "{batch_headings}\nf3,Pie,Hot,Rice\nF1,Broth\nF2,Gravy,,F1")
+  expect first_chain(day) == "{fishy_gravy} (may be this batch) > Pie f3"
+  close(edit day, "Friday", ["f3"])
+  set_station(edit day, "f3 of Friday", "Hot")
+  expect in_pie(day) == [:fish, :wheat]
+}
+
+test "a row is cleared by saying which batch it did use, and another recipe's row is a new one" {
+  var day = without_gravy("F1,Broth\nF2,Gravy,,F1\nF3,Pie,Hot")
+  rows = each("F1,Broth\nF2,Gravy,,F1\nF3,Pie,Hot,F2", "F2,Broth\nF3,Gravy\nF1,Pie,Hot")
+  load(edit day, "{batch_headings}\n{rows}")
+  expect in_pie(day) == [:wheat]
+}
+
+test "a new batch with its number doesn't take it out of an earlier row" {
+  var day = without_gravy("F3,Pie,Hot,B2")
+  add(edit day, "B1,Broth\nB2,Gravy,,B1\nF4,Pie,,B2")
+  expect in_pie(day) == [:fish, :wheat]
+  expect chains_in(day, [:batch("f4")]) == ["wheat: Flour > Gravy B2 > Pie F4"]
+}
+
+test "a new row that gives its number has all that was in it, and unknown contents" {
+  var day = without_gravy("F1,Broth\nF2,Gravy,,F1")
+  number = each("F3", "B2")
+  add(edit day, "{number},Pie,Hot,B2")
+  expect in_pie(day) == [:fish, :wheat, :unknown]
+  expect first_chain(day) == "{fishy_gravy} (may be this batch) > Pie {number}"
+}
+
+test "each row counts those that were thrown out after it" {
+  var day = friday("F0,Broth\nF1,Pie", kept: ["B1", "B2"])
+  throw_out(edit day, "B2 of Thursday")
+  add(edit day, "F2,Pilaf")
+  throw_out(edit day, "B1 of Thursday")
+  add(edit day, "F3,Pilaf")
+  expect chains_in(day, [:batch("f1")])[0] == "{fishy_gravy} (may be this batch) > Pie F1"
+  expect chains_in(day, [:batch("f2")]).size == 1 and chains_in(day, [:batch("f3")]) == []
+}
+
+test "a sauce with no batch on record counts it only if an earlier row used that sauce" {
+  (earlier, has_fish) = each(("F1,Pie", true), ("F1,Pilaf", false))
+  var day = friday(earlier, kept: ["B1"])
+  throw_out(edit day, "B1 of Thursday")
+  add(edit day, "F2,Pie,Hot")
+  expect in_pie(day).has(:fish) == has_fish and in_pie(day).has(:unknown)
 }

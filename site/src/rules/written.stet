@@ -3,7 +3,7 @@
 import ./concerns { Concern }
 import ./kitchen { Chain, Id }
 import ./names { key }
-import ./records { Batch, Ingredient, Leftover, PastInput, PastItem, Recipe, Records, Use }
+import ./records { Batch, Cooked, Discard, Ingredient, Leftover, PastInput, PastItem, Recipe, Records, Use }
 
 pub spec fn has_label(ingredients: [Ingredient], name_key: Str) -> Bool {
   any ingredient in ingredients { key(ingredient.name) == name_key }
@@ -235,12 +235,54 @@ pub spec fn is_among(records: Records, inputs: [PastInput], id: Id) -> Bool {
   any input in inputs { stands_for(records, input.place, id) }
 }
 
+pub spec fn discards_before(records: Records, cooked: Cooked) -> Int {
+  records.discards.find_where(it => it.cooked.has(cooked)) else records.discards.size
+}
+
+pub spec fn is_discarded(discards: [Discard], leftover: Leftover) -> Bool {
+  any it in discards { it.tag.number == leftover.batch.number and it.tag.origin == leftover.origin }
+}
+
+// The records without the first `count` leftovers that were thrown out.
+pub spec fn after_discards(records: Records, count: Int) -> Records {
+  Records {
+    ..records,
+    leftovers: records.leftovers.filter(it => not is_discarded(records.discards[..count], it)),
+  }
+}
+
+// A row is read with the leftovers that were on hand when it came on record.
+pub spec fn for_row(records: Records, batch: Batch) -> Records {
+  cooked = Cooked { number: key(batch.number), recipe: key(batch.recipe) }
+  after_discards(records, discards_before(records, cooked))
+}
+
+// So is a sauce that has no batch on record, from when a row first led to it.
+pub spec fn for_sauce(records: Records, name_key: Str) -> Records {
+  after_discards(records, discards_before(records, Cooked { recipe: name_key }))
+}
+
+// The row gives the number of a leftover that had been thrown out, and can mean no other batch.
+pub spec fn is_named_late(kept: [Leftover], then: Records, batch: Batch, id: Id) -> Bool {
+  opaque
+  any use in batch.used {
+    not has_kept_number(then.leftovers, key(use.name))
+      and (key(use.name) == key(batch.number) or not has_number(then.batches, key(use.name)))
+      and any it in kept { key(it.batch.number) == key(use.name) and id == :past(it.origin.place) }
+  }
+}
+
+pub spec fn is_in_row(records: Records, batch: Batch, id: Id) -> Bool {
+  then = for_row(records, batch)
+  puts_in(then, batch, id) or is_named_late(records.leftovers, then, batch, id)
+}
+
 pub spec fn went_into(records: Records, part: Id, whole: Id) -> Bool {
   match whole {
     :batch(number) => any batch in records.batches {
-      key(batch.number) == number and puts_in(records, batch, part)
+      key(batch.number) == number and is_in_row(records, batch, part)
     }
-    :recipe(it) => not is_on_record(records, it) and is_in_recipe(records, it, part)
+    :recipe(it) => not is_on_record(for_sauce(records, it), it) and is_in_recipe(for_sauce(records, it), it, part)
     :past(place) => records.past.get(place) is some(item) and is_among(records, item.inputs, part)
     :ingredient(_) | :unread(_) => false
   }
