@@ -8,8 +8,10 @@ import ./records { Batch, Pan, Records, Use }
 pub data Option { label: Text, use: Use? = none, left_out: Text? = none }
 
 // Something that the old batch used or left out, and what the new one could. The first option
-// changes nothing.
-pub data Slot { title: Text, options: List<Option> }
+// changes nothing, unless the old row gave the number of a leftover that's been thrown out.
+pub data Slot { title: Text, options: List<Option>, has_lost_leftover: Bool = false }
+
+pub fn Slot.is_offered(self) -> Bool { @options.size > 1 or @has_lost_leftover }
 
 fn pan_text(pan: Pan) -> Text {
   if pan.batch.made.is_empty() {
@@ -32,11 +34,17 @@ fn recipes_of(pans: [Pan]) -> List<Text> {
   Map.of(pans, pan => (names.key(pan.batch.recipe), pan.batch.recipe)).values()
 }
 
+// The recipes of the batches that have a number, or else of those that had it and were thrown out.
+fn recipes_numbered(records: Records, number: Str) -> List<Text> {
+  on_hand = records.pans_numbered(number)
+  recipes_of(if on_hand.is_empty() { records.thrown_out_numbered(number) } else { on_hand })
+}
+
 // A batch's row as a leftover keeps it. Its numbers will mean other batches in a later service, so
 // it names their recipes instead.
 pub fn row_to_keep(records: Records, batch: Batch) -> Batch {
   used = batch.used.flat_map(use => {
-    recipes = recipes_of(records.pans_numbered(use.name))
+    recipes = recipes_numbered(records, use.name)
     if recipes.is_empty() { [use] } else { recipes.map(name => Use { ..use, name }) }
   })
 
@@ -55,16 +63,36 @@ fn back_to_recipe(records: Records, recipe: Str, name: Str) -> Option {
   Option { label: "{name}, as the recipe says", use: Use { name } }
 }
 
+// The slot for an entry that gives a batch's number. If the kitchen has none of that sauce left,
+// the new row just names the sauce.
+fn batch_slot(records: Records, use: Use, made_of: [Text]) -> Slot {
+  pans = records.pans_numbered(use.name) + made_of.flat_map(it => records.pans_of(it))
+  options = if pans.is_empty() {
+    made_of.map(name => Option {
+      label: "{name}, with no batch on record",
+      use: Use { ..use, name },
+    })
+  } else {
+    number_options(records, pans, use)
+  }
+
+  Slot {
+    title: listed(made_of, last_joint: "or"),
+    options,
+    has_lost_leftover: not records.thrown_out_numbered(use.name).is_empty(),
+  }
+}
+
 fn slot_of(records: Records, pan: Pan, use: Use) -> Slot {
   var slot = Slot { title: use.name, options: [Option { label: use.name, use }] }
-  var made_of: List<Text> = [use.name]
-  named = records.pans_numbered(use.name)
-  if not named.is_empty() {
-    made_of = recipes_of(named)
-    options = number_options(records, named + made_of.flat_map(it => records.pans_of(it)), use)
-    slot = Slot { title: listed(made_of, last_joint: "or"), options }
-  } else if pan.origin is not none {
-    slot.options.extend(number_options(records, records.pans_of(use.name), use))
+  var made_of = recipes_numbered(records, use.name)
+  if made_of.is_empty() {
+    made_of = [use.name]
+    if pan.origin is not none {
+      slot.options.extend(number_options(records, records.pans_of(use.name), use))
+    }
+  } else {
+    slot = batch_slot(records, use, made_of)
   }
 
   recipe = pan.batch.recipe
@@ -119,11 +147,13 @@ fn mentions(use: Use, key: Str) -> Bool {
 fn is_taken(records: Records, key: Str) -> Bool {
   records.batches.any(batch => names.key(batch.number) == key)
     or records.leftovers.any(leftover => names.key(leftover.batch.number) == key)
+    or records.discards.any(discard => discard.cooked.any(it => it.number == key))
     or records.batches.any(batch => batch.used.any(use => mentions(use, key)))
     or records.recipes.any(recipe => recipe.ingredients.any(line => names.key(line) == key))
 }
 
 // A row may name a batch that nobody wrote down. A new one with that number would vouch for it.
+// One with the number of a row that has since been dropped could pass for that row.
 fn unused_number(records: Records, number: Str) -> Text {
   claim not is_taken(records, names.key(result))
 

@@ -142,6 +142,11 @@ pub fn Records.pans_numbered(self, number: Str) -> List<Pan> {
   @pans().filter(pan => names.key(pan.batch.number) == key)
 }
 
+pub fn Records.thrown_out_numbered(self, number: Str) -> List<Pan> {
+  tags = @discards.map(it => it.tag).filter(tag => names.are_same(tag.number, number))
+  @leftovers.filter(it => tags.has(it.tag())).map(it => it.pan())
+}
+
 // What each label says, by the key of its name. Labels that share a name are added together.
 fn labels_of(ingredients: [Ingredient]) -> Map<Text, Ingredient> {
   var labels = Map<Text, Ingredient>()

@@ -39,7 +39,7 @@ pub view Swap(review: Review, on.close) {
         <p class="muted">"The kitchen has no other batch on record."</p>
       }
       for pan in @serving key pan.tag().id() {
-        if slots_of(desk.today.records, pan).any(slot => slot.options.size > 1) {
+        if slots_of(desk.today.records, pan).any(slot => slot.is_offered()) {
           <h3 class="eyebrow">"Or have {pan.tag().text()} cooked again"</h3>
           <Recook review={review} pan={pan} on.done={on.close()}/>
         }
@@ -53,6 +53,8 @@ view Recook(review: Review, pan: Pan, on.done) {
   var picks = Map<Int, Int>()
 
   live records = desk.today.records
+  live slots = slots_of(@records, pan)
+  live is_same = @picks.all((_, pick) => pick == 0) and not @slots.any(it => it.has_lost_leftover)
   live fresh = cooked_again(@records, pan, @picks)
   live kitchen = kitchen_of(Records { ..@records, batches: @records.batches + [@fresh] })
 
@@ -63,8 +65,8 @@ view Recook(review: Review, pan: Pan, on.done) {
 
   <section class="option fresh">
     <div class="row">
-      for at, slot in slots_of(@records, pan) key at {
-        if slot.options.size > 1 {
+      for at, slot in @slots key at {
+        if slot.is_offered() {
           <label>
             {slot.title}
             <select value={@picks.get(at) else 0} on.change={@picks[at] = value}>
@@ -76,9 +78,7 @@ view Recook(review: Review, pan: Pan, on.done) {
         }
       }
     </div>
-    <button disabled={@picks.all((_, pick) => pick == 0)} on.click={order()}>
-      "Record and serve {@fresh.number}"
-    </button>
+    <button disabled={@is_same} on.click={order()}>"Record and serve {@fresh.number}"</button>
     <Outcome review={review} kitchen={@kitchen} tag={Tag { number: @fresh.number }}/>
   </section>
 }
