@@ -100,6 +100,12 @@ pub fn relabel(tab: BrowserTab, name: Str, box: Str) {
 // What's in the open dish.
 pub fn contents(tab: BrowserTab) -> List<Text> { tab.texts(css(".ticket li b")) }
 
+// Leaves the sheets showing.
+pub fn throw_out(tab: BrowserTab, leftover: Str) {
+  open_screen(tab, "Sheets")
+  tab.click("Throw out {leftover}")
+}
+
 // Leaves the line showing.
 pub fn put_on_line(tab: BrowserTab, leftover: Str, station: Str) {
   open_screen(tab, "Sheets")

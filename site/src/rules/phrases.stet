@@ -2,8 +2,8 @@
 import ./cards { Card, Words }
 import ./concerns { Concern }
 import ./day { Check }
-import ./kitchen { Finding }
-import ./records { Tag }
+import ./kitchen { Finding, Kitchen }
+import ./records { Batch, Tag, batch_id }
 import ./review { Review }
 import ./stations { station_name }
 
@@ -153,6 +153,13 @@ pub fn new_warnings(before: Check, after: Check) -> List<Text> {
     if concerns.is_empty() { return none }
     "{review.dish.name} ({review.dish.station}) has a new warning about {concerns_text(concerns)}."
   })
+}
+
+// Which batches a leftover went into, or may have, since throwing it out doesn't clear them.
+pub fn still_in_text(kitchen: Kitchen, batches: [Batch], leftover: Tag) -> Text? {
+  users = batches.filter(it => kitchen.inputs(batch_id(it.number)).any(input => input.id == leftover.id()))
+  if users.is_empty() { return none }
+  "It still counts in {listed(users.map(it => it.number))}, which may already have been made with it."
 }
 
 // What has to be done on the line, apart from posting the new cards.

@@ -1,19 +1,31 @@
-// The batches that were kept from earlier services, each of which can go on the line.
+// The batches that were kept from earlier services, each of which can go on the line or be thrown
+// out.
 import text_search
 import extra/data_table
 import widgets/combobox
 import widgets/dialog
 import ../desk
 import ../focus
+import ../rules/phrases
 import ../rules/records { Leftover, Tag }
 import ../rules/stations
 import ./loading
 import ./pan_rows { pan_columns, row_id, row_of }
 
+fn discard(tag: Tag) {
+  loading.clear_notices()
+  loading.tell("Threw out {tag.text()}. Undo takes that back.")
+  if phrases.still_in_text(desk.check.kitchen, desk.today.records.batches, tag) is some(text) {
+    loading.tell(text)
+  }
+
+  loading.make_and_warn(:throw_out(tag))
+}
+
 pub view Leftovers() {
   var placing: Tag? = none
 
-  live leftovers = desk.today.records.leftovers
+  live leftovers = desk.today.records.leftovers_on_hand()
   live columns = pan_columns() + [data_table.column("line", "On the line", has_data: false)]
   live table = data_table.table(@leftovers.map(it => row_of(it.pan())), row => row.id, @columns)
 
@@ -28,14 +40,20 @@ pub view Leftovers() {
         if field != "line" {
           {@table.cell_text(row, field)}
         } else if @leftovers.first_where(it => row_id(it.pan().tag()) == row.id) is some(leftover) {
-          <Station leftover={leftover} on.place={@placing = leftover.pan().tag()}/>
+          tag = leftover.tag()
+          <div class="row">
+            <Station leftover={leftover} on.place={@placing = tag}/>
+            <button class="small end" aria-label="Throw out {tag.text()}" on.click={discard(tag)}>
+              "Throw out"
+            </button>
+          </div>
         }
       }
     </data_table.Table>
     <data_table.Footer table={@table}/>
   </section>
 
-  // Another tab may have closed the service meanwhile.
+  // Another tab may have closed the service or thrown it out meanwhile.
   if @placing is some(tag) and @leftovers.any(it => it.pan().tag() == tag) {
     <StationPicker tag={tag} on.close={@placing = none}/>
   }

@@ -1,7 +1,7 @@
-import test_tabs { css }
+import test_tabs { BrowserTab, css, open_tab }
 import ../driving {
-  chains, close_service, contents, load_batches, load_sheet, notices, open_screen, put_on_line,
-  relabel, remark,
+  add_rows, chains, close_service, contents, load_batches, load_sheet, notices, open_screen,
+  put_on_line, open_dish, relabel, remark, throw_out,
 }
 import ../hall { Hall }
 import ../thursday { thursday }
@@ -67,9 +67,150 @@ test "a leftover goes to a station that she picks or names, and comes off again"
   ]
   tab.click("Take B3 of Thursday lunch off the line")
   expect tab.texts(css(".leftovers tbody tr")) == [
-    "B3 Pie Thursday lunch fish and wheat Put on the line",
-    "B5 Pilaf Thursday lunch no major allergens Hot Take off",
+    "B3 Pie Thursday lunch fish and wheat Put on the line Throw out",
+    "B5 Pilaf Thursday lunch no major allergens Hot Take off Throw out",
   ]
   open_screen(tab, "The line")
   expect tab.texts(css(".place")) == ["Pilaf Card is right", "Pie Card has no dish"]
+}
+
+const gravy = "B2 of Thursday lunch"
+const pilaf = "B4 of Thursday lunch"
+
+// The gravy has fish, and the pilaf is plain.
+fn with_gravy_and_pilaf() -> BrowserTab {
+  batches = "B1,Broth,,Harbor stock instead of Plain stock\nB2,Gravy,,B1\nB3,Broth\nB4,Pilaf,Hot,B3"
+  tab = Hall { ..thursday, batches }.open()
+  close_service(tab, "Thursday lunch", ["B2", "B4"])
+  tab
+}
+
+fn listed(tab: BrowserTab) -> List<Text> { tab.texts(css(".leftovers tbody td:first-child")) }
+
+test "a leftover that's thrown out stays out after a reload, and Undo brings it back" {
+  tab = with_gravy_and_pilaf()
+  throw_out(tab, gravy)
+  expect notices(tab) == ["Threw out {gravy}. Undo takes that back."] and listed(tab) == ["B4"]
+  tab.click("Undo")
+  expect tab.texts(css(".leftovers tbody td"))[..4]
+    == ["B2", "Gravy", "Thursday lunch", "fish and wheat"]
+
+  throw_out(tab, gravy)
+  tab.reload()
+  open_screen(tab, "Sheets")
+  expect listed(tab) == ["B4"]
+  throw_out(tab, pilaf)
+  expect not tab.is_visible(css(".leftovers"))
+}
+
+test "a pie that's added afterwards doesn't count the gravy" {
+  tab = with_gravy_and_pilaf()
+  load_batches(tab, "F1,Broth\nF2,Gravy,,F1")
+  is_thrown_out = each(true, false)
+  if is_thrown_out { throw_out(tab, gravy) }
+  add_rows(tab, "F3,Pie,Hot")
+  open_screen(tab, "The line")
+  if is_thrown_out {
+    expect contents(tab) == ["Wheat"] and remark(tab, "Pie") == "Card is right"
+  } else {
+    expect remark(tab, "Pie") == "Has fish"
+  }
+}
+
+test "with no other gravy on record, a new pie has unknown contents and no fish" {
+  tab = with_gravy_and_pilaf()
+  throw_out(tab, gravy)
+  load_batches(tab, "F1,Pie,Hot")
+  expect contents(tab) == ["Wheat", "Unknown contents"]
+  expect chains(tab).has("Gravy No batch on record Pie F1")
+}
+
+test "a new batch has its number without sharing it" {
+  tab = with_gravy_and_pilaf()
+  throw_out(tab, gravy)
+  load_batches(tab, "B1,Broth\nB2,Gravy,,B1\nB3,Pie,Hot,B2")
+  expect remark(tab, "Pie") == "Card is right" and not tab.screen().contains("shared number")
+  tab.click("Swap the batch")
+  expect tab.texts(css(".fresh option")) == ["B2"]
+  tab.click("Record and serve B3/2")
+  expect remark(tab, "Pie") == "Card is right"
+}
+
+test "one that's on the line comes off, and can't be kept" {
+  tab = with_gravy_and_pilaf()
+  put_on_line(tab, pilaf, "Hot")
+  expect remark(tab, "Pilaf") == "Card is right"
+  throw_out(tab, pilaf)
+  open_screen(tab, "The line")
+  expect tab.texts(css(".place")) == ["Pie Card has no dish", "Pilaf Card has no dish"]
+  open_screen(tab, "Sheets")
+  tab.click("Close the service")
+  expect tab.texts(css("dialog tbody tr")) == ["B2 Gravy Thursday lunch fish and wheat"]
+}
+
+test "a swap to it ends, the new warning is named, and a pulled dish stays pulled" {
+  tab = with_gravy_and_pilaf()
+  load_batches(
+    tab,
+    "F1,Broth,,Harbor stock instead of Plain stock\nF2,Pilaf,Hot,F1\nF3,Pie,Hot,Rice instead of Gravy",
+  )
+  open_dish(tab, "Pie")
+  tab.click("Pull the dish")
+  open_dish(tab, "Pilaf")
+  tab.click("Swap the batch")
+  tab.click("Serve {pilaf}")
+  expect remark(tab, "Pilaf") == "Card is right"
+
+  throw_out(tab, pilaf)
+  expect notices(tab)
+    == ["Threw out {pilaf}. Undo takes that back.", "Pilaf (Hot) has a new warning about fish."]
+  open_screen(tab, "The line")
+  expect tab.texts(css(".place")) == ["Pilaf Has fish", "Pie Pulled"]
+  expect tab.texts(css(".ticket .batch")) == ["F2"] and not tab.is_visible("Swap back")
+  tab.click("Swap the batch")
+  expect tab.is_visible("The kitchen has no other batch on record.")
+}
+
+test "a pie that was already made keeps its fish and its chain, until it's cooked again" {
+  tab = with_gravy_and_pilaf()
+  load_batches(tab, "F1,Broth\nF2,Gravy,,F1\nF3,Pie,Hot,B2\nF4,Pie")
+  throw_out(tab, gravy)
+  expect notices(tab)[1..]
+    == ["It still counts in F3 and F4, which may already have been made with it."]
+  expect not tab.is_visible(css(".unmatched"))
+  tab.reload()
+  expect contents(tab) == ["Fish", "Wheat"]
+  expect chains(tab)
+    == ["Harbor stock instead of Plain stock Broth B1 of Thursday lunch Gravy {gravy} Pie F3"]
+
+  tab.click("Swap the batch")
+  expect tab.texts(css(".fresh option")) == ["F2"]
+  tab.click("Record and serve F3/2")
+  expect remark(tab, "Pie") == "Card is right"
+}
+
+test "a double click throws out only one" {
+  tab = with_gravy_and_pilaf()
+  tab.double_click("Throw out {gravy}")
+  expect listed(tab) == ["B4"]
+}
+
+test "another tab stops offering it" {
+  first = with_gravy_and_pilaf()
+  second = open_tab("/")
+  open_screen(second, "Sheets")
+  second.click("Close the service")
+  second.click("Select B4")
+  throw_out(first, pilaf)
+  expect second.texts(css("dialog tbody tr")) == ["B2 Gravy Thursday lunch fish and wheat"]
+  expect second.is_visible("Close, and keep 0 leftovers")
+}
+
+test "the sample stays the sample, and only its leftovers can be thrown out" {
+  tab = open_tab("/")
+  open_screen(tab, "Sheets")
+  expect not tab.screen().contains("Throw out")
+  close_service(tab, "Thursday lunch", ["B-092", "B-102"])
+  throw_out(tab, "B-102 of Thursday lunch")
+  expect listed(tab) == ["B-092"] and tab.is_visible(css(".sample"))
 }

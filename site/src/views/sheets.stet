@@ -85,7 +85,7 @@ pub view Sheets() {
         </p>
       </div>
     }
-    if not desk.today.records.leftovers.is_empty() { <Leftovers/> }
+    if not desk.today.records.leftovers_on_hand().is_empty() { <Leftovers/> }
     <section class="panel stack">
       <tabs.Tabs
         id="sheets"
