@@ -4,8 +4,9 @@ import json
 import ./rules/changes { Change }
 import ./rules/concerns { Concern }
 import ./rules/day { Day }
+import ./rules/explain { Part, parts_of }
 import ./rules/kitchen { Id }
-import ./rules/records { Batch, Ingredient, Recipe, Records, Tag, Use }
+import ./rules/records { Batch, Ingredient, Recipe, Records, Tag, Use, batch_id }
 import ./rules/sheets { Loaded, Sheet }
 
 type Food = stock | flour | rice
@@ -36,19 +37,32 @@ type Step =
   | set_layered(Bool)
   | close(u8)
   | set_served(u8, Bool)
+  | throw_out(u8)
   | swap(Sauce, u8)
   | pull(Sauce)
   | reopen
 
-data Contents { concerns: Set<Concern> = Set(), foods: Set<Food> = Set() }
+// `unrecorded` are the sauces in it that have no batch on record.
+data Contents {
+  concerns: Set<Concern> = Set(),
+  foods: Set<Food> = Set(),
+  unrecorded: Set<Sauce> = Set(),
+}
 
 fn Contents.add(edit self, more: Contents) {
   for it in more.concerns { @concerns.add(it) }
   for it in more.foods { @foods.add(it) }
+  for it in more.unrecorded { @unrecorded.add(it) }
 }
 
 // `kept` is what a leftover had at closing, and `serial` tells it from every other batch.
 data Pot { serial: Int, number: Number, row: Row, kept: Contents? = none }
+
+// A batch's number and sauce, or just a sauce that has no batch on record.
+type Cook = (Number?, Sauce)
+
+// A leftover that's been thrown out, and all that had been on record by then.
+data Waste { pot: Pot, earlier: List<Cook> }
 
 // If the recipes are layered, each sauce calls for the one before it. `swaps` has all that a
 // swapped dish has been given.
@@ -56,6 +70,7 @@ data Model {
   labels: List<Label?> = [some(:fishy), some(:plain), some(:plain)],
   is_layered: Bool = true,
   pots: List<Pot> = [],
+  bin: List<Waste> = [],
   swaps: Map<Sauce, List<Int>> = Map(),
   pulled: List<Sauce> = [],
   serials: Int = 0,
@@ -71,14 +86,19 @@ fn Model.bought(self, food: Food) -> Contents {
 
 const mystery = Contents { concerns: Set.of([Concern.unknown]) }
 
+fn Model.pots_for(self, cook: Cook) -> List<Pot> {
+  @pots + @bin.filter(it => it.earlier.has(cook)).map(it => it.pot)
+}
+
 // `depth` is more than the longest way round, since rows may name each other.
-fn Model.in_any(self, sauce: Sauce, depth: Int) -> Contents {
+fn Model.in_any(self, pots: [Pot], sauce: Sauce, depth: Int) -> Contents {
   var all = Contents {}
-  for pot in @pots.filter(pot => pot.row.sauce == sauce) { all.add(@contents(pot, depth)) }
-  if @pots.all(pot => pot.row.sauce != sauce) {
+  for pot in pots.filter(pot => pot.row.sauce == sauce) { all.add(@contents(pot, depth)) }
+  if pots.all(pot => pot.row.sauce != sauce) {
+    all.unrecorded.add(sauce)
     all.add(mystery)
     all.add(@bought(sauce.food))
-    if @base_of(sauce) is some(base) { all.add(@in_any(base, depth)) }
+    if @base_of(sauce) is some(base) { all.add(@in_any(@pots_for((none, sauce)), base, depth)) }
   }
 
   all
@@ -94,18 +114,20 @@ fn Model.contents(self, pot: Pot, depth: Int = 3) -> Contents {
 
   if pot.kept is not none or depth == 0 { return all }
 
+  pots = @pots_for((pot.number, pot.row.sauce))
   var base = @base_of(pot.row.sauce)
   for number in pot.row.used {
-    meant = @pots.filter(it => it.number == number and it.serial != pot.serial)
+    meant = pots.filter(it => it.number == number and it.serial != pot.serial)
     for it in meant { all.add(@contents(it, depth - 1)) }
     if meant.is_empty() {
       all.add(mystery)
+      for it in @bin.filter(it => it.pot.number == number) { all.add(@contents(it.pot)) }
     } else if meant.all(it => it.row.sauce == base) {
       base = none
     }
   }
 
-  if base is some(sauce) { all.add(@in_any(sauce, depth - 1)) }
+  if base is some(sauce) { all.add(@in_any(pots, sauce, depth - 1)) }
   all
 }
 
@@ -119,6 +141,18 @@ fn Model.add(edit self, rows: Map<Number, Row>) {
     @pots.insert(@pots.count(pot => pot.kept is none), Pot { serial: @serials, number, row })
     if row.is_served and edit @swaps.get(row.sauce) is some(given) { given.push(@serials) }
   }
+}
+
+fn Model.throw_out(edit self, leftover: Pot) {
+  var earlier = copy (@bin.last()?.earlier else [])
+  for pot in @pots.filter(pot => pot.kept is none) {
+    earlier.push((pot.number, pot.row.sauce))
+    for sauce in @contents(pot).unrecorded { earlier.push((none, sauce)) }
+  }
+
+  @bin.push(Waste { pot: leftover, earlier })
+  @pots.retain(pot => pot.serial != leftover.serial)
+  @swaps.retain((_, given) => given[0] != leftover.serial)
 }
 
 fn pick<T: Copy>(items: [T], at: u8) -> T? { items.get(at % max(items.size, 1)) }
@@ -143,9 +177,13 @@ fn Model.apply(edit self, step: Step) {
     :relabel(food, label) => @labels[Int(food)] = label
     :set_layered(is_layered) => @is_layered = is_layered
     :close(bits) => {
-      @pots = ticked(@pots, bits)
-        .map(pot => Pot { ..pot, row: Row { ..pot.row, is_served: false }, kept: @contents(pot) })
-      (@swaps, @pulled) = (Map(), [])
+      @pots = ticked(@pots, bits).map(pot => Pot {
+        ..pot,
+        row: Row { ..pot.row, is_served: false },
+        kept: Contents { ..@contents(pot), unrecorded: Set() },
+      })
+
+      (@swaps, @pulled, @bin) = (Map(), [], [])
     }
     :set_served(at, is_served) => {
       pot = copy (pick(@pots.filter(pot => pot.kept is not none), at) else return)
@@ -155,6 +193,8 @@ fn Model.apply(edit self, step: Step) {
 
       if is_served and edit @swaps.get(pot.row.sauce) is some(given) { given.push(pot.serial) }
     }
+    :throw_out(at) =>
+      @throw_out(copy (pick(@pots.filter(pot => pot.kept is not none), at) else return))
     :swap(sauce, at) => if pick(@pots, at) is some(pot) { @swaps[sauce] = [pot.serial] }
     :pull(sauce) => @pulled.push(sauce)
     :reopen => {}
@@ -210,10 +250,16 @@ fn change_for(day: Day, step: Step, after: Model) -> Change? {
       tag = try pick(tags.filter(tag => tag.origin is not none), at)
       :set_station(tag, if is_served { "Hot" } else { "" })
     }
+    :throw_out(at) => :throw_out(try pick(tags.filter(tag => tag.origin is not none), at))
     :swap(sauce, at) => :serve("hot\n{sauce.name}", try pick(tags, at))
     :pull(sauce) => :set_pulled("hot\n{sauce.name}", true)
     :reopen => :start_over(json.decode<Day>(json.encode(day)))
   }
+}
+
+// Every layer of this service's batches, which throwing something out mustn't change.
+fn in_batches(day: Day) -> List<Part> {
+  parts_of(day.check().kitchen, day.records.batches.map(it => batch_id(it.number)))
 }
 
 fn compare(steps: [Step]) {
@@ -221,9 +267,11 @@ fn compare(steps: [Step]) {
   model.sheets().apply(edit day)
   for step in steps {
     model.apply(step)
+    before = copy day
     if change_for(day, step, model) is some(change) { change.apply(edit day) }
 
     check = day.check()
+    if step is :throw_out(_) { expect in_batches(day) == in_batches(before) }
     in_pans = day.records.pans().map(pan => check.kitchen.findings([pan.tag().id()]))
     expect in_pans.map(found => found.map(it => it.concern))
       == model.pots.map(pot => model.concerns([pot]))
@@ -248,4 +296,18 @@ test "any steps agree with a plain model" (steps: Steps) { compare(steps) }
 // Steps that are drawn freely seldom carry a leftover far.
 test "so do four services in a row" (services: [Service; 4]) {
   compare(services.flat_map(it => [Step.add(it.rows)] + it.during + [Step.close(~it.kept)]))
+}
+
+data Round { rows: Map<Number, Row>, is_new_sheet: Bool, during: FewSteps, thrown: u8 }
+
+test "and a service in which leftovers are thrown out as rows come in" (
+  yesterday: Map<Number, Row>,
+  rounds: [Round; 3],
+) {
+  compare(
+    [Step.add(yesterday), Step.close(255)] + rounds.flat_map(it => {
+      rows = if it.is_new_sheet { Step.replace(it.rows) } else { Step.add(it.rows) }
+      [rows] + it.during + [Step.throw_out(it.thrown)]
+    })
+  )
 }
