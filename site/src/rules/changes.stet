@@ -147,6 +147,23 @@ pub fn Change.apply(self, edit day: Day) {
     has_sound_leftovers(day.records)
   }
 
+  // Throwing a leftover out takes effect, and undoes no decision but a swap to it.
+  claim if self is :throw_out(tag) {
+    day.only_ends_swaps(old day, tag)
+      and not day.has_leftover(tag)
+      and day.is_sample == old day.is_sample
+  }
+
+  // It stays out for as long as there's a record of it, and no swap brings it back.
+  claim self is :close(_, _) | :start_over(_)
+    or (self is :load_files(_) and old day.is_sample)
+    or day.records.discards == before.discards
+    or (self is :throw_out(_) and day.records.discards.starts_with(before.discards))
+  claim if (old day).swaps_to_no_discard()
+      and (if self is :start_over(fresh) { fresh.swaps_to_no_discard() }) {
+    day.swaps_to_no_discard()
+  }
+
   // However new batches are loaded, no old swap or pull hides one of them.
   claim if self is :edit_sample(file) and file.sheet == :batches { day.decisions.is_empty() }
   claim if self is :load_files(files) and any file in files { file.sheet == :batches } {

@@ -286,13 +286,17 @@ fn Index.late_inputs(self, batch: Batch) -> List<Input> {
     has_input(result, id) == written.is_named_late(@whole.leftovers, @records, batch, id)
   }
 
-  batch.used.flat_map(use => @late_meanings(use.name, batch)).map(id => Input { id, how: :assumed })
+  batch.used.flat_map(use => @discard_inputs(names.key(use.name), batch))
 }
 
-fn Index.late_meanings(self, name: Str, batch: Batch) -> List<Id> {
-  key = names.key(name)
+fn Index.discard_inputs(self, key: Str, batch: Batch) -> List<Input> {
+  claim every id: Id {
+    has_input(result, id) == written.may_mean_discard(@whole.leftovers, @records, batch, key, id)
+  }
+
   is_another = @recipe_of_batch.has(key) and key != names.key(batch.number)
-  if is_another or @leftovers.has_number(key) { [] } else { @kept.numbered(key) }
+  if is_another or @leftovers.has_number(key) { return [] }
+  @kept.numbered(key).map(id => Input { id, how: :assumed })
 }
 
 fn Index.batch_item(self, batch: Batch) -> Item {
@@ -361,26 +365,41 @@ pub fn unmatched_names(records: Records) -> List<Text> {
 fn Index.unmatched(edit self, records: Records) -> List<Text> {
   proved require @whole == records
   claim @whole == records
-  claim every name in result { not has_label(records.ingredients, names.key(name)) }
+  claim have_no_labels(records, result)
 
   var unmatched = Map<Text, Text>()
   @turn_to(records, records.discards.size)
   for recipe in records.recipes {
-    for line in recipe.ingredients { @note_if_unmatched(edit unmatched, line, recipe.name) }
+    invariant have_no_labels(records, unmatched.values())
+
+    @note_unmatched(edit unmatched, recipe.ingredients, recipe.name)
   }
 
   for batch in records.batches {
-    @turn_to(records, records.discards_before(batch.cooked()))
-    for use in batch.used { @note_if_unmatched(edit unmatched, use.name, batch.recipe) }
+    invariant @whole == records and have_no_labels(records, unmatched.values())
+
+    @turn_to(records, records.discards_before_row(batch))
+    @note_unmatched(edit unmatched, batch.used.map(use => use.name), batch.recipe)
   }
 
   unmatched.values()
 }
 
-fn Index.note_if_unmatched(self, edit unmatched: Map<Text, Text>, name: Str, recipe: Str) {
-  key = names.key(name)
-  if not @ingredients.has(key) and @meanings(name, recipe).has(:ingredient(key)) {
-    _ = unmatched.get_or_insert(key, name)
+spec fn have_no_labels(records: Records, unmatched: [Text]) -> Bool {
+  every name in unmatched { not has_label(records.ingredients, names.key(name)) }
+}
+
+fn Index.note_unmatched(self, edit unmatched: Map<Text, Text>, mentions: [Text], recipe: Str) {
+  proved require have_no_labels(@whole, unmatched.values())
+  claim have_no_labels(@whole, unmatched.values())
+
+  for name in mentions {
+    invariant have_no_labels(@whole, unmatched.values())
+
+    key = names.key(name)
+    if not @ingredients.has(key) and @meanings(name, recipe).has(:ingredient(key)) {
+      _ = unmatched.get_or_insert(key, name)
+    }
   }
 }
 
@@ -389,7 +408,7 @@ fn stranger(name: Str) -> Item {
 }
 
 fn Index.ingredient_items(self, unmatched: [Text]) -> Map<Id, Item> {
-  proved require every name in unmatched { not has_label(@whole.ingredients, names.key(name)) }
+  proved require have_no_labels(@whole, unmatched)
   claim are_as_written(@whole, result)
   claim every key, _ in @ingredients { result.has(:ingredient(key)) }
 
@@ -524,13 +543,14 @@ fn declared_kitchen(records: Records) -> Kitchen {
     invariant if written.has_distinct_numbers(records.batches) { are_as_written(records, items) }
     invariant covers(items, records, records.recipes, records.batches[..at])
 
-    index.turn_to(records, records.discards_before(batch.cooked()))
+    index.turn_to(records, records.discards_before_row(batch))
     index.add_batch(edit items, batch)
     index.add_unread(edit items, batch)
     prove every done in records.batches[..at] { items.has(:batch(names.key(done.number))) }
   }
 
   index.turn_to(records, 0)
+  prove if written.has_distinct_numbers(records.batches) { are_as_written(records, items) }
   index.add_past(edit items, records.past)
   kitchen = Kitchen { items }
   proof if written.has_distinct_numbers(records.batches) { leaves_nothing_out(kitchen, records) }

@@ -5,7 +5,8 @@ import ./cards { Card }
 import ./closing { closed }
 import ./concerns { Concern }
 import ./cooking { is_map_of, kitchen_of }
-import ./kitchen { Kitchen }
+import ./kitchen { Id, Kitchen }
+import ./memory { reads_alike }
 import ./names
 import ./pairing { Dish, Pair, Pin, dish_id, dishes_of, pair_up }
 import ./records { Batch, Cooked, Discard, Ingredient, Leftover, Posted, Records, Tag, batch_id }
@@ -37,6 +38,13 @@ spec fn Check.has_in_a_dish(self, batch: Batch, tag: Tag) -> Bool {
   }
 }
 
+// Only leftovers have been thrown out, and no dish is swapped to one of those.
+pub spec fn Day.swaps_to_no_discard(self) -> Bool {
+  every it in @records.discards {
+    it.tag.origin is not none and every dish: Text { @decision(dish).swapped_in() != it.tag }
+  }
+}
+
 // These claims are true of any day, and so whatever has been done to it, in whatever order.
 pub fn Day.check(self) -> Check {
   claim if written.has_distinct_numbers(@records.batches) { is_map_of(result.kitchen, @records) }
@@ -51,6 +59,15 @@ pub fn Day.check(self) -> Check {
 
   claim every it in @records.leftovers {
     @records.is_thrown_out(it.tag()) or result.has_in_a_dish(it.batch, it.tag())
+  }
+
+  // No dish is served from a leftover that's been thrown out.
+  claim if @swaps_to_no_discard() {
+    every review in result.reviews {
+      every it in @records.discards {
+        not review.dish.batches.has(it.tag) and review.decision.swapped_in() != it.tag
+      }
+    }
   }
 
   kitchen = kitchen_of(@records)
@@ -241,6 +258,7 @@ spec fn Day.has_only_posted_since(self, before: Day) -> Bool {
     and @records.ingredients == before.records.ingredients
     and @records.leftovers == before.records.leftovers
     and @records.past == before.records.past
+    and @records.discards == before.records.discards
     and @serves_as(before)
     and @confirms_as(before)
     and @has_printed_nothing_since(before)
@@ -349,21 +367,83 @@ pub spec fn Day.ends_swap(self, dish: Str, tag: Tag) -> Bool {
   @has_leftover(tag) and @decision(dish).swapped_in() == tag
 }
 
-// The batches, and the sauces in them that have no batch on record, apart from those that an earlier
-// discard has.
+spec fn without_swap(decision: Decision) -> Decision {
+  Decision { ..decision, serving: none, serving_origin: none, added: [] }
+}
+
+// Every decision is as it was, except that no dish is still swapped to this leftover.
+pub spec fn Day.only_ends_swaps(self, before: Day, tag: Tag) -> Bool {
+  every dish: Text {
+    @decision(dish)
+      == if before.ends_swap(dish, tag) {
+        without_swap(before.decision(dish))
+      } else {
+        before.decision(dish)
+      }
+  }
+}
+
+fn Day.end_swaps_to(edit self, tag: Tag) {
+  claim @records == old @records and @is_sample == old @is_sample
+  claim every dish: Text {
+    was = (old self).decision(dish)
+    @decision(dish) == if was.swapped_in() == tag { without_swap(was) } else { was }
+  }
+
+  for _, edit it in @decisions {
+    if it.swapped_in() == tag { it.swap_in(none) }
+  }
+}
+
+// The batches, and the sauces in them that have no batch on record, apart from those that an
+// earlier discard has.
 fn newly_cooked(records: Records) -> List<Cooked> {
+  claim every it in records.batches {
+    result.has(it.cooked()) or records.discards_before(it.cooked()) < records.discards.size
+  }
+
   parts = kitchen_of(records).chains(records.batches.map(it => batch_id(it.number))).keys()
   sauces = parts.filter_map(id => if id is :recipe(recipe) { Cooked { recipe } } else { none })
-  (records.batches.map(it => it.cooked()) + sauces)
-    .filter(it => records.discards_before(it) == records.discards.size)
+  (records.batches.map(it => it.cooked()) + sauces).filter(
+    it => records.discards_before(it) == records.discards.size
+  )
 }
 
 // Only a leftover that's on hand can be thrown out.
 pub fn Day.throw_out(edit self, tag: Tag) {
+  claim @records == Records { ..old @records, discards: @records.discards }
+  claim @is_sample == old @is_sample
+  claim if (old self).has_leftover(tag) {
+    @records.discards.last() is some(it)
+      and it.tag == tag
+      and @records.discards == old @records.discards + [it]
+  } else {
+    identical(self, old self)
+  }
+
+  claim @only_ends_swaps(old self, tag)
+
+  // It takes nothing out of a batch that's on record, and puts nothing in.
+  claim every batch in @records.batches {
+    every id: Id {
+      written.is_in_row(@records, batch, id) == written.is_in_row(old @records, batch, id)
+    }
+  }
+
   if not @records.leftovers_on_hand().any(it => it.tag() == tag) { return }
   @records.discards.push(Discard { tag, cooked: newly_cooked(@records) })
-  for _, edit it in @decisions {
-    if it.swapped_in() == tag { it.swap_in(none) }
+  @end_swaps_to(tag)
+
+  prove every batch in @records.batches {
+    written.for_row(@records, batch).leftovers == written.for_row(old @records, batch).leftovers
+  }
+
+  prove every batch in @records.batches {
+    every id: Id {
+      written.is_in_row(@records, batch, id) == written.is_in_row(old @records, batch, id)
+    }
+  } by {
+    reads_alike(written.for_row(old @records, batch), written.for_row(@records, batch), batch, id)
   }
 }
 
@@ -408,6 +488,7 @@ pub fn Day.load(edit self, loaded: Loaded) {
     }
 
   claim @records.leftovers == old @records.leftovers and @records.past == old @records.past
+  claim @records.discards == old @records.discards
   claim if loaded.sheet == :batches { @decisions.is_empty() } else { @serves_as(old self) }
   claim if old @decisions.is_empty() { @decisions.is_empty() }
   claim if written.has_distinct_numbers(old @records.batches)
@@ -441,10 +522,14 @@ pub fn Day.load_files(edit self, files: [Loaded]) {
   claim @has_printed_nothing_since(old self)
   claim if any file in files { file.sheet == :batches } { @decisions.is_empty() }
   claim if old @is_sample and not files.is_empty() {
-    @records.leftovers.is_empty() and @records.past.is_empty()
+    @records.leftovers.is_empty() and @records.past.is_empty() and @records.discards.is_empty()
   } else {
-    @records.leftovers == old @records.leftovers and @records.past == old @records.past
+    @records.leftovers == old @records.leftovers
+      and @records.past == old @records.past
+      and @records.discards == old @records.discards
   }
+
+  claim if (old self).swaps_to_no_discard() { @swaps_to_no_discard() }
 
   if @is_sample and not files.is_empty() { self = Day {} }
   for loaded in files {

@@ -69,9 +69,9 @@ fn Index.past_item(self, past: [PastItem], item: PastItem) -> Item {
 }
 
 fn Index.add_past(self, edit items: Map<Id, Item>, past: [PastItem]) {
-  proved require past == @records.past
-  claim if are_as_written(@records, old items) { are_as_written(@records, items) }
-  claim covers_past(items, @records, past) and every id, _ in old items { items.has(id) }
+  proved require past == @records.past and @records == @whole
+  claim if are_as_written(@whole, old items) { are_as_written(@whole, items) }
+  claim covers_past(items, @whole, past) and every id, _ in old items { items.has(id) }
 
   for place, item in past {
     invariant if are_as_written(@records, old items) { are_as_written(@records, items) }

@@ -157,7 +157,9 @@ pub fn new_warnings(before: Check, after: Check) -> List<Text> {
 
 // Which batches a leftover went into, or may have, since throwing it out doesn't clear them.
 pub fn still_in_text(kitchen: Kitchen, batches: [Batch], leftover: Tag) -> Text? {
-  users = batches.filter(it => kitchen.inputs(batch_id(it.number)).any(input => input.id == leftover.id()))
+  users = batches.filter(
+    it => kitchen.inputs(batch_id(it.number)).any(input => input.id == leftover.id())
+  )
   if users.is_empty() { return none }
   "It still counts in {listed(users.map(it => it.number))}, which may already have been made with it."
 }

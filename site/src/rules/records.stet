@@ -111,6 +111,11 @@ pub fn Records.discards_before(self, cooked: Cooked) -> Size {
   @discards.find_where(it => it.cooked.has(cooked)) else @discards.size
 }
 
+// Making the keys for every row would slow each check, and most days have no need of them.
+pub fn Records.discards_before_row(self, batch: Batch) -> Size {
+  if @discards.is_empty() { 0 } else { @discards_before(batch.cooked()) }
+}
+
 // Those that were on hand once `count` had been thrown out.
 pub fn Records.leftovers_after(self, count: Size) -> List<Leftover> {
   proved require count <= @discards.size
@@ -120,10 +125,23 @@ pub fn Records.leftovers_after(self, count: Size) -> List<Leftover> {
   @leftovers.filter(it => not gone.has(it.tag()))
 }
 
-pub fn Records.leftovers_on_hand(self) -> List<Leftover> { @leftovers_after(@discards.size) }
+pub fn Records.leftovers_on_hand(self) -> List<Leftover> {
+  claim every it: Leftover {
+    result.has(it) == (@leftovers.has(it) and not @is_thrown_out(it.tag()))
+  }
+
+  @leftovers_after(@discards.size)
+}
 
 // This service's batches, and then the leftovers that are on hand.
 pub fn Records.pans(self) -> List<Pan> {
+  claim every batch in @batches { result.has(Pan { batch }) }
+  claim every it in @leftovers { @is_thrown_out(it.tag()) or result.has(it.pan()) }
+  claim every pan in result {
+    pan.origin is none
+      or (not @is_thrown_out(pan.tag()) and any it in @leftovers { it.origin == pan.origin })
+  }
+
   @batches.map(batch => Pan { batch }) + @leftovers_on_hand().map(leftover => leftover.pan())
 }
 

@@ -50,9 +50,7 @@ pub fn Shelf.named(self, key: Str) -> List<Id> {
 
 pub fn Shelf.numbered(self, key: Str) -> List<Id> {
   claim every id: Id {
-    result.has(id) == any it in @all {
-      names.key(it.batch.number) == key and id == :past(it.origin.place)
-    }
+    result.has(id) == (id is :past(place) and written.numbers_leftover(@all, key, place))
   }
 
   @keys.filter(it => it.number == key).map(it => Id.past(it.place))

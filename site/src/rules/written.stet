@@ -3,7 +3,9 @@
 import ./concerns { Concern }
 import ./kitchen { Chain, Id }
 import ./names { key }
-import ./records { Batch, Cooked, Discard, Ingredient, Leftover, PastInput, PastItem, Recipe, Records, Use }
+import ./records {
+  Batch, Cooked, Discard, Ingredient, Leftover, PastInput, PastItem, Recipe, Records, Use,
+}
 
 pub spec fn has_label(ingredients: [Ingredient], name_key: Str) -> Bool {
   any ingredient in ingredients { key(ingredient.name) == name_key }
@@ -68,6 +70,12 @@ pub spec fn names_leftover(leftovers: [Leftover], name_key: Str, place: Int) -> 
   any it in leftovers {
     it.origin.place == place
       and (key(it.batch.number) == name_key or key(it.batch.recipe) == name_key)
+  }
+}
+
+pub spec fn numbers_leftover(leftovers: [Leftover], number_key: Str, place: Int) -> Bool {
+  any it in leftovers {
+    it.origin.place == place and key(it.batch.number) == number_key
   }
 }
 
@@ -240,7 +248,9 @@ pub spec fn discards_before(records: Records, cooked: Cooked) -> Int {
 }
 
 pub spec fn is_discarded(discards: [Discard], leftover: Leftover) -> Bool {
-  any it in discards { it.tag.number == leftover.batch.number and it.tag.origin == leftover.origin }
+  any it in discards {
+    it.tag.number == leftover.batch.number and it.tag.origin == leftover.origin
+  }
 }
 
 // The records without the first `count` leftovers that were thrown out.
@@ -262,14 +272,24 @@ pub spec fn for_sauce(records: Records, name_key: Str) -> Records {
   after_discards(records, discards_before(records, Cooked { recipe: name_key }))
 }
 
-// The row gives the number of a leftover that had been thrown out, and can mean no other batch.
+// It's the number of a leftover that had been thrown out by `then`, and can mean no other batch.
+pub spec fn may_mean_discard(
+  kept: [Leftover],
+  then: Records,
+  batch: Batch,
+  number_key: Str,
+  id: Id,
+) -> Bool {
+  opaque
+  id is :past(place)
+    and numbers_leftover(kept, number_key, place)
+    and not has_kept_number(then.leftovers, number_key)
+    and (number_key == key(batch.number) or not has_number(then.batches, number_key))
+}
+
 pub spec fn is_named_late(kept: [Leftover], then: Records, batch: Batch, id: Id) -> Bool {
   opaque
-  any use in batch.used {
-    not has_kept_number(then.leftovers, key(use.name))
-      and (key(use.name) == key(batch.number) or not has_number(then.batches, key(use.name)))
-      and any it in kept { key(it.batch.number) == key(use.name) and id == :past(it.origin.place) }
-  }
+  any use in batch.used { may_mean_discard(kept, then, batch, key(use.name), id) }
 }
 
 pub spec fn is_in_row(records: Records, batch: Batch, id: Id) -> Bool {
@@ -282,7 +302,8 @@ pub spec fn went_into(records: Records, part: Id, whole: Id) -> Bool {
     :batch(number) => any batch in records.batches {
       key(batch.number) == number and is_in_row(records, batch, part)
     }
-    :recipe(it) => not is_on_record(for_sauce(records, it), it) and is_in_recipe(for_sauce(records, it), it, part)
+    :recipe(it) => not is_on_record(for_sauce(records, it), it)
+      and is_in_recipe(for_sauce(records, it), it, part)
     :past(place) => records.past.get(place) is some(item) and is_among(records, item.inputs, part)
     :ingredient(_) | :unread(_) => false
   }
