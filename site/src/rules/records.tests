@@ -76,3 +76,19 @@ test "a tab that hasn't heard of it can't serve it or keep it" {
   Change.close("Friday", [tag]).apply(edit day)
   expect day.records.leftovers == [] and day.records.past == [] and day.records.discards == []
 }
+
+const saved_with_leftover = `
+  {"records":{"ingredients":[{"name":"Dal","concerns":["milk"]}],
+  "batches":[{"number":"T1","recipe":"Dal","station":"Hot"}],
+  "leftovers":[{"batch":{"number":"B1","recipe":"Dal"},"origin":{"service":"Monday","place":0}}],
+  "past":[{"name":"Dal","detail":"B1 of Monday","inputs":[{"place":1}]},
+    {"name":"Dal","detail":"as of Monday","label":"dal","concerns":["milk"]}]},
+  "decisions":{"hot\ndal":{"serving":"B1","serving_origin":{"service":"Monday","place":0}}}}
+  `
+
+test "a day that was saved before anything could be thrown out has its leftover, and can lose it" {
+  var day = json.decode<Day>(saved_with_leftover)
+  expect dish(day, "Dal").served_tags() == [tag_of(day, "B1 of Monday")]
+  throw_out(edit day, "B1 of Monday")
+  expect on_hand(day) == ["T1"] and dish(day, "Dal").served_tags() == [tag_of(day, "T1")]
+}
