@@ -1,7 +1,7 @@
 import test_tabs { css, open_tab }
 import ./driving {
   add_rows, chains, close_service, load, load_batches, load_sheet, notices, open_dish, put_on_line,
-  open_screen, remark, warnings,
+  open_screen, remark, throw_out, warnings,
 }
 
 with test_tabs
@@ -235,6 +235,14 @@ test "a large hall is added to, closed with everything kept, and numbered afresh
   expect tab.texts(css("h1")) == ["5 of 150 dishes have a wrong or missing card"]
   expect chains(tab)
     == ["Anchovies as of Monday Sauce 0 S0 of Monday shared number, may be this batch Dish 0 D0"]
+
+  throw_out(tab, "S0 of Monday")
+  expect notices(tab)[1..]
+    == ["It still counts in S1 and D0, which may already have been made with it."]
+  add_rows(tab, "D151,Dish 0,Station 9,S0")
+  expect notices(tab) == ["Added 1 batch from your text."]
+  open_screen(tab, "The line")
+  expect remark(tab, "Dish 0") == "Has fish"
 }
 
 test "nothing that's clicked or typed at random breaks the page" {
