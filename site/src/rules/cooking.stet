@@ -394,8 +394,6 @@ fn Index.note_unmatched(self, edit unmatched: Map<Text, Text>, mentions: [Text],
   claim have_no_labels(@whole, unmatched.values())
 
   for name in mentions {
-    invariant have_no_labels(@whole, unmatched.values())
-
     key = names.key(name)
     if not @ingredients.has(key) and @meanings(name, recipe).has(:ingredient(key)) {
       _ = unmatched.get_or_insert(key, name)
