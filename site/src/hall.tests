@@ -35,3 +35,19 @@ pub fn Hall.open(self) -> BrowserTab {
   open_screen(tab, "The line")
   tab
 }
+
+// A pilaf of rice and one other food, with one batch and one card.
+pub fn pilaf_with(
+  food: Str,
+  title: Str = "Pilaf",
+  contains: Str = "none",
+  claims: Str = "",
+  station: Str = "Hot",
+) -> Hall {
+  Hall {
+    labels: "Rice,none\nPeanut oil,peanuts\nHoney,honey\nButter,milk\nBacon,pork\nTub,",
+    recipes: "Pilaf,Rice; {food}",
+    batches: "B1,Pilaf,\"{station}\"",
+    cards: "\"{title}\",\"{station}\",\"{contains}\",\"{claims}\"",
+  }
+}
