@@ -83,6 +83,12 @@ pub fn Card.plain_cautions(self) -> List<Text> {
   )
 }
 
+// It still tells of all that an earlier card warned of.
+pub spec fn Card.heeds(self, earlier: Card) -> Bool {
+  (every concern in earlier.cautions() { @listed.has(concern) })
+    and (if earlier.has_general_caution() { @shows_general_caution() })
+}
+
 // This card, with a caution if it would otherwise lose all that an earlier one had.
 pub fn Card.heeding(self, earlier: Card) -> Card {
   claim if earlier.shows_general_caution() or earlier.has_general_caution() {

@@ -148,3 +148,83 @@ test "a caution in a title stays there, with no all-clear under it" {
 test "a card that lists unknown contents for nothing keeps its caution word for word" {
   expect new_lines("unknown; Not for kiwi allergies", "Vegan") == "Not for kiwi allergies"
 }
+
+table Filler | text: Str {
+  ask        | "ask"
+  about      | "about"
+  could      | "could"
+  contain    | "contain"
+  traces     | "traces"
+  of         | "of"
+  from       | "from"
+  safe       | "safe for"
+  negation   | "not"
+  denial     | "no"
+  freedom    | "free"
+  vegan      | "vegan"
+  joiner     | "and"
+  comma      | ","
+  slash      | "/"
+  bracketed  | "(also)"
+}
+
+table Allergen | text: Str {
+  nuts         | "nuts"
+  tree_nuts    | "Tree Nut"
+  almond       | "almond"
+  dairy        | "dairy"
+  sesame       | "SESAME"
+  celiacs      | "celiacs"
+  allergens    | "allergens"
+  allergy      | "food-allergy"
+}
+
+type Fillers = List<Filler> where it.size <= 3
+
+// Nobody can say what these words mean, but they aren't a clear claim.
+fn words_about(allergen: Allergen, before: Fillers, after: Fillers) -> Text {
+  words = before.map(it => it.text) + ["nearby", allergen.text, "today"] + after.map(it => it.text)
+  words.join(" ")
+}
+
+test "no words about allergens are corrected into the all-clear, under Claims or Contains" (
+  allergen: Allergen,
+  before: Fillers,
+  after: Fillers,
+) {
+  words = words_about(allergen, before, after)
+  for posted in [
+    card_in("Pilaf", "none", words),
+    card_in("Pilaf", "none", "Vegan; {words}"),
+    card_in("Pilaf", "none", "Vegan | Vegan ({words})"),
+    card_in("Pilaf", words, "Vegan"),
+    card_in("Pilaf", "Not {words}", "Vegan"),
+  ] {
+    new_card = posted.corrected(dish_with([:honey]))
+    expect face_of(new_card).lead != :all_clear
+    expect face_of(new_card.corrected(dish_with([:pork]))).lead != :all_clear
+  }
+}
+
+test "under Claims, such words are left off, and the card says to ask whatever else it says" {
+  words = each("Ask about {each(Allergen.all).text}", "Nuts", "Not GF", "Eggless on request")
+  expect new_lines("", "{words}; Halal") == "ASK"
+  expect new_lines("soy", "Sesame-free; {words}") == "Sesame-free | Contains Soy | ASK"
+  expect new_lines("", "May contain kiwi; {words}") == "May contain kiwi | ASK"
+  expect new_lines("", "{words}; may contain soy, milk") == "Contains Milk Soy | ASK"
+  expect new_lines("unknown", words) == "ASK"
+  expect card_in("Pilaf", "", words).corrected(dish_with([:unknown]))
+    == Card { title: "Pilaf", listed: [:unknown] }
+}
+
+test "a clear claim or a known warning needs no such line, and nor do words about other things" {
+  (claims, lines) = each(
+    ("Gluten/dairy free", "Gluten-free | Dairy-free | Contains no major allergens"),
+    ("Halal; Vegan on request; Ask about pork", "Contains no major allergens"),
+    ("Risk of traces of sesame", "Contains Sesame"),
+    ("Unsafe for egg/soy allergies", "Contains Egg Soy"),
+    ("Not suitable for egg and soy allergies", "Contains Egg Soy"),
+    ("May also contain traces of other allergens", "May also contain traces of other allergens"),
+  )
+  expect new_lines("", claims) == lines
+}

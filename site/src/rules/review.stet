@@ -94,9 +94,7 @@ fn new_card_for(posted: Posted?, decision: Decision, findings: [Finding]) -> Car
     every finding in findings { not new_card.denies(finding.concern) }
   }
 
-  claim if result is some(new_card) and posted is some(it) and it.card.has_general_caution() {
-    new_card.shows_general_caution()
-  }
+  claim if result is some(new_card) and posted is some(it) { new_card.heeds(it.card) }
 
   if decision.is_pulled { return none }
   wording = try decision.wording
@@ -174,13 +172,9 @@ pub spec fn Review.has_only_confirmed_words(self) -> Bool {
     and (if @status() == :right { @decision.confirmed.has(@card().words()) })
 }
 
-// However she has reworded it, a card with a general caution is replaced by one that has one.
+// However she has reworded it, the new card heeds each caution on the one that it replaces.
 pub spec fn Review.keeps_caution(self) -> Bool {
-  if @replacement is some(new_card)
-      and @posted is some(posted)
-      and posted.card.has_general_caution() {
-    new_card.shows_general_caution()
-  }
+  if @replacement is some(new_card) and @posted is some(posted) { new_card.heeds(posted.card) }
 }
 
 pub spec fn Review.is_true_of(self, kitchen: Kitchen) -> Bool {
