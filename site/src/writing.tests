@@ -147,7 +147,7 @@ test "an unclear claim is shown as it was written, and counts against the card" 
   tab = open(Pilaf { used: beef, claims: "Vegan on request; GF if you ask" })
   expect warnings(tab) == ["It has meat The card can't claim “Vegan on request”. {beef} Pilaf B1"]
   expect tab.texts(css(".posted del")) == ["Vegan on request"]
-  expect new_card(tab) == "Pilaf Contains no major allergens"
+  expect new_card(tab) == "Pilaf May be unsuitable for some diners. Please ask staff."
 }
 
 test "“Not suitable for nut allergies” doesn't put “Nut-free” on a card" {

@@ -1,12 +1,18 @@
 // Where a card disagrees with a dish, and how to write one that doesn't.
 import json { Json }
-import ./cautions { cautions_in, is_general_caution, is_plain_caution, stand_in }
+import ./cautions {
+  cautions_in, has_unread_caution, is_general_caution, is_plain_caution, mentions_allergens,
+  stand_in,
+}
 import ./concerns { Concern, in_order }
-import ./denials { is_denial }
+import ./denials { is_denial, is_plain_denial }
 import ./entries { is_food, unclear_promise_in }
 import ./kitchen { Finding, has_unknown }
 import ./promises { Promise }
-import ./titles { denial_in, is_hedged, promises_in, without_promises, without_promises_or_denials }
+import ./titles {
+  denial_in, is_hedged, is_only_claims, promises_in, without_promises, without_promises_or_denials,
+  words_beside_claims,
+}
 
 // `listed` has :unknown if the card says that some contents aren't known. `also_listed` has the
 // other words under Contains. A new card repeats kiwi or a plain caution, but never a claim.
@@ -47,11 +53,15 @@ pub fn Card.denials(self) -> List<Text> {
   denials
 }
 
+// The entries under Claims that aren't clear claims.
+fn Card.unread_claims(self) -> List<Text> {
+  @promises.filter(promise => not promise.is_printable()).map(promise => promise.label())
+}
+
 // The allergens that it warns of in words that a new card may not repeat.
 pub fn Card.cautions(self) -> List<Concern> {
-  unread = @promises.filter(promise => not promise.is_printable()).map(promise => promise.label())
   remarks = @also_listed.filter(entry => not is_food(entry))
-  ([@title] + unread + remarks).flat_map(words => cautions_in(words))
+  ([@title] + @unread_claims() + remarks).flat_map(words => cautions_in(words))
 }
 
 // It has one where a new card can, which is in its title or on a line of its own.
@@ -83,30 +93,76 @@ pub fn Card.plain_cautions(self) -> List<Text> {
   )
 }
 
-// It still tells of all that an earlier card warned of.
+// Whether an entry under Claims speaks of allergens in words that aren't read.
+pub fn Card.has_unread_caution(self) -> Bool {
+  has_unread_caution(@unread_claims().map(words => @without_clear_claims(words)))
+}
+
+// An unclear claim is kept with the entries round it, such as the "GF" in "Vegan option, GF".
+fn Card.without_clear_claims(self, words: Str) -> Text {
+  words.split(',').list().filter(entry => not @makes_clearly(entry)).join(",")
+}
+
+fn Card.makes_clearly(self, entry: Str) -> Bool {
+  is_only_claims(entry) and promises_in(entry).all(promise => @promises.has(promise))
+}
+
+// Whether it speaks of allergens in any other words that a new card leaves off, as in "Not tested
+// for nuts" under Contains.
+pub fn Card.has_unread_remark(self) -> Bool {
+  remarks = @also_listed.filter(entry => not is_food(entry) and not is_plain_denial(entry))
+  remarks.any(remark => mentions_allergens(words_beside_claims(remark)))
+}
+
+// It still tells of all that an earlier card warned of, or may have.
 pub spec fn Card.heeds(self, earlier: Card) -> Bool {
   (every concern in earlier.cautions() { @listed.has(concern) })
     and (if earlier.has_general_caution() { @shows_general_caution() })
+    and (if earlier.has_unread_caution() { @also_listed.has(stand_in) or @listed.has(:unknown) })
+    and (if earlier.has_unread_remark() { @shows_general_caution() or not @listed.is_empty() })
 }
 
-// This card, with a caution if it would otherwise lose all that an earlier one had.
-pub fn Card.heeding(self, earlier: Card) -> Card {
+// This card, with what it needs so that its correction heeds an earlier one.
+pub fn Card.heeding(self, earlier: Card, findings: [Finding]) -> Card {
+  claim result
+    == Card { ..self, listed: @listed + earlier.cautions(), also_listed: result.also_listed }
   claim if earlier.shows_general_caution() or earlier.has_general_caution() {
     @has_general_caution() or result.shows_general_caution()
   }
 
-  claim if @has_general_caution() { result == self }
-  claim result == Card { ..self, also_listed: result.also_listed }
+  claim result.also_listed == @also_listed or result.shows_general_caution()
+  claim if earlier.has_unread_caution() and not has_unknown(findings) {
+    result.also_listed.has(stand_in) and is_food(stand_in)
+  }
+
+  claim if earlier.has_unread_remark() {
+    @has_general_caution()
+      or result.shows_general_caution()
+      or not result.listed.is_empty()
+      or any it in findings { it.concern.must_be_listed }
+  }
+
   claim every entry in @also_listed { result.also_listed.has(entry) }
   claim every entry in result.also_listed {
     @also_listed.has(entry) or (entry == stand_in and is_food(entry))
   }
 
-  if not earlier.has_general_caution() or @has_general_caution() { return self }
+  claim result.also_listed == @also_listed
+    or earlier.has_unread_caution()
+    or (not @has_general_caution()
+      and (earlier.has_general_caution() or earlier.has_unread_remark()))
+
+  var card = Card { ..self, listed: @listed + earlier.cautions() }
+  lists_nothing = card.listed.is_empty() and not findings.any(it => it.concern.must_be_listed)
+  needs_caution = earlier.has_general_caution() or (lists_nothing and earlier.has_unread_remark())
+  needs_stand_in = (needs_caution and not @has_general_caution())
+    or (earlier.has_unread_caution() and not has_unknown(findings))
+  if not needs_stand_in { return card }
 
   // No proof can read these words, so they're checked here.
   if not (is_general_caution(stand_in) and is_food(stand_in)) { panic("the stand-in only warns") }
-  Card { ..self, also_listed: @also_listed + [Text(stand_in)] }
+  if not @also_listed.has(stand_in) { card.also_listed.push(stand_in) }
+  card
 }
 
 pub fn Card.omits(self, concern: Concern) -> Bool {
@@ -172,31 +228,33 @@ pub fn Card.may_promise(self, promise: Promise, findings: [Finding]) -> Bool {
     and @cautions().all(concern => not promise.is_broken_by(concern))
 }
 
-// The other words of a new card with this title.
-fn Card.words_to_repeat(self, title: Str, is_unknown: Bool) -> List<Text> {
+// The other words of a new card with this title and these allergens.
+fn Card.words_to_repeat(self, title: Str, listed: [Concern], findings: [Finding]) -> List<Text> {
   claim every entry in result {
-    is_food(entry) or (is_plain_caution(entry) and not is_unknown)
+    is_food(entry) or (is_plain_caution(entry) and not has_unknown(findings))
   }
 
   claim every entry: Text {
     entry == stand_in
       or result.has(entry)
         == ((@also_listed.has(entry) and is_food(entry))
-          or (@plain_cautions().has(entry) and not is_unknown))
+          or (@plain_cautions().has(entry) and not has_unknown(findings)))
   }
 
   claim if @shows_general_caution() or @has_general_caution() {
     is_general_caution(title) or any entry in result { is_general_caution(entry) }
   }
 
+  claim if @also_listed.has(stand_in) and is_food(stand_in) { result.has(stand_in) }
+
   foods = @also_listed.filter(entry => is_food(entry))
-  also_listed = if is_unknown {
+  also_listed = if has_unknown(findings) {
     foods
   } else {
     foods.filter(entry => not is_plain_caution(entry)) + @plain_cautions()
   }
 
-  Card { title, also_listed }.heeding(self).also_listed
+  Card { title, listed, also_listed }.heeding(self, findings).also_listed
 }
 
 // Returns the card that's nearest to this one and true of the dish.
@@ -223,6 +281,7 @@ pub fn Card.corrected(self, findings: [Finding]) -> Card {
   }
 
   claim if @shows_general_caution() or @has_general_caution() { result.shows_general_caution() }
+  claim if @also_listed.has(stand_in) and is_food(stand_in) { result.also_listed.has(stand_in) }
 
   // A correction loses no allergen that the card told of, and keeps each claim that it may.
   claim every concern in @listed { result.listed.has(concern) }
@@ -276,7 +335,7 @@ pub fn Card.corrected(self, findings: [Finding]) -> Card {
   card = Card {
     title,
     listed,
-    also_listed: @words_to_repeat(title, has_unknown(findings)),
+    also_listed: @words_to_repeat(title, listed, findings),
     promises: promises.filter(promise => @may_promise(promise, findings)),
   }
 

@@ -2,9 +2,9 @@
 // sheets can't see cross-contact, so the posted card may be the only record of it.
 import unicode
 import ./concerns { Concern }
-import ./denials { is_caution, is_denial, promises_against, words_of }
+import ./denials { is_caution, is_denial, is_plain_denial, promises_against, words_of }
 import ./entries { unclear_promise_in }
-import ./promises { promise_against }
+import ./promises { Promise, promise_against, promise_named }
 import ./titles { promises_in }
 
 // Each is followed by what may be there.
@@ -30,31 +30,48 @@ fn is_disclaimer(words: [Text]) -> Bool {
   begins_with_any(words, disclaimers)
 }
 
+// Whether these words deny what comes next, as in "No traces" or "free from traces". "Could
+// contain" and "Risk of" don't.
+fn denies_next(words: [Text]) -> Bool {
+  match words {
+    [.., "no" | "never" | "without"] | [.., "no", _, "of"] | [.., "free", "from" | "of"] => true
+    [.., "not" | "never" | "cannot", "contain"] => true
+    else => false
+  }
+}
+
 // The words that a warning is about, if one begins at a position.
 fn warned_at(words: [Text], at: Size) -> List<Text> {
   rest = words[at..]
   if is_disclaimer(rest) { return copy rest }
-
-  // "No traces of nuts" is a denial.
-  is_denied = words[..at].last() is some("no" | "never" | "without" | "contain" | "from" | "of")
-  if is_denied or not begins_with_any(rest, alerts) { return [] }
+  if denies_next(words[..at]) or not begins_with_any(rest, alerts) { return [] }
 
   // The warning ends where a denial begins, as in "may contain nuts, gluten-free".
   end = rest.find_where(word => word is "no" | "without" | "free") else return copy rest
   copy rest[..if rest[end] == "free" { end - 1 } else { end }]
 }
 
-pub fn cautions_in(text: Str) -> List<Concern> {
-  words = words_of(text).map(word => {
+fn with_celiac_as_gluten(text: Str) -> List<Text> {
+  words_of(text).map(word => {
     if word is "celiac" | "celiacs" | "coeliac" | "coeliacs" { Text("gluten") } else { word }
   })
+}
 
+fn allergens_of(promises: [Promise]) -> List<Concern> {
+  var concerns = List<Concern>()
+  for promise in promises {
+    if promise == :nut_free { concerns += [:peanuts, :tree_nuts] }
+    if promise is :free_of(concern) and concern.must_be_listed { concerns.push(concern) }
+  }
+
+  concerns
+}
+
+pub fn cautions_in(text: Str) -> List<Concern> {
+  words = with_celiac_as_gluten(text)
   var concerns = List<Concern>()
   for at in 0..words.size {
-    for promise in promises_against(warned_at(words, at).join(" ")) {
-      if promise == :nut_free { concerns += [:peanuts, :tree_nuts] }
-      if promise is :free_of(concern) and concern.must_be_listed { concerns.push(concern) }
-    }
+    concerns += allergens_of(promises_against(warned_at(words, at).join(" ")))
   }
 
   concerns
@@ -145,6 +162,35 @@ pub fn is_plain_caution(entry: Str) -> Bool {
     and sentences_in(entry).all(sentence => promises_nothing(sentence))
 }
 
-// What a new card says if it can't repeat a general caution. A card that said nothing would be
-// taken for the all-clear.
+// The allergens that some words name in any way, even as "almond", "GF" or "eggless".
+fn allergens_named(text: Str) -> List<Concern> {
+  words = with_celiac_as_gluten(text)
+  plurals = words.filter_map(word => promise_against("{word}s"))
+  claims = promises_in(text) + words.map(word => promise_named(word))
+  allergens_of(promises_against(words.join(" ")) + plurals + claims)
+}
+
+pub fn mentions_allergens(text: Str) -> Bool {
+  words_of(text).any(word => word.contains("allerg")) or not allergens_named(text).is_empty()
+}
+
+// "Soy allergies" is only a piece of "Unsafe for egg/soy allergies".
+fn is_piece_of(warning: Str, entry: Str) -> Bool {
+  if not warning.contains(entry) { return false }
+  (named, warned) = (allergens_named(entry), cautions_in(warning))
+  not named.is_empty() and named.all(concern => warned.has(concern))
+}
+
+// Whether one of these entries speaks of allergens, and is neither a known warning nor just a list
+// of what's absent. There's no end to the ways of wording a caution, so it may be one.
+pub fn has_unread_caution(entries: [Text]) -> Bool {
+  entries.any(entry => {
+    mentions_allergens(entry)
+      and not (has_warning(entry) or is_plain_denial(entry))
+      and not entries.any(other => is_piece_of(other, entry))
+  })
+}
+
+// What a new card says if it can't repeat a caution. A card that said nothing would be taken for
+// the all-clear.
 pub const stand_in = "May be unsuitable for some diners. Please ask staff."

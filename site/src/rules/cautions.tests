@@ -221,6 +221,7 @@ test "a clear claim or a known warning needs no such line, and nor do words abou
   (claims, lines) = each(
     ("Gluten/dairy free", "Gluten-free | Dairy-free | Contains no major allergens"),
     ("Halal; Vegan on request; Ask about pork", "Contains no major allergens"),
+    ("Vegan option, nut-free", "Nut-free | Contains no major allergens"),
     ("Risk of traces of sesame", "Contains Sesame"),
     ("Unsafe for egg/soy allergies", "Contains Egg Soy"),
     ("Not suitable for egg and soy allergies", "Contains Egg Soy"),

@@ -1,6 +1,6 @@
 // Reading and writing the lists that a sheet keeps in one cell.
 import ./cards { Card }
-import ./cautions { cautions_in, is_general_caution, is_plain_caution }
+import ./cautions { cautions_in, has_unread_caution, is_general_caution, is_plain_caution }
 import ./concerns { Concern, concerns_implied, concerns_named, in_order }
 import ./denials {
   begins_with_not, casts_doubt, ends_in_denial, is_caution, is_denial, is_plain_denial,
@@ -389,7 +389,8 @@ fn promises_under_claims(cell: Str) -> List<Promise> {
     if not doubtful.is_empty() { promises.push(unclear_promise(words, doubtful)) }
   }
 
-  with_general_cautions(cell, promises + parted_cautions(cell, promises))
+  kept = with_general_cautions(cell, promises + parted_cautions(cell, promises))
+  kept + absorbed_cautions(cell, kept)
 }
 
 // Puts each plain caution in place of the pieces that it was split into. Any other general caution
@@ -415,6 +416,24 @@ fn parted_cautions(cell: Str, promises: [Promise]) -> List<Promise> {
   kept = promises.flat_map(promise => cautions_in(promise.label()))
   parted = claim_groups(cell).filter(group => not cautions_in(group).all(it => kept.has(it)))
   parted.map(group => Promise.other(group))
+}
+
+// Each entry about allergens that has left no sign, because the claim in it is also made clearly,
+// as in "Vegan; Vegan (ask about nuts)".
+fn absorbed_cautions(cell: Str, promises: [Promise]) -> List<Promise> {
+  claim every promise in result { not promise.is_printable() }
+
+  if (Card { title: "", promises }).has_unread_caution() { return [] }
+  kept = promises.filter(it => not it.is_printable()).map(it => it.label())
+  absorbed = claim_groups(cell).flat_map(group => {
+    clear = stretches_of(group).filter(words => is_only_claims(words))
+    split_at_slashes(group).flat_map(entry => phrases_in(entry)).filter(phrase => {
+      has_unread_caution([phrase])
+        and not (clear.any(it => it.contains(phrase)) or kept.any(it => it.contains(phrase)))
+    })
+  })
+
+  absorbed.map(phrase => Promise.other(phrase))
 }
 
 spec fn is_written(promise: Promise, contains: Str, claims: Str) -> Bool {

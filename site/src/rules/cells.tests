@@ -1,4 +1,5 @@
 import ../pilaf { Pilaf }
+import ./cautions { stand_in }
 import ./concerns { Concern }
 import ./promises { Promise }
 
@@ -71,7 +72,9 @@ fn expect_broken(card: Card, absent: Absent) {
   expect Card { ..card, listed: [absent.concern] }.denies(absent.concern)
 
   new_card = Card { ..card, listed: [absent.concern] }.corrected([])
-  expect new_card.also_listed == [] and not new_card.title.contains(absent.word)
+  expect not new_card.title.contains(absent.word)
+  is_unclear = card.promises.any(promise => promise is :unclear(_, _))
+  expect new_card.also_listed == [] or (is_unclear and new_card.also_listed == [stand_in])
 }
 
 test "a dish breaks a denial of anything in it, wherever on the card that's written" (
@@ -305,8 +308,11 @@ test "an entry under Contains that only may be a claim is checked, and isn't rep
   )
   posted = Card { ..card_in("Pilaf", entry, ""), listed: [:milk] }
   expect posted.denies(:milk)
+
+  // Milk that's named outside a claim may be a caution, so there's no all-clear.
+  also_listed: List<Text> = if entry.starts_with("milk (") { [stand_in] } else { [] }
   expect card_in("Pilaf", entry, "").corrected([])
-    == Card { title: "Pilaf", listed: concerns_named(cautions) }
+    == Card { title: "Pilaf", listed: concerns_named(cautions), also_listed }
 }
 
 test "a caution lists nothing and claims nothing" {

@@ -48,6 +48,7 @@ pub fn face_of(card: Card) -> Face {
   claim if card.admits_to_unknown() { result.rules_nothing_out() }
   claim every concern: Concern { result.tells_of(concern) == card.listed.has(concern) }
   claim if card.shows_general_caution() { result.lead != :all_clear }
+  claim if result.lead == :all_clear { card.listed.is_empty() and card.also_listed.is_empty() }
   claim result.title == card.title
   claim result.cautions == card.also_listed.filter(entry => is_general_caution(entry))
   claim result.others == card.also_listed.filter(entry => not is_general_caution(entry))
@@ -96,6 +97,13 @@ pub fn printout_of(review: Review) -> Printout? {
   Printout { card, footer }
 }
 
+spec fn may_warn(card: Card) -> Bool {
+  (any concern: Concern { card.cautions().has(concern) })
+    or card.has_general_caution()
+    or card.has_unread_caution()
+    or card.has_unread_remark()
+}
+
 // Rules 1, 2 and 6, of all that's on the paper.
 pub proof fn prints_the_truth(kitchen: Kitchen, review: Review) {
   require review.is_true_of(kitchen)
@@ -123,8 +131,6 @@ pub proof fn prints_the_truth(kitchen: Kitchen, review: Review) {
   }
 
   claim if printout_of(review) returns some(printout) and face_of(printout.card) returns face {
-    if review.posted is some(posted) and posted.card.has_general_caution() {
-      face.lead != :all_clear
-    }
+    if review.posted is some(posted) and may_warn(posted.card) { face.lead != :all_clear }
   }
 }

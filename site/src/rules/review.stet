@@ -99,7 +99,7 @@ fn new_card_for(posted: Posted?, decision: Decision, findings: [Finding]) -> Car
   if decision.is_pulled { return none }
   wording = try decision.wording
   old_card = posted?.card else return wording.corrected(findings)
-  card = wording.heeding(old_card).corrected(findings)
+  card = wording.heeding(old_card, findings).corrected(findings)
 
   is_good_as_it_is = old_card.warnings(findings).is_empty()
     and (wording.says_the_same(old_card) or card.says_the_same(old_card))

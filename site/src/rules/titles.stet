@@ -168,6 +168,8 @@ fn split(title: Str) -> (Text, List<Promise>) {
 
 pub fn promises_in(title: Str) -> List<Promise> { split(title).1 }
 
+pub fn words_beside_claims(text: Str) -> Text { split(text).0 }
+
 const harmless_words = [
   "&", "100%", "a", "all", "also", "and", "certified", "completely", "diet", "diets", "dish",
   "friendly", "fully", "is", "made", "naturally", "organic", "recipe", "this", "today",

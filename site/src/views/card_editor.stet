@@ -18,7 +18,7 @@ import ./ticks { set_ticked }
 pub view CardEditor(review: Review, on.close) {
   var draft = review.decision.wording else review.card()
 
-  live preview = @draft.heeding(review.card()).corrected(review.findings)
+  live preview = @draft.heeding(review.card(), review.findings).corrected(review.findings)
 
   fn save() {
     if @draft.title.is_blank() { return }
@@ -61,7 +61,7 @@ pub view CardEditor(review: Review, on.close) {
 // Meat and the like needn't be listed, so they're only offered if the posted card has them.
 view Allergens(edit draft: Card, review: Review) {
   live found = review.findings.map(finding => finding.concern)
-  live cautions = @draft.cautions()
+  live cautions = @draft.cautions() + review.card().cautions()
   live offered = Concern.all.filter(it => it.must_be_listed or review.card().listed.has(it))
 
   <fieldset class="chips">
@@ -112,14 +112,15 @@ view OtherWords(edit draft: Card, review: Review) {
 }
 
 view Claims(edit draft: Card, review: Review) {
-  live made = @draft.corrected(review.findings).all_promises()
+  live heeding = @draft.heeding(review.card(), review.findings)
+  live made = @heeding.corrected(review.findings).all_promises()
   live offered =
     Set.of(usual + review.card().promises).keys().filter(it => not is_plain_caution(it.label()))
   live unchecked = @offered.filter(it => it is :other(_)).map(it => "“{it.label()}”")
 
   // A claim that's in the title is taken back by editing the title.
   fn is_settled(promise: Promise) -> Bool {
-    not @draft.may_promise(promise, review.findings) or promises_in(@draft.title).has(promise)
+    not @heeding.may_promise(promise, review.findings) or promises_in(@draft.title).has(promise)
   }
 
   <fieldset class="chips">
