@@ -24,6 +24,12 @@ pub const thursday = Hall {
     """,
 }
 
+// The same day with no pie, so that B4 is the pilaf.
+pub const short_thursday = Hall {
+  ..thursday,
+  batches: "B1,Broth,,Harbor stock instead of Plain stock\nB2,Gravy,,B1\nB3,Broth\nB4,Pilaf,Hot,B3",
+}
+
 pub fn add(edit day: Day, rows: Str) {
   Change.add_batches(sheets.read("{batch_headings}\n{rows}").records.batches).apply(edit day)
 }

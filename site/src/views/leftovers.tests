@@ -4,7 +4,7 @@ import ../driving {
   put_on_line, open_dish, relabel, remark, throw_out,
 }
 import ../hall { Hall }
-import ../thursday { thursday }
+import ../thursday { short_thursday, thursday }
 
 with test_tabs
 
@@ -79,8 +79,7 @@ const pilaf = "B4 of Thursday lunch"
 
 // The gravy has fish, and the pilaf is plain.
 fn with_gravy_and_pilaf() -> BrowserTab {
-  batches = "B1,Broth,,Harbor stock instead of Plain stock\nB2,Gravy,,B1\nB3,Broth\nB4,Pilaf,Hot,B3"
-  tab = Hall { ..thursday, batches }.open()
+  tab = short_thursday.open()
   close_service(tab, "Thursday lunch", ["B2", "B4"])
   tab
 }
