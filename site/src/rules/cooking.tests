@@ -1,6 +1,9 @@
+import ../hall { pilaf_with }
 import ../pilaf { Pilaf }
+import ../thursday { batch_headings, found_in }
 import ./concerns { Concern }
 import ./records { Ingredient, Recipe, batch_id }
+import ./sheets
 
 const pantry: List<Ingredient> = [
   Ingredient { name: "Plain stock" },
@@ -156,8 +159,34 @@ test "under Left out, any words but a name may hide what went in" (line: Line, r
   expect found([Batch { ..plain_broth, left_out: [left_out] }]) == [:unknown]
 }
 
-test "a name or a blank under Left out hides nothing" {
-  expect Pilaf { left_out: each("olive OIL", "Butter", "None", "N/A", "-", "—") }.found() == []
+test "a line of the recipe or a blank under Left out hides nothing" {
+  expect Pilaf { left_out: each("olive OIL", "None", "N/A", "-", "—") }.found() == []
+}
+
+test "nor is anything that went in lost if a row has no quotes" (uses: Uses) {
+  var used = ""
+  for at, (joint, food, _) in uses {
+    if at > 0 {
+      used.add(if joint == :semicolon { "; " } else { ", " })
+    }
+
+    used.add(food.text)
+  }
+
+  var day = pilaf_with("Honey").day()
+  rows = sheets.read("{batch_headings}\nB2,Pilaf,Hot,{used}") catch refusal {
+    expect refusal.reason.contains("more cells than there are headings")
+    return
+  }
+
+  day.add_batches(rows.records.batches)
+  in_dish = found_in(day, "Pilaf")
+  expect in_dish.has(:unknown) or uses.filter_map(use => use.1.concern).all(it => in_dish.has(it))
+}
+
+test "a batch's number or a sauce's ingredient isn't a line of the dish's recipe" {
+  left_out = each("B1", "Plain stock", "Risotto")
+  expect found([plain_broth, risotto([], left_out: [left_out])]) == [:milk, :unknown]
 }
 
 // The model works on a small world, where one name may be an ingredient, a recipe and a batch.
@@ -211,7 +240,7 @@ fn World.batch_has(self, number: Name, log: Log, allergen: Allergen, known: Know
   if lines.is_empty() and @has_label(log.recipe) { lines.push(log.recipe) }
   if lines.is_empty() and allergen == :unknown { return true }
 
-  if allergen == :unknown and log.left_out.any(words => not @has_name(words)) { return true }
+  if allergen == :unknown and log.left_out.any(name => not lines.has(name)) { return true }
   for (name, replaced) in log.used {
     if allergen == :unknown and replaced is some(words) and not @has_name(words) { return true }
     if allergen == :unknown and name == number and not @has_label(name) { return true }

@@ -172,11 +172,17 @@ pub spec fn is_its_own(records: Records, batch: Batch, name_key: Str) -> Bool {
     and not has_kept_number(records.leftovers, name_key)
 }
 
-// Words in a batch's row that no sheet has as a name, and that could hide what went in.
+pub spec fn is_line_of(records: Records, recipe: Str, name_key: Str) -> Bool {
+  any line: Text { calls_for(records, recipe, line) and key(line) == name_key }
+}
+
+// Words in a batch's row that could hide what went in. Only a name can be replaced, and only a line
+// of its recipe can be left out.
 pub spec fn is_strange(records: Records, batch: Batch, words: Str) -> Bool {
   is_replaced = any use in batch.used { use.instead_of == words }
   is_left_out = batch.left_out.has(words) and not is_blank_mark(key(words))
-  (is_replaced or is_left_out) and not is_a_name(records, key(words))
+  (is_replaced and not is_a_name(records, key(words)))
+    or (is_left_out and not is_line_of(records, batch.recipe, key(words)))
 }
 
 pub spec fn is_used(records: Records, batch: Batch, id: Id) -> Bool {
@@ -189,9 +195,11 @@ pub spec fn is_hidden(records: Records, batch: Batch, id: Id) -> Bool {
   :unread(words_key) = id else return false
   is_replaced = any use in batch.used { use.instead_of is some(words) and key(words) == words_key }
   is_left_out = any words in batch.left_out { key(words) == words_key }
-  is_taken_out = is_replaced or (is_left_out and not is_blank_mark(words_key))
   is_put_in = any use in batch.used { key(use.name) == words_key }
-  (is_taken_out and not is_a_name(records, words_key))
+  (is_replaced and not is_a_name(records, words_key))
+    or (is_left_out
+      and not is_blank_mark(words_key)
+      and not is_line_of(records, batch.recipe, words_key))
     or (is_put_in and is_its_own(records, batch, words_key))
 }
 
