@@ -170,8 +170,18 @@ pub fn says_nothing(words: Str) -> Bool {
   names.key(words) is "none" | "nothing" | "n/a" | "-" | "–" | "—"
 }
 
-// What follows "instead of", and what's under Left out, unless a sheet has that name. Those words
-// could hide anything that went in, and names have commas, so they can't be split.
+fn Index.has_line(self, recipe: Str, name: Str) -> Bool {
+  claim result == written.is_line_of(@records, recipe, names.key(name))
+
+  (key, lines) = (names.key(name), @lines(recipe))
+  line = lines.first_where(it => names.key(it) == key) else return false
+  prove written.calls_for(@records, recipe, line)
+  true
+}
+
+// What follows "instead of" unless a sheet has that name, and what's under Left out unless the
+// recipe does. Those words could hide anything that went in, and names have commas, so they can't
+// be split.
 fn Index.strange_words(self, batch: Batch) -> List<Text> {
   claim every words: Text {
     result.has(words) == written.is_strange(@records, batch, words)
@@ -182,16 +192,8 @@ fn Index.strange_words(self, batch: Batch) -> List<Text> {
     if use.instead_of is some(words) { replaced.has(words) }
   }
 
-  left_out = batch.left_out.filter(words => not says_nothing(words))
-  prove every words in batch.left_out {
-    if not says_nothing(words) { left_out.has(words) }
-  }
-
-  prove every words: Text {
-    if written.is_strange(@records, batch, words) { (replaced + left_out).has(words) }
-  }
-
-  (replaced + left_out).filter(words => not @has_name(words))
+  replaced.filter(words => not @has_name(words))
+    + batch.left_out.filter(words => not says_nothing(words) and not @has_line(batch.recipe, words))
 }
 
 // A row that names its own batch means another with that number, such as one of yesterday's
@@ -276,7 +278,18 @@ fn Index.unread_inputs(self, batch: Batch) -> List<Input> {
     has_input(result, id) == written.is_hidden(@records, batch, id)
   }
 
-  @unread_words(batch).map(words => Input { id: :unread(names.key(words)), how: :unread })
+  unread = @unread_words(batch)
+  prove every words in batch.left_out {
+    if written.is_strange(@records, batch, words) { unread.has(words) }
+  }
+
+  prove every use in batch.used {
+    if use.instead_of is some(words) and written.is_strange(@records, batch, words) {
+      unread.has(words)
+    }
+  }
+
+  unread.map(words => Input { id: :unread(names.key(words)), how: :unread })
 }
 
 // A row may be written long after its batch is cooked, so it may mean a leftover that had been
@@ -460,7 +473,12 @@ fn Index.add_unread(self, edit items: Map<Id, Item>, batch: Batch) {
   for name in @unread_words(batch) {
     invariant if are_as_written(@whole, old items) { are_as_written(@whole, items) }
 
-    items[:unread(names.key(name))] = stranger(name)
+    var item = stranger(name)
+    if batch.left_out.has(name) and @has_name(name) {
+      item.detail = "Under Left out, but not in the recipe"
+    }
+
+    items[:unread(names.key(name))] = item
   }
 }
 

@@ -173,6 +173,7 @@ pub spec fn is_its_own(records: Records, batch: Batch, name_key: Str) -> Bool {
 }
 
 pub spec fn is_line_of(records: Records, recipe: Str, name_key: Str) -> Bool {
+  opaque
   any line: Text { calls_for(records, recipe, line) and key(line) == name_key }
 }
 
