@@ -1,6 +1,6 @@
 // A small hall with five labels, for cases that need their own recipes, batches or cards.
-import test_tabs { BrowserTab, open_tab }
-import ./driving { load, open_screen }
+import test_tabs { BrowserTab, css, open_tab }
+import ./driving { load, open_dish, open_screen }
 import ./rules/day { Day }
 import ./rules/sheets
 
@@ -33,6 +33,15 @@ pub fn Hall.open(self) -> BrowserTab {
   files = @files()
   load(tab, files.map(file => (file.0[..], file.1[..])))
   open_screen(tab, "The line")
+  tab
+}
+
+// Pairs the only card with the only dish, if the page hasn't, and leaves that dish showing.
+pub fn Hall.open_paired(self) -> BrowserTab {
+  tab = @open()
+  open_dish(tab, "Pilaf")
+  tab.click(if tab.is_visible("Pick a posted card") { "Pick a posted card" } else { "Pick another card" })
+  tab.click(css("[role=menuitemradio]:first-child"))
   tab
 }
 

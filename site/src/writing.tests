@@ -1,6 +1,7 @@
 // What the page shows for sheets that are written the way a kitchen writes them.
 import test_tabs { BrowserTab, css, open_tab }
 import ./driving { change_card, confirm_words, load, open_screen, remark, warnings }
+import ./hall { pilaf_with }
 import ./pilaf { Pilaf }
 import ./rules/cards { Card }
 
@@ -222,4 +223,38 @@ test "a dish that's cooked in beer isn't gluten-free" {
   tab = open(Pilaf { used: "Stout", claims: "GF" })
   expect remark(tab, "Pilaf") == "Has gluten"
   expect new_card(tab) == "Pilaf Contains Gluten"
+}
+
+const with_sugar = "Dairy, Sugar and Gluten Free"
+
+test "sugar doesn't keep the dairy before it from being a claim" {
+  tab = pilaf_with("Butter", title: "{with_sugar} Pilaf", contains: "milk").open_paired()
+  expect warnings(tab) == ["It has milk The card can't claim “Dairy-free”. Butter Pilaf B1"]
+  expect new_card(tab) == "Pilaf Gluten-free Contains Milk"
+}
+
+test "nor does it in a station's name" {
+  tab = pilaf_with("Butter", contains: "milk", station: with_sugar).open()
+  expect remark(tab, "Pilaf") == "Wrong station for milk"
+}
+
+test "onions don't keep the pork after them from being a claim" {
+  tab = pilaf_with("Bacon", title: "Pilaf (no nuts, onions or pork)").open_paired()
+  expect warnings(tab) == ["It has pork The card can't claim “Pork-free”. Bacon Pilaf B1"]
+  expect new_card(tab) == "Pilaf Nut-free Contains no major allergens"
+}
+
+test "a dish's name isn't part of the list that follows it" {
+  hall = pilaf_with("Peanut oil", title: "Peanut Noodles, Gluten Free", contains: "peanuts")
+  expect remark(hall.open_paired(), "Pilaf") == "Card is right"
+}
+
+test "a claim that goes takes its hyphenated word or its bracket with it" {
+  title = each(
+    "Vegan-friendly Pilaf",
+    "Pilaf (vegan option available)",
+    "Pilaf (vegan without the butter)",
+  )
+  tab = pilaf_with("Butter", title: title, contains: "milk").open_paired()
+  expect new_card(tab) == "Pilaf Contains Milk"
 }

@@ -86,9 +86,7 @@ test "a card for unknown contents needs no such line, until they're known" {
 }
 
 test "a new title doesn't take away the nuts that the old one warned of" {
-  tab = pilaf_with("Honey", title: "Pilaf (may contain nuts)", claims: "Vegan").open()
-  tab.click("Pick a posted card")
-  tab.click("Pilaf (may contain nuts) (Hot)")
+  tab = pilaf_with("Honey", title: "Pilaf (may contain nuts)", claims: "Vegan").open_paired()
   tab.click("Change the card")
   tab.type("Title", "Honey Pilaf")
   expect tab.is_checked("Peanuts") and tab.is_disabled("Peanuts") and tab.is_disabled("Nut-free")
