@@ -206,6 +206,17 @@ test "no words about allergens are corrected into the all-clear, under Claims or
   }
 }
 
+test "nor are they if they're in a title's bracket, which goes when a claim in it does" (
+  allergen: Allergen,
+  before: Fillers,
+  after: Fillers,
+) {
+  words = words_about(allergen, before, after)
+  for title in ["Pilaf (vegan, {words})", "Vegan Pilaf ({words})"] {
+    expect face_of(Card { title }.corrected(dish_with([:honey]))).lead != :all_clear
+  }
+}
+
 test "under Claims, such words are left off, and the card says to ask whatever else it says" {
   words = each("Ask about {each(Allergen.all).text}", "Nuts", "Not GF", "Eggless on request")
   expect new_lines("", "{words}; Halal") == "ASK"
@@ -228,4 +239,10 @@ test "a clear claim or a known warning needs no such line, and nor do words abou
     ("May also contain traces of other allergens", "May also contain traces of other allergens"),
   )
   expect new_lines("", claims) == lines
+}
+
+test "a dish's name can have an allergen in it, and still get the all-clear" {
+  title = each("Vegan Coconut Milk Curry", "Vegan Pilaf (no allergens)", "Pilaf (vegan, no nuts)")
+  expect lines_of(Card { title }).ends_with("Contains no major allergens")
+  expect lines_of(Card { title: "Vegan Pilaf - ask about allergens" }) == "ASK"
 }

@@ -91,3 +91,114 @@ test "no mark hides a claim, whether it's round it or between its words" {
     expect without_promises(title).char_list().filter(c => unicode.is_letter(c)) == ['P', 'i', 'e']
   }
 }
+
+table Listed | text: Str   | concern: Concern? {
+  dairy      | "Dairy"     | :milk
+  tree_nuts  | "tree nuts" | :tree_nuts
+  pork       | "pork"      | :pork
+  sugar      | "Sugar"     | none
+  onions     | "onions"    | none
+  paprika    | "paprika"   | none
+}
+
+table Joint | each: Str | last: Str {
+  commas    | ", "      | ", "
+  plain     | ", "      | " and "
+  serial    | ", "      | ", or "
+  ampersand | ", "      | " & "
+  slashes   | "/"       | "/"
+  words     | " or "    | " nor "
+  suspended | "-, "     | "- and "
+}
+
+type Middle = List<Listed> where it.size <= 3
+
+fn Joint.of(self, items: [Listed], last: Str) -> Text {
+  "{items.map(it => Text(it.text)).join(@each)}{@last}{last}"
+}
+
+fn expect_claims(title: Str, items: [Listed]) {
+  for concern in [Concern.milk, :tree_nuts, :pork, :egg] {
+    expect misleads(title, concern) == (concern == :egg or items.any(it => it.concern == concern))
+  }
+}
+
+test "a list that shares “free” claims each food in it, whatever single words are among them" (
+  middle: Middle,
+  joint: Joint,
+) {
+  items = [Listed.dairy] + middle
+  list = "{joint.of(items, "Egg")} Free"
+  for title in ["{list} Pilaf", "Pilaf, {list}", "Pilaf ({list})"] {
+    expect_claims(title, items)
+    expect without_promises(title) == "Pilaf"
+  }
+}
+
+test "so does one that shares “no”" (first: Listed, middle: Middle, joint: Joint) {
+  items = [first] + middle
+  for opening in ["no", "no added", "without", "Free from", "does not contain any"] {
+    list = "{opening} {joint.of(items, "eggs")}"
+    for title in ["{list} Pilaf", "Pilaf {list}", "Pilaf ({list})"] {
+      expect_claims(title, items)
+      expect without_promises(title) == "Pilaf"
+    }
+  }
+}
+
+test "the words of a dish's name aren't taken for a list" {
+  name = each(
+    "Peanut Noodles",
+    "Fish and Chips",
+    "Fish & Chips",
+    "Egg and Bacon",
+    "Egg, Fried Rice",
+    "Sesame-Crusted",
+    "Pasta with Garlic",
+    "Pilaf (with Egg), Spicy",
+    "No-Bake, Peanut Bars",
+    "Pho No. 5, Beef Noodles",
+  )
+  title = "{name}, Gluten Free"
+  expect promises_in(title) == [:free_of(:gluten)] and without_promises(title) == name
+}
+
+table Aside | before: Str     | after: Str {
+  bare      | ""              | ""
+  option    | ""              | " option available"
+  second    | "spicy, "       | ""
+  nested    | "ask (please) " | " (sauce only)"
+  marked    | "🌱 "           | " ✓"
+}
+
+test "nothing is left of a claim's bracket or hyphenated word, and the rest is as it was" {
+  (wording, aside) = (each(Wording.all), each(Aside.all))
+  (bracketed, hyphenated) =
+    ("{aside.before}{wording.words.join(" ")}{aside.after}", wording.words.join("-"))
+  for words in ["({bracketed})", "[{bracketed}]", "{hyphenated}-friendly", "All-{hyphenated}-ish"] {
+    for title in [
+      "{words} Stir-Fried Rice (hot)",
+      "Stir-Fried {words} Rice (hot)",
+      "Stir-Fried Rice {words} (hot)",
+      "Stir-Fried Rice (hot) {words}",
+    ] {
+      expect without_promises(title) == "Stir-Fried Rice (hot)"
+      expect without_promises_or_denials(title) == "Stir-Fried Rice (hot)"
+    }
+  }
+}
+
+test without_promises {
+  "Sugar and Gluten Free Pilaf"     => "Pilaf"
+  "Onion, Egg and Dairy Free Pilaf" => "Pilaf"
+  "Rice and Gluten-Free Dumplings"  => "Rice and Dumplings"
+  "No Nuts or Onions Pilaf"         => "Pilaf"
+  "No Nuts, Onion Soup"             => "Onion Soup"
+  "Pilaf with no nuts or paprika"   => "Pilaf"
+  "Pilaf, no nuts, dairy free"      => "Pilaf"
+  "Vegan and Gluten Free Pilaf"     => "Pilaf"
+  "Vegan & Spicy Pilaf"             => "Spicy Pilaf"
+  "Pilaf (vegan option"             => "Pilaf"
+  "Pilaf-GF"                        => "Pilaf"
+  "Vegan-friendly"                  => "Today's dish"
+}
