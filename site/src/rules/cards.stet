@@ -1,7 +1,7 @@
 // Where a card disagrees with a dish, and how to write one that doesn't.
 import json { Json }
 import ./cautions {
-  cautions_in, has_unread_caution, is_general_caution, is_plain_caution, mentions_allergens,
+  cautions_in, has_unread_caution, is_general_caution, is_plain_caution, mentions_allergens, mentions_allergies,
   stand_in,
 }
 import ./concerns { Concern, in_order }
@@ -10,7 +10,7 @@ import ./entries { is_food, unclear_promise_in }
 import ./kitchen { Finding, has_unknown }
 import ./promises { Promise }
 import ./titles {
-  denial_in, is_hedged, is_only_claims, promises_in, without_promises, without_promises_or_denials,
+  asides_in, denial_in, is_hedged, is_only_claims, promises_in, without_promises, without_promises_or_denials,
   words_beside_claims,
 }
 
@@ -107,11 +107,12 @@ fn Card.makes_clearly(self, entry: Str) -> Bool {
   is_only_claims(entry) and promises_in(entry).all(promise => @promises.has(promise))
 }
 
-// Whether it speaks of allergens in any other words that a new card leaves off, as in "Not tested
-// for nuts" under Contains.
+// Whether it speaks of allergens in other words that a new card may leave off, as in "Not tested for
+// nuts" under Contains or in a title's bracket. Elsewhere in a title, an allergen is just a food.
 pub fn Card.has_unread_remark(self) -> Bool {
-  remarks = @also_listed.filter(entry => not is_food(entry) and not is_plain_denial(entry))
-  remarks.any(remark => mentions_allergens(words_beside_claims(remark)))
+  remarks = @also_listed.filter(entry => not is_food(entry)) + asides_in(@title)
+  remarks.any(it => mentions_allergens(words_beside_claims(it)) and not is_plain_denial(it))
+    or (mentions_allergies(words_beside_claims(@title)) and denial_in(@title) is none)
 }
 
 // It still tells of all that an earlier card warned of, or may have.

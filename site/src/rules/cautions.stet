@@ -170,8 +170,10 @@ fn allergens_named(text: Str) -> List<Concern> {
   allergens_of(promises_against(words.join(" ")) + plurals + claims)
 }
 
+pub fn mentions_allergies(text: Str) -> Bool { words_of(text).any(word => word.contains("allerg")) }
+
 pub fn mentions_allergens(text: Str) -> Bool {
-  words_of(text).any(word => word.contains("allerg")) or not allergens_named(text).is_empty()
+  mentions_allergies(text) or not allergens_named(text).is_empty()
 }
 
 // "Soy allergies" is only a piece of "Unsafe for egg/soy allergies".

@@ -83,10 +83,12 @@ pub fn is_caution(entry: Str) -> Bool {
 
 const kinds_of_dish = ["no bake", "no churn", "no cook", "no knead", "free range"]
 
+pub fn is_kind_of_dish(word: Str, next_word: Str) -> Bool {
+  phrase = words_of("{word} {next_word}").join(" ")
+  kinds_of_dish.any(kind => phrase.starts_with(kind))
+}
+
 // Whether a word of a title is a denial. It isn't in "No Bake Cookies" or "Pho No. 5".
 pub fn begins_denial(word: Str, next_word: Str) -> Bool {
-  phrase = words_of("{word} {next_word}").join(" ")
-  is_denial(word)
-    and names.key(word) != "no."
-    and not kinds_of_dish.any(kind => phrase.starts_with(kind))
+  is_denial(word) and names.key(word) != "no." and not is_kind_of_dish(word, next_word)
 }

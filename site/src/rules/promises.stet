@@ -115,6 +115,8 @@ const endings = ["free", "less", " none"]
 // Whether some words begin by denying, so that the denial can go on to a list.
 pub fn has_opening(key: Str) -> Bool { openings.any(opening => key.starts_with(opening)) }
 
+pub fn is_opening(key: Str) -> Bool { openings.has("{key} ") }
+
 // Reads one claim from a card, such as "Gluten free", "no nuts" or "VG".
 pub fn promise_named(text: Str) -> Promise {
   key = names.key(text.replace("-", " "))

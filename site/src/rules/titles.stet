@@ -2,9 +2,9 @@
 // small print.
 import unicode
 import ./concerns { Concern, concerns_named }
-import ./denials { begins_denial, casts_doubt, is_negation }
+import ./denials { begins_denial, casts_doubt, is_kind_of_dish, is_negation }
 import ./names
-import ./promises { Promise, has_opening, promise_against, promise_named }
+import ./promises { Promise, has_opening, is_opening, promise_against, promise_named }
 
 // A run of letters and digits. `gap` is all the spaces and marks before it, so that no mark can
 // hide a claim. A title's last word is empty, and holds the marks at its end.
@@ -80,7 +80,12 @@ fn mention_at(words: [Word], from: Size) -> Mention? {
   next = try words.get(from + 1)
   is_hyphenated = next.gap == "-"
   if next.key != "free" or is_free_range(words, from + 1) { return none }
-  if not is_hyphenated and known_mention(words, from + 1) is not none { return none }
+  if not is_hyphenated
+      and (known_mention(words, from + 1) is not none
+        or unfollowed_start(words, from + 1) is not none) {
+    return none
+  }
+
   joint = if is_hyphenated { "-" } else { " " }
   Mention { promise: :other("{words[from].key}{joint}free"), from, to: from + 2 }
 }
@@ -92,43 +97,166 @@ fn is_dietary(promise: Promise) -> Bool {
 
 fn is_joiner(word: Word) -> Bool { word.key is "and" | "or" | "nor" }
 
-// Whether a mark ties a word to the one before it, as the next in a list.
-fn is_tied(word: Word) -> Bool {
-  word.gap == "-" or word.gap.char_list().any(c => ",/&+".chars.has(c))
+fn after_joiners(words: [Word], at: Size) -> Size {
+  var next = at
+  while is_joiner(words[next]) { next += 1 }
+  next
 }
+
+fn before_joiners(words: [Word], at: Size) -> Size {
+  var end = at
+  while end > 0 and is_joiner(words[end - 1]) { end -= 1 }
+  end
+}
+
+// What makes a word the next in a list. A `mark` is a comma or a slash.
+type Tie = joiner | mark | hyphen
+
+fn tie_before(words: [Word], at: Size) -> Tie? {
+  (end, gap) = (before_joiners(words, at), words[at].gap[..])
+  if end == 0 { return none }
+  if end < at or gap.has('&') or gap.has('+') { return :joiner }
+  if gap == "-" { return :hyphen }
+  if gap.has(',') or gap.has('/') { :mark } else { none }
+}
+
+// Whether a list runs through a word that isn't followed. It doesn't in "Peanut Noodles, Gluten
+// Free", "Sesame-Crusted, Gluten Free" or "Fish and Chips, Gluten Free".
+fn runs_through(words: [Word], at: Size, before: Tie?) -> Bool {
+  if "{words[at].gap}{words[at + 1].gap}".char_list().any(c => "()[]".chars.has(c)) { return false }
+  (before, tie_before(words, after_joiners(words, at + 1))) is (some(:mark), some(:mark | :joiner))
+    | (some(:joiner), some(:joiner))
+    | (some(:hyphen), some(:hyphen))
+}
+
+// At the end of a list, only its meaning tells such a word from the dish's name. Compare "Sugar and
+// Gluten Free Pilaf" with "Rice and Gluten-Free Dumplings".
+const often_avoided = [
+  "caffeine", "corn", "fat", "garlic", "grain", "msg", "oil", "onion", "onions", "salt", "sugar",
+  "yeast",
+]
+
+// One thing in a list. It has no promise if it's a single word that isn't followed.
+data Item { promise: Promise?, from: Size, to: Size }
 
 // The promise to be free of what these words name, if they're all in the title and name one thing.
-fn name_at(words: [Word], from: Int, to: Int) -> Mention? {
+fn name_at(words: [Word], from: Int, to: Int) -> Item? {
   if from < 0 or to >= words.size { return none }
-  Mention { promise: try promise_against(keys_of(words[from..to])), from, to }
+  Item { promise: some(try promise_against(keys_of(words[from..to]))), from, to }
 }
 
-// In "Egg, Gluten and Dairy Free", the last word is shared. This widens a mention to the name
-// before it, if a mark or a joining word ties the two.
-fn widened_back(words: [Word], mention: Mention) -> Mention? {
-  var to: Int = mention.from
-  while to > 0 and is_joiner(words[to - 1]) { to -= 1 }
-  if to == mention.from and not is_tied(words[to]) { return none }
-  name = try (name_at(words, to - 2, to) else name_at(words, to - 1, to))
+// In "Egg, Sugar and Dairy Free", the last word is shared. These are the things that share it with
+// a mention, beginning with the nearest.
+fn items_before(words: [Word], mention: Mention) -> List<Item> {
+  var items = List<Item>(), sure: Size = 0, from = mention.from
+  var is_about_diet = is_dietary(mention.promise)
+  while tie_before(words, from) is not none {
+    to = before_joiners(words, from)
+    name = name_at(words, Int(to) - 2, to) else name_at(words, to - 1, to)
+    item = name else Item { promise: none, from: to - 1, to }
+    items.push(item)
+    from = item.from
 
-  // "Chicken and Gluten-Free Dumplings" aren't free of chicken.
-  if is_dietary(name.promise) and not is_dietary(mention.promise) { return none }
-  Mention { ..name, to: mention.to }
+    // "Chicken and Gluten-Free Dumplings" aren't free of chicken.
+    if item.promise is some(promise) and (is_about_diet or not is_dietary(promise)) {
+      (sure, is_about_diet) = (items.size, is_dietary(promise))
+      continue
+    }
+
+    tie = tie_before(words, from)
+    begins_phrase = (from == 0 or not words[from].gap.is_blank()) and tie is none | some(:mark)
+    if begins_phrase and often_avoided.has(words[from].key) { sure = items.size }
+    if not runs_through(words, from, tie) { break }
+  }
+
+  items[..sure]
 }
 
-// The same for "No Nuts or Sesame", where the first word is shared.
-fn widened_on(words: [Word], mention: Mention) -> Mention? {
-  var from: Int = mention.to
-  while is_joiner(words[from]) { from += 1 }
-  if from == mention.to and not is_tied(words[from]) { return none }
-  name = try (name_at(words, from, from + 2) else name_at(words, from, from + 1))
-  Mention { ..name, from: mention.from }
+// The same for "No Nuts, Onions or Sesame", where the first word is shared. `first_tie` is what
+// ties on the thing that's at `start`.
+fn items_from(words: [Word], start: Size, first_tie: Tie?) -> List<Item> {
+  var items = List<Item>(), sure: Size = 0, from = start, tie = first_tie
+  while tie is not none and from < words.size - 1 {
+    name = name_at(words, from, from + 2) else name_at(words, from, from + 1)
+    item = name else Item { promise: none, from, to: from + 1 }
+
+    // The list ends at another claim, such as "dairy free". "Eggs, free of soy" isn't one.
+    is_before_claim = name is not none and known_mention(words, item.to) is not none
+    if mention_at(words, from) is not none and not is_before_claim { break }
+    items.push(item)
+
+    (is_joined, is_avoided) = (tie == :joiner, often_avoided.has(words[from].key))
+    ends_phrase = item.to == words.size - 1 or not words[item.to].gap.is_blank()
+    is_last = if ends_phrase { is_joined or is_avoided } else { is_joined and is_avoided }
+    if name is not none or is_last { sure = items.size }
+    if name is none and not runs_through(words, from, tie) { break }
+
+    from = after_joiners(words, item.to)
+    tie = tie_before(words, from)
+  }
+
+  items[..sure]
 }
 
-fn widened(words: [Word], mention: Mention) -> Mention? {
-  if words[mention.to - 1].key is "free" | "none" { return widened_back(words, mention) }
-  if not has_opening(keys_of(words[mention.from..mention.to])) { return none }
-  widened_on(words, mention)
+// The words of a claim, or of a list of them. `others` are those in it that aren't followed.
+data Span { from: Size, to: Size, promises: List<Promise> = [], others: List<Text> = [] }
+
+fn Span.with_items(self, words: [Word], items: [Item]) -> Span {
+  Span {
+    from: min(@from, items.last()?.from else @from),
+    to: max(@to, items.last()?.to else @to),
+    promises: @promises + items.filter_map(item => item.promise),
+    others: items.filter(item => item.promise is none).map(item => words[item.from].key),
+  }
+}
+
+// A list such as "no onions or peanuts", whose first thing makes no promise.
+fn unfollowed_start(words: [Word], from: Size) -> Span? {
+  for to in from + 1..min(from + most_words, words.size - 1) {
+    if not is_opening(keys_of(words[from..to])) { continue }
+    first = words[to]
+    if is_kind_of_dish(words[from].text, first.text) or first.key.bytes.any(c => c.is_digit()) {
+      continue
+    }
+
+    items = items_from(words, to, if first.gap == "-" { :hyphen } else { :mark })
+    if items.any(item => item.promise is not none) {
+      return Span { from, to }.with_items(words, items)
+    }
+  }
+
+  none
+}
+
+// The claim that begins at a word, if one does, with all that shares its "free" or its "no".
+fn span_at(words: [Word], from: Size) -> Span? {
+  mention = mention_at(words, from) else return unfollowed_start(words, from)
+  span = Span { from, to: mention.to, promises: [mention.promise] }
+  if words[mention.to - 1].key is "free" | "none" {
+    list = span.with_items(words, items_before(words, mention))
+    unchecked = list.others.map(other => Promise.other("{other}-free"))
+    return Span { ..list, promises: list.promises + unchecked }
+  }
+
+  if not has_opening(keys_of(words[from..mention.to])) { return span }
+  next = after_joiners(words, mention.to)
+  span.with_items(words, items_from(words, next, tie_before(words, next)))
+}
+
+fn spans_in(words: [Word]) -> List<Span> {
+  var spans = List<Span>()
+
+  // The words before `done` are in an earlier span, or were passed over by it.
+  var done: Size = 0
+  for at in 0..words.size - 1 {
+    if at < done { continue }
+    span = span_at(words[done..], at - done) else continue
+    if at > done and is_negation(words[at - 1].text, words[at].gap) { continue }
+    spans.push(Span { ..span, from: done + span.from, to: done + span.to })
+    done += span.to
+  }
+
+  spans
 }
 
 // These go with a claim when it's taken out of a title. Any other mark might mean something.
@@ -139,31 +267,26 @@ fn is_closer(c: Char) -> Bool { "{separators} )]”’".chars.has(c) }
 
 fn text_of(words: [Word]) -> Text { words.map(word => "{word.gap}{word.text}").join("") }
 
-// Splits a title into its plain words and the promises that it makes.
-fn split(title: Str) -> (Text, List<Promise>) {
-  var words = words_of(title), plain = "", promises = List<Promise>()
-
-  // The words before `done` have been kept or taken out.
-  var done: Size = 0
-  for at in 0..words.size - 1 {
-    if at < done { continue }
-    rest = words[done..]
-    var mention = mention_at(rest, at - done) else continue
-    if at > done and is_negation(words[at - 1].text, words[at].gap) { continue }
-    promises.push(mention.promise)
-    while widened(rest, mention) is some(wider) {
-      promises.push(wider.promise)
-      mention = wider
-    }
-
-    plain.add(text_of(rest[..mention.from]))
-    plain.add("{unicode.split_suffix_where(rest[mention.from].gap, is_opener).0} ")
-    done += mention.to
+// The words outside the spans, and the others that are in them.
+fn text_beside(take words: List<Word>, spans: [Span]) -> Text {
+  var plain = "", done: Size = 0
+  for span in spans {
+    plain.add(text_of(words[done..span.from]))
+    plain.add(unicode.split_suffix_where(words[span.from].gap, is_opener).0)
+    plain.add(" {span.others.join(" ")} ")
+    done = span.to
     words[done].gap = unicode.split_prefix_where(words[done].gap, is_closer).1
   }
 
   plain.add(text_of(words[done..]))
-  (plain.words().list().join(" "), promises)
+  plain.words().list().join(" ")
+}
+
+// Splits a title into its plain words and the promises that it makes.
+fn split(title: Str) -> (Text, List<Promise>) {
+  words = words_of(title)
+  spans = spans_in(words)
+  (text_beside(words, spans), spans.flat_map(span => span.promises))
 }
 
 pub fn promises_in(title: Str) -> List<Promise> { split(title).1 }
@@ -193,6 +316,72 @@ pub fn is_doubted(words: Str) -> Bool {
   casts_doubt(names.key(split(words).0).replace("may contain", ""))
 }
 
+// A title in pieces, of which each is a bracket with all that's in it, or what's between two.
+fn pieces_of(title: Str) -> List<Text> {
+  var pieces = List<Text>(), piece = "", depth = 0
+  for c in title.chars {
+    if c is '(' | '[' {
+      if depth == 0 { pieces.push(replace(edit piece, "")) }
+      depth += 1
+    }
+
+    piece.push_char(c)
+    if c is ')' | ']' and depth > 0 {
+      depth -= 1
+      if depth == 0 { pieces.push(replace(edit piece, "")) }
+    }
+  }
+
+  pieces + [piece]
+}
+
+fn is_bracket(piece: Str) -> Bool { piece.starts_with("(") or piece.starts_with("[") }
+
+// What's in each of a title's brackets.
+pub fn asides_in(title: Str) -> List<Text> {
+  pieces_of(title)
+    .filter(piece => is_bracket(piece))
+    .map(piece => { Text(unicode.split_suffix_where(piece[1..], is_closer).0) })
+}
+
+// What goes with the claims: all of each hyphenated word, and any joining word that would dangle.
+fn widened(words: [Word], spans: [Span]) -> List<Span> {
+  var wide = List<Span>()
+  for span in spans {
+    var from = span.from, to = span.to
+    while from > 0 and words[from].gap == "-" { from -= 1 }
+    while words[to].gap == "-" { to += 1 }
+    if to == words.size - 1 {
+      while from > 0 and (is_joiner(words[from - 1]) or words[from - 1].key == "with") { from -= 1 }
+    }
+
+    while wide.last() is some(last) and after_joiners(words, last.to) >= from {
+      (from, to) = (min(from, last.from), max(to, last.to))
+      _ = wide.pop()
+    }
+
+    wide.push(Span { from, to: if from == 0 { after_joiners(words, to) } else { to } })
+  }
+
+  wide
+}
+
+// What's left to print of a title once its claims have gone. Taking them out may make a new one.
+fn name_in(title: Str) -> Text {
+  // A bracket that has a claim is cut down to a bare claim, which then goes as any other does.
+  pieces = pieces_of(title).map(piece => {
+    if is_bracket(piece) and not promises_in(piece).is_empty() { Text("(vegan)") } else { piece }
+  })
+
+  words = words_of(pieces.join(""))
+  spans = spans_in(words)
+  rest = text_beside(words, widened(words, spans))
+  name = rest.strip_prefix("& ") else rest.strip_suffix(" &") else rest
+
+  // In "Pilaf-GF", the hyphenated word is all that there is.
+  if name.is_empty() { text_of(words[..spans.first()?.from else 0]).trim() } else { name }
+}
+
 const blank_title = "Today's dish"
 
 pub fn without_promises(title: Str) -> Text {
@@ -200,7 +389,7 @@ pub fn without_promises(title: Str) -> Text {
 
   var plain: Text = title
   while not promises_in(plain).is_empty() {
-    plain = split(plain).0
+    plain = name_in(plain)
     if plain.is_empty() { plain = blank_title }
   }
 
@@ -245,7 +434,7 @@ pub fn without_promises_or_denials(title: Str) -> Text {
 
   var plain: Text = title
   while not promises_in(plain).is_empty() or denial_in(plain) is not none {
-    plain = cut_at_denial(plain).0
+    plain = cut_at_denial(without_promises(plain)).0
     if plain.is_empty() { plain = blank_title }
   }
 

@@ -18,6 +18,8 @@ test "allergens that share one word are each a claim" {
     == ("Brownie", [:free_of(:milk), :free_of(:gluten), :free_of(:egg)])
   expect split("Gluten- and Dairy-Free Bun") == ("Bun", [:free_of(:milk), :free_of(:gluten)])
   expect split("Granola (no nuts or sesame)") == ("Granola", [:nut_free, :free_of(:sesame)])
+  expect promises_in("No nuts, eggs, free of soy") == [:nut_free, :free_of(:egg), :free_of(:soy)]
+  expect split("Cake Free of Onions or Nuts").1 == [:nut_free]
   expect split("Cake Free from Tree Nuts") == ("Cake", [:free_of(:tree_nuts)])
   expect split("Gluten\u{2011}Free Bun") == ("Bun", [:free_of(:gluten)])
 }
@@ -38,8 +40,10 @@ test without_promises_or_denials {
 }
 
 test "any words can be stripped of their claims" (picks: List<u8>) {
-  words = ["no", "nuts", "free", "and", "Egg,", "dairy-free", "(V)", "of", "/", "Pie"]
-  title = picks.map(pick => words[pick % 10]).join(" ")
+  words = [
+    "no", "nuts", "free", "and", "Egg,", "dairy-free", "(V)", "of", "/", "Pie", "sugar,", "or", "with", "(", ")", "GF-and", "Pie-V",
+  ]
+  title = picks.map(pick => words[pick % 17]).join(" ")
   expect promises_in(without_promises(title)) == []
 }
 
