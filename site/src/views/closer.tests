@@ -3,7 +3,7 @@ import ../driving {
   chains, change_card, close_service, contents, follow, load, load_batches, load_sheet, notices,
   open_screen, relabel, remark,
 }
-import ../thursday { thursday }
+import ../thursday { short_thursday, thursday }
 
 with test_tabs
 
@@ -142,4 +142,44 @@ test "a phone shows what's in each batch, and nothing runs off its side" {
   tab.click("Close the service")
   expect tab.is_visible(css("dialog td", text: "no major allergens"))
   expect not tab.overflows_horizontally(css("dialog"))
+}
+
+fn open_closer() -> BrowserTab {
+  tab = short_thursday.open()
+  open_screen(tab, "Sheets")
+  tab.click("Close the service")
+  tab.type("Name of this service", "Thursday lunch")
+  tab
+}
+
+fn shown(tab: BrowserTab) -> List<Text> {
+  tab.texts(css("dialog tbody tr")).map(row => Text(row.cut(' ').0))
+}
+
+fn ticked(tab: BrowserTab) -> List<Text> { shown(tab).filter(it => tab.is_checked("Select {it}")) }
+
+fn search(tab: BrowserTab, words: Str) { tab.type("Search the batches on hand", words) }
+
+test "a tick outlasts the search that found its batch" {
+  tab = open_closer()
+  search(tab, "gravy")
+  tab.click("Select B2")
+  search(tab, "pilaf")
+  tab.click("Select B4")
+  expect shown(tab) == ["B4"] and tab.is_visible("Close, and keep 2 leftovers")
+  search(tab, "")
+  expect shown(tab).size == 4 and ticked(tab) == ["B2", "B4"]
+
+  tab.click("Close, and keep 2 leftovers")
+  load_batches(tab, "F1,Broth\nF2,Gravy,,F1\nF3,Pie,Hot")
+  expect remark(tab, "Pie") == "Has fish"
+  expect chains(tab) == ["{fishy_gravy} may be this batch Pie F3"]
+}
+
+test "it doesn't outlast the dialog" {
+  tab = open_closer()
+  tab.click("Select B2")
+  tab.click("Cancel")
+  tab.click("Close the service")
+  expect ticked(tab) == [] and tab.is_visible("Close, and keep 0 leftovers")
 }
