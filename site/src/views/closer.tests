@@ -4,6 +4,7 @@ import ../driving {
   open_screen, relabel, remark,
 }
 import ../thursday { short_thursday, thursday }
+import ./ticks { set_ticked }
 
 with test_tabs
 
@@ -182,4 +183,51 @@ test "it doesn't outlast the dialog" {
   tab.click("Cancel")
   tab.click("Close the service")
   expect ticked(tab) == [] and tab.is_visible("Close, and keep 0 leftovers")
+}
+
+table Search | words: Str | finds: List<Text> {
+  everything | ""         | ["B1", "B2", "B3", "B4"]
+  broth      | "broth"    | ["B1", "B3"]
+  fish       | "fish"     | ["B1", "B2"]
+  pilaf      | "pilaf"    | ["B4"]
+  nothing    | "soup"     | []
+}
+
+type Move = tick(u8) | tick_shown | sort | clear
+
+// Each round is a search, and then something that she does with what it found.
+test "closing keeps just the batches that she ticked, however she found them" (
+  rounds: [(Search, Move); 5],
+) {
+  set_time_limit(120s)
+
+  tab = open_closer()
+  var wanted = List<Text>()
+  for (query, move) in rounds {
+    search(tab, query.words)
+    rows = query.finds
+    match move {
+      :tick(at) if not rows.is_empty() => {
+        number = rows[at % rows.size]
+        tab.click("Select {number}")
+        set_ticked(edit wanted, number, not wanted.has(number))
+      }
+      :tick_shown if not rows.is_empty() => {
+        tab.click("Select all rows shown")
+        is_ticked = not rows.all(number => wanted.has(number))
+        for number in rows { set_ticked(edit wanted, number, is_ticked) }
+      }
+      :sort => tab.click(css("dialog th button", text: "Recipe"))
+      :clear if not wanted.is_empty() => {
+        tab.click("Clear selection")
+        wanted.clear()
+      }
+      else => {}
+    }
+
+    expect ticked(tab).sorted() == rows.filter(number => wanted.has(number))
+  }
+
+  tab.click("Close, and keep {wanted.size.with_noun("leftover", "leftovers")}")
+  expect tab.texts(css(".leftovers tbody td:first-child")) == wanted.sorted()
 }
