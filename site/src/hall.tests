@@ -40,7 +40,9 @@ pub fn Hall.open(self) -> BrowserTab {
 pub fn Hall.open_paired(self) -> BrowserTab {
   tab = @open()
   open_dish(tab, "Pilaf")
-  tab.click(if tab.is_visible("Pick a posted card") { "Pick a posted card" } else { "Pick another card" })
+  tab.click(
+    if tab.is_visible("Pick a posted card") { "Pick a posted card" } else { "Pick another card" }
+  )
   tab.click(css("[role=menuitemradio]:first-child"))
   tab
 }

@@ -1,8 +1,8 @@
 // Where a card disagrees with a dish, and how to write one that doesn't.
 import json { Json }
 import ./cautions {
-  cautions_in, has_unread_caution, is_general_caution, is_plain_caution, mentions_allergens, mentions_allergies,
-  stand_in,
+  cautions_in, has_unread_caution, is_general_caution, is_plain_caution, mentions_allergens,
+  mentions_allergies, stand_in,
 }
 import ./concerns { Concern, in_order }
 import ./denials { is_denial, is_plain_denial }
@@ -10,8 +10,8 @@ import ./entries { is_food, unclear_promise_in }
 import ./kitchen { Finding, has_unknown }
 import ./promises { Promise }
 import ./titles {
-  asides_in, denial_in, is_hedged, is_only_claims, promises_in, without_promises, without_promises_or_denials,
-  words_beside_claims,
+  asides_in, denial_in, is_hedged, is_only_claims, promises_in, without_promises,
+  without_promises_or_denials, words_beside_claims,
 }
 
 // `listed` has :unknown if the card says that some contents aren't known. `also_listed` has the
@@ -107,8 +107,9 @@ fn Card.makes_clearly(self, entry: Str) -> Bool {
   is_only_claims(entry) and promises_in(entry).all(promise => @promises.has(promise))
 }
 
-// Whether it speaks of allergens in other words that a new card may leave off, as in "Not tested for
-// nuts" under Contains or in a title's bracket. Elsewhere in a title, an allergen is just a food.
+// Whether it speaks of allergens in other words that a new card may leave off, as in "Not tested
+// for nuts" under Contains or in a title's bracket. Elsewhere in a title, an allergen is just a
+// food.
 pub fn Card.has_unread_remark(self) -> Bool {
   remarks = @also_listed.filter(entry => not is_food(entry)) + asides_in(@title)
   remarks.any(it => mentions_allergens(words_beside_claims(it)) and not is_plain_denial(it))

@@ -41,7 +41,8 @@ test without_promises_or_denials {
 
 test "any words can be stripped of their claims" (picks: List<u8>) {
   words = [
-    "no", "nuts", "free", "and", "Egg,", "dairy-free", "(V)", "of", "/", "Pie", "sugar,", "or", "with", "(", ")", "GF-and", "Pie-V",
+    "no", "nuts", "free", "and", "Egg,", "dairy-free", "(V)", "of", "/", "Pie", "sugar,", "or",
+    "with", "(", ")", "GF-and", "Pie-V",
   ]
   title = picks.map(pick => words[pick % 17]).join(" ")
   expect promises_in(without_promises(title)) == []

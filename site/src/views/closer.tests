@@ -1,3 +1,4 @@
+import random
 import test_tabs { BrowserTab, css, open_tab }
 import ../driving {
   chains, change_card, close_service, contents, follow, load, load_batches, load_sheet, notices,
@@ -131,6 +132,9 @@ test "a tick doesn't pass to another batch when a second tab closes the service 
   close_service(first, "Friday", ["F1"])
   expect second.texts(css("dialog tbody tr")) == ["F1 Pie Friday fish and wheat"]
   expect second.is_visible("Close, and keep 0 leftovers")
+  load_batches(first, "F1,Broth")
+  expect second.count(css("dialog tbody tr")) == 2
+    and second.is_visible("Close, and keep 0 leftovers")
 }
 
 test "a phone shows what's in each batch, and nothing runs off its side" {
@@ -193,22 +197,26 @@ table Search | words: Str | finds: List<Text> {
   nothing    | "soup"     | []
 }
 
-type Move = tick(u8) | tick_shown | sort | clear
+type Move = tick | tick_shown | tick_found | sort | clear
 
-// Each round is a search, and then something that she does with what it found.
-test "closing keeps just the batches that she ticked, however she found them" (
-  rounds: [(Search, Move); 5],
-) {
+fn closing_button(kept: [Text]) -> Text {
+  "Close, and keep {kept.size.with_noun("leftover", "leftovers")}"
+}
+
+// Each round is a search, and then something that she does with what it found. Opening a page is
+// slow, so there are a few long runs.
+test "closing keeps just the batches that she ticked, however she found them" {
   set_time_limit(120s)
 
   tab = open_closer()
-  var wanted = List<Text>()
-  for (query, move) in rounds {
+  var wanted = List<Text>(), rng = random.new(each(1, 2, 3))
+  for _ in 0..30 {
+    (query, move) = (Search.all[rng.below(Search.all.size)], Move.all[rng.below(Move.all.size)])
     search(tab, query.words)
     rows = query.finds
     match move {
-      :tick(at) if not rows.is_empty() => {
-        number = rows[at % rows.size]
+      :tick if not rows.is_empty() => {
+        number = rows[rng.below(rows.size)]
         tab.click("Select {number}")
         set_ticked(edit wanted, number, not wanted.has(number))
       }
@@ -216,6 +224,10 @@ test "closing keeps just the batches that she ticked, however she found them" (
         tab.click("Select all rows shown")
         is_ticked = not rows.all(number => wanted.has(number))
         for number in rows { set_ticked(edit wanted, number, is_ticked) }
+      }
+      :tick_found if not rows.all(number => wanted.has(number)) => {
+        tab.click("Select all {rows.size}")
+        for number in rows { set_ticked(edit wanted, number, true) }
       }
       :sort => tab.click(css("dialog th button", text: "Recipe"))
       :clear if not wanted.is_empty() => {
@@ -226,8 +238,9 @@ test "closing keeps just the batches that she ticked, however she found them" (
     }
 
     expect ticked(tab).sorted() == rows.filter(number => wanted.has(number))
+    expect tab.is_visible(closing_button(wanted))
   }
 
-  tab.click("Close, and keep {wanted.size.with_noun("leftover", "leftovers")}")
+  tab.click(closing_button(wanted))
   expect tab.texts(css(".leftovers tbody td:first-child")) == wanted.sorted()
 }
