@@ -1,7 +1,7 @@
 import test_tabs { BrowserTab, css, open_tab }
 import ../driving {
-  add_rows, chains, close_service, contents, load_batches, load_sheet, notices, open_screen,
-  put_on_line, open_dish, relabel, remark, throw_out,
+  add_rows, cards_to_print, chains, change_card, close_service, contents, load_batches, load_sheet,
+  notices, open_screen, put_on_line, open_dish, relabel, remark, throw_out,
 }
 import ../hall { Hall }
 import ../thursday { short_thursday, thursday }
@@ -212,4 +212,71 @@ test "the sample stays the sample, and only its leftovers can be thrown out" {
   close_service(tab, "Thursday lunch", ["B-092", "B-102"])
   throw_out(tab, "B-102 of Thursday lunch")
   expect listed(tab) == ["B-092"] and tab.is_visible(css(".sample"))
+}
+
+// The leftover pilaf is the dish's only batch at Hot, and she has swapped it for one with fish.
+fn swapped_away() -> BrowserTab {
+  tab = short_thursday.open()
+  close_service(tab, "Thursday lunch", ["B4"])
+  load_batches(tab, "F1,Broth,,Harbor stock instead of Plain stock\nF2,Pilaf,,F1")
+  put_on_line(tab, pilaf, "Hot")
+  open_dish(tab, "Pilaf")
+  tab.click("Swap the batch")
+  tab.click("Serve F2")
+  change_card(tab, "Pilaf")
+  tab
+}
+
+fn expect_served_from_f2(tab: BrowserTab) {
+  expect cards_to_print(tab) == ["Pilaf Contains Fish"]
+  expect tab.texts(css(".errands li"))
+    == ["Hot: serve Pilaf from F2.", "Hot: take down the card “Pie”, which has no dish."]
+  open_screen(tab, "The line")
+  open_dish(tab, "Pilaf")
+  expect tab.texts(css(".ticket .batch")) == ["F2"] and not tab.is_visible("Swap back")
+}
+
+test "a dish that she swapped away from a leftover stays when that's thrown out" {
+  tab = swapped_away()
+  throw_out(tab, pilaf)
+  for _ in 0..2 {
+    expect_served_from_f2(tab)
+    tab.click("Swap the batch")
+    expect tab.is_visible("The kitchen has no other batch on record.")
+    tab.reload()
+  }
+}
+
+test "so it does when that's taken off, and it can be swapped again or pulled" {
+  tab = swapped_away()
+  open_screen(tab, "Sheets")
+  tab.click("Take {pilaf} off the line")
+  expect_served_from_f2(tab)
+
+  tab.click("Swap the batch")
+  tab.click("Serve {pilaf}")
+  expect remark(tab, "Pilaf") == "Card is right" and tab.is_visible("Serving {pilaf}.")
+  tab.click("Pull the dish")
+  expect remark(tab, "Pilaf") == "Pulled"
+
+  throw_out(tab, pilaf)
+  open_screen(tab, "The line")
+  expect tab.texts(css(".place")) == ["Pie Card has no dish", "Pilaf Card has no dish"]
+}
+
+test "so it does if she had the leftover cooked again, until a new sheet ends the swap" {
+  tab = short_thursday.open()
+  close_service(tab, "Thursday lunch", ["B1", "B4"])
+  put_on_line(tab, pilaf, "Hot")
+  open_dish(tab, "Pilaf")
+  tab.click("Swap the batch")
+  tab.type("Broth", "B1 of Thursday lunch")
+  tab.click("Record and serve B4/2")
+  expect remark(tab, "Pilaf") == "Has fish"
+
+  throw_out(tab, pilaf)
+  open_screen(tab, "The line")
+  expect tab.texts(css(".place")) == ["Pilaf Has fish", "Pie Card has no dish"]
+  load_batches(tab, "F1,Broth")
+  expect tab.texts(css(".place")) == ["Pie Card has no dish", "Pilaf Card has no dish"]
 }
