@@ -201,11 +201,10 @@ fn Model.apply(edit self, step: Step) {
   }
 }
 
-// What a sauce's dish is served from, which is nothing if it has no batch on the line.
+// What a sauce's dish is served from, which is nothing if it has no swap and no batch on the line.
 fn Model.served(self, sauce: Sauce) -> List<Pot> {
   on_line = @pots.filter(pot => pot.row.sauce == sauce and pot.row.is_served)
   given = @swaps.get(sauce) else return on_line
-  if on_line.is_empty() { return [] }
   @pots.filter(pot => pot.serial == given[0] or (on_line.has(pot) and given.has(pot.serial)))
 }
 

@@ -61,6 +61,18 @@ pub fn Day.check(self) -> Check {
     @records.is_thrown_out(it.tag()) or result.has_in_a_dish(it.batch, it.tag())
   }
 
+  // A batch that she has swapped in is checked for as long as the swap lasts, and no dish is there
+  // without a batch or a swap.
+  claim every dish: Text {
+    if @decision(dish).swapped_in() is some(tag) {
+      any review in result.reviews { review.dish.id == dish and review.served().has(tag.id()) }
+    }
+  }
+
+  claim every review in result.reviews {
+    not review.dish.batches.is_empty() or review.decision.swapped_in() is not none
+  }
+
   // No dish is served from a leftover that's been thrown out.
   claim if @swaps_to_no_discard() {
     every review in result.reviews {
