@@ -8,7 +8,7 @@ import ./cooking { is_map_of, kitchen_of }
 import ./kitchen { Id, Kitchen }
 import ./memory { reads_alike }
 import ./names
-import ./pairing { Dish, Pair, Pin, dish_id, dishes_of, pair_up }
+import ./pairing { Dish, Pair, Pin, dish_id, dish_without_batches, dishes_of, pair_up }
 import ./records { Batch, Cooked, Discard, Ingredient, Leftover, Posted, Records, Tag, batch_id }
 import ./review { Decision, Review, review }
 import ./sheets { Loaded }
@@ -64,9 +64,11 @@ pub fn Day.check(self) -> Check {
   // A batch that she has swapped in is checked for as long as the swap lasts, and no dish is there
   // without a batch or a swap.
   claim every dish: Text {
-    if @decision(dish).swapped_in() is some(tag) {
-      any review in result.reviews { review.dish.id == dish and review.served().has(tag.id()) }
-    }
+    @decision(dish).swapped_in() is none or any review in result.reviews { review.dish.id == dish }
+  }
+
+  claim every review in result.reviews {
+    if @decision(review.dish.id).swapped_in() is some(tag) { review.served().has(tag.id()) }
   }
 
   claim every review in result.reviews {
@@ -83,7 +85,7 @@ pub fn Day.check(self) -> Check {
   }
 
   kitchen = kitchen_of(@records)
-  dishes = dishes_of(@records.pans())
+  dishes = @dishes()
   pins = Map.of(dishes, dish => (dish.id, @decision(dish.id).pin))
   pairs = pair_up(dishes, @records.cards, pins)
 
@@ -97,6 +99,47 @@ pub fn Day.check(self) -> Check {
 
   strays = @records.cards.filter(posted => not pairs.any(pair => pair.card == posted.id))
   Check { kitchen, reviews, strays }
+}
+
+spec fn is_in_a_dish(dishes: [Dish], batch: Batch, tag: Tag) -> Bool {
+  batch.station.is_blank()
+    or any dish in dishes { dish.id == dish_id(batch) and dish.batches.has(tag) }
+}
+
+// A swapped dish stays on the line until its swap ends, even if its own batches have all gone.
+fn Day.dishes(self) -> List<Dish> {
+  claim every it in @records.batches { is_in_a_dish(result, it, Tag { number: it.number }) }
+  claim every it in @records.leftovers {
+    @records.is_thrown_out(it.tag()) or is_in_a_dish(result, it.batch, it.tag())
+  }
+
+  claim every id: Text {
+    @decision(id).serving is none or any dish in result { dish.id == id }
+  }
+
+  claim every dish in result {
+    dish.is_from(@records.pans())
+      and (not dish.batches.is_empty() or @decision(dish.id).serving is not none)
+  }
+
+  cooked = dishes_of(@records.pans())
+  ids = Set.of(cooked.map(dish => dish.id))
+  swapped = @decisions.keys().filter(id => @decision(id).serving is not none and not ids.has(id))
+  cooked + swapped.map(id => @swapped_dish(id))
+}
+
+fn Day.swapped_dish(self, id: Str) -> Dish {
+  claim result.id == id and result.batches.is_empty()
+
+  decision = @decision(id)
+  recipes =
+    @records.pans().filter(pan => pan.tag() == decision.swapped_in()).map(pan => pan.batch.recipe)
+
+  // A swap that was saved without its station has to go by the other things that were there.
+  stations = [decision.station]
+    + @records.leftovers.map(it => it.batch.station)
+    + @records.cards.map(it => it.station)
+  dish_without_batches(id, recipes, stations)
 }
 
 fn Day.review_dish(self, kitchen: Kitchen, dish: Dish, pair: Pair?) -> Review {
@@ -173,7 +216,15 @@ pub fn Day.pair(edit self, dish: Str, pin: Pin) {
 pub fn Day.serve(edit self, dish: Str, tag: Tag?) {
   // Another tab may have thrown it out since it was offered.
   if tag is some(wanted) and @records.is_thrown_out(wanted) { return }
-  @decide(dish, it => it.swap_in(tag))
+  @swap(dish, tag)
+}
+
+fn Day.swap(edit self, dish: Str, tag: Tag?) {
+  station: Text = @dishes().first_where(it => it.id == dish)?.station else ""
+  @decide(dish, it => {
+    it.swap_in(tag)
+    it.station = station
+  })
 }
 
 pub fn Day.set_pulled(edit self, dish: Str, is_pulled: Bool) {
@@ -300,7 +351,7 @@ fn Day.unused_card_id(self) -> Int { (@records.cards.map(posted => posted.id).ma
 pub fn Day.cook_again(edit self, dish: Str, batch: Batch) {
   if @records.batch(batch.number) is not none { panic("a new batch needs a new number") }
   @records.batches.push(batch)
-  @decide(dish, it => it.swap_in(Tag { number: batch.number }))
+  @swap(dish, Tag { number: batch.number })
 }
 
 // Every decision is as it was, though a swap may leave more batches on the line.

@@ -1,5 +1,6 @@
 import ../hall { Hall }
 import ../sample/sample
+import ../thursday { add, close, set_station, throw_out, thursday }
 import ./records { Use }
 import ./sheets { Sheet }
 
@@ -240,6 +241,38 @@ const saved_with_swap = `
     {"number":"B2","recipe":"Dal"}]},
   "decisions":{"hot\ndal":{"serving":"B2"}}}
   `
+
+test "a swap that was saved without its station outlasts its dish's own batch" {
+  var day = thursday.day()
+  close(edit day, "Thursday", ["B5"])
+  add(edit day, "F1,Pilaf")
+  set_station(edit day, "B5 of Thursday", "Hot")
+  day.serve(dish(day, "Pilaf").dish.id, Tag { number: "F1" })
+  saved = json.encode(day).replace(`"added":[],"station":"Hot"`, `"added":[]`)
+  day = json.decode<Day>(saved)
+  expect day.decisions.values().map(it => it.station) == [""]
+
+  if each(true, false) {
+    throw_out(edit day, "B5 of Thursday")
+  } else {
+    set_station(edit day, "B5 of Thursday", "")
+  }
+
+  expect dish(day, "Pilaf").dish.station == "Hot" and dish(day, "Pilaf").served() == [:batch("f1")]
+}
+
+test "a swapped dish keeps its station's name and claim, though nothing else is left there" {
+  var day = thursday.day()
+  close(edit day, "Thursday", ["B5"])
+  add(edit day, "F1,Broth\nF2,Pilaf\nF3,Pilaf,,Peanut oil")
+  set_station(edit day, "B5 of Thursday", "Nut-Free Bar")
+  id = dish(day, "Pilaf").dish.id
+  day.serve(id, Tag { number: "F2" })
+  set_station(edit day, "B5 of Thursday", "")
+  day.serve(id, Tag { number: "F3" })
+  expect dish(day, "Pilaf").dish.station == "Nut-Free Bar"
+  expect dish(day, "Pilaf").station_warnings.map(it => it.concern) == [:peanuts]
+}
 
 test "a swap that was saved before there were leftovers still holds, and hides no added batch" {
   var day = json.decode<Day>(saved_with_swap)

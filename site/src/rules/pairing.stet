@@ -26,11 +26,14 @@ pub fn dishes_of(pans: [Pan]) -> List<Dish> {
     }
   }
 
-  claim every dish in result { dish.is_from(pans) }
+  claim every dish in result { dish.is_from(pans) and not dish.batches.is_empty() }
 
   var dishes = Map<Text, Dish>()
   for at, pan in pans {
-    invariant every id, dish in dishes { dish.id == id and dish.is_from(pans) }
+    invariant every id, dish in dishes {
+      dish.id == id and dish.is_from(pans) and not dish.batches.is_empty()
+    }
+
     invariant every done in pans[..at] {
       done.batch.station.is_blank()
         or (dishes.get(dish_id(done.batch)) is some(dish) and dish.batches.has(done.tag()))
@@ -44,6 +47,24 @@ pub fn dishes_of(pans: [Pan]) -> List<Dish> {
   }
 
   dishes.values()
+}
+
+// A dish that has no batch of its own. Its id has only the keys of its names, so they're spelled as
+// they are among these.
+pub fn dish_without_batches(id: Str, recipes: [Text], stations: [Text]) -> Dish {
+  claim result.id == id and result.batches.is_empty()
+
+  (station, recipe) = id.cut('\n')
+  Dish {
+    id,
+    name: spelled(recipe else "", recipes),
+    station: spelled(station, stations),
+    batches: [],
+  }
+}
+
+fn spelled(key: Str, spellings: [Text]) -> Text {
+  spellings.first_where(name => names.key(name) == key) else key
 }
 
 // What the manager has said about a dish's card. She hasn't said anything of a `matched` one, which

@@ -30,7 +30,7 @@ fn tags_text(tags: [Tag], last_joint: Str = "and") -> Text {
   listed(tags.map(tag => tag.text()), last_joint: last_joint)
 }
 
-// Nothing is withdrawn if what the swap replaced was a leftover that's since been taken off.
+// Nothing is withdrawn if what the swap replaced was a leftover that has since left the line.
 pub fn swap_text(review: Review) -> Text {
   (served, withdrawn) = (tags_text(review.served_tags()), tags_text(review.withdrawn()))
   if withdrawn.is_empty() {

@@ -12,7 +12,7 @@ import ./titles { denial_in, misleads, promises_in }
 // come since, which the swap doesn't withdraw. `wording` is the card as she'd like it, which is
 // corrected afresh each time that it's shown, so that it can't fall behind a later swap or a new
 // label. `printed` is the card that was printed. `confirmed` are the words that she has said
-// promise nothing.
+// promise nothing. `station` is where she last swapped the dish, as it's written.
 pub data Decision {
   pin: Pin = :by_name,
   serving: Text? = none,
@@ -22,6 +22,7 @@ pub data Decision {
   confirmed: List<Words> = [],
   serving_origin: Origin? = none,
   added: List<Tag> = [],
+  station: Text = "",
 }
 
 pub Decision is Json

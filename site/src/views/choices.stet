@@ -51,8 +51,10 @@ pub view Choices(review: Review) {
   if review.decision.serving is not none {
     <p class="swapped">
       <span>{phrases.swap_text(review)}</span>
-      " "
-      <button class="link" on.click={desk.make(:serve(review.dish.id, none))}>"Swap back"</button>
+      if not review.dish.batches.is_empty() {
+        " "
+        <button class="link" on.click={desk.make(:serve(review.dish.id, none))}>"Swap back"</button>
+      }
     </p>
   }
   if @open == :swap { <Swap review={review} on.close={@open = none}/> }
