@@ -162,12 +162,12 @@ pub fn is_plain_caution(entry: Str) -> Bool {
     and sentences_in(entry).all(sentence => promises_nothing(sentence))
 }
 
-// The allergens that some words name in any way, even as "almond", "GF" or "eggless".
+// The allergens that some words name in any way, even as "almond", "G.F." or "eggless".
 fn allergens_named(text: Str) -> List<Concern> {
   words = with_celiac_as_gluten(text)
   plurals = words.filter_map(word => promise_against("{word}s"))
-  claims = promises_in(text) + words.map(word => promise_named(word))
-  allergens_of(promises_against(words.join(" ")) + plurals + claims)
+  claims = words_of(text.replace(".", "")).map(word => promise_named(word))
+  allergens_of(promises_against(words.join(" ")) + plurals + promises_in(text) + claims)
 }
 
 pub fn mentions_allergies(text: Str) -> Bool { words_of(text).any(word => word.contains("allerg")) }

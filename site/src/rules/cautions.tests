@@ -218,7 +218,8 @@ test "nor are they if they're in a title's bracket, which goes when a claim in i
 }
 
 test "under Claims, such words are left off, and the card says to ask whatever else it says" {
-  words = each("Ask about {each(Allergen.all).text}", "Nuts", "Not GF", "Eggless on request")
+  words =
+    each("Ask about {each(Allergen.all).text}", "Nuts", "Not GF", "Not D.F.", "Eggless on request")
   expect new_lines("", "{words}; Halal") == "ASK"
   expect new_lines("soy", "Sesame-free; {words}") == "Sesame-free | Contains Soy | ASK"
   expect new_lines("", "May contain kiwi; {words}") == "May contain kiwi | ASK"
