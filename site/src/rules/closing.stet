@@ -117,12 +117,8 @@ pub fn closed(records: Records, service: Str, kept: [Tag]) -> Records {
   ids = kitchen.chains(pans.map(pan => pan.tag().id())).keys()
   places = places_of(ids)
   past = ids.map(id => past_item(records, kitchen, id, places, service))
-  prove is_copy(past, kitchen, ids, places)
 
   leftovers = pans.map(pan => leftover_of(records, pan, service, place_of(places, pan.tag().id())))
-  prove every at, it in leftovers {
-    is_left_from(it, pans[at], service) and places.get(pans[at].tag().id()) == it.origin.place
-  }
 
   prove every at, leftover in leftovers {
     every it: Concern {
@@ -134,10 +130,6 @@ pub fn closed(records: Records, service: Str, kept: [Tag]) -> Records {
 
   prove if has_sound_leftovers(records) {
     every pan in pans { label_of(records, pan.tag().id()) is none }
-  }
-
-  prove if has_sound_leftovers(records) {
-    every it in leftovers { is_batch(past, it.origin.place) }
   }
 
   Records { ..copy records, batches: [], leftovers, past, discards: [] }

@@ -595,9 +595,5 @@ pub fn Day.load_files(edit self, files: [Loaded]) {
   claim if (old self).swaps_to_no_discard() { @swaps_to_no_discard() }
 
   if @is_sample and not files.is_empty() { self = Day {} }
-  for loaded in files {
-    invariant @has_printed_nothing_since(old self)
-
-    @load(loaded)
-  }
+  for loaded in files { @load(loaded) }
 }

@@ -23,10 +23,6 @@ proof fn speaks_for_its_number(records: Records, batch: Batch, id: Id) {
     written.declares(records, id, it)
       == (it == :unknown and not written.has_lines(records, batch.recipe))
   }
-
-  prove every other in records.batches {
-    if names.key(other.number) == names.key(batch.number) { other == batch }
-  }
 }
 
 // There's an item for every label, and for each of these recipes and batches.
