@@ -466,6 +466,13 @@ fn Index.add_batch(self, edit items: Map<Id, Item>, batch: Batch) {
   items[:batch(number)] = item
 }
 
+fn Index.unread_item(self, batch: Batch, name: Str) -> Item {
+  claim result.inputs.is_empty() and result.concerns == [:unknown]
+
+  if not (batch.left_out.has(name) and @has_name(name)) { return stranger(name) }
+  Item { ..stranger(name), detail: "Under Left out, but not in the recipe" }
+}
+
 fn Index.add_unread(self, edit items: Map<Id, Item>, batch: Batch) {
   claim if are_as_written(@whole, old items) { are_as_written(@whole, items) }
   claim every id, _ in old items { items.has(id) }
@@ -473,12 +480,7 @@ fn Index.add_unread(self, edit items: Map<Id, Item>, batch: Batch) {
   for name in @unread_words(batch) {
     invariant if are_as_written(@whole, old items) { are_as_written(@whole, items) }
 
-    var item = stranger(name)
-    if batch.left_out.has(name) and @has_name(name) {
-      item.detail = "Under Left out, but not in the recipe"
-    }
-
-    items[:unread(names.key(name))] = item
+    items[:unread(names.key(name))] = @unread_item(batch, name)
   }
 }
 

@@ -223,7 +223,7 @@ fn Day.swap(edit self, dish: Str, tag: Tag?) {
   station: Text = @dishes().first_where(it => it.id == dish)?.station else ""
   @decide(dish, it => {
     it.swap_in(tag)
-    it.station = station
+    if tag is not none { it.station = station }
   })
 }
 
@@ -431,7 +431,7 @@ pub spec fn Day.ends_swap(self, dish: Str, tag: Tag) -> Bool {
 }
 
 spec fn without_swap(decision: Decision) -> Decision {
-  Decision { ..decision, serving: none, serving_origin: none, added: [] }
+  Decision { ..decision, serving: none, serving_origin: none, added: [], station: "" }
 }
 
 // Every decision is as it was, except that no dish is still swapped to this leftover.

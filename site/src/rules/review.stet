@@ -12,7 +12,7 @@ import ./titles { denial_in, misleads, promises_in }
 // come since, which the swap doesn't withdraw. `wording` is the card as she'd like it, which is
 // corrected afresh each time that it's shown, so that it can't fall behind a later swap or a new
 // label. `printed` is the card that was printed. `confirmed` are the words that she has said
-// promise nothing. `station` is where she last swapped the dish, as it's written.
+// promise nothing. `station` is where the swap is, as it's written.
 pub data Decision {
   pin: Pin = :by_name,
   serving: Text? = none,
@@ -31,7 +31,7 @@ pub fn Decision.swapped_in(self) -> Tag? { Tag { number: try @serving, origin: @
 
 // A swap withdraws all that the dish has had so far.
 pub fn Decision.swap_in(edit self, tag: Tag?) {
-  (@serving, @serving_origin, @added) = (tag?.number, tag?.origin, [])
+  (@serving, @serving_origin, @added, @station) = (tag?.number, tag?.origin, [], "")
 }
 
 // Whether a swap has taken this batch of the dish off the line.
@@ -270,6 +270,11 @@ pub fn review(
   warnings = card_of(dish, posted).warnings(findings)
   new_card = new_card_for(posted, decision, findings)
   words = words_to_confirm(card_of(dish, posted), new_card, decision, findings)
+  prove if kitchen.reaches(:unknown, batches) { has_unknown(findings) }
+  prove if has_unknown(findings) and words is none and new_card is some(it) {
+    decision.confirmed.has(it.words())
+  }
+
   Review {
     dish,
     posted,
