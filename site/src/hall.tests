@@ -1,6 +1,6 @@
 // A small hall with five labels, for cases that need their own recipes, batches or cards.
-import test_tabs { BrowserTab, css, open_tab }
-import ./driving { load, open_dish, open_screen }
+import test_tabs { BrowserTab, open_tab }
+import ./driving { load, open_screen }
 import ./rules/day { Day }
 import ./rules/sheets
 
@@ -34,31 +34,4 @@ pub fn Hall.open(self) -> BrowserTab {
   load(tab, files.map(file => (file.0[..], file.1[..])))
   open_screen(tab, "The line")
   tab
-}
-
-// Pairs the only card with the only dish, if the page hasn't, and leaves that dish showing.
-pub fn Hall.open_paired(self) -> BrowserTab {
-  tab = @open()
-  open_dish(tab, "Pilaf")
-  tab.click(
-    if tab.is_visible("Pick a posted card") { "Pick a posted card" } else { "Pick another card" }
-  )
-  tab.click(css("[role=menuitemradio]:first-child"))
-  tab
-}
-
-// A pilaf of rice and one other food, with one batch and one card.
-pub fn pilaf_with(
-  food: Str,
-  title: Str = "Pilaf",
-  contains: Str = "none",
-  claims: Str = "",
-  station: Str = "Hot",
-) -> Hall {
-  Hall {
-    labels: "Rice,none\nPeanut oil,peanuts\nHoney,honey\nButter,milk\nBacon,pork\nTub,",
-    recipes: "Pilaf,Rice; {food}",
-    batches: "B1,Pilaf,\"{station}\"",
-    cards: "\"{title}\",\"{station}\",\"{contains}\",\"{claims}\"",
-  }
 }

@@ -1,11 +1,11 @@
 // One dish and its card, for trying the ways that a kitchen writes a cell.
+import test_tabs { BrowserTab, css }
+import ./driving { open_dish }
+import ./hall { Hall }
 import ./rules/concerns { Concern }
-import ./rules/day { Day }
 import ./rules/review { Review }
-import ./rules/sheets
 
 const labels = """
-  Ingredient,Contains
   Rice,none
   Olive oil,none
   Plain stock,none
@@ -13,7 +13,12 @@ const labels = """
   "Tomatoes, canned",none
   Peanut oil,peanuts
   Beef stock,meat
+  Harbor stock,fish
+  Bacon,pork
+  Honey,honey
   Butter,milk
+  Eggs,egg
+  Cashews,cashews
   Flour,wheat
   Spice tub,
   Stout,beer
@@ -23,6 +28,7 @@ const labels = """
 
 // Each field is a cell, as it's written on its sheet.
 pub data Pilaf {
+  recipe: Text = "Rice; Plain stock; Olive oil",
   used: Text = "",
   left_out: Text = "",
   contains: Text = "none",
@@ -31,21 +37,31 @@ pub data Pilaf {
   station: Text = "Hot",
 }
 
-pub fn Pilaf.files(self) -> List<(Text, Text)> {
-  batch = "B1,Pilaf,{@station},\"{@used}\",\"{@left_out}\""
-  card = "\"{@title}\",{@station},\"{@contains}\",\"{@claims}\""
-  [
-    ("ingredients.csv", labels),
-    ("recipes.csv", "Recipe,Ingredients\nPilaf,Rice; Plain stock; Olive oil"),
-    ("batches.csv", "Batch,Recipe,Station,Used,Left out\n{batch}"),
-    ("cards.csv", "Card,Station,Contains,Claims\n{card}"),
-  ]
+pub fn Pilaf.hall(self) -> Hall {
+  Hall {
+    labels,
+    recipes: "Pilaf,{@recipe}",
+    batches: "B1,Pilaf,\"{@station}\",\"{@used}\",\"{@left_out}\"",
+    cards: "\"{@title}\",\"{@station}\",\"{@contains}\",\"{@claims}\"",
+  }
+}
+
+pub fn Pilaf.open(self) -> BrowserTab { @hall().open() }
+
+// Pairs the card with the dish, whatever its title, and leaves that dish showing.
+pub fn Pilaf.open_paired(self) -> BrowserTab {
+  tab = @open()
+  open_dish(tab, "Pilaf")
+  tab.click(
+    if tab.is_visible("Pick a posted card") { "Pick a posted card" } else { "Pick another card" }
+  )
+  tab.click(css("[role=menuitemradio]:first-child"))
+  tab
 }
 
 // The verdict once the card is paired with the dish, whatever its title.
 pub fn Pilaf.review(self) -> Review {
-  var day = Day {}
-  day.load_files(@files().map(file => sheets.read(file.1)))
+  var day = @hall().day()
   day.pair(day.check().reviews[0].dish.id, :card(0))
   day.check().reviews[0]
 }

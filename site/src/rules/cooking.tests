@@ -1,4 +1,3 @@
-import ../hall { pilaf_with }
 import ../pilaf { Pilaf }
 import ../thursday { batch_headings, found_in }
 import ./concerns { Concern }
@@ -173,7 +172,7 @@ test "nor is anything that went in lost if a row has no quotes" (uses: Uses) {
     used.add(food.text)
   }
 
-  var day = pilaf_with("Honey").day()
+  var day = Pilaf { recipe: "Rice; Honey" }.hall().day()
   rows = sheets.read("{batch_headings}\nB2,Pilaf,Hot,{used}") catch _ {
     expect used.split(',').list().size > 2  // It has more cells than headings.
     return

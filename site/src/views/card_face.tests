@@ -1,6 +1,7 @@
 import test_tabs { css }
 import ../driving { cards_to_print, change_card, confirm_words, print_and_post, remark }
-import ../hall { Hall, pilaf_with }
+import ../hall { Hall }
+import ../pilaf { Pilaf }
 
 with test_tabs
 
@@ -41,20 +42,20 @@ test "taking a caution off for unknown contents doesn't bring the all-clear once
   expect cards_to_print(tab) == ["Pilaf {ask_staff}"]
 }
 
-fn corrected(hall: Hall) -> List<Text> {
-  tab = hall.open()
+fn corrected(pilaf: Pilaf) -> List<Text> {
+  tab = pilaf.open()
   change_card(tab, "Pilaf")
   cards_to_print(tab)
 }
 
 test "traces of nuts are listed, whatever leads up to them" {
   words = each("Could contain traces of nuts", "May also contain traces of nuts")
-  expect corrected(pilaf_with("Honey", claims: "Vegan; {words}"))
+  expect corrected(Pilaf { recipe: "Rice; Honey", claims: "Vegan; {words}" })
     == ["Pilaf Contains Peanuts Tree nuts"]
 }
 
 test "a clear claim about nuts leaves the all-clear" {
-  expect corrected(pilaf_with("Honey", claims: "Vegan; Nut-free; Halal"))
+  expect corrected(Pilaf { recipe: "Rice; Honey", claims: "Vegan; Nut-free; Halal" })
     == ["Pilaf Nut-free Contains no major allergens"]
 }
 
@@ -64,21 +65,22 @@ test "other words about allergens under Claims give way to the line that says to
     "Ask staff about allergens",
     "Might contain peanuts",
   )
-  expect corrected(pilaf_with("Honey", claims: "Vegan; {words}")) == ["Pilaf {ask_staff}"]
+  expect corrected(Pilaf { recipe: "Rice; Honey", claims: "Vegan; {words}" })
+    == ["Pilaf {ask_staff}"]
 }
 
 test "so they do if they sound safe, and the card lists an allergen" {
-  expect corrected(pilaf_with("Peanut oil", claims: "Safe for nut allergies"))
+  expect corrected(Pilaf { recipe: "Rice; Peanut oil", claims: "Safe for nut allergies" })
     == ["Pilaf Contains Peanuts {ask_staff}"]
 }
 
 test "a card for unknown contents needs no such line, until they're known" {
-  tab = pilaf_with("Tub", claims: "Vegan; Ask staff about allergens").open()
+  tab = Pilaf { recipe: "Rice; Spice tub", claims: "Vegan; Ask staff about allergens" }.open()
   confirm_words(tab)
   expect tab.texts(css(".new .face"))
     == ["Pilaf Some contents are unknown. May contain any allergen."]
 
-  tab.click("Enter the label of Tub")
+  tab.click("Enter the label of Spice tub")
   tab.click("Pork")
   tab.click("I've read the whole label, and that's everything")
   tab.click("Save the label")
@@ -86,7 +88,12 @@ test "a card for unknown contents needs no such line, until they're known" {
 }
 
 test "a new title doesn't take away the nuts that the old one warned of" {
-  tab = pilaf_with("Honey", title: "Pilaf (may contain nuts)", claims: "Vegan").open_paired()
+  tab = Pilaf {
+    recipe: "Rice; Honey",
+    title: "Pilaf (may contain nuts)",
+    claims: "Vegan",
+  }.open_paired()
+
   tab.click("Change the card")
   tab.type("Title", "Honey Pilaf")
   expect tab.is_checked("Peanuts") and tab.is_disabled("Peanuts") and tab.is_disabled("Nut-free")
