@@ -260,3 +260,9 @@ test "a claim that goes takes its hyphenated word or its bracket with it" {
   tab = Pilaf { recipe: "Rice; Butter", title, contains: "milk" }.open_paired()
   expect new_card(tab) == "Pilaf Contains Milk"
 }
+
+test "a bracket that goes with its claim leaves the allergen that it warned of" {
+  tab = Pilaf { recipe: "Rice; Flour", title: "Pilaf (GF, may contain peanuts)" }.open()
+  expect remark(tab, "Pilaf") == "Has wheat"
+  expect new_card(tab) == "Pilaf Contains Peanuts Wheat"
+}

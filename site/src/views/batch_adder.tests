@@ -1,6 +1,7 @@
 import test_tabs { becomes_true, css, open_tab }
 import ../driving { add_rows, chains, notices, open_screen, remark }
 import ../thursday { batch_headings, short_thursday, thursday }
+import ../pilaf { Pilaf }
 
 with test_tabs
 
@@ -117,6 +118,19 @@ test "a line of the recipe under Left out doesn't" {
   tab = short_thursday.open()
   add_rows(tab, "B5,Pilaf,Hot,B3,Rice")
   expect notices(tab) == ["Added 1 batch from your text."]
+  open_screen(tab, "The line")
+  expect remark(tab, "Pilaf") == "Card is right"
+}
+
+test "two files that are dropped at once are both refused" {
+  tab = Pilaf { recipe: "Rice" }.open()
+  open_screen(tab, "Sheets")
+  tab.click("Add batches")
+  tab.add_file("a.csv", "text/csv", "{batch_headings}\nB2,Pilaf,Hot,Flour".bytes)
+  tab.add_file("b.csv", "text/csv", "{batch_headings}\nB3,Pilaf,Hot,Butter".bytes)
+  tab.drop_files(css(".adder"), ["a.csv", "b.csv"])
+  expect tab.texts(css("dialog .alert")) == ["Nothing was added. Add one file at a time."]
+  tab.click("Cancel")
   open_screen(tab, "The line")
   expect remark(tab, "Pilaf") == "Card is right"
 }

@@ -1,5 +1,6 @@
 import test_tabs { css, open_tab }
 import ../driving { open_dish, remark }
+import ../pilaf { Pilaf }
 
 with test_tabs
 
@@ -64,4 +65,20 @@ test "an allergen that the card warns of stays ticked, and rules out a claim" {
   tab.click("Change the card")
   tab.type("Title", "Pie (may contain milk)")
   expect tab.is_checked("Milk") and tab.is_disabled("Milk") and tab.is_disabled("Dairy-free")
+}
+
+test "the editor says why a title's claim and an unchecked one are left off" {
+  tab = Pilaf {
+    recipe: "Rice; Butter",
+    title: "Vegan Pilaf",
+    contains: "milk",
+    claims: "Halal",
+  }.open()
+
+  tab.click("Change the card")
+  expect tab.is_visible(
+    "The title makes a claim that this dish can't back, so that's left off the card."
+  )
+  expect tab.has_text(css("dialog small"), "Ingredients alone can't settle “Halal”.")
+  expect tab.texts(css(".preview .face")) == ["Pilaf Contains Milk"]
 }

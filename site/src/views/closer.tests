@@ -244,3 +244,18 @@ test "closing keeps just the batches that she ticked, however she found them" {
   tab.click(closing_button(wanted))
   expect tab.texts(css(".leftovers tbody td:first-child")) == wanted.sorted()
 }
+
+test "a click with Shift ticks or unticks the run of rows since the last click" {
+  tab = open_tab("/")
+  open_screen(tab, "Sheets")
+  tab.click("Close the service")
+  tab.type("Name of this service", "Thursday lunch")
+  tab.click("Select B-101")
+  tab.key_down("shift")
+  tab.click("Select B-104")
+  expect tab.is_visible("Close, and keep 4 leftovers")
+  tab.click("Select B-103")
+  tab.key_up("shift")
+  tab.click("Close, and keep 2 leftovers")
+  expect tab.texts(css(".leftovers tbody td:first-child")) == ["B-101", "B-102"]
+}

@@ -1,5 +1,7 @@
 import test_tabs { css, open_tab }
 import ../driving { open_dish, remark }
+import ../hall { Hall }
+import ../pilaf { Pilaf }
 
 with test_tabs
 
@@ -33,4 +35,13 @@ test "giving a dish another's card leaves that one without" {
   expect remark(tab, "Lentil shepherd's pie") == "Has fish and celery"
   expect remark(tab, "Brownies") == "No card"
   expect remark(tab, "Lentil Shepherd's Pie") == "Card has no dish"
+}
+
+test "a dish that she says has no card would still need one after a swap" {
+  tab = Hall { ..Pilaf { recipe: "Rice" }.hall(), batches: "B1,Pilaf,Hot\nB2,Pilaf" }.open()
+  tab.click("Pick another card")
+  tab.click("It has no card")
+  expect tab.texts(css(".place")) == ["Pilaf No card", "Pilaf Card has no dish"]
+  tab.click("Swap the batch")
+  expect tab.texts(css(".made")) == ["B2 Serve B2 It would still need a card."]
 }

@@ -1,6 +1,7 @@
 import test_tabs { css, open_tab }
 import ../driving { cards_to_print, change_card, confirm_words, open_dish, open_screen, remark }
 import ../hall { Hall }
+import ../pilaf { Pilaf }
 
 with test_tabs
 
@@ -131,4 +132,14 @@ test "correcting every card passes over words that need confirming, and names th
   expect cards_to_print(tab) == ["Toast Contains Wheat"]
   expect tab.texts(css(".to-confirm li"))
     == ["Pilaf: It has unknown contents, so its card's words need confirming."]
+}
+
+test "a card with no station goes with its dish, or else is listed under “No station”" {
+  hall = Hall { ..Pilaf { recipe: "Rice" }.hall(), cards: "Pilaf,,none,Vegan\nPie,,wheat,Vegan" }
+  tab = hall.open()
+  expect tab.texts(css(".line h2.eyebrow, .place"))
+    == ["No station", "Pie Card has no dish", "Hot", "Pilaf Card is right"]
+  open_screen(tab, "Print")
+  expect tab.texts(css(".errands li"))
+    == ["No station: take down the card “Pie”, which has no dish."]
 }

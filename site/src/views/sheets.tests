@@ -1,5 +1,6 @@
 import test_tabs { BrowserTab, becomes_true, css, open_tab }
-import ../driving { load, open_screen, remark, warnings }
+import ../driving { load, load_sheet, notices, open_screen, remark, warnings }
+import ../pilaf { Pilaf }
 
 with test_tabs
 
@@ -193,4 +194,30 @@ test "each allergen that a new file takes off a label is told of, and nothing el
   load(tab, [("b.csv", "Ingredient,Contains\n{rows}")])
   notice = "The label of {lost}. Undo brings the old sheet back."
   expect tab.texts(css(".notices li"))[1..].join("") == if lost.is_empty() { "" } else { notice }
+}
+
+test "a sheet whose columns are separated by semicolons needs quotes round a list" {
+  tab = Pilaf { recipe: "Rice" }.open()
+  load_sheet(tab, "Ingredient;Contains\nRice;milk; soy")
+  expect remark(tab, "Pilaf") == "Card is right"
+  open_screen(tab, "Sheets")
+  expect notices(tab)
+    == ["sheet.csv wasn't loaded. Line 2 has “soy” in a column with no heading of its own."]
+
+  load_sheet(tab, "Ingredient;Contains\nRice;\"milk; soy\"")
+  expect remark(tab, "Pilaf") == "Has milk and soy"
+}
+
+test "a file that isn't UTF-8 is refused, with advice on how to save it" {
+  tab = Pilaf { recipe: "Rice" }.open()
+  open_screen(tab, "Sheets")
+  tab.click("Dismiss")
+  tab.add_file("old.csv", "text/csv", concat(["Ingredient,Contains\nCr", [0xE8], "me,milk"]))
+  tab.drop_files(css(".sheets"), ["old.csv"])
+  expect becomes_true(5s, () => tab.is_visible(css(".notices")))
+  expect notices(tab)
+    == ["old.csv wasn't loaded. It isn't UTF-8 text. Save it from your spreadsheet as “CSV UTF-8”."]
+
+  open_screen(tab, "The line")
+  expect remark(tab, "Pilaf") == "Card is right"
 }

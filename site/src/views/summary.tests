@@ -1,6 +1,7 @@
 import test_tabs { css, open_tab }
 import ../driving { change_card, confirm_words, open_dish, open_screen }
 import ../hall { Hall }
+import ../pilaf { Pilaf }
 
 with test_tabs
 
@@ -88,4 +89,12 @@ test "with no sheets, the line and the map say what to do" {
     tab.click("Go to the sheets")
     expect tab.is_visible("Load CSV files")
   }
+}
+
+test "the line shows four causes and counts the rest, and Trace shows them all" {
+  tab = Pilaf { recipe: "Flour; Harbor stock; Peanut oil; Butter; Eggs; Cashews" }.open()
+  first_four: List<Text> = ["Butter", "Eggs", "Harbor stock", "Peanut oil"]
+  expect tab.texts(css(".cause b")) == first_four and tab.is_visible("and 2 more")
+  open_screen(tab, "Trace")
+  expect tab.texts(css(".cause b")) == first_four + ["Cashews", "Flour"]
 }
