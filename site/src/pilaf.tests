@@ -3,6 +3,7 @@ import test_tabs { BrowserTab, css }
 import ./driving { open_dish }
 import ./hall { Hall }
 import ./rules/concerns { Concern }
+import ./rules/kitchen { Chain, Finding }
 import ./rules/review { Review }
 
 const labels = """
@@ -67,3 +68,8 @@ pub fn Pilaf.review(self) -> Review {
 }
 
 pub fn Pilaf.found(self) -> List<Concern> { @review().findings.map(finding => finding.concern) }
+
+// What would be found in a dish, for trying a card with no kitchen behind it.
+pub fn dish_with(found: [Concern]) -> List<Finding> {
+  found.map(concern => Finding { concern, chains: [Chain { ids: [:batch("dish")] }] })
+}

@@ -24,10 +24,24 @@ pub const thursday = Hall {
     """,
 }
 
-// The same day with no pie, so that B4 is the pilaf.
-pub const short_thursday = Hall {
+pub const thursday_without_pie = Hall {
   ..thursday,
-  batches: "B1,Broth,,Harbor stock instead of Plain stock\nB2,Gravy,,B1\nB3,Broth\nB4,Pilaf,Hot,B3",
+  batches: thursday.batches.replace("B3,Pie,Hot,B2\n", ""),
+}
+
+// The service after Thursday's, with these rows of its own. Thursday's gravy, B2, has fish.
+pub fn friday(rows: Str, kept: List<Text> = ["B2"]) -> Day {
+  var day = thursday.day()
+  close(edit day, "Thursday", kept)
+  load(edit day, "{batch_headings}\n{rows}")
+  day
+}
+
+// Thursday's gravy is thrown out after these rows are on record.
+pub fn friday_without_gravy(rows: Str) -> Day {
+  var day = friday(rows)
+  throw_out(edit day, "B2 of Thursday")
+  day
 }
 
 pub fn add(edit day: Day, rows: Str) {

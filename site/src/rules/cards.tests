@@ -1,8 +1,4 @@
-import ./kitchen { Chain }
-
-fn dish_with(found: [Concern]) -> List<Finding> {
-  found.map(concern => Finding { concern, chains: [Chain { ids: [:batch("dish")] }] })
-}
+import ../pilaf { dish_with }
 
 fn warned_of(card: Card, found: [Concern]) -> List<Concern> {
   card.warnings(dish_with(found)).map(warning => warning.concern)

@@ -1,7 +1,7 @@
+import ../pilaf { dish_with }
 import ./cards { Card }
 import ./cells { card_in }
 import ./faces { face_of }
-import ./kitchen { Chain, Finding }
 
 table Warning  | before: Str                       | after: Str {
   may_contain  | "May contain "                    | ""
@@ -28,10 +28,6 @@ table Subject | text: Str {
 }
 
 fn Warning.of(self, subject: Subject) -> Text { "{@before}{subject.text}{@after}" }
-
-fn dish_with(found: [Concern]) -> List<Finding> {
-  found.map(concern => Finding { concern, chains: [Chain { ids: [:batch("dish")] }] })
-}
 
 test "a caution that names no allergen is repeated word for word, and there's no all-clear" {
   words = each(Warning.all).of(each(Subject.all))

@@ -1,6 +1,6 @@
 import ../hall { Hall }
 import ../sample/sample
-import ../thursday { add, close, set_station, throw_out, thursday }
+import ../thursday { add, close, dish, set_station, throw_out, thursday }
 import ./records { Use }
 import ./sheets { Sheet }
 
@@ -31,10 +31,6 @@ test "the sample lunch has the faults that were planted in it" {
     "Fresh fruit: right",
   ]
   expect lunch().check().strays.map(posted => posted.card.title) == ["Clam Chowder"]
-}
-
-fn dish(day: Day, name: Str) -> Review {
-  day.check().reviews.first_where(review => review.dish.name == name) else panic("no such dish")
 }
 
 fn change_card(edit day: Day, name: Str) {

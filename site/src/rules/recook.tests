@@ -1,7 +1,6 @@
-import ../thursday { add, batch_headings, close, load, throw_out, thursday }
+import ../thursday { add, batch_headings, close, friday_without_gravy, load, throw_out, thursday }
 import ./concerns { Concern }
 import ./cooking { kitchen_of }
-import ./day { Day }
 import ./records { Ingredient, Recipe, batch_id }
 
 // The recipe calls for the first two.
@@ -72,15 +71,6 @@ test "a number that's shared is one option, which names each batch that it may m
   expect slot.options.map(it => it.label) == ["B2 or B2 of Thursday", "B1 of Thursday", "F2"]
 }
 
-// Thursday's gravy, which has fish, is thrown out after these rows are on record.
-fn without_gravy(rows: Str) -> Day {
-  var day = thursday.day()
-  close(edit day, "Thursday", ["B2"])
-  add(edit day, rows)
-  throw_out(edit day, "B2 of Thursday")
-  day
-}
-
 test "a leftover that's thrown out is no option, even for the batch that used it" {
   (others, labels, found) = each(
     ("F1,Broth\nF2,Gravy\nF3,Gravy", "F2; F3", "wheat"),
@@ -88,7 +78,7 @@ test "a leftover that's thrown out is no option, even for the batch that used it
     ("F1,Broth", "Gravy, with no batch on record", "wheat unknown"),
   )
 
-  var records = without_gravy("P,Pie,Hot,B2\n{others}").records
+  var records = friday_without_gravy("P,Pie,Hot,B2\n{others}").records
   [slot] = slots_of(records, records.pans()[0]) else panic("the pie used one thing")
   expect slot.is_offered() and slot.options.map(it => it.label).join("; ") == labels
 
@@ -99,13 +89,13 @@ test "a leftover that's thrown out is no option, even for the batch that used it
 }
 
 test "a batch that used it is kept with the name of its sauce" {
-  var day = without_gravy("P,Pie,Hot,B2")
+  var day = friday_without_gravy("P,Pie,Hot,B2")
   close(edit day, "Friday", ["P"])
   expect day.records.leftovers[0].batch.used == [Use { name: "Gravy" }]
 }
 
 test "a batch that's cooked again doesn't pass for a row from before it was thrown out" {
-  var day = without_gravy("P,Pie,Hot\nP/2,Pie")
+  var day = friday_without_gravy("P,Pie,Hot\nP/2,Pie")
   load(edit day, "{batch_headings}\nP,Pie,Hot")
   expect cooked_again(day.records, day.records.pans()[0], Map()).number == "P/3"
 }

@@ -1,7 +1,7 @@
 // What the kitchen has on hand, once a leftover is thrown out.
 import json
 import ../thursday {
-  batch_headings, close, dish, found_in, load, set_station, tag_of, throw_out, thursday,
+  batch_headings, close, dish, found_in, friday, load, set_station, tag_of, throw_out, thursday,
 }
 import ./changes { Change }
 import ./day { Day }
@@ -10,20 +10,15 @@ const gravy = "B2 of Thursday"
 const pilaf = "B5 of Thursday"
 
 // Thursday's gravy has fish, and its pilaf is plain. Friday's pilaf has fish.
-fn friday() -> Day {
-  var day = thursday.day()
-  close(edit day, "Thursday", ["B2", "B5"])
-  load(
-    edit day,
-    "{batch_headings}\nF1,Broth,,Harbor stock\nF2,Pilaf,Hot,F1\nF3,Pie,Hot,Rice instead of Gravy",
-  )
-  day
+fn with_gravy_and_pilaf() -> Day {
+  rows = "F1,Broth,,Harbor stock\nF2,Pilaf,Hot,F1\nF3,Pie,Hot,Rice instead of Gravy"
+  friday(rows, kept: ["B2", "B5"])
 }
 
 fn on_hand(day: Day) -> List<Text> { day.records.pans().map(pan => pan.tag().text()) }
 
 test "it stays out when the day is saved, and through a new sheet" {
-  var day = friday()
+  var day = with_gravy_and_pilaf()
   throw_out(edit day, gravy)
   day = json.decode<Day>(json.encode(day))
   load(edit day, "{batch_headings}\nS1,Broth")
@@ -31,7 +26,7 @@ test "it stays out when the day is saved, and through a new sheet" {
 }
 
 test "only a leftover can be thrown out, and only once" {
-  var day = friday()
+  var day = with_gravy_and_pilaf()
   tag = tag_of(day, each(gravy, "F2"))
   throw_out(edit day, gravy)
   before = copy day
@@ -40,7 +35,7 @@ test "only a leftover can be thrown out, and only once" {
 }
 
 test "one that shares its number stays" {
-  var day = friday()
+  var day = with_gravy_and_pilaf()
   load(edit day, "{batch_headings}\nB2,Broth")
   close(edit day, "Thursday", ["B2", gravy])
   throw_out(edit day, gravy)
@@ -48,7 +43,7 @@ test "one that shares its number stays" {
 }
 
 test "a swap to it ends at every station, and every other decision stays" {
-  var day = friday()
+  var day = with_gravy_and_pilaf()
   (hot, pie) = (dish(day, "Pilaf").dish.id, dish(day, "Pie").dish.id)
   day.correct_undecided()
   day.note_printed()
@@ -67,7 +62,7 @@ test "a swap to it ends at every station, and every other decision stays" {
 }
 
 test "a tab that hasn't heard of it can't serve it or keep it" {
-  var day = friday()
+  var day = with_gravy_and_pilaf()
   (tag, hot) = (tag_of(day, pilaf), dish(day, "Pilaf").dish.id)
   throw_out(edit day, pilaf)
   Change.serve(hot, tag).apply(edit day)

@@ -1,8 +1,8 @@
 // How a later service comes to use a leftover.
 import json
 import ../thursday {
-  add, batch_headings, chains_in, close, dish, found_in, load, set_station, tag_of, throw_out,
-  thursday,
+  add, batch_headings, chains_in, close, dish, found_in, friday, friday_without_gravy, load,
+  set_station, tag_of, throw_out, thursday,
 }
 import ./concerns { Concern }
 import ./cooking { unmatched_names }
@@ -10,14 +10,6 @@ import ./day { Day }
 import ./explain { parts_of }
 import ./faces { printout_of }
 import ./phrases
-
-// Thursday's gravy, B2, has fish. Its B4 is a plain broth.
-fn friday(rows: Str, kept: List<Text> = ["B2"]) -> Day {
-  var day = thursday.day()
-  close(edit day, "Thursday", kept)
-  load(edit day, "{batch_headings}\n{rows}")
-  day
-}
 
 fn in_pie(day: Day) -> List<Concern> { found_in(day, "Pie") }
 fn first_chain(day: Day) -> Text { chains_in(day, dish(day, "Pie").served())[0] }
@@ -127,12 +119,6 @@ test "the name of a service isn't printed on a card" {
   expect printout_of(dish(day, "Pie"))?.footer == "Hot · B3"
 }
 
-fn without_gravy(rows: Str) -> Day {
-  var day = friday(rows)
-  throw_out(edit day, "B2 of Thursday")
-  day
-}
-
 test "a leftover that's thrown out stays in each batch that used it, or may have" {
   rows = each(
     "F3,Pie,Hot,B2",
@@ -142,14 +128,14 @@ test "a leftover that's thrown out stays in each batch that used it, or may have
     plain_pie,
   )
 
-  day = without_gravy(rows)
+  day = friday_without_gravy(rows)
   expect in_pie(day) == [:fish, :wheat] and unmatched_names(day.records) == []
   served = dish(day, "Pie").served()
   expect parts_of(day.check().kitchen, served) == parts_of(friday(rows).check().kitchen, served)
 }
 
 test "it stays there when the row is corrected, or is left off one sheet, and at closing" {
-  var day = without_gravy("F1,Broth\nF2,Gravy,,F1\nF3,Pie,Cold")
+  var day = friday_without_gravy("F1,Broth\nF2,Gravy,,F1\nF3,Pie,Cold")
   load(edit day, "{batch_headings}\nF1,Broth")
   load(edit day, "{batch_headings}\nf3,Pie,Hot,Rice\nF1,Broth\nF2,Gravy,,F1")
   expect first_chain(day) == "{fishy_gravy} (may be this batch) > Pie f3"
@@ -159,21 +145,21 @@ test "it stays there when the row is corrected, or is left off one sheet, and at
 }
 
 test "a row is cleared by saying which batch it did use, and another recipe's row is a new one" {
-  var day = without_gravy("F1,Broth\nF2,Gravy,,F1\nF3,Pie,Hot")
+  var day = friday_without_gravy("F1,Broth\nF2,Gravy,,F1\nF3,Pie,Hot")
   rows = each("F1,Broth\nF2,Gravy,,F1\nF3,Pie,Hot,F2", "F2,Broth\nF3,Gravy\nF1,Pie,Hot")
   load(edit day, "{batch_headings}\n{rows}")
   expect in_pie(day) == [:wheat]
 }
 
 test "a new batch with its number doesn't take it out of an earlier row" {
-  var day = without_gravy("F3,Pie,Hot,B2")
+  var day = friday_without_gravy("F3,Pie,Hot,B2")
   add(edit day, "B1,Broth\nB2,Gravy,,B1\nF4,Pie,,B2")
   expect in_pie(day) == [:fish, :wheat]
   expect chains_in(day, [:batch("f4")]) == ["wheat: Flour > Gravy B2 > Pie F4"]
 }
 
 test "a new row that gives its number has all that was in it, and unknown contents" {
-  var day = without_gravy("F1,Broth\nF2,Gravy,,F1")
+  var day = friday_without_gravy("F1,Broth\nF2,Gravy,,F1")
   number = each("F3", "B2")
   add(edit day, "{number},Pie,Hot,B2")
   expect in_pie(day) == [:fish, :wheat, :unknown]

@@ -1,6 +1,6 @@
 import test_tabs { becomes_true, css, open_tab }
 import ../driving { add_rows, chains, notices, open_screen, remark }
-import ../thursday { batch_headings, short_thursday, thursday }
+import ../thursday { batch_headings, thursday_without_pie, thursday }
 import ../pilaf { Pilaf }
 
 with test_tabs
@@ -105,18 +105,18 @@ test "rows that are added in one tab keep what was decided and added in another"
 }
 
 test "an ingredient that a comma pushes under Left out makes the contents unknown" {
-  tab = short_thursday.open()
-  add_rows(tab, "B5,Pilaf,Hot,B3, Peanut oil")
+  tab = thursday_without_pie.open()
+  add_rows(tab, "B6,Pilaf,Hot,B4, Peanut oil")
   expect notices(tab)
     == ["Added 1 batch from your text.", "Pilaf (Hot) has a new warning about unknown contents."]
   open_screen(tab, "The line")
   expect chains(tab)
-    == ["Peanut oil Under Left out, but not in the recipe may hide what went in Pilaf B5"]
+    == ["Peanut oil Under Left out, but not in the recipe may hide what went in Pilaf B6"]
 }
 
 test "a line of the recipe under Left out doesn't" {
-  tab = short_thursday.open()
-  add_rows(tab, "B5,Pilaf,Hot,B3,Rice")
+  tab = thursday_without_pie.open()
+  add_rows(tab, "B6,Pilaf,Hot,B4,Rice")
   expect notices(tab) == ["Added 1 batch from your text."]
   open_screen(tab, "The line")
   expect remark(tab, "Pilaf") == "Card is right"

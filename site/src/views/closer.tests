@@ -4,7 +4,7 @@ import ../driving {
   chains, change_card, close_service, contents, follow, load, load_batches, load_sheet, notices,
   open_screen, relabel, remark,
 }
-import ../thursday { short_thursday, thursday }
+import ../thursday { thursday_without_pie, thursday }
 import ./ticks { set_ticked }
 
 with test_tabs
@@ -12,7 +12,7 @@ with test_tabs
 const fishy_gravy =
   "Harbor stock instead of Plain stock Broth B1 of Thursday lunch Gravy B2 of Thursday lunch"
 
-fn friday(rows: Str) -> BrowserTab {
+fn open_friday(rows: Str) -> BrowserTab {
   tab = thursday.open()
   close_service(tab, "Thursday lunch", ["B2"])
   load_batches(tab, rows)
@@ -57,7 +57,7 @@ test "closing leaves the cards and the leftovers, and Undo takes it back" {
 }
 
 test "a pie that's made with yesterday's gravy has its fish, with the whole chain" {
-  tab = friday("F1,Pie,Hot,B2")
+  tab = open_friday("F1,Pie,Hot,B2")
   for _ in 0..2 {
     expect contents(tab) == ["Fish", "Wheat"] and chains(tab) == ["{fishy_gravy} Pie F1"]
     tab.reload()
@@ -68,7 +68,7 @@ test "a pie that's made with yesterday's gravy has its fish, with the whole chai
 }
 
 test "Trace runs through a leftover, from an ingredient or from an earlier batch" {
-  tab = friday("F1,Pie,Hot,B2")
+  tab = open_friday("F1,Pie,Hot,B2")
   follow(tab, "Harbor stock")
   expect tab.texts(css("h1")) == ["Harbor stock reached 1 dish on the line"]
   expect tab.texts(css(".node")) == [
@@ -82,7 +82,7 @@ test "Trace runs through a leftover, from an ingredient or from an earlier batch
 }
 
 test "later sheets take nothing out of a leftover, and a later label adds to it" {
-  tab = friday("F1,Pie,Hot,B2")
+  tab = open_friday("F1,Pie,Hot,B2")
   load_sheet(tab, "Recipe,Ingredients\nGravy,Rice\nPie,Gravy; Rice")
   load_sheet(tab, "Ingredient,Contains\nRice,none\nFlour,wheat\n{each("Harbor stock,none", "")}")
   expect contents(tab) == ["Fish", "Wheat"]
@@ -96,14 +96,14 @@ test "later sheets take nothing out of a leftover, and a later label adds to it"
 }
 
 test "a pie may have been made with yesterday's gravy, unless its row says otherwise" {
-  tab = friday("F1,Broth\nF2,Gravy,,F1\nF3,Pie,Hot")
+  tab = open_friday("F1,Broth\nF2,Gravy,,F1\nF3,Pie,Hot")
   expect chains(tab) == ["{fishy_gravy} may be this batch Pie F3"]
   load_batches(tab, "F1,Broth\nF2,Gravy,,F1\nF3,Pie,Hot,F2")
   expect remark(tab, "Pie") == "Card is right"
 }
 
 test "a sheet that numbers its batches afresh can't pass yesterday's gravy off as today's" {
-  tab = friday("B1,Broth\nB2,Gravy,,B1\nB3,Pie,Hot,B2")
+  tab = open_friday("B1,Broth\nB2,Gravy,,B1\nB3,Pie,Hot,B2")
   expect remark(tab, "Pie") == "Has fish"
   expect chains(tab) == ["{fishy_gravy} shared number, may be this batch Pie B3"]
   follow(tab, "Gravy B2")
@@ -123,7 +123,7 @@ test "the sample stays the sample when it's closed, and its leftovers go when it
 }
 
 test "a tick doesn't pass to another batch when a second tab closes the service first" {
-  first = friday("B2,Broth\nF1,Pie,Hot,B2")
+  first = open_friday("B2,Broth\nF1,Pie,Hot,B2")
   second = open_tab("/")
   open_screen(second, "Sheets")
   second.click("Close the service")
@@ -138,7 +138,7 @@ test "a tick doesn't pass to another batch when a second tab closes the service 
 }
 
 test "a phone shows what's in each batch, and nothing runs off its side" {
-  tab = friday("F1,Pie,Hot,B2 instead of Gravy\nB2,Broth")
+  tab = open_friday("F1,Pie,Hot,B2 instead of Gravy\nB2,Broth")
   tab.resize(360, 740)
   tab.click(css(".place b", text: "Pie"))
   expect not tab.overflows_horizontally(css("html"))
@@ -150,7 +150,7 @@ test "a phone shows what's in each batch, and nothing runs off its side" {
 }
 
 fn open_closer() -> BrowserTab {
-  tab = short_thursday.open()
+  tab = thursday_without_pie.open()
   open_screen(tab, "Sheets")
   tab.click("Close the service")
   tab.type("Name of this service", "Thursday lunch")
@@ -170,10 +170,10 @@ test "a tick outlasts the search that found its batch" {
   search(tab, "gravy")
   tab.click("Select B2")
   search(tab, "pilaf")
-  tab.click("Select B4")
-  expect shown(tab) == ["B4"] and tab.is_visible("Close, and keep 2 leftovers")
+  tab.click("Select B5")
+  expect shown(tab) == ["B5"] and tab.is_visible("Close, and keep 2 leftovers")
   search(tab, "")
-  expect shown(tab).size == 4 and ticked(tab) == ["B2", "B4"]
+  expect shown(tab).size == 4 and ticked(tab) == ["B2", "B5"]
 
   tab.click("Close, and keep 2 leftovers")
   load_batches(tab, "F1,Broth\nF2,Gravy,,F1\nF3,Pie,Hot")
@@ -190,10 +190,10 @@ test "it doesn't outlast the dialog" {
 }
 
 table Search | words: Str | finds: List<Text> {
-  everything | ""         | ["B1", "B2", "B3", "B4"]
-  broth      | "broth"    | ["B1", "B3"]
+  everything | ""         | ["B1", "B2", "B4", "B5"]
+  broth      | "broth"    | ["B1", "B4"]
   fish       | "fish"     | ["B1", "B2"]
-  pilaf      | "pilaf"    | ["B4"]
+  pilaf      | "pilaf"    | ["B5"]
   nothing    | "soup"     | []
 }
 

@@ -4,7 +4,7 @@ import ../driving {
   notices, open_screen, put_on_line, open_dish, relabel, remark, throw_out,
 }
 import ../hall { Hall }
-import ../thursday { short_thursday, thursday }
+import ../thursday { thursday_without_pie, thursday }
 
 with test_tabs
 
@@ -75,12 +75,12 @@ test "a leftover goes to a station that she picks or names, and comes off again"
 }
 
 const gravy = "B2 of Thursday lunch"
-const pilaf = "B4 of Thursday lunch"
+const pilaf = "B5 of Thursday lunch"
 
 // The gravy has fish, and the pilaf is plain.
 fn with_gravy_and_pilaf() -> BrowserTab {
-  tab = short_thursday.open()
-  close_service(tab, "Thursday lunch", ["B2", "B4"])
+  tab = thursday_without_pie.open()
+  close_service(tab, "Thursday lunch", ["B2", "B5"])
   tab
 }
 
@@ -89,7 +89,7 @@ fn listed(tab: BrowserTab) -> List<Text> { tab.texts(css(".leftovers tbody td:fi
 test "a leftover that's thrown out stays out after a reload, and Undo brings it back" {
   tab = with_gravy_and_pilaf()
   throw_out(tab, gravy)
-  expect notices(tab) == ["Threw out {gravy}. Undo takes that back."] and listed(tab) == ["B4"]
+  expect notices(tab) == ["Threw out {gravy}. Undo takes that back."] and listed(tab) == ["B5"]
   tab.click("Undo")
   expect tab.texts(css(".leftovers tbody td"))[..4]
     == ["B2", "Gravy", "Thursday lunch", "fish and wheat"]
@@ -97,7 +97,7 @@ test "a leftover that's thrown out stays out after a reload, and Undo brings it 
   throw_out(tab, gravy)
   tab.reload()
   open_screen(tab, "Sheets")
-  expect listed(tab) == ["B4"]
+  expect listed(tab) == ["B5"]
   throw_out(tab, pilaf)
   expect not tab.is_visible(css(".leftovers"))
 }
@@ -191,7 +191,7 @@ test "a pie that was already made keeps its fish and its chain, until it's cooke
 test "a double click throws out only one" {
   tab = with_gravy_and_pilaf()
   tab.double_click("Throw out {gravy}")
-  expect listed(tab) == ["B4"]
+  expect listed(tab) == ["B5"]
 }
 
 test "another tab stops offering it" {
@@ -199,7 +199,7 @@ test "another tab stops offering it" {
   second = open_tab("/")
   open_screen(second, "Sheets")
   second.click("Close the service")
-  second.click("Select B4")
+  second.click("Select B5")
   throw_out(first, pilaf)
   expect second.texts(css("dialog tbody tr")) == ["B2 Gravy Thursday lunch fish and wheat"]
   expect second.is_visible("Close, and keep 0 leftovers")
@@ -216,8 +216,8 @@ test "the sample stays the sample, and only its leftovers can be thrown out" {
 
 // The leftover pilaf is the dish's only batch at Hot, and she has swapped it for one with fish.
 fn swapped_away() -> BrowserTab {
-  tab = short_thursday.open()
-  close_service(tab, "Thursday lunch", ["B4"])
+  tab = thursday_without_pie.open()
+  close_service(tab, "Thursday lunch", ["B5"])
   load_batches(tab, "F1,Broth,,Harbor stock instead of Plain stock\nF2,Pilaf,,F1")
   put_on_line(tab, pilaf, "Hot")
   open_dish(tab, "Pilaf")
@@ -265,13 +265,13 @@ test "so it does when that's taken off, and it can be swapped again or pulled" {
 }
 
 test "so it does if she had the leftover cooked again, until a new sheet ends the swap" {
-  tab = short_thursday.open()
-  close_service(tab, "Thursday lunch", ["B1", "B4"])
+  tab = thursday_without_pie.open()
+  close_service(tab, "Thursday lunch", ["B1", "B5"])
   put_on_line(tab, pilaf, "Hot")
   open_dish(tab, "Pilaf")
   tab.click("Swap the batch")
   tab.type("Broth", "B1 of Thursday lunch")
-  tab.click("Record and serve B4/2")
+  tab.click("Record and serve B5/2")
   expect remark(tab, "Pilaf") == "Has fish"
 
   throw_out(tab, pilaf)

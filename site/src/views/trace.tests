@@ -1,13 +1,7 @@
 import test_tabs { BrowserTab, css, open_tab }
-import ../driving { change_card, open_screen }
+import ../driving { change_card, follow, open_screen }
 
 with test_tabs
-
-fn follow(tab: BrowserTab, name: Str) {
-  open_screen(tab, "Trace")
-  tab.type("Follow an ingredient or a batch", name)
-  tab.press("enter")
-}
 
 test "a step of a chain opens the map of where it went, with each dish's verdict" {
   tab = open_tab("/")
