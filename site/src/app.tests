@@ -251,7 +251,7 @@ test "nothing that's clicked or typed at random breaks the page" {
   open_tab("/").run_random_steps(150)
 }
 
-test "nor does it when there are leftovers" {
+test "nothing that's clicked or typed at random breaks a page that has leftovers" {
   set_time_limit(120s)
 
   tab = open_tab("/")

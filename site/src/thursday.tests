@@ -91,3 +91,13 @@ pub fn chains_in(day: Day, batches: [Id]) -> List<Text> {
     "{finding.concern.name}: {steps.join(" > ")}"
   }))
 }
+
+pub fn in_pie(day: Day) -> List<Concern> { found_in(day, "Pie") }
+pub fn first_chain(day: Day) -> Text { chains_in(day, dish(day, "Pie").served())[0] }
+
+// The start of a chain that runs through Thursday's gravy.
+pub const fishy_gravy =
+  "fish: Harbor stock (instead of Plain stock) > Broth B1 of Thursday > Gravy B2 of Thursday"
+
+// Friday's rows for a pie with no fish, which reuse Thursday's numbers.
+pub const plain_pie = "B1,Broth\nB2,Gravy,,B1\nB3,Pie,Hot,B2"

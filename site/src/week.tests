@@ -290,16 +290,18 @@ type Steps = List<Step> where it.size <= 16
 type FewSteps = List<Step> where it.size <= 4
 data Service { rows: Map<Number, Row>, during: FewSteps, kept: u8 }
 
-test "any steps agree with a plain model" (steps: Steps) { compare(steps) }
+test "any steps from one service to the next agree with a plain model" (steps: Steps) {
+  compare(steps)
+}
 
 // Steps that are drawn freely seldom carry a leftover far.
-test "so do four services in a row" (services: [Service; 4]) {
+test "four services in a row agree with a plain model" (services: [Service; 4]) {
   compare(services.flat_map(it => [Step.add(it.rows)] + it.during + [Step.close(~it.kept)]))
 }
 
 data Round { rows: Map<Number, Row>, is_new_sheet: Bool, during: FewSteps, thrown: u8 }
 
-test "and a service in which leftovers are thrown out as rows come in" (
+test "throwing out leftovers as rows come in agrees with a plain model" (
   yesterday: Map<Number, Row>,
   rounds: [Round; 3],
 ) {

@@ -69,7 +69,7 @@ test "an allergen that a denial names is a claim to be free of it" {
   expect new_card(tab) == "Pilaf Contains Peanuts"
 }
 
-test "nor is a denial printed in the title or the station of a dish with unknown contents" {
+test "no denial is printed in the title or the station of a dish with unknown contents" {
   title = "Pilaf (no allergens)"
   tab = Pilaf { used: "Spice tub", contains: "unknown", title, station: "Nut-Free Bar" }.open()
   tab.click("Pick a posted card")
@@ -102,7 +102,7 @@ test "the list says when a right card has a claim that wasn't checked" {
   expect remark(tab, "Pilaf") == "Card is right, but something wasn't checked"
 }
 
-test "the list says no more if every claim was checked" {
+test "the list just says that a card is right if its every claim was checked" {
   expect remark(Pilaf { claims: "Vegan" }.open(), "Pilaf") == "Card is right"
 }
 
@@ -230,7 +230,7 @@ test "sugar doesn't keep the dairy before it from being a claim" {
   expect new_card(tab) == "Pilaf Gluten-free Contains Milk"
 }
 
-test "nor does it in a station's name" {
+test "sugar doesn't keep the dairy before it from being a claim in a station's name" {
   tab = Pilaf { recipe: "Rice; Butter", contains: "milk", station: with_sugar }.open()
   expect remark(tab, "Pilaf") == "Wrong station for milk"
 }

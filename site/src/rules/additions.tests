@@ -20,12 +20,12 @@ test "a row that differs in any cell stops the whole addition" {
   expect day == thursday.day()
 }
 
-test "so does one that was made at another time" {
+test "a row that was made at another time differs from its batch" {
   batch = Batch { number: "B1", recipe: "Broth", made: "7 am" }
   expect addition_of([Batch { ..batch, made: "8 am" }], [batch]).changed.size == 1
 }
 
-test "case and spacing aren't a change" {
+test "case and spacing aren't a change to a row that's added again" {
   var day = thursday.day()
   add(edit day, "b1,BROTH,,harbor  stock Instead of plain stock\nB7,Broth")
   expect day.records.batches

@@ -52,7 +52,7 @@ table Claim | before: Str  | after: Str {
   comma     | ""           | ", vegan"
 }
 
-test "if the entry makes a claim too, the claim goes, and there's still no all-clear" (
+test "a caution that comes with a claim loses the claim, and gets no all-clear" (
   warning: Warning,
   subject: Subject,
   claimed: Claim,
@@ -66,7 +66,7 @@ test "if the entry makes a claim too, the claim goes, and there's still no all-c
   }
 }
 
-test "nor is there one once unknown contents have come and gone" (
+test "a caution gets no all-clear once unknown contents have come and gone" (
   warning: Warning,
   subject: Subject,
 ) {
@@ -93,7 +93,7 @@ fn lines_of(posted: Card) -> Text {
 
 fn new_lines(contains: Str, claims: Str) -> Text { lines_of(card_in("Pilaf", contains, claims)) }
 
-test "these are repeated as they are" {
+test "the usual general cautions are repeated as they are" {
   words = each(
     "Not suitable for allergy sufferers",
     "Not suitable for vegan or vegetarian diets",
@@ -202,7 +202,7 @@ test "no words about allergens are corrected into the all-clear, under Claims or
   }
 }
 
-test "nor are they if they're in a title's bracket, which goes when a claim in it does" (
+test "no words about allergens in a title's bracket are corrected into the all-clear" (
   allergen: Allergen,
   before: Fillers,
   after: Fillers,
@@ -213,7 +213,7 @@ test "nor are they if they're in a title's bracket, which goes when a claim in i
   }
 }
 
-test "under Claims, such words are left off, and the card says to ask whatever else it says" {
+test "vague words about allergens under Claims always give way to the line that says to ask" {
   words =
     each("Ask about {each(Allergen.all).text}", "Nuts", "Not GF", "Not D.F.", "Eggless on request")
   expect new_lines("", "{words}; Halal") == "ASK"
@@ -225,7 +225,7 @@ test "under Claims, such words are left off, and the card says to ask whatever e
     == Card { title: "Pilaf", listed: [:unknown] }
 }
 
-test "a clear claim or a known warning needs no such line, and nor do words about other things" {
+test "a clear claim, a known caution or words about other things need no line that says to ask" {
   (claims, lines) = each(
     ("Gluten/dairy free", "Gluten-free | Dairy-free | Contains no major allergens"),
     ("Halal; Vegan on request; Ask about pork", "Contains no major allergens"),

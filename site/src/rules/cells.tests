@@ -94,7 +94,7 @@ test "a dish breaks a denial of anything in it, wherever on the card that's writ
 
 type Middle = List<Absent> where it.size <= 2
 
-test "so it does if the denial has a list, with commas" (
+test "a dish breaks a denial that lists anything in it, past the list's commas" (
   denial: Denial,
   first: Absent,
   middle: Middle,
@@ -122,7 +122,7 @@ test "a denial with a colon heads all that follows it" {
   expect [Concern.wheat, :milk, :egg, :soy].filter(it => card.denies(it)) == [:milk, :egg]
 }
 
-test "so it does if the denial is one word, or is made by “never” or “zero”" {
+test "a dish breaks a denial that's one word, or is made by “never” or “zero”" {
   absent = each(Absent.all)
   (before, after) = each(("", "less"), ("", "free"), ("never contains ", ""), ("Zero ", ""))
   for card in cards_saying("{before}{absent.word}{after}") { expect_broken(card, absent) }
@@ -291,7 +291,7 @@ test "a claim that “not” may not reach is still checked" {
   expect card_in("Pilaf", words, "").denies(:meat) and card_in("Pilaf", "", words).denies(:meat)
 }
 
-test "“not” may reach over a comma too" {
+test "“not” may reach over a comma" {
   words = each("Not gluten, dairy or nut free", "Not egg, soy-free", "not wheat, soy, or egg free")
   expect reprinted("", words) == "" and reprinted(words, "") == ""
 }

@@ -238,7 +238,7 @@ type FewSteps = List<Step> where it.size <= 5
 test "a day's work agrees with a plain model, in any order" (steps: Steps) { compare(steps) }
 
 // Steps that are drawn freely seldom get a card as far as the line.
-test "whatever happens between printing and posting" (
+test "whatever happens between printing and posting agrees with a plain model" (
   before: FewSteps,
   between: FewSteps,
   later: FewSteps,

@@ -33,7 +33,7 @@ test "a leftover has its chains through batches that weren't kept, and is saved 
     == ["fish: Harbor stock {to_gravy}", "wheat: Flour > Gravy B2 of Thursday"]
 }
 
-test "no later recipe or label takes anything out" {
+test "no later recipe or label takes anything out of a leftover" {
   var day = with_gravy()
   load(edit day, "Recipe,Ingredients\nGravy,Rice")
   load(edit day, "Ingredient,Contains\nFlour,wheat\n{each("Harbor stock,none", "Rice,none")}")

@@ -162,7 +162,7 @@ test "a line of the recipe or a blank under Left out hides nothing" {
   expect Pilaf { left_out: each("olive OIL", "None", "N/A", "-", "—") }.found() == []
 }
 
-test "nor is anything that went in lost if a row has no quotes" (uses: Uses) {
+test "nothing that went in is lost if a row has no quotes" (uses: Uses) {
   var used = ""
   for at, (joint, food, _) in uses {
     if at > 0 {

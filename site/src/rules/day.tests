@@ -159,7 +159,7 @@ test "a dish that loses its card to another loses the new card that began from i
   expect titles_to_print(day) == [] and dish(day, "Minestrone").status() == :wrong
 }
 
-test "so does one whose card was corrected along with all the rest" {
+test "a dish that loses its card to another loses the one that “Correct all” began from it" {
   var day = lunch()
   day.correct_undecided()
   day.pair(dish(day, "Minestrone").dish.id, :card(7))
@@ -205,7 +205,7 @@ test "correcting every card answers no question for her" (dishes: Dishes, titles
   correct_all_and_compare(dishes, titles)
 }
 
-test "nor does it settle one dish's pairing by taking a rival out of the running" {
+test "correcting every card doesn't settle a pairing by taking a rival out of the running" {
   correct_all_and_compare([(:vegan, :flour), (:chili, :rice)], [:vegan, :marked])
 }
 

@@ -88,13 +88,13 @@ test "a leftover that's thrown out is no option, even for the batch that used it
   expect findings.map(it => it.concern.name).join(" ") == found
 }
 
-test "a batch that used it is kept with the name of its sauce" {
+test "a batch that used a thrown-out leftover is kept with the name of its sauce" {
   var day = friday_without_gravy("P,Pie,Hot,B2")
   close(edit day, "Friday", ["P"])
   expect day.records.leftovers[0].batch.used == [Use { name: "Gravy" }]
 }
 
-test "a batch that's cooked again doesn't pass for a row from before it was thrown out" {
+test "a batch that's cooked again doesn't pass for a row that counts a thrown-out leftover" {
   var day = friday_without_gravy("P,Pie,Hot\nP/2,Pie")
   load(edit day, "{batch_headings}\nP,Pie,Hot")
   expect cooked_again(day.records, day.records.pans()[0], Map()).number == "P/3"

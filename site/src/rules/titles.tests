@@ -140,7 +140,11 @@ test "a list that shares “free” claims each food in it, whatever single word
   }
 }
 
-test "so does one that shares “no”" (first: Listed, middle: Middle, joint: Joint) {
+test "a list that shares “no” claims each food in it, whatever single words are among them" (
+  first: Listed,
+  middle: Middle,
+  joint: Joint,
+) {
   items = [first] + middle
   for opening in ["no", "no added", "without", "Free from", "does not contain any"] {
     list = "{opening} {joint.of(items, "eggs")}"

@@ -114,7 +114,7 @@ test "an ingredient that a comma pushes under Left out makes the contents unknow
     == ["Peanut oil Under Left out, but not in the recipe may hide what went in Pilaf B6"]
 }
 
-test "a line of the recipe under Left out doesn't" {
+test "a line of the recipe under Left out leaves the contents known" {
   tab = thursday_without_pie.open()
   add_rows(tab, "B6,Pilaf,Hot,B4,Rice")
   expect notices(tab) == ["Added 1 batch from your text."]

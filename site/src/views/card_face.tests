@@ -69,12 +69,12 @@ test "other words about allergens under Claims give way to the line that says to
     == ["Pilaf {ask_staff}"]
 }
 
-test "so they do if they sound safe, and the card lists an allergen" {
+test "words about allergens that sound safe give way to the line that says to ask" {
   expect corrected(Pilaf { recipe: "Rice; Peanut oil", claims: "Safe for nut allergies" })
     == ["Pilaf Contains Peanuts {ask_staff}"]
 }
 
-test "a card for unknown contents needs no such line, until they're known" {
+test "a card for unknown contents needs no line that says to ask, until they're known" {
   tab = Pilaf { recipe: "Rice; Spice tub", claims: "Vegan; Ask staff about allergens" }.open()
   confirm_words(tab)
   expect tab.texts(css(".new .face"))

@@ -181,7 +181,7 @@ test "a tick outlasts the search that found its batch" {
   expect chains(tab) == ["{fishy_gravy} may be this batch Pie F3"]
 }
 
-test "it doesn't outlast the dialog" {
+test "a tick doesn't outlast the closing dialog" {
   tab = open_closer()
   tab.click("Select B2")
   tab.click("Cancel")

@@ -102,7 +102,7 @@ test "a leftover that's thrown out stays out after a reload, and Undo brings it 
   expect not tab.is_visible(css(".leftovers"))
 }
 
-test "a pie that's added afterwards doesn't count the gravy" {
+test "a pie that's added after the gravy is thrown out doesn't count it" {
   tab = with_gravy_and_pilaf()
   load_batches(tab, "F1,Broth\nF2,Gravy,,F1")
   is_thrown_out = each(true, false)
@@ -116,7 +116,7 @@ test "a pie that's added afterwards doesn't count the gravy" {
   }
 }
 
-test "with no other gravy on record, a new pie has unknown contents and no fish" {
+test "once the only gravy is thrown out, a new pie has unknown contents and no fish" {
   tab = with_gravy_and_pilaf()
   throw_out(tab, gravy)
   load_batches(tab, "F1,Pie,Hot")
@@ -124,7 +124,7 @@ test "with no other gravy on record, a new pie has unknown contents and no fish"
   expect chains(tab).has("Gravy No batch on record Pie F1")
 }
 
-test "a new batch has its number without sharing it" {
+test "a new batch has a thrown-out leftover's number without sharing it" {
   tab = with_gravy_and_pilaf()
   throw_out(tab, gravy)
   load_batches(tab, "B1,Broth\nB2,Gravy,,B1\nB3,Pie,Hot,B2")
@@ -135,7 +135,7 @@ test "a new batch has its number without sharing it" {
   expect remark(tab, "Pie") == "Card is right"
 }
 
-test "one that's on the line comes off, and can't be kept" {
+test "a leftover that's thrown out comes off the line, and can't be kept" {
   tab = with_gravy_and_pilaf()
   put_on_line(tab, pilaf, "Hot")
   expect remark(tab, "Pilaf") == "Card is right"
@@ -147,7 +147,7 @@ test "one that's on the line comes off, and can't be kept" {
   expect tab.texts(css("dialog tbody tr")) == ["B2 Gravy Thursday lunch fish and wheat"]
 }
 
-test "a swap to it ends, the new warning is named, and a pulled dish stays pulled" {
+test "throwing out a leftover ends a swap to it, names the new warning and undoes no pull" {
   tab = with_gravy_and_pilaf()
   load_batches(
     tab,
@@ -170,7 +170,7 @@ test "a swap to it ends, the new warning is named, and a pulled dish stays pulle
   expect tab.is_visible("The kitchen has no other batch on record.")
 }
 
-test "a pie that was already made keeps its fish and its chain, until it's cooked again" {
+test "a pie keeps the fish of a gravy that's thrown out, until it's cooked again" {
   tab = with_gravy_and_pilaf()
   load_batches(tab, "F1,Broth\nF2,Gravy,,F1\nF3,Pie,Hot,B2\nF4,Pie")
   throw_out(tab, gravy)
@@ -188,13 +188,13 @@ test "a pie that was already made keeps its fish and its chain, until it's cooke
   expect remark(tab, "Pie") == "Card is right"
 }
 
-test "a double click throws out only one" {
+test "a double click throws out only one leftover" {
   tab = with_gravy_and_pilaf()
   tab.double_click("Throw out {gravy}")
   expect listed(tab) == ["B5"]
 }
 
-test "another tab stops offering it" {
+test "another tab stops offering a leftover that's thrown out" {
   first = with_gravy_and_pilaf()
   second = open_tab("/")
   open_screen(second, "Sheets")
@@ -247,7 +247,7 @@ test "a dish that she swapped away from a leftover stays when that's thrown out"
   }
 }
 
-test "so it does when that's taken off, and it can be swapped again or pulled" {
+test "a dish swapped from a leftover stays when that's taken off, and can be swapped or pulled" {
   tab = swapped_away()
   open_screen(tab, "Sheets")
   tab.click("Take {pilaf} off the line")
@@ -264,7 +264,7 @@ test "so it does when that's taken off, and it can be swapped again or pulled" {
   expect tab.texts(css(".place")) == ["Pie Card has no dish", "Pilaf Card has no dish"]
 }
 
-test "so it does if she had the leftover cooked again, until a new sheet ends the swap" {
+test "a dish whose leftover was cooked again outlasts it, until a new sheet ends the swap" {
   tab = thursday_without_pie.open()
   close_service(tab, "Thursday lunch", ["B1", "B5"])
   put_on_line(tab, pilaf, "Hot")

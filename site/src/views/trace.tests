@@ -31,7 +31,7 @@ test "a line runs from each node to what it went into" {
   expect tab.attribute(css(".stream:not(.departure)"), "d") == "M 536 37 C 592 37, 592 37, 648 37"
 }
 
-test "the count follows swaps, and leaves out pulled dishes" {
+test "Trace's count of dishes follows swaps, and leaves out pulled dishes" {
   tab = open_tab("/")
   tab.click("Pull the dish")
   follow(tab, "b-101")

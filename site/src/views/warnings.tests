@@ -40,7 +40,7 @@ test "a batch that keeps the station's claim makes the dish right" {
   expect remark(tab, "Pilaf") == "Card is right" and warnings(tab) == []
 }
 
-test "pulling the dish leaves no problem open" {
+test "pulling a dish that's wrong for its station leaves no problem open" {
   tab = nut_free_bar.open()
   tab.click("Pull the dish")
   expect tab.texts(css("h1")) == ["Every dish on the line has a true card"]
@@ -89,7 +89,7 @@ test "batches that are made only of each other have unknown contents" {
   ]
 }
 
-test "so has a batch whose row leaves out its recipe's only line" {
+test "a batch whose row leaves out its recipe's only line has unknown contents" {
   tab = Hall { ..soup_of_broth, recipes: "Soup,Rice", batches: "S1,Soup,Hot,,Rice" }.open()
   expect remark(tab, "Soup") == "Has unknown contents"
   expect tab.texts(css(".chain")) == ["Soup S1 leads back to no ingredient: it's made without Rice"]
