@@ -2,23 +2,15 @@
 // sheets can't see cross-contact, so the posted card may be the only record of it.
 import unicode
 import ./concerns { Concern }
-import ./denials { is_caution, is_denial, is_plain_denial, promises_against, words_of }
+import ./denials { is_caution, is_denial, is_plain_denial, promises_against }
 import ./entries { unclear_promise_in }
 import ./promises { Promise, promise_against, promise_named }
 import ./titles { promises_in }
+import ./wordings { bare_words, caution_openings, disclaimers, linking_words, unchecked_promises }
 
-// Each is followed by what may be there.
-const alerts = [
-  "may contain", "contains", "traces", "handles", "processes", "not suitable", "not safe",
-  "not recommended", "not for", "unsuitable", "unsafe",
-]
-
-// Each is followed by a claim that can't be relied on.
-const disclaimers = ["not free", "not guarantee", "not guaranteed", "cannot guarantee"]
-
-fn begins_with_any(words: [Text], phrases: [Str]) -> Bool {
+fn begins_with_any(words: [Text], openings: [Text]) -> Bool {
   start = "{words[..min(2, words.size)].join(" ")} "
-  phrases.any(phrase => start.starts_with("{phrase} "))
+  openings.any(opening => start.starts_with(opening))
 }
 
 // "Not nut-free" is one too.
@@ -44,7 +36,7 @@ fn denies_next(words: [Text]) -> Bool {
 fn warned_at(words: [Text], at: Size) -> List<Text> {
   rest = words[at..]
   if is_disclaimer(rest) { return copy rest }
-  if denies_next(words[..at]) or not begins_with_any(rest, alerts) { return [] }
+  if denies_next(words[..at]) or not begins_with_any(rest, caution_openings) { return [] }
 
   // The warning ends where a denial begins, as in "may contain nuts, gluten-free".
   end = rest.find_where(word => word is "no" | "without" | "free") else return copy rest
@@ -52,7 +44,7 @@ fn warned_at(words: [Text], at: Size) -> List<Text> {
 }
 
 fn with_celiac_as_gluten(text: Str) -> List<Text> {
-  words_of(text).map(word => {
+  bare_words(text).map(word => {
     if word is "celiac" | "celiacs" | "coeliac" | "coeliacs" { Text("gluten") } else { word }
   })
 }
@@ -89,7 +81,7 @@ test cautions_in {
 // The words of each part that can be read by itself, so that "Not spicy, gluten-free" is two.
 fn sentences_in(text: Str) -> List<List<Text>> {
   marked = text.lower_ascii().replace(" - ", ".").replace(" but ", ".")
-  unicode.split_where(marked, c => ".,;!()[]–—".chars.has(c)).map(sentence => words_of(sentence))
+  unicode.split_where(marked, c => ".,;!()[]–—".chars.has(c)).map(sentence => bare_words(sentence))
 }
 
 // "Not kiwi-free" takes a claim back, though it isn't one that's checked.
@@ -109,7 +101,7 @@ fn is_reassurance(words: [Text]) -> Bool {
 }
 
 fn has_warning(text: Str) -> Bool {
-  words = words_of(text)
+  words = bare_words(text)
   for at in 0..words.size {
     if not warned_at(words, at).is_empty() and not is_reassurance(words[at..]) { return true }
   }
@@ -128,22 +120,19 @@ fn before_disclaimer(words: [Text]) -> [Text] {
 // A warning that no list of allergens can stand for, such as "Not suitable for allergy sufferers".
 pub fn is_general_caution(text: Str) -> Bool { has_warning(text) and cautions_in(text).is_empty() }
 
-// These keep a "not" from the claim that it takes back, in "Not suitable for a vegan diet".
-const links = ["suitable", "safe", "recommended", "guaranteed", "for", "a"]
-
-// Each is a claim, unless it's being warned off.
-const unchecked_claims = ["halal", "kosher", "low fat", "low sodium", "safe", "suitable"]
-
 fn promises_nothing(sentence: [Text]) -> Bool {
-  unlinked = sentence.filter(word => not links.has(word)).join(" ").replace(" or ", " not ")
+  unlinked = sentence.filter(word => not linking_words.has(word)).join(" ").replace(" or ", " not ")
   if promises_in(unlinked).any(promise => promise is not :other(_)) { return false }
 
   words = before_disclaimer(sentence)
   for at, word in words {
     rest = words[at..]
     is_warned_off = words[..at].any(it => it is "not" | "unsuitable" | "unsafe")
-    if begins_with_any(rest, unchecked_claims) and not is_warned_off { return false }
-    if is_denial(word) and not begins_with_any(rest, alerts + ["not listed"]) { return false }
+    if begins_with_any(rest, unchecked_promises) and not is_warned_off { return false }
+    if is_denial(word)
+        and not (begins_with_any(rest, caution_openings) or rest is ["not", "listed", ..]) {
+      return false
+    }
   }
 
   true
@@ -157,7 +146,7 @@ pub fn is_plain_caution(entry: Str) -> Bool {
 
   // The "not free" that's read out of "Vegan, but not free from kiwi" has lost what it's about.
   is_general_caution(entry)
-    and not words_of(entry).join(" ").ends_with("not free")
+    and not bare_words(entry).join(" ").ends_with("not free")
     and unclear_promise_in(entry) is none
     and sentences_in(entry).all(sentence => promises_nothing(sentence))
 }
@@ -166,11 +155,13 @@ pub fn is_plain_caution(entry: Str) -> Bool {
 fn allergens_named(text: Str) -> List<Concern> {
   words = with_celiac_as_gluten(text)
   plurals = words.filter_map(word => promise_against("{word}s"))
-  claims = words_of(text.replace(".", "")).map(word => promise_named(word))
+  claims = bare_words(text.replace(".", "")).map(word => promise_named(word))
   allergens_of(promises_against(words.join(" ")) + plurals + promises_in(text) + claims)
 }
 
-pub fn mentions_allergies(text: Str) -> Bool { words_of(text).any(word => word.contains("allerg")) }
+pub fn mentions_allergies(text: Str) -> Bool {
+  bare_words(text).any(word => word.contains("allerg"))
+}
 
 pub fn mentions_allergens(text: Str) -> Bool {
   mentions_allergies(text) or not allergens_named(text).is_empty()

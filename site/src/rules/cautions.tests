@@ -61,7 +61,7 @@ test "a caution that comes with a claim loses the claim, and gets no all-clear" 
   for posted in [card_in("Pilaf", words, ""), card_in("Pilaf", "", "Vegan; {words}")] {
     new_card = posted.corrected(dish_with([:pork]))
     expect new_card.promises == []
-    expect new_card.also_listed.all(it => not words_of(it).any(word => word is "vegan" | "vg"))
+    expect new_card.also_listed.all(it => not bare_words(it).any(word => word is "vegan" | "vg"))
     expect face_of(new_card).lead != :all_clear
   }
 }

@@ -4,7 +4,7 @@ import ./cautions { cautions_in, has_unread_caution, is_general_caution, is_plai
 import ./concerns { Concern, concerns_implied, concerns_named, in_order }
 import ./denials {
   begins_with_not, casts_doubt, ends_in_denial, is_caution, is_denial, is_plain_denial,
-  promises_against, words_of,
+  promises_against,
 }
 import ./entries { is_food, possible_promises }
 import ./kitchen { Finding }
@@ -12,6 +12,7 @@ import ./names
 import ./promises { Promise, promise_against, unclear_promise }
 import ./records { Use }
 import ./titles { is_doubted, is_hedged, is_only_claims, promises_in }
+import ./wordings { bare_words, lead_ins }
 
 // Names are separated by semicolons or lines, since one such as "Tomatoes, canned" has a comma.
 pub fn names_in(cell: Str) -> List<Text> {
@@ -55,9 +56,6 @@ pub fn uses_in(cell: Str) -> List<Use> {
 
 // What a cell lists, and the words in it that this page doesn't know.
 pub data Listing { concerns: List<Concern> = [], strange: List<Text> = [] }
-
-// "May contain" counts as "contains".
-const lead_ins = ["contains ", "may contain ", "traces of "]
 
 fn has_lead_in(entry: Str) -> Bool {
   lead_ins.any(lead_in => names.key(entry.replace(":", " ")).starts_with(lead_in))
@@ -259,9 +257,9 @@ fn whole_clauses(part: Str) -> List<Text> {
 // Whether a caution goes on past a comma, as in "May contain kiwi, mango". In "Unsafe for kiwi
 // allergies, mango", it has come to its end.
 fn runs_on(caution: Str, next: Str) -> Bool {
-  last_word = words_of(caution).last() else ""
+  last_word = bare_words(caution).last() else ""
   has_ended =
-    (last_word.starts_with("allerg") or last_word == "sufferers") and words_of(next).size == 1
+    (last_word.starts_with("allerg") or last_word == "sufferers") and bare_words(next).size == 1
   is_plain_caution(caution)
     and not has_ended
     and not is_general_caution(next)

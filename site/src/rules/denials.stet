@@ -1,42 +1,31 @@
 // Words that say what isn't in a dish, such as "No major allergens" or "does not contain nuts".
-import unicode
 import ./names
 import ./promises { Promise, promise_against }
-
-const denying_words = ["no", "not", "none", "without", "free"]
-
-// "Doesn't" and "w/o" are spelled out.
-pub fn words_of(text: Str) -> List<Text> {
-  key = "{names.key(text)} ".replace("’", "'").replace("n't", " not").replace("w/o ", "without ")
-  words = unicode.split_where(key, c => not unicode.is_letter(c))
-  words.filter(word => not word.is_empty()).map(word => Text(word))
+import ./wordings {
+  allergen_groups, bare_words, cautions_with_not, denying_words, doubting_words, kinds_of_dish,
+  plain_denial_openings,
 }
 
-pub fn is_denial(entry: Str) -> Bool { words_of(entry).any(word => denying_words.has(word)) }
+pub fn is_denial(entry: Str) -> Bool { bare_words(entry).any(word => denying_words.has(word)) }
 
 // "Not vegan" makes no claim.
-pub fn begins_with_not(entry: Str) -> Bool { words_of(entry).first() == "not" }
+pub fn begins_with_not(entry: Str) -> Bool { bare_words(entry).first() == "not" }
 
 // Whether a word turns round the claim just after it, as in "Non vegetarian" or "isn't vegan". It
 // doesn't if it ends a phrase, as in "Believe it or not, vegan".
 pub fn is_negation(word: Str, gap: Str) -> Bool {
-  words_of(word).last() is some("non" | "not" | "never") and (gap.is_blank() or gap is "-" | "- ")
+  bare_words(word).last() is some("non" | "not" | "never") and (gap.is_blank() or gap is "-" | "- ")
 }
 
-const doubting_words = [
-  "almost", "ask", "available", "cannot", "except", "may", "mostly", "nearly", "neither", "never",
-  "non", "not", "option", "optional", "options", "request", "unless", "unsafe", "unsuitable",
-]
-
 // Whether any of these words could take back a claim beside them, as in "GF on request".
-pub fn casts_doubt(text: Str) -> Bool { words_of(text).any(word => doubting_words.has(word)) }
+pub fn casts_doubt(text: Str) -> Bool { bare_words(text).any(word => doubting_words.has(word)) }
 
 // In "gluten and dairy free", the denial reaches back to the words before it.
-pub fn ends_in_denial(entry: Str) -> Bool { is_denial(words_of(entry).last() else "") }
+pub fn ends_in_denial(entry: Str) -> Bool { is_denial(bare_words(entry).last() else "") }
 
 // A promise to be free of each allergen that some words name. "Tree nuts" is one name.
 pub fn promises_against(text: Str) -> List<Promise> {
-  words = words_of(text)
+  words = bare_words(text)
   var promises = List<Promise>()
   for at, word in words {
     pair = if at > 0 { promise_against("{words[at - 1]} {word}") } else { none }
@@ -46,13 +35,7 @@ pub fn promises_against(text: Str) -> List<Promise> {
   promises
 }
 
-const openings = [
-  "no ", "no added ", "without ", "made without ", "w/o ", "free from ", "free of ",
-  "does not contain ", "doesn't contain ",
-]
-
 const separators = ["(", ")", "/", " and ", " or ", " nor "]
-const groups = ["allergens", "major allergens", "seeds"]
 
 // Whether a denial is a list of what's absent and nothing more. "Not suitable for nut allergies"
 // isn't, and nor is "milk (lactose-free)".
@@ -61,30 +44,27 @@ pub fn is_plain_denial(entry: Str) -> Bool {
   text = key.strip_prefix("contains ") else key
 
   var absent: Text = text.strip_suffix(" free") else text.strip_suffix(" none") else ""
-  for opening in openings { absent = text.strip_prefix(opening) else absent }
+  for opening in plain_denial_openings { absent = text.strip_prefix(opening) else absent }
   for separator in separators { absent = absent.replace(separator, ",") }
 
   items = absent.split(',').list().filter(item => not item.is_blank())
-  not items.is_empty() and items.all(it => promise_against(it) is not none or groups.has(it.trim()))
+  not items.is_empty()
+    and items.all(it => promise_against(it) is not none or allergen_groups.has(it.trim()))
 }
-
-const cautions = ["not suitable ", "not safe ", "not recommended ", "not for "]
 
 // Whether a denial only warns people off, as "Not suitable for nut allergies" and "not nut-free"
 // do.
 pub fn is_caution(entry: Str) -> Bool {
-  words = words_of(entry)
+  words = bare_words(entry)
   match words.filter(word => denying_words.has(word)).join(" ") {
-    "not" => cautions.any(caution => words.join(" ").contains(caution))
+    "not" => cautions_with_not.any(opening => words.join(" ").contains(opening))
     "not free" => words.first() == "not" and not words.has("and") and not words.has("but")
     else => false
   }
 }
 
-const kinds_of_dish = ["no bake", "no churn", "no cook", "no knead", "free range"]
-
 pub fn is_kind_of_dish(word: Str, next_word: Str) -> Bool {
-  phrase = words_of("{word} {next_word}").join(" ")
+  phrase = bare_words("{word} {next_word}").join(" ")
   kinds_of_dish.any(kind => phrase.starts_with(kind))
 }
 

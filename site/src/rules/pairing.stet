@@ -82,7 +82,7 @@ pub data Pair { dish: Text, card: Int, is_guess: Bool }
 const filler_words = ["a", "and", "&", "in", "of", "the", "with"]
 
 // The words that tell one dish from another. Claims, accents, word order and plurals don't.
-fn words_of(title: Str) -> Set<Text> {
+fn keywords_of(title: Str) -> Set<Text> {
   plain = text_search.fold(without_promises(title)).replace("’", "").replace("'", "")
   spaced = plain.replace("-", " ").replace(",", " ")
   words = spaced.words().list().filter(word => not filler_words.has(word))
@@ -104,7 +104,7 @@ data Match { dish: Text, likeness: Int, is_beside: Bool, is_exact: Bool }
 fn Match.rank(self) -> (Int, Bool, Bool) { (-@likeness, not @is_beside, not @is_exact) }
 
 fn matches(posted: Posted, dishes: [(Dish, Set<Text>)]) -> List<Match> {
-  words = words_of(posted.card.title)
+  words = keywords_of(posted.card.title)
   dishes.filter_map(((dish, dish_words)) => {
     score = likeness(words, dish_words)
     if score < least_likeness { return none }
@@ -120,7 +120,7 @@ fn matches(posted: Posted, dishes: [(Dish, Set<Text>)]) -> List<Match> {
 // Every pair that's worth considering, with the likeliest first. A pair is a guess unless the names
 // and stations agree, and no other dish fits the card as well.
 fn proposals(dishes: [Dish], cards: [Posted]) -> List<Pair> {
-  worded = dishes.map(dish => (dish, words_of(dish.name)))
+  worded = dishes.map(dish => (dish, keywords_of(dish.name)))
   var ranked = List<(Match, Pair)>()
   for posted in cards {
     found = matches(posted, worded)

@@ -2,6 +2,7 @@
 import json { Json }
 import ./concerns { Concern, concerns_named }
 import ./names
+import ./wordings { promise_called, promise_endings, promise_openings }
 
 // `other` is a claim that ingredients alone can't settle, such as "halal" or "low sodium".
 // `unclear` is wording that a diner might take for a claim, such as "vegan on request". A dish is
@@ -103,32 +104,17 @@ pub fn promise_against(word: Str) -> Promise? {
   }
 }
 
-// "W/o" is read as two words.
-const openings = [
-  "no ", "no added ", "zero ", "without ", "without any ", "w o ", "free of ", "free from ",
-  "does not contain ", "does not contain any ", "doesn't contain ", "doesn't contain any ",
-  "never contains ",
-]
-
-const endings = ["free", "less", " none"]
-
 // Whether some words begin by denying, so that the denial can go on to a list.
-pub fn has_opening(key: Str) -> Bool { openings.any(opening => key.starts_with(opening)) }
+pub fn has_opening(key: Str) -> Bool { promise_openings.any(opening => key.starts_with(opening)) }
 
-pub fn is_opening(key: Str) -> Bool { openings.has("{key} ") }
+pub fn is_opening(key: Str) -> Bool { promise_openings.has("{key} ") }
 
 // Reads one claim from a card, such as "Gluten free", "no nuts" or "VG".
 pub fn promise_named(text: Str) -> Promise {
   key = names.key(text.replace("-", " "))
-  match key {
-    "vegan" | "vg" | "ve" | "vgn" | "plant based" => return :vegan
-    "vegetarian" | "v" | "veggie" | "meatless" => return :vegetarian
-    "gf" | "g f" => return :free_of(:gluten)
-    "df" | "d f" | "non dairy" => return :free_of(:milk)
-    else => {}
-  }
+  if promise_called(key) is some(promise) { return promise }
 
-  absent = openings.filter_map(opening => key.strip_prefix(opening))
-    + endings.filter_map(ending => key.strip_suffix(ending))
+  absent = promise_openings.filter_map(opening => key.strip_prefix(opening))
+    + promise_endings.filter_map(ending => key.strip_suffix(ending))
   absent.filter_map(word => promise_against(word)).first() else :other(text.trim())
 }

@@ -5,6 +5,7 @@ import ./concerns { Concern, concerns_named }
 import ./denials { begins_denial, casts_doubt, is_kind_of_dish, is_negation }
 import ./names
 import ./promises { Promise, has_opening, is_opening, promise_against, promise_named }
+import ./wordings { harmless_phrases, harmless_words, often_avoided }
 
 // A run of letters and digits. `gap` is all the spaces and marks before it, so that no mark can
 // hide a claim. A title's last word is empty, and holds the marks at its end.
@@ -29,7 +30,7 @@ fn as_typed(title: Str) -> Text {
   typed
 }
 
-fn words_of(title: Str) -> List<Word> {
+fn words_with_gaps(title: Str) -> List<Word> {
   chars = as_typed(title).char_list()
   var words = List<Word>(), gap = "", text = ""
   for at, c in chars + [' '] {
@@ -128,13 +129,6 @@ fn runs_through(words: [Word], at: Size, before: Tie?) -> Bool {
     | (some(:joiner), some(:joiner))
     | (some(:hyphen), some(:hyphen))
 }
-
-// At the end of a list, only its meaning tells such a word from the dish's name. Compare "Sugar and
-// Gluten Free Pilaf" with "Rice and Gluten-Free Dumplings".
-const often_avoided = [
-  "caffeine", "corn", "fat", "garlic", "grain", "msg", "oil", "onion", "onions", "salt", "sugar",
-  "yeast",
-]
 
 // One thing in a list. It has no promise if it's a single word that isn't followed.
 data Item { promise: Promise?, from: Size, to: Size }
@@ -284,7 +278,7 @@ fn text_beside(take words: List<Word>, spans: [Span]) -> Text {
 
 // Splits a title into its plain words and the promises that it makes.
 fn split(title: Str) -> (Text, List<Promise>) {
-  words = words_of(title)
+  words = words_with_gaps(title)
   spans = spans_in(words)
   (text_beside(words, spans), spans.flat_map(span => span.promises))
 }
@@ -292,15 +286,6 @@ fn split(title: Str) -> (Text, List<Promise>) {
 pub fn promises_in(title: Str) -> List<Promise> { split(title).1 }
 
 pub fn words_beside_claims(text: Str) -> Text { split(text).0 }
-
-const harmless_words = [
-  "&", "100%", "a", "all", "also", "and", "certified", "completely", "diet", "diets", "dish",
-  "friendly", "fully", "is", "made", "naturally", "organic", "recipe", "this", "today",
-]
-
-const harmless_phrases = [
-  ("contains no ", "no "), ("with no ", "no "), ("nothing but ", ""), ("suitable for ", ""),
-]
 
 // Whether some words make their claims and say nothing else. There's no end to the ways of taking a
 // claim back, so any word that isn't known to be harmless might be one.
@@ -373,7 +358,7 @@ fn name_in(title: Str) -> Text {
     if is_bracket(piece) and not promises_in(piece).is_empty() { Text("(vegan)") } else { piece }
   })
 
-  words = words_of(pieces.join(""))
+  words = words_with_gaps(pieces.join(""))
   spans = spans_in(words)
   rest = text_beside(words, widened(words, spans))
   name = rest.strip_prefix("& ") else rest.strip_suffix(" &") else rest
