@@ -6,7 +6,7 @@ import ./rules/cards { Card }
 
 with test_tabs
 
-const caution = "Some contents are unknown. May contain any allergen."
+const unknown_line = "Some contents are unknown. May contain any allergen."
 const two_swaps = "House stock instead of Plain stock, Peanut oil instead of Olive oil"
 
 fn new_card(tab: BrowserTab) -> Text {
@@ -19,7 +19,7 @@ test "two substitutions with a comma between them make the contents unknown" {
   expect remark(tab, "Pilaf") == "Has unknown contents"
   expect tab.texts(css(".chain b")) == ["Plain stock, Peanut oil instead of Olive oil", "Pilaf"]
   expect tab.count(css(".finding button.small")) == 0  // They can't be given a label.
-  expect new_card(tab) == "Pilaf {caution}"
+  expect new_card(tab) == "Pilaf {unknown_line}"
 }
 
 test "cooking again doesn't pass off unread words as the recipe's" {
@@ -44,7 +44,7 @@ test "a name may have a comma" {
 
 test "“No major allergens” isn't repeated for a dish with unknown contents" {
   tab = Pilaf { used: "Spice tub", contains: "No major allergens" }.open()
-  expect new_card(tab) == "Pilaf {caution}"
+  expect new_card(tab) == "Pilaf {unknown_line}"
 }
 
 test "a card that admits to unknown contents is still wrong if it has a denial" {
@@ -54,7 +54,7 @@ test "a card that admits to unknown contents is still wrong if it has a denial" 
       + "Spice tub added Pilaf B1 Enter the label of Spice tub",
   ]
   expect tab.texts(css(".posted del")) == ["No major allergens"]
-  expect new_card(tab) == "Pilaf {caution}"
+  expect new_card(tab) == "Pilaf {unknown_line}"
 }
 
 test "a new card repeats kiwi, and not a denial" {
@@ -75,10 +75,10 @@ test "no denial is printed in the title or the station of a dish with unknown co
   tab.click("Pick a posted card")
   tab.click("{title} (Nut-Free Bar)")
   expect remark(tab, "Pilaf") == "Has unknown contents"
-  expect new_card(tab) == "Pilaf {caution}"
+  expect new_card(tab) == "Pilaf {unknown_line}"
   confirm_words(tab)
   tab.set_printing(true)
-  expect tab.texts(css(".cutout")) == ["Pilaf {caution} B1"]
+  expect tab.texts(css(".cutout")) == ["Pilaf {unknown_line} B1"]
 }
 
 const beef = "Beef stock instead of Plain stock"
@@ -128,7 +128,7 @@ test "a label that says “Fish (anchovy)” puts fish on the card" {
 test "a strange word in a label's brackets still makes the contents unknown" {
   tab = Pilaf { used: "Praline" }.open()
   expect remark(tab, "Pilaf") == "Has tree nuts and unknown contents"
-  expect new_card(tab) == "Pilaf Contains Tree nuts {caution}"
+  expect new_card(tab) == "Pilaf Contains Tree nuts {unknown_line}"
 }
 
 test "“Non vegetarian” doesn't put “Vegetarian” on a new card" {

@@ -1,17 +1,14 @@
 // Where a card disagrees with a dish, and how to write one that doesn't.
 import json { Json }
-import ./cautions {
-  cautions_in, has_unread_caution, is_general_caution, is_plain_caution, mentions_allergens,
-  mentions_allergies, stand_in,
-}
+import ./cautions { cautioned_allergens, is_general_caution, is_plain_caution, stand_in }
 import ./concerns { Concern, in_order }
-import ./denials { is_denial, is_plain_denial }
+import ./denials { is_denial }
 import ./entries { is_food, unclear_promise_in }
 import ./kitchen { Finding, has_unknown }
-import ./promises { Promise }
+import ./mentions { has_vague_claim, is_vague_aside, is_vague_title }
+import ./promises { Promise, unprintable_words }
 import ./titles {
-  asides_in, denial_in, is_hedged, is_only_claims, promises_in, without_promises,
-  without_promises_or_denials, words_beside_claims,
+  asides_in, denial_in, is_hedged, promises_in, without_promises, without_promises_or_denials,
 }
 
 // `listed` has :unknown if the card says that some contents aren't known. `also_listed` has the
@@ -53,15 +50,10 @@ pub fn Card.denials(self) -> List<Text> {
   denials
 }
 
-// The entries under Claims that aren't clear claims.
-fn Card.unread_claims(self) -> List<Text> {
-  @promises.filter(promise => not promise.is_printable()).map(promise => promise.label())
-}
-
 // The allergens that it warns of in words that a new card may not repeat.
-pub fn Card.cautions(self) -> List<Concern> {
+pub fn Card.cautioned_allergens(self) -> List<Concern> {
   remarks = @also_listed.filter(entry => not is_food(entry))
-  ([@title] + @unread_claims() + remarks).flat_map(words => cautions_in(words))
+  ([@title] + unprintable_words(@promises) + remarks).flat_map(words => cautioned_allergens(words))
 }
 
 // It has one where a new card can, which is in its title or on a line of its own.
@@ -93,51 +85,41 @@ pub fn Card.plain_cautions(self) -> List<Text> {
   )
 }
 
-// Whether an entry under Claims speaks of allergens in words that aren't read.
-pub fn Card.has_unread_caution(self) -> Bool {
-  has_unread_caution(@unread_claims().map(words => @without_clear_claims(words)))
-}
-
-// An unclear claim is kept with the entries round it, such as the "GF" in "Vegan option, GF".
-fn Card.without_clear_claims(self, words: Str) -> Text {
-  words.split(',').list().filter(entry => not @makes_clearly(entry)).join(",")
-}
-
-fn Card.makes_clearly(self, entry: Str) -> Bool {
-  is_only_claims(entry) and promises_in(entry).all(promise => @promises.has(promise))
-}
-
-// Whether it speaks of allergens in other words that a new card may leave off, as in "Not tested
-// for nuts" under Contains or in a title's bracket. Elsewhere in a title, an allergen is just a
-// food.
-pub fn Card.has_unread_remark(self) -> Bool {
-  remarks = @also_listed.filter(entry => not is_food(entry)) + asides_in(@title)
-  remarks.any(it => mentions_allergens(words_beside_claims(it)) and not is_plain_denial(it))
-    or (mentions_allergies(words_beside_claims(@title)) and denial_in(@title) is none)
+// Whether it has a vague mention of allergens in its title, or in words under Contains that a new
+// card leaves off. That only rules out the all-clear, while one under Claims always needs a line.
+pub fn Card.has_vague_aside(self) -> Bool {
+  asides = @also_listed.filter(entry => not is_food(entry)) + asides_in(@title)
+  asides.any(words => is_vague_aside(words)) or is_vague_title(@title)
 }
 
 // It still tells of all that an earlier card warned of, or may have.
 pub spec fn Card.heeds(self, earlier: Card) -> Bool {
-  (every concern in earlier.cautions() { @listed.has(concern) })
+  (every concern in earlier.cautioned_allergens() { @listed.has(concern) })
     and (if earlier.has_general_caution() { @shows_general_caution() })
-    and (if earlier.has_unread_caution() { @also_listed.has(stand_in) or @listed.has(:unknown) })
-    and (if earlier.has_unread_remark() { @shows_general_caution() or not @listed.is_empty() })
+    and (if has_vague_claim(earlier.promises) {
+      @also_listed.has(stand_in) or @listed.has(:unknown)
+    })
+    and (if earlier.has_vague_aside() { @shows_general_caution() or not @listed.is_empty() })
 }
 
 // This card, with what it needs so that its correction heeds an earlier one.
 pub fn Card.heeding(self, earlier: Card, findings: [Finding]) -> Card {
-  claim result
-    == Card { ..self, listed: @listed + earlier.cautions(), also_listed: result.also_listed }
+  claim result == Card {
+    ..self,
+    listed: @listed + earlier.cautioned_allergens(),
+    also_listed: result.also_listed,
+  }
+
   claim if earlier.shows_general_caution() or earlier.has_general_caution() {
     @has_general_caution() or result.shows_general_caution()
   }
 
   claim result.also_listed == @also_listed or result.shows_general_caution()
-  claim if earlier.has_unread_caution() and not has_unknown(findings) {
+  claim if has_vague_claim(earlier.promises) and not has_unknown(findings) {
     result.also_listed.has(stand_in) and is_food(stand_in)
   }
 
-  claim if earlier.has_unread_remark() {
+  claim if earlier.has_vague_aside() {
     @has_general_caution()
       or result.shows_general_caution()
       or not result.listed.is_empty()
@@ -150,15 +132,14 @@ pub fn Card.heeding(self, earlier: Card, findings: [Finding]) -> Card {
   }
 
   claim result.also_listed == @also_listed
-    or earlier.has_unread_caution()
-    or (not @has_general_caution()
-      and (earlier.has_general_caution() or earlier.has_unread_remark()))
+    or has_vague_claim(earlier.promises)
+    or (not @has_general_caution() and (earlier.has_general_caution() or earlier.has_vague_aside()))
 
-  var card = Card { ..self, listed: @listed + earlier.cautions() }
+  var card = Card { ..self, listed: @listed + earlier.cautioned_allergens() }
   lists_nothing = card.listed.is_empty() and not findings.any(it => it.concern.must_be_listed)
-  needs_caution = earlier.has_general_caution() or (lists_nothing and earlier.has_unread_remark())
+  needs_caution = earlier.has_general_caution() or (lists_nothing and earlier.has_vague_aside())
   needs_stand_in = (needs_caution and not @has_general_caution())
-    or (earlier.has_unread_caution() and not has_unknown(findings))
+    or (has_vague_claim(earlier.promises) and not has_unknown(findings))
   if not needs_stand_in { return card }
 
   // No proof can read these words, so they're checked here.
@@ -221,13 +202,13 @@ pub fn Card.needless(self, findings: [Finding]) -> List<Concern> {
 // break it.
 pub fn Card.may_promise(self, promise: Promise, findings: [Finding]) -> Bool {
   claim if result {
-    not (has_unknown(findings) or @listed.has(:unknown) or @cautions().has(:unknown))
+    not (has_unknown(findings) or @listed.has(:unknown) or @cautioned_allergens().has(:unknown))
   }
 
   promise.is_printable()
     and findings.all(finding => not promise.is_broken_by(finding.concern))
     and @listed.all(concern => not promise.is_broken_by(concern))
-    and @cautions().all(concern => not promise.is_broken_by(concern))
+    and @cautioned_allergens().all(concern => not promise.is_broken_by(concern))
 }
 
 // The other words of a new card with this title and these allergens.
@@ -287,7 +268,7 @@ pub fn Card.corrected(self, findings: [Finding]) -> Card {
 
   // A correction loses no allergen that the card told of, and keeps each claim that it may.
   claim every concern in @listed { result.listed.has(concern) }
-  claim every concern in @cautions() { result.listed.has(concern) }
+  claim every concern in @cautioned_allergens() { result.listed.has(concern) }
   claim every promise in @promises {
     if @may_promise(promise, findings) { result.promises.has(promise) }
   }
@@ -295,7 +276,7 @@ pub fn Card.corrected(self, findings: [Finding]) -> Card {
   // Nor does it make anything up.
   claim every concern in result.listed {
     @listed.has(concern)
-      or @cautions().has(concern)
+      or @cautioned_allergens().has(concern)
       or any finding in findings { finding.concern == concern }
   }
 
@@ -319,10 +300,10 @@ pub fn Card.corrected(self, findings: [Finding]) -> Card {
     promises += in_title.filter(it => not @promises.has(it))
   }
 
-  listed = in_order(@listed + @cautions() + required)
+  listed = in_order(@listed + @cautioned_allergens() + required)
   prove every concern in listed {
     @listed.has(concern)
-      or @cautions().has(concern)
+      or @cautioned_allergens().has(concern)
       or any finding in findings { finding.concern == concern }
   }
 

@@ -1,10 +1,13 @@
-// Words that warn of an allergen without listing it, such as "Not suitable for nut allergies". The
-// sheets can't see cross-contact, so the posted card may be the only record of it.
+// A caution warns of what may be in a dish, in a wording that the page knows. The sheets can't see
+// cross-contact, so the posted card may be the only record of it.
+//
+// One that names allergens, as "Not suitable for nut allergies" does, puts them on a new card. One
+// that names none is general. A general one is plain if it can be repeated word for word.
 import unicode
 import ./concerns { Concern }
-import ./denials { is_caution, is_denial, is_plain_denial, promises_against }
+import ./denials { only_warns_off, is_denial, promises_against }
 import ./entries { unclear_promise_in }
-import ./promises { Promise, promise_against, promise_named }
+import ./promises { Promise, promise_against }
 import ./titles { promises_in }
 import ./wordings { bare_words, caution_openings, disclaimers, linking_words, unchecked_promises }
 
@@ -32,24 +35,24 @@ fn denies_next(words: [Text]) -> Bool {
   }
 }
 
-// The words that a warning is about, if one begins at a position.
-fn warned_at(words: [Text], at: Size) -> List<Text> {
+// The words that a caution is about, if one begins at a position.
+fn cautioned_at(words: [Text], at: Size) -> List<Text> {
   rest = words[at..]
   if is_disclaimer(rest) { return copy rest }
   if denies_next(words[..at]) or not begins_with_any(rest, caution_openings) { return [] }
 
-  // The warning ends where a denial begins, as in "may contain nuts, gluten-free".
+  // The caution ends where a denial begins, as in "may contain nuts, gluten-free".
   end = rest.find_where(word => word is "no" | "without" | "free") else return copy rest
   copy rest[..if rest[end] == "free" { end - 1 } else { end }]
 }
 
-fn with_celiac_as_gluten(text: Str) -> List<Text> {
+pub fn with_celiac_as_gluten(text: Str) -> List<Text> {
   bare_words(text).map(word => {
     if word is "celiac" | "celiacs" | "coeliac" | "coeliacs" { Text("gluten") } else { word }
   })
 }
 
-fn allergens_of(promises: [Promise]) -> List<Concern> {
+pub fn allergens_of(promises: [Promise]) -> List<Concern> {
   var concerns = List<Concern>()
   for promise in promises {
     if promise == :nut_free { concerns += [:peanuts, :tree_nuts] }
@@ -59,17 +62,18 @@ fn allergens_of(promises: [Promise]) -> List<Concern> {
   concerns
 }
 
-pub fn cautions_in(text: Str) -> List<Concern> {
+// The allergens that the cautions in a text name.
+pub fn cautioned_allergens(text: Str) -> List<Concern> {
   words = with_celiac_as_gluten(text)
   var concerns = List<Concern>()
   for at in 0..words.size {
-    concerns += allergens_of(promises_against(warned_at(words, at).join(" ")))
+    concerns += allergens_of(promises_against(cautioned_at(words, at).join(" ")))
   }
 
   concerns
 }
 
-test cautions_in {
+test cautioned_allergens {
   "Not suitable for coeliacs"       => [:gluten]
   "Not suitable for vegetarians"    => []
   "May contain egg, gluten-free"    => [:egg]
@@ -87,10 +91,10 @@ fn sentences_in(text: Str) -> List<List<Text>> {
 // "Not kiwi-free" takes a claim back, though it isn't one that's checked.
 fn takes_back(words: [Text]) -> Bool {
   is_disclaimer(words)
-    or (words.first() == "not" and words.has("free") and is_caution(words.join(" ")))
+    or (words.first() == "not" and words.has("free") and only_warns_off(words.join(" ")))
 }
 
-// "Contains no nuts" and "May contain: none" begin as a warning does, and warn of nothing.
+// "Contains no nuts" and "May contain: none" begin as a caution does, and warn of nothing.
 fn is_reassurance(words: [Text]) -> Bool {
   match if words is ["may", ..] { words[1..] } else { words } {
     ["contains" | "handles" | "processes"] => true
@@ -100,10 +104,10 @@ fn is_reassurance(words: [Text]) -> Bool {
   }
 }
 
-fn has_warning(text: Str) -> Bool {
+pub fn has_caution(text: Str) -> Bool {
   words = bare_words(text)
   for at in 0..words.size {
-    if not warned_at(words, at).is_empty() and not is_reassurance(words[at..]) { return true }
+    if not cautioned_at(words, at).is_empty() and not is_reassurance(words[at..]) { return true }
   }
 
   sentences_in(text).any(sentence => before_disclaimer(sentence).size < sentence.size)
@@ -117,8 +121,10 @@ fn before_disclaimer(words: [Text]) -> [Text] {
   words
 }
 
-// A warning that no list of allergens can stand for, such as "Not suitable for allergy sufferers".
-pub fn is_general_caution(text: Str) -> Bool { has_warning(text) and cautions_in(text).is_empty() }
+// A caution that no list of allergens can stand for, such as "Not suitable for allergy sufferers".
+pub fn is_general_caution(text: Str) -> Bool {
+  has_caution(text) and cautioned_allergens(text).is_empty()
+}
 
 fn promises_nothing(sentence: [Text]) -> Bool {
   unlinked = sentence.filter(word => not linking_words.has(word)).join(" ").replace(" or ", " not ")
@@ -149,39 +155,6 @@ pub fn is_plain_caution(entry: Str) -> Bool {
     and not bare_words(entry).join(" ").ends_with("not free")
     and unclear_promise_in(entry) is none
     and sentences_in(entry).all(sentence => promises_nothing(sentence))
-}
-
-// The allergens that some words name in any way, even as "almond", "G.F." or "eggless".
-fn allergens_named(text: Str) -> List<Concern> {
-  words = with_celiac_as_gluten(text)
-  plurals = words.filter_map(word => promise_against("{word}s"))
-  claims = bare_words(text.replace(".", "")).map(word => promise_named(word))
-  allergens_of(promises_against(words.join(" ")) + plurals + promises_in(text) + claims)
-}
-
-pub fn mentions_allergies(text: Str) -> Bool {
-  bare_words(text).any(word => word.contains("allerg"))
-}
-
-pub fn mentions_allergens(text: Str) -> Bool {
-  mentions_allergies(text) or not allergens_named(text).is_empty()
-}
-
-// "Soy allergies" is only a piece of "Unsafe for egg/soy allergies".
-fn is_piece_of(warning: Str, entry: Str) -> Bool {
-  if not warning.contains(entry) { return false }
-  (named, warned) = (allergens_named(entry), cautions_in(warning))
-  not named.is_empty() and named.all(concern => warned.has(concern))
-}
-
-// Whether one of these entries speaks of allergens, and is neither a known warning nor just a list
-// of what's absent. There's no end to the ways of wording a caution, so it may be one.
-pub fn has_unread_caution(entries: [Text]) -> Bool {
-  entries.any(entry => {
-    mentions_allergens(entry)
-      and not (has_warning(entry) or is_plain_denial(entry))
-      and not entries.any(other => is_piece_of(other, entry))
-  })
 }
 
 // What a new card says if it can't repeat a caution. A card that said nothing would be taken for

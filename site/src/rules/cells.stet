@@ -1,13 +1,14 @@
 // Reading and writing the lists that a sheet keeps in one cell.
 import ./cards { Card }
-import ./cautions { cautions_in, has_unread_caution, is_general_caution, is_plain_caution }
+import ./cautions { cautioned_allergens, is_general_caution, is_plain_caution }
 import ./concerns { Concern, concerns_implied, concerns_named, in_order }
 import ./denials {
-  begins_with_not, casts_doubt, ends_in_denial, is_caution, is_denial, is_plain_denial,
+  begins_with_not, casts_doubt, ends_in_denial, only_warns_off, is_denial, is_plain_denial,
   promises_against,
 }
 import ./entries { is_food, possible_promises }
 import ./kitchen { Finding }
+import ./mentions { has_vague_claim, is_any_vague }
 import ./names
 import ./promises { Promise, promise_against, unclear_promise }
 import ./records { Use }
@@ -181,7 +182,7 @@ fn opens_list(clause: Str) -> Bool {
   last = clause.split_text(" and ").last() else clause
   is_denial(clause)
     and not (ends_in_denial(clause) and not clause.ends_with(":"))
-    and not (begins_with_not(clause) or is_caution(clause) or clause.ends_with(")"))
+    and not (begins_with_not(clause) or only_warns_off(clause) or clause.ends_with(")"))
     and (is_denial(last) or not has_lead_in(last))
 }
 
@@ -248,9 +249,10 @@ fn entries_with_doubts(clause: Str) -> List<Text> {
 // "Not gluten, dairy or nut free" is one caution, and isn't split at its comma.
 fn whole_clauses(part: Str) -> List<Text> {
   clauses = clauses_in(part)
-  from = clauses.find_where(it => begins_with_not(it) and not is_caution(it)) else return clauses
+  from =
+    clauses.find_where(it => begins_with_not(it) and not only_warns_off(it)) else return clauses
   rest = clauses[from..].join(", ")
-  is_cut_short = is_caution(rest) and not promises_against(clauses[from]).is_empty()
+  is_cut_short = only_warns_off(rest) and not promises_against(clauses[from]).is_empty()
   if is_cut_short { clauses[..from] + [rest] } else { clauses }
 }
 
@@ -411,8 +413,9 @@ fn with_general_cautions(cell: Str, promises: [Promise]) -> List<Promise> {
 fn parted_cautions(cell: Str, promises: [Promise]) -> List<Promise> {
   claim every promise in result { not promise.is_printable() }
 
-  kept = promises.flat_map(promise => cautions_in(promise.label()))
-  parted = claim_groups(cell).filter(group => not cautions_in(group).all(it => kept.has(it)))
+  kept = promises.flat_map(promise => cautioned_allergens(promise.label()))
+  parted =
+    claim_groups(cell).filter(group => not cautioned_allergens(group).all(it => kept.has(it)))
   parted.map(group => Promise.other(group))
 }
 
@@ -421,12 +424,12 @@ fn parted_cautions(cell: Str, promises: [Promise]) -> List<Promise> {
 fn absorbed_cautions(cell: Str, promises: [Promise]) -> List<Promise> {
   claim every promise in result { not promise.is_printable() }
 
-  if (Card { title: "", promises }).has_unread_caution() { return [] }
+  if has_vague_claim(promises) { return [] }
   kept = promises.filter(it => not it.is_printable()).map(it => it.label())
   absorbed = claim_groups(cell).flat_map(group => {
     clear = stretches_of(group).filter(words => is_only_claims(words))
     split_at_slashes(group).flat_map(entry => phrases_in(entry)).filter(phrase => {
-      has_unread_caution([phrase])
+      is_any_vague([phrase])
         and not (clear.any(it => it.contains(phrase)) or kept.any(it => it.contains(phrase)))
     })
   })

@@ -52,9 +52,9 @@ pub fn is_plain_denial(entry: Str) -> Bool {
     and items.all(it => promise_against(it) is not none or allergen_groups.has(it.trim()))
 }
 
-// Whether a denial only warns people off, as "Not suitable for nut allergies" and "not nut-free"
-// do.
-pub fn is_caution(entry: Str) -> Bool {
+// Whether a denial only warns people off and so promises nothing, as with "Not suitable for nut
+// allergies" or "not nut-free".
+pub fn only_warns_off(entry: Str) -> Bool {
   words = bare_words(entry)
   match words.filter(word => denying_words.has(word)).join(" ") {
     "not" => cautions_with_not.any(opening => words.join(" ").contains(opening))

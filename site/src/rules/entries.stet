@@ -1,5 +1,5 @@
 // The words under a card's Contains that aren't one of the allergens.
-import ./denials { begins_with_not, is_caution, is_denial, promises_against }
+import ./denials { begins_with_not, only_warns_off, is_denial, promises_against }
 import ./promises { Promise, unclear_promise }
 import ./titles { promises_in }
 
@@ -13,7 +13,7 @@ pub fn possible_promises(entry: Str) -> List<Promise> {
   spelled = entry.replace("&", " and ")
   var promises =
     promises_in(if begins_with_not(entry) { spelled.cut_text(" and ").1 else "" } else { entry })
-  if is_denial(entry) and not is_caution(entry) { promises += promises_against(entry) }
+  if is_denial(entry) and not only_warns_off(entry) { promises += promises_against(entry) }
   promises
 }
 

@@ -4,6 +4,7 @@ import ./cautions { is_general_caution }
 import ./concerns { Concern }
 import ./entries { is_food }
 import ./kitchen { Kitchen }
+import ./mentions { has_vague_claim }
 import ./review { Review }
 import ./titles { is_only_a_name, misleads }
 
@@ -13,7 +14,7 @@ pub table Lead | text: Str {
   all_clear    | "Contains no major allergens"
 }
 
-const caution = "Some contents are unknown. May contain any allergen."
+const unknown_line = "Some contents are unknown. May contain any allergen."
 
 // `others` follow the allergens, and each of `cautions` has a line of its own. So does `unknown`.
 pub data Face {
@@ -31,7 +32,7 @@ pub data Printout { card: Card, footer: Text }
 
 // It says that some contents are unknown, and no part of it says that anything is absent.
 pub spec fn Face.rules_nothing_out(self) -> Bool {
-  @unknown == caution
+  @unknown == unknown_line
     and is_only_a_name(@title)
     and @claims.is_empty()
     and @lead != :all_clear
@@ -41,7 +42,7 @@ pub spec fn Face.rules_nothing_out(self) -> Bool {
 // Someone who has to avoid this is told of it, and isn't given the all-clear.
 pub spec fn Face.tells_of(self, concern: Concern) -> Bool {
   @lead != :all_clear
-    and if concern == :unknown { @unknown == caution } else { @allergens.has(concern) }
+    and if concern == :unknown { @unknown == unknown_line } else { @allergens.has(concern) }
 }
 
 pub fn face_of(card: Card) -> Face {
@@ -71,7 +72,7 @@ pub fn face_of(card: Card) -> Face {
     allergens,
     others,
     cautions: card.also_listed.filter(entry => is_general_caution(entry)),
-    unknown: if card.listed.has(:unknown) { caution } else { none },
+    unknown: if card.listed.has(:unknown) { unknown_line } else { none },
   }
 }
 
@@ -98,10 +99,10 @@ pub fn printout_of(review: Review) -> Printout? {
 }
 
 spec fn may_warn(card: Card) -> Bool {
-  (any concern: Concern { card.cautions().has(concern) })
+  (any concern: Concern { card.cautioned_allergens().has(concern) })
     or card.has_general_caution()
-    or card.has_unread_caution()
-    or card.has_unread_remark()
+    or has_vague_claim(card.promises)
+    or card.has_vague_aside()
 }
 
 // Rules 1, 2 and 6, of all that's on the paper.

@@ -1,5 +1,5 @@
 test "the words that the page adds to a card rule nothing out, apart from the all-clear" {
-  expect is_food(caution) and Concern.all.all(concern => is_food(concern.label))
+  expect is_food(unknown_line) and Concern.all.all(concern => is_food(concern.label))
   expect Lead.all.filter(lead => not is_food(lead.text)) == [:all_clear]
 }
 

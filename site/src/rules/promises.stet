@@ -19,6 +19,11 @@ pub Promise is Json
 
 pub fn Promise.is_printable(self) -> Bool { self is not :other(_) | :unclear(_, _) }
 
+// The words of those that a new card can't make, as they were written.
+pub fn unprintable_words(promises: [Promise]) -> List<Text> {
+  promises.filter(promise => not promise.is_printable()).map(promise => promise.label())
+}
+
 // Words that may be making any of these promises.
 pub fn unclear_promise(words: Str, readings: [Promise]) -> Promise {
   claim not result.is_printable()

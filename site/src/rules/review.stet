@@ -174,13 +174,13 @@ pub spec fn Review.has_only_confirmed_words(self) -> Bool {
 }
 
 // However she has reworded it, the new card heeds each caution on the one that it replaces.
-pub spec fn Review.keeps_caution(self) -> Bool {
+pub spec fn Review.heeds_posted_card(self) -> Bool {
   if @replacement is some(new_card) and @posted is some(posted) { new_card.heeds(posted.card) }
 }
 
 pub spec fn Review.is_true_of(self, kitchen: Kitchen) -> Bool {
   (if kitchen.reaches(:unknown, @served()) { @admits_to_unknown() and @has_only_confirmed_words() })
-    and @keeps_caution()
+    and @heeds_posted_card()
     and every concern: Concern {
       if kitchen.reaches(concern, @served()) { @allows_for(concern) }
     }

@@ -12,7 +12,7 @@ import ./wordings { harmless_phrases, harmless_words, often_avoided }
 data Word { gap: Text, text: Text, key: Text }
 
 // A promise that's made by the words of a title from `from` up to `to`.
-data Mention { promise: Promise, from: Size, to: Size }
+data Statement { promise: Promise, from: Size, to: Size }
 
 // "Does not contain any tree nuts" is as long as a promise gets.
 const most_words = 6
@@ -60,35 +60,35 @@ fn is_free_range(words: [Word], at: Int) -> Bool {
   words[at].key == "free" and words.get(at + 1)?.key == "range"
 }
 
-fn known_mention(words: [Word], from: Size) -> Mention? {
+fn known_statement(words: [Word], from: Size) -> Statement? {
   for to in from + 1..min(from + most_words + 1, words.size) {
     // "Eggs, free-range" and "Chicken, less salt" deny nothing.
     if is_free_range(words, to - 1) and words[to].gap == "-" { continue }
     if words[to - 1].key == "less" and words[to - 1].gap != "-" { continue }
 
     promise = promise_named(keys_of(words[from..to]))
-    if promise is not :other(_) { return Mention { promise, from, to } }
+    if promise is not :other(_) { return Statement { promise, from, to } }
   }
 
   none
 }
 
 // The promise that begins at a word, if one does.
-fn mention_at(words: [Word], from: Size) -> Mention? {
-  if known_mention(words, from) is some(known) { return known }
+fn statement_at(words: [Word], from: Size) -> Statement? {
+  if known_statement(words, from) is some(known) { return known }
 
   // "Sugar-free" is a promise, though it can't be checked. "Cake Free of Nuts" isn't free of cake.
   next = try words.get(from + 1)
   is_hyphenated = next.gap == "-"
   if next.key != "free" or is_free_range(words, from + 1) { return none }
   if not is_hyphenated
-      and (known_mention(words, from + 1) is not none
+      and (known_statement(words, from + 1) is not none
         or unfollowed_start(words, from + 1) is not none) {
     return none
   }
 
   joint = if is_hyphenated { "-" } else { " " }
-  Mention { promise: :other("{words[from].key}{joint}free"), from, to: from + 2 }
+  Statement { promise: :other("{words[from].key}{joint}free"), from, to: from + 2 }
 }
 
 // Whether it's a promise about meat or the like, and not about an allergen.
@@ -140,10 +140,10 @@ fn name_at(words: [Word], from: Int, to: Int) -> Item? {
 }
 
 // In "Egg, Sugar and Dairy Free", the last word is shared. These are the things that share it with
-// a mention, beginning with the nearest.
-fn items_before(words: [Word], mention: Mention) -> List<Item> {
-  var items = List<Item>(), sure: Size = 0, from = mention.from
-  var is_about_diet = is_dietary(mention.promise)
+// a statement, beginning with the nearest.
+fn items_before(words: [Word], statement: Statement) -> List<Item> {
+  var items = List<Item>(), sure: Size = 0, from = statement.from
+  var is_about_diet = is_dietary(statement.promise)
   while tie_before(words, from) is not none {
     to = before_joiners(words, from)
     name = name_at(words, Int(to) - 2, to) else name_at(words, to - 1, to)
@@ -175,8 +175,8 @@ fn items_from(words: [Word], start: Size, first_tie: Tie?) -> List<Item> {
     item = name else Item { promise: none, from, to: from + 1 }
 
     // The list ends at another claim, such as "dairy free". "Eggs, free of soy" isn't one.
-    is_before_claim = name is not none and known_mention(words, item.to) is not none
-    if mention_at(words, from) is not none and not is_before_claim { break }
+    is_before_claim = name is not none and known_statement(words, item.to) is not none
+    if statement_at(words, from) is not none and not is_before_claim { break }
     items.push(item)
 
     (is_joined, is_avoided) = (tie == :joiner, often_avoided.has(words[from].key))
@@ -224,16 +224,16 @@ fn unfollowed_start(words: [Word], from: Size) -> Span? {
 
 // The claim that begins at a word, if one does, with all that shares its "free" or its "no".
 fn span_at(words: [Word], from: Size) -> Span? {
-  mention = mention_at(words, from) else return unfollowed_start(words, from)
-  span = Span { from, to: mention.to, promises: [mention.promise] }
-  if words[mention.to - 1].key is "free" | "none" {
-    list = span.with_items(words, items_before(words, mention))
+  statement = statement_at(words, from) else return unfollowed_start(words, from)
+  span = Span { from, to: statement.to, promises: [statement.promise] }
+  if words[statement.to - 1].key is "free" | "none" {
+    list = span.with_items(words, items_before(words, statement))
     unchecked = list.others.map(other => Promise.other("{other}-free"))
     return Span { ..list, promises: list.promises + unchecked }
   }
 
-  if not has_opening(keys_of(words[from..mention.to])) { return span }
-  next = after_joiners(words, mention.to)
+  if not has_opening(keys_of(words[from..statement.to])) { return span }
+  next = after_joiners(words, statement.to)
   span.with_items(words, items_from(words, next, tie_before(words, next)))
 }
 

@@ -4,7 +4,7 @@ import widgets/dialog
 import widgets/toasts
 import ../desk
 import ../rules/cards { Card }
-import ../rules/cautions { cautions_in, is_plain_caution, stand_in }
+import ../rules/cautions { cautioned_allergens, is_plain_caution, stand_in }
 import ../rules/concerns { Concern }
 import ../rules/entries { is_food }
 import ../rules/kitchen { has_unknown }
@@ -61,13 +61,13 @@ pub view CardEditor(review: Review, on.close) {
 // Meat and the like needn't be listed, so they're only offered if the posted card has them.
 view Allergens(edit draft: Card, review: Review) {
   live found = review.findings.map(finding => finding.concern)
-  live cautions = @draft.cautions() + review.card().cautions()
+  live cautioned = @draft.cautioned_allergens() + review.card().cautioned_allergens()
   live offered = Concern.all.filter(it => it.must_be_listed or review.card().listed.has(it))
 
   <fieldset class="chips">
     <legend>"Contains"</legend>
     for concern in @offered {
-      is_required = (concern.must_be_listed and @found.has(concern)) or @cautions.has(concern)
+      is_required = (concern.must_be_listed and @found.has(concern)) or @cautioned.has(concern)
       <label>
         <input
           type="checkbox"
@@ -91,7 +91,7 @@ view OtherWords(edit draft: Card, review: Review) {
   fn set_kept(entry: Text, is_kept: Bool) {
     set_ticked(edit @draft.also_listed, entry, is_kept)
     if is_kept { return }
-    for concern in cautions_in(entry) { set_ticked(edit @draft.listed, concern, true) }
+    for concern in cautioned_allergens(entry) { set_ticked(edit @draft.listed, concern, true) }
   }
 
   if not @offered.is_empty() {

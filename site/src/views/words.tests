@@ -6,7 +6,7 @@ import ../hall { Hall }
 
 with test_tabs
 
-const caution = "Some contents are unknown. May contain any allergen."
+const unknown_line = "Some contents are unknown. May contain any allergen."
 
 const celiac_safe = Hall {
   recipes: "Celiac-safe pilaf,Tub",
@@ -25,7 +25,7 @@ test "a title that isn't read doesn't vouch for unknown contents" {
   tab.click("Use this card")
   expect remark(tab, "Celiac-safe pilaf") == "Confirm wording"
   confirm_words(tab)
-  expect cards_to_print(tab) == ["Pilaf {caution}"]
+  expect cards_to_print(tab) == ["Pilaf {unknown_line}"]
 
   print_and_post(tab)
   expect remark(tab, "Celiac-safe pilaf") == "Card is right"
@@ -54,7 +54,7 @@ test "she can take words off before she confirms the rest" {
   tab.click("Safe for nut allergies")
   tab.click("Use this card")
   confirm_words(tab)
-  expect cards_to_print(tab) == ["Pilaf Contains kiwi {caution}"]
+  expect cards_to_print(tab) == ["Pilaf Contains kiwi {unknown_line}"]
 }
 
 test "a card that's waiting is held back if its dish's contents become unknown" {
@@ -72,7 +72,7 @@ test "a card that's waiting is held back if its dish's contents become unknown" 
   open_screen(tab, "The line")
   expect remark(tab, "Pilaf") == "Has wheat and unknown contents"
   confirm_words(tab)
-  expect cards_to_print(tab) == ["Pilaf Contains Wheat {caution}"]
+  expect cards_to_print(tab) == ["Pilaf Contains Wheat {unknown_line}"]
 }
 
 test "a confirmation is for those very words, and a true card needs no reprinting" {
@@ -90,7 +90,7 @@ test "a confirmation is for those very words, and a true card needs no reprintin
 test "a confirmation doesn't let through a claim that's read" {
   tab = Hall { recipes: "Pilaf,Tub", cards: "Vegan Pilaf,Hot,unknown; no nuts,GF" }.open()
   confirm_words(tab)
-  expect cards_to_print(tab) == ["Pilaf {caution}"]
+  expect cards_to_print(tab) == ["Pilaf {unknown_line}"]
   tab.click("Pilaf")
   tab.click("Discard the new card")
   expect remark(tab, "Pilaf") == "Has unknown contents"
@@ -109,5 +109,5 @@ test "taking off words that warn of an allergen leaves the allergen on the card"
   tab = Hall { recipes: "Pilaf,Tub", cards: "Pilaf,Hot,{words}" }.open()
   tab.click("Change the card")
   tab.click(words)
-  expect tab.texts(css(".preview .face")) == ["Pilaf Contains Sesame {caution}"]
+  expect tab.texts(css(".preview .face")) == ["Pilaf Contains Sesame {unknown_line}"]
 }
