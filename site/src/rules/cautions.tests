@@ -1,6 +1,6 @@
 import ../pilaf { dish_with }
 import ./cards { Card }
-import ./cells { card_in }
+import ./card_row { card_in }
 import ./faces { face_of }
 
 table Warning  | before: Str                       | after: Str {

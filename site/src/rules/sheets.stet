@@ -1,6 +1,8 @@
 // Reading and writing the four sheets as CSV. A sheet is recognized by its headings.
 import csv
+import ./card_row { card_in }
 import ./cells
+import ./listings
 import ./names
 import ./records { Batch, Ingredient, Posted, Recipe, Records }
 import ./written
@@ -45,7 +47,7 @@ fn Row.required(self, heading: Str) -> Text {
 // What else an ingredient may have. In "Stock,celery, fish", the fish lands under Note.
 fn Row.traces(self) -> Text {
   note = @get("Note")
-  if cells.is_only_concerns(note) { "{@get("May contain")};{note}" } else { @get("May contain") }
+  if listings.is_only_concerns(note) { "{@get("May contain")};{note}" } else { @get("May contain") }
 }
 
 // Cells have semicolons of their own, so only the headings can say what separates them.
@@ -138,7 +140,7 @@ spec fn Loaded.has_row(self, at: Int, row: Row) -> Bool {
 
 spec fn Row.is_ingredient(self, it: Ingredient) -> Bool {
   it.name == @get("Ingredient")
-    and it.concerns == cells.label_in(@get("Contains"), @traces()).concerns
+    and it.concerns == listings.label_in(@get("Contains"), @traces()).concerns
 }
 
 spec fn Row.is_recipe(self, it: Recipe) -> Bool {
@@ -155,7 +157,7 @@ spec fn Row.is_batch(self, it: Batch) -> Bool {
 
 spec fn Row.is_card(self, it: Posted) -> Bool {
   it.station == @get("Station")
-    and it.card == cells.card_in(@get("Card"), @get("Contains"), @get("Claims"))
+    and it.card == card_in(@get("Card"), @get("Contains"), @get("Claims"))
 }
 
 spec fn Loaded.size(self) -> Int {
@@ -169,7 +171,7 @@ spec fn Loaded.size(self) -> Int {
 
 fn Loaded.add_ingredient(edit self, row: Row) {
   name = row.required("Ingredient")
-  label = cells.label_in(row.get("Contains"), row.traces())
+  label = listings.label_in(row.get("Contains"), row.traces())
   for word in label.strange {
     @remarks.push("“{word}” isn't a word that this page knows, so {name} has unknown contents.")
   }
@@ -194,7 +196,7 @@ fn Loaded.add_batch(edit self, row: Row) {
 }
 
 fn Loaded.add_card(edit self, row: Row) {
-  card = cells.card_in(row.required("Card"), row.get("Contains"), row.get("Claims"))
+  card = card_in(row.required("Card"), row.get("Contains"), row.get("Claims"))
   @records.cards.push(Posted { id: @records.cards.size, station: row.get("Station"), card })
 }
 
@@ -282,7 +284,7 @@ pub fn Sheet.rows(self, records: Records) -> List<List<Text>> {
     :cards => records.cards.map(posted => [
       posted.card.title,
       posted.station,
-      cells.listing_text(posted.card.listed, others: posted.card.also_listed),
+      listings.listing_text(posted.card.listed, others: posted.card.also_listed),
       posted.card.promises.map(promise => promise.label()).join("; "),
     ])
     :batches => records.batches.map(batch => [
@@ -295,7 +297,7 @@ pub fn Sheet.rows(self, records: Records) -> List<List<Text>> {
     ])
     :recipes => records.recipes.map(recipe => [recipe.name, recipe.ingredients.join("; ")])
     :ingredients =>
-      records.ingredients.map(it => [it.name, cells.listing_text(it.concerns), it.note])
+      records.ingredients.map(it => [it.name, listings.listing_text(it.concerns), it.note])
   }
 }
 
