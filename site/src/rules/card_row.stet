@@ -27,7 +27,7 @@ import ./kitchen { Finding }
 import ./listings { Listing, has_lead_in, items_in, key_of, listing_of, split_at_slashes, terms_in }
 import ./mentions { has_vague_claim, is_any_vague }
 import ./names
-import ./promises { Promise, promise_against, unclear_promise }
+import ./promises { Promise, promise_against, unclear_promise, unprintable_words }
 import ./titles { is_doubted, is_hedged, is_only_claims, promises_in }
 import ./wordings { bare_words }
 

@@ -75,7 +75,7 @@ fn promises_of_term(term: Str, together: Set<Promise>) -> List<Promise> {
   if found.all(promise => promise is :other(_)) { [:other(term)] } else { found }
 }
 
-fn promises_under_claims(cell: Str) -> List<Promise> {
+fn promises_by_phrase(cell: Str) -> List<Promise> {
   claim every promise in result {
     if promise.is_printable() {
       any words in stretches_in(cell) { states(words, promise) }
@@ -94,50 +94,78 @@ fn promises_under_claims(cell: Str) -> List<Promise> {
     if not doubtful.is_empty() { promises.push(unclear_promise(words, doubtful)) }
   }
 
-  kept = with_general_cautions(cell, promises + parted_cautions(cell, promises))
-  kept + absorbed_cautions(cell, kept)
+  promises
 }
 
-// Puts each plain caution in place of the pieces that it was split into. Any other general caution
-// is kept as its whole group, if reading the claim in it has left no sign of it.
-fn with_general_cautions(cell: Str, promises: [Promise]) -> List<Promise> {
-  claim every promise in result { promises.has(promise) or not promise.is_printable() }
-
-  clauses = claim_groups(cell).flat_map(group => with_whole_cautions(clauses_in(group)))
-  split_up = clauses.filter(it => is_plain_caution(it) and not promises.has(:other(it)))
-  pieces = split_up.flat_map(it => readings_of(it)).flat_map(reading => reading.1)
-  kept = promises.filter(it => it is not :other(_) or not pieces.has(it))
-    + split_up.map(it => Promise.other(it))
-
-  if kept.any(promise => is_general_caution(promise.label())) { return kept }
-  kept + claim_groups(cell).filter(it => is_general_caution(it)).map(it => Promise.other(it))
+// A cell's cautions and vague mentions, each as the piece of the cell that holds all of it.
+data Alerts {
+  // Groups that name allergens, such as "Unsafe for egg/soy allergies".
+  of_allergens: List<Text>,
+  // Clauses that can be repeated, such as "May contain kiwi and mango".
+  plain: List<Text>,
+  // Groups that name no allergen, even beside a claim, as in "Vegan but unsafe for kiwi allergies".
+  general: List<Text>,
+  // Phrases that only mention allergens, such as "Vegan (ask about nuts)".
+  vague: List<Text>,
 }
 
-// Each warning that splitting has parted from what it's about, as in "Unsafe for egg/soy
-// allergies".
-fn parted_cautions(cell: Str, promises: [Promise]) -> List<Promise> {
+fn alerts_in(cell: Str) -> Alerts {
+  groups = claim_groups(cell)
+  clauses = groups.flat_map(group => with_whole_cautions(clauses_in(group)))
+  Alerts {
+    of_allergens: groups.filter(group => not cautioned_allergens(group).is_empty()),
+    plain: clauses.filter(clause => is_plain_caution(clause)),
+    general: groups.filter(group => is_general_caution(group)),
+    vague: groups.flat_map(group => vague_phrases(group)),
+  }
+}
+
+// A phrase such as "GF" is only vague if it's in no clear claim.
+fn vague_phrases(group: Str) -> List<Text> {
+  phrases = phrases_in(group).filter(phrase => is_any_vague([phrase]))
+  if phrases.is_empty() { return [] }
+  clear = stretches_of(group).filter(words => is_only_claims(words))
+  phrases.filter(phrase => not clear.any(words => words.contains(phrase)))
+}
+
+fn as_written(alerts: [Text]) -> List<Promise> {
   claim every promise in result { not promise.is_printable() }
 
-  kept = promises.flat_map(promise => cautioned_allergens(promise.label()))
-  parted =
-    claim_groups(cell).filter(group => not cautioned_allergens(group).all(it => kept.has(it)))
-  parted.map(group => Promise.other(group))
+  alerts.map(words => Promise.other(words))
 }
 
-// Each entry about allergens that has left no sign, because the claim in it is also made clearly,
-// as in "Vegan; Vegan (ask about nuts)".
-fn absorbed_cautions(cell: Str, promises: [Promise]) -> List<Promise> {
-  claim every promise in result { not promise.is_printable() }
+// Adds each alert that the phrases don't already give, so that a card says nothing twice.
+fn Alerts.merged_with(self, phrases: [Promise]) -> List<Promise> {
+  claim every promise in result { phrases.has(promise) or not promise.is_printable() }
 
-  if has_vague_claim(promises) { return [] }
-  kept = promises.filter(it => not it.is_printable()).map(it => it.label())
-  absorbed = claim_groups(cell).flat_map(group => {
-    clear = stretches_of(group).filter(words => is_only_claims(words))
-    phrases_in(group).filter(phrase => {
-      is_any_vague([phrase])
-        and not (clear.any(it => it.contains(phrase)) or kept.any(it => it.contains(phrase)))
-    })
-  })
+  given = phrases.flat_map(it => cautioned_allergens(it.label()))
+  of_allergens =
+    @of_allergens.filter(words => cautioned_allergens(words).any(it => not given.has(it)))
 
-  absorbed.map(phrase => Promise.other(phrase))
+  // A plain caution is printed again, so it has to be whole, and takes the place of its phrases.
+  plain = @plain.filter(words => not phrases.has(:other(words)))
+  pieces = plain.flat_map(words => readings_of(words)).flat_map(reading => reading.1)
+  var merged = phrases.filter(it => it is not :other(_) or not pieces.has(it))
+  merged += as_written(of_allergens + plain)
+
+  // A new card repeats none of these, and only has to know whether there was one of each kind.
+  if not merged.any(it => is_general_caution(it.label())) { merged += as_written(@general) }
+  if not has_vague_claim(merged) {
+    shown = unprintable_words(merged)
+    merged += as_written(@vague.filter(phrase => not shown.any(words => words.contains(phrase))))
+  }
+
+  merged
+}
+
+// The cell is read twice, since a promise may be one word of a phrase, and a caution may run over
+// several phrases.
+fn promises_under_claims(cell: Str) -> List<Promise> {
+  claim every promise in result {
+    if promise.is_printable() {
+      any words in stretches_in(cell) { states(words, promise) }
+    }
+  }
+
+  alerts_in(cell).merged_with(promises_by_phrase(cell))
 }
