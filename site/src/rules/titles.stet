@@ -141,35 +141,42 @@ fn name_at(words: [Word], from: Int, to: Int) -> Item? {
 
 // In "Egg, Sugar and Dairy Free", the last word is shared. These are the things that share it with
 // a statement, beginning with the nearest.
+//
+// A word that isn't followed may be the dish's name, so it's `undecided` until something further on
+// shows that the list runs through it. Those that are still undecided at the end are left out.
 fn items_before(words: [Word], statement: Statement) -> List<Item> {
-  var items = List<Item>(), sure: Size = 0, from = statement.from
+  var items = List<Item>(), undecided = List<Item>(), from = statement.from
   var is_about_diet = is_dietary(statement.promise)
   while tie_before(words, from) is not none {
     to = before_joiners(words, from)
     name = name_at(words, Int(to) - 2, to) else name_at(words, to - 1, to)
     item = name else Item { promise: none, from: to - 1, to }
-    items.push(item)
+    undecided.push(item)
     from = item.from
 
     // "Chicken and Gluten-Free Dumplings" aren't free of chicken.
     if item.promise is some(promise) and (is_about_diet or not is_dietary(promise)) {
-      (sure, is_about_diet) = (items.size, is_dietary(promise))
+      items.append(replace(edit undecided, []))
+      is_about_diet = is_dietary(promise)
       continue
     }
 
     tie = tie_before(words, from)
     begins_phrase = (from == 0 or not words[from].gap.is_blank()) and tie is none | some(:mark)
-    if begins_phrase and often_avoided.has(words[from].key) { sure = items.size }
+    if begins_phrase and often_avoided.has(words[from].key) {
+      items.append(replace(edit undecided, []))
+    }
+
     if not runs_through(words, from, tie) { break }
   }
 
-  items[..sure]
+  items
 }
 
 // The same for "No Nuts, Onions or Sesame", where the first word is shared. `first_tie` is what
 // ties on the thing that's at `start`.
 fn items_from(words: [Word], start: Size, first_tie: Tie?) -> List<Item> {
-  var items = List<Item>(), sure: Size = 0, from = start, tie = first_tie
+  var items = List<Item>(), undecided = List<Item>(), from = start, tie = first_tie
   while tie is not none and from < words.size - 1 {
     name = name_at(words, from, from + 2) else name_at(words, from, from + 1)
     item = name else Item { promise: none, from, to: from + 1 }
@@ -177,23 +184,27 @@ fn items_from(words: [Word], start: Size, first_tie: Tie?) -> List<Item> {
     // The list ends at another claim, such as "dairy free". "Eggs, free of soy" isn't one.
     is_before_claim = name is not none and known_statement(words, item.to) is not none
     if statement_at(words, from) is not none and not is_before_claim { break }
-    items.push(item)
+    undecided.push(item)
 
     (is_joined, is_avoided) = (tie == :joiner, often_avoided.has(words[from].key))
     ends_phrase = item.to == words.size - 1 or not words[item.to].gap.is_blank()
     is_last = if ends_phrase { is_joined or is_avoided } else { is_joined and is_avoided }
-    if name is not none or is_last { sure = items.size }
+    if name is not none or is_last { items.append(replace(edit undecided, [])) }
     if name is none and not runs_through(words, from, tie) { break }
 
     from = after_joiners(words, item.to)
     tie = tie_before(words, from)
   }
 
-  items[..sure]
+  items
 }
 
 // The words of a claim, or of a list of them. `others` are those in it that aren't followed.
 data Span { from: Size, to: Size, promises: List<Promise> = [], others: List<Text> = [] }
+
+fn Span.moved_on(self, count: Size) -> Span {
+  Span { ..self, from: @from + count, to: @to + count }
+}
 
 fn Span.with_items(self, words: [Word], items: [Item]) -> Span {
   Span {
@@ -246,7 +257,7 @@ fn spans_in(words: [Word]) -> List<Span> {
     if at < done { continue }
     span = span_at(words[done..], at - done) else continue
     if at > done and is_negation(words[at - 1].text, words[at].gap) { continue }
-    spans.push(Span { ..span, from: done + span.from, to: done + span.to })
+    spans.push(span.moved_on(done))
     done += span.to
   }
 
@@ -351,15 +362,34 @@ fn widened(words: [Word], spans: [Span]) -> List<Span> {
   wide
 }
 
+// A title's text before, between and after the brackets that have a claim. Their marks stay with
+// that text, so that no hyphen beside one is taken to join two words.
+fn around_claiming_brackets(title: Str) -> List<Text> {
+  var texts: List<Text> = [""]
+  for piece in pieces_of(title) {
+    if is_bracket(piece) and not promises_in(piece).is_empty() {
+      texts[texts.size - 1].add("(")
+      texts.push(")")
+    } else {
+      texts[texts.size - 1].add(piece)
+    }
+  }
+
+  texts
+}
+
 // What's left to print of a title once its claims have gone. Taking them out may make a new one.
 fn name_in(title: Str) -> Text {
-  // A bracket that has a claim is cut down to a bare claim, which then goes as any other does.
-  pieces = pieces_of(title).map(piece => {
-    if is_bracket(piece) and not promises_in(piece).is_empty() { Text("(vegan)") } else { piece }
-  })
+  var words = List<Word>(), spans = List<Span>()
+  for text in around_claiming_brackets(title) {
+    // A bracket goes whole, so it has a span, which is the empty word that ends the text before it.
+    start = words.size
+    if start > 0 { spans.push(Span { from: start - 1, to: start }) }
 
-  words = words_with_gaps(pieces.join(""))
-  spans = spans_in(words)
+    words.append(words_with_gaps(text))
+    spans += spans_in(words[start..]).map(span => span.moved_on(start))
+  }
+
   rest = text_beside(words, widened(words, spans))
   name = rest.strip_prefix("& ") else rest.strip_suffix(" &") else rest
 
