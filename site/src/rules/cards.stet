@@ -102,7 +102,25 @@ pub spec fn Card.heeds(self, earlier: Card) -> Bool {
     and (if earlier.has_vague_aside() { @shows_general_caution() or not @listed.is_empty() })
 }
 
-// This card, with what it needs so that its correction heeds an earlier one.
+// Whether it has to say to ask staff, for words on an earlier card that it doesn't repeat.
+fn Card.needs_stand_in(self, earlier: Card, findings: [Finding]) -> Bool {
+  lists_nothing = @listed.is_empty() and not findings.any(it => it.concern.must_be_listed)
+  needs_caution = earlier.has_general_caution() or (lists_nothing and earlier.has_vague_aside())
+  (needs_caution and not @has_general_caution())
+    or (has_vague_claim(earlier.promises) and not has_unknown(findings))
+}
+
+fn with_stand_in(words: [Text]) -> List<Text> {
+  claim is_general_caution(stand_in) and is_food(stand_in)
+  claim every entry: Text { result.has(entry) == (words.has(entry) or entry == stand_in) }
+
+  // No proof can read these words, so they're checked here.
+  if not (is_general_caution(stand_in) and is_food(stand_in)) { panic("the stand-in only warns") }
+  if words.has(stand_in) { words } else { words + [stand_in] }
+}
+
+// The manager's wording, with whatever she has taken out that the posted card warned of. It's then
+// `corrected`, which never sees the posted card, and only answers for what it takes out itself.
 pub fn Card.heeding(self, earlier: Card, findings: [Finding]) -> Card {
   claim result == Card {
     ..self,
@@ -136,15 +154,7 @@ pub fn Card.heeding(self, earlier: Card, findings: [Finding]) -> Card {
     or (not @has_general_caution() and (earlier.has_general_caution() or earlier.has_vague_aside()))
 
   var card = Card { ..self, listed: @listed + earlier.cautioned_allergens() }
-  lists_nothing = card.listed.is_empty() and not findings.any(it => it.concern.must_be_listed)
-  needs_caution = earlier.has_general_caution() or (lists_nothing and earlier.has_vague_aside())
-  needs_stand_in = (needs_caution and not @has_general_caution())
-    or (has_vague_claim(earlier.promises) and not has_unknown(findings))
-  if not needs_stand_in { return card }
-
-  // No proof can read these words, so they're checked here.
-  if not (is_general_caution(stand_in) and is_food(stand_in)) { panic("the stand-in only warns") }
-  if not @also_listed.has(stand_in) { card.also_listed.push(stand_in) }
+  if card.needs_stand_in(earlier, findings) { card.also_listed = with_stand_in(@also_listed) }
   card
 }
 
@@ -237,7 +247,9 @@ fn Card.words_to_repeat(self, title: Str, listed: [Concern], findings: [Finding]
     foods.filter(entry => not is_plain_caution(entry)) + @plain_cautions()
   }
 
-  Card { title, listed, also_listed }.heeding(self, findings).also_listed
+  // A caution may have gone with a claim, or with the title's bracket.
+  needs_stand_in = Card { title, listed, also_listed }.needs_stand_in(self, findings)
+  if needs_stand_in { with_stand_in(also_listed) } else { also_listed }
 }
 
 // Returns the card that's nearest to this one and true of the dish.
