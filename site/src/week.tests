@@ -6,6 +6,7 @@ import ./rules/concerns { Concern }
 import ./rules/day { Day }
 import ./rules/explain { Part, parts_of }
 import ./rules/kitchen { Id }
+import ./rules/pairing { Dish }
 import ./rules/records { Batch, Ingredient, Recipe, Records, Tag, Use, batch_id }
 import ./rules/sheets { Loaded, Sheet }
 
@@ -250,7 +251,10 @@ fn change_for(day: Day, step: Step, after: Model) -> Change? {
       :set_station(tag, if is_served { "Hot" } else { "" })
     }
     :throw_out(at) => :throw_out(try pick(tags.filter(tag => tag.origin is not none), at))
-    :swap(sauce, at) => :serve("hot\n{sauce.name}", try pick(tags, at))
+    :swap(sauce, at) => :serve(
+      Dish { id: "hot\n{sauce.name}", name: sauce.name, station: "Hot", batches: [] },
+      try pick(tags, at),
+    )
     :pull(sauce) => :set_pulled("hot\n{sauce.name}", true)
     :reopen => :start_over(json.decode<Day>(json.encode(day)))
   }

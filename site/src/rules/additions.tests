@@ -40,7 +40,7 @@ test "a sheet that's downloaded and added again adds nothing" {
 fn swapped() -> Day {
   var day = thursday.day()
   add(edit day, "B6,Gravy,,B4\nB7,Pie,,B6")
-  day.serve(dish(day, "Pie").dish.id, Tag { number: "B7" })
+  day.serve(dish(day, "Pie").dish, Tag { number: "B7" })
   day
 }
 
@@ -52,7 +52,7 @@ test "a swap hides no batch that's added later, until the dish is swapped again"
   expect phrases.errands(day.check()) == ["Hot: serve Pie from B7, B8 and B11, and not B3."]
   expect dish(day, "Pie").if_serving(day.check().kitchen, Tag { number: "B7" }).warnings == []
 
-  day.serve(dish(day, "Pie").dish.id, Tag { number: "B7" })
+  day.serve(dish(day, "Pie").dish, Tag { number: "B7" })
   expect found_in(day, "Pie") == [:wheat]
 }
 

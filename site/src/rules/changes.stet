@@ -3,9 +3,9 @@ import ./cards { Card }
 import ./closing { has_kept }
 import ./concerns { Concern }
 import ./cooking { kitchen_of }
-import ./day { Day }
+import ./day { Day, only_adds_to }
 import ./memory { has_sound_leftovers }
-import ./pairing { Pin }
+import ./pairing { Dish, Pin }
 import ./records { Batch, Tag }
 import ./review { Review }
 import ./sheets { Loaded, Sheet }
@@ -16,8 +16,8 @@ pub type Change =
   | reword(review: Review, wording: Card?)
   | confirm_words(review: Review)
   | set_pulled(dish: Text, is_pulled: Bool)
-  | serve(dish: Text, tag: Tag?)
-  | cook_again(dish: Text, batch: Batch)
+  | serve(dish: Dish, tag: Tag?)
+  | cook_again(dish: Dish, batch: Batch)
   | add_batches(rows: List<Batch>)
   | set_station(leftover: Tag, station: Text)
   | throw_out(leftover: Tag)
@@ -37,7 +37,7 @@ spec fn Change.loads_sheets(self) -> Bool {
 }
 
 spec fn Change.swaps(self, dish: Str) -> Bool {
-  self is :serve(it, _) | :cook_again(it, _) and it == dish
+  self is :serve(it, _) | :cook_again(it, _) and it.id == dish
 }
 
 // Whether it may clear the decisions.
@@ -80,12 +80,12 @@ pub fn Change.apply(self, edit day: Day) {
   // A swap or a pull takes effect, and no other decision changes what a dish is served from. But
   // there's no swap to a leftover that's thrown out.
   claim @starts_afresh() or every dish: Text {
-    day.decision(dish).swapped_in() == match self {
-      :serve(it, none) if it == dish => none
-      :serve(it, some(tag)) if it == dish and not before.is_thrown_out(tag) => some(tag)
+    day.decision(dish).swap?.to == match self {
+      :serve(it, none) if it.id == dish => none
+      :serve(it, some(tag)) if it.id == dish and not before.is_thrown_out(tag) => some(tag)
       :throw_out(tag) if (old day).ends_swap(dish, tag) => none
-      :cook_again(it, batch) if it == dish => some(Tag { number: batch.number })
-      else => (old day).decision(dish).swapped_in()
+      :cook_again(it, batch) if it.id == dish => some(Tag { number: batch.number })
+      else => (old day).decision(dish).swap?.to
     }
   }
 
@@ -110,7 +110,7 @@ pub fn Change.apply(self, edit day: Day) {
   claim @starts_afresh() or every dish: Text {
     @swaps(dish)
       or (self is :throw_out(tag) and (old day).ends_swap(dish, tag))
-      or every it in (old day).decision(dish).added { day.decision(dish).added.has(it) }
+      or only_adds_to(day.decision(dish).swap, (old day).decision(dish).swap)
   }
 
   // So it is with a leftover that she puts on the line.

@@ -28,9 +28,9 @@ fn morning() -> Day {
 
 type Food = stock | anchovy | tub
 
-table Dish | as_cooked: List<Food> | cooked_again: List<Food> {
-  soup     | [:anchovy]            | [:stock]
-  pilaf    | [:anchovy, :tub]      | [:stock, :tub]
+table Course | as_cooked: List<Food> | cooked_again: List<Food> {
+  soup       | [:anchovy]            | [:stock]
+  pilaf      | [:anchovy, :tub]      | [:stock, :tub]
 }
 
 table Label | concerns: List<Concern> {
@@ -42,15 +42,15 @@ table Label | concerns: List<Concern> {
 }
 
 type Step =
-  | swap(Dish)
-  | swap_back(Dish)
-  | cook_again(Dish)
-  | add_batch(Dish)
-  | set_pulled(Dish, Bool)
-  | change_card(Dish)
-  | retitle(Dish)
-  | confirm(Dish)
-  | discard_card(Dish)
+  | swap(Course)
+  | swap_back(Course)
+  | cook_again(Course)
+  | add_batch(Course)
+  | set_pulled(Course, Bool)
+  | change_card(Course)
+  | retitle(Course)
+  | confirm(Course)
+  | discard_card(Course)
   | relabel(Food, Label)
   | correct_all
   | print
@@ -62,12 +62,12 @@ type Step =
 fn change_for(day: Day, step: Step) -> Change {
   reviews = day.check().reviews
   match step {
-    :swap(dish) => :serve(reviews[Int(dish)].dish.id, Tag { number: "{dish.name} 0" })
-    :swap_back(dish) => :serve(reviews[Int(dish)].dish.id, none)
+    :swap(dish) => :serve(reviews[Int(dish)].dish, Tag { number: "{dish.name} 0" })
+    :swap_back(dish) => :serve(reviews[Int(dish)].dish, none)
     :cook_again(dish) => {
       batch = day.records.batch("{dish.name} 1") else panic("it stays on record")
       picks = Map.of([0], slot => (slot, 1))
-      :cook_again(reviews[Int(dish)].dish.id, cooked_again(day.records, Pan { batch }, picks))
+      :cook_again(reviews[Int(dish)].dish, cooked_again(day.records, Pan { batch }, picks))
     }
     :add_batch(dish) => {
       row = "{dish.name} 2,{dish.name},Hot,soup 0; tub"
@@ -112,8 +112,8 @@ data Model { labels: List<Label>, places: List<Place> }
 const at_first = Model {
   labels: [:plain, :fishy, :blank],
   places: [
-    Place { foods: Dish.soup.as_cooked, posted: Note { is_vegan: true } },
-    Place { foods: Dish.pilaf.as_cooked },
+    Place { foods: Course.soup.as_cooked, posted: Note { is_vegan: true } },
+    Place { foods: Course.pilaf.as_cooked },
   ],
 }
 
@@ -153,7 +153,7 @@ fn Model.status(self, place: Place) -> Status {
   if @title_to_confirm(place) is none { :right } else { :unread_words }
 }
 
-fn Model.place_after(self, dish: Dish, step: Step) -> Place {
+fn Model.place_after(self, dish: Course, step: Step) -> Place {
   place = @places[Int(dish)]
   drafted = Place { ..place, draft: place.posted else Note {} }
   match step {
@@ -206,7 +206,7 @@ fn Model.after(self, step: Step) -> Model {
   var labels = copy @labels
   if step is :relabel(food, label) { labels[Int(food)] = label }
   if step == :load_morning(:ingredients) { labels = at_first.labels }
-  Model { labels, places: Dish.all.map(dish => @place_after(dish, step)) }
+  Model { labels, places: Course.all.map(dish => @place_after(dish, step)) }
 }
 
 fn note_of(card: Card) -> Note {

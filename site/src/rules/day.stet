@@ -1,16 +1,19 @@
 // A day's work: the sheets, and what the manager has decided. Each of its parts has one job.
 import json { Json }
 import ./additions { addition_of }
-import ./cards { Card }
+import ./cards { Card, Words }
 import ./closing { closed }
 import ./concerns { Concern }
 import ./cooking { is_map_of, kitchen_of }
+import ./decisions { Decision, Swap }
 import ./kitchen { Id, Kitchen }
 import ./memory { reads_alike }
 import ./names
-import ./pairing { Dish, Pair, Pin, dish_id, dish_without_batches, dishes_of, pair_up }
-import ./records { Batch, Cooked, Discard, Ingredient, Leftover, Posted, Records, Tag, batch_id }
-import ./review { Decision, Review, review }
+import ./pairing { Dish, Pair, Pin, dish_id, dishes_of, pair_up }
+import ./records {
+  Batch, Cooked, Discard, Ingredient, Leftover, Origin, Posted, Records, Tag, batch_id,
+}
+import ./review { Review, review }
 import ./sheets { Loaded }
 import ./written
 
@@ -20,6 +23,7 @@ part day/loading
 part day/posting
 part day/rewording
 part day/swapping
+part day/version_1
 
 // `decisions` are by the dishes' ids.
 pub data Day {
@@ -28,7 +32,11 @@ pub data Day {
   is_sample: Bool = false,
 }
 
-pub Day is Json
+pub Day is Json {
+  is_saved = true
+  version = 2
+  fn upgrade(take old: DayV1) -> Day { old.upgraded() }
+}
 
 pub fn Day.decision(self, dish: Str) -> Decision { @decisions.get(dish) else Decision {} }
 
@@ -38,8 +46,7 @@ pub spec fn Day.serves_as(self, before: Day) -> Bool {
 }
 
 pub spec fn Day.serves_dish_as(self, before: Day, dish: Str) -> Bool {
-  @decision(dish).swapped_in() == before.decision(dish).swapped_in()
-    and @decision(dish).added == before.decision(dish).added
+  @decision(dish).swap == before.decision(dish).swap
     and @decision(dish).is_pulled == before.decision(dish).is_pulled
 }
 

@@ -47,13 +47,13 @@ fn reload(edit day: Day, sheet: Sheet) { day.load(sheets.read(sheet.write(day.re
 
 test "a changed card stops needing to be printed once a swap makes the old one right" {
   var day = lunch()
-  soup = dish(day, "Minestrone").dish.id
+  soup = dish(day, "Minestrone").dish
   change_card(edit day, "Minestrone")
   expect titles_to_print(day) == ["Minestrone"]
   day.serve(soup, Tag { number: "B-093" })
   expect titles_to_print(day) == [] and dish(day, "Minestrone").status() == :right
   day.serve(soup, none)
-  day.set_pulled(soup, true)
+  day.set_pulled(soup.id, true)
   expect titles_to_print(day) == []
 }
 
@@ -77,7 +77,7 @@ test "a card that has changed since it was printed isn't posted" {
 
 test "a new sheet of batches forgets swaps and pulls, and a new sheet of cards forgets wordings" {
   var day = lunch()
-  day.serve(dish(day, "Minestrone").dish.id, Tag { number: "B-093" })
+  day.serve(dish(day, "Minestrone").dish, Tag { number: "B-093" })
   day.set_pulled(dish(day, "Rice pilaf").dish.id, true)
   change_card(edit day, "Chana masala")
   watched: List<Text> = ["Minestrone", "Rice pilaf", "Chana masala"]
@@ -107,7 +107,7 @@ fn take_step(edit day: Day, step: Step) {
   match step {
     :pair(at, card) => day.pair(reviews[at].dish.id, :card(card))
     :unpair(at) => day.pair(reviews[at].dish.id, :no_card)
-    :swap(at, batch) => day.serve(reviews[at].dish.id, day.records.pans()[batch].tag())
+    :swap(at, batch) => day.serve(reviews[at].dish, day.records.pans()[batch].tag())
     :pull(at) => day.set_pulled(reviews[at].dish.id, true)
     :change(at) => day.reword(reviews[at], reviews[at].card())
     :relabel(at, concern) => day.relabel(copy day.records.ingredients[at].name, [concern])
@@ -238,15 +238,23 @@ const saved_with_swap = `
   "decisions":{"hot\ndal":{"serving":"B2"}}}
   `
 
-test "a swap that was saved without its station outlasts its dish's own batch" {
+// The text that an earlier page saved for this day, whose one decision is about the pilaf.
+fn saved_as_version_1(day: Day, decision: Str) -> Text {
+  json.fill(
+    `{"records":?,"decisions":{"hot\npilaf":?}}`,
+    day.records,
+    json.decode<json.RawJson>(decision),
+  )
+}
+
+test "a swap that was saved with or without its station outlasts its dish's own batch" {
   var day = thursday.day()
   close(edit day, "Thursday", ["B5"])
   add(edit day, "F1,Pilaf")
   set_station(edit day, "B5 of Thursday", "Hot")
-  day.serve(dish(day, "Pilaf").dish.id, Tag { number: "F1" })
-  saved = json.encode(day).replace(`"added":[],"station":"Hot"`, `"added":[]`)
-  day = json.decode<Day>(saved)
-  expect day.decisions.values().map(it => it.station) == [""]
+  (decision, station) =
+    each((`{"serving":"F1"}`, "Hot"), (`{"serving":"F1","station":"HOT"}`, "HOT"))
+  day = json.decode<Day>(saved_as_version_1(day, decision))
 
   if each(true, false) {
     throw_out(edit day, "B5 of Thursday")
@@ -254,7 +262,8 @@ test "a swap that was saved without its station outlasts its dish's own batch" {
     set_station(edit day, "B5 of Thursday", "")
   }
 
-  expect dish(day, "Pilaf").dish.station == "Hot" and dish(day, "Pilaf").served() == [:batch("f1")]
+  expect dish(day, "Pilaf").dish.station == station
+    and dish(day, "Pilaf").served() == [:batch("f1")]
 }
 
 test "a swapped dish keeps its station's name and claim, though nothing else is left there" {
@@ -262,10 +271,10 @@ test "a swapped dish keeps its station's name and claim, though nothing else is 
   close(edit day, "Thursday", ["B5"])
   add(edit day, "F1,Broth\nF2,Pilaf\nF3,Pilaf,,Peanut oil")
   set_station(edit day, "B5 of Thursday", "Nut-Free Bar")
-  id = dish(day, "Pilaf").dish.id
-  day.serve(id, Tag { number: "F2" })
+  pilaf = dish(day, "Pilaf").dish
+  day.serve(pilaf, Tag { number: "F2" })
   set_station(edit day, "B5 of Thursday", "")
-  day.serve(id, Tag { number: "F3" })
+  day.serve(pilaf, Tag { number: "F3" })
   expect dish(day, "Pilaf").dish.station == "Nut-Free Bar"
   expect dish(day, "Pilaf").station_warnings.map(it => it.concern) == [:peanuts]
 }

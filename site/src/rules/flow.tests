@@ -30,7 +30,7 @@ test "a link that would skip a column is put in words" {
 test "a batch that's served at two stations is shown by the one that's worse off" {
   var day = Day { records: sample.records() }
   day.records.batches.push(Batch { number: "X", recipe: "Brownies", station: "Cafe" })
-  day.serve(day.check().reviews[14].dish.id, Tag { number: "B-118" })
+  day.serve(day.check().reviews[14].dish, Tag { number: "B-118" })
   expect dish_from(day.check(), :batch("b-118"))?.dish.station == "Cafe"
 }
 

@@ -49,24 +49,6 @@ pub fn dishes_of(pans: [Pan]) -> List<Dish> {
   dishes.values()
 }
 
-// A dish that has no batch of its own. Its id has only the keys of its names, so they're spelled as
-// they are among these.
-pub fn dish_without_batches(id: Str, recipes: [Text], stations: [Text]) -> Dish {
-  claim result.id == id and result.batches.is_empty()
-
-  (station, recipe) = id.cut('\n')
-  Dish {
-    id,
-    name: spelled(recipe else "", recipes),
-    station: spelled(station, stations),
-    batches: [],
-  }
-}
-
-fn spelled(key: Str, spellings: [Text]) -> Text {
-  spellings.first_where(name => names.key(name) == key) else key
-}
-
 // What the manager has said about a dish's card. She hasn't said anything of a `matched` one, which
 // is a sure match that a new card began from.
 pub type Pin = by_name | card(Int) | no_card | matched(Int)

@@ -172,7 +172,7 @@ pub fn errands(check: Check) -> List<Text> {
     if review.decision.is_pulled {
       what = if review.posted is none { dish.name } else { "{dish.name} and its card" }
       errands.push("{dish.station}: take away {what}.")
-    } else if review.decision.serving is not none {
+    } else if review.decision.swap is not none {
       withdrawn = tags_text(review.withdrawn(), last_joint: "or")
       rest = if withdrawn.is_empty() { "" } else { ", and not {withdrawn}" }
       errands.push(

@@ -1,43 +1,11 @@
 // The verdict on one dish. The page's three rules are claimed here, about what it shows and prints.
-import json { Json }
 import ./cards { Card, Words }
 import ./concerns { Concern }
+import ./decisions { Decision, Swap }
 import ./kitchen { Finding, Id, Kitchen, has_unknown }
-import ./pairing { Dish, Pin }
-import ./records { Origin, Posted, Tag }
+import ./pairing { Dish }
+import ./records { Posted, Tag }
 import ./titles { denial_in, misleads, promises_in }
-
-// What the manager has decided about a dish. `serving` is the number of the batch that she's
-// swapped in, which has a `serving_origin` if it's a leftover. `added` are the batches that have
-// come since, which the swap doesn't withdraw. `wording` is the card as she'd like it, which is
-// corrected afresh each time that it's shown, so that it can't fall behind a later swap or a new
-// label. `printed` is the card that was printed. `confirmed` are the words that she has said
-// promise nothing. `station` is where the swap is, as it's written.
-pub data Decision {
-  pin: Pin = :by_name,
-  serving: Text? = none,
-  is_pulled: Bool = false,
-  wording: Card? = none,
-  printed: Card? = none,
-  confirmed: List<Words> = [],
-  serving_origin: Origin? = none,
-  added: List<Tag> = [],
-  station: Text = "",
-}
-
-pub Decision is Json
-
-pub fn Decision.swapped_in(self) -> Tag? { Tag { number: try @serving, origin: @serving_origin } }
-
-// A swap withdraws all that the dish has had so far.
-pub fn Decision.swap_in(edit self, tag: Tag?) {
-  (@serving, @serving_origin, @added, @station) = (tag?.number, tag?.origin, [], "")
-}
-
-// Whether a swap has taken this batch of the dish off the line.
-pub fn Decision.withdraws(self, tag: Tag) -> Bool {
-  @swapped_in() is some(it) and it != tag and not @added.has(tag)
-}
 
 pub table Status | label: Str              | is_open: Bool {
   wrong          | "Card is wrong"         | true
@@ -70,14 +38,14 @@ pub type Review {
 
 // The batches that are on the line.
 fn served_tags(dish: Dish, decision: Decision) -> List<Tag> {
-  swapped_in = decision.swapped_in() else return dish.batches
-  [swapped_in] + dish.batches.filter(tag => tag != swapped_in and decision.added.has(tag))
+  swap = decision.swap else return dish.batches
+  [swap.to] + dish.batches.filter(tag => tag != swap.to and swap.added.has(tag))
 }
 
 fn served(dish: Dish, decision: Decision) -> List<Id> {
   claim every id: Id {
     result.has(id)
-      == ((decision.swapped_in() is some(tag) and id == tag.id())
+      == ((decision.swap is some(swap) and id == swap.to.id())
         or any it in dish.batches { id == it.id() and not decision.withdraws(it) })
   }
 
@@ -314,8 +282,7 @@ pub fn Review.card_status(self) -> Status {
 
 // The verdict on the posted card, if another batch were served.
 pub fn Review.if_serving(self, kitchen: Kitchen, tag: Tag) -> Review {
-  var decision = Decision { ..@decision, wording: none }
-  decision.swap_in(tag)
+  decision = Decision { ..@decision, swap: Swap(@dish, tag), wording: none }
   review(kitchen, @dish, @posted, @is_guess, decision)
 }
 

@@ -6,6 +6,7 @@ import ../thursday {
 }
 import ./cooking { unmatched_names }
 import ./explain { parts_of }
+import ./pairing { Dish }
 import ./records { Tag }
 import ./changes { Change }
 import ./day { Day }
@@ -48,26 +49,27 @@ test "throwing out a leftover leaves another that shares its number" {
 
 test "throwing out a leftover ends each swap to it, and every other decision stays" {
   var day = with_gravy_and_pilaf()
-  (hot, pie) = (dish(day, "Pilaf").dish.id, dish(day, "Pie").dish.id)
+  (hot, pie) = (dish(day, "Pilaf").dish, dish(day, "Pie").dish)
+  cold = Dish { ..hot, id: "cold\npilaf", station: "Cold" }
   day.correct_undecided()
   day.note_printed()
   day.serve(pie, tag_of(day, gravy))
-  day.set_pulled("cold\npilaf", true)
+  day.set_pulled(cold.id, true)
   before = copy day.decisions
-  for id in [hot, "cold\npilaf"] { day.serve(id, tag_of(day, pilaf)) }
+  for it in [hot, cold] { day.serve(it, tag_of(day, pilaf)) }
   set_station(edit day, pilaf, "Hot")
   expect found_in(day, "Pilaf") == []
 
   throw_out(edit day, pilaf)
   expect found_in(day, "Pilaf") == [:fish] and dish(day, "Pilaf").status() == :printed
-  expect day.decisions.get(hot) == before.get(hot)
-  expect day.decisions.get("cold\npilaf") == before.get("cold\npilaf")
-  expect day.decision(pie).swapped_in()?.number == "B2"
+  expect day.decisions.get(hot.id) == before.get(hot.id)
+  expect day.decisions.get(cold.id) == before.get(cold.id)
+  expect day.decision(pie.id).swap?.to.number == "B2"
 }
 
 test "a tab that hasn't heard that a leftover is thrown out can't serve it or keep it" {
   var day = with_gravy_and_pilaf()
-  (tag, hot) = (tag_of(day, pilaf), dish(day, "Pilaf").dish.id)
+  (tag, hot) = (tag_of(day, pilaf), dish(day, "Pilaf").dish)
   throw_out(edit day, pilaf)
   Change.serve(hot, tag).apply(edit day)
   Change.set_station(tag, "Hot").apply(edit day)

@@ -64,7 +64,7 @@ test "a batch that's made only of a leftover has known contents" {
 
 test "a swap is to the very batch that she picked, whatever shares its number" {
   var day = friday(plain_pie, kept: ["B3"])
-  pie = dish(day, "Pie").dish.id
+  pie = dish(day, "Pie").dish
   expect in_pie(day) == [:wheat]
   day.serve(pie, tag_of(day, "B3 of Thursday"))
   day = json.decode<Day>(json.encode(day))
@@ -76,7 +76,7 @@ test "a swap is to the very batch that she picked, whatever shares its number" {
 
 test "a leftover on the line is checked like an added batch, which no earlier swap hides" {
   var day = friday("{plain_pie}\nB4,Pie,,B2", kept: ["B3"])
-  day.serve(dish(day, "Pie").dish.id, tag_of(day, "B4"))
+  day.serve(dish(day, "Pie").dish, tag_of(day, "B4"))
   set_station(edit day, "B3 of Thursday", "hot")
   expect in_pie(day) == [:fish, :wheat]
   set_station(edit day, "B3 of Thursday", "")
@@ -84,7 +84,7 @@ test "a leftover on the line is checked like an added batch, which no earlier sw
 
   // A later swap withdraws it, until it's put on the line again.
   set_station(edit day, "B3 of Thursday", "Hot")
-  day.serve(dish(day, "Pie").dish.id, tag_of(day, "B4"))
+  day.serve(dish(day, "Pie").dish, tag_of(day, "B4"))
   expect phrases.errands(day.check())[0] == "Hot: serve Pie from B4, and not B3 or B3 of Thursday."
   set_station(edit day, "B3 of Thursday", "")
   set_station(edit day, "B3 of Thursday", "Hot")

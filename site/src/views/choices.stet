@@ -48,12 +48,12 @@ pub view Choices(review: Review) {
       </button>
     }
   </div>
-  if review.decision.serving is not none {
+  if review.decision.swap is not none {
     <p class="swapped">
       <span>{phrases.swap_text(review)}</span>
       if not review.dish.batches.is_empty() {
         " "
-        <button class="link" on.click={desk.make(:serve(review.dish.id, none))}>"Swap back"</button>
+        <button class="link" on.click={desk.make(:serve(review.dish, none))}>"Swap back"</button>
       }
     </p>
   }

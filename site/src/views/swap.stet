@@ -17,7 +17,7 @@ pub view Swap(review: Review, on.close) {
 
   fn serve(tag: Tag) {
     is_as_recorded = review.dish.batches == [tag]
-    desk.make(:serve(review.dish.id, if is_as_recorded { none } else { tag }))
+    desk.make(:serve(review.dish, if is_as_recorded { none } else { tag }))
     on.close()
   }
 
@@ -59,7 +59,7 @@ view Recook(review: Review, pan: Pan, on.done) {
   live kitchen = kitchen_of(Records { ..@records, batches: @records.batches + [@fresh] })
 
   fn order() {
-    desk.make(:cook_again(review.dish.id, @fresh))
+    desk.make(:cook_again(review.dish, @fresh))
     on.done()
   }
 

@@ -135,3 +135,29 @@ test "a leftover on the line is cooked again, though its row's numbers now mean 
   expect remark(tab, "Pie") == "Card is right"
   expect tab.is_visible("Serving B3/2 in place of B3 of Thursday lunch.")
 }
+
+// The dal was swapped to B2, and B3 was added after that. The page kept a swap in four fields then.
+const saved_as_version_1 = `
+  {"records":{
+  "ingredients":[{"name":"Dal"},{"name":"Ghee","concerns":["milk"]},{"name":"Ham","concerns":["pork"]}],
+  "batches":[{"number":"B1","recipe":"Dal","station":"Hot","used":[{"name":"Ham"}]},
+    {"number":"B2","recipe":"Dal"},
+    {"number":"B3","recipe":"Dal","station":"Hot","used":[{"name":"Ghee"}]}],
+  "cards":[{"id":0,"station":"Hot","card":{"title":"Lentils"}}]},
+  "decisions":{"hot\ndal":{"pin":{"card":0},"serving":"B2","added":[{"number":"B3"}],"station":"Hot",
+    "wording":{"title":"Lentils"},"printed":{"title":"Lentils","listed":["milk"]}}}}
+  `
+
+test "a swap that an earlier page saved in this browser still holds, and is saved again" {
+  tab = open_tab("/")
+  tab.store(:local, "day", saved_as_version_1)
+  for _ in 0..2 {
+    tab.reload()
+    expect tab.is_visible("Serving B2 and B3 in place of B1.")
+    expect remark(tab, "Dal") == "Card to post"
+    tab.click("Pull the dish")
+    tab.click("Put it back")
+  }
+
+  expect tab.stored(:local, "day") is some(text) and not text.contains("serving")
+}

@@ -35,22 +35,22 @@ pub fn Day.check(self) -> Check {
   // A batch that she has swapped in is checked for as long as the swap lasts, and no dish is there
   // without a batch or a swap.
   claim every dish: Text {
-    @decision(dish).swapped_in() is none or any review in result.reviews { review.dish.id == dish }
+    @decision(dish).swap is none or any review in result.reviews { review.dish.id == dish }
   }
 
   claim every review in result.reviews {
-    if @decision(review.dish.id).swapped_in() is some(tag) { review.served().has(tag.id()) }
+    if @decision(review.dish.id).swap is some(swap) { review.served().has(swap.to.id()) }
   }
 
   claim every review in result.reviews {
-    not review.dish.batches.is_empty() or review.decision.swapped_in() is not none
+    not review.dish.batches.is_empty() or review.decision.swap is not none
   }
 
   // No dish is served from a leftover that's been thrown out.
   claim if @swaps_to_no_discard() {
     every review in result.reviews {
       every it in @records.discards {
-        not review.dish.batches.has(it.tag) and review.decision.swapped_in() != it.tag
+        not review.dish.batches.has(it.tag) and review.decision.swap?.to != it.tag
       }
     }
   }
@@ -85,32 +85,18 @@ fn Day.dishes(self) -> List<Dish> {
   }
 
   claim every id: Text {
-    @decision(id).serving is none or any dish in result { dish.id == id }
+    @decision(id).swap is none or any dish in result { dish.id == id }
   }
 
   claim every dish in result {
     dish.is_from(@records.pans())
-      and (not dish.batches.is_empty() or @decision(dish.id).serving is not none)
+      and (not dish.batches.is_empty() or @decision(dish.id).swap is not none)
   }
 
   cooked = dishes_of(@records.pans())
   ids = Set.of(cooked.map(dish => dish.id))
-  swapped = @decisions.keys().filter(id => @decision(id).serving is not none and not ids.has(id))
-  cooked + swapped.map(id => @swapped_dish(id))
-}
-
-fn Day.swapped_dish(self, id: Str) -> Dish {
-  claim result.id == id and result.batches.is_empty()
-
-  decision = @decision(id)
-  recipes =
-    @records.pans().filter(pan => pan.tag() == decision.swapped_in()).map(pan => pan.batch.recipe)
-
-  // A swap that was saved without its station has to go by the other things that were there.
-  stations = [decision.station]
-    + @records.leftovers.map(it => it.batch.station)
-    + @records.cards.map(it => it.station)
-  dish_without_batches(id, recipes, stations)
+  others = @decisions.keys().filter(id => not ids.has(id))
+  cooked + others.filter_map(id => @decision(id).swap?.dish(id, @records))
 }
 
 fn Day.review_dish(self, kitchen: Kitchen, dish: Dish, pair: Pair?) -> Review {

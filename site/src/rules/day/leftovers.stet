@@ -4,7 +4,7 @@ part of day
 // Only leftovers have been thrown out, and no dish is swapped to one of those.
 pub spec fn Day.swaps_to_no_discard(self) -> Bool {
   every it in @records.discards {
-    it.tag.origin is not none and every dish: Text { @decision(dish).swapped_in() != it.tag }
+    it.tag.origin is not none and every dish: Text { @decision(dish).swap?.to != it.tag }
   }
 }
 
@@ -37,7 +37,7 @@ pub spec fn Day.has_leftover(self, tag: Tag) -> Bool {
 
 // Whether throwing this out would end the dish's swap.
 pub spec fn Day.ends_swap(self, dish: Str, tag: Tag) -> Bool {
-  @has_leftover(tag) and @decision(dish).swapped_in() == tag
+  @has_leftover(tag) and @decision(dish).swap?.to == tag
 }
 
 // Every decision is as it was, except that no dish is still swapped to this leftover.
@@ -45,7 +45,7 @@ pub spec fn Day.only_ends_swaps(self, before: Day, tag: Tag) -> Bool {
   every dish: Text {
     @decision(dish)
       == if before.ends_swap(dish, tag) {
-        without_swap(before.decision(dish))
+        Decision { ..before.decision(dish), swap: none }
       } else {
         before.decision(dish)
       }
