@@ -41,7 +41,7 @@ h1, h2 { font-family: var(--font-heading); letter-spacing: -0.01em }
   --tone-soft: var(--destructive-soft);
 }
 
-[data-status="unconfirmed"], [data-status="unread_words"], [data-status="stray"] {
+[data-status="unconfirmed"], [data-status="unconfirmed_words"], [data-status="stray"] {
   --tone: var(--warning);
   --tone-soft: var(--warning-soft);
 }

@@ -40,7 +40,7 @@ test "a denial lists nothing, and claims to be free of each allergen that it nam
 test "a denial on any part of a card is wrong about unknown contents, and isn't reprinted" {
   words = each(Denial.all).of(each(Denied.all))
   admitted = Pilaf { used: "Spice tub", contains: "unknown" }
-  expect admitted.review().status() == :unread_words
+  expect admitted.review().status() == :unconfirmed_words
 
   for pilaf in [
     Pilaf { ..admitted, contains: "unknown; {words}" },

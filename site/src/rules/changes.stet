@@ -4,7 +4,7 @@ import ./closing { has_kept }
 import ./concerns { Concern }
 import ./cooking { kitchen_of }
 import ./day { Day, only_adds_to }
-import ./memory { has_sound_leftovers }
+import ./leftover_spec { has_sound_leftovers }
 import ./pairing { Dish, Pin }
 import ./records { Batch, Tag }
 import ./review { Review }

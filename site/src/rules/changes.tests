@@ -150,7 +150,7 @@ fn Model.status(self, place: Place) -> Status {
 
   posted = place.posted else return :no_card
   if @made_true(posted, place) != posted { return :wrong }
-  if @title_to_confirm(place) is none { :right } else { :unread_words }
+  if @title_to_confirm(place) is none { :right } else { :unconfirmed_words }
 }
 
 fn Model.place_after(self, dish: Course, step: Step) -> Place {

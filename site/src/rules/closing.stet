@@ -4,11 +4,11 @@ import ./concerns { Concern }
 import ./cooking { kitchen_of }
 import ./explain { why_nothing }
 import ./kitchen { Chain, Id, Kitchen }
-import ./memory { Trail, has_sound_leftovers, is_batch, is_link, remembers }
+import ./leftover_spec { Trail, has_sound_leftovers, is_batch, is_link, remembers }
 import ./recook { row_to_keep }
 import ./records { Batch, Leftover, Origin, Pan, PastInput, PastItem, Records, Tag }
 
-part copying
+part closing/lemmas
 
 fn place_of(places: Map<Id, Int>, id: Id) -> Int {
   places.get(id) else panic("all that's in a kept batch has a place")

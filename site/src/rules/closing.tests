@@ -3,7 +3,7 @@ import ../thursday { add, chains_in, close, dish, load, thursday }
 import ./day { Day }
 
 fn in_leftovers(day: Day) -> List<Text> {
-  chains_in(day, day.records.leftovers.map(leftover => leftover.pan().tag().id()))
+  chains_in(day, day.records.leftovers.map(leftover => leftover.tag().id()))
 }
 
 fn with_gravy() -> Day {
@@ -19,7 +19,7 @@ test "the next service has the same sheets and the leftovers, and no batches or 
   day.set_pulled(dish(day, "Pie").dish.id, true)
   close(edit day, "Thursday", ["B3"])
   expect day.decisions.is_empty() and day.check().reviews.is_empty()
-  expect day.records.leftovers.map(it => it.pan().tag().text()) == ["B3 of Thursday"]
+  expect day.records.leftovers.map(it => it.tag().text()) == ["B3 of Thursday"]
   expect Records { ..day.records, leftovers: [], past: [] }
     == Records { ..thursday.day().records, batches: [] }
 

@@ -7,9 +7,9 @@ import ./records { Batch, Cooked, Ingredient, PastInput, PastItem, Recipe, Recor
 import ./shelf { Shelf }
 import ./written { has_label, has_number, has_recipe, is_cooked, is_on_record }
 
-part index
-part mapping
-part past
+part cooking/index
+part cooking/leftovers
+part cooking/lemmas
 
 fn Index.is_on_record(self, recipe_key: Str) -> Bool {
   claim result == is_on_record(@records, recipe_key)

@@ -7,7 +7,6 @@ import ./concerns { Concern }
 import ./cooking { is_map_of, kitchen_of }
 import ./decisions { Decision, Swap }
 import ./kitchen { Id, Kitchen }
-import ./memory { reads_alike }
 import ./names
 import ./pairing { Dish, Pair, Pin, dish_id, dishes_of, pair_up }
 import ./records {

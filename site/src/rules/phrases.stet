@@ -116,7 +116,7 @@ fn most_pressing(check: Check) -> (Text, Int) {
   (undecided, waiting) = (check.undecided().size, check.to_print().size)
   doubtful = check.strays.size + check.reviews.count(review => review.status() == :unconfirmed)
   off_station = check.reviews.count(review => review.status() == :off_station)
-  unread = check.reviews.count(review => review.status() == :unread_words)
+  unconfirmed = check.reviews.count(review => review.status() == :unconfirmed_words)
   dishes = check.reviews.size.with_noun("dish", "dishes")
 
   if check.reviews.is_empty() { return ("No batch is on the line yet", 0) }
@@ -131,8 +131,8 @@ fn most_pressing(check: Check) -> (Text, Int) {
     return (text, off_station)
   }
 
-  if unread > 0 {
-    return ("{unread.with_noun("card has", "cards have")} words to confirm", unread)
+  if unconfirmed > 0 {
+    return ("{unconfirmed.with_noun("card has", "cards have")} words to confirm", unconfirmed)
   }
 
   if waiting > 0 {

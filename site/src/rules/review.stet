@@ -7,16 +7,16 @@ import ./pairing { Dish }
 import ./records { Posted, Tag }
 import ./titles { denial_in, misleads, promises_in }
 
-pub table Status | label: Str              | is_open: Bool {
-  wrong          | "Card is wrong"         | true
-  no_card        | "No card"               | true
-  off_station    | "Wrong for its station" | true
-  unconfirmed    | "Confirm pairing"       | true
-  unread_words   | "Confirm wording"       | true
-  to_print       | "Card to print"         | false
-  printed        | "Card to post"          | false
-  pulled         | "Pulled"                | false
-  right          | "Card is right"         | false
+pub table Status    | label: Str              | is_open: Bool {
+  wrong             | "Card is wrong"         | true
+  no_card           | "No card"               | true
+  off_station       | "Wrong for its station" | true
+  unconfirmed       | "Confirm pairing"       | true
+  unconfirmed_words | "Confirm wording"       | true
+  to_print          | "Card to print"         | false
+  printed           | "Card to post"          | false
+  pulled            | "Pulled"                | false
+  right             | "Card is right"         | false
 }
 
 // `findings` are all the concerns in the dish, and `warnings` are those that its posted card
@@ -277,7 +277,7 @@ pub fn Review.card_status(self) -> Status {
   if @posted is none { return :no_card }
   if not @warnings.is_empty() { return :wrong }
   if @is_guess { return :unconfirmed }
-  if @words_to_confirm is none { :right } else { :unread_words }
+  if @words_to_confirm is none { :right } else { :unconfirmed_words }
 }
 
 // The verdict on the posted card, if another batch were served.

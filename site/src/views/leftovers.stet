@@ -39,7 +39,7 @@ pub view Leftovers() {
       view cell(row, field) {
         if field != "line" {
           {@table.cell_text(row, field)}
-        } else if @leftovers.first_where(it => row_id(it.pan().tag()) == row.id) is some(leftover) {
+        } else if @leftovers.first_where(it => row_id(it.tag()) == row.id) is some(leftover) {
           tag = leftover.tag()
           <div class="row">
             <Station leftover={leftover} on.place={@placing = tag}/>
@@ -54,13 +54,13 @@ pub view Leftovers() {
   </section>
 
   // Another tab may have closed the service or thrown it out meanwhile.
-  if @placing is some(tag) and @leftovers.any(it => it.pan().tag() == tag) {
+  if @placing is some(tag) and @leftovers.any(it => it.tag() == tag) {
     <StationPicker tag={tag} on.close={@placing = none}/>
   }
 }
 
 view Station(leftover: Leftover, on.place) {
-  live tag = leftover.pan().tag()
+  live tag = leftover.tag()
 
   fn take_off() {
     loading.clear_notices()

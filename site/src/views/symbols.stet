@@ -27,7 +27,7 @@ table status_drawing(status: Status) -> Drawing {
   :no_card              => icons.square_dashed
   :off_station          => icons.signpost
   :unconfirmed          => icons.link
-  :unread_words         => icons.circle_question_mark
+  :unconfirmed_words    => icons.circle_question_mark
   :to_print or :printed => icons.printer
   :pulled               => icons.ban
   :right                => icons.circle_check

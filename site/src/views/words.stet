@@ -6,7 +6,7 @@ import ../rules/review { Review }
 pub view WordsToConfirm(review: Review) {
   words = review.words_to_confirm else return
 
-  <div class="prompt words" data-status="unread_words">
+  <div class="prompt words" data-status="unconfirmed_words">
     <p>
       "With unknown contents, a card mustn't promise anything, and this page can't read every "
       "wording. Check {phrases.words_text(words)}. If a diner could take any of that for a promise, "

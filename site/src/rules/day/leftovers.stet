@@ -15,7 +15,7 @@ pub fn Day.set_station(edit self, tag: Tag, station: Str) {
   claim @records.leftovers.size == old @records.leftovers.size
     and every at, was in old @records.leftovers {
       @records.leftovers[at]
-        == if was.pan().tag() == tag {
+        == if was.tag() == tag {
           Leftover { ..was, batch: Batch { ..was.batch, station } }
         } else {
           was
@@ -25,7 +25,7 @@ pub fn Day.set_station(edit self, tag: Tag, station: Str) {
   claim station.is_blank() or every dish: Text { not @decision(dish).withdraws(tag) }
 
   for edit leftover in @records.leftovers {
-    if leftover.pan().tag() == tag { leftover.batch.station = station }
+    if leftover.tag() == tag { leftover.batch.station = station }
   }
 
   if not station.is_blank() { @note_added([tag]) }
@@ -64,6 +64,15 @@ fn newly_cooked(records: Records) -> List<Cooked> {
   (records.batches.map(it => it.cooked()) + sauces).filter(
     it => records.discards_before(it) == records.discards.size
   )
+}
+
+// What a row puts in depends on the sheets and the leftovers, and not on the list of discards.
+proof fn reads_alike(one: Records, other: Records, batch: Batch, id: Id) {
+  require other == Records { ..one, discards: other.discards }
+  claim written.puts_in(one, batch, id) == written.puts_in(other, batch, id)
+  claim every kept: List<Leftover> {
+    written.is_named_late(kept, one, batch, id) == written.is_named_late(kept, other, batch, id)
+  }
 }
 
 // Only a leftover that's on hand can be thrown out.

@@ -3,7 +3,7 @@
 import ./concerns { Concern }
 import ./cooking { is_map_of, reaches_as_written }
 import ./kitchen { Chain, Id, Kitchen }
-import ./records { Batch, Leftover, PastItem, Records }
+import ./records { Leftover, PastItem, Records }
 import ./written
 
 // The place of a past item, then of one that went into it, and so on.
@@ -85,13 +85,4 @@ pub proof fn reaches_every_dish(
   forgets_nothing(records, leftover.origin.place, concern)
   reaches_as_written(kitchen, records, [:past(leftover.origin.place)])
   kitchen.passes_on(chain, served, concern)
-}
-
-// What a row puts in depends on the sheets and the leftovers, and not on the list of discards.
-pub proof fn reads_alike(one: Records, other: Records, batch: Batch, id: Id) {
-  require other == Records { ..one, discards: other.discards }
-  claim written.puts_in(one, batch, id) == written.puts_in(other, batch, id)
-  claim every kept: List<Leftover> {
-    written.is_named_late(kept, one, batch, id) == written.is_named_late(kept, other, batch, id)
-  }
 }
