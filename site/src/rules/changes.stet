@@ -128,7 +128,7 @@ pub fn Change.apply(self, edit day: Day) {
       and day.is_sample == old day.is_sample
       and day.records.batches.is_empty()
       and day.decisions.is_empty()
-      and every leftover in day.records.leftovers { leftover.batch.station.is_empty() }
+      and every leftover in day.records.kept { leftover.batch.station.is_empty() }
   }
 
   // Its leftovers are those that she ticked, with all that was in them.
@@ -141,7 +141,7 @@ pub fn Change.apply(self, edit day: Day) {
   claim self is :close(_, _) | :start_over(_)
     or (self is :load_files(_) and old day.is_sample)
     or (day.records.past == before.past
-      and (self is :set_station(_, _) or day.records.leftovers == before.leftovers))
+      and (self is :set_station(_, _) or day.records.kept == before.kept))
   claim if has_sound_leftovers(before)
       and (if self is :start_over(fresh) { has_sound_leftovers(fresh.records) }) {
     has_sound_leftovers(day.records)
@@ -173,7 +173,7 @@ pub fn Change.apply(self, edit day: Day) {
   // Once she has a sheet of her own, no made-up row is left to vouch for real food.
   claim if old day.is_sample and any sheet: Sheet { @brings(sheet) } {
     not day.is_sample
-      and day.records.leftovers.is_empty()
+      and day.records.kept.is_empty()
       and day.records.past.is_empty()
       and every sheet: Sheet { @brings(sheet) or sheet.is_empty_in(day.records) }
   }

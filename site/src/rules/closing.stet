@@ -91,7 +91,7 @@ pub spec fn has_kept(
   kept: [Tag],
 ) -> Bool {
   pans = records.pans().filter(pan => kept.has(pan.tag()))
-  next.leftovers.size == pans.size and every at, leftover in next.leftovers {
+  next.kept.size == pans.size and every at, leftover in next.kept {
     is_left_from(leftover, pans[at], service) and every it: Concern {
       remembers(next.past, leftover.origin.place, it) == kitchen.reaches(it, [pans[at].tag().id()])
     }
@@ -100,15 +100,10 @@ pub spec fn has_kept(
 
 // The records that the next service begins with.
 pub fn closed(records: Records, service: Str, kept: [Tag]) -> Records {
-  claim result == Records {
-    ..records,
-    batches: [],
-    leftovers: result.leftovers,
-    past: result.past,
-    discards: [],
-  }
+  claim result
+    == Records { ..records, batches: [], kept: result.kept, past: result.past, discards: [] }
 
-  claim every leftover in result.leftovers { leftover.batch.station.is_empty() }
+  claim every leftover in result.kept { leftover.batch.station.is_empty() }
   claim if kitchen_of(records) returns map { has_kept(result, records, map, service, kept) }
   claim if has_sound_leftovers(records) { has_sound_leftovers(result) }
 
@@ -132,5 +127,5 @@ pub fn closed(records: Records, service: Str, kept: [Tag]) -> Records {
     every pan in pans { label_of(records, pan.tag().id()) is none }
   }
 
-  Records { ..copy records, batches: [], leftovers, past, discards: [] }
+  Records { ..copy records, batches: [], kept: leftovers, past, discards: [] }
 }

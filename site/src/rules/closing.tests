@@ -3,7 +3,7 @@ import ../thursday { add, chains_in, close, dish, load, thursday }
 import ./day { Day }
 
 fn in_leftovers(day: Day) -> List<Text> {
-  chains_in(day, day.records.leftovers.map(leftover => leftover.tag().id()))
+  chains_in(day, day.records.kept.map(leftover => leftover.tag().id()))
 }
 
 fn with_gravy() -> Day {
@@ -19,12 +19,12 @@ test "the next service has the same sheets and the leftovers, and no batches or 
   day.set_pulled(dish(day, "Pie").dish.id, true)
   close(edit day, "Thursday", ["B3"])
   expect day.decisions.is_empty() and day.check().reviews.is_empty()
-  expect day.records.leftovers.map(it => it.tag().text()) == ["B3 of Thursday"]
-  expect Records { ..day.records, leftovers: [], past: [] }
+  expect day.records.kept.map(it => it.tag().text()) == ["B3 of Thursday"]
+  expect Records { ..day.records, kept: [], past: [] }
     == Records { ..thursday.day().records, batches: [] }
 
   close(edit day, "Friday", [])
-  expect day.records.leftovers == [] and day.records.past == []
+  expect day.records.kept == [] and day.records.past == []
 }
 
 test "a leftover has its chains through batches that weren't kept, and is saved with them" {

@@ -4,63 +4,63 @@ import ./concerns { Concern, in_order }
 import ./kitchen { Chain, How, Id, Input, Item, Kitchen }
 import ./names
 import ./records { Batch, Cooked, Ingredient, PastInput, PastItem, Recipe, Records, Use }
-import ./shelf { Shelf }
+import ./shelf { OnHand, Shelf }
 import ./written { has_label, has_number, has_recipe, is_cooked, is_on_record }
 
 part cooking/index
 part cooking/leftovers
 part cooking/lemmas
 
-fn Index.is_on_record(self, recipe_key: Str) -> Bool {
-  claim result == is_on_record(@records, recipe_key)
+fn Reader.is_on_record(self, recipe_key: Str) -> Bool {
+  claim result == is_on_record(@then, recipe_key)
 
-  @batches_of_recipe.has(recipe_key) or @leftovers.has_recipe(recipe_key)
+  @index.batches_of_recipe.has(recipe_key) or @on_hand.has_recipe(recipe_key)
 }
 
 // Everything that a name could mean in a batch of `recipe`. A name that matches nothing is taken
 // for an ingredient whose label is missing. So is the recipe's own name, as in "Tofu: tofu; oil",
 // or else the batch would vouch for itself.
-fn Index.meanings(self, name: Str, recipe: Str) -> List<Id> {
+fn Reader.meanings(self, name: Str, recipe: Str) -> List<Id> {
   claim every id: Id {
-    result.has(id) == written.may_mean(@records, name, names.key(recipe), id)
+    result.has(id) == written.may_mean(@then, name, names.key(recipe), id)
   }
 
   claim not result.is_empty()
 
   key = names.key(name)
   var ids = List<Id>()
-  if @recipe_of_batch.has(key) { ids.push(:batch(key)) }
-  if @batches_of_recipe.get(key) is some(batches) { ids.extend(batches) }
+  if @index.recipe_of_batch.has(key) { ids.push(:batch(key)) }
+  if @index.batches_of_recipe.get(key) is some(batches) { ids.extend(batches) }
 
-  prove @recipe_of_batch.has(key) == has_number(@records.batches, key)
-  prove @batches_of_recipe.has(key) == is_cooked(@records.batches, key)
-  prove @recipes.has(key) == has_recipe(@records.recipes, key)
-  prove @ingredients.has(key) == has_label(@records.ingredients, key)
+  prove @index.recipe_of_batch.has(key) == has_number(@then.batches, key)
+  prove @index.batches_of_recipe.has(key) == is_cooked(@then.batches, key)
+  prove @index.recipes.has(key) == has_recipe(@then.recipes, key)
+  prove @index.ingredients.has(key) == has_label(@then.ingredients, key)
   prove every id in ids { id is :batch(_) }
   prove every number: Text {
-    ids.has(:batch(number)) == written.may_mean(@records, name, names.key(recipe), :batch(number))
+    ids.has(:batch(number)) == written.may_mean(@then, name, names.key(recipe), :batch(number))
   }
 
-  ids.extend(@leftovers.named(key))
-  if @recipes.has(key) and not @is_on_record(key) { ids.push(:recipe(key)) }
-  prove ids.is_empty() == not written.is_made_here(@records, key)
+  ids.extend(@on_hand.named(key))
+  if @index.recipes.has(key) and not @is_on_record(key) { ids.push(:recipe(key)) }
+  prove ids.is_empty() == not written.is_made_here(@then, key)
 
-  is_bought = @ingredients.has(key) or ids.is_empty() or key == names.key(recipe)
+  is_bought = @index.ingredients.has(key) or ids.is_empty() or key == names.key(recipe)
   if is_bought { ids.push(:ingredient(key)) }
   prove every it: Text {
-    ids.has(:batch(it)) == written.may_mean(@records, name, names.key(recipe), :batch(it))
+    ids.has(:batch(it)) == written.may_mean(@then, name, names.key(recipe), :batch(it))
   }
 
   prove every it: Text {
-    ids.has(:recipe(it)) == written.may_mean(@records, name, names.key(recipe), :recipe(it))
+    ids.has(:recipe(it)) == written.may_mean(@then, name, names.key(recipe), :recipe(it))
   }
 
   prove every it: Text {
-    ids.has(:ingredient(it)) == written.may_mean(@records, name, names.key(recipe), :ingredient(it))
+    ids.has(:ingredient(it)) == written.may_mean(@then, name, names.key(recipe), :ingredient(it))
   }
 
   prove every it: Int {
-    ids.has(:past(it)) == written.may_mean(@records, name, names.key(recipe), :past(it))
+    ids.has(:past(it)) == written.may_mean(@then, name, names.key(recipe), :past(it))
   }
 
   prove every it: Text { not ids.has(:unread(it)) }
@@ -79,14 +79,14 @@ fn add_inputs(edit inputs: List<Input>, more: [Input]) {
   inputs.extend(more)
 }
 
-fn Index.inputs(self, name: Str, recipe: Str, how: How) -> List<Input> {
+fn Reader.inputs(self, name: Str, recipe: Str, how: How) -> List<Input> {
   claim every id: Id {
-    has_input(result, id) == written.may_mean(@records, name, names.key(recipe), id)
+    has_input(result, id) == written.may_mean(@then, name, names.key(recipe), id)
   }
 
   key = names.key(name)
-  var numbered = @leftovers.numbered(key)
-  if @recipe_of_batch.has(key) { numbered.push(:batch(key)) }
+  var numbered = @on_hand.numbered(key)
+  if @index.recipe_of_batch.has(key) { numbered.push(:batch(key)) }
 
   @meanings(name, recipe).map(id => {
     is_guess = id is :batch(_) | :past(_) and not numbered.has(id)
@@ -99,9 +99,9 @@ fn Index.inputs(self, name: Str, recipe: Str, how: How) -> List<Input> {
 }
 
 // A recipe that calls for its own name means the thing that's bought, and not its other batches.
-fn Index.line_inputs(self, line: Str, recipe: Str) -> List<Input> {
+fn Reader.line_inputs(self, line: Str, recipe: Str) -> List<Input> {
   claim every id: Id {
-    has_input(result, id) == written.line_may_mean(@records, line, names.key(recipe), id)
+    has_input(result, id) == written.line_may_mean(@then, line, names.key(recipe), id)
   }
 
   if names.are_same(line, recipe) { return [Input { id: :ingredient(names.key(line)) }] }
@@ -109,34 +109,32 @@ fn Index.line_inputs(self, line: Str, recipe: Str) -> List<Input> {
 }
 
 // What a recipe calls for. Something that's served as it's bought needs no recipe.
-fn Index.lines(self, recipe: Str) -> List<Text> {
-  claim every line: Text {
-    result.has(line) == written.calls_for(@records, recipe, line)
-  }
+fn Reader.lines(self, recipe: Str) -> List<Text> {
+  claim every line: Text { result.has(line) == written.calls_for(@then, recipe, line) }
 
   key = names.key(recipe)
-  if @recipes.get(key) is some(lines) { return lines }
-  if @ingredients.has(key) { [recipe] } else { [] }
+  if @index.recipes.get(key) is some(lines) { return lines }
+  if @index.ingredients.has(key) { [recipe] } else { [] }
 }
 
 // If a row's number may mean a batch of something else, the row may not say which of this it used.
-fn Index.is_surely_of(self, batch: Batch, number: Str, recipe: Str) -> Bool {
-  claim if written.has_distinct_numbers(@records.batches) {
-    result == written.is_surely_of(@records, batch, number, recipe)
+fn Reader.is_surely_of(self, batch: Batch, number: Str, recipe: Str) -> Bool {
+  claim if written.has_distinct_numbers(@then.batches) {
+    result == written.is_surely_of(@then, batch, number, recipe)
   }
 
-  if @recipe_of_batch.get(number) is some(cooked) and number != names.key(batch.number) {
-    cooked == recipe and @leftovers.are_all_of(number, recipe)
+  if @index.recipe_of_batch.get(number) is some(cooked) and number != names.key(batch.number) {
+    cooked == recipe and @on_hand.are_all_of(number, recipe)
   } else {
-    @leftovers.has_number(number) and @leftovers.are_all_of(number, recipe)
+    @on_hand.has_number(number) and @on_hand.are_all_of(number, recipe)
   }
 }
 
 // Whether this is the very thing that a recipe's line calls for, or a batch of it. Yesterday's tofu
 // doesn't stand in for the tofu that's bought, and nor does anything that replaced another line.
-fn Index.fills(self, use: Use, line: Str, batch: Batch) -> Bool {
-  claim if written.has_distinct_numbers(@records.batches) {
-    result == written.answers_for(@records, use, line, batch)
+fn Reader.fills(self, use: Use, line: Str, batch: Batch) -> Bool {
+  claim if written.has_distinct_numbers(@then.batches) {
+    result == written.answers_for(@then, use, line, batch)
   }
 
   (used, wanted) = (names.key(use.name), names.key(line))
@@ -153,15 +151,15 @@ fn is_dropped(batch: Batch, line: Str) -> Bool {
     or batch.used.any(use => use.instead_of is some(name) and names.are_same(name, line))
 }
 
-fn Index.has_name(self, name: Str) -> Bool {
-  claim result == written.is_a_name(@records, names.key(name))
+fn Reader.has_name(self, name: Str) -> Bool {
+  claim result == written.is_a_name(@then, names.key(name))
 
   key = names.key(name)
-  @ingredients.has(key)
-    or @recipes.has(key)
-    or @called_for.has(key)
-    or @recipe_of_batch.has(key)
-    or @leftovers.has_number(key)
+  @index.ingredients.has(key)
+    or @index.recipes.has(key)
+    or @index.called_for.has(key)
+    or @index.recipe_of_batch.has(key)
+    or @on_hand.has_number(key)
     or @is_on_record(key)
 }
 
@@ -170,22 +168,20 @@ pub fn says_nothing(words: Str) -> Bool {
   names.key(words) is "none" | "nothing" | "n/a" | "-" | "–" | "—"
 }
 
-fn Index.has_line(self, recipe: Str, name: Str) -> Bool {
-  claim result == written.is_line_of(@records, recipe, names.key(name))
+fn Reader.has_line(self, recipe: Str, name: Str) -> Bool {
+  claim result == written.is_line_of(@then, recipe, names.key(name))
 
   (key, lines) = (names.key(name), @lines(recipe))
   line = lines.first_where(it => names.key(it) == key) else return false
-  prove written.calls_for(@records, recipe, line)
+  prove written.calls_for(@then, recipe, line)
   true
 }
 
 // What follows "instead of" unless a sheet has that name, and what's under Left out unless the
 // recipe does. Those words could hide anything that went in, and names have commas, so they can't
 // be split.
-fn Index.strange_words(self, batch: Batch) -> List<Text> {
-  claim every words: Text {
-    result.has(words) == written.is_strange(@records, batch, words)
-  }
+fn Reader.strange_words(self, batch: Batch) -> List<Text> {
+  claim every words: Text { result.has(words) == written.is_strange(@then, batch, words) }
 
   replaced = batch.used.filter_map(use => use.instead_of)
   prove every use in batch.used {
@@ -198,34 +194,34 @@ fn Index.strange_words(self, batch: Batch) -> List<Text> {
 
 // A row that names its own batch means another with that number, such as one of yesterday's
 // that wasn't kept.
-fn Index.own_numbers(self, batch: Batch) -> List<Text> {
+fn Reader.own_numbers(self, batch: Batch) -> List<Text> {
   claim every words: Text {
     result.has(words)
-      == (written.is_its_own(@records, batch, names.key(words))
+      == (written.is_its_own(@then, batch, names.key(words))
         and any use in batch.used { use.name == words })
   }
 
   number = names.key(batch.number)
-  if @ingredients.has(number) or @leftovers.has_number(number) { return [] }
+  if @index.ingredients.has(number) or @on_hand.has_number(number) { return [] }
   batch.used.map(use => use.name).filter(name => names.key(name) == number)
 }
 
-fn Index.unread_words(self, batch: Batch) -> List<Text> {
+fn Reader.unread_words(self, batch: Batch) -> List<Text> {
   @strange_words(batch) + @own_numbers(batch)
 }
 
 // What went into a batch because its recipe says so, and its row doesn't say otherwise.
-fn Index.planned_inputs(self, batch: Batch) -> List<Input> {
-  claim if written.has_distinct_numbers(@records.batches) {
+fn Reader.planned_inputs(self, batch: Batch) -> List<Input> {
+  claim if written.has_distinct_numbers(@then.batches) {
     every id: Id {
-      has_input(result, id) == written.is_planned(@records, batch, id)
+      has_input(result, id) == written.is_planned(@then, batch, id)
     }
   }
 
   lines = @lines(batch.recipe)
   var inputs = List<Input>()
   for at, line in lines {
-    invariant if written.has_distinct_numbers(@records.batches) {
+    invariant if written.has_distinct_numbers(@then.batches) {
       every id: Id { has_input(inputs, id) == @plans(batch, lines[..at], id) }
     }
 
@@ -234,9 +230,9 @@ fn Index.planned_inputs(self, batch: Batch) -> List<Input> {
 
   prove every id: Id {
     every line: Text {
-      if written.calls_for(@records, batch.recipe, line)
-          and written.is_left_to_recipe(@records, batch, line)
-          and written.line_may_mean(@records, line, names.key(batch.recipe), id) {
+      if written.calls_for(@then, batch.recipe, line)
+          and written.is_left_to_recipe(@then, batch, line)
+          and written.line_may_mean(@then, line, names.key(batch.recipe), id) {
         @plans(batch, lines, id)
       }
     }
@@ -245,46 +241,42 @@ fn Index.planned_inputs(self, batch: Batch) -> List<Input> {
   inputs
 }
 
-fn Index.is_planned(self, batch: Batch, line: Str) -> Bool {
-  claim if written.has_distinct_numbers(@records.batches) {
-    result == written.is_left_to_recipe(@records, batch, line)
+fn Reader.is_planned(self, batch: Batch, line: Str) -> Bool {
+  claim if written.has_distinct_numbers(@then.batches) {
+    result == written.is_left_to_recipe(@then, batch, line)
   }
 
   not is_dropped(batch, line) and not batch.used.any(use => @fills(use, line, batch))
 }
 
-spec fn Index.plans(self, batch: Batch, lines: [Text], id: Id) -> Bool {
+spec fn Reader.plans(self, batch: Batch, lines: [Text], id: Id) -> Bool {
   any line in lines {
-    written.is_left_to_recipe(@records, batch, line)
-      and written.line_may_mean(@records, line, names.key(batch.recipe), id)
+    written.is_left_to_recipe(@then, batch, line)
+      and written.line_may_mean(@then, line, names.key(batch.recipe), id)
   }
 }
 
-fn Index.used_inputs(self, batch: Batch, lines: [Text]) -> List<Input> {
-  claim every id: Id {
-    has_input(result, id) == written.is_used(@records, batch, id)
-  }
+fn Reader.used_inputs(self, batch: Batch, lines: [Text]) -> List<Input> {
+  claim every id: Id { has_input(result, id) == written.is_used(@then, batch, id) }
 
   batch.used.flat_map(use => @inputs(use.name, batch.recipe, @how_used(use, lines, batch)))
 }
 
-fn Index.how_used(self, use: Use, lines: [Text], batch: Batch) -> How {
+fn Reader.how_used(self, use: Use, lines: [Text], batch: Batch) -> How {
   if use.instead_of is some(planned) { return :instead_of(planned) }
   if lines.any(line => @fills(use, line, batch)) { :by_recipe } else { :added }
 }
 
-fn Index.unread_inputs(self, batch: Batch) -> List<Input> {
-  claim every id: Id {
-    has_input(result, id) == written.is_hidden(@records, batch, id)
-  }
+fn Reader.unread_inputs(self, batch: Batch) -> List<Input> {
+  claim every id: Id { has_input(result, id) == written.is_hidden(@then, batch, id) }
 
   unread = @unread_words(batch)
   prove every words in batch.left_out {
-    if written.is_strange(@records, batch, words) { unread.has(words) }
+    if written.is_strange(@then, batch, words) { unread.has(words) }
   }
 
   prove every use in batch.used {
-    if use.instead_of is some(words) and written.is_strange(@records, batch, words) {
+    if use.instead_of is some(words) and written.is_strange(@then, batch, words) {
       unread.has(words)
     }
   }
@@ -294,40 +286,40 @@ fn Index.unread_inputs(self, batch: Batch) -> List<Input> {
 
 // A row may be written long after its batch is cooked, so it may mean a leftover that had been
 // thrown out by then.
-fn Index.late_inputs(self, batch: Batch) -> List<Input> {
+fn Reader.late_inputs(self, batch: Batch) -> List<Input> {
   claim every id: Id {
-    has_input(result, id) == written.is_named_late(@whole.leftovers, @records, batch, id)
+    has_input(result, id) == written.is_named_late(@index.records.kept, @then, batch, id)
   }
 
   batch.used.flat_map(use => @discard_inputs(names.key(use.name), batch))
 }
 
-fn Index.discard_inputs(self, key: Str, batch: Batch) -> List<Input> {
+fn Reader.discard_inputs(self, key: Str, batch: Batch) -> List<Input> {
   claim every id: Id {
-    has_input(result, id) == written.may_mean_discard(@whole.leftovers, @records, batch, key, id)
+    has_input(result, id) == written.may_mean_discard(@index.records.kept, @then, batch, key, id)
   }
 
-  is_another = @recipe_of_batch.has(key) and key != names.key(batch.number)
-  if is_another or @leftovers.has_number(key) { return [] }
-  @kept.numbered(key).map(id => Input { id, how: :assumed })
+  is_another = @index.recipe_of_batch.has(key) and key != names.key(batch.number)
+  if is_another or @on_hand.has_number(key) { return [] }
+  @index.shelf.numbered(key).map(id => Input { id, how: :assumed })
 }
 
-fn Index.batch_item(self, batch: Batch) -> Item {
-  claim if written.has_distinct_numbers(@records.batches) {
+fn Reader.batch_item(self, batch: Batch) -> Item {
+  claim if written.has_distinct_numbers(@then.batches) {
     every id: Id {
       has_input(result.inputs, id)
-        == (written.puts_in(@records, batch, id)
-          or written.is_named_late(@whole.leftovers, @records, batch, id))
+        == (written.puts_in(@then, batch, id)
+          or written.is_named_late(@index.records.kept, @then, batch, id))
     }
   }
 
   claim every concern: Concern {
     result.concerns.has(concern)
-      == (concern == :unknown and not written.has_lines(@records, batch.recipe))
+      == (concern == :unknown and not written.has_lines(@then, batch.recipe))
   }
 
   lines = @lines(batch.recipe)
-  prove lines.is_empty() or written.calls_for(@records, batch.recipe, lines[0])
+  prove lines.is_empty() or written.calls_for(@then, batch.recipe, lines[0])
 
   dropped = lines.filter(line => is_dropped(batch, line))
   var inputs = @planned_inputs(batch)
@@ -345,54 +337,48 @@ fn Index.batch_item(self, batch: Batch) -> Item {
 }
 
 // With no batch on record, nobody can say how a recipe was made. What it calls for still counts.
-fn Index.recipe_item(self, name: Str) -> Item {
-  proved require has_recipe(@records.recipes, names.key(name))
-  proved require not is_on_record(@records, names.key(name))
-  proved require @records == written.for_sauce(@whole, names.key(name))
-  claim is_as_written(@whole, :recipe(names.key(name)), result)
+fn Reader.recipe_item(self, name: Str) -> Item {
+  proved require has_recipe(@then.recipes, names.key(name))
+  proved require not is_on_record(@then, names.key(name))
+  proved require @then == written.for_sauce(@index.records, names.key(name))
+  claim is_as_written(@index.records, :recipe(names.key(name)), result)
 
   lines = @lines(name)
   var inputs = List<Input>()
   for at, line in lines {
     invariant every id: Id {
       has_input(inputs, id)
-        == any done in lines[..at] { written.line_may_mean(@records, done, names.key(name), id) }
+        == any done in lines[..at] { written.line_may_mean(@then, done, names.key(name), id) }
     }
 
     add_inputs(edit inputs, @line_inputs(line, name))
   }
 
   prove every id: Id {
-    has_input(inputs, id) == written.is_in_recipe(@records, names.key(name), id)
+    has_input(inputs, id) == written.is_in_recipe(@then, names.key(name), id)
   }
 
   Item { name, detail: "No batch on record", concerns: [:unknown], inputs }
 }
 
 // The names that the recipes and batches use, and that no sheet explains.
-pub fn unmatched_names(records: Records) -> List<Text> {
-  var index = Index(records)
-  index.unmatched(records)
-}
+pub fn unmatched_names(records: Records) -> List<Text> { Index(records).unmatched() }
 
-fn Index.unmatched(edit self, records: Records) -> List<Text> {
-  proved require @whole == records
-  claim @whole == records
-  claim have_no_labels(records, result)
+fn Index.unmatched(self) -> List<Text> {
+  claim have_no_labels(@records, result)
 
   var unmatched = Map<Text, Text>()
-  @turn_to(records, records.discards.size)
-  for recipe in records.recipes {
-    invariant have_no_labels(records, unmatched.values())
+  now = @reader_after(@records.discards.size)
+  for recipe in @records.recipes {
+    invariant have_no_labels(@records, unmatched.values())
 
-    @note_unmatched(edit unmatched, recipe.ingredients, recipe.name)
+    now.note_unmatched(edit unmatched, recipe.ingredients, recipe.name)
   }
 
-  for batch in records.batches {
-    invariant @whole == records and have_no_labels(records, unmatched.values())
+  for batch in @records.batches {
+    invariant have_no_labels(@records, unmatched.values())
 
-    @turn_to(records, records.discards_before_row(batch))
-    @note_unmatched(edit unmatched, batch.used.map(use => use.name), batch.recipe)
+    @for_row(batch).note_unmatched(edit unmatched, batch.used.map(use => use.name), batch.recipe)
   }
 
   unmatched.values()
@@ -402,13 +388,13 @@ spec fn have_no_labels(records: Records, unmatched: [Text]) -> Bool {
   every name in unmatched { not has_label(records.ingredients, names.key(name)) }
 }
 
-fn Index.note_unmatched(self, edit unmatched: Map<Text, Text>, mentions: [Text], recipe: Str) {
-  proved require have_no_labels(@whole, unmatched.values())
-  claim have_no_labels(@whole, unmatched.values())
+fn Reader.note_unmatched(self, edit unmatched: Map<Text, Text>, mentions: [Text], recipe: Str) {
+  proved require have_no_labels(@index.records, unmatched.values())
+  claim have_no_labels(@index.records, unmatched.values())
 
   for name in mentions {
     key = names.key(name)
-    if not @ingredients.has(key) and @meanings(name, recipe).has(:ingredient(key)) {
+    if not @index.ingredients.has(key) and @meanings(name, recipe).has(:ingredient(key)) {
       _ = unmatched.get_or_insert(key, name)
     }
   }
@@ -419,19 +405,19 @@ fn stranger(name: Str) -> Item {
 }
 
 fn Index.ingredient_items(self, unmatched: [Text]) -> Map<Id, Item> {
-  proved require have_no_labels(@whole, unmatched)
-  claim are_as_written(@whole, result)
+  proved require have_no_labels(@records, unmatched)
+  claim are_as_written(@records, result)
   claim every key, _ in @ingredients { result.has(:ingredient(key)) }
 
   var items = Map<Id, Item>()
   for key, item in @ingredients {
-    invariant are_as_written(@whole, items)
+    invariant are_as_written(@records, items)
 
     items[:ingredient(key)] = item
   }
 
   for name in unmatched {
-    invariant are_as_written(@whole, items)
+    invariant are_as_written(@records, items)
 
     items[:ingredient(names.key(name))] = stranger(name)
   }
@@ -439,46 +425,48 @@ fn Index.ingredient_items(self, unmatched: [Text]) -> Map<Id, Item> {
   items
 }
 
-fn Index.add_recipe(self, edit items: Map<Id, Item>, name: Str) {
-  proved require are_as_written(@whole, items) and has_recipe(@records.recipes, names.key(name))
-  proved require @records == written.for_sauce(@whole, names.key(name))
-  claim are_as_written(@whole, items) and every id, _ in old items { items.has(id) }
-  claim is_on_record(@records, names.key(name)) or items.has(:recipe(names.key(name)))
+fn Reader.add_recipe(self, edit items: Map<Id, Item>, name: Str) {
+  proved require are_as_written(@index.records, items)
+    and has_recipe(@then.recipes, names.key(name))
+  proved require @then == written.for_sauce(@index.records, names.key(name))
+  claim are_as_written(@index.records, items) and every id, _ in old items { items.has(id) }
+  claim is_on_record(@then, names.key(name)) or items.has(:recipe(names.key(name)))
 
   key = names.key(name)
   if not @is_on_record(key) { items[:recipe(key)] = @recipe_item(name) }
 }
 
-fn Index.add_batch(self, edit items: Map<Id, Item>, batch: Batch) {
-  proved require @records.batches.has(batch) and @records == written.for_row(@whole, batch)
-  claim if written.has_distinct_numbers(@records.batches) and are_as_written(@whole, old items) {
-    are_as_written(@whole, items)
+fn Reader.add_batch(self, edit items: Map<Id, Item>, batch: Batch) {
+  proved require @then.batches.has(batch) and @then == written.for_row(@index.records, batch)
+  claim if written.has_distinct_numbers(@then.batches)
+      and are_as_written(@index.records, old items) {
+    are_as_written(@index.records, items)
   }
 
   claim items.has(:batch(names.key(batch.number))) and every id, _ in old items { items.has(id) }
 
   (number, item) = (names.key(batch.number), @batch_item(batch))
-  proof if written.has_distinct_numbers(@records.batches) {
-    speaks_for_its_number(@whole, batch, :batch(number))
-    prove is_as_written(@whole, :batch(number), item)
+  proof if written.has_distinct_numbers(@then.batches) {
+    speaks_for_its_number(@index.records, batch, :batch(number))
+    prove is_as_written(@index.records, :batch(number), item)
   }
 
   items[:batch(number)] = item
 }
 
-fn Index.unread_item(self, batch: Batch, name: Str) -> Item {
+fn Reader.unread_item(self, batch: Batch, name: Str) -> Item {
   claim result.inputs.is_empty() and result.concerns == [:unknown]
 
   if not (batch.left_out.has(name) and @has_name(name)) { return stranger(name) }
   Item { ..stranger(name), detail: "Under Left out, but not in the recipe" }
 }
 
-fn Index.add_unread(self, edit items: Map<Id, Item>, batch: Batch) {
-  claim if are_as_written(@whole, old items) { are_as_written(@whole, items) }
+fn Reader.add_unread(self, edit items: Map<Id, Item>, batch: Batch) {
+  claim if are_as_written(@index.records, old items) { are_as_written(@index.records, items) }
   claim every id, _ in old items { items.has(id) }
 
   for name in @unread_words(batch) {
-    invariant if are_as_written(@whole, old items) { are_as_written(@whole, items) }
+    invariant if are_as_written(@index.records, old items) { are_as_written(@index.records, items) }
 
     items[:unread(names.key(name))] = @unread_item(batch, name)
   }
@@ -546,30 +534,27 @@ fn marked(item: Item, is_unknown: Bool) -> Item {
 fn declared_kitchen(records: Records) -> Kitchen {
   claim if written.has_distinct_numbers(records.batches) { is_as_declared(result, records) }
 
-  var index = Index(records)
-  unmatched = index.unmatched(records)
-  var items = index.ingredient_items(unmatched)
+  index = Index(records)
+  var items = index.ingredient_items(index.unmatched())
   for at, recipe in records.recipes {
     invariant are_as_written(records, items)
     invariant covers(items, records, records.recipes[..at], [])
 
-    index.turn_to(records, records.discards_before(Cooked { recipe: names.key(recipe.name) }))
-    index.add_recipe(edit items, recipe.name)
+    index.for_sauce(recipe.name).add_recipe(edit items, recipe.name)
   }
 
   for at, batch in records.batches {
     invariant if written.has_distinct_numbers(records.batches) { are_as_written(records, items) }
     invariant covers(items, records, records.recipes, records.batches[..at])
 
-    index.turn_to(records, records.discards_before_row(batch))
-    index.add_batch(edit items, batch)
-    index.add_unread(edit items, batch)
+    reader = index.for_row(batch)
+    reader.add_batch(edit items, batch)
+    reader.add_unread(edit items, batch)
     prove every done in records.batches[..at] { items.has(:batch(names.key(done.number))) }
   }
 
-  index.turn_to(records, 0)
   prove if written.has_distinct_numbers(records.batches) { are_as_written(records, items) }
-  index.add_past(edit items, records.past)
+  index.add_past(edit items)
   kitchen = Kitchen { items }
   proof if written.has_distinct_numbers(records.batches) { leaves_nothing_out(kitchen, records) }
   kitchen

@@ -49,7 +49,7 @@ pub fn Swap.dish(self, id: Str, records: Records) -> Dish {
   station: Text = if @is_station_a_key {
     spelled(
       @station,
-      records.leftovers.map(it => it.batch.station) + records.cards.map(it => it.station),
+      records.kept.map(it => it.batch.station) + records.cards.map(it => it.station),
     )
   } else {
     @station

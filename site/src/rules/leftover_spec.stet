@@ -33,7 +33,7 @@ pub spec fn is_batch(past: [PastItem], place: Int) -> Bool {
 }
 
 pub spec fn has_sound_leftovers(records: Records) -> Bool {
-  every leftover in records.leftovers { is_batch(records.past, leftover.origin.place) }
+  every leftover in records.kept { is_batch(records.past, leftover.origin.place) }
 }
 
 // What brings a past item's concern now, which is the present ingredient if its label still has it.
@@ -77,8 +77,7 @@ pub proof fn reaches_every_dish(
   concern: Concern,
 ) {
   require is_map_of(kitchen, records) and has_sound_leftovers(records)
-  require records.leftovers.has(leftover)
-    and remembers(records.past, leftover.origin.place, concern)
+  require records.kept.has(leftover) and remembers(records.past, leftover.origin.place, concern)
   require kitchen.is_real(chain, served) and chain.source() == :past(leftover.origin.place)
   claim if kitchen.chains(served) returns _ { kitchen.reaches(concern, served) }
 

@@ -146,7 +146,7 @@ fn mentions(use: Use, key: Str) -> Bool {
 
 fn is_taken(records: Records, key: Str) -> Bool {
   records.batches.any(batch => names.key(batch.number) == key)
-    or records.leftovers.any(leftover => names.key(leftover.batch.number) == key)
+    or records.kept.any(leftover => names.key(leftover.batch.number) == key)
     or records.discards.any(discard => discard.cooked.any(it => it.number == key))
     or records.batches.any(batch => batch.used.any(use => mentions(use, key)))
     or records.recipes.any(recipe => recipe.ingredients.any(line => names.key(line) == key))

@@ -91,7 +91,7 @@ test "a leftover that's thrown out is no option, even for the batch that used it
 test "a batch that used a thrown-out leftover is kept with the name of its sauce" {
   var day = friday_without_gravy("P,Pie,Hot,B2")
   close(edit day, "Friday", ["P"])
-  expect day.records.leftovers[0].batch.used == [Use { name: "Gravy" }]
+  expect day.records.kept[0].batch.used == [Use { name: "Gravy" }]
 }
 
 test "a batch that's cooked again doesn't pass for a row that counts a thrown-out leftover" {

@@ -63,19 +63,20 @@ pub data Cooked { number: Text? = none, recipe: Text }
 // was, and so may have used this one or any that was thrown out later.
 pub data Discard { tag: Tag, cooked: List<Cooked> }
 
-// `leftovers` are all that were kept at the last closing, since one that's among the `discards` is
-// still in whatever was made from it. The discards are in the order that they were thrown out.
+// `kept` has every leftover from the last closing, even one that's among the `discards`, since
+// that's still in whatever was made from it. Those that haven't been thrown out are said to be on
+// hand. The discards are in the order that they were thrown out.
 pub data Records {
   ingredients: List<Ingredient> = [],
   recipes: List<Recipe> = [],
   batches: List<Batch> = [],
   cards: List<Posted> = [],
-  leftovers: List<Leftover> = [],
+  kept: List<Leftover> = [],
   past: List<PastItem> = [],
   discards: List<Discard> = [],
 }
 
-pub Records is Json
+pub Records is Json { kept as "leftovers" }
 pub Origin is Json
 pub Tag is Json
 
@@ -116,30 +117,22 @@ pub fn Records.discards_before_row(self, batch: Batch) -> Size {
   if @discards.is_empty() { 0 } else { @discards_before(batch.cooked()) }
 }
 
-// Those that were on hand once `count` had been thrown out.
-pub fn Records.leftovers_after(self, count: Size) -> List<Leftover> {
-  proved require count <= @discards.size
-  claim result == written.after_discards(self, count).leftovers
-
-  gone = Set.of(@discards[..count].map(it => it.tag))
-  @leftovers.filter(it => not gone.has(it.tag()))
-}
-
 pub fn Records.leftovers_on_hand(self) -> List<Leftover> {
   claim every it: Leftover {
-    result.has(it) == (@leftovers.has(it) and not @is_thrown_out(it.tag()))
+    result.has(it) == (@kept.has(it) and not @is_thrown_out(it.tag()))
   }
 
-  @leftovers_after(@discards.size)
+  gone = Set.of(@discards.map(it => it.tag))
+  @kept.filter(it => not gone.has(it.tag()))
 }
 
 // This service's batches, and then the leftovers that are on hand.
 pub fn Records.pans(self) -> List<Pan> {
   claim every batch in @batches { result.has(Pan { batch }) }
-  claim every it in @leftovers { @is_thrown_out(it.tag()) or result.has(it.pan()) }
+  claim every it in @kept { @is_thrown_out(it.tag()) or result.has(it.pan()) }
   claim every pan in result {
     pan.origin is none
-      or (not @is_thrown_out(pan.tag()) and any it in @leftovers { it.origin == pan.origin })
+      or (not @is_thrown_out(pan.tag()) and any it in @kept { it.origin == pan.origin })
   }
 
   @batches.map(batch => Pan { batch }) + @leftovers_on_hand().map(leftover => leftover.pan())
@@ -162,7 +155,7 @@ pub fn Records.pans_numbered(self, number: Str) -> List<Pan> {
 
 pub fn Records.thrown_out_numbered(self, number: Str) -> List<Pan> {
   tags = @discards.map(it => it.tag).filter(tag => names.are_same(tag.number, number))
-  @leftovers.filter(it => tags.has(it.tag())).map(it => it.pan())
+  @kept.filter(it => tags.has(it.tag())).map(it => it.pan())
 }
 
 // What each label says, by the key of its name. Labels that share a name are added together.

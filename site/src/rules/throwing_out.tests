@@ -75,7 +75,7 @@ test "a tab that hasn't heard that a leftover is thrown out can't serve it or ke
   Change.set_station(tag, "Hot").apply(edit day)
   expect dish(day, "Pilaf").served_tags() == [Tag { number: "F2" }]
   Change.close("Friday", [tag]).apply(edit day)
-  expect day.records.leftovers == [] and day.records.past == [] and day.records.discards == []
+  expect day.records.kept == [] and day.records.past == [] and day.records.discards == []
 }
 
 const saved_with_leftover = `

@@ -51,17 +51,17 @@ pub spec fn has_distinct_numbers(batches: [Batch]) -> Bool {
   }
 }
 
-pub spec fn has_kept_number(leftovers: [Leftover], name_key: Str) -> Bool {
+pub spec fn has_leftover_numbered(leftovers: [Leftover], name_key: Str) -> Bool {
   any leftover in leftovers { key(leftover.batch.number) == name_key }
 }
 
-pub spec fn is_kept(leftovers: [Leftover], name_key: Str) -> Bool {
+pub spec fn has_leftover_of(leftovers: [Leftover], name_key: Str) -> Bool {
   any leftover in leftovers { key(leftover.batch.recipe) == name_key }
 }
 
 // A leftover is a batch on record too.
 pub spec fn is_on_record(records: Records, name_key: Str) -> Bool {
-  is_cooked(records.batches, name_key) or is_kept(records.leftovers, name_key)
+  is_cooked(records.batches, name_key) or has_leftover_of(records.kept, name_key)
 }
 
 // A leftover goes by its number, and by its recipe.
@@ -81,7 +81,7 @@ pub spec fn numbers_leftover(leftovers: [Leftover], number_key: Str, place: Int)
 
 pub spec fn is_made_here(records: Records, name_key: Str) -> Bool {
   has_number(records.batches, name_key)
-    or has_kept_number(records.leftovers, name_key)
+    or has_leftover_numbered(records.kept, name_key)
     or is_on_record(records, name_key)
     or has_recipe(records.recipes, name_key)
 }
@@ -96,7 +96,7 @@ pub spec fn may_mean(records: Records, name: Str, recipe_key: Str, id: Id) -> Bo
       it == key(name) and has_recipe(records.recipes, it) and not is_on_record(records, it)
     :ingredient(it) => it == key(name)
       and (has_label(records.ingredients, it) or it == recipe_key or not is_made_here(records, it))
-    :past(place) => names_leftover(records.leftovers, key(name), place)
+    :past(place) => names_leftover(records.kept, key(name), place)
     :unread(_) => false
   }
 }
@@ -124,7 +124,11 @@ pub spec fn takes_out(batch: Batch, line: Str) -> Bool {
 }
 
 // A leftover has this number, and is of some other recipe.
-pub spec fn is_kept_as_another(leftovers: [Leftover], number_key: Str, recipe_key: Str) -> Bool {
+pub spec fn has_leftover_of_another(
+  leftovers: [Leftover],
+  number_key: Str,
+  recipe_key: Str,
+) -> Bool {
   any it in leftovers {
     key(it.batch.number) == number_key and key(it.batch.recipe) != recipe_key
   }
@@ -134,9 +138,9 @@ pub spec fn is_kept_as_another(leftovers: [Leftover], number_key: Str, recipe_ke
 pub spec fn is_surely_of(records: Records, batch: Batch, number_key: Str, recipe_key: Str) -> Bool {
   opaque
   is_cooked_now = number_key != key(batch.number) and has_number(records.batches, number_key)
-  (is_cooked_now or has_kept_number(records.leftovers, number_key))
+  (is_cooked_now or has_leftover_numbered(records.kept, number_key))
     and (not is_cooked_now or is_batch_of(records.batches, number_key, recipe_key))
-    and not is_kept_as_another(records.leftovers, number_key, recipe_key)
+    and not has_leftover_of_another(records.kept, number_key, recipe_key)
 }
 
 // The entry names the line itself, or says which batch of it was used.
@@ -169,7 +173,7 @@ spec fn is_blank_mark(words_key: Str) -> Bool {
 pub spec fn is_its_own(records: Records, batch: Batch, name_key: Str) -> Bool {
   name_key == key(batch.number)
     and not has_label(records.ingredients, name_key)
-    and not has_kept_number(records.leftovers, name_key)
+    and not has_leftover_numbered(records.kept, name_key)
 }
 
 pub spec fn is_line_of(records: Records, recipe: Str, name_key: Str) -> Bool {
@@ -262,11 +266,11 @@ pub spec fn is_discarded(discards: [Discard], leftover: Leftover) -> Bool {
   }
 }
 
-// The records without the first `count` leftovers that were thrown out.
+// The records as if the first `count` leftovers that were thrown out had never been kept.
 pub spec fn after_discards(records: Records, count: Int) -> Records {
   Records {
     ..records,
-    leftovers: records.leftovers.filter(it => not is_discarded(records.discards[..count], it)),
+    kept: records.kept.filter(it => not is_discarded(records.discards[..count], it)),
   }
 }
 
@@ -292,7 +296,7 @@ pub spec fn may_mean_discard(
   opaque
   id is :past(place)
     and numbers_leftover(kept, number_key, place)
-    and not has_kept_number(then.leftovers, number_key)
+    and not has_leftover_numbered(then.kept, number_key)
     and (number_key == key(batch.number) or not has_number(then.batches, number_key))
 }
 
@@ -303,7 +307,7 @@ pub spec fn is_named_late(kept: [Leftover], then: Records, batch: Batch, id: Id)
 
 pub spec fn is_in_row(records: Records, batch: Batch, id: Id) -> Bool {
   then = for_row(records, batch)
-  puts_in(then, batch, id) or is_named_late(records.leftovers, then, batch, id)
+  puts_in(then, batch, id) or is_named_late(records.kept, then, batch, id)
 }
 
 pub spec fn went_into(records: Records, part: Id, whole: Id) -> Bool {

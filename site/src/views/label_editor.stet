@@ -63,7 +63,7 @@ view LabelEditor(id: Id, on.close) {
         } else {
           "Every batch on record that used it will be checked again."
         }
-        if not desk.today.records.leftovers.is_empty() {
+        if not desk.today.records.kept.is_empty() {
           " A leftover keeps all that was in it at closing."
         }
       </p>

@@ -1,31 +1,31 @@
+// Looking names up in the sheets.
 part of cooking
 
 // The sheets, by the keys of their names. Ingredients or recipes that share a name are added
 // together. Batches never share a number, since a sheet in which they do is refused, but a leftover
-// may have any number. `kept` has every leftover, and `leftovers` and `records` leave out the first
-// `discards` of those that were thrown out.
+// may have any number.
 type Index {
+  records: read Records,
   ingredients: Map<Text, Item>,
   recipes: Map<Text, List<Text>>,
   recipe_of_batch: Map<Text, Text>,
   batches_of_recipe: Map<Text, List<Id>>,
   called_for: Set<Text>,
-  leftovers: Shelf,
-  records: ProofOnly<Records>,
-  kept: Shelf,
-  discards: Size,
-  whole: ProofOnly<Records>,
+  shelf: Shelf,
 }
-  claim @discards <= @whole.discards.size and @records == written.after_discards(@whole, @discards)
-  claim @kept.all == @whole.leftovers
+  claim @shelf.records == @records
   claim holds_labels(@ingredients, @records.ingredients)
   claim holds_lines(@recipes, @records.recipes)
   claim holds_numbers(@recipe_of_batch, @records.batches)
   claim holds_batches(@batches_of_recipe, @records.batches)
-  claim @leftovers.all == @records.leftovers
   claim every key: Text {
     @called_for.has(key) == written.is_called_for(@records.recipes, key)
   }
+
+// Reads names as they were meant at one time. `then` is the records without the leftovers that had
+// been thrown out by that time, and `on_hand` has the rest of them.
+type Reader { index: read Index, on_hand: OnHand, then: ProofOnly<Records> }
+  claim @then == Records { ..@index.records, kept: @on_hand.all }
 
 spec fn holds_labels(labels: Map<Text, Item>, ingredients: [Ingredient]) -> Bool {
   (every key, item in labels {
@@ -127,30 +127,42 @@ fn keys_called_for(recipes: [Recipe]) -> Set<Text> {
 }
 
 fn Index.new(records: Records) -> Index {
-  claim result.records == records and result.whole == records
+  claim result.records == records
 
-  kept = Shelf(records.leftovers)
   Index {
+    records,
     ingredients: labels_of(records.ingredients),
     recipes: book_of(records.recipes),
     recipe_of_batch: recipes_by_number(records.batches),
     batches_of_recipe: batches_by_recipe(records.batches),
     called_for: keys_called_for(records.recipes),
-    leftovers: kept,
-    records: proof_only(records),
-    kept,
-    discards: 0,
-    whole: proof_only(records),
+    shelf: Shelf(records),
   }
 }
 
-// From here on, names mean what they did once `count` leftovers had been thrown out.
-fn Index.turn_to(edit self, records: Records, count: Size) {
-  proved require @whole == records and count <= records.discards.size
-  claim @whole == records and @records == written.after_discards(records, count)
+fn Index.reader_after(self, thrown_out: Size) -> Reader {
+  proved require thrown_out <= @records.discards.size
+  claim result.index.records == @records
+  claim result.then == written.after_discards(@records, thrown_out)
 
-  if count == @discards { return }
-  @leftovers = Shelf(records.leftovers_after(count))
-  @records = proof_only(written.after_discards(records, count))
-  @discards = count
+  Reader {
+    index: self,
+    on_hand: @shelf.on_hand_after(thrown_out),
+    then: proof_only(written.after_discards(@records, thrown_out)),
+  }
+}
+
+// A row is read with the leftovers that were on hand when it came on record.
+fn Index.for_row(self, batch: Batch) -> Reader {
+  claim result.index.records == @records and result.then == written.for_row(@records, batch)
+
+  @reader_after(@records.discards_before_row(batch))
+}
+
+// So is a sauce that has no batch on record, from when a row first led to it.
+fn Index.for_sauce(self, name: Str) -> Reader {
+  claim result.index.records == @records
+  claim result.then == written.for_sauce(@records, names.key(name))
+
+  @reader_after(@records.discards_before(Cooked { recipe: names.key(name) }))
 }

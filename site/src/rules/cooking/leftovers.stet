@@ -17,14 +17,13 @@ fn Index.is_still_labeled(self, item: PastItem, concern: Concern) -> Bool {
   item.inputs.is_empty() and label.concerns.has(concern)
 }
 
-fn Index.past_inputs(self, past: [PastItem], input: PastInput) -> List<Input> {
-  proved require past == @records.past
+fn Index.past_inputs(self, input: PastInput) -> List<Input> {
   claim every id: Id {
     has_input(result, id) == written.stands_for(@records, input.place, id)
   }
 
   as_it_was = Input { id: :past(input.place), how: input.how, is_shared: input.is_shared }
-  item = past.get(input.place) else return [as_it_was]
+  item = @records.past.get(input.place) else return [as_it_was]
   key = item.label else return [as_it_was]
   if not @ingredients.has(key) { return [as_it_was] }
 
@@ -44,8 +43,7 @@ fn without_repeats(inputs: [Input]) -> List<Input> {
   distinct
 }
 
-fn Index.past_item(self, past: [PastItem], item: PastItem) -> Item {
-  proved require past == @records.past
+fn Index.past_item(self, item: PastItem) -> Item {
   claim every id: Id {
     has_input(result.inputs, id) == written.is_among(@records, item.inputs, id)
   }
@@ -56,7 +54,7 @@ fn Index.past_item(self, past: [PastItem], item: PastItem) -> Item {
   }
 
   var inputs = List<Input>()
-  for input in item.inputs { add_inputs(edit inputs, @past_inputs(past, input)) }
+  for input in item.inputs { add_inputs(edit inputs, @past_inputs(input)) }
 
   Item {
     name: item.name,
@@ -68,17 +66,16 @@ fn Index.past_item(self, past: [PastItem], item: PastItem) -> Item {
   }
 }
 
-fn Index.add_past(self, edit items: Map<Id, Item>, past: [PastItem]) {
-  proved require past == @records.past and @records == @whole
-  claim if are_as_written(@whole, old items) { are_as_written(@whole, items) }
-  claim covers_past(items, @whole, past) and every id, _ in old items { items.has(id) }
+fn Index.add_past(self, edit items: Map<Id, Item>) {
+  claim if are_as_written(@records, old items) { are_as_written(@records, items) }
+  claim covers_past(items, @records, @records.past) and every id, _ in old items { items.has(id) }
 
-  for place, item in past {
+  for place, item in @records.past {
     invariant if are_as_written(@records, old items) { are_as_written(@records, items) }
-    invariant covers_past(items, @records, past[..place])
+    invariant covers_past(items, @records, @records.past[..place])
 
     if @is_superseded(item) { continue }
-    now = @past_item(past, item)
+    now = @past_item(item)
     prove @records.past.get(place) == item
     prove every it: Concern {
       now.concerns.has(it) == written.declares(@records, :past(place), it)

@@ -28,7 +28,7 @@ pub fn Day.check(self) -> Check {
     result.has_in_a_dish(batch, Tag { number: batch.number })
   }
 
-  claim every it in @records.leftovers {
+  claim every it in @records.kept {
     @records.is_thrown_out(it.tag()) or result.has_in_a_dish(it.batch, it.tag())
   }
 
@@ -80,7 +80,7 @@ spec fn is_in_a_dish(dishes: [Dish], batch: Batch, tag: Tag) -> Bool {
 // A swapped dish stays on the line until its swap ends, even if its own batches have all gone.
 fn Day.dishes(self) -> List<Dish> {
   claim every it in @records.batches { is_in_a_dish(result, it, Tag { number: it.number }) }
-  claim every it in @records.leftovers {
+  claim every it in @records.kept {
     @records.is_thrown_out(it.tag()) or is_in_a_dish(result, it.batch, it.tag())
   }
 

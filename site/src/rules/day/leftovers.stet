@@ -10,21 +10,20 @@ pub spec fn Day.swaps_to_no_discard(self) -> Bool {
 
 // Puts a leftover on the line as if it were an added batch. A blank station takes it off.
 pub fn Day.set_station(edit self, tag: Tag, station: Str) {
-  claim @records == Records { ..old @records, leftovers: @records.leftovers }
+  claim @records == Records { ..old @records, kept: @records.kept }
   claim @is_sample == old @is_sample and @decides_as(old self)
-  claim @records.leftovers.size == old @records.leftovers.size
-    and every at, was in old @records.leftovers {
-      @records.leftovers[at]
-        == if was.tag() == tag {
-          Leftover { ..was, batch: Batch { ..was.batch, station } }
-        } else {
-          was
-        }
-    }
+  claim @records.kept.size == old @records.kept.size and every at, was in old @records.kept {
+    @records.kept[at]
+      == if was.tag() == tag {
+        Leftover { ..was, batch: Batch { ..was.batch, station } }
+      } else {
+        was
+      }
+  }
 
   claim station.is_blank() or every dish: Text { not @decision(dish).withdraws(tag) }
 
-  for edit leftover in @records.leftovers {
+  for edit leftover in @records.kept {
     if leftover.tag() == tag { leftover.batch.station = station }
   }
 
@@ -32,7 +31,7 @@ pub fn Day.set_station(edit self, tag: Tag, station: Str) {
 }
 
 pub spec fn Day.has_leftover(self, tag: Tag) -> Bool {
-  not @records.is_thrown_out(tag) and any it in @records.leftovers { it.tag() == tag }
+  not @records.is_thrown_out(tag) and any it in @records.kept { it.tag() == tag }
 }
 
 // Whether throwing this out would end the dish's swap.
@@ -101,7 +100,7 @@ pub fn Day.throw_out(edit self, tag: Tag) {
   @end_swaps_to(tag)
 
   prove every batch in @records.batches {
-    written.for_row(@records, batch).leftovers == written.for_row(old @records, batch).leftovers
+    written.for_row(@records, batch).kept == written.for_row(old @records, batch).kept
   }
 
   prove every batch in @records.batches {

@@ -60,7 +60,7 @@ pub fn Day.load(edit self, loaded: Loaded) {
       old @records.ingredients
     }
 
-  claim @records.leftovers == old @records.leftovers and @records.past == old @records.past
+  claim @records.kept == old @records.kept and @records.past == old @records.past
   claim @records.discards == old @records.discards
   claim if loaded.sheet == :batches { @decisions.is_empty() } else { @serves_as(old self) }
   claim if old @decisions.is_empty() { @decisions.is_empty() }
@@ -95,9 +95,9 @@ pub fn Day.load_files(edit self, files: [Loaded]) {
   claim @has_printed_nothing_since(old self)
   claim if any file in files { file.sheet == :batches } { @decisions.is_empty() }
   claim if old @is_sample and not files.is_empty() {
-    @records.leftovers.is_empty() and @records.past.is_empty() and @records.discards.is_empty()
+    @records.kept.is_empty() and @records.past.is_empty() and @records.discards.is_empty()
   } else {
-    @records.leftovers == old @records.leftovers
+    @records.kept == old @records.kept
       and @records.past == old @records.past
       and @records.discards == old @records.discards
   }

@@ -43,7 +43,7 @@ spec fn Day.has_only_posted_since(self, before: Day) -> Bool {
   @records.batches == before.records.batches
     and @records.recipes == before.records.recipes
     and @records.ingredients == before.records.ingredients
-    and @records.leftovers == before.records.leftovers
+    and @records.kept == before.records.kept
     and @records.past == before.records.past
     and @records.discards == before.records.discards
     and @serves_as(before)
