@@ -1,4 +1,5 @@
-// The verdict on one dish. The page's three rules are claimed here, about what it shows and prints.
+// The verdict on one dish. `Review.is_true_of` says what holds of any card that's printed or called
+// right, and the other claims of `review` are about its warnings and its status.
 import ./cards { Card, Words }
 import ./concerns { Concern }
 import ./decisions { Decision, Swap }
@@ -130,6 +131,7 @@ pub spec fn Review.allows_for(self, concern: Concern) -> Bool {
     and (if sign_denies(@dish.station, concern) { @status().is_open or @decision.is_pulled })
 }
 
+// It's never labeled free of anything, by a new card or by an old one that's let pass.
 pub spec fn Review.admits_to_unknown(self) -> Bool {
   (if @replacement is some(new_card) { new_card.admits_to_unknown() })
     and (if @status() == :right { @card().admits_to_unknown() })
@@ -170,13 +172,7 @@ pub fn review(
       == any warning in result.warnings { warning.concern == concern }
   }
 
-  // Whatever its card says, a dish that breaks its station's claim is an open problem.
-  claim every concern: Concern {
-    if kitchen.reaches(concern, batches) and sign_denies(dish.station, concern) {
-      result.status().is_open or decision.is_pulled
-    }
-  }
-
+  // There's one about its station if the station's name denies it.
   claim every concern: Concern {
     (kitchen.reaches(concern, batches) and sign_denies(dish.station, concern))
       == any warning in result.station_warnings { warning.concern == concern }
@@ -191,23 +187,8 @@ pub fn review(
     warning.chains.size > 0 and kitchen.bears_out(warning, batches)
   }
 
-  // A new card lists every allergen that's in the dish, and makes no claim that the dish breaks.
-  claim if result.replacement is some(new_card) {
-    every concern: Concern {
-      if kitchen.reaches(concern, batches) { not new_card.denies(concern) }
-    }
-  }
-
-  // A dish with unknown contents is never labeled free of anything, by a new card or by an old one
-  // that's let pass.
-  claim if kitchen.reaches(:unknown, batches) {
-    (if result.replacement is some(new_card) { new_card.admits_to_unknown() })
-      and (if result.status() == :right { card.admits_to_unknown() })
-  }
-
-  // That doesn't rest on the page's reading alone. She's asked about no other dish, and never twice
-  // about the same words. Until she answers, the dish is an open problem.
-  claim if kitchen.reaches(:unknown, batches) { result.has_only_confirmed_words() }
+  // She's only asked about unknown contents, and never twice about the same words. Until she
+  // answers, the dish is an open problem.
   claim if result.words_to_confirm is some(words) {
     kitchen.reaches(:unknown, batches)
       and not decision.confirmed.has(words)
