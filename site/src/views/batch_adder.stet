@@ -8,6 +8,7 @@ import ../rules/additions { addition_of }
 import ../rules/phrases
 import ../rules/sheets { Sheet, Unreadable }
 import ./loading
+import ./notices
 
 fn add_batches(source: Str, text: Str) {
   loaded = sheets.read(text)
@@ -22,15 +23,15 @@ fn add_batches(source: Str, text: Str) {
     fail Unreadable { reason: "This service's record has something different for {numbers}." }
   }
 
-  loading.clear_notices()
-  loading.tell("Added {addition.fresh.size.with_noun("batch", "batches")} from {source}.")
+  notices.clear()
+  notices.tell("Added {addition.fresh.size.with_noun("batch", "batches")} from {source}.")
   skipped = rows.size - addition.fresh.size
   if skipped > 0 {
-    loading.tell("Skipped {skipped.with_noun("row that was", "rows that were")} already on record.")
+    notices.tell("Skipped {skipped.with_noun("row that was", "rows that were")} already on record.")
   }
 
-  for remark in loaded.remarks { loading.tell(remark) }
-  loading.make_and_warn(:add_batches(rows))
+  for remark in loaded.remarks { notices.tell(remark) }
+  notices.make_and_warn(:add_batches(rows))
 }
 
 pub view BatchAdder(on.close) {

@@ -4,7 +4,7 @@ import extra/data_table
 import extra/data_table/selection
 import widgets/dialog
 import ../desk
-import ./loading
+import ./notices
 import ./pan_rows { PanRow, pan_columns, row_id, row_of }
 
 pub view Closer(on.close) {
@@ -33,8 +33,8 @@ pub view Closer(on.close) {
   }
 
   fn close_service() {
-    loading.clear_notices()
-    loading.tell("Closed {@service.trim()}, and kept {@leftovers}. Undo takes that back.")
+    notices.clear()
+    notices.tell("Closed {@service.trim()}, and kept {@leftovers}. Undo takes that back.")
     desk.make(:close(@service.trim(), @kept))
     on.close()
   }

@@ -9,17 +9,17 @@ import ../focus
 import ../rules/phrases
 import ../rules/records { Leftover, Tag }
 import ../rules/stations
-import ./loading
+import ./notices
 import ./pan_rows { pan_columns, row_id, row_of }
 
 fn discard(tag: Tag) {
-  loading.clear_notices()
-  loading.tell("Threw out {tag.text()}. Undo takes that back.")
+  notices.clear()
+  notices.tell("Threw out {tag.text()}. Undo takes that back.")
   if phrases.still_in_text(desk.check.kitchen, desk.today.records.batches, tag) is some(text) {
-    loading.tell(text)
+    notices.tell(text)
   }
 
-  loading.make_and_warn(:throw_out(tag))
+  notices.make_and_warn(:throw_out(tag))
 }
 
 pub view Leftovers() {
@@ -63,9 +63,9 @@ view Station(leftover: Leftover, on.place) {
   live tag = leftover.tag()
 
   fn take_off() {
-    loading.clear_notices()
-    loading.tell("Took {@tag.text()} off the line.")
-    loading.make_and_warn(:set_station(@tag, ""))
+    notices.clear()
+    notices.tell("Took {@tag.text()} off the line.")
+    notices.make_and_warn(:set_station(@tag, ""))
   }
 
   if leftover.batch.station.is_blank() {
@@ -87,9 +87,9 @@ view StationPicker(tag: Tag, on.close) {
   live options = @known.filter(name => text_search.contains(name, @station.trim()))
 
   fn put_on() {
-    loading.clear_notices()
-    loading.tell("Put {tag.text()} on the line at {@station.trim()}.")
-    loading.make_and_warn(:set_station(tag, @station.trim()))
+    notices.clear()
+    notices.tell("Put {tag.text()} on the line at {@station.trim()}.")
+    notices.make_and_warn(:set_station(tag, @station.trim()))
     on.close()
   }
 

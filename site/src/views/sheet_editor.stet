@@ -4,6 +4,7 @@ import widgets/dialog
 import ../desk
 import ../rules/sheets { Sheet }
 import ./loading
+import ./notices
 
 table side_effect(sheet: Sheet) -> Str {
   :batches => "A changed sheet of batches clears your swaps, pulls, confirmations and unposted cards. To keep them, use Add batches."
@@ -31,7 +32,7 @@ pub view SheetEditor(sheet: Sheet, on.close) {
       return
     }
 
-    loading.clear_notices()
+    notices.clear()
     loading.report("your text", loaded)
     desk.make(if @keeps_sample { :edit_sample(loaded) } else { :load_files([loaded]) })
     on.close()

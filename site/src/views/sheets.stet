@@ -13,7 +13,8 @@ import ../rules/sheets { Sheet }
 import ./batch_adder { BatchAdder }
 import ./closer { Closer }
 import ./leftovers { Leftovers }
-import ./loading { Notices }
+import ./loading
+import ./notices { Notices }
 import ./sheet_editor { SheetEditor }
 
 var shown = Sheet.cards
@@ -34,7 +35,7 @@ fn guidance(sheet: Sheet) -> Text {
 
 fn start_over(day: Day, message: Str) {
   desk.make(:start_over(day))
-  loading.clear_notices()
+  notices.clear()
   toasts.show("{message} Undo takes that back.")
 }
 
