@@ -105,7 +105,7 @@ spec fn may_warn(card: Card) -> Bool {
     or card.has_vague_aside()
 }
 
-// Rules 1, 2 and 6, of all that's on the paper.
+// The paper has each allergen, promises nothing of unknown contents, and heeds each caution.
 pub proof fn prints_the_truth(kitchen: Kitchen, review: Review) {
   require review.is_true_of(kitchen)
 
