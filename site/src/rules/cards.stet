@@ -111,8 +111,9 @@ fn Card.needs_stand_in(self, earlier: Card, findings: [Finding]) -> Bool {
 }
 
 fn with_stand_in(words: [Text]) -> List<Text> {
-  claim is_general_caution(stand_in) and is_food(stand_in)
-  claim every entry: Text { result.has(entry) == (words.has(entry) or entry == stand_in) }
+  claim result.has(stand_in) and is_food(stand_in)
+  claim any entry in result { is_general_caution(entry) }
+  claim every entry: Text { entry == stand_in or result.has(entry) == words.has(entry) }
 
   // No proof can read these words, so they're checked here.
   if not (is_general_caution(stand_in) and is_food(stand_in)) { panic("the stand-in only warns") }

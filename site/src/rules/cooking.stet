@@ -238,6 +238,13 @@ fn Reader.planned_inputs(self, batch: Batch) -> List<Input> {
     }
   }
 
+  prove every line in lines { written.calls_for(@then, batch.recipe, line) }
+  prove every id: Id {
+    @plans(batch, lines, id) == written.is_planned(@then, batch, id)
+  } by {
+    unfold written.is_planned(@then, batch, id) 1
+  }
+
   inputs
 }
 
@@ -425,33 +432,41 @@ fn Index.ingredient_items(self, unmatched: [Text]) -> Map<Id, Item> {
   items
 }
 
-fn Reader.add_recipe(self, edit items: Map<Id, Item>, name: Str) {
-  proved require are_as_written(@index.records, items)
-    and has_recipe(@then.recipes, names.key(name))
-  proved require @then == written.for_sauce(@index.records, names.key(name))
-  claim are_as_written(@index.records, items) and every id, _ in old items { items.has(id) }
-  claim is_on_record(@then, names.key(name)) or items.has(:recipe(names.key(name)))
+fn Index.add_recipe(self, edit items: Map<Id, Item>, name: Str) {
+  proved require are_as_written(@records, items) and has_recipe(@records.recipes, names.key(name))
+  claim are_as_written(@records, items) and every id, _ in old items { items.has(id) }
+  claim is_on_record(written.for_sauce(@records, names.key(name)), names.key(name))
+    or items.has(:recipe(names.key(name)))
 
-  key = names.key(name)
-  if not @is_on_record(key) { items[:recipe(key)] = @recipe_item(name) }
+  (key, reader) = (names.key(name), @for_sauce(name))
+  if not reader.is_on_record(key) { items[:recipe(key)] = reader.recipe_item(name) }
 }
 
-fn Reader.add_batch(self, edit items: Map<Id, Item>, batch: Batch) {
-  proved require @then.batches.has(batch) and @then == written.for_row(@index.records, batch)
-  claim if written.has_distinct_numbers(@then.batches)
-      and are_as_written(@index.records, old items) {
-    are_as_written(@index.records, items)
+fn Index.add_batch(self, edit items: Map<Id, Item>, batch: Batch) {
+  proved require @records.batches.has(batch)
+  claim if written.has_distinct_numbers(@records.batches) and are_as_written(@records, old items) {
+    are_as_written(@records, items)
   }
 
   claim items.has(:batch(names.key(batch.number))) and every id, _ in old items { items.has(id) }
 
-  (number, item) = (names.key(batch.number), @batch_item(batch))
-  proof if written.has_distinct_numbers(@then.batches) {
-    speaks_for_its_number(@index.records, batch, :batch(number))
-    prove is_as_written(@index.records, :batch(number), item)
+  reader = @for_row(batch)
+  (number, item) = (names.key(batch.number), reader.batch_item(batch))
+  proof if written.has_distinct_numbers(@records.batches) {
+    speaks_for_its_number(@records, batch, :batch(number))
+    prove every id: Id {
+      has_input(item.inputs, id) == written.is_in_row(@records, batch, id)
+    }
+
+    prove is_as_written(@records, :batch(number), item)
   }
 
   items[:batch(number)] = item
+  prove if written.has_distinct_numbers(@records.batches) and are_as_written(@records, old items) {
+    are_as_written(@records, items)
+  }
+
+  @add_unread(edit items, reader, batch)
 }
 
 fn Reader.unread_item(self, batch: Batch, name: Str) -> Item {
@@ -461,14 +476,14 @@ fn Reader.unread_item(self, batch: Batch, name: Str) -> Item {
   Item { ..stranger(name), detail: "Under Left out, but not in the recipe" }
 }
 
-fn Reader.add_unread(self, edit items: Map<Id, Item>, batch: Batch) {
-  claim if are_as_written(@index.records, old items) { are_as_written(@index.records, items) }
+fn Index.add_unread(self, edit items: Map<Id, Item>, reader: Reader, batch: Batch) {
+  claim if are_as_written(@records, old items) { are_as_written(@records, items) }
   claim every id, _ in old items { items.has(id) }
 
-  for name in @unread_words(batch) {
-    invariant if are_as_written(@index.records, old items) { are_as_written(@index.records, items) }
+  for name in reader.unread_words(batch) {
+    invariant if are_as_written(@records, old items) { are_as_written(@records, items) }
 
-    items[:unread(names.key(name))] = @unread_item(batch, name)
+    items[:unread(names.key(name))] = reader.unread_item(batch, name)
   }
 }
 
@@ -535,28 +550,37 @@ fn declared_kitchen(records: Records) -> Kitchen {
   claim if written.has_distinct_numbers(records.batches) { is_as_declared(result, records) }
 
   index = Index(records)
-  var items = index.ingredient_items(index.unmatched())
-  for at, recipe in records.recipes {
-    invariant are_as_written(records, items)
-    invariant covers(items, records, records.recipes[..at], [])
-
-    index.for_sauce(recipe.name).add_recipe(edit items, recipe.name)
+  kitchen = index.declared_kitchen()
+  proof if written.has_distinct_numbers(records.batches) {
+    declares_alike(kitchen, index.records, records)
   }
 
-  for at, batch in records.batches {
-    invariant if written.has_distinct_numbers(records.batches) { are_as_written(records, items) }
-    invariant covers(items, records, records.recipes, records.batches[..at])
+  kitchen
+}
 
-    reader = index.for_row(batch)
-    reader.add_batch(edit items, batch)
-    reader.add_unread(edit items, batch)
-    prove every done in records.batches[..at] { items.has(:batch(names.key(done.number))) }
+fn Index.declared_kitchen(self) -> Kitchen {
+  claim if written.has_distinct_numbers(@records.batches) { is_as_declared(result, @records) }
+
+  var items = @ingredient_items(@unmatched())
+  for at, recipe in @records.recipes {
+    invariant are_as_written(@records, items)
+    invariant covers(items, @records, @records.recipes[..at], [])
+
+    @add_recipe(edit items, recipe.name)
   }
 
-  prove if written.has_distinct_numbers(records.batches) { are_as_written(records, items) }
-  index.add_past(edit items)
+  for at, batch in @records.batches {
+    invariant if written.has_distinct_numbers(@records.batches) { are_as_written(@records, items) }
+    invariant covers(items, @records, @records.recipes, @records.batches[..at])
+
+    @add_batch(edit items, batch)
+    prove every done in @records.batches[..at] { items.has(:batch(names.key(done.number))) }
+  }
+
+  prove if written.has_distinct_numbers(@records.batches) { are_as_written(@records, items) }
+  @add_past(edit items)
   kitchen = Kitchen { items }
-  proof if written.has_distinct_numbers(records.batches) { leaves_nothing_out(kitchen, records) }
+  proof if written.has_distinct_numbers(@records.batches) { leaves_nothing_out(kitchen, @records) }
   kitchen
 }
 

@@ -66,8 +66,8 @@ proof fn forgets_nothing(records: Records, place: Int, concern: Concern) {
   }
 }
 
-// All that was in a leftover reaches each dish that's made from it, whatever the recipes, labels and
-// batches now are. The chain runs from a dish to a leftover.
+// All that was in a leftover reaches each dish that's made from it, whatever the recipes, labels
+// and batches now are. The chain runs from a dish to a leftover.
 pub proof fn reaches_every_dish(
   records: Records,
   kitchen: Kitchen,

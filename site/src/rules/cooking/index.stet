@@ -142,8 +142,6 @@ fn Index.new(records: Records) -> Index {
 
 fn Index.reader_after(self, thrown_out: Size) -> Reader {
   proved require thrown_out <= @records.discards.size
-  claim result.index.records == @records
-  claim result.then == written.after_discards(@records, thrown_out)
 
   Reader {
     index: self,
@@ -154,15 +152,10 @@ fn Index.reader_after(self, thrown_out: Size) -> Reader {
 
 // A row is read with the leftovers that were on hand when it came on record.
 fn Index.for_row(self, batch: Batch) -> Reader {
-  claim result.index.records == @records and result.then == written.for_row(@records, batch)
-
   @reader_after(@records.discards_before_row(batch))
 }
 
 // So is a sauce that has no batch on record, from when a row first led to it.
 fn Index.for_sauce(self, name: Str) -> Reader {
-  claim result.index.records == @records
-  claim result.then == written.for_sauce(@records, names.key(name))
-
   @reader_after(@records.discards_before(Cooked { recipe: names.key(name) }))
 }

@@ -63,6 +63,12 @@ proof fn leaves_nothing_out(kitchen: Kitchen, records: Records) {
   claim is_as_declared(kitchen, records)
 }
 
+// The index has the records that it was made from.
+proof fn declares_alike(kitchen: Kitchen, one: Records, other: Records) {
+  require one == other and is_as_declared(kitchen, one)
+  claim is_as_declared(kitchen, other)
+}
+
 spec fn is_hollow(kitchen: Kitchen, id: Id) -> Bool {
   id is :batch(_) and not any chain: Chain {
     kitchen.is_real(chain, [id]) and chain.source() is :ingredient(_) | :past(_)
