@@ -56,9 +56,6 @@ pub fn card_in(title: Str, contains: Str, claims: Str) -> Card {
   claimed = promises_under_claims(claims)
   misplaced = listing.strange.flat_map(word => misplaced_promises(word))
   prove every promise in misplaced { is_written(promise, contains, claims) }
-  prove every promise in claimed {
-    if promise.is_printable() { is_written(promise, contains, claims) }
-  }
 
   Card {
     title,

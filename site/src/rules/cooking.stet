@@ -563,6 +563,7 @@ fn Index.declared_kitchen(self) -> Kitchen {
 
   var items = @ingredient_items(@unmatched())
   for at, recipe in @records.recipes {
+    // Each item so far is as the sheets give it, and none has been missed.
     invariant are_as_written(@records, items)
     invariant covers(items, @records, @records.recipes[..at], [])
 

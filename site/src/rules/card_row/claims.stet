@@ -85,6 +85,7 @@ fn promises_by_phrase(cell: Str) -> List<Promise> {
   stated = stated_in(stretches_in(cell))
   var promises = List<Promise>()
   for (words, readings) in claim_groups(cell).flat_map(group => readings_of(group)) {
+    // A reading that no stretch states is only kept as an unclear one.
     invariant every promise in promises {
       if promise.is_printable() { stated.has(promise) }
     }
