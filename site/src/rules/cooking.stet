@@ -202,8 +202,9 @@ fn Reader.own_numbers(self, batch: Batch) -> List<Text> {
   }
 
   number = names.key(batch.number)
-  if @index.ingredients.has(number) or @on_hand.has_number(number) { return [] }
-  batch.used.map(use => use.name).filter(name => names.key(name) == number)
+  own = batch.used.map(use => use.name).filter(name => names.key(name) == number)
+  if own.is_empty() or @index.ingredients.has(number) or @on_hand.has_number(number) { return [] }
+  own
 }
 
 fn Reader.unread_words(self, batch: Batch) -> List<Text> {
